@@ -1,0 +1,14 @@
+# Notes
+
+## Open questions about the spec
+- **What are the coordinates?** The spec doesn't say. They're whole millimetres on a flat map, so that "crosses" and "keeps its exact coordinates" need no tolerance. An editor that stores degrees projects them first. If it rounds the answer to a coarser grid, it can undo the guarantees by as much as it rounds.
+- **What if squaring needs more than the limit?** The spec says "nudges toward", so a group is made as square as the limit and its pins allow. It isn't left alone for that.
+- **May a path move?** No. A point that a path shares with a building counts as pinned.
+
+## Rules that must always hold
+1. No point moves farther than the limit.
+2. Pinned points and paths never move.
+3. Shared walls stay shared.
+4. An angle that's far from square is never forced.
+5. Squaring never makes a building cross a building or a path.
+6. A group that's left alone keeps its exact coordinates, and is listed.
