@@ -12,3 +12,6 @@
 4. An angle that's far from square is never forced.
 5. Squaring never makes a building cross a building or a path.
 6. A group that's left alone keeps its exact coordinates, and is listed.
+
+## Other rules
+- Three or more gentle corners in a row (under 30° each) are a curve if their sides' headings differ by more than twice the tolerance. A curve isn't straightened.

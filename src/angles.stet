@@ -1,0 +1,65 @@
+// Decides which corners of an outline were meant to be square or straight. Angles are in degrees.
+
+import ./geometry { Point, Vector, sides_of }
+
+// How many degrees an angle may be from square or straight, and still count as a wobble. Past 30,
+// the corners of a hexagon would count.
+pub type Tolerance = F64 where 1.0 <= it < 30.0
+
+// A corner that turns less than this may be part of a curve.
+const gentle_turn = 30.0
+
+// Fewer gentle corners than this in a row are kinks in a wall, and not a curve.
+const corners_in_a_curve = 3
+
+// Returns how far left `to` points from `from`, between -180 and 180.
+pub fn turn(from: Vector, to: Vector) -> F64 { from.cross(to).atan2(from.dot(to)).to_degrees() }
+
+// Returns how far an outline turns left at each of its corners.
+pub fn turns_of(outline: [Point]) -> List<F64> {
+  walls = sides_of(outline).map(side => side.vector())
+  List.filled_by(walls.size, i => turn(walls[(i + walls.size - 1) % walls.size], walls[i]))
+}
+
+// Returns how far a turn is from a right angle or a straight line. A spike that doubles back is
+// neither.
+pub fn off_square(turn: F64) -> F64 { min(turn.abs(), (turn.abs() - 90.0).abs()) }
+
+// Returns whether each corner was meant to be square or straight.
+pub fn meant_square(turns: [F64], tolerance: Tolerance) -> List<Bool> {
+  var is_meant = turns.map(turn => off_square(turn) <= tolerance)
+  for run in runs_between(turns.map(turn => turn.abs() >= gentle_turn)) {
+    gentle = run.filter(corner => turns[corner].abs() < gentle_turn)
+    if is_curve(gentle.map(corner => turns[corner]), tolerance) {
+      for corner in gentle { is_meant[corner] = false }
+    }
+  }
+
+  is_meant
+}
+
+// Each corner of a round hut is nearly straight. What tells it from a wobbly wall is that no one
+// heading is within the tolerance of all of its sides.
+fn is_curve(turns: [F64], tolerance: Tolerance) -> Bool {
+  var heading = 0.0, leftmost = 0.0, rightmost = 0.0
+  for turn in turns {
+    heading += turn
+    (leftmost, rightmost) = (max(leftmost, heading), min(rightmost, heading))
+  }
+
+  turns.size >= corners_in_a_curve and leftmost - rightmost > 2.0 * tolerance
+}
+
+// Splits the positions around a ring into runs, with a new run beginning at each break. A ring
+// with no breaks is one run.
+pub fn runs_between(is_break: [Bool]) -> List<List<Size>> {
+  start = is_break.find(true) else 0
+  var runs = List<List<Size>>()
+  for step in 0..is_break.size {
+    at = (start + step) % is_break.size
+    if step == 0 or is_break[at] { runs.push([]) }
+    runs[runs.size - 1].push(at)
+  }
+
+  runs
+}

@@ -1,0 +1,28 @@
+// Points and sides on a flat map, in whole millimetres.
+
+import vectors { Vec2 }
+
+// 100,000 km, which is more than any projection of the Earth needs.
+pub const max_coordinate = 100_000_000_000
+
+// Millimetres east or north of the map's origin, up to 100,000 km either way.
+pub type Coordinate = Int where -max_coordinate <= it <= max_coordinate
+
+// A length in millimetres.
+pub type Distance = Int where 0 <= it <= max_coordinate
+
+// A place on a flat map, in millimetres.
+pub data Point { x: Coordinate, y: Coordinate }
+
+// A straight piece of an outline or a path.
+pub data Side { from: Point, to: Point }
+
+pub type Vector = Vec2<F64>
+
+// The subtraction is exact, so no result depends on how far the map's origin is.
+pub fn Side.vector(self) -> Vector { Vector { x: F64(@to.x - @from.x), y: F64(@to.y - @from.y) } }
+
+// Returns the sides of a closed outline. Side i runs from corner i to the next one.
+pub fn sides_of(outline: [Point]) -> List<Side> {
+  List.filled_by(outline.size, i => Side { from: outline[i], to: outline[(i + 1) % outline.size] })
+}
