@@ -1,0 +1,141 @@
+// Finds how far to shift each point of a group, all at once, so that its walls line up.
+//
+// It minimizes the sum of each wall's length times the square of its angle from where it should
+// point, plus a small cost for moving. A wall that two houses share is in a family of each, which
+// is what ties their directions together. The method is projected gradient descent with momentum
+// (FISTA with restarts), and each family's direction is fitted again at every step.
+
+import ./geometry { Vector }
+
+// A wall between two of the group's points, and its vector as it was traced, which isn't zero.
+pub data Wall { from: Size, to: Size, traced: Vector }
+
+// Walls that should all run along one direction or across it. `direction` is a first guess.
+pub data Alignment { direction: Vector, walls: List<Wall> }
+
+// `reach` has how far each point may move. The odd walls try to keep their traced headings.
+pub data Puzzle { reach: List<F64>, alignments: List<Alignment>, odd_walls: List<Wall> }
+
+// The weights are relative to that of an aligned wall of this length, in millimetres.
+const typical_wall = 4000.0
+
+// Shorter walls weigh the same as one this long, or they'd slow the descent to a crawl.
+const shortest_weighed_wall = 100.0
+
+// An odd wall gives way to an aligned one.
+const odd_wall_weight = 0.02
+
+// This leaves a wall less than a millimetre out of line, and keeps a long row of houses from
+// being pulled off its roofs for less than that.
+const moving_weight = 0.001
+
+// The descent ends when no point is pushed this far, in millimetres.
+const settled_step = 0.0005
+
+// It takes some hundreds of steps. One that's cut off is still a nudge in the right direction.
+const max_steps = 3000
+
+// Returns each point's shift from where it was traced.
+pub fn solve(puzzle: Puzzle) -> List<Vector> {
+  var springs = Springs.new(puzzle)
+  var shifts = List.filled(puzzle.reach.size, Vector.zero())
+  var ahead = copy shifts, slopes = copy shifts, run = 0.0
+  for _ in 0..max_steps {
+    springs.find_slopes(ahead, edit slopes)
+    momentum = run / (run + 3.0)
+    var uphill = 0.0, longest_squared = 0.0
+    for i, reach in puzzle.reach {
+      next = no_longer_than(ahead[i] - slopes[i] / springs.stiffness[i], reach)
+      (push, progress) = (next - ahead[i], next - shifts[i])
+      uphill -= push.dot(progress) * springs.stiffness[i]
+      longest_squared = max(longest_squared, push.length_squared())
+      (shifts[i], ahead[i]) = (next, next + progress * momentum)
+    }
+
+    if longest_squared < settled_step * settled_step { break }
+    run = if uphill > 0.0 { 0.0 } else { run + 1.0 }
+  }
+
+  shifts
+}
+
+fn no_longer_than(shift: Vector, reach: F64) -> Vector {
+  if shift.length_squared() <= reach * reach { shift } else { shift * (reach / shift.length()) }
+}
+
+// Pulls a wall's ends toward a line. `is_across` says that the line is at right angles to the
+// direction of the spring's bundle.
+data Spring { wall: Wall, weight: F64, is_across: Bool }
+
+// Springs that share a direction, which follows their walls unless it's fixed.
+data Bundle { direction: Vector, is_fixed: Bool, springs: List<Spring> }
+
+// `stiffness` bounds how fast each point's slope can change, so a step of slope / stiffness never
+// overshoots.
+data Springs { bundles: List<Bundle>, stiffness: List<F64> }
+
+fn Spring.new(wall: Wall, direction: Vector, weight: F64) -> Spring {
+  Spring {
+    wall,
+    weight: weight * typical_wall / max(wall.traced.length(), shortest_weighed_wall),
+    is_across: wall.traced.cross(direction).abs() > wall.traced.dot(direction).abs(),
+  }
+}
+
+// Returns the shifted wall, turned if need be so that it should run along its bundle's direction.
+fn Spring.span(self, shifts: [Vector]) -> Vector {
+  span = @wall.traced + shifts[@wall.to] - shifts[@wall.from]
+  if @is_across { span.perpendicular() } else { span }
+}
+
+fn Springs.new(puzzle: Puzzle) -> Springs {
+  var bundles = puzzle.alignments.map(alignment => Bundle {
+    direction: alignment.direction,
+    is_fixed: false,
+    springs: alignment.walls.map(wall => Spring.new(wall, alignment.direction, 1.0)),
+  })
+
+  for wall in puzzle.odd_walls {
+    direction = wall.traced.normalize() else panic("a wall has a length")
+    springs: List<Spring> = [Spring.new(wall, direction, odd_wall_weight)]
+    bundles.push(Bundle { direction, is_fixed: true, springs })
+  }
+
+  var stiffness = List.filled(puzzle.reach.size, moving_weight)
+  for bundle in bundles {
+    for spring in bundle.springs {
+      stiffness[spring.wall.from] += 2.0 * spring.weight
+      stiffness[spring.wall.to] += 2.0 * spring.weight
+    }
+  }
+
+  Springs { bundles, stiffness }
+}
+
+// Sets `slopes` to the gradient of the cost at `shifts`.
+fn Springs.find_slopes(edit self, shifts: [Vector], edit slopes: [Vector]) {
+  for i, shift in shifts { slopes[i] = shift * moving_weight }
+  for edit bundle in @bundles {
+    if not bundle.is_fixed { bundle.fit_direction(shifts) }
+    normal = bundle.direction.perpendicular()
+    for spring in bundle.springs {
+      pull = spring.weight * spring.span(shifts).dot(normal)
+      slope = pull * if spring.is_across { bundle.direction } else { normal }
+      slopes[spring.wall.to] += slope
+      slopes[spring.wall.from] -= slope
+    }
+  }
+}
+
+// The best direction is the spans' principal axis. They're nearly parallel, so one step of power
+// iteration finds it.
+fn Bundle.fit_direction(edit self, shifts: [Vector]) {
+  var total = Vector.zero()
+  for spring in @springs {
+    span = spring.span(shifts)
+    total += span * (spring.weight * span.dot(@direction))
+  }
+
+  // If every wall has shrunk to nothing, any direction fits.
+  if total.normalize() is some(direction) { @direction = direction }
+}

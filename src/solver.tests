@@ -1,0 +1,68 @@
+import ./angles { off_square, turn }
+
+const east = Vector { x: 1.0, y: 0.0 }
+
+// Two houses side by side, which share the wall from point 1 to point 2.
+const traced: [Vector; 6] = [
+  Vector { x: 40.0, y: -90.0 },
+  Vector { x: 5000.0, y: 70.0 },
+  Vector { x: 5130.0, y: 4000.0 },
+  Vector { x: -60.0, y: 4110.0 },
+  Vector { x: 9000.0, y: -120.0 },
+  Vector { x: 8900.0, y: 3950.0 },
+]
+
+const west_house = [0, 1, 2, 3]
+const east_house = [1, 4, 5, 2]
+
+fn wall(from: Size, to: Size) -> Wall { Wall { from, to, traced: traced[to] - traced[from] } }
+
+fn house(corners: [Int]) -> Alignment {
+  walls = List.filled_by(4, i => wall(corners[i], corners[(i + 1) % 4]))
+  Alignment { direction: east, walls }
+}
+
+fn solve_houses(reach: [F64]) -> List<Vector> {
+  solve(Puzzle { reach, alignments: [house(west_house), house(east_house)], odd_walls: [] })
+}
+
+fn Wall.shifted(self, shifts: [Vector]) -> Vector { @traced + shifts[@to] - shifts[@from] }
+
+fn worst_corner(shifts: [Vector]) -> F64 {
+  var worst = 0.0
+  for corners in [west_house, east_house] {
+    walls = house(corners).walls.map(wall => wall.shifted(shifts))
+    for i in 0..4 {
+      worst = max(worst, off_square(turn(walls[i], walls[(i + 1) % 4])))
+    }
+  }
+
+  worst
+}
+
+test "attached houses are squared together, without drifting" {
+  shifts = solve_houses([500.0; 6])
+  expect worst_corner(shifts) < 0.01
+  expect shifts.all(shift => shift.length() < 150.0)
+  expect shifts.sum(shift => shift.x).abs() < 10.0 and shifts.sum(shift => shift.y).abs() < 10.0
+}
+
+test "houses turn to suit a wall that can't move" {
+  shifts = solve_houses([0.0, 0.0, 900.0, 900.0, 900.0, 900.0])
+  expect shifts[0] == Vector.zero() and shifts[1] == Vector.zero()
+  expect worst_corner(shifts) < 0.03
+}
+
+test "with too little reach, the houses get squarer but not square" {
+  shifts = solve_houses([30.0; 6])
+  expect shifts.all(shift => shift.length() < 30.001)
+  expect 0.5 < worst_corner(shifts) < worst_corner([Vector.zero(); 6]) - 1.0
+}
+
+test "an odd wall keeps its heading" {
+  slant = wall(2, 0)
+  corner = Alignment { direction: east, walls: [wall(0, 1), wall(1, 2)] }
+  shifts = solve(Puzzle { reach: [500.0; 6], alignments: [corner], odd_walls: [slant] })
+  expect off_square(turn(wall(0, 1).shifted(shifts), wall(1, 2).shifted(shifts))) < 0.01
+  expect turn(slant.traced, slant.shifted(shifts)).abs() < 0.01
+}
