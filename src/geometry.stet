@@ -26,3 +26,7 @@ pub fn Side.vector(self) -> Vector { Vector { x: F64(@to.x - @from.x), y: F64(@t
 pub fn sides_of(outline: [Point]) -> List<Side> {
   List.filled_by(outline.size, i => Side { from: outline[i], to: outline[(i + 1) % outline.size] })
 }
+
+pub spec fn is_within(a: Point, b: Point, limit: Int) -> Bool {
+  (a.x - b.x) * (a.x - b.x) + (a.y - b.y) * (a.y - b.y) <= limit * limit
+}
