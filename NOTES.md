@@ -15,3 +15,4 @@
 
 ## Other rules
 - Three or more gentle corners in a row (under 30° each) are a curve if their sides' headings differ by more than twice the tolerance. A curve isn't straightened.
+- Buildings are attached if they have a corner at the same place, even under two indexes. Such corners move together, and a pin or a path on one holds them all.

@@ -1,0 +1,111 @@
+// Checks what the editor passed, and works out which buildings are attached.
+
+import graph { UnionFind }
+import ./geometry { Point }
+
+// What's on the map. Each number is an index into the point array.
+pub data Features {
+  // Each building's outline, in either direction. The first point may be repeated at the end.
+  buildings: List<List<Size>>,
+  // Each path's points, in order. They never move.
+  paths: List<List<Size>> = [],
+  // Other points that must not move.
+  pinned: List<Size> = [],
+}
+
+// A building or a path, by its index.
+pub type Feature = building(Size) | path(Size)
+
+// An index that's past the end of the point array, and the feature that has it. If there's no
+// feature, it's one of the pinned points.
+pub data UnknownPoint { point: Size, feature: Feature? }
+
+UnknownPoint is Shown {
+  fn text(self) -> Text {
+    owner = match @feature {
+      some(:building(index)) => "building {index}"
+      some(:path(index)) => "path {index}"
+      none => "the pinned list"
+    }
+
+    "{owner} has point {@point}, which isn't in the point array"
+  }
+}
+
+pub spec fn Features.fit(self, point_count: Int) -> Bool {
+  (every outline in @buildings {
+    every point in outline { point < point_count }
+  })
+    and (every path in @paths {
+      every point in path { point < point_count }
+    })
+    and (every point in @pinned { point < point_count })
+}
+
+pub fn Features.check(self, point_count: Size) fails UnknownPoint {
+  claim succeeds == @fit(point_count)
+
+  for index, outline in @buildings { check_points(outline, point_count, Feature.building(index)) }
+  for index, path in @paths { check_points(path, point_count, Feature.path(index)) }
+  check_points(@pinned, point_count, none)
+}
+
+fn check_points(points: [Size], point_count: Size, feature: Feature?) fails UnknownPoint {
+  claim succeeds == every point in points { point < point_count }
+
+  for point in points {
+    if point >= point_count { fail UnknownPoint { point, feature } }
+  }
+}
+
+// Returns each point's *site*, which is the first point at the same place. The other modules work
+// on sites, so a wall is shared even if each of its houses has its own points for it.
+pub fn sites_of(points: [Point]) -> List<Size> {
+  claim result.size == points.size
+  claim every i in 0..points.size { result[i] < points.size and points[result[i]] == points[i] }
+  claim every i in 0..points.size {
+    every j in 0..points.size {
+      if points[i] == points[j] { result[i] == result[j] }
+    }
+  }
+
+  var first_at = Map<Point, Size>(), sites = List<Size>()
+  for i, point in points {
+    invariant sites.size == i
+    invariant every place, site in first_at { site < i and points[site] == place }
+    invariant every j in 0..i { first_at.get(points[j]) == sites[j] }
+
+    if not first_at.has(point) { first_at[point] = i }
+    sites.push(first_at.get(point) else panic("it was just added"))
+  }
+
+  sites
+}
+
+// The sites around a building, with none repeated in a row.
+pub type Ring = List<Size>
+
+pub fn ring_of(outline: [Size], site_of: [Size]) -> Ring {
+  var ring = outline.map(point => site_of[point])
+  ring.dedup()
+  if ring.size > 1 and ring[0] == ring[ring.size - 1] { ring.truncate(ring.size - 1) }
+  ring
+}
+
+// Returns the buildings in each group of those that are joined by their sites. The groups, and
+// the buildings in each, are in the editor's order.
+pub fn groups_of(rings: [Ring]) -> List<List<Size>> {
+  var attached = UnionFind.new(), first_building_at = Map<Size, Size>()
+  for building, ring in rings {
+    for site in ring {
+      _ = attached.union(building, first_building_at.get_or_insert(site, building))
+    }
+  }
+
+  var groups = Map<Size, List<Size>>()
+  for building, root in attached.labels(rings.size) {
+    groups.get_or_insert(root, []).push(building)
+  }
+
+  groups.values()
+}

@@ -1,0 +1,26 @@
+import ./shapes { points_at }
+
+test "an index past the point array is refused, with its owner" {
+  features = Features { buildings: [[0, 1, 2], [1, 2, 3]], paths: [[4, 0]], pinned: [5] }
+  expect features.check(3) fails UnknownPoint { point: 3, feature: some(:building(1)) }
+  expect features.check(4) fails UnknownPoint { point: 4, feature: some(:path(0)) }
+  expect features.check(5) fails UnknownPoint { point: 5, feature: none }
+  expect features.check(6) succeeds
+}
+
+test "points at one place have one site" {
+  expect sites_of(points_at([(1, 2), (2, 1), (1, 2), (2, 1), (0, 0)])) == [0, 1, 0, 1, 4]
+}
+
+test "a ring drops a closing point and a doubled one" {
+  site_of: List<Size> = [0, 1, 2, 1]
+  expect ring_of([0, 1, 2, 0], site_of) == [0, 1, 2]
+  expect ring_of([0, 1, 3, 2], site_of) == [0, 1, 2]
+  expect ring_of([1, 3], site_of) == [1]
+  expect ring_of([], site_of).is_empty()
+}
+
+test "buildings are grouped through their neighbours, even by one corner" {
+  rings: List<Ring> = [[0, 1, 2], [3, 4, 5], [6, 7, 8], [], [1, 2, 9, 6]]
+  expect groups_of(rings) == [[0, 2, 4], [1], [3]]
+}
