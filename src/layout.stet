@@ -16,9 +16,12 @@ pub type Layout {
   claim every i in 0..@traced.size {
     if @is_held[i] { @now[i] == @traced[i] }
   }
-  claim every method {
-    @traced == old @traced and @is_held == old @is_held and @limit == old @limit
-  }
+  claim every method { @is_like(old self) }
+
+// Says that two layouts differ only in where their points are now.
+pub spec fn Layout.is_like(self, other: Layout) -> Bool {
+  @traced == other.traced and @is_held == other.is_held and @limit == other.limit
+}
 
 pub fn Layout.new(points: [Point], is_held: [Bool], limit: Distance) -> Layout {
   require is_held.size == points.size

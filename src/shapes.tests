@@ -15,3 +15,6 @@ pub fn round_hut(corners: Size, radius: F64) -> List<Point> {
     nearest_point(radius * angle.cos(), radius * angle.sin())
   })
 }
+
+// Returns the outline that visits all of the points in order.
+pub fn all_of(points: [Point]) -> List<Size> { List.filled_by(points.size, i => i) }

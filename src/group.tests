@@ -1,0 +1,58 @@
+import ./angles { off_square }
+import ./shapes { all_of, points_at, round_hut }
+
+fn nudged(points: [Point], rings: [Ring]) -> List<Point> {
+  var layout = Layout.new(points, List.filled(points.size, false), 500)
+  Group.new(rings, points, 10.0).nudge(edit layout)
+  layout.now
+}
+
+fn is_square(outline: [Point]) -> Bool { turns_of(outline).all(turn => off_square(turn) < 0.05) }
+
+test "an L with a kink in one wall gets square corners and a straight wall" {
+  points = points_at([
+    (0, 0),
+    (4000, 130),
+    (8050, -40),
+    (7900, 3000),
+    (3100, 3120),
+    (2950, 7000),
+    (-90, 6900),
+  ])
+
+  expect is_square(nudged(points, [all_of(points)]))
+}
+
+test "staggered houses are squared along the part of a wall that they share" {
+  points = points_at([
+    (0, 0),
+    (5000, 80),
+    (5090, 2000),
+    (4970, 5000),
+    (60, 5100),
+    (9000, 1900),
+    (9100, 7000),
+    (5040, 7090),
+  ])
+
+  rings: List<Ring> = [[0, 1, 2, 3, 4], [2, 3, 7, 6, 5]]
+  now = nudged(points, rings)
+  expect rings.all(ring => is_square(outline_at(ring, now)))
+}
+
+test "a cut corner keeps its slant while the others are squared" {
+  points = points_at([(0, 0), (6000, -50), (6100, 3000), (5000, 4000), (-80, 4100)])
+  turns = turns_of(nudged(points, [all_of(points)]))
+  expect [0, 1, 4].all(corner => off_square(turns[corner]) < 0.05)
+  expect [2, 3].all(corner => turns[corner].is_near(turns_of(points)[corner], 2.0))
+}
+
+test "odd shapes don't move at all" {
+  for points in [
+    round_hut(40, 3000.0),
+    points_at([(0, 0), (6000, 0), (7500, 4000), (1500, 4000)]),
+    points_at([(0, 0), (6000, 100), (2800, 5000)]),
+  ] {
+    expect nudged(points, [all_of(points)]) == points
+  }
+}
