@@ -1,1 +1,137 @@
 // Nudges the corners of hand-traced buildings toward right angles and straight walls.
+
+import ./src/angles { Tolerance }
+import ./src/geometry { Distance, Point, is_within }
+import ./src/layout { Layout }
+import ./src/settle { LeftAlone, settle }
+import ./src/survey { Features, UnknownPoint, ring_of, sites_of }
+
+pub data Options {
+  // The farthest that any point may move, in millimetres.
+  limit: Distance = 500,
+  // How many degrees an angle may be from square or straight, and still count as a wobble.
+  tolerance: Tolerance = 10.0,
+}
+
+// A change to the point at one index. To undo it, put `from` back.
+pub data Move { point: Size, from: Point, to: Point }
+
+pub data Report {
+  // The points that move, in order of their indexes. Apply all of them or none.
+  moves: List<Move>,
+  // The groups that couldn't be squared, in order of their first buildings.
+  left_alone: List<LeftAlone>,
+}
+
+// Works out how to square the buildings. It changes nothing: the editor applies the moves.
+export fn square(points: [Point], features: Features, options: Options = Options {}) -> Report
+    fails UnknownPoint {
+  claim succeeds == features.fit(points.size)
+
+  // **The limit.** A move starts where its point is, and no point gets a second one.
+  claim if succeeds {
+    every move in result.moves {
+      move.point < points.size
+        and move.from == points[move.point]
+        and is_within(move.from, move.to, options.limit)
+    }
+  }
+
+  claim if succeeds { is_in_order(result.moves) }
+
+  // **Pins and paths.** Nothing moves from where a pin or a path's point is.
+  claim if succeeds {
+    every move in result.moves {
+      (every pin in features.pinned { points[pin] != move.from })
+        and (every path in features.paths {
+          every point in path { points[point] != move.from }
+        })
+    }
+  }
+
+  // **Shared walls.** When a corner moves, every building's corner at that place goes with it.
+  claim if succeeds {
+    every move in result.moves {
+      every outline in features.buildings {
+        every corner in outline {
+          if points[corner] == move.from { has_move(result.moves, corner, move.to) }
+        }
+      }
+    }
+  }
+
+  features.check(points.size)
+  site_of = sites_of(points)
+  rings = features.buildings.map(outline => ring_of(outline, site_of))
+  var layout = Layout.new(points, held_sites(features, site_of), options.limit)
+  left_alone = settle(edit layout, rings, options.tolerance)
+  Report { moves: moves_of(layout, site_of, corners_of(features, points.size)), left_alone }
+}
+
+spec fn is_in_order(moves: [Move]) -> Bool {
+  every i in 1..moves.size { moves[i - 1].point < moves[i].point }
+}
+
+spec fn has_move(moves: [Move], point: Int, to: Point) -> Bool {
+  any move in moves { move.point == point and move.to == to }
+}
+
+fn held_sites(features: Features, site_of: [Size]) -> List<Bool> {
+  proved require features.fit(site_of.size)
+  proved require every site in site_of { site < site_of.size }
+
+  claim result.size == site_of.size
+  claim every pin in features.pinned { result[site_of[pin]] }
+  claim every path in features.paths {
+    every point in path { result[site_of[point]] }
+  }
+
+  var is_held = List.filled(site_of.size, false)
+  for pin in features.pinned { is_held[site_of[pin]] = true }
+  for path in features.paths {
+    for point in path { is_held[site_of[point]] = true }
+  }
+
+  is_held
+}
+
+// Returns whether each point is in an outline. One that isn't belongs to something that we know
+// nothing about, so it stays even if a corner at the same place moves.
+fn corners_of(features: Features, point_count: Size) -> List<Bool> {
+  proved require features.fit(point_count)
+
+  claim result.size == point_count
+  claim every outline in features.buildings {
+    every point in outline { result[point] }
+  }
+
+  var is_corner = List.filled(point_count, false)
+  for outline in features.buildings {
+    for point in outline { is_corner[point] = true }
+  }
+
+  is_corner
+}
+
+fn moves_of(layout: Layout, site_of: [Size], is_corner: [Bool]) -> List<Move> {
+  claim is_in_order(result)
+  claim every move in result {
+    move.point < layout.traced.size
+      and move.from == layout.traced[move.point]
+      and move.to == layout.now[site_of[move.point]]
+      and move.to != move.from
+  }
+
+  claim every point, from in layout.traced {
+    to = layout.now[site_of[point]]
+    if is_corner[point] and to != from { has_move(result, point, to) }
+  }
+
+  var moves = List<Move>()
+  for point, from in layout.traced {
+    to = layout.now[site_of[point]]
+    if is_corner[point] and to != from { moves.push(Move { point, from, to }) }
+  }
+
+  moves
+}

@@ -1,11 +1,17 @@
 // Squares one group of attached buildings, with no regard for its neighbours.
 
-import ./angles { Tolerance, meant_square, turns_of }
+import ./angles { Tolerance, meant_square, off_square, turns_of }
 import ./directions { families_of }
 import ./geometry { Point, sides_of }
 import ./layout { Layout }
 import ./solver { Alignment, Puzzle, Wall, solve }
 import ./survey { Ring }
+
+// A corner that's within this many degrees is square, for all that a map can show.
+const invisible_wobble = 0.1
+
+// Rounding a wall's ends can leave one this many millimetres out of line with the other.
+const rounding_error = 1.5
 
 // The solver numbers the group's sites from 0, by their positions in `sites`.
 pub type Group { pub readonly sites: List<Size>, houses: List<House>, tolerance: Tolerance }
@@ -30,6 +36,21 @@ pub fn Group.new(rings: [Ring], traced: [Point], tolerance: Tolerance) -> Group 
   }
 
   Group { sites: numbers.keys(), houses, tolerance }
+}
+
+// Returns whether a corner that was meant to be square or straight isn't, at these points.
+pub fn Group.is_wobbly(self, points: [Point]) -> Bool {
+  @houses.any(house => house.is_wobbly(points))
+}
+
+fn House.is_wobbly(self, points: [Point]) -> Bool {
+  slack = @walls.map(wall => (rounding_error / wall.traced.length()).to_degrees())
+  for i, turn in turns_of(outline_at(@ring, points)) {
+    allowed = invisible_wobble + slack[i] + slack[(i + slack.size - 1) % slack.size]
+    if @is_meant[i] and off_square(turn) > allowed { return true }
+  }
+
+  false
 }
 
 // Moves the group's sites to where its buildings are as square as they can be.

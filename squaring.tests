@@ -1,0 +1,70 @@
+import ./src/angles { off_square, turns_of }
+import ./src/group { outline_at }
+import ./src/shapes { all_of, points_at }
+
+// Two wobbly houses side by side, which share the wall from point 1 to point 2.
+const terrace: List<Point> =
+  points_at([(40, -90), (5000, 70), (5130, 4000), (-60, 4110), (9000, -120), (8900, 3950)])
+
+const houses = Features { buildings: [[0, 1, 2, 3], [1, 4, 5, 2]] }
+
+fn Report.applied_to(self, points: [Point]) -> List<Point> {
+  var now = copy points
+  for move in @moves { now[move.point] = move.to }
+  now
+}
+
+fn Report.moved(self) -> List<Size> { @moves.map(move => move.point) }
+
+fn is_square(outline: [Size], points: [Point]) -> Bool {
+  turns_of(outline_at(outline, points)).all(turn => off_square(turn) < 0.1)
+}
+
+test "attached houses are squared, and then there's nothing more to do" {
+  report = square(terrace, houses)
+  now = report.applied_to(terrace)
+  expect report.left_alone.is_empty() and houses.buildings.all(house => is_square(house, now))
+  expect square(now, houses) == Report { moves: [], left_alone: [] }
+}
+
+test "an empty map needs nothing" {
+  expect square([], Features { buildings: [] }) == Report { moves: [], left_alone: [] }
+}
+
+test "an index past the point array is refused" {
+  expect square(terrace[..5], houses) fails UnknownPoint { point: 5, feature: some(:building(1)) }
+}
+
+test "houses are squared around a pin and a door on a path" {
+  points = terrace + points_at([(5000, -3000)])
+  report = square(points, Features { ..houses, paths: [[6, 1]], pinned: [3] })
+  expect report.moved() == [0, 2, 4, 5]
+  expect houses.buildings.all(house => is_square(house, report.applied_to(points)))
+}
+
+test "a wall that each house has its own points for stays shared" {
+  points = terrace + [terrace[1], terrace[2]]
+  features = Features { buildings: [[0, 1, 2, 3, 0], [6, 4, 5, 7, 6]] }
+  now = square(points, features).applied_to(points)
+  expect now[..6] == square(terrace, houses).applied_to(terrace)
+  expect now[6] == now[1] and now[7] == now[2]
+}
+
+test "a point that's in no outline stays, even on a corner" {
+  expect square(terrace + [terrace[0]], houses).moved() == all_of(terrace)
+}
+
+test "a group that can't move is listed" {
+  stuck = Report { moves: [], left_alone: [LeftAlone { buildings: [0, 1], reason: :no_room }] }
+  expect square(terrace, Features { ..houses, pinned: all_of(terrace) }) == stuck
+  expect square(terrace, houses, Options { limit: 0 }) == stuck
+}
+
+test "a group with a collapsed outline is listed" {
+  report = square(terrace, Features { buildings: [[0, 1, 2, 3], [], [1, 4, 1]] })
+  expect report.moves.is_empty()
+  expect report.left_alone == [
+    LeftAlone { buildings: [0, 2], reason: :broken_outline(2) },
+    LeftAlone { buildings: [1], reason: :broken_outline(1) },
+  ]
+}
