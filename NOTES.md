@@ -18,3 +18,4 @@
 - Buildings are attached if they have a corner at the same place, even under two indexes. Such corners move together, and a pin or a path on one holds them all.
 - A group with no corner more than about 0.1° from what was meant is neither moved nor listed.
 - A point that's in no outline never moves.
+- No angle changes by more than half the tolerance, unless it's moving toward the square or straight that was meant, and no wobble grows past the tolerance. Where either would happen, a wall at that corner isn't squared, and the rest of the group is.

@@ -38,6 +38,22 @@ pub fn meant_square(turns: [F64], tolerance: Tolerance) -> List<Bool> {
   is_meant
 }
 
+// Returns whether a corner's turn may change from `before` to `after`. A corner has to give a
+// little when its walls are squared with their other neighbours. Beyond that, it may only move
+// toward what it was meant to be, and a wobble may never grow into an odd angle.
+pub fn is_fair(before: F64, after: F64, is_meant: Bool, tolerance: Tolerance) -> Bool {
+  // **Odd angles.** One that's far from square stays clearly off square.
+  claim if result and not is_meant and before.abs() <= 180.0 and off_square(before) > tolerance {
+    off_square(after) > 0.49 * tolerance
+  }
+
+  is_slight = (after - before).abs() <= tolerance / 2.0
+  if not is_meant { return is_slight }
+
+  meant = (before / 90.0).round() * 90.0
+  (after - meant).abs() <= if is_slight { tolerance } else { (before - meant).abs() }
+}
+
 // Each corner of a round hut is nearly straight. What tells it from a wobbly wall is that no one
 // heading is within the tolerance of all of its sides.
 fn is_curve(turns: [F64], tolerance: Tolerance) -> Bool {

@@ -34,6 +34,19 @@ test "a wall that zigzags a little isn't a curve" {
   expect not meant_square([90.0, 6.0, -9.0, 8.0, -5.0, 90.0, 90.0, 90.0], 10.0).has(false)
 }
 
+test is_fair {
+  70.0, 75.0, false, 10.0    => true
+  70.0, 75.1, false, 10.0    => false
+  70.0, 64.9, false, 10.0    => false
+  -81.0, -90.0, true, 10.0   => true
+  -81.0, -99.1, true, 10.0   => false
+  92.0, 96.0, true, 10.0     => true
+  97.0, 101.0, true, 10.0    => false
+  90.0, -90.0, true, 10.0    => false
+  9.0, 0.0, false, 10.0      => false
+  179.0, -179.0, false, 10.0 => false
+}
+
 test "a run continues past the end of the ring" {
   expect runs_between([false, true, false, true]) == [[1, 2], [3, 0]]
   expect runs_between([false, false]) == [[0, 1]]

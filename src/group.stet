@@ -1,8 +1,8 @@
 // Squares one group of attached buildings, with no regard for its neighbours.
 
-import ./angles { Tolerance, meant_square, off_square, turns_of }
+import ./angles { Tolerance, is_fair, meant_square, off_square, turn, turns_of }
 import ./directions { families_of }
-import ./geometry { Point, sides_of }
+import ./geometry { Point, Side, sides_of }
 import ./layout { Layout }
 import ./solver { Alignment, Puzzle, Wall, solve }
 import ./survey { Ring }
@@ -18,6 +18,14 @@ pub type Group { pub readonly sites: List<Size>, houses: List<House>, tolerance:
 
 // Wall i begins at corner i. `is_meant` says which corners should be square or straight.
 data House { ring: Ring, walls: List<Wall>, is_meant: List<Bool> }
+
+// Returns the position of the wall that ends at a corner.
+fn House.before(self, corner: Size) -> Size { (corner + @ring.size - 1) % @ring.size }
+
+// A wall's ends, which are the same for both of the houses that share it.
+type Ends = (Size, Size)
+
+fn ends_of(wall: Wall) -> Ends { (min(wall.from, wall.to), max(wall.from, wall.to)) }
 
 pub fn outline_at(ring: [Size], points: [Point]) -> List<Point> { ring.map(site => points[site]) }
 
@@ -45,27 +53,74 @@ pub fn Group.is_wobbly(self, points: [Point]) -> Bool {
 
 fn House.is_wobbly(self, points: [Point]) -> Bool {
   slack = @walls.map(wall => (rounding_error / wall.traced.length()).to_degrees())
-  for i, turn in turns_of(outline_at(@ring, points)) {
-    allowed = invisible_wobble + slack[i] + slack[(i + slack.size - 1) % slack.size]
-    if @is_meant[i] and off_square(turn) > allowed { return true }
+  for i, now in turns_of(outline_at(@ring, points)) {
+    allowed = invisible_wobble + slack[i] + slack[@before(i)]
+    if @is_meant[i] and off_square(now) > allowed { return true }
   }
 
   false
 }
 
-// Moves the group's sites to where its buildings are as square as they can be.
+// Moves the group's sites to where its buildings are as square as they can be, with no corner
+// changed unfairly. A wall that spoils a corner is released from its direction, and if it still
+// does, its ends are held. A held wall can't move, so at worst this ends with nothing moved.
 pub fn Group.nudge(self, edit layout: Layout) {
   claim layout.is_like(old layout)
+  claim @spoilers(layout).is_empty()
 
-  shifts = solve(@puzzle(@sites.map(site => F64(layout.reach(site)))))
-  for number, site in @sites { layout.place(site, shifts[number]) }
+  var reach = @sites.map(site => F64(layout.reach(site))), released = Set<Ends>()
+  loop {
+    shifts = solve(@puzzle(reach, released))
+    for number, site in @sites { layout.place(site, shifts[number]) }
+
+    spoilers = @spoilers(layout)
+    if spoilers.is_empty() { return }
+    for (from, to) in spoilers {
+      if released.has((from, to)) { (reach[from], reach[to]) = (0.0, 0.0) }
+    }
+
+    released.add_all(spoilers)
+  }
 }
 
-fn Group.puzzle(self, take reach: List<F64>) -> Puzzle {
+fn Group.spoilers(self, layout: Layout) -> Set<Ends> {
+  Set.of(@houses.filter_map(house => house.spoiler(layout, @tolerance)))
+}
+
+// Returns the wall that has turned the most, of those at corners that have changed unfairly.
+// Releasing just that one often mends the others.
+fn House.spoiler(self, layout: Layout, tolerance: Tolerance) -> Ends? {
+  (traced, now) = (outline_at(@ring, layout.traced), outline_at(@ring, layout.now))
+  (traced_turns, turns) = (turns_of(traced), turns_of(now))
+  var suspects = List<Size>()
+  for corner, is_meant in @is_meant {
+    if not is_fair(traced_turns[corner], turns[corner], is_meant, tolerance) {
+      suspects.extend([@before(corner), corner])
+    }
+  }
+
+  // Blaming a wall that's already held would keep `nudge` from ending.
+  (traced_sides, sides) = (sides_of(traced), sides_of(now))
+  suspects.retain(i => sides[i] != traced_sides[i])
+  ends_of(@walls[try suspects.max_by(i => swing(@walls[i], sides[i]))])
+}
+
+// Returns how many degrees a wall has turned. Shrinking to nothing counts as the most.
+fn swing(wall: Wall, now: Side) -> F64 {
+  if now.from == now.to { 180.0 } else { turn(wall.traced, now.vector()).abs() }
+}
+
+fn Group.puzzle(self, reach: [F64], released: Set<Ends>) -> Puzzle {
   var alignments = List<Alignment>(), odd_walls = List<Wall>()
   for house in @houses {
+    is_bound = house.walls.map(wall => not released.has(ends_of(wall)))
+    is_meant = List.filled_by(
+      house.ring.size,
+      corner => house.is_meant[corner] and is_bound[corner] and is_bound[house.before(corner)],
+    )
+
     var is_aligned = List.filled(house.walls.size, false)
-    for family in families_of(house.walls.map(wall => wall.traced), house.is_meant, @tolerance) {
+    for family in families_of(house.walls.map(wall => wall.traced), is_meant, @tolerance) {
       walls = family.walls.map(i => house.walls[i])
       alignments.push(Alignment { direction: family.direction, walls })
       for i in family.walls { is_aligned[i] = true }

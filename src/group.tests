@@ -56,3 +56,28 @@ test "odd shapes don't move at all" {
     expect nudged(points, [all_of(points)]) == points
   }
 }
+
+test "three nearly square corners don't force the fourth" {
+  // The corners are about 83, 84, 85 and 108 degrees.
+  points = points_at([(0, 0), (4000, 0), (3685, 3000), (289, 2350)])
+  traced = turns_of(points)
+  expect meant_square(traced, 10.0) == [true, true, true, false]
+
+  now = turns_of(nudged(points, [all_of(points)]))
+  expect now[3].is_near(traced[3], 5.0)
+
+  // Squaring any two of the three would spoil another corner.
+  expect [0, 1, 2].count(corner => off_square(now[corner]) < 0.05) == 1
+  expect [0, 1, 2].all(corner => off_square(now[corner]) <= 10.0)
+}
+
+test "squaring a house doesn't force the odd corners of the one next to it" {
+  // The shared wall leans 9 degrees, and the east house's corners on it are 12 from square.
+  points = points_at([(0, 0), (9000, 0), (9317, 2000), (0, 2000), (15_000, 315), (15_000, 2298)])
+  east: Ring = [1, 4, 5, 2]
+  now = nudged(points, [[0, 1, 2, 3], east])
+  for corner in [0, 3] {
+    expect turns_of(outline_at(east, now))[corner]
+      .is_near(turns_of(outline_at(east, points))[corner], 5.0)
+  }
+}
