@@ -1,0 +1,77 @@
+import ./geometry { max_coordinate }
+import ./shapes { points_at }
+
+fn side(from_x: Int, from_y: Int, to_x: Int, to_y: Int) -> Side {
+  Side { from: Point { x: from_x, y: from_y }, to: Point { x: to_x, y: to_y } }
+}
+
+test contact {
+  side(0, 0, 4, 4), side(0, 4, 4, 0) => :cross
+  side(0, 0, 4, 4), side(0, 4, 2, 2) => :touch
+  side(0, 0, 4, 4), side(4, 4, 6, 6) => :touch
+  side(0, 0, 4, 4), side(6, 6, 3, 3) => :along
+  side(0, 0, 4, 4), side(5, 5, 6, 6) => :apart
+  side(0, 0, 4, 4), side(0, 4, 1, 2) => :apart
+}
+
+test "the smallest gap is seen on the longest side" {
+  far = max_coordinate
+  expect contact(side(-far, -far, far, far - 1), side(far - 1, far - 1, 0, far)) == :apart
+  expect contact(side(-far, -far, far, far - 1), side(far - 1, far - 2, 0, far)) == :cross
+}
+
+// On a grid of 3 by 3, sides meet only at sixtieths of their lengths.
+fn samples(of: Side) -> Set<(Int, Int)> {
+  Set.of(
+    List.filled_by(
+      61,
+      i => ((60 - i) * of.from.x + i * of.to.x, (60 - i) * of.from.y + i * of.to.y),
+    )
+  )
+}
+
+test "every pair of sides on a small grid meets as its points say" {
+  sides = List.filled_by(81, n => side(n % 3, n / 3 % 3, n / 9 % 3, n / 27))
+  points = sides.map(samples)
+  for i, a in sides {
+    for j, b in sides {
+      common = points[i].intersection(points[j])
+      is_at_an_end = [a.from, a.to, b.from, b.to].any(end => common.has((60 * end.x, 60 * end.y)))
+      expected: Contact = match common.size {
+        0 => :apart
+        1 => if is_at_an_end { :touch } else { :cross }
+        else => :along
+      }
+
+      expect contact(a, b) == expected
+    }
+  }
+}
+
+// A box with a notch in its north wall, whose tip is at (4, 2).
+const notched: List<Point> = points_at([(0, 0), (8, 0), (8, 4), (6, 4), (4, 2), (2, 4), (0, 4)])
+
+test "a side enters an outline through a wall, through corners or by being inside it" {
+  outline = each(notched, notched.reversed())
+  expect enters(side(-1, 1, 1, 1), outline)
+  expect enters(side(1, 1, 2, 1), outline)
+  expect enters(side(1, 2, 1, 2), outline)
+  expect enters(side(0, 0, 8, 4), outline)
+  expect enters(side(4, 1, 4, 99), outline)
+  expect enters(side(-90, -90, 2, 2), outline)
+  expect enters(side(1, 0, 0, 1), outline)
+}
+
+test "a side that only touches an outline or runs along it doesn't enter" {
+  outline = each(notched, notched.reversed())
+  expect not enters(side(-3, 4, 11, 4), outline)
+  expect not enters(side(4, 2, 4, 99), outline)
+  expect not enters(side(-1, 1, 1, -1), outline)
+  expect not enters(side(-9, 2, -1, 2), outline)
+  expect not sides_of(outline).any(wall => enters(wall, outline))
+}
+
+test "a bow tie crosses itself" {
+  expect crosses_itself(points_at([(0, 0), (4, 4), (4, 0), (0, 4)]))
+  expect not crosses_itself(notched)
+}
