@@ -19,3 +19,5 @@
 - A group with no corner more than about 0.1° from what was meant is neither moved nor listed.
 - A point that's in no outline never moves.
 - No angle changes by more than half the tolerance, unless it's moving toward the square or straight that was meant, and no wobble grows past the tolerance. Where either would happen, a wall at that corner isn't squared, and the rest of the group is.
+- A new touch counts as a crossing, and so does covering a small building or a short path whole. No other clearance is kept.
+- A crossing that was traced doesn't stop a group, as long as it stays between the same two sides or goes away.

@@ -3,6 +3,7 @@
 import ./src/angles { Tolerance }
 import ./src/geometry { Distance, Point, is_within }
 import ./src/layout { Layout }
+import ./src/neighbours { Neighbours }
 import ./src/settle { LeftAlone, settle }
 import ./src/survey { Features, UnknownPoint, ring_of, sites_of }
 
@@ -63,8 +64,10 @@ export fn square(points: [Point], features: Features, options: Options = Options
   features.check(points.size)
   site_of = sites_of(points)
   rings = features.buildings.map(outline => ring_of(outline, site_of))
+  paths = features.paths.map(path => path.map(point => site_of[point]))
+  neighbours = Neighbours.new(rings, paths, points)
   var layout = Layout.new(points, held_sites(features, site_of), options.limit)
-  left_alone = settle(edit layout, rings, options.tolerance)
+  left_alone = settle(edit layout, rings, neighbours, options.tolerance)
   Report { moves: moves_of(layout, site_of, corners_of(features, points.size)), left_alone }
 }
 

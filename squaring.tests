@@ -1,6 +1,6 @@
 import ./src/angles { off_square, turns_of }
-import ./src/group { outline_at }
 import ./src/shapes { all_of, points_at }
+import ./src/survey { outline_at }
 
 // Two wobbly houses side by side, which share the wall from point 1 to point 2.
 const terrace: List<Point> =
@@ -67,4 +67,28 @@ test "a group with a collapsed outline is listed" {
     LeftAlone { buildings: [0, 2], reason: :broken_outline(2) },
     LeftAlone { buildings: [1], reason: :broken_outline(1) },
   ]
+}
+
+test "a group with a bow tie is listed" {
+  report = square(terrace, Features { buildings: [[0, 1, 2, 3], [1, 5, 4, 2]] })
+  expect report.moves.is_empty()
+  expect report.left_alone == [LeftAlone { buildings: [0, 1], reason: :broken_outline(1) }]
+}
+
+test "a group that would cross a footpath stays, and one beside it is squared" {
+  hut = points_at([(9500, 0), (12_000, 60), (12_050, 3000), (9450, 2950)])
+  points = terrace + hut + points_at([(9080, -1000), (8900, 5000)])
+  buildings = houses.buildings + [[6, 7, 8, 9]]
+  expect square(points, Features { buildings }).moved() == all_of(terrace + hut)
+
+  report = square(points, Features { buildings, paths: [[10, 11]] })
+  expect report.moved() == [6, 7, 8, 9]
+  expect report.left_alone == [LeftAlone { buildings: [0, 1], reason: :would_cross(:path(0)) }]
+}
+
+test "a group that would cross a building stays" {
+  points = terrace + points_at([(8920, 3900), (12_000, 3000), (11_000, 6000)])
+  report = square(points, Features { buildings: houses.buildings + [[6, 7, 8]] })
+  expect report.moves.is_empty()
+  expect report.left_alone == [LeftAlone { buildings: [0, 1], reason: :would_cross(:building(2)) }]
 }

@@ -5,7 +5,7 @@ import ./directions { families_of }
 import ./geometry { Point, Side, sides_of }
 import ./layout { Layout }
 import ./solver { Alignment, Puzzle, Wall, solve }
-import ./survey { Ring }
+import ./survey { Ring, outline_at }
 
 // A corner that's within this many degrees is square, for all that a map can show.
 const invisible_wobble = 0.1
@@ -26,8 +26,6 @@ fn House.before(self, corner: Size) -> Size { (corner + @ring.size - 1) % @ring.
 type Ends = (Size, Size)
 
 fn ends_of(wall: Wall) -> Ends { (min(wall.from, wall.to), max(wall.from, wall.to)) }
-
-pub fn outline_at(ring: [Size], points: [Point]) -> List<Point> { ring.map(site => points[site]) }
 
 // Each ring has at least three sites.
 pub fn Group.new(rings: [Ring], traced: [Point], tolerance: Tolerance) -> Group {

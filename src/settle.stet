@@ -1,49 +1,67 @@
 // Squares each group in turn, and says which ones it had to leave alone.
 
 import ./angles { Tolerance }
+import ./contact { crosses_itself }
 import ./group { Group }
 import ./layout { Layout }
-import ./survey { Ring, groups_of }
+import ./neighbours { Neighbours }
+import ./survey { Feature, Ring, groups_of, outline_at }
 
 // Why a group kept its exact coordinates.
 pub type Reason =
-  // This building has fewer than three corners.
+  // Squaring it would make it cross, touch or cover this, which may be one of its own buildings.
+  | would_cross(Feature)
+  // This building crosses itself, or has fewer than three corners.
   | broken_outline(Size)
-  // Its pins and the limit let nothing get squarer.
+  // Its pins, its odd angles and the limit let nothing get squarer.
   | no_room
 
 // A group of attached buildings that kept its exact coordinates.
 pub data LeftAlone { buildings: List<Size>, reason: Reason }
 
-pub fn settle(edit layout: Layout, rings: [Ring], tolerance: Tolerance) -> List<LeftAlone> {
+type Outcome = already_square | nudged | left_alone(Reason)
+
+pub fn settle(
+  edit layout: Layout,
+  rings: [Ring],
+  take neighbours: Neighbours,
+  tolerance: Tolerance,
+) -> List<LeftAlone> {
   claim layout.is_like(old layout)
 
   var left_alone = List<LeftAlone>()
   for buildings in groups_of(rings) {
-    if square_group(edit layout, buildings, rings, tolerance) is some(reason) {
-      left_alone.push(LeftAlone { buildings, reason })
-    }
+    outcome = square_group(edit layout, buildings, rings, edit neighbours, tolerance)
+    if outcome is :left_alone(reason) { left_alone.push(LeftAlone { buildings, reason }) }
   }
 
   left_alone
 }
 
-// Returns why the group was left alone, or none if it was nudged or didn't need to be.
 fn square_group(
   edit layout: Layout,
   buildings: [Size],
   rings: [Ring],
+  edit neighbours: Neighbours,
   tolerance: Tolerance,
-) -> Reason? {
+) -> Outcome {
   claim layout.is_like(old layout)
 
-  if buildings.first_where(building => rings[building].size < 3) is some(building) {
-    return :broken_outline(building)
+  for building in buildings {
+    outline = outline_at(rings[building], layout.traced)
+    if outline.size < 3 or crosses_itself(outline) { return :left_alone(:broken_outline(building)) }
   }
 
-  group = Group.new(buildings.map(building => rings[building]), layout.traced, tolerance)
-  if not group.is_wobbly(layout.traced) { return none }
+  own_rings = buildings.map(building => rings[building])
+  group = Group.new(own_rings, layout.traced, tolerance)
+  if not group.is_wobbly(layout.traced) { return :already_square }
 
   group.nudge(edit layout)
-  if group.sites.all(site => layout.now[site] == layout.traced[site]) { :no_room } else { none }
+  if group.sites.all(site => layout.now[site] == layout.traced[site]) {
+    return :left_alone(:no_room)
+  }
+
+  obstacle = neighbours.find_crossing(own_rings, layout) else return :nudged
+  for site in group.sites { layout.put_back(site) }
+  :left_alone(:would_cross(obstacle))
 }

@@ -92,6 +92,8 @@ pub fn ring_of(outline: [Size], site_of: [Size]) -> Ring {
   ring
 }
 
+pub fn outline_at(ring: [Size], points: [Point]) -> List<Point> { ring.map(site => points[site]) }
+
 // Returns the buildings in each group of those that are joined by their sites. The groups, and
 // the buildings in each, are in the editor's order.
 pub fn groups_of(rings: [Ring]) -> List<List<Size>> {

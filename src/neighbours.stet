@@ -1,0 +1,79 @@
+// Finds what a moved building has run into. Everything is compared with how it was traced, so a
+// crossing that the mapper drew doesn't count.
+
+import ./box_tree { Bounds, BoxTree }
+import ./contact { contact, enters }
+import ./geometry { Point, Side, sides_of }
+import ./layout { Layout }
+import ./survey { Feature, Ring, outline_at }
+
+// A building, or one side of a path. That's a ring of two sites, with nothing inside it.
+data Shape { feature: Feature, ring: Ring }
+
+// The tree has the shapes as they were traced. None has moved more than `farthest` along an axis.
+pub type Neighbours { shapes: List<Shape>, tree: BoxTree, farthest: Int = 0 }
+
+// The buildings and the paths are lists of sites.
+pub fn Neighbours.new(buildings: [Ring], paths: [List<Size>], traced: [Point]) -> Neighbours {
+  var shapes = List<Shape>()
+  for index, ring in buildings {
+    if not ring.is_empty() { shapes.push(Shape { feature: :building(index), ring }) }
+  }
+
+  for index, path in paths {
+    if path.size == 1 { shapes.push(Shape { feature: :path(index), ring: path }) }
+    for i in 1..path.size {
+      shapes.push(Shape { feature: :path(index), ring: path[i - 1..=i] })
+    }
+  }
+
+  boxes = shapes.map(shape => Bounds.around(outline_at(shape.ring, traced)))
+  Neighbours { shapes, tree: BoxTree.new(boxes) }
+}
+
+// Returns something that these buildings newly cross, touch or cover. Call it whenever buildings
+// have moved, since it's also how the search learns to look farther.
+pub fn Neighbours.find_crossing(edit self, moved: [Ring], layout: Layout) -> Feature? {
+  for ring in moved {
+    for site in ring {
+      (from, to) = (layout.traced[site], layout.now[site])
+      @farthest = max(@farthest, max((to.x - from.x).abs(), (to.y - from.y).abs()))
+    }
+  }
+
+  for ring in moved {
+    building = Change.new(ring, layout)
+    for near in @tree.meeting(Bounds.around(building.now).grown(@farthest)) {
+      shape = @shapes[near]
+      if building.runs_into(Change.new(shape.ring, layout)) { return shape.feature }
+    }
+  }
+
+  none
+}
+
+// A shape before and after.
+data Change { traced: List<Point>, now: List<Point>, sides: List<SideChange> }
+data SideChange { traced: Side, now: Side }
+
+fn Change.new(ring: Ring, layout: Layout) -> Change {
+  (traced, now) = (outline_at(ring, layout.traced), outline_at(ring, layout.now))
+  (before, after) = (sides_of(traced), sides_of(now))
+  sides = List.filled_by(ring.size, i => SideChange { traced: before[i], now: after[i] })
+  Change { traced, now, sides }
+}
+
+// `other` may be the same shape.
+fn Change.runs_into(self, other: Change) -> Bool {
+  for a in @sides {
+    for b in other.sides {
+      if contact(a.now, b.now).is_worse_than(contact(a.traced, b.traced)) { return true }
+    }
+  }
+
+  @now != other.now and (@gets_inside(other) or other.gets_inside(self))
+}
+
+fn Change.gets_inside(self, other: Change) -> Bool {
+  @sides.any(side => enters(side.now, other.now) and not enters(side.traced, other.traced))
+}
