@@ -21,3 +21,4 @@
 - No angle changes by more than half the tolerance, unless it's moving toward the square or straight that was meant, and no wobble grows past the tolerance. Where either would happen, a wall at that corner isn't squared, and the rest of the group is.
 - A new touch counts as a crossing, and so does covering a small building or a short path whole. No other clearance is kept.
 - A crossing that was traced doesn't stop a group, as long as it stays between the same two sides or goes away.
+- A wall that lies exactly along another wall or a path, but doesn't have the same two ends, stays put. That doesn't make its buildings one group.

@@ -66,7 +66,8 @@ export fn square(points: [Point], features: Features, options: Options = Options
   rings = features.buildings.map(outline => ring_of(outline, site_of))
   paths = features.paths.map(path => path.map(point => site_of[point]))
   neighbours = Neighbours.new(rings, paths, points)
-  var layout = Layout.new(points, held_sites(features, site_of), options.limit)
+  is_held = held_sites(features, site_of, neighbours.ends_of_unjoined_walls(points))
+  var layout = Layout.new(points, is_held, options.limit)
   left_alone = settle(edit layout, rings, neighbours, options.tolerance)
   Report { moves: moves_of(layout, site_of, corners_of(features, points.size)), left_alone }
 }
@@ -79,7 +80,7 @@ spec fn has_move(moves: [Move], point: Int, to: Point) -> Bool {
   any move in moves { move.point == point and move.to == to }
 }
 
-fn held_sites(features: Features, site_of: [Size]) -> List<Bool> {
+fn held_sites(features: Features, site_of: [Size], wall_ends: [Size]) -> List<Bool> {
   proved require features.fit(site_of.size)
   proved require every site in site_of { site < site_of.size }
 
@@ -90,6 +91,7 @@ fn held_sites(features: Features, site_of: [Size]) -> List<Bool> {
   }
 
   var is_held = List.filled(site_of.size, false)
+  for site in wall_ends { is_held[site] = true }
   for pin in features.pinned { is_held[site_of[pin]] = true }
   for path in features.paths {
     for point in path { is_held[site_of[point]] = true }

@@ -92,3 +92,17 @@ test "a group that would cross a building stays" {
   expect report.moves.is_empty()
   expect report.left_alone == [LeftAlone { buildings: [0, 1], reason: :would_cross(:building(2)) }]
 }
+
+test "a wall that's shared without its corners stays put, and both houses are squared to it" {
+  points = points_at([(40, -90), (5000, 0), (5000, 6000), (-60, 6110)])
+    + points_at([(5000, 1000), (9000, 880), (8900, 3950), (5000, 4000)])
+  buildings: List<List<Size>> = [[0, 1, 2, 3], [4, 5, 6, 7]]
+  report = square(points, Features { buildings })
+  expect report.moved() == [0, 3, 5, 6]
+  expect buildings.all(house => is_square(house, report.applied_to(points)))
+}
+
+test "a wall that a path runs along stays put" {
+  points = points_at([(0, 0), (5000, 0), (5130, 4000), (-60, 4110), (-900, 0), (7000, 0)])
+  expect square(points, Features { buildings: [[0, 1, 2, 3]], paths: [[4, 5]] }).moved() == [2, 3]
+}

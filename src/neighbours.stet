@@ -31,6 +31,33 @@ pub fn Neighbours.new(buildings: [Ring], paths: [List<Size>], traced: [Point]) -
   Neighbours { shapes, tree: BoxTree.new(boxes) }
 }
 
+// Returns the ends of the walls that run along another wall or a path, without having the same two
+// ends. Once such a wall has turned, there may be no point of the grid on it for the other to end
+// at, so it can only stay shared by staying put.
+pub fn Neighbours.ends_of_unjoined_walls(self, traced: [Point]) -> List<Size> {
+  var ends = List<Size>()
+  for shape in @shapes {
+    if shape.feature is :path(_) { continue }
+
+    outline = outline_at(shape.ring, traced)
+    walls = sides_of(outline)
+    for near in @tree.meeting(Bounds.around(outline)) {
+      others = sides_of(outline_at(@shapes[near].ring, traced))
+      for i, wall in walls {
+        if others.any(other => is_unjoined(wall, other)) {
+          ends.extend([shape.ring[i], shape.ring[(i + 1) % walls.size]])
+        }
+      }
+    }
+  }
+
+  ends
+}
+
+fn is_unjoined(a: Side, b: Side) -> Bool {
+  contact(a, b) == :along and a != b and a != Side { from: b.to, to: b.from }
+}
+
 // Returns something that these buildings newly cross, touch or cover. Call it whenever buildings
 // have moved, since it's also how the search learns to look farther.
 pub fn Neighbours.find_crossing(edit self, moved: [Ring], layout: Layout) -> Feature? {
