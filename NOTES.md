@@ -22,3 +22,4 @@
 - A new touch counts as a crossing, and so does covering a small building or a short path whole. No other clearance is kept.
 - A crossing that was traced doesn't stop a group, as long as it stays between the same two sides or goes away.
 - A wall that lies exactly along another wall or a path, but doesn't have the same two ends, stays put. That doesn't make its buildings one group.
+- Groups take turns in the editor's order, and each has to clear the others where they then are. One that's blocked tries again if the building in its way is squared. Two that block each other are both left alone.

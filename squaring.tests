@@ -106,3 +106,18 @@ test "a wall that a path runs along stays put" {
   points = points_at([(0, 0), (5000, 0), (5130, 4000), (-60, 4110), (-900, 0), (7000, 0)])
   expect square(points, Features { buildings: [[0, 1, 2, 3]], paths: [[4, 5]] }).moved() == [2, 3]
 }
+
+test "a house is squared once the neighbour in its way has been" {
+  // The east house bulges into a dent in the west one, which can't be straightened until it's gone.
+  points = points_at([(0, 0), (5000, 0), (4750, 6000), (5000, 12_000), (0, 12_000)])
+    + points_at([(5200, 0), (9000, 0), (9000, 12_000), (5200, 12_000), (4800, 6000)])
+  buildings: List<List<Size>> = [[0, 1, 2, 3, 4], [5, 6, 7, 8, 9]]
+  report = square(points, Features { buildings })
+  expect report.left_alone.is_empty()
+  expect buildings.all(house => is_square(house, report.applied_to(points)))
+
+  expect square(points, Features { buildings, pinned: buildings[1] }).left_alone == [
+    LeftAlone { buildings: [0], reason: :would_cross(:building(1)) },
+    LeftAlone { buildings: [1], reason: :no_room },
+  ]
+}

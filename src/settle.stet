@@ -29,10 +29,31 @@ pub fn settle(
 ) -> List<LeftAlone> {
   claim layout.is_like(old layout)
 
+  groups = groups_of(rings)
+  var reasons = List<Reason?>.filled(groups.size, none)
+
+  // A building that's in the way may yet be squared out of it. The groups that it blocked then get
+  // another turn.
+  var turns = List.filled_by(groups.size, i => i), next = 0
+  var blocked_by = List.filled(rings.size, List<Int>())
+  while turns.get(next) is some(turn) {
+    next += 1
+    match square_group(edit layout, groups[turn], rings, edit neighbours, tolerance) {
+      :already_square => {}
+      :nudged => {
+        reasons[turn] = none
+        for building in groups[turn] { turns.extend(blocked_by[building]) }
+      }
+      :left_alone(reason) => {
+        reasons[turn] = reason
+        if reason is :would_cross(:building(building)) { blocked_by[building].push(turn) }
+      }
+    }
+  }
+
   var left_alone = List<LeftAlone>()
-  for buildings in groups_of(rings) {
-    outcome = square_group(edit layout, buildings, rings, edit neighbours, tolerance)
-    if outcome is :left_alone(reason) { left_alone.push(LeftAlone { buildings, reason }) }
+  for i, buildings in groups {
+    if reasons[i] is some(reason) { left_alone.push(LeftAlone { buildings, reason }) }
   }
 
   left_alone
