@@ -2,7 +2,7 @@
 
 ## Open questions about the spec
 - **What are the coordinates?** The spec doesn't say. They're whole millimetres on a flat map, so that "crosses" and "keeps its exact coordinates" need no tolerance. An editor that stores degrees projects them first. If it rounds the answer to a coarser grid, it can undo the guarantees by as much as it rounds.
-- **What if squaring needs more than the limit?** The spec says "nudges toward", so a group is made as square as the limit and its pins allow. It isn't left alone for that.
+- **What if squaring needs more than the limit?** The spec says "nudges toward", so a group is made as square as the limit and its pins allow. It isn't left alone for that, and its buildings that still wobble are listed in `partly_squared`.
 - **May a path move?** No. A point that a path shares with a building counts as pinned.
 
 ## Rules that must always hold

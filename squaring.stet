@@ -22,6 +22,9 @@ pub data Report {
   moves: List<Move>,
   // The groups that couldn't be squared, in order of their first buildings.
   left_alone: List<LeftAlone>,
+  // The buildings in the other groups that still have a wobble, in order. Squaring it would have
+  // broken the limit, moved a pin or forced an odd angle.
+  partly_squared: List<Size>,
 }
 
 // Works out how to square the buildings. It changes nothing: the editor applies the moves.
@@ -68,8 +71,12 @@ export fn square(points: [Point], features: Features, options: Options = Options
   neighbours = Neighbours.new(rings, paths, points)
   is_held = held_sites(features, site_of, neighbours.ends_of_unjoined_walls(points))
   var layout = Layout.new(points, is_held, options.limit)
-  left_alone = settle(edit layout, rings, neighbours, options.tolerance)
-  Report { moves: moves_of(layout, site_of, corners_of(features, points.size)), left_alone }
+  leftovers = settle(edit layout, rings, neighbours, options.tolerance)
+  Report {
+    moves: moves_of(layout, site_of, corners_of(features, points.size)),
+    left_alone: leftovers.left_alone,
+    partly_squared: leftovers.partly_squared,
+  }
 }
 
 spec fn is_in_order(moves: [Move]) -> Bool {

@@ -7,6 +7,7 @@ const terrace: List<Point> =
   points_at([(40, -90), (5000, 70), (5130, 4000), (-60, 4110), (9000, -120), (8900, 3950)])
 
 const houses = Features { buildings: [[0, 1, 2, 3], [1, 4, 5, 2]] }
+const nothing_to_do = Report { moves: [], left_alone: [], partly_squared: [] }
 
 fn Report.applied_to(self, points: [Point]) -> List<Point> {
   var now = copy points
@@ -24,11 +25,12 @@ test "attached houses are squared, and then there's nothing more to do" {
   report = square(terrace, houses)
   now = report.applied_to(terrace)
   expect report.left_alone.is_empty() and houses.buildings.all(house => is_square(house, now))
-  expect square(now, houses) == Report { moves: [], left_alone: [] }
+  expect report.partly_squared.is_empty()
+  expect square(now, houses) == nothing_to_do
 }
 
 test "an empty map needs nothing" {
-  expect square([], Features { buildings: [] }) == Report { moves: [], left_alone: [] }
+  expect square([], Features { buildings: [] }) == nothing_to_do
 }
 
 test "an index past the point array is refused" {
@@ -55,7 +57,11 @@ test "a point that's in no outline stays, even on a corner" {
 }
 
 test "a group that can't move is listed" {
-  stuck = Report { moves: [], left_alone: [LeftAlone { buildings: [0, 1], reason: :no_room }] }
+  stuck = Report {
+    ..nothing_to_do,
+    left_alone: [LeftAlone { buildings: [0, 1], reason: :no_room }],
+  }
+
   expect square(terrace, Features { ..houses, pinned: all_of(terrace) }) == stuck
   expect square(terrace, houses, Options { limit: 0 }) == stuck
 }
@@ -120,4 +126,15 @@ test "a house is squared once the neighbour in its way has been" {
     LeftAlone { buildings: [0], reason: :would_cross(:building(1)) },
     LeftAlone { buildings: [1], reason: :no_room },
   ]
+}
+
+test "houses that the limit keeps from being square are nudged, and listed" {
+  report = square(terrace, houses, Options { limit: 30 })
+  expect report.moved() == all_of(terrace) and report.left_alone.is_empty()
+  expect report.partly_squared == [0, 1]
+}
+
+test "a house that's pinned askew is listed, and its neighbour is still squared" {
+  report = square(terrace, Features { ..houses, pinned: [1, 4, 5, 2] })
+  expect report.partly_squared == [1] and is_square([0, 1, 2, 3], report.applied_to(terrace))
 }

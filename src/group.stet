@@ -44,9 +44,10 @@ pub fn Group.new(rings: [Ring], traced: [Point], tolerance: Tolerance) -> Group 
   Group { sites: numbers.keys(), houses, tolerance }
 }
 
-// Returns whether a corner that was meant to be square or straight isn't, at these points.
-pub fn Group.is_wobbly(self, points: [Point]) -> Bool {
-  @houses.any(house => house.is_wobbly(points))
+// Returns the positions of the rings that have a corner that was meant to be square or straight,
+// and isn't at these points.
+pub fn Group.wobbly_rings(self, points: [Point]) -> List<Int> {
+  List.filled_by(@houses.size, i => i).filter(i => @houses[i].is_wobbly(points))
 }
 
 fn House.is_wobbly(self, points: [Point]) -> Bool {

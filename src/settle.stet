@@ -19,18 +19,21 @@ pub type Reason =
 // A group of attached buildings that kept its exact coordinates.
 pub data LeftAlone { buildings: List<Size>, reason: Reason }
 
-type Outcome = already_square | nudged | left_alone(Reason)
+pub data Leftovers { left_alone: List<LeftAlone>, partly_squared: List<Size> }
+
+// `nudged` has the buildings that are still wobbly.
+type Outcome = already_square | nudged(List<Size>) | left_alone(Reason)
 
 pub fn settle(
   edit layout: Layout,
   rings: [Ring],
   take neighbours: Neighbours,
   tolerance: Tolerance,
-) -> List<LeftAlone> {
+) -> Leftovers {
   claim layout.is_like(old layout)
 
   groups = groups_of(rings)
-  var reasons = List<Reason?>.filled(groups.size, none)
+  var reasons = List<Reason?>.filled(groups.size, none), partly_squared = List<Size>()
 
   // A building that's in the way may yet be squared out of it. The groups that it blocked then get
   // another turn.
@@ -40,8 +43,9 @@ pub fn settle(
     next += 1
     match square_group(edit layout, groups[turn], rings, edit neighbours, tolerance) {
       :already_square => {}
-      :nudged => {
+      :nudged(wobbly) => {
         reasons[turn] = none
+        partly_squared.extend(wobbly)
         for building in groups[turn] { turns.extend(blocked_by[building]) }
       }
       :left_alone(reason) => {
@@ -56,7 +60,7 @@ pub fn settle(
     if reasons[i] is some(reason) { left_alone.push(LeftAlone { buildings, reason }) }
   }
 
-  left_alone
+  Leftovers { left_alone, partly_squared: partly_squared.sorted() }
 }
 
 fn square_group(
@@ -75,14 +79,17 @@ fn square_group(
 
   own_rings = buildings.map(building => rings[building])
   group = Group.new(own_rings, layout.traced, tolerance)
-  if not group.is_wobbly(layout.traced) { return :already_square }
+  if group.wobbly_rings(layout.traced).is_empty() { return :already_square }
 
   group.nudge(edit layout)
   if group.sites.all(site => layout.now[site] == layout.traced[site]) {
     return :left_alone(:no_room)
   }
 
-  obstacle = neighbours.find_crossing(own_rings, layout) else return :nudged
-  for site in group.sites { layout.put_back(site) }
-  :left_alone(:would_cross(obstacle))
+  if neighbours.find_crossing(own_rings, layout) is some(obstacle) {
+    for site in group.sites { layout.put_back(site) }
+    return :left_alone(:would_cross(obstacle))
+  }
+
+  :nudged(group.wobbly_rings(layout.now).map(i => buildings[i]))
 }
