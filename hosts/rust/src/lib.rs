@@ -1,5 +1,7 @@
 //! A small map editor. It keeps the map and the undo history, and the library does the squaring.
 
+pub mod sample;
+
 use stet_squaring::{square, stet, Features, Move, Options, Point, Report, UnknownPoint};
 
 pub struct Editor {

@@ -1,0 +1,136 @@
+//! Made-up maps with a shaky hand, for the demo and the tests.
+
+use std::f64::consts::TAU;
+use stet_squaring::{Features, Point};
+
+/// A linear congruential generator, so that a seed always gives the same map.
+pub struct Dice(pub u64);
+
+impl Dice {
+    pub fn between(&mut self, low: f64, high: f64) -> f64 {
+        self.0 = self.0.wrapping_mul(6364136223846793005).wrapping_add(1442695040888963407);
+        low + (high - low) * (self.0 >> 11) as f64 / (1u64 << 53) as f64
+    }
+
+    pub fn below(&mut self, count: usize) -> usize {
+        self.between(0.0, count as f64) as usize
+    }
+}
+
+/// Traces shapes that are given in metres, around a movable origin.
+pub struct Tracer {
+    pub points: Vec<Point>,
+    pub features: Features,
+    dice: Dice,
+    /// How far a click may miss along each axis, in metres.
+    wobble: f64,
+    origin: (f64, f64),
+    tilt: f64,
+}
+
+/// Kibera, in UTM metres.
+const KIBERA: (f64, f64) = (253_800.0, 9_854_700.0);
+
+/// The width of a plot, with its share of the footpaths, in metres.
+const PLOT: f64 = 14.0;
+
+impl Tracer {
+    pub fn new(seed: u64, wobble: f64) -> Self {
+        let features = Features::with_defaults(Vec::new());
+        Self { points: Vec::new(), features, dice: Dice(seed), wobble, origin: KIBERA, tilt: 0.3 }
+    }
+
+    fn click(&mut self, (x, y): (f64, f64)) -> usize {
+        let (sin, cos) = self.tilt.sin_cos();
+        let mut miss = || self.dice.between(-self.wobble, self.wobble);
+        let east = self.origin.0 + x * cos - y * sin + miss();
+        let north = self.origin.1 + x * sin + y * cos + miss();
+        self.points.push(Point { x: (east * 1000.0) as i64, y: (north * 1000.0) as i64 });
+        self.points.len() - 1
+    }
+
+    fn clicks(&mut self, places: &[(f64, f64)]) -> Vec<usize> {
+        places.iter().map(|&place| self.click(place)).collect()
+    }
+
+    /// Traces buildings that have their corners among the same places.
+    fn buildings(&mut self, places: &[(f64, f64)], outlines: &[&[usize]]) {
+        let clicks = self.clicks(places);
+        for outline in outlines {
+            self.features.buildings.push(outline.iter().map(|&i| clicks[i]).collect());
+        }
+    }
+
+    pub fn building(&mut self, outline: &[(f64, f64)]) {
+        let outline = self.clicks(outline);
+        self.features.buildings.push(outline);
+    }
+
+    /// Traces rows of attached houses, with the given width and depth in all.
+    pub fn block(&mut self, columns: usize, rows: usize, (width, depth): (f64, f64)) {
+        let first = self.points.len();
+        for row in 0..=rows {
+            for column in 0..=columns {
+                let (x, y) = (column as f64 / columns as f64, row as f64 / rows as f64);
+                self.click(((x - 0.5) * width, (y - 0.5) * depth));
+            }
+        }
+        for row in 0..rows {
+            for column in 0..columns {
+                let south = first + row * (columns + 1) + column;
+                let north = south + columns + 1;
+                self.features.buildings.push(vec![south, south + 1, north + 1, north]);
+            }
+        }
+    }
+
+    #[rustfmt::skip]
+    fn plot(&mut self) {
+        match self.dice.below(8) {
+            // Three staggered houses.
+            0 | 1 => self.buildings(
+                &[(-6.5, -6.5), (0.0, -6.5), (0.0, -3.0), (0.0, 1.0), (-3.0, 1.0), (-6.5, 1.0),
+                  (6.5, -3.0), (6.5, 6.5), (0.0, 6.5), (-3.0, 6.5)],
+                &[&[0, 1, 2, 3, 4, 5], &[2, 6, 7, 8, 3], &[4, 3, 8, 9]],
+            ),
+            // A shop with a cut corner, and a slanted lean-to.
+            2 => self.buildings(
+                &[(-6.5, -6.5), (1.0, -6.5), (1.0, 6.5), (-3.5, 6.5), (-6.5, 3.5), (6.5, -6.5),
+                  (6.5, 3.0)],
+                &[&[0, 1, 2, 3, 4], &[1, 5, 6, 2]],
+            ),
+            // A round hut, in the corner of an L.
+            3 => {
+                self.building(&[(-6.5, -6.5), (6.5, -6.5), (6.5, -2.0), (-2.0, -2.0), (-2.0, 6.5),
+                                (-6.5, 6.5)]);
+                let angles = (0..14).map(|i| f64::from(i) * TAU / 14.0);
+                let hut: Vec<_> = angles.map(|a| (2.4 + 3.8 * a.cos(), 2.4 + 3.8 * a.sin())).collect();
+                self.building(&hut);
+            }
+            _ => {
+                let (columns, rows) = (2 + self.dice.below(2), 1 + self.dice.below(3));
+                self.block(columns, rows, (13.0, 13.0));
+            }
+        }
+    }
+
+    /// Traces a square of tightly packed plots, with a footpath beside each row and a few pins.
+    pub fn settlement(&mut self, plots_across: usize) {
+        for row in 0..plots_across {
+            for column in 0..plots_across {
+                self.origin = (KIBERA.0 + PLOT * column as f64, KIBERA.1 + PLOT * row as f64);
+                self.tilt = self.dice.between(-0.05, 0.05);
+                self.plot();
+                if self.dice.below(4) == 0 {
+                    self.features.pinned.push(self.points.len() - 1);
+                }
+            }
+
+            (self.origin.0, self.tilt) = (KIBERA.0 - PLOT / 2.0, 0.0);
+            let places: Vec<_> =
+                (0..=plots_across).map(|i| (PLOT * i as f64, PLOT / 2.0)).collect();
+            let path = self.clicks(&places);
+            self.features.paths.push(path);
+        }
+    }
+}
