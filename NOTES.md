@@ -14,7 +14,7 @@
 6. A group that's left alone keeps its exact coordinates, and is listed.
 
 ## Other rules
-- Three or more gentle corners in a row (under 30° each) are a curve if their sides' headings differ by more than twice the tolerance. A curve isn't straightened.
+- Three or more gentle corners in a row (under 40° each) are a curve if their sides' headings differ by more than twice the tolerance. So is a whole outline that never turns by 60°. A curve isn't straightened.
 - Buildings are attached if they have a corner at the same place, even under two indexes. Such corners move together, and a pin or a path on one holds them all.
 - A group with no corner more than about 0.1° from what was meant is neither moved nor listed.
 - A point that's in no outline never moves.

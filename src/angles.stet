@@ -6,8 +6,12 @@ import ./geometry { Point, Vector, sides_of }
 // the corners of a hexagon would count.
 pub type Tolerance = F64 where 1.0 <= it < 30.0
 
-// A corner that turns less than this may be part of a curve.
-const gentle_turn = 30.0
+// A corner that turns less than this may be part of a curve. It's under 45, so that a cut
+// corner isn't taken for one.
+const gentle_turn = 40.0
+
+// An outline that never turns this much is round, however unevenly it was traced.
+const sharp_turn = 60.0
 
 // Fewer gentle corners than this in a row are kinks in a wall, and not a curve.
 const corners_in_a_curve = 3
@@ -27,6 +31,8 @@ pub fn off_square(turn: F64) -> F64 { min(turn.abs(), (turn.abs() - 90.0).abs())
 
 // Returns whether each corner was meant to be square or straight.
 pub fn meant_square(turns: [F64], tolerance: Tolerance) -> List<Bool> {
+  if turns.all(turn => turn.abs() < sharp_turn) { return List.filled(turns.size, false) }
+
   var is_meant = turns.map(turn => off_square(turn) <= tolerance)
   for run in runs_between(turns.map(turn => turn.abs() >= gentle_turn)) {
     gentle = run.filter(corner => turns[corner].abs() < gentle_turn)

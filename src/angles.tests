@@ -25,6 +25,11 @@ test "no corner of a round hut was meant to be straight" {
   expect not meant(round_hut(each(8, 16, 40, 100), 3000.0)).has(true)
 }
 
+test "a round hut that was traced unevenly has no straight corner either" {
+  turns = [29.0, 31.0, 43.0, 8.0, 41.0, 33.0, 25.0, 44.0, 36.0, 38.0, 32.0]
+  expect not meant_square(turns, 10.0).has(true)
+}
+
 test "a bowed front stays a curve between its square corners" {
   turns = [90.0, 90.0, 76.0, 7.0, 7.0, -1.0, 8.0, 7.0, 76.0]
   expect meant_square(turns, 10.0) == [true, true, false, false, false, false, false, false, false]
