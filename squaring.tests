@@ -138,3 +138,14 @@ test "a house that's pinned askew is listed, and its neighbour is still squared"
   report = square(terrace, Features { ..houses, pinned: [1, 4, 5, 2] })
   expect report.partly_squared == [1] and is_square([0, 1, 2, 3], report.applied_to(terrace))
 }
+
+test "any points and options get an answer" (points: [Point; 7], options: Options) {
+  features = Features { buildings: [[0, 1, 2, 3], [1, 4, 2]], paths: [[5, 6]] }
+  expect square(points, features, options) succeeds
+}
+
+test "a building as large as the map is no trouble" {
+  far = 100_000_000_000
+  points = points_at([(-far, -far), (far, 9000 - far), (far, far), (-far, far - 3_000_000_000)])
+  expect square(points, Features { buildings: [all_of(points)] }, Options { limit: far }) succeeds
+}

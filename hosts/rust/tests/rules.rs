@@ -1,0 +1,223 @@
+//! Checks the rules in NOTES.md on many maps, slowly, and with none of the library's geometry.
+
+use editor::sample::{Dice, Tracer};
+use editor::Editor;
+use stet_squaring::{Features, Options, Point, Report};
+
+type Side = (Point, Point);
+
+fn place_list(indexes: &[usize], points: &[Point]) -> Vec<Point> {
+    indexes.iter().map(|&i| points[i]).collect()
+}
+
+/// Returns the indexes of an outline's corners, without those that were clicked twice.
+fn corners(outline: &[usize], traced: &[Point]) -> Vec<usize> {
+    let next = |i: usize| outline[(i + 1) % outline.len()];
+    (0..outline.len()).filter(|&i| traced[outline[i]] != traced[next(i)]).map(next).collect()
+}
+
+fn index_pairs(ring: &[usize]) -> impl Iterator<Item = (usize, usize)> + '_ {
+    (0..ring.len()).map(|i| (ring[i], ring[(i + 1) % ring.len()]))
+}
+
+/// Returns the angle to the left of an outline at each corner, from 0 to 360 degrees.
+fn angles(ring: &[Point]) -> Vec<f64> {
+    let heading = |a: Point, b: Point| ((b.y - a.y) as f64).atan2((b.x - a.x) as f64).to_degrees();
+    let n = ring.len();
+    let angle = |i| heading(ring[i], ring[(i + n - 1) % n]) - heading(ring[i], ring[(i + 1) % n]);
+    (0..n).map(|i| angle(i).rem_euclid(360.0)).collect()
+}
+
+fn off_square(angle: f64) -> f64 {
+    [90.0, 180.0, 270.0].map(|meant| (angle - meant).abs()).into_iter().fold(360.0, f64::min)
+}
+
+#[derive(Debug, PartialEq, PartialOrd)]
+enum Meeting {
+    Apart,
+    AtAnEnd,
+    Along,
+    Through,
+}
+
+/// Solves a + s(b - a) = c + t(d - c), where the library compares orientations.
+fn meeting((a, b): Side, (c, d): Side) -> Meeting {
+    let minus = |p: Point, q: Point| (i128::from(p.x - q.x), i128::from(p.y - q.y));
+    let cross = |u: (i128, i128), v: (i128, i128)| u.0 * v.1 - u.1 * v.0;
+    let (u, v, w) = (minus(b, a), minus(d, c), minus(c, a));
+    let (whole, s, t) = (cross(u, v), cross(w, v), cross(w, u));
+    if whole == 0 {
+        let (start, end) = (a.min(b).max(c.min(d)), a.max(b).min(c.max(d)));
+        return match (s == 0 && t == 0 && start <= end, start == end) {
+            (false, _) => Meeting::Apart,
+            (true, true) => Meeting::AtAnEnd,
+            (true, false) => Meeting::Along,
+        };
+    }
+
+    let (s, t, whole) = (s * whole.signum(), t * whole.signum(), whole.abs());
+    if s.min(t) > 0 && s.max(t) < whole {
+        Meeting::Through
+    } else if s.min(t) >= 0 && s.max(t) <= whole {
+        Meeting::AtAnEnd
+    } else {
+        Meeting::Apart
+    }
+}
+
+/// Returns whether a ring goes around a point an odd number of times. The point isn't on it.
+fn is_inside(point: Point, ring: &[usize], points: &[Point]) -> bool {
+    let bearing = |p: Point| ((p.y - point.y) as f64).atan2((p.x - point.x) as f64).to_degrees();
+    let sweep = |(a, b)| (bearing(points[b]) - bearing(points[a]) + 540.0) % 360.0 - 180.0;
+    (index_pairs(ring).map(sweep).sum::<f64>() / 360.0).round() % 2.0 != 0.0
+}
+
+/// Squares a map, checks every rule, and returns the report and the new points.
+fn square_by_the_rules(traced: &[Point], map: &Features, options: Options) -> (Report, Vec<Point>) {
+    let mut editor = Editor::new(traced.to_vec(), map.clone());
+    let report = editor.square(&options).unwrap();
+    let now = editor.points().to_vec();
+    let rings: Vec<_> = map.buildings.iter().map(|outline| corners(outline, traced)).collect();
+
+    for (from, to) in traced.iter().zip(&now) {
+        assert!((from.x - to.x).pow(2) + (from.y - to.y).pow(2) <= options.limit.pow(2));
+    }
+    for &point in map.pinned.iter().chain(map.paths.iter().flatten()) {
+        assert_eq!(now[point], traced[point], "a pin or a path moved");
+    }
+
+    for ring in &rings {
+        let before = angles(&place_list(ring, traced));
+        for (before, after) in before.into_iter().zip(angles(&place_list(ring, &now))) {
+            if off_square(before) > options.tolerance + 1e-9 {
+                let change = (after - before).abs();
+                assert!(change <= options.tolerance / 2.0 + 1e-9, "{before} became {after}");
+            }
+        }
+    }
+
+    let walls = rings.iter().flat_map(|ring| index_pairs(ring));
+    let steps = map.paths.iter().flat_map(|path| path.windows(2).map(|pair| (pair[0], pair[1])));
+    let sides: Vec<_> = walls.chain(steps).collect();
+    for (i, &(a, b)) in sides.iter().enumerate() {
+        for &(c, d) in &sides[..i] {
+            let before = meeting((traced[a], traced[b]), (traced[c], traced[d]));
+            let after = meeting((now[a], now[b]), (now[c], now[d]));
+            assert!(after <= before, "{a}-{b} and {c}-{d} went from {before:?} to {after:?}");
+            assert!(before != Meeting::Along || after == before, "{a}-{b} parted from {c}-{d}");
+        }
+    }
+
+    // A side that's clear of a building's walls has to stay clear, but it could be swallowed whole.
+    for ring in &rings {
+        for &(a, b) in sides.iter().filter(|(a, _)| is_inside(now[*a], ring, &now)) {
+            let meets = |(c, d)| meeting((traced[a], traced[b]), (traced[c], traced[d]));
+            let was_clear = index_pairs(ring).all(|wall| meets(wall) == Meeting::Apart);
+            assert!(!was_clear || is_inside(traced[a], ring, traced), "{a}-{b} was swallowed");
+        }
+    }
+
+    for group in &report.left_alone {
+        let own: Vec<_> = group.buildings.iter().flat_map(|&i| map.buildings[i].clone()).collect();
+        let places = place_list(&own, traced);
+        assert_eq!(place_list(&own, &now), places, "a group that was left alone moved");
+        for (index, outline) in map.buildings.iter().enumerate() {
+            let is_attached = outline.iter().any(|&point| places.contains(&traced[point]));
+            assert!(!is_attached || group.buildings.contains(&index), "a group is incomplete");
+        }
+    }
+
+    editor.undo();
+    assert_eq!(editor.points(), traced);
+    (report, now)
+}
+
+#[test]
+fn settlements_keep_the_rules_and_come_out_square() {
+    let (mut buildings, mut listed) = (0, 0);
+    for seed in 0..150 {
+        let mut tracer = Tracer::new(seed, 0.15);
+        tracer.settlement(5);
+        let (traced, map) = (tracer.points, tracer.features);
+        let (report, now) = square_by_the_rules(&traced, &map, Options::default());
+
+        for (index, outline) in map.buildings.iter().enumerate() {
+            buildings += 1;
+            let is_round_hut = outline.len() == 14;
+            if is_round_hut {
+                assert_eq!(place_list(outline, &now), place_list(outline, &traced));
+                continue;
+            }
+
+            let is_left = report.left_alone.iter().any(|group| group.buildings.contains(&index));
+            if is_left || report.partly_squared.contains(&index) {
+                listed += 1;
+                continue;
+            }
+
+            let before = angles(&place_list(outline, &traced));
+            for (before, after) in before.into_iter().zip(angles(&place_list(outline, &now))) {
+                assert!(off_square(before) > 10.0 || off_square(after) < 0.2, "seed {seed}");
+            }
+        }
+    }
+    assert!(listed * 20 < buildings, "{listed} of {buildings} buildings weren't squared");
+}
+
+#[test]
+fn very_shaky_settlements_keep_the_rules_under_any_options() {
+    for seed in 0..300 {
+        let mut dice = Dice(seed);
+        let mut tracer = Tracer::new(seed, dice.between(0.0, 1.2));
+        tracer.settlement(4);
+        let limit = [0, 1, 40, 500, 100_000][dice.below(5)];
+        let options = Options { limit, tolerance: dice.between(1.0, 30.0) };
+        square_by_the_rules(&tracer.points, &tracer.features, options);
+    }
+}
+
+#[test]
+fn a_block_with_odd_corners_all_over_still_loses_most_of_its_wobble() {
+    let mut tracer = Tracer::new(1, 0.3);
+    tracer.block(20, 20, (80.0, 80.0));
+    let (_, now) = square_by_the_rules(&tracer.points, &tracer.features, Options::default());
+    let wobble = |points: &[Point]| -> f64 {
+        let outlines = tracer.features.buildings.iter();
+        outlines.flat_map(|outline| angles(&place_list(outline, points))).map(off_square).sum()
+    };
+    assert!(wobble(&now) < wobble(&tracer.points) / 2.0);
+}
+
+/// On a coarse grid, points coincide, walls overlap and outlines collapse all the time.
+#[test]
+fn scribbles_keep_the_rules() {
+    let mut with_moves = 0;
+    for seed in 0..60_000 {
+        let mut dice = Dice(seed);
+        let (cells, cell) = ([4, 8, 30][dice.below(3)], [1, 7, 1000][dice.below(3)]);
+        let mut coordinate = || (dice.below(cells) * cell) as i64;
+        let points: Vec<_> = (0..14).map(|_| Point { x: coordinate(), y: coordinate() }).collect();
+        let mut lists = |most: usize, longest: usize| -> Vec<Vec<usize>> {
+            let list =
+                |dice: &mut Dice| (0..dice.below(longest + 1)).map(|_| dice.below(14)).collect();
+            (0..=dice.below(most)).map(|_| list(&mut dice)).collect()
+        };
+        let map =
+            Features { buildings: lists(3, 6), paths: lists(1, 3), pinned: lists(1, 2).concat() };
+        let limit = dice.below(cells * cell) as i64;
+        let options = Options { limit, tolerance: dice.between(1.0, 30.0) };
+        with_moves += usize::from(!square_by_the_rules(&points, &map, options).0.moves.is_empty());
+    }
+    assert!(with_moves > 2000, "only {with_moves} maps had a move");
+}
+
+#[test]
+fn the_moves_do_not_depend_on_the_origin() {
+    let mut tracer = Tracer::new(1, 0.2);
+    tracer.settlement(5);
+    let far = |p: &Point| Point { x: p.x - 99_000_000_000, y: p.y + 80_000_000_000 };
+    let elsewhere: Vec<_> = tracer.points.iter().map(far).collect();
+    let (_, here) = square_by_the_rules(&tracer.points, &tracer.features, Options::default());
+    let (_, there) = square_by_the_rules(&elsewhere, &tracer.features, Options::default());
+    assert_eq!(here.iter().map(far).collect::<Vec<_>>(), there);
+}

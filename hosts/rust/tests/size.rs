@@ -1,0 +1,48 @@
+//! Squares maps of a real size. With `--nocapture`, each test prints how long that took.
+
+use editor::sample::Tracer;
+use std::time::Instant;
+use stet_squaring::{square, Options};
+
+/// Returns the share of the buildings that were left alone or only partly squared.
+fn share_not_squared(what: &str, tracer: &Tracer) -> f64 {
+    let (start, count) = (Instant::now(), tracer.features.buildings.len());
+    let report = square(&tracer.points, &tracer.features, &Options::default()).unwrap();
+    let left: usize = report.left_alone.iter().map(|group| group.buildings.len()).sum();
+    let partly = report.partly_squared.len();
+    println!("{what}: {count} buildings in {:?}, {left} left, {partly} partly", start.elapsed());
+    (left + partly) as f64 / count as f64
+}
+
+#[test]
+fn a_settlement_of_a_hundred_thousand_buildings() {
+    let mut tracer = Tracer::new(1, 0.15);
+    tracer.settlement(170);
+    assert!(tracer.features.buildings.len() > 100_000);
+    assert!(share_not_squared("settlement", &tracer) < 0.05);
+}
+
+#[test]
+fn ten_thousand_houses_in_one_group() {
+    let mut tracer = Tracer::new(1, 0.1);
+    tracer.block(100, 100, (400.0, 400.0));
+    assert_eq!(share_not_squared("block", &tracer), 0.0);
+}
+
+#[test]
+fn a_terrace_of_a_thousand_houses() {
+    let mut tracer = Tracer::new(1, 0.1);
+    tracer.block(1000, 1, (4000.0, 5.0));
+    assert_eq!(share_not_squared("terrace", &tracer), 0.0);
+}
+
+/// That's the most that OpenStreetMap allows.
+#[test]
+fn an_outline_of_two_thousand_corners() {
+    let tooth = |x: f64| [(x, 0.0), (x, 4.0), (x + 4.0, 4.0), (x + 4.0, 0.0)];
+    let mut comb: Vec<_> = (0..499).flat_map(|i| tooth(8.0 * f64::from(i))).collect();
+    comb.extend([(3992.0, 0.0), (3992.0, -9.0), (-4.0, -9.0), (-4.0, 0.0)]);
+    let mut tracer = Tracer::new(1, 0.1);
+    tracer.building(&comb);
+    assert_eq!(share_not_squared("comb", &tracer), 0.0);
+}
