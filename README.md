@@ -1,3 +1,76 @@
 # squaring
 
-Squares the corners of hand-traced buildings. It's a library in Stet, for a map editor in Rust.
+Nudges the corners of hand-traced buildings toward right angles and straight walls. Attached houses are solved together, and round huts, cut corners and slanted wings keep their shapes. It's a library in Stet, for a map editor in Rust.
+
+## Using it
+Build the crate, and add `stet_squaring = { path = "dist/rust" }` to your dependencies.
+```sh
+stet release --lib rust squaring.stet -o dist/rust
+```
+Points are whole millimetres on a flat map, such as UTM. Buildings, paths and pins are indexes into the point array. `square` changes nothing. It returns moves, for the editor to apply together and keep for undo.
+```rust
+use stet_squaring::{square, Features, Options, Point};
+
+let mut points = [(40, -90), (5000, 70), (5130, 4000), (-60, 4110), (9000, -120), (8900, 3950)]
+    .map(|(x, y)| Point { x, y });
+let features = Features {
+    buildings: vec![vec![0, 1, 2, 3], vec![1, 4, 5, 2]],
+    paths: vec![],
+    pinned: vec![0],
+};
+
+let report = square(&points, &features, &Options::default()).expect("the indexes are good");
+for change in &report.moves {
+    points[change.point] = change.to; // To undo it, put change.from back.
+}
+for group in &report.left_alone {
+    println!("Left {:?} alone: {:?}", group.buildings, group.reason);
+}
+for building in &report.partly_squared {
+    println!("Building {building} still wobbles");
+}
+assert_eq!(report.moves.len(), 5);
+```
+| Option | Default | Meaning |
+|-|-|-|
+| `limit` | 500 | The farthest that a point may move in one call, in millimetres |
+| `tolerance` | 10 | How many degrees from square or straight is still a wobble. At least 1, and under 30 |
+
+| A group is left alone with | If |
+|-|-|
+| `WouldCross(feature)` | squaring it would make it cross, touch or cover that building or path |
+| `BrokenOutline(building)` | that building crosses itself, or has fewer than three corners |
+| `NoRoom` | its pins, its odd angles and the limit let nothing get squarer |
+
+An option that's out of range, or a coordinate more than 100,000 km from the origin, is rejected as an invalid argument.
+
+To square only some buildings, pass the others too and pin their points, so that they still count as obstacles. NOTES.md has the finer rules.
+
+## The demo
+hosts/rust is a small editor with undo. Once the crate is built, this squares a made-up settlement and draws it before and after. Red buildings were left alone, yellow ones partly squared, and blue dots are pins.
+```sh
+cargo run --release --manifest-path hosts/rust/Cargo.toml > dist/demo.svg
+```
+test/hosts.sh builds the crate and runs the editor's tests.
+
+## What's proved
+For every call of `square` that returns:
+- No point moves farther than the limit.
+- Pinned points and the points of paths never move.
+- When a corner moves, every building's corner at that place moves to the same new place. So a wall stays shared if both houses have its two ends.
+- It fails with `UnknownPoint` exactly when an index is past the end of the point array.
+
+## What's checked on every call
+- An angle that's more than the tolerance from square or straight changes by at most half the tolerance. It's proved that a group's adjustment ends only once it has passed this check. The check itself is only tested.
+- A group whose adjustment makes a new crossing is put back. It's proved that two sides with a point in common are never taken to be apart. Finding the sides to compare, telling a touch from a crossing, and noticing what's covered whole are only tested.
+
+## What's only tested
+- That corners come out square, and that curves are recognized.
+- That groups are found, and that one that's left alone keeps its exact coordinates.
+- That a wall stays shared when its houses have different ends for it.
+- That a call always ends, and doesn't panic.
+
+The rules are also compared with a slow model in Rust, on 450 made-up settlements and 60,000 random scribbles. No real tracing has been tried.
+
+## Speed
+On one core, a settlement of 100,000 buildings takes about 4 s, and 10,000 houses in one attached group take 0.6 s. If that group has odd corners all over, it's solved many times, and takes 15 s. Comparing two outlines takes time in proportion to the product of their corner counts, which comes to 0.05 s for a building with 2,000.

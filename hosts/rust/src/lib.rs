@@ -44,3 +44,8 @@ impl Editor {
         true
     }
 }
+
+/// Runs the README's example as a test.
+#[cfg(doctest)]
+#[doc = include_str!("../../../README.md")]
+struct Readme;
