@@ -134,9 +134,6 @@ proof fn spans_share_a_mix(
   require mix(a_from, a_to, s, whole) == mix(b_from, b_to, t, whole)
 
   claim min(a_from, a_to) <= max(b_from, b_to) and min(b_from, b_to) <= max(a_from, a_to)
-
-  mix_is_between(a_from, a_to, s, whole)
-  mix_is_between(b_from, b_to, t, whole)
 }
 
 proof fn ends_are_not_on_one_hand(a: Side, b: Side, s: Int, t: Int, whole: Int) {
@@ -144,6 +141,7 @@ proof fn ends_are_not_on_one_hand(a: Side, b: Side, s: Int, t: Int, whole: Int) 
 
   claim min(area(a, b.from), area(a, b.to)) <= 0 <= max(area(a, b.from), area(a, b.to))
 
+  // The point where they meet is on a's line, so its area is zero.
   prove mix(area(a, b.from), area(a, b.to), t, whole) == 0
 
   mix_is_between(area(a, b.from), area(a, b.to), t, whole)
