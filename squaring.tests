@@ -7,6 +7,7 @@ const terrace: List<Point> =
   points_at([(40, -90), (5000, 70), (5130, 4000), (-60, 4110), (9000, -120), (8900, 3950)])
 
 const houses = Features { buildings: [[0, 1, 2, 3], [1, 4, 5, 2]] }
+const unjoined = Features { buildings: [[0, 1, 2, 3], [4, 5, 6, 7]] }
 const nothing_to_do = Report { moves: [], left_alone: [], partly_squared: [] }
 
 fn Report.applied_to(self, points: [Point]) -> List<Point> {
@@ -19,6 +20,14 @@ fn Report.moved(self) -> List<Size> { @moves.map(move => move.point) }
 
 fn is_square(outline: [Size], points: [Point]) -> Bool {
   turns_of(outline_at(outline, points)).all(turn => off_square(turn) < 0.1)
+}
+
+// Expects just these points to move, every building to come out square, and nothing to be listed.
+fn expect_squared(points: [Point], features: Features, moved: [Size]) {
+  report = square(points, features)
+  expect report.moved() == moved
+  expect features.buildings.all(house => is_square(house, report.applied_to(points)))
+  expect report.left_alone.is_empty() and report.partly_squared.is_empty()
 }
 
 test "attached houses are squared, and then there's nothing more to do" {
@@ -111,6 +120,55 @@ test "a wall that's shared without its corners stays put, and both houses are sq
 test "a wall that a path runs along stays put" {
   points = points_at([(0, 0), (5000, 0), (5130, 4000), (-60, 4110), (-900, 0), (7000, 0)])
   expect square(points, Features { buildings: [[0, 1, 2, 3]], paths: [[4, 5]] }).moved() == [2, 3]
+}
+
+test "a corner that's snapped to a slanted wall stays on it, on either hand" {
+  points = points_at([(0, 0), (5000, 0), (5301, 6000), (-100, 6100)])
+    + points_at([(9000, -300), (9100, 4000), (each(5201, 5200), 4000)])
+  expect_squared(points, Features { buildings: [[0, 1, 2, 3], [1, 4, 5, 6]] }, moved: [0, 3, 4, 5])
+}
+
+test "a shared wall doesn't part when the map is turned" {
+  points = points_at([(88, -43), (3830, 3214), (-27, 7810), (-3973, 4642)])
+    + points_at([(3187, 3980), (6329, 6459), (4279, 8747), (1259, 6278)])
+  expect_squared(points, unjoined, moved: [0, 3, 5, 6])
+}
+
+test "houses that share a wall don't block each other when the map is turned" {
+  points = points_at([(68, -71), (4698, 1710), (2646, 7348), (-2146, 5721)])
+    + points_at([(4356, 2650), (8156, 3905), (7012, 6756), (3330, 5469)])
+  expect_squared(points, unjoined, moved: [0, 3, 5, 6])
+}
+
+test "a wall that a slanted path runs along stays put" {
+  points = points_at([(0, 0), (6000, 301), (5950, 4400), (-300, 4000), (-2000, -101), (9000, 451)])
+  expect_squared(points, Features { buildings: [[0, 1, 2, 3]], paths: [[4, 5]] }, moved: [2, 3])
+}
+
+// Returns two houses whose facing walls are parallel, and this many millimetres apart.
+fn houses_apart(gap: Int) -> List<Point> {
+  points_at([(40, -90), (5000, 0), (5000, 6000), (-60, 6110)])
+    + points_at([(5000 + gap, 1000), (9000 + gap, 880), (8900 + gap, 3950), (5000 + gap, 4000)])
+}
+
+test "walls that are 2 mm apart are shared" {
+  expect_squared(houses_apart(2), unjoined, moved: [0, 3, 5, 6])
+}
+
+test "walls that are 3 mm apart aren't shared" {
+  expect square(houses_apart(3), unjoined) == Report {
+    ..nothing_to_do,
+    left_alone: [
+      LeftAlone { buildings: [0], reason: :would_cross(:building(1)) },
+      LeftAlone { buildings: [1], reason: :would_cross(:building(0)) },
+    ],
+  }
+}
+
+test "a single corner near a wall holds nothing" {
+  points = points_at([(0, 0), (6000, 0), (6150, 4000), (-100, 4200)])
+    + points_at([(3000, -1), (5000, -2100), (3100, -4000), (1000, -2000)])
+  expect_squared(points, unjoined, moved: all_of(points))
 }
 
 test "a house is squared once the neighbour in its way has been" {
