@@ -17,10 +17,17 @@ impl Dice {
     }
 }
 
+/// A point that the mapper put on the side between two others, as nearly as the grid allows.
+pub struct Snap {
+    pub point: usize,
+    pub side: (usize, usize),
+}
+
 /// Traces shapes that are given in metres, around a movable origin.
 pub struct Tracer {
     pub points: Vec<Point>,
     pub features: Features,
+    pub snaps: Vec<Snap>,
     dice: Dice,
     /// How far a click may miss along each axis, in metres.
     wobble: f64,
@@ -37,7 +44,8 @@ const PLOT: f64 = 14.0;
 impl Tracer {
     pub fn new(seed: u64, wobble: f64) -> Self {
         let features = Features::with_defaults(Vec::new());
-        Self { points: Vec::new(), features, dice: Dice(seed), wobble, origin: KIBERA, tilt: 0.3 }
+        let (points, snaps) = (Vec::new(), Vec::new());
+        Self { points, features, snaps, dice: Dice(seed), wobble, origin: KIBERA, tilt: 0.3 }
     }
 
     fn click(&mut self, (x, y): (f64, f64)) -> usize {
@@ -51,6 +59,14 @@ impl Tracer {
 
     fn clicks(&mut self, places: &[(f64, f64)]) -> Vec<usize> {
         places.iter().map(|&place| self.click(place)).collect()
+    }
+
+    /// Adds the point that's nearest to a share of the way along a side, or past one of its ends.
+    fn click_in_line(&mut self, (from, to): (usize, usize), share: f64) -> usize {
+        let (from, to) = (self.points[from], self.points[to]);
+        let mix = |from: i64, to: i64| from + ((to - from) as f64 * share).round() as i64;
+        self.points.push(Point { x: mix(from.x, to.x), y: mix(from.y, to.y) });
+        self.points.len() - 1
     }
 
     /// Traces buildings that have their corners among the same places.
@@ -131,6 +147,41 @@ impl Tracer {
                 (0..=plots_across).map(|i| (PLOT * i as f64, PLOT / 2.0)).collect();
             let path = self.clicks(&places);
             self.features.paths.push(path);
+        }
+    }
+
+    /// Traces a house, and a neighbour or a path that's snapped to its east wall.
+    fn snapped_plot(&mut self) {
+        let house = self.clicks(&[(-4.0, 0.0), (0.0, 0.0), (0.0, 6.0), (-4.0, 6.0)]);
+        let wall = (house[1], house[2]);
+        self.features.buildings.push(house);
+
+        // Each end is past the wall's, at it or short of it.
+        let mut inset = || [-0.2, 0.0, 0.2][self.dice.below(3)];
+        let (south_inset, north_inset) = (inset(), inset());
+        let (start, end) = (south_inset, 1.0 - north_inset);
+        let side = (self.click_in_line(wall, start), self.click_in_line(wall, end));
+        for (inset, own, other) in [(south_inset, wall.0, side.0), (north_inset, wall.1, side.1)] {
+            let (point, side) = if inset > 0.0 { (other, wall) } else { (own, side) };
+            self.snaps.push(Snap { point, side });
+        }
+
+        if self.dice.below(4) == 0 {
+            self.features.paths.push(vec![side.0, side.1]);
+        } else {
+            let far = self.clicks(&[(4.0, 6.0 * start), (4.0, 6.0 * end)]);
+            self.features.buildings.push(vec![side.0, far[0], far[1], side.1]);
+        }
+    }
+
+    /// Traces a square of plots with snapped corners, well apart and each turned its own way.
+    pub fn snapped_settlement(&mut self, plots_across: usize) {
+        for row in 0..plots_across {
+            for column in 0..plots_across {
+                self.origin = (KIBERA.0 + 20.0 * column as f64, KIBERA.1 + 20.0 * row as f64);
+                self.tilt = self.dice.between(0.0, TAU);
+                self.snapped_plot();
+            }
         }
     }
 }

@@ -1,6 +1,6 @@
 //! Checks the rules in NOTES.md on many maps, slowly, and with none of the library's geometry.
 
-use editor::sample::{Dice, Tracer};
+use editor::sample::{Dice, Snap, Tracer};
 use editor::Editor;
 use stet_squaring::{Features, Options, Point, Report};
 
@@ -65,6 +65,22 @@ fn meeting((a, b): Side, (c, d): Side) -> Meeting {
     }
 }
 
+/// Returns how far a point is from the nearest point of a side. The library's test has no floats.
+fn distance(point: Point, (a, b): Side) -> f64 {
+    let minus = |p: Point, q: Point| ((p.x - q.x) as f64, (p.y - q.y) as f64);
+    let (u, w) = (minus(b, a), minus(point, a));
+    let share = if a == b { 0.0 } else { (u.0 * w.0 + u.1 * w.1) / (u.0 * u.0 + u.1 * u.1) };
+    let share = share.clamp(0.0, 1.0);
+    (w.0 - share * u.0).hypot(w.1 - share * u.1)
+}
+
+/// Two of their four ends, more than 10 mm apart, are each at most 2 mm from the other side.
+fn nearly_along(a: Side, b: Side) -> bool {
+    let ends = [(a.0, b), (a.1, b), (b.0, a), (b.1, a)].into_iter();
+    let near: Vec<_> = ends.filter(|&(end, other)| distance(end, other) <= 2.0 + 1e-9).collect();
+    near.iter().any(|(p, _)| near.iter().any(|(q, _)| distance(*p, (*q, *q)) > 10.0 + 1e-9))
+}
+
 /// Returns whether a ring goes around a point an odd number of times. The point isn't on it.
 fn is_inside(point: Point, ring: &[usize], points: &[Point]) -> bool {
     let bearing = |p: Point| ((p.y - point.y) as f64).atan2((p.x - point.x) as f64).to_degrees();
@@ -105,6 +121,21 @@ fn square_by_the_rules(traced: &[Point], map: &Features, options: Options) -> (R
             let after = meeting((now[a], now[b]), (now[c], now[d]));
             assert!(after <= before, "{a}-{b} and {c}-{d} went from {before:?} to {after:?}");
             assert!(before != Meeting::Along || after == before, "{a}-{b} parted from {c}-{d}");
+        }
+    }
+
+    // The sides begin with each building's walls in turn, so the others are before and after them.
+    let mut first = 0;
+    for ring in &rings {
+        let others = [&sides[..first], &sides[first + ring.len()..]].concat();
+        first += ring.len();
+        for (a, b) in index_pairs(ring).filter(|&(a, b)| (now[a], now[b]) != (traced[a], traced[b]))
+        {
+            for &(c, d) in &others {
+                let (wall, other) = ((traced[a], traced[b]), (traced[c], traced[d]));
+                let is_joined = wall == other || wall == (other.1, other.0);
+                assert!(is_joined || !nearly_along(wall, other), "{a}-{b} moved off {c}-{d}");
+            }
         }
     }
 
@@ -162,6 +193,27 @@ fn settlements_keep_the_rules_and_come_out_square() {
         }
     }
     assert!(listed * 20 < buildings, "{listed} of {buildings} buildings weren't squared");
+}
+
+/// This goes by what the mapper did, and not by the library's rule for a shared wall.
+#[test]
+fn snapped_corners_stay_on_their_walls_whichever_way_the_map_is_turned() {
+    for seed in 0..150 {
+        let mut tracer = Tracer::new(seed, 0.1);
+        tracer.snapped_settlement(5);
+        let (report, now) =
+            square_by_the_rules(&tracer.points, &tracer.features, Options::default());
+
+        for Snap { point, side: (a, b) } in tracer.snaps {
+            let gap = distance(now[point], (now[a], now[b]));
+            assert!(gap < 1.0, "seed {seed}: {point} is {gap} mm from {a}-{b}");
+        }
+        assert!(report.left_alone.is_empty() && report.partly_squared.is_empty(), "seed {seed}");
+        for outline in &tracer.features.buildings {
+            let angles = angles(&place_list(outline, &now));
+            assert!(angles.into_iter().all(|angle| off_square(angle) < 0.1), "seed {seed}");
+        }
+    }
 }
 
 #[test]
