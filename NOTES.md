@@ -1,20 +1,21 @@
 # Notes
 
 ## Open questions about the spec
-- **What are the coordinates?** The spec doesn't say. They're whole millimetres on a flat map, so that "crosses" and "keeps its exact coordinates" need no tolerance. An editor that stores degrees projects them first. If it rounds the answer to a coarser grid, it can undo the guarantees by as much as it rounds.
-- **What if squaring needs more than the limit?** The spec says "nudges toward", so a group is made as square as the limit and its pins allow. It isn't left alone for that, and its buildings that still wobble are listed in `partly_squared`.
-- **May a path move?** No. A point that a path shares with a building counts as pinned.
-- **Does a narrow footpath need a clearance?** The spec only forbids crossings, so none is kept. A wall may end up a millimetre from a path or a neighbour.
+None.
 
 ## Rules that must always hold
 1. No point moves farther than the limit.
 2. Pinned points and paths never move.
-3. Shared walls stay shared.
+3. A wall that two houses share, or that a path runs along, stays shared, whichever way the map is turned.
 4. An angle that's far from square is never forced.
 5. Squaring never makes a building cross a building or a path.
 6. A group that's left alone keeps its exact coordinates, and is listed.
 
 ## Other rules
+- An editor that rounds the answer to a grid coarser than a millimetre can undo the guarantees by as much as it rounds.
+- A group is made as square as the limit and its pins allow. It isn't left alone for needing more, and its buildings that still wobble are listed in `partly_squared`.
+- A point that a path shares with a building counts as pinned.
+- No clearance is kept. A wall may end up a millimetre from a path or a neighbour.
 - Three or more gentle corners in a row (under 40° each) are a curve if their sides' headings differ by more than twice the tolerance. So is a whole outline that never turns by 60°. A curve isn't straightened.
 - Buildings are attached if they have a corner at the same place, even under two indexes. Such corners move together, and a pin or a path on one holds them all.
 - A group with no corner more than about 0.1° from what was meant is neither moved nor listed.
@@ -22,5 +23,5 @@
 - No angle changes by more than half the tolerance, unless it's moving toward the square or straight that was meant, and no wobble grows past the tolerance. Where either would happen, a wall at that corner isn't squared, and the rest of the group is.
 - A new touch counts as a crossing, and so does covering a small building or a short path whole.
 - A crossing that was traced doesn't stop a group, as long as it stays between the same two sides or goes away.
-- A wall that lies exactly along another wall or a path, but doesn't have the same two ends, stays put. That doesn't make its buildings one group.
+- A wall that lies exactly along another wall or a path stays put however short the overlap is, unless they have the same two ends. That goes for two walls of one building too, but the 2 mm that README.md allows doesn't.
 - Groups take turns in the editor's order, and each has to clear the others where they then are. One that's blocked tries again if the building in its way is squared. Two that block each other are both left alone.

@@ -46,6 +46,11 @@ An option that's out of range, or a coordinate more than 100,000 km from the ori
 
 To square only some buildings, pass the others too and pin their points, so that they still count as obstacles. NOTES.md has the finer rules.
 
+## Shared walls
+Walls with the same two ends move together. Any other wall that lies along another building's wall, or along a side of a path, keeps both of its ends where they are, and the rest of its building is squared to it. That doesn't make the two buildings one group.
+
+A snapped corner is rounded to the millimetre, so the two needn't be exactly in line. It's enough that two of their four ends, **more than 10 mm apart**, are each **at most 2 mm** from the other wall or side. That's measured to the nearest point between its ends, on either hand. A single corner that only touches a wall holds nothing, and crossings are still judged exactly.
+
 ## The demo
 hosts/rust is a small editor with undo. Once the crate is built, this squares a made-up settlement and draws it before and after. Red buildings were left alone, yellow ones partly squared, and blue dots are pins.
 ```sh
@@ -67,10 +72,10 @@ For every call of `square` that returns:
 ## What's only tested
 - That corners come out square, and that curves are recognized.
 - That groups are found, and that one that's left alone keeps its exact coordinates.
-- That a wall stays shared when its houses have different ends for it.
+- That a wall stays shared when its houses have different ends for it, or a path runs along it.
 - That a call always ends, and doesn't panic.
 
-The rules are also compared with a slow model in Rust, on 450 made-up settlements and 60,000 random scribbles. No real tracing has been tried.
+The rules are also compared with a slow model in Rust, on 600 made-up settlements and 60,000 random scribbles. In 150 of the settlements, corners are snapped to walls at every angle. No real tracing has been tried.
 
 ## Speed
 On one core, a settlement of 100,000 buildings takes about 4 s, and 10,000 houses in one attached group take 0.6 s. If that group has odd corners all over, it's solved many times, and takes 15 s. Comparing two outlines takes time in proportion to the product of their corner counts, which comes to 0.05 s for a building with 2,000.

@@ -155,6 +155,12 @@ test "walls that are 2 mm apart are shared" {
   expect_squared(houses_apart(2), unjoined, moved: [0, 3, 5, 6])
 }
 
+test "a shared wall doesn't make two houses one group" {
+  report = square(houses_apart(2), Features { ..unjoined, pinned: [0, 3] })
+  expect report.moved() == [5, 6]
+  expect report.left_alone == [LeftAlone { buildings: [0], reason: :no_room }]
+}
+
 test "walls that are 3 mm apart aren't shared" {
   expect square(houses_apart(3), unjoined) == Report {
     ..nothing_to_do,

@@ -43,6 +43,42 @@ fn area(side: Side, point: Point) -> i128 {
 
 fn sign(n: i128) -> Int { Int(n > 0) - Int(n < 0) }
 
+// A corner that's snapped to a slanted wall is rounded to the grid, so it's seldom exactly on it.
+// It counts as on the wall from this many millimetres away.
+pub const snap_distance = 2
+
+// Ends that are no more than this many millimetres apart count as a single corner.
+const corner_width = 10
+
+// Returns whether two sides have a stretch in common, but for rounding. That takes two of their
+// four ends, which aren't a single corner, and are each near the other side.
+pub fn is_nearly_along(a: Side, b: Side) -> Bool {
+  if overlap(a.from.x, a.to.x, b.from.x, b.to.x) < -snap_distance { return false }
+  if overlap(a.from.y, a.to.y, b.from.y, b.to.y) < -snap_distance { return false }
+
+  ends =
+    [a.from, a.to].filter(end => is_near(b, end)) + [b.from, b.to].filter(end => is_near(a, end))
+  ends.any(end => ends.any(other => distance_squared(end, other) > corner_width * corner_width))
+}
+
+// Returns whether a point is within the snap distance of the nearest point between a side's ends.
+fn is_near(side: Side, point: Point) -> Bool {
+  most = snap_distance * snap_distance
+  length_squared = distance_squared(side.from, side.to)
+  ahead = i128(side.to.x - side.from.x) * (point.x - side.from.x)
+    + i128(side.to.y - side.from.y) * (point.y - side.from.y)
+  if ahead <= 0 { return distance_squared(side.from, point) <= most }
+  if ahead >= length_squared { return distance_squared(side.to, point) <= most }
+
+  // The area is the side's length times the distance. If its square doesn't fit, the point is far.
+  across = area(side, point)
+  across.checked_mul(across) is some(square) and square <= most * length_squared
+}
+
+fn distance_squared(a: Point, b: Point) -> i128 {
+  i128(a.x - b.x) * (a.x - b.x) + i128(a.y - b.y) * (a.y - b.y)
+}
+
 // Returns whether any part of a side is inside an outline. A side can get in without crossing a
 // wall, by way of corners or by being swallowed whole.
 pub fn enters(side: Side, outline: [Point]) -> Bool {

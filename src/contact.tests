@@ -48,6 +48,49 @@ test "every pair of sides on a small grid meets as its points say" {
   }
 }
 
+test is_near {
+  side(0, 0, 90, 0), Point { x: 40, y: 2 }  => true
+  side(0, 0, 90, 0), Point { x: 40, y: -2 } => true
+  side(0, 0, 90, 0), Point { x: 40, y: -3 } => false
+  side(0, 0, 90, 0), Point { x: 92, y: 0 }  => true
+  side(0, 0, 90, 0), Point { x: 92, y: 1 }  => false
+  side(0, 0, 90, 0), Point { x: -3, y: 0 }  => false
+  side(0, 0, 40, 30), Point { x: 2, y: 4 }  => true
+  side(0, 0, 40, 30), Point { x: 3, y: 5 }  => false
+  side(7, 7, 7, 7), Point { x: 7, y: 9 }    => true
+  side(7, 7, 7, 7), Point { x: 7, y: 10 }   => false
+}
+
+test "nearness is exact on the longest side" {
+  far = max_coordinate
+  diagonal = side(-far, -far, far, far)
+  expect is_near(diagonal, Point { x: -1, y: 1 })
+  expect not is_near(diagonal, each(Point { x: -1, y: 2 }, Point { x: -far, y: far }))
+}
+
+test "sides are nearly along if two ends over 10 mm apart are within 2 mm of the other" {
+  wall = side(0, 0, 900, 0)
+  (other, expected) = each(
+    (side(100, 2, 500, -2), true),
+    (side(100, 2, 500, 3), false),
+    (side(-50, 2, 950, 2), true),
+    (side(-50, -3, 950, -3), false),
+    // One end of each.
+    (side(889, 0, 2000, 9), true),
+    (side(890, 0, 2000, 9), false),
+    (side(890, 1, 2000, 9), true),
+    // A corner that's shared, one that touches, and sides that only cross.
+    (side(900, 0, 2000, 0), false),
+    (side(400, 1, 400, 700), false),
+    (side(0, -3, 900, 3), false),
+    // A path of one point.
+    (side(400, 0, 400, 0), false),
+  )
+
+  turned = each(other, Side { from: other.to, to: other.from })
+  expect is_nearly_along(wall, turned) == expected and is_nearly_along(turned, wall) == expected
+}
+
 // A box with a notch in its north wall, whose tip is at (4, 2).
 const notched: List<Point> = points_at([(0, 0), (8, 0), (8, 4), (6, 4), (4, 2), (2, 4), (0, 4)])
 

@@ -2,7 +2,7 @@
 // crossing that the mapper drew doesn't count.
 
 import ./box_tree { Bounds, BoxTree }
-import ./contact { contact, enters }
+import ./contact { contact, enters, is_nearly_along, snap_distance }
 import ./geometry { Point, Side, sides_of }
 import ./layout { Layout }
 import ./survey { Feature, Ring, outline_at }
@@ -41,10 +41,11 @@ pub fn Neighbours.ends_of_unjoined_walls(self, traced: [Point]) -> List<Size> {
 
     outline = outline_at(shape.ring, traced)
     walls = sides_of(outline)
-    for near in @tree.meeting(Bounds.around(outline)) {
+    for near in @tree.meeting(Bounds.around(outline).grown(snap_distance)) {
+      is_own = @shapes[near].feature == shape.feature
       others = sides_of(outline_at(@shapes[near].ring, traced))
       for i, wall in walls {
-        if others.any(other => is_unjoined(wall, other)) {
+        if others.any(other => is_unjoined(wall, other, is_own)) {
           ends.extend([shape.ring[i], shape.ring[(i + 1) % walls.size]])
         }
       }
@@ -54,8 +55,11 @@ pub fn Neighbours.ends_of_unjoined_walls(self, traced: [Point]) -> List<Size> {
   ends
 }
 
-fn is_unjoined(a: Side, b: Side) -> Bool {
-  contact(a, b) == :along and a != b and a != Side { from: b.to, to: b.from }
+// `is_own` says that the sides are walls of one building, which have to be exactly in line.
+fn is_unjoined(a: Side, b: Side, is_own: Bool) -> Bool {
+  if a == b or a == (Side { from: b.to, to: b.from }) { return false }
+
+  contact(a, b) == :along or (not is_own and is_nearly_along(a, b))
 }
 
 // Returns something that these buildings newly cross, touch or cover. Call it whenever buildings

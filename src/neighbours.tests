@@ -60,3 +60,33 @@ test "a neighbour is found where it has moved to" {
   layout.place(3, Vector { x: 0.0, y: 20.0 })
   expect neighbours.find_crossing([ring], layout) == some(:building(1))
 }
+
+// Returns the sites that are held for lying along something, in order.
+fn held(places: [(Int, Int)], buildings: [Ring], paths: [List<Size>] = []) -> List<Size> {
+  points = points_at(places)
+  Set.of(Neighbours.new(buildings, paths, points).ends_of_unjoined_walls(points)).keys().sorted()
+}
+
+test "a wall is held by a path on any side of it, from 2 mm away but not from 3" {
+  (gap, quarters) = (each(2, 3), each(0..4))
+  var places: List<(Int, Int)> = [(0, 0), (100, 0), (50, 80), (-40, -gap), (140, -gap)]
+  for _ in 0..quarters { places = places.map(((x, y)) => (-y, x)) }
+  expect held(places, [[0, 1, 2]], paths: [[3, 4]]) == if gap == 2 { [0, 1] } else { [] }
+}
+
+test "walls with the same two ends aren't held" {
+  places = [(0, 0), (100, 7), (50, 80), (50, -80)]
+  expect held(places, [[0, 1, 2], each([0, 1, 3], [1, 0, 3])]).is_empty()
+}
+
+test "walls that are exactly in line are held, however little they overlap" {
+  places = [(0, 0), (100, 0), (50, 80), (99, 0), (200, 0), (150, -80)]
+  expect held(places, [[0, 1, 2], [3, 4, 5]]) == [0, 1, 3, 4]
+}
+
+test "a building's own walls hold each other only if they're exactly in line" {
+  // A slit runs into the north wall, down from point 3 and back up to point 5.
+  gap = each(0, 1)
+  places = [(0, 0), (100, 0), (100, 100), (50, 100), (50, 40), (50 - gap, 90), (0, 90)]
+  expect held(places, [[0, 1, 2, 3, 4, 5, 6]]) == if gap == 0 { [3, 4, 5] } else { [] }
+}
