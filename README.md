@@ -65,6 +65,8 @@ For every call of `square` that returns:
 - When a corner moves, every building's corner at that place moves to the same new place. So a wall stays shared if both houses have its two ends.
 - It fails with `UnknownPoint` exactly when an index is past the end of the point array.
 
+For any two sides that are compared, the test of 2 mm and 10 mm under "Shared walls" gives exactly the answer that's described there, at any angle and any size.
+
 ## What's checked on every call
 - An angle that's more than the tolerance from square or straight changes by at most half the tolerance. It's proved that a group's adjustment ends only once it has passed this check. The check itself is only tested.
 - A group whose adjustment makes a new crossing is put back. It's proved that two sides with a point in common are never taken to be apart. Finding the sides to compare, telling a touch from a crossing, and noticing what's covered whole are only tested.
@@ -72,7 +74,7 @@ For every call of `square` that returns:
 ## What's only tested
 - That corners come out square, and that curves are recognized.
 - That groups are found, and that one that's left alone keeps its exact coordinates.
-- That a wall stays shared when its houses have different ends for it, or a path runs along it.
+- That a wall stays shared when its houses have different ends for it, or a path runs along it. That covers finding the sides to compare, and holding their ends.
 - That a call always ends, and doesn't panic.
 
 The rules are also compared with a slow model in Rust, on 600 made-up settlements and 60,000 random scribbles. In 150 of the settlements, corners are snapped to walls at every angle. No real tracing has been tried.

@@ -1,6 +1,6 @@
 // Says exactly how sides and outlines meet. It's all in integers, so a millimetre's gap is a gap.
 
-import ./geometry { Point, Side, sides_of }
+import ./geometry { Point, Side, is_within, max_coordinate, sides_of }
 
 // How two sides meet, from the least to the most. Sides that run `along` each other have a stretch
 // in common, and sides that `cross` pass through each other away from their ends.
@@ -53,11 +53,27 @@ const corner_width = 10
 // Returns whether two sides have a stretch in common, but for rounding. That takes two of their
 // four ends, which aren't a single corner, and are each near the other side.
 pub fn is_nearly_along(a: Side, b: Side) -> Bool {
+  spec four = [(a.from, b), (a.to, b), (b.from, a), (b.to, a)]
+
+  claim result == any one in four {
+    any other in four {
+      is_near(one.1, one.0) and is_near(other.1, other.0) and not is_within(one.0, other.0, 10)
+    }
+  }
+
+  proof near_point_is_by_the_box(b, a.from)
+  proof near_point_is_by_the_box(b, a.to)
+  proof near_point_is_by_the_box(a, b.from)
+  proof near_point_is_by_the_box(a, b.to)
   if overlap(a.from.x, a.to.x, b.from.x, b.to.x) < -snap_distance { return false }
   if overlap(a.from.y, a.to.y, b.from.y, b.to.y) < -snap_distance { return false }
 
   ends =
     [a.from, a.to].filter(end => is_near(b, end)) + [b.from, b.to].filter(end => is_near(a, end))
+  prove every one in four {
+    if is_near(one.1, one.0) { ends.has(one.0) }
+  }
+
   ends.any(end => ends.any(other => distance_squared(end, other) > corner_width * corner_width))
 }
 
@@ -65,14 +81,19 @@ pub fn is_nearly_along(a: Side, b: Side) -> Bool {
 fn is_near(side: Side, point: Point) -> Bool {
   most = snap_distance * snap_distance
   length_squared = distance_squared(side.from, side.to)
-  ahead = i128(side.to.x - side.from.x) * (point.x - side.from.x)
-    + i128(side.to.y - side.from.y) * (point.y - side.from.y)
+  ahead = advance(side, point)
   if ahead <= 0 { return distance_squared(side.from, point) <= most }
   if ahead >= length_squared { return distance_squared(side.to, point) <= most }
 
   // The area is the side's length times the distance. If its square doesn't fit, the point is far.
   across = area(side, point)
   across.checked_mul(across) is some(square) and square <= most * length_squared
+}
+
+// Returns a side's length times how far along its line a point is.
+fn advance(side: Side, point: Point) -> i128 {
+  i128(side.to.x - side.from.x) * (point.x - side.from.x)
+    + i128(side.to.y - side.from.y) * (point.y - side.from.y)
 }
 
 fn distance_squared(a: Point, b: Point) -> i128 {
@@ -181,4 +202,136 @@ proof fn ends_are_not_on_one_hand(a: Side, b: Side, s: Int, t: Int, whole: Int) 
   prove mix(area(a, b.from), area(a, b.to), t, whole) == 0
 
   mix_is_between(area(a, b.from), area(a, b.to), t, whole)
+}
+
+// Returns the square of the gap from a point to the place `part / whole` of the way along a side,
+// with everything scaled up by `whole`.
+pub spec fn gap_squared(side: Side, point: Point, part: Int, whole: Int) -> Int {
+  x = mix(side.from.x, side.to.x, part, whole) - whole * point.x
+  y = mix(side.from.y, side.to.y, part, whole) - whole * point.y
+  x * x + y * y
+}
+
+// Says that a point is at most 2 mm from that place, which is between the side's ends.
+pub spec fn is_near_at(side: Side, point: Point, part: Int, whole: Int) -> Bool {
+  whole > 0 and 0 <= part <= whole and gap_squared(side, point, part, whole) <= 4 * whole * whole
+}
+
+// **Shared walls.** A point that's within 2 mm of any place on a side is found to be near it.
+pub proof fn no_near_point_is_missed(side: Side, point: Point, part: Int, whole: Int) {
+  require is_near_at(side, point, part, whole)
+
+  claim is_near(side, point)
+
+  length = distance_squared(side.from, side.to)
+  expand_gap(side, point, part, whole)
+  parabola_is_least(length, advance(side, point), distance_squared(side.from, point), part, whole)
+  prove area(side, point) * area(side, point) <= 4 * length
+  prove length <= 8 * max_coordinate * max_coordinate
+  small_square_fits(area(side, point), 4 * length)
+}
+
+// And a point that's found to be near is within 2 mm of some place on the side.
+pub proof fn no_far_point_is_near(side: Side, point: Point) {
+  require is_near(side, point)
+
+  claim is_near_at(side, point, nearest_place(side, point).0, nearest_place(side, point).1)
+
+  (length, ahead) = (distance_squared(side.from, side.to), advance(side, point))
+  if 0 < ahead < length {
+    expand_gap(side, point, ahead, length)
+    parabola_straight_across(length, ahead, distance_squared(side.from, point))
+  }
+}
+
+// Returns the `part` and the `whole` of that place.
+spec fn nearest_place(side: Side, point: Point) -> (Int, Int) {
+  (length, ahead) = (distance_squared(side.from, side.to), advance(side, point))
+  if ahead <= 0 { (0, 1) } else if ahead >= length { (1, 1) } else { (ahead, length) }
+}
+
+proof fn near_point_is_by_the_box(side: Side, point: Point) {
+  claim if is_near(side, point) {
+    overlap(side.from.x, side.to.x, point.x, point.x) >= -2
+      and overlap(side.from.y, side.to.y, point.y, point.y) >= -2
+  }
+
+  if is_near(side, point) {
+    (part, whole) = nearest_place(side, point)
+    no_far_point_is_near(side, point)
+    near_place_is_in_span(
+      side.from.x,
+      side.to.x,
+      point.x,
+      mix(side.from.y, side.to.y, part, whole) - whole * point.y,
+      part,
+      whole,
+    )
+    near_place_is_in_span(
+      side.from.y,
+      side.to.y,
+      point.y,
+      mix(side.from.x, side.to.x, part, whole) - whole * point.x,
+      part,
+      whole,
+    )
+  }
+}
+
+proof fn near_place_is_in_span(from: Int, to: Int, at: Int, other: Int, part: Int, whole: Int) {
+  spec gap = mix(from, to, part, whole) - whole * at
+
+  require whole > 0, 0 <= part <= whole, gap * gap + other * other <= 4 * whole * whole
+
+  claim min(from, to) - 2 <= at <= max(from, to) + 2
+
+  mix_is_between(from, to, part, whole)
+  prove -2 * whole <= gap <= 2 * whole
+}
+
+// The gap's square is a parabola in `part`. Here and below, `length` and `start` are the squares of
+// the side's length and of the gap at its start.
+spec fn parabola(length: Int, ahead: Int, start: Int, part: Int, whole: Int) -> Int {
+  part * part * length - 2 * part * whole * ahead + whole * whole * start
+}
+
+proof fn expand_gap(side: Side, point: Point, part: Int, whole: Int) {
+  spec length = distance_squared(side.from, side.to)
+  spec ahead = advance(side, point)
+  spec start = distance_squared(side.from, point)
+
+  claim gap_squared(side, point, part, whole) == parabola(length, ahead, start, part, whole)
+  claim distance_squared(side.to, point) == length - 2 * ahead + start
+  claim area(side, point) * area(side, point) == length * start - ahead * ahead
+}
+
+// It's least at the side's start, at its end or straight across from the point.
+proof fn parabola_is_least(length: Int, ahead: Int, start: Int, part: Int, whole: Int) {
+  require length >= 0, whole > 0, 0 <= part <= whole
+  require parabola(length, ahead, start, part, whole) <= 4 * whole * whole
+
+  claim if ahead <= 0 { start <= 4 }
+  claim if ahead >= length { length - 2 * ahead + start <= 4 }
+  claim length * start - ahead * ahead <= 4 * length
+
+  (off, across) = (part * length - whole * ahead, length * start - ahead * ahead)
+  prove parabola(length, ahead, start, part, whole) * length == off * off + across * (whole * whole)
+  mul_monotonic(parabola(length, ahead, start, part, whole), 4 * whole * whole, length)
+  prove off * off >= 0
+  prove across * (whole * whole) <= 4 * length * (whole * whole)
+  scaling_keeps_order(across, 4 * length, whole * whole)
+}
+
+proof fn parabola_straight_across(length: Int, ahead: Int, start: Int) {
+  require length > 0, length * start - ahead * ahead <= 4 * length
+
+  claim parabola(length, ahead, start, ahead, length) <= 4 * length * length
+
+  mul_monotonic(length * start - ahead * ahead, 4 * length, length)
+}
+
+proof fn small_square_fits(n: i128, most: Int) {
+  require n * n <= most <= 32 * max_coordinate * max_coordinate
+
+  claim n.checked_mul(n) is some(square) and square <= most
 }
