@@ -224,10 +224,10 @@ pub proof fn no_near_point_is_missed(side: Side, point: Point, part: Int, whole:
   claim is_near(side, point)
 
   length = distance_squared(side.from, side.to)
+
+  // This is what ties the gap to the parabola.
   expand_gap(side, point, part, whole)
   parabola_is_least(length, advance(side, point), distance_squared(side.from, point), part, whole)
-  prove area(side, point) * area(side, point) <= 4 * length
-  prove length <= 8 * max_coordinate * max_coordinate
   small_square_fits(area(side, point), 4 * length)
 }
 
@@ -285,7 +285,6 @@ proof fn near_place_is_in_span(from: Int, to: Int, at: Int, other: Int, part: In
 
   claim min(from, to) - 2 <= at <= max(from, to) + 2
 
-  mix_is_between(from, to, part, whole)
   prove -2 * whole <= gap <= 2 * whole
 }
 
@@ -316,18 +315,13 @@ proof fn parabola_is_least(length: Int, ahead: Int, start: Int, part: Int, whole
 
   (off, across) = (part * length - whole * ahead, length * start - ahead * ahead)
   prove parabola(length, ahead, start, part, whole) * length == off * off + across * (whole * whole)
-  mul_monotonic(parabola(length, ahead, start, part, whole), 4 * whole * whole, length)
   prove off * off >= 0
-  prove across * (whole * whole) <= 4 * length * (whole * whole)
-  scaling_keeps_order(across, 4 * length, whole * whole)
 }
 
 proof fn parabola_straight_across(length: Int, ahead: Int, start: Int) {
   require length > 0, length * start - ahead * ahead <= 4 * length
 
   claim parabola(length, ahead, start, ahead, length) <= 4 * length * length
-
-  mul_monotonic(length * start - ahead * ahead, 4 * length, length)
 }
 
 proof fn small_square_fits(n: i128, most: Int) {
