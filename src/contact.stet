@@ -68,13 +68,16 @@ pub fn is_nearly_along(a: Side, b: Side) -> Bool {
   if overlap(a.from.x, a.to.x, b.from.x, b.to.x) < -snap_distance { return false }
   if overlap(a.from.y, a.to.y, b.from.y, b.to.y) < -snap_distance { return false }
 
-  ends =
-    [a.from, a.to].filter(end => is_near(b, end)) + [b.from, b.to].filter(end => is_near(a, end))
-  prove every one in four {
-    if is_near(one.1, one.0) { ends.has(one.0) }
+  ends = [a.from, a.to, b.from, b.to]
+  are_near = [is_near(b, a.from), is_near(b, a.to), is_near(a, b.from), is_near(a, b.to)]
+  for i in 1..4 {
+    for j in 0..i {
+      if not (are_near[i] and are_near[j]) { continue }
+      if distance_squared(ends[i], ends[j]) > corner_width * corner_width { return true }
+    }
   }
 
-  ends.any(end => ends.any(other => distance_squared(end, other) > corner_width * corner_width))
+  false
 }
 
 // Returns whether a point is within the snap distance of the nearest point between a side's ends.
