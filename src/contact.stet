@@ -61,6 +61,7 @@ pub fn is_nearly_along(a: Side, b: Side) -> Bool {
     }
   }
 
+  // If the boxes are too far apart, none of the four ends is near.
   proof near_point_is_by_the_box(b, a.from)
   proof near_point_is_by_the_box(b, a.to)
   proof near_point_is_by_the_box(a, b.from)
