@@ -94,20 +94,91 @@ pub fn ring_of(outline: [Size], site_of: [Size]) -> Ring {
 
 pub fn outline_at(ring: [Size], points: [Point]) -> List<Point> { ring.map(site => points[site]) }
 
+pub spec fn are_attached(a: Ring, b: Ring) -> Bool {
+  any site in a { b.has(site) }
+}
+
+// Says that each building is in just one group, along with every building that's attached to it.
+pub spec fn is_grouping(groups: [List<Size>], rings: [Ring]) -> Bool {
+  (every group in groups {
+    every building in group { building < rings.size }
+  })
+    and (every building in 0..rings.size {
+      any group in groups {
+        any member in group { member == building }
+      }
+    })
+    and (every i, group in groups {
+      every j, other in groups {
+        every a in group {
+          every b in other {
+            if a == b or are_attached(rings[a], rings[b]) { i == j }
+          }
+        }
+      }
+    })
+}
+
 // Returns the buildings in each group of those that are joined by their sites. The groups, and
 // the buildings in each, are in the editor's order.
 pub fn groups_of(rings: [Ring]) -> List<List<Size>> {
+  claim is_grouping(result, rings)
+
+  labels = labels_of(rings)
+  var groups = Map<Size, List<Size>>()
+  for building, label in labels {
+    invariant every key, group in groups {
+      every member in group { member < building and labels[member] == key }
+    }
+
+    invariant every done in 0..building {
+      groups.get(labels[done]) is some(group) and any member in group { member == done }
+    }
+
+    groups.get_or_insert(label, []).push(building)
+  }
+
+  groups.values()
+}
+
+// Returns the first building in each building's group.
+fn labels_of(rings: [Ring]) -> List<Size> {
+  claim result.size == rings.size
+  claim every a, ring in rings {
+    every b, other in rings {
+      if are_attached(ring, other) { result[a] == result[b] }
+    }
+  }
+
   var attached = UnionFind.new(), first_building_at = Map<Size, Size>()
   for building, ring in rings {
-    for site in ring {
+    invariant every done in 0..building {
+      is_linked(done, rings[done], first_building_at, attached)
+    }
+
+    for i, site in ring {
+      invariant every done in 0..building {
+        is_linked(done, rings[done], first_building_at, attached)
+      }
+
+      invariant is_linked(building, ring[..i], first_building_at, attached)
+
       _ = attached.union(building, first_building_at.get_or_insert(site, building))
     }
   }
 
-  var groups = Map<Size, List<Size>>()
-  for building, root in attached.labels(rings.size) {
-    groups.get_or_insert(root, []).push(building)
-  }
+  attached.labels(rings.size)
+}
 
-  groups.values()
+// Says that a building is in one set with the first building at each of these sites.
+spec fn is_linked(
+  building: Int,
+  sites: [Size],
+  first_building_at: Map<Size, Size>,
+  attached: UnionFind,
+) -> Bool {
+  every site in sites {
+    first_building_at.get(site) is some(first)
+      and attached.smallest_in_set(first) == attached.smallest_in_set(building)
+  }
 }

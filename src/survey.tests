@@ -24,3 +24,25 @@ test "buildings are grouped through their neighbours, even by one corner" {
   rings: List<Ring> = [[0, 1, 2], [3, 4, 5], [6, 7, 8], [], [1, 2, 9, 6]]
   expect groups_of(rings) == [[0, 2, 4], [1], [3]]
 }
+
+// Returns a building and all that can be reached from it through shared sites, in order.
+fn reached_from(start: Size, rings: [Ring]) -> List<Size> {
+  var reached: List<Size> = [start]
+  for _ in rings {
+    sites = reached.flat_map(building => rings[building])
+    for building, ring in rings {
+      if ring.any(site => sites.has(site)) { reached.push_unique(building) }
+    }
+  }
+
+  reached.sorted()
+}
+
+type FewSites = Size where it < 24
+
+test "a group has just the buildings that a plain search reaches" (outlines: List<[FewSites; 2]>) {
+  rings: List<Ring> = outlines.first_items(12).map(sites => [sites[0], sites[1]])
+  var expected = List<List<Size>>()
+  for building in 0..rings.size { expected.push_unique(reached_from(building, rings)) }
+  expect groups_of(rings) == expected
+}
