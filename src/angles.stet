@@ -1,6 +1,6 @@
 // Decides which corners of an outline were meant to be square or straight. Angles are in degrees.
 
-import ./geometry { Point, Vector, sides_of }
+import ./geometry { Point, Vector, side_at, side_before, sides_of }
 
 // How many degrees an angle may be from square or straight, and still count as a wobble. Past 30,
 // the corners of a hexagon would count.
@@ -19,8 +19,15 @@ const corners_in_a_curve = 3
 // Returns how far left `to` points from `from`, between -180 and 180.
 pub fn turn(from: Vector, to: Vector) -> F64 { from.cross(to).atan2(from.dot(to)).to_degrees() }
 
+pub spec fn turn_at(outline: [Point], corner: Int) -> F64 {
+  turn(side_before(outline, corner).vector(), side_at(outline, corner).vector())
+}
+
 // Returns how far an outline turns left at each of its corners.
 pub fn turns_of(outline: [Point]) -> List<F64> {
+  claim result.size == outline.size
+  claim every corner, turn in result { identical(turn, turn_at(outline, corner)) }
+
   walls = sides_of(outline).map(side => side.vector())
   List.filled_by(walls.size, i => turn(walls[(i + walls.size - 1) % walls.size], walls[i]))
 }
@@ -31,6 +38,11 @@ pub fn off_square(turn: F64) -> F64 { min(turn.abs(), (turn.abs() - 90.0).abs())
 
 // Returns whether each corner was meant to be square or straight.
 pub fn meant_square(turns: [F64], tolerance: Tolerance) -> List<Bool> {
+  claim result.size == turns.size
+  claim every corner, is_meant in result {
+    if is_meant { off_square(turns[corner]) <= tolerance }
+  }
+
   if turns.all(turn => turn.abs() < sharp_turn) { return List.filled(turns.size, false) }
 
   var is_meant = turns.map(turn => off_square(turn) <= tolerance)
@@ -53,11 +65,30 @@ pub fn is_fair(before: F64, after: F64, is_meant: Bool, tolerance: Tolerance) ->
     off_square(after) > 0.49 * tolerance
   }
 
+  // **Wobbles.** One never grows past the tolerance.
+  claim if result and is_meant and off_square(before) <= tolerance {
+    off_square(after) <= tolerance + 1e-9
+  }
+
   is_slight = (after - before).abs() <= tolerance / 2.0
   if not is_meant { return is_slight }
 
   meant = (before / 90.0).round() * 90.0
+  prove if before.abs() <= 30.0 { meant == 0.0 }
+  prove if 59.0 <= before <= 121.0 { meant == 90.0 }
+  prove if -121.0 <= before <= -59.0 { meant == -90.0 }
   (after - meant).abs() <= if is_slight { tolerance } else { (before - meant).abs() }
+}
+
+// Says that no angle that's more than the tolerance from square or straight has changed by more
+// than half the tolerance.
+pub spec fn keeps_odd_angles(traced: [Point], now: [Point], tolerance: Tolerance) -> Bool {
+  now.size == traced.size and every corner in 0..traced.size {
+    (before, after) = (turn_at(traced, corner), turn_at(now, corner))
+    if off_square(before) > tolerance and after != before {
+      (after - before).abs() <= tolerance / 2.0
+    }
+  }
 }
 
 // Each corner of a round hut is nearly straight. What tells it from a wobbly wall is that no one

@@ -24,7 +24,18 @@ pub fn Side.vector(self) -> Vector { Vector { x: F64(@to.x - @from.x), y: F64(@t
 
 // Returns the sides of a closed outline. Side i runs from corner i to the next one.
 pub fn sides_of(outline: [Point]) -> List<Side> {
+  claim result.size == outline.size
+  claim every i, side in result { side == side_at(outline, i) }
+
   List.filled_by(outline.size, i => Side { from: outline[i], to: outline[(i + 1) % outline.size] })
+}
+
+pub spec fn side_at(outline: [Point], i: Int) -> Side {
+  Side { from: outline[i], to: outline[if i + 1 == outline.size { 0 } else { i + 1 }] }
+}
+
+pub spec fn side_before(outline: [Point], i: Int) -> Side {
+  side_at(outline, if i == 0 { outline.size - 1 } else { i - 1 })
 }
 
 pub spec fn is_within(a: Point, b: Point, limit: Int) -> Bool {

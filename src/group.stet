@@ -1,11 +1,13 @@
 // Squares one group of attached buildings, with no regard for its neighbours.
 
-import ./angles { Tolerance, is_fair, meant_square, off_square, turn, turns_of }
+import ./angles {
+  Tolerance, is_fair, keeps_odd_angles, meant_square, off_square, turn, turn_at, turns_of,
+}
 import ./directions { families_of }
-import ./geometry { Point, Side, sides_of }
+import ./geometry { Point, Side, side_at, side_before, sides_of }
 import ./layout { Layout }
 import ./solver { Alignment, Puzzle, Wall, solve }
-import ./survey { Ring, outline_at }
+import ./survey { Ring, outline_at, places }
 
 // A corner that's within this many degrees is square, for all that a map can show.
 const invisible_wobble = 0.1
@@ -14,7 +16,11 @@ const invisible_wobble = 0.1
 const rounding_error = 1.5
 
 // The solver numbers the group's sites from 0, by their positions in `sites`.
-pub type Group { pub readonly sites: List<Size>, houses: List<House>, tolerance: Tolerance }
+pub type Group {
+  pub readonly sites: List<Size>,
+  houses: List<House>,
+  pub readonly tolerance: Tolerance,
+}
 
 // Wall i begins at corner i. `is_meant` says which corners should be square or straight.
 data House { ring: Ring, walls: List<Wall>, is_meant: List<Bool> }
@@ -27,11 +33,45 @@ type Ends = (Size, Size)
 
 fn ends_of(wall: Wall) -> Ends { (min(wall.from, wall.to), max(wall.from, wall.to)) }
 
+// Says that no odd angle of the group's is taken for a wobble.
+pub spec fn Group.knows_odd_angles(self, traced: [Point]) -> Bool {
+  every house in @houses { house.knows_odd_angles(traced, @tolerance) }
+}
+
+spec fn House.knows_odd_angles(self, traced: [Point], tolerance: Tolerance) -> Bool {
+  @is_meant.size == @ring.size and every corner, is_meant in @is_meant {
+    if is_meant {
+      off_square(turn_at(places(@ring, traced), corner)) <= tolerance
+    }
+  }
+}
+
+pub spec fn Group.rings(self) -> [Ring] { @houses.map(house => house.ring) }
+
 // Each ring has at least three sites.
 pub fn Group.new(rings: [Ring], traced: [Point], tolerance: Tolerance) -> Group {
+  claim result.rings() == rings and result.tolerance == tolerance
+  claim result.knows_odd_angles(traced)
+  claim every site in result.sites {
+    any ring in rings { ring.has(site) }
+  }
+
   var numbers = Map<Size, Size>(), houses = List<House>()
-  for ring in rings {
-    corners = ring.map(site => numbers.get_or_insert(site, numbers.size))
+  for done, ring in rings {
+    invariant houses.size == done and every i, house in houses { house.ring == rings[i] }
+    invariant every house in houses { house.knows_odd_angles(traced, tolerance) }
+    invariant every site, _ in numbers {
+      any other in rings { other.has(site) }
+    }
+
+    corners = ring.map(site => {
+      invariant every key, _ in numbers {
+        any other in rings { other.has(key) }
+      }
+
+      numbers.get_or_insert(site, numbers.size)
+    })
+
     outline = outline_at(ring, traced)
     var walls = List<Wall>()
     for i, side in sides_of(outline) {
@@ -64,8 +104,17 @@ fn House.is_wobbly(self, points: [Point]) -> Bool {
 // changed unfairly. A wall that spoils a corner is released from its direction, and if it still
 // does, its ends are held. A held wall can't move, so at worst this ends with nothing moved.
 pub fn Group.nudge(self, edit layout: Layout) {
+  proved require @knows_odd_angles(layout.traced)
+
   claim layout.is_like(old layout)
-  claim @spoilers(layout).is_empty()
+  claim every site in 0..layout.now.size {
+    layout.now[site] == old layout.now[site] or any own in @sites { own == site }
+  }
+
+  claim every house in @houses { house.is_fair(layout, @tolerance) }
+  claim every ring in @rings() {
+    keeps_odd_angles(places(ring, layout.traced), places(ring, layout.now), @tolerance)
+  }
 
   var reach = @sites.map(site => F64(layout.reach(site))), released = Set<Ends>()
   loop {
@@ -83,16 +132,40 @@ pub fn Group.nudge(self, edit layout: Layout) {
 }
 
 fn Group.spoilers(self, layout: Layout) -> Set<Ends> {
+  claim if result.is_empty() {
+    every house in @houses { house.is_fair(layout, @tolerance) }
+  }
+
   Set.of(@houses.filter_map(house => house.spoiler(layout, @tolerance)))
+}
+
+// Says that each of a house's corners has changed fairly, or not at all.
+spec fn House.is_fair(self, layout: Layout, tolerance: Tolerance) -> Bool {
+  (traced, now) = (places(@ring, layout.traced), places(@ring, layout.now))
+  @is_meant.size <= @ring.size and every corner, is_meant in @is_meant {
+    (before, after) = (turn_at(traced, corner), turn_at(now, corner))
+    identical(after, before) or is_fair(before, after, is_meant, tolerance)
+  }
 }
 
 // Returns the wall that has turned the most, of those at corners that have changed unfairly.
 // Releasing just that one often mends the others.
 fn House.spoiler(self, layout: Layout, tolerance: Tolerance) -> Ends? {
+  claim if result is none { @is_fair(layout, tolerance) }
+
   (traced, now) = (outline_at(@ring, layout.traced), outline_at(@ring, layout.now))
   (traced_turns, turns) = (turns_of(traced), turns_of(now))
   var suspects = List<Size>()
   for corner, is_meant in @is_meant {
+    invariant @is_meant[..corner].size <= @ring.size
+    invariant every done in 0..corner {
+      is_fair(traced_turns[done], turns[done], @is_meant[done], tolerance)
+        or ((any i in suspects { i == done })
+          and (any i in suspects {
+            i == if done == 0 { @ring.size - 1 } else { done - 1 }
+          }))
+    }
+
     if not is_fair(traced_turns[corner], turns[corner], is_meant, tolerance) {
       suspects.extend([@before(corner), corner])
     }
@@ -100,7 +173,21 @@ fn House.spoiler(self, layout: Layout, tolerance: Tolerance) -> Ends? {
 
   // Blaming a wall that's already held would keep `nudge` from ending.
   (traced_sides, sides) = (sides_of(traced), sides_of(now))
+  spec all = suspects
   suspects.retain(i => sides[i] != traced_sides[i])
+  prove if suspects.is_empty() {
+    every i in all { side_at(now, i) == side_at(traced, i) }
+  }
+
+  prove if suspects.is_empty() {
+    every corner, is_meant in @is_meant {
+      is_fair(traced_turns[corner], turns[corner], is_meant, tolerance)
+        or (side_at(now, corner) == side_at(traced, corner)
+          and side_before(now, corner) == side_before(traced, corner))
+    }
+  }
+
+  prove if suspects.is_empty() { @is_fair(layout, tolerance) }
   ends_of(@walls[try suspects.max_by(i => swing(@walls[i], sides[i]))])
 }
 

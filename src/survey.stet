@@ -92,7 +92,16 @@ pub fn ring_of(outline: [Size], site_of: [Size]) -> Ring {
   ring
 }
 
-pub fn outline_at(ring: [Size], points: [Point]) -> List<Point> { ring.map(site => points[site]) }
+pub fn outline_at(ring: [Size], points: [Point]) -> List<Point> {
+  claim result == places(ring, points)
+
+  ring.map(site => points[site])
+}
+
+// This is `outline_at` for claims. It has a value even if a site is out of range.
+pub spec fn places(ring: [Size], points: [Point]) -> [Point] {
+  ring.map(site => points.get(site) else Point { x: 0, y: 0 })
+}
 
 pub spec fn are_attached(a: Ring, b: Ring) -> Bool {
   any site in a { b.has(site) }
