@@ -64,6 +64,30 @@ export fn square(points: [Point], features: Features, options: Options = Options
     }
   }
 
+  // **Groups that are left alone.** Nothing moves from where one of their corners is.
+  claim if succeeds {
+    every group in result.left_alone {
+      every building in group.buildings {
+        building < features.buildings.size and every corner in features.buildings[building] {
+          every move in result.moves { move.from != points[corner] }
+        }
+      }
+    }
+  }
+
+  // They're listed whole, with every building that has a corner at the same place as one of theirs.
+  claim if succeeds {
+    every group in result.left_alone {
+      every building in group.buildings {
+        every other, outline in features.buildings {
+          if share_a_corner(features.buildings[building], outline, points) {
+            any member in group.buildings { member == other }
+          }
+        }
+      }
+    }
+  }
+
   features.check(points.size)
   site_of = sites_of(points)
   rings = features.buildings.map(outline => ring_of(outline, site_of))
@@ -85,6 +109,12 @@ spec fn is_in_order(moves: [Move]) -> Bool {
 
 spec fn has_move(moves: [Move], point: Int, to: Point) -> Bool {
   any move in moves { move.point == point and move.to == to }
+}
+
+spec fn share_a_corner(a: [Size], b: [Size], points: [Point]) -> Bool {
+  any corner in a {
+    any other in b { points[corner] == points[other] }
+  }
 }
 
 fn held_sites(features: Features, site_of: [Size], wall_ends: [Size]) -> List<Bool> {

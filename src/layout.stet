@@ -23,6 +23,11 @@ pub spec fn Layout.is_like(self, other: Layout) -> Bool {
   @traced == other.traced and @is_held == other.is_held and @limit == other.limit
 }
 
+// Says that these points are where they were traced.
+pub spec fn Layout.keeps(self, points: [Size]) -> Bool {
+  every point in points { @now.get(point) == @traced.get(point) }
+}
+
 pub fn Layout.new(points: [Point], is_held: [Bool], limit: Distance) -> Layout {
   require is_held.size == points.size
 

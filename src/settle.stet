@@ -2,10 +2,11 @@
 
 import ./angles { Tolerance }
 import ./contact { crosses_itself }
+import ./geometry { Point }
 import ./group { Group }
 import ./layout { Layout }
 import ./neighbours { Neighbours }
-import ./survey { Feature, Ring, groups_of, outline_at }
+import ./survey { Feature, Ring, are_attached, groups_of, is_grouping, outline_at }
 
 // Why a group kept its exact coordinates.
 pub type Reason =
@@ -24,13 +25,30 @@ pub data Leftovers { left_alone: List<LeftAlone>, partly_squared: List<Size> }
 // `nudged` has the buildings that are still wobbly.
 type Outcome = already_square | nudged(List<Size>) | left_alone(Reason)
 
+// Says that these buildings are where they were traced.
+pub spec fn are_unmoved(buildings: [Size], rings: [Ring], layout: Layout) -> Bool {
+  every building in buildings { building < rings.size and layout.keeps(rings[building]) }
+}
+
 pub fn settle(
   edit layout: Layout,
   rings: [Ring],
   take neighbours: Neighbours,
   tolerance: Tolerance,
 ) -> Leftovers {
+  proved require layout.now == layout.traced
+
   claim layout.is_like(old layout)
+  claim every group in result.left_alone { are_unmoved(group.buildings, rings, layout) }
+  claim every group in result.left_alone {
+    every building in group.buildings {
+      every other, ring in rings {
+        if are_attached(rings[building], ring) {
+          any member in group.buildings { member == other }
+        }
+      }
+    }
+  }
 
   groups = groups_of(rings)
   var reasons = List<Reason?>.filled(groups.size, none), partly_squared = List<Size>()
@@ -39,14 +57,54 @@ pub fn settle(
   // another turn.
   var turns = List.filled_by(groups.size, i => i), next = 0
   var blocked_by = List.filled(rings.size, List<Int>())
+  spec var is_squared = groups.map(_ => false)
   while turns.get(next) is some(turn) {
+    invariant 0 <= next <= turns.size
+      and is_squared.size == groups.size
+      and reasons.size == groups.size
+    invariant layout.is_like(old layout)
+
+    // A group is in line for a turn, waiting for one building or squared, but never two of those.
+    // So one that's been squared gets no more turns.
+    invariant every i in 0..groups.size {
+      turns[next..].count_of(i)
+          + blocked_by.sum(waiting => waiting.count_of(i))
+          + Int(is_squared[i])
+        <= 1
+    }
+
+    invariant every i, buildings in groups {
+      if is_squared[i] { reasons[i] is none } else { are_unmoved(buildings, rings, layout) }
+    }
+
     next += 1
-    match square_group(edit layout, groups[turn], rings, edit neighbours, tolerance) {
+    spec before = layout
+    outcome = square_group(edit layout, groups[turn], rings, edit neighbours, tolerance)
+    prove every i, buildings in groups {
+      if i != turn and are_unmoved(buildings, rings, before) {
+        are_unmoved(buildings, rings, layout)
+      }
+    } by {
+      other_groups_stay(groups, rings, turn, i, before.now, layout.now)
+    }
+
+    match outcome {
       :already_square => {}
       :nudged(wobbly) => {
+        spec is_squared = is_squared.with_item_at(turn, true)
         reasons[turn] = none
         partly_squared.extend(wobbly)
-        for building in groups[turn] { turns.extend(blocked_by[building]) }
+        for building in groups[turn] {
+          invariant next <= turns.size
+          invariant every i in 0..groups.size {
+            turns[next..].count_of(i)
+                + blocked_by.sum(waiting => waiting.count_of(i))
+                + Int(is_squared[i])
+              <= 1
+          }
+
+          turns.append(replace(edit blocked_by[building], []))
+        }
       }
       :left_alone(reason) => {
         reasons[turn] = reason
@@ -70,7 +128,13 @@ fn square_group(
   edit neighbours: Neighbours,
   tolerance: Tolerance,
 ) -> Outcome {
+  // Other groups have been cleared against this one where it is now, so that has to be where it
+  // would be put back.
+  proved require are_unmoved(buildings, rings, layout)
+
   claim layout.is_like(old layout)
+  claim if result is not :nudged(_) { layout.now == old layout.now }
+  claim moves_only(buildings, rings, old layout.now, layout.now)
 
   for building in buildings {
     outline = outline_at(rings[building], layout.traced)
@@ -81,15 +145,53 @@ fn square_group(
   group = Group.new(own_rings, layout.traced, tolerance)
   if group.wobbly_rings(layout.traced).is_empty() { return :already_square }
 
+  prove every site in group.sites { layout.now.get(site) == layout.traced.get(site) }
   group.nudge(edit layout)
   if group.sites.all(site => layout.now[site] == layout.traced[site]) {
     return :left_alone(:no_room)
   }
 
   if neighbours.find_crossing(own_rings, layout) is some(obstacle) {
-    for site in group.sites { layout.put_back(site) }
+    for done, site in group.sites {
+      invariant layout.is_like(old layout)
+      invariant every other in 0..layout.now.size {
+        layout.now[other] == old layout.now[other]
+          or any i in done..group.sites.size { group.sites[i] == other }
+      }
+
+      layout.put_back(site)
+    }
+
     return :left_alone(:would_cross(obstacle))
   }
 
   :nudged(group.wobbly_rings(layout.now).map(i => buildings[i]))
+}
+
+// Says that only these buildings' sites have moved.
+spec fn moves_only(buildings: [Size], rings: [Ring], before: [Point], after: [Point]) -> Bool {
+  after.size == before.size and every site in 0..before.size {
+    after[site] == before[site] or any building in buildings {
+      building < rings.size and any own in rings[building] { own == site }
+    }
+  }
+}
+
+proof fn other_groups_stay(
+  groups: [List<Size>],
+  rings: [Ring],
+  turn: Int,
+  other: Int,
+  before: [Point],
+  after: [Point],
+) {
+  require is_grouping(groups, rings),
+    0 <= turn < groups.size,
+    0 <= other < groups.size,
+    other != turn
+  require moves_only(groups[turn], rings, before, after)
+
+  claim every building in groups[other] {
+    every site in rings[building] { after.get(site) == before.get(site) }
+  }
 }

@@ -86,6 +86,11 @@ pub fn sites_of(points: [Point]) -> List<Size> {
 pub type Ring = List<Size>
 
 pub fn ring_of(outline: [Size], site_of: [Size]) -> Ring {
+  claim every point in outline { result.has(site_of[point]) }
+  claim every site in result {
+    any point in outline { site_of[point] == site }
+  }
+
   var ring = outline.map(point => site_of[point])
   ring.dedup()
   if ring.size > 1 and ring[0] == ring[ring.size - 1] { ring.truncate(ring.size - 1) }
