@@ -1,11 +1,15 @@
 // Nudges the corners of hand-traced buildings toward right angles and straight walls.
 
-import ./src/angles { Tolerance }
+part proofs/squaring
+
+import ./src/angles { Tolerance, keeps_odd_angles }
 import ./src/geometry { Distance, Point, is_within }
 import ./src/layout { Layout }
 import ./src/neighbours { Neighbours }
 import ./src/settle { LeftAlone, settle }
-import ./src/survey { Features, UnknownPoint, ring_of, sites_of }
+import ./src/survey {
+  Features, UnknownPoint, are_sites, places, ring_of, sites_of, without_repeats,
+}
 
 pub data Options {
   // The farthest that any point may move, in millimetres.
@@ -64,6 +68,15 @@ export fn square(points: [Point], features: Features, options: Options = Options
     }
   }
 
+  // **Odd angles.** One that's more than the tolerance from square or straight changes by at most
+  // half the tolerance.
+  claim if succeeds {
+    every outline in features.buildings {
+      traced = corners_at(outline, points)
+      keeps_odd_angles(traced, moved(traced, result.moves), options.tolerance)
+    }
+  }
+
   // **Groups that are left alone.** Nothing moves from where one of their corners is.
   claim if succeeds {
     every group in result.left_alone {
@@ -96,11 +109,20 @@ export fn square(points: [Point], features: Features, options: Options = Options
   is_held = held_sites(features, site_of, neighbours.ends_of_unjoined_walls(points))
   var layout = Layout.new(points, is_held, options.limit)
   leftovers = settle(edit layout, rings, neighbours, options.tolerance)
-  Report {
-    moves: moves_of(layout, site_of, corners_of(features, points.size)),
-    left_alone: leftovers.left_alone,
-    partly_squared: leftovers.partly_squared,
+  moves = moves_of(layout, site_of, corners_of(features, points.size))
+  prove every i, outline in features.buildings {
+    places(rings[i], points) == corners_at(outline, points)
+  } by {
+    ring_is_at_the_corners(outline, site_of, points)
   }
+
+  prove every i, outline in features.buildings {
+    places(rings[i], layout.now) == moved(corners_at(outline, points), moves)
+  } by {
+    ring_goes_where_it_is_moved(outline, rings[i], site_of, points, layout.now, moves)
+  }
+
+  Report { moves, left_alone: leftovers.left_alone, partly_squared: leftovers.partly_squared }
 }
 
 spec fn is_in_order(moves: [Move]) -> Bool {
@@ -109,6 +131,20 @@ spec fn is_in_order(moves: [Move]) -> Bool {
 
 spec fn has_move(moves: [Move], point: Int, to: Point) -> Bool {
   any move in moves { move.point == point and move.to == to }
+}
+
+// Returns the places of an outline's corners. One that was clicked twice in a row counts once.
+spec fn corners_at(outline: [Size], points: [Point]) -> [Point] {
+  without_repeats(places(outline, points))
+}
+
+// Returns where some corners are once the moves have been made.
+spec fn moved(corners: [Point], moves: [Move]) -> [Point] {
+  corners.map(corner => destination(corner, moves))
+}
+
+spec fn destination(corner: Point, moves: [Move]) -> Point {
+  if moves.find_where(move => move.from == corner) is some(i) { moves[i].to } else { corner }
 }
 
 spec fn share_a_corner(a: [Size], b: [Size], points: [Point]) -> Bool {

@@ -1,12 +1,12 @@
 // Squares each group in turn, and says which ones it had to leave alone.
 
-import ./angles { Tolerance }
+import ./angles { Tolerance, keeps_odd_angles }
 import ./contact { crosses_itself }
 import ./geometry { Point }
 import ./group { Group }
 import ./layout { Layout }
 import ./neighbours { Neighbours }
-import ./survey { Feature, Ring, are_attached, groups_of, is_grouping, outline_at }
+import ./survey { Feature, Ring, are_attached, groups_of, is_grouping, outline_at, places }
 
 // Why a group kept its exact coordinates.
 pub type Reason =
@@ -30,6 +30,10 @@ pub spec fn are_unmoved(buildings: [Size], rings: [Ring], layout: Layout) -> Boo
   every building in buildings { building < rings.size and layout.keeps(rings[building]) }
 }
 
+pub spec fn is_unforced(ring: Ring, layout: Layout, tolerance: Tolerance) -> Bool {
+  keeps_odd_angles(places(ring, layout.traced), places(ring, layout.now), tolerance)
+}
+
 pub fn settle(
   edit layout: Layout,
   rings: [Ring],
@@ -39,6 +43,7 @@ pub fn settle(
   proved require layout.now == layout.traced
 
   claim layout.is_like(old layout)
+  claim every ring in rings { is_unforced(ring, layout, tolerance) }
   claim every group in result.left_alone { are_unmoved(group.buildings, rings, layout) }
   claim every group in result.left_alone {
     every building in group.buildings {
@@ -73,6 +78,7 @@ pub fn settle(
         <= 1
     }
 
+    invariant every ring in rings { is_unforced(ring, layout, tolerance) }
     invariant every i, buildings in groups {
       if is_squared[i] { reasons[i] is none } else { are_unmoved(buildings, rings, layout) }
     }
@@ -86,6 +92,13 @@ pub fn settle(
       }
     } by {
       other_groups_stay(groups, rings, turn, i, before.now, layout.now)
+    }
+
+    prove every building, ring in rings {
+      (any member in groups[turn] { member == building })
+        or places(ring, layout.now) == places(ring, before.now)
+    } by {
+      other_buildings_stay(groups, rings, turn, building, before.now, layout.now)
     }
 
     match outcome {
@@ -134,6 +147,10 @@ fn square_group(
 
   claim layout.is_like(old layout)
   claim if result is not :nudged(_) { layout.now == old layout.now }
+  claim if result is :nudged(_) {
+    every building in buildings { is_unforced(rings[building], layout, tolerance) }
+  }
+
   claim moves_only(buildings, rings, old layout.now, layout.now)
 
   for building in buildings {
@@ -194,4 +211,19 @@ proof fn other_groups_stay(
   claim every building in groups[other] {
     every site in rings[building] { after.get(site) == before.get(site) }
   }
+}
+
+proof fn other_buildings_stay(
+  groups: [List<Size>],
+  rings: [Ring],
+  turn: Int,
+  building: Int,
+  before: [Point],
+  after: [Point],
+) {
+  require is_grouping(groups, rings), 0 <= turn < groups.size, 0 <= building < rings.size
+  require moves_only(groups[turn], rings, before, after)
+
+  claim (any member in groups[turn] { member == building })
+    or places(rings[building], after) == places(rings[building], before)
 }

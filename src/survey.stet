@@ -61,13 +61,7 @@ fn check_points(points: [Size], point_count: Size, feature: Feature?) fails Unkn
 // Returns each point's *site*, which is the first point at the same place. The other modules work
 // on sites, so a wall is shared even if each of its houses has its own points for it.
 pub fn sites_of(points: [Point]) -> List<Size> {
-  claim result.size == points.size
-  claim every i in 0..points.size { result[i] < points.size and points[result[i]] == points[i] }
-  claim every i in 0..points.size {
-    every j in 0..points.size {
-      if points[i] == points[j] { result[i] == result[j] }
-    }
-  }
+  claim are_sites(result, points)
 
   var first_at = Map<Point, Size>(), sites = List<Size>()
   for i, point in points {
@@ -82,10 +76,22 @@ pub fn sites_of(points: [Point]) -> List<Size> {
   sites
 }
 
+// Says that each point's site is at its place, and that no place has two sites.
+pub spec fn are_sites(site_of: [Size], points: [Point]) -> Bool {
+  site_of.size == points.size
+    and (every i in 0..points.size { site_of[i] < points.size and points[site_of[i]] == points[i] })
+    and (every i in 0..points.size {
+      every j in 0..points.size {
+        if points[i] == points[j] { site_of[i] == site_of[j] }
+      }
+    })
+}
+
 // The sites around a building, with none repeated in a row.
 pub type Ring = List<Size>
 
 pub fn ring_of(outline: [Size], site_of: [Size]) -> Ring {
+  claim result == without_repeats(outline.map(point => site_of[point]))
   claim every point in outline { result.has(site_of[point]) }
   claim every site in result {
     any point in outline { site_of[point] == site }
@@ -95,6 +101,12 @@ pub fn ring_of(outline: [Size], site_of: [Size]) -> Ring {
   ring.dedup()
   if ring.size > 1 and ring[0] == ring[ring.size - 1] { ring.truncate(ring.size - 1) }
   ring
+}
+
+// Returns a loop's items with none repeated in a row, even from the last to the first.
+pub spec fn without_repeats<T: Exact>(items: [T]) -> [T] {
+  kept = items.deduped()
+  if kept.size > 1 and kept[0] == kept[kept.size - 1] { kept[..kept.size - 1] } else { kept }
 }
 
 pub fn outline_at(ring: [Size], points: [Point]) -> List<Point> {
