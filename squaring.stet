@@ -3,9 +3,11 @@
 part proofs/squaring
 
 import ./src/angles { Tolerance, keeps_odd_angles }
-import ./src/geometry { Distance, Point, is_within }
+import ./src/geometry { Distance, Point, Side, is_within, side_at }
 import ./src/layout { Layout }
-import ./src/neighbours { Neighbours }
+import ./src/neighbours {
+  Neighbours, Shape, has_buildings, has_ends, has_ends_of_wall, has_path, has_path_side, lies_along,
+}
 import ./src/settle { LeftAlone, settle }
 import ./src/survey {
   Features, UnknownPoint, are_sites, places, ring_of, sites_of, without_repeats,
@@ -68,6 +70,19 @@ export fn square(points: [Point], features: Features, options: Options = Options
     }
   }
 
+  // Any other wall that lies along a wall or a path keeps both of its ends where they are.
+  claim if succeeds {
+    every building, outline in features.buildings {
+      corners = corners_at(outline, points)
+      every i in 0..corners.size {
+        wall = side_at(corners, i)
+        if is_unjoined(wall, building, features, points) {
+          stays(wall.from, result.moves) and stays(wall.to, result.moves)
+        }
+      }
+    }
+  }
+
   // **Odd angles.** One that's more than the tolerance from square or straight changes by at most
   // half the tolerance.
   claim if succeeds {
@@ -81,9 +96,8 @@ export fn square(points: [Point], features: Features, options: Options = Options
   claim if succeeds {
     every group in result.left_alone {
       every building in group.buildings {
-        building < features.buildings.size and every corner in features.buildings[building] {
-          every move in result.moves { move.from != points[corner] }
-        }
+        building < features.buildings.size
+          and every corner in features.buildings[building] { stays(points[corner], result.moves) }
       }
     }
   }
@@ -106,7 +120,9 @@ export fn square(points: [Point], features: Features, options: Options = Options
   rings = features.buildings.map(outline => ring_of(outline, site_of))
   paths = features.paths.map(path => path.map(point => site_of[point]))
   neighbours = Neighbours.new(rings, paths, points)
-  is_held = held_sites(features, site_of, neighbours.ends_of_unjoined_walls(points))
+  spec shapes = neighbours.shapes
+  wall_ends = neighbours.ends_of_unjoined_walls(points)
+  is_held = held_sites(features, site_of, wall_ends)
   var layout = Layout.new(points, is_held, options.limit)
   leftovers = settle(edit layout, rings, neighbours, options.tolerance)
   moves = moves_of(layout, site_of, corners_of(features, points.size))
@@ -120,6 +136,23 @@ export fn square(points: [Point], features: Features, options: Options = Options
     places(rings[i], layout.now) == moved(corners_at(outline, points), moves)
   } by {
     ring_goes_where_it_is_moved(outline, rings[i], site_of, points, layout.now, moves)
+  }
+
+  prove every path in features.paths { has_path(shapes, path.map(point => site_of[point])) }
+  prove every site in wall_ends {
+    if site < points.size and site_of[site] == site { stays(points[site], moves) }
+  }
+
+  prove every building, outline in features.buildings {
+    corners = corners_at(outline, points)
+    every i in 0..corners.size {
+      wall = side_at(corners, i)
+      if is_unjoined(wall, building, features, points) {
+        stays(wall.from, moves) and stays(wall.to, moves)
+      }
+    }
+  } by {
+    unjoined_walls_stay(features, points, site_of, rings, shapes, wall_ends, moves, building)
   }
 
   Report { moves, left_alone: leftovers.left_alone, partly_squared: leftovers.partly_squared }
@@ -147,6 +180,20 @@ spec fn destination(corner: Point, moves: [Move]) -> Point {
   if moves.find_where(move => move.from == corner) is some(i) { moves[i].to } else { corner }
 }
 
+spec fn stays(place: Point, moves: [Move]) -> Bool {
+  every move in moves { move.from != place }
+}
+
+// Says that a building's wall lies along a wall or a path, without having the same two ends.
+spec fn is_unjoined(wall: Side, building: Int, features: Features, points: [Point]) -> Bool {
+  (any other, outline in features.buildings {
+    lies_along(wall, corners_at(outline, points), other == building)
+  })
+    or (any path in features.paths {
+      any i in 1..path.size { lies_along(wall, places(path[i - 1..i + 1], points), false) }
+    })
+}
+
 spec fn share_a_corner(a: [Size], b: [Size], points: [Point]) -> Bool {
   any corner in a {
     any other in b { points[corner] == points[other] }
@@ -158,6 +205,7 @@ fn held_sites(features: Features, site_of: [Size], wall_ends: [Size]) -> List<Bo
   proved require every site in site_of { site < site_of.size }
 
   claim result.size == site_of.size
+  claim every site in wall_ends { result[site] }
   claim every pin in features.pinned { result[site_of[pin]] }
   claim every path in features.paths {
     every point in path { result[site_of[point]] }

@@ -56,3 +56,110 @@ proof fn ring_goes_where_it_is_moved(
 
   prove every point in outline { destination(points[point], moves) == now[site_of[point]] }
 }
+
+proof fn unjoined_walls_stay(
+  features: Features,
+  points: [Point],
+  site_of: [Size],
+  rings: [List<Size>],
+  shapes: [Shape],
+  wall_ends: [Size],
+  moves: [Move],
+  building: Int,
+) {
+  spec corners = corners_at(features.buildings[building], points)
+
+  require 0 <= building < rings.size, rings.size == features.buildings.size
+  require are_sites(site_of, points), features.fit(points.size)
+  require every i, outline in features.buildings {
+    places(rings[i], points) == corners_at(outline, points)
+  }
+
+  require every site in rings[building] { site < points.size and site_of[site] == site }
+  require has_buildings(shapes, rings)
+  require every path in features.paths { has_path(shapes, path.map(point => site_of[point])) }
+  require every shape in shapes {
+    shape.feature is :path(_) or every other in shapes { has_ends(wall_ends, shape, other, points) }
+  }
+
+  require every site in wall_ends {
+    if site < points.size and site_of[site] == site { stays(points[site], moves) }
+  }
+
+  claim every i in 0..corners.size {
+    wall = side_at(corners, i)
+    if is_unjoined(wall, building, features, points) {
+      stays(wall.from, moves) and stays(wall.to, moves)
+    }
+  }
+
+  ring = rings[building]
+  if shapes.first_where(
+    shape => shape.feature is :building(i) and i == building and shape.ring == ring
+  ) is some(own) {
+    prove every i in 0..corners.size {
+      if is_unjoined(side_at(corners, i), building, features, points) {
+        any other in shapes {
+          lies_along(side_at(corners, i), places(other.ring, points), other.feature == own.feature)
+        }
+      }
+    } by {
+      unjoined_wall_has_a_shape(
+        features,
+        points,
+        site_of,
+        rings,
+        shapes,
+        own,
+        building,
+        side_at(corners, i),
+      )
+    }
+
+    prove places(own.ring, points) == corners
+    prove every other in shapes { has_ends(wall_ends, own, other, points) }
+    prove every i in 0..corners.size {
+      if is_unjoined(side_at(corners, i), building, features, points) {
+        wall_ends.has(ring[i]) and wall_ends.has(ring[if i + 1 == ring.size { 0 } else { i + 1 }])
+      }
+    }
+  }
+}
+
+proof fn unjoined_wall_has_a_shape(
+  features: Features,
+  points: [Point],
+  site_of: [Size],
+  rings: [List<Size>],
+  shapes: [Shape],
+  own: Shape,
+  building: Int,
+  wall: Side,
+) {
+  require rings.size == features.buildings.size, own.feature is :building(i) and i == building
+  require are_sites(site_of, points), features.fit(points.size)
+  require every i, outline in features.buildings {
+    places(rings[i], points) == corners_at(outline, points)
+  }
+
+  require has_buildings(shapes, rings)
+  require every path in features.paths { has_path(shapes, path.map(point => site_of[point])) }
+  require is_unjoined(wall, building, features, points)
+
+  claim any other in shapes {
+    lies_along(wall, places(other.ring, points), other.feature == own.feature)
+  }
+
+  prove every path in features.paths {
+    every i in 1..path.size {
+      places(path.map(point => site_of[point])[i - 1..i + 1], points)
+        == places(path[i - 1..i + 1], points)
+    }
+  }
+
+  prove every path in features.paths {
+    every i in 1..path.size {
+      has_path_side(shapes, path.map(point => site_of[point])[i - 1..i + 1])
+    }
+  }
+}

@@ -9,6 +9,8 @@ pub type Contact = apart | touch | along | cross
 pub fn Contact.is_worse_than(self, other: Contact) -> Bool { Int(self) > Int(other) }
 
 pub fn contact(a: Side, b: Side) -> Contact {
+  claim result == :apart or boxes_are_within(a, b, 0)
+
   if not spans_meet(a.from.x, a.to.x, b.from.x, b.to.x) { return :apart }
   if not spans_meet(a.from.y, a.to.y, b.from.y, b.to.y) { return :apart }
 
@@ -61,6 +63,8 @@ pub fn is_nearly_along(a: Side, b: Side) -> Bool {
     }
   }
 
+  claim if result { boxes_are_within(a, b, 2) }
+
   // If the boxes are too far apart, none of the four ends is near.
   proof near_point_is_by_the_box(b, a.from)
   proof near_point_is_by_the_box(b, a.to)
@@ -79,6 +83,12 @@ pub fn is_nearly_along(a: Side, b: Side) -> Bool {
   }
 
   false
+}
+
+// Says that the boxes around two sides are at most `gap` apart along each axis.
+pub spec fn boxes_are_within(a: Side, b: Side, gap: Int) -> Bool {
+  overlap(a.from.x, a.to.x, b.from.x, b.to.x) >= -gap
+    and overlap(a.from.y, a.to.y, b.from.y, b.to.y) >= -gap
 }
 
 // Returns whether a point is within the snap distance of the nearest point between a side's ends.
