@@ -6,9 +6,10 @@ import ./src/angles { Tolerance, keeps_odd_angles }
 import ./src/geometry { Distance, Point, Side, is_within, side_at }
 import ./src/layout { Layout }
 import ./src/neighbours {
-  Neighbours, Shape, has_buildings, has_ends, has_ends_of_wall, has_path, has_path_side, lies_along,
+  Motion, Neighbours, Shape, is_clear, motion, has_buildings, has_ends, has_ends_of_wall, has_path,
+  has_path_side, lies_along,
 }
-import ./src/settle { LeftAlone, settle }
+import ./src/settle { LeftAlone, are_all_clear, settle }
 import ./src/survey {
   Features, UnknownPoint, are_sites, places, ring_of, sites_of, without_repeats,
 }
@@ -92,6 +93,28 @@ export fn square(points: [Point], features: Features, options: Options = Options
     }
   }
 
+  // **Crossings.** No building newly crosses, touches or covers itself, another one or a path.
+  claim if succeeds {
+    every outline in features.buildings {
+      every other in features.buildings {
+        is_clear(motion_of(outline, points, result.moves), motion_of(other, points, result.moves))
+      }
+    }
+  }
+
+  claim if succeeds {
+    every outline in features.buildings {
+      every path in features.paths {
+        every i in 0..path.size {
+          if path.size == 1 or i + 1 < path.size {
+            ends = places(path[i..min(i + 2, path.size)], points)
+            is_clear(motion_of(outline, points, result.moves), Motion { traced: ends, now: ends })
+          }
+        }
+      }
+    }
+  }
+
   // **Groups that are left alone.** Nothing moves from where one of their corners is.
   claim if succeeds {
     every group in result.left_alone {
@@ -155,6 +178,25 @@ export fn square(points: [Point], features: Features, options: Options = Options
     unjoined_walls_stay(features, points, site_of, rings, shapes, wall_ends, moves, building)
   }
 
+  prove every i, outline in features.buildings {
+    motion(rings[i], layout) == motion_of(outline, points, moves)
+  }
+
+  prove every path in features.paths {
+    every ring in rings {
+      every i in 0..path.size {
+        if path.size == 1 or i + 1 < path.size {
+          is_clear(motion(ring, layout), Motion {
+            traced: places(path[i..min(i + 2, path.size)], points),
+            now: places(path[i..min(i + 2, path.size)], points),
+          })
+        }
+      }
+    }
+  } by {
+    ring_is_clear_of_path_side(ring, path, i, rings, shapes, site_of, layout)
+  }
+
   Report { moves, left_alone: leftovers.left_alone, partly_squared: leftovers.partly_squared }
 }
 
@@ -174,6 +216,11 @@ spec fn corners_at(outline: [Size], points: [Point]) -> [Point] {
 // Returns where some corners are once the moves have been made.
 spec fn moved(corners: [Point], moves: [Move]) -> [Point] {
   corners.map(corner => destination(corner, moves))
+}
+
+spec fn motion_of(outline: [Size], points: [Point], moves: [Move]) -> Motion {
+  traced = corners_at(outline, points)
+  Motion { traced, now: moved(traced, moves) }
 }
 
 spec fn destination(corner: Point, moves: [Move]) -> Point {

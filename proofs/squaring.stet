@@ -163,3 +163,28 @@ proof fn unjoined_wall_has_a_shape(
     }
   }
 }
+
+proof fn ring_is_clear_of_path_side(
+  ring: [Size],
+  path: [Size],
+  i: Int,
+  rings: [List<Size>],
+  shapes: [Shape],
+  site_of: [Size],
+  layout: Layout,
+) {
+  spec ends = places(path[i..min(i + 2, path.size)], layout.traced)
+
+  require 0 <= i < path.size, path.size == 1 or i + 1 < path.size
+  require are_sites(site_of, layout.traced),
+    every point in path { point < site_of.size and layout.is_held[site_of[point]] }
+  require has_path(shapes, path.map(point => site_of[point]))
+  require are_all_clear(rings, shapes, layout), any other in rings { other == ring }
+
+  claim is_clear(motion(ring, layout), Motion { traced: ends, now: ends })
+
+  sites = path.map(point => site_of[point])[i..min(i + 2, path.size)]
+  prove has_path_side(shapes, sites)
+  prove layout.holds(sites)
+  prove places(sites, layout.traced) == ends and places(sites, layout.now) == ends
+}

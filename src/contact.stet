@@ -1,6 +1,6 @@
 // Says exactly how sides and outlines meet. It's all in integers, so a millimetre's gap is a gap.
 
-import ./geometry { Point, Side, is_within, max_coordinate, sides_of }
+import ./geometry { Point, Side, is_within, max_coordinate, side_at, sides_of }
 
 // How two sides meet, from the least to the most. Sides that run `along` each other have a stretch
 // in common, and sides that `cross` pass through each other away from their ends.
@@ -117,9 +117,13 @@ fn distance_squared(a: Point, b: Point) -> i128 {
 // Returns whether any part of a side is inside an outline. A side can get in without crossing a
 // wall, by way of corners or by being swallowed whole.
 pub fn enters(side: Side, outline: [Point]) -> Bool {
+  claim if result { not is_beside(side, outline) }
+
   walls = sides_of(outline)
   var stops: List<Point> = [side.from, side.to]
   for wall in walls {
+    invariant every stop in stops { boxes_are_within(side, Side { from: stop, to: stop }, 0) }
+
     if contact(side, wall) == :cross { return true }
     if contact(side, Side { from: wall.from, to: wall.from }) != :apart { stops.push(wall.from) }
   }
@@ -133,12 +137,46 @@ pub fn enters(side: Side, outline: [Point]) -> Bool {
   false
 }
 
+// Says that an outline is all to the west, east, south or north of a side.
+pub spec fn is_beside(side: Side, outline: [Point]) -> Bool {
+  (every corner in outline { corner.x < min(side.from.x, side.to.x) })
+    or (every corner in outline { corner.x > max(side.from.x, side.to.x) })
+    or (every corner in outline { corner.y < min(side.from.y, side.to.y) })
+    or (every corner in outline { corner.y > max(side.from.y, side.to.y) })
+}
+
 // Returns whether the point halfway between two others is inside some walls, and not on one. It
 // counts the walls to the east, with every coordinate doubled so that the point's are whole.
 fn is_middle_inside(a: Point, b: Point, walls: [Side]) -> Bool {
+  spec is_west = every wall in walls { 2 * max(wall.from.x, wall.to.x) < a.x + b.x }
+  spec is_east = every wall in walls { 2 * min(wall.from.x, wall.to.x) > a.x + b.x }
+
+  proved require every i in 1..walls.size { walls[i - 1].to == walls[i].from }
+  proved require walls.size == 0 or walls[walls.size - 1].to == walls[0].from
+
+  claim if result { not is_west and not is_east }
+  claim if result {
+    any wall in walls {
+      2 * min(wall.from.y, wall.to.y) <= a.y + b.y <= 2 * max(wall.from.y, wall.to.y)
+    }
+  }
+
   (x, y) = (a.x + b.x, a.y + b.y)
   var is_inside = false
-  for wall in walls {
+  for done, wall in walls {
+    invariant if is_inside {
+      not is_west and any seen in walls {
+        2 * min(seen.from.y, seen.to.y) <= y <= 2 * max(seen.from.y, seen.to.y)
+      }
+    }
+
+    // If every wall is to the east, it counts each time that they pass from one side of y to the
+    // other, and they end where they began.
+    invariant if is_east {
+      is_inside == (done > 0 and (2 * walls[0].from.y > y) != (2 * walls[done - 1].to.y > y))
+    }
+
+    proof hand_of_a_point_beside(wall, a, b)
     if not spans_meet(2 * wall.from.y, 2 * wall.to.y, y, y) { continue }
 
     left = sign(area(wall, a) + area(wall, b))
@@ -342,4 +380,44 @@ proof fn small_square_fits(n: i128, most: Int) {
   require n * n <= most <= 32 * max_coordinate * max_coordinate
 
   claim n.checked_mul(n) is some(square) and square <= most
+}
+
+// A wall that runs north has what's west of it on its left, and what's east of it on its right.
+proof fn hand_of_a_point_beside(wall: Side, a: Point, b: Point) {
+  spec x = a.x + b.x
+  spec y = a.y + b.y
+  spec left = area(wall, a) + area(wall, b)
+
+  claim if 2 * wall.from.y <= y < 2 * wall.to.y {
+    (if x < 2 * min(wall.from.x, wall.to.x) { left > 0 })
+      and (if x > 2 * max(wall.from.x, wall.to.x) { left < 0 })
+  }
+
+  claim if 2 * wall.to.y <= y < 2 * wall.from.y {
+    (if x < 2 * min(wall.from.x, wall.to.x) { left < 0 })
+      and (if x > 2 * max(wall.from.x, wall.to.x) { left > 0 })
+  }
+
+  prove 2 * left
+    == (2 * wall.to.y - y) * (2 * wall.from.x - x) + (y - 2 * wall.from.y) * (2 * wall.to.x - x)
+}
+
+pub proof fn contact_is_mutual(a: Side, b: Side) {
+  claim contact(a, b) == contact(b, a)
+
+  on_one_line_is_mutual(a, b)
+  on_one_line_is_mutual(b, a)
+}
+
+proof fn on_one_line_is_mutual(a: Side, b: Side) {
+  claim if area(a, b.from) == 0 and area(a, b.to) == 0 and a.from != a.to {
+    area(b, a.from) == 0 and area(b, a.to) == 0
+  }
+
+  (dx, dy) = (a.to.x - a.from.x, a.to.y - a.from.y)
+  prove area(b, a.from) - area(b, a.to) == area(a, b.to) - area(a, b.from)
+  prove dx * area(b, a.from)
+    == (b.from.x - a.from.x) * area(a, b.to) - (b.to.x - a.from.x) * area(a, b.from)
+  prove dy * area(b, a.from)
+    == (b.from.y - a.from.y) * area(a, b.to) - (b.to.y - a.from.y) * area(a, b.from)
 }

@@ -28,6 +28,10 @@ pub spec fn Layout.keeps(self, points: [Size]) -> Bool {
   every point in points { @now.get(point) == @traced.get(point) }
 }
 
+pub spec fn Layout.holds(self, points: [Size]) -> Bool {
+  every point in points { point < @is_held.size and @is_held[point] }
+}
+
 pub fn Layout.new(points: [Point], is_held: [Bool], limit: Distance) -> Layout {
   require is_held.size == points.size
 

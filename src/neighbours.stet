@@ -2,7 +2,9 @@
 // crossing that the mapper drew doesn't count.
 
 import ./box_tree { Bounds, BoxTree }
-import ./contact { boxes_are_within, contact, enters, is_nearly_along, snap_distance }
+import ./contact {
+  boxes_are_within, contact, contact_is_mutual, enters, is_beside, is_nearly_along, snap_distance,
+}
 import ./geometry { Point, Side, side_at, sides_of }
 import ./layout { Layout }
 import ./survey { Feature, Ring, outline_at, places }
@@ -11,7 +13,7 @@ import ./survey { Feature, Ring, outline_at, places }
 pub data Shape { feature: Feature, ring: Ring }
 
 // The tree has the shapes as they were traced. None has moved more than `farthest` along an axis.
-pub type Neighbours { pub readonly shapes: List<Shape>, tree: BoxTree, farthest: Int = 0 }
+pub type Neighbours { pub readonly shapes: List<Shape>, tree: BoxTree, farthest: Size = 0 }
 
 // Says that the tree has a box around each shape, as it is at these points.
 pub spec fn Neighbours.are_traced_at(self, traced: [Point]) -> Bool {
@@ -155,32 +157,154 @@ fn is_unjoined(a: Side, b: Side, is_own: Bool) -> Bool {
   contact(a, b) == :along or (not is_own and is_nearly_along(a, b))
 }
 
+// Says that no site has moved more than `farthest` along an axis, unless it's in one of these
+// rings.
+pub spec fn Neighbours.reach_all_but(self, rings: [Ring], layout: Layout) -> Bool {
+  every site in 0..layout.now.size {
+    has_moved_at_most(site, @farthest, layout) or any ring in rings {
+      any own in ring { own == site }
+    }
+  }
+}
+
+spec fn has_moved_at_most(site: Int, most: Int, layout: Layout) -> Bool {
+  (from, to) = (layout.traced[site], layout.now[site])
+  -most <= to.x - from.x <= most and -most <= to.y - from.y <= most
+}
+
+// Says that the tree and the shapes are the same.
+pub spec fn Neighbours.are_like(self, other: Neighbours) -> Bool {
+  @shapes == other.shapes and @tree.boxes == other.tree.boxes
+}
+
 // Returns something that these buildings newly cross, touch or cover. Call it whenever buildings
 // have moved, since it's also how the search learns to look farther.
 pub fn Neighbours.find_crossing(edit self, moved: [Ring], layout: Layout) -> Feature? {
-  for ring in moved {
-    for site in ring {
-      (from, to) = (layout.traced[site], layout.now[site])
-      @farthest = max(@farthest, max((to.x - from.x).abs(), (to.y - from.y).abs()))
+  proved require @are_traced_at(layout.traced) and @reach_all_but(moved, layout)
+
+  claim @are_like(old self) and @reach_all_but([], layout) and @farthest >= old @farthest
+  claim if result is none {
+    every ring in moved {
+      every shape in @shapes { is_clear(motion(ring, layout), motion(shape.ring, layout)) }
     }
   }
 
-  for ring in moved {
+  // Nothing is blamed unless it's really in the way.
+  claim if result is some(obstacle) {
+    any ring in moved {
+      any shape in @shapes {
+        shape.feature == obstacle and not is_clear(motion(ring, layout), motion(shape.ring, layout))
+      }
+    }
+  }
+
+  @farthest = max(@farthest, farthest_move(moved, layout))
+  prove @reach_all_but([], layout)
+  for checked, ring in moved {
+    invariant every done in 0..checked {
+      every shape in @shapes {
+        is_clear(motion(moved[done], layout), motion(shape.ring, layout))
+      }
+    }
+
     building = Change.new(ring, layout)
-    for near in @tree.meeting(Bounds.around(building.now).grown(@farthest)) {
+    bounds = Bounds.around(building.now)
+    nearby = @tree.meeting(bounds.grown(@farthest))
+    for tried, near in nearby {
+      invariant every done in 0..tried {
+        is_clear(motion(ring, layout), motion(@shapes[nearby[done]].ring, layout))
+      }
+
       shape = @shapes[near]
       if building.runs_into(Change.new(shape.ring, layout)) { return shape.feature }
+    }
+
+    prove every position, shape in @shapes {
+      if not @tree.boxes[position].meets(bounds.grown(@farthest)) {
+        is_clear(motion(ring, layout), motion(shape.ring, layout))
+      }
+    } by {
+      shapes_in_separate_boxes_are_clear(
+        motion(ring, layout),
+        motion(shape.ring, layout),
+        bounds,
+        @tree.boxes[position],
+        @farthest,
+      )
     }
   }
 
   none
 }
 
+// Returns the most that any of these rings' sites has moved along an axis.
+fn farthest_move(rings: [Ring], layout: Layout) -> Size {
+  claim every ring in rings {
+    every site in ring {
+      site < layout.now.size and has_moved_at_most(site, result, layout)
+    }
+  }
+
+  var farthest = 0
+  for ring in rings {
+    for site in ring {
+      (from, to) = (layout.traced[site], layout.now[site])
+      farthest = max(farthest, max((to.x - from.x).abs(), (to.y - from.y).abs()))
+    }
+  }
+
+  farthest
+}
+
+// An outline as it was traced, and as it is now.
+pub spec data Motion { traced: [Point], now: [Point] }
+
+pub spec fn motion(ring: [Size], layout: Layout) -> Motion {
+  Motion { traced: places(ring, layout.traced), now: places(ring, layout.now) }
+}
+
+// Says that no two sides meet more than they did, and that no side has newly got inside the other
+// outline. The two may be one and the same.
+pub spec fn is_clear(a: Motion, b: Motion) -> Bool {
+  a.now.size == a.traced.size
+    and b.now.size == b.traced.size
+    and meet_no_more(a, b)
+    and (a.now == b.now or (stays_out(a, b) and stays_out(b, a)))
+}
+
+spec fn meet_no_more(a: Motion, b: Motion) -> Bool {
+  every i in 0..a.now.size {
+    every j in 0..b.now.size {
+      Int(contact(side_at(a.now, i), side_at(b.now, j)))
+        <= Int(contact(side_at(a.traced, i), side_at(b.traced, j)))
+    }
+  }
+}
+
+spec fn stays_out(a: Motion, b: Motion) -> Bool {
+  // Only a proof can have a list that's too long for `enters`.
+  if max(b.now.size, b.traced.size) > Size.max_items() { return true }
+
+  every i in 0..a.now.size {
+    if enters(side_at(a.now, i), b.now) { enters(side_at(a.traced, i), b.traced) }
+  }
+}
+
 // A shape before and after.
 data Change { traced: List<Point>, now: List<Point>, sides: List<SideChange> }
 data SideChange { traced: Side, now: Side }
 
+spec fn Change.motion(self) -> Motion { Motion { traced: @traced, now: @now } }
+
+spec fn Change.has_its_sides(self) -> Bool {
+  @traced.size == @sides.size and @now.size == @sides.size and every i, side in @sides {
+    side.traced == side_at(@traced, i) and side.now == side_at(@now, i)
+  }
+}
+
 fn Change.new(ring: Ring, layout: Layout) -> Change {
+  claim result.motion() == motion(ring, layout) and result.has_its_sides()
+
   (traced, now) = (outline_at(ring, layout.traced), outline_at(ring, layout.now))
   (before, after) = (sides_of(traced), sides_of(now))
   sides = List.filled_by(ring.size, i => SideChange { traced: before[i], now: after[i] })
@@ -189,15 +313,92 @@ fn Change.new(ring: Ring, layout: Layout) -> Change {
 
 // `other` may be the same shape.
 fn Change.runs_into(self, other: Change) -> Bool {
-  for a in @sides {
+  proved require @has_its_sides() and other.has_its_sides()
+
+  claim result == not is_clear(@motion(), other.motion())
+
+  @meets_more(other) or (@now != other.now and (@gets_inside(other) or other.gets_inside(self)))
+}
+
+fn Change.meets_more(self, other: Change) -> Bool {
+  proved require @has_its_sides() and other.has_its_sides()
+
+  claim result == not meet_no_more(@motion(), other.motion())
+
+  for i, a in @sides {
+    invariant every done in 0..i {
+      every b in other.sides {
+        Int(contact(@sides[done].now, b.now)) <= Int(contact(@sides[done].traced, b.traced))
+      }
+    }
+
     for b in other.sides {
       if contact(a.now, b.now).is_worse_than(contact(a.traced, b.traced)) { return true }
     }
   }
 
-  @now != other.now and (@gets_inside(other) or other.gets_inside(self))
+  prove every i in 0..@now.size {
+    every j in 0..other.now.size {
+      Int(contact(@sides[i].now, other.sides[j].now))
+        <= Int(contact(@sides[i].traced, other.sides[j].traced))
+    }
+  }
+
+  false
 }
 
 fn Change.gets_inside(self, other: Change) -> Bool {
+  proved require @has_its_sides()
+
+  claim result == not stays_out(@motion(), other.motion())
+
   @sides.any(side => enters(side.now, other.now) and not enters(side.traced, other.traced))
+}
+
+proof fn shapes_in_separate_boxes_are_clear(
+  a: Motion,
+  b: Motion,
+  around_a: Bounds,
+  around_b: Bounds,
+  gap: Int,
+) {
+  require a.now.size == a.traced.size and b.now.size == b.traced.size
+  require every corner in a.now { around_a.has(corner) }
+  require every corner in b.now {
+    around_b.west - gap <= corner.x <= around_b.east + gap
+      and around_b.south - gap <= corner.y <= around_b.north + gap
+  }
+
+  require around_a.west - gap > around_b.east
+    or around_b.west > around_a.east + gap
+    or around_a.south - gap > around_b.north
+    or around_b.south > around_a.north + gap
+
+  claim is_clear(a, b)
+
+  prove every i in 0..a.now.size { is_beside(side_at(a.now, i), b.now) }
+  prove every i in 0..b.now.size { is_beside(side_at(b.now, i), a.now) }
+}
+
+pub proof fn clear_is_mutual(a: Motion, b: Motion) {
+  require is_clear(a, b)
+
+  claim is_clear(b, a)
+
+  prove every i in 0..a.now.size {
+    every j in 0..b.now.size {
+      contact(side_at(a.now, i), side_at(b.now, j)) == contact(side_at(b.now, j), side_at(a.now, i))
+        and contact(side_at(a.traced, i), side_at(b.traced, j))
+          == contact(side_at(b.traced, j), side_at(a.traced, i))
+    }
+  } by {
+    contact_is_mutual(side_at(a.now, i), side_at(b.now, j))
+    contact_is_mutual(side_at(a.traced, i), side_at(b.traced, j))
+  }
+}
+
+pub proof fn unmoved_shapes_are_clear(a: Motion, b: Motion) {
+  require a.now == a.traced, b.now == b.traced
+
+  claim is_clear(a, b)
 }

@@ -5,7 +5,9 @@ import ./contact { crosses_itself }
 import ./geometry { Point }
 import ./group { Group }
 import ./layout { Layout }
-import ./neighbours { Neighbours }
+import ./neighbours {
+  Neighbours, Shape, clear_is_mutual, has_buildings, is_clear, motion, unmoved_shapes_are_clear,
+}
 import ./survey { Feature, Ring, are_attached, groups_of, is_grouping, outline_at, places }
 
 // Why a group kept its exact coordinates.
@@ -34,16 +36,30 @@ pub spec fn is_unforced(ring: Ring, layout: Layout, tolerance: Tolerance) -> Boo
   keeps_odd_angles(places(ring, layout.traced), places(ring, layout.now), tolerance)
 }
 
+// Says that every building is clear of every building, and of every shape that can't move.
+pub spec fn are_all_clear(rings: [Ring], shapes: [Shape], layout: Layout) -> Bool {
+  every ring in rings {
+    (every other in rings { is_clear(motion(ring, layout), motion(other, layout)) })
+      and (every shape in shapes {
+        if layout.holds(shape.ring) { is_clear(motion(ring, layout), motion(shape.ring, layout)) }
+      })
+  }
+}
+
 pub fn settle(
   edit layout: Layout,
   rings: [Ring],
   take neighbours: Neighbours,
   tolerance: Tolerance,
 ) -> Leftovers {
+  spec shapes = (old neighbours).shapes
+
   proved require layout.now == layout.traced
+  proved require neighbours.are_traced_at(layout.traced) and has_buildings(neighbours.shapes, rings)
 
   claim layout.is_like(old layout)
   claim every ring in rings { is_unforced(ring, layout, tolerance) }
+  claim are_all_clear(rings, shapes, layout)
   claim every group in result.left_alone { are_unmoved(group.buildings, rings, layout) }
   claim every group in result.left_alone {
     every building in group.buildings {
@@ -79,6 +95,8 @@ pub fn settle(
     }
 
     invariant every ring in rings { is_unforced(ring, layout, tolerance) }
+    invariant are_all_clear(rings, shapes, layout)
+    invariant neighbours.are_like(old neighbours) and neighbours.reach_all_but([], layout)
     invariant every i, buildings in groups {
       if is_squared[i] { reasons[i] is none } else { are_unmoved(buildings, rings, layout) }
     }
@@ -99,6 +117,10 @@ pub fn settle(
         or places(ring, layout.now) == places(ring, before.now)
     } by {
       other_buildings_stay(groups, rings, turn, building, before.now, layout.now)
+    }
+
+    prove are_all_clear(rings, shapes, layout) by {
+      all_stay_clear(groups[turn], rings, shapes, before, layout)
     }
 
     match outcome {
@@ -144,9 +166,12 @@ fn square_group(
   // Other groups have been cleared against this one where it is now, so that has to be where it
   // would be put back.
   proved require are_unmoved(buildings, rings, layout)
+  proved require neighbours.are_traced_at(layout.traced) and neighbours.reach_all_but([], layout)
 
   claim layout.is_like(old layout)
+  claim neighbours.are_like(old neighbours) and neighbours.reach_all_but([], layout)
   claim if result is not :nudged(_) { layout.now == old layout.now }
+  claim if result is :nudged(_) { are_clear(buildings, rings, neighbours.shapes, layout) }
   claim if result is :nudged(_) {
     every building in buildings { is_unforced(rings[building], layout, tolerance) }
   }
@@ -226,4 +251,48 @@ proof fn other_buildings_stay(
 
   claim (any member in groups[turn] { member == building })
     or places(rings[building], after) == places(rings[building], before)
+}
+
+spec fn are_clear(buildings: [Size], rings: [Ring], shapes: [Shape], layout: Layout) -> Bool {
+  every building in buildings {
+    building < rings.size and every shape in shapes {
+      is_clear(motion(rings[building], layout), motion(shape.ring, layout))
+    }
+  }
+}
+
+// Two shapes are clear if either one has just been checked, or if neither has moved.
+proof fn all_stay_clear(
+  group: [Size],
+  rings: [Ring],
+  shapes: [Shape],
+  before: Layout,
+  after: Layout,
+) {
+  require after.is_like(before), has_buildings(shapes, rings), are_all_clear(rings, shapes, before)
+  require after.now == before.now or are_clear(group, rings, shapes, after)
+  require every building, ring in rings {
+    (any member in group { member == building })
+      or places(ring, after.now) == places(ring, before.now)
+  }
+
+  claim are_all_clear(rings, shapes, after)
+
+  if after.now != before.now {
+    prove every member in group {
+      every ring in rings { is_clear(motion(rings[member], after), motion(ring, after)) }
+    }
+
+    prove every member in group {
+      every ring in rings { is_clear(motion(ring, after), motion(rings[member], after)) }
+    } by {
+      clear_is_mutual(motion(rings[member], after), motion(ring, after))
+    }
+
+    prove every shape in shapes {
+      if after.holds(shape.ring) {
+        places(shape.ring, after.now) == places(shape.ring, before.now)
+      }
+    }
+  }
 }
