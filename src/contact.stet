@@ -1,6 +1,6 @@
 // Says exactly how sides and outlines meet. It's all in integers, so a millimetre's gap is a gap.
 
-import ./geometry { Point, Side, is_within, max_coordinate, side_at, sides_of }
+import ./geometry { Coordinate, Point, Side, is_within, max_coordinate, side_at, sides_of }
 
 // How two sides meet, from the least to the most. Sides that run `along` each other have a stretch
 // in common, and sides that `cross` pass through each other away from their ends.
@@ -224,6 +224,262 @@ pub proof fn sides_that_meet_are_not_apart(a: Side, b: Side, s: Int, t: Int, who
   ends_are_not_on_one_hand(b, a, t, s, whole)
 }
 
+// And sides that aren't called apart have a point in common.
+pub proof fn sides_that_are_not_apart_meet(a: Side, b: Side) {
+  spec place = meeting_place(a, b)
+
+  require contact(a, b) != :apart
+
+  claim meet_at(a, b, place.0, place.1, place.2)
+
+  lines_meet(a, b)
+  if slant(a, b) == 0 {
+    prove area(a, b.from) == 0
+      and area(a, b.to) == 0
+      and area(b, a.from) == 0
+      and area(b, a.to) == 0
+    point_in_span_is_on_side(a, b.from)
+    point_in_span_is_on_side(a, b.to)
+    point_in_span_is_on_side(b, a.from)
+    point_in_span_is_on_side(b, a.to)
+    sides_in_line_have_an_end_in_span(a, b)
+  }
+}
+
+// Says that two sides aren't parallel, and meet at a place that's no end of either.
+pub spec fn pass_through_at(a: Side, b: Side, s: Int, t: Int, whole: Int) -> Bool {
+  meet_at(a, b, s, t, whole) and 0 < s < whole and 0 < t < whole and slant(a, b) != 0
+}
+
+// This is zero if the sides are parallel.
+pub spec fn slant(a: Side, b: Side) -> Int {
+  (a.to.x - a.from.x) * (b.to.y - b.from.y) - (a.to.y - a.from.y) * (b.to.x - b.from.x)
+}
+
+// Sides that pass through each other are said to cross, and never only to touch.
+pub proof fn sides_that_pass_through_cross(a: Side, b: Side, s: Int, t: Int, whole: Int) {
+  require pass_through_at(a, b, s, t, whole)
+
+  claim contact(a, b) == :cross
+
+  sides_that_meet_are_not_apart(a, b, s, t, whole)
+  lines_meet(a, b)
+  meeting_has_no_area(a, b, s, t, whole)
+  meeting_has_no_area(b, a, t, s, whole)
+  zero_is_strictly_between(area(a, b.from), area(a, b.to), t, whole)
+  zero_is_strictly_between(area(b, a.from), area(b, a.to), s, whole)
+}
+
+// And no others are.
+pub proof fn sides_that_cross_pass_through(a: Side, b: Side) {
+  spec place = meeting_place(a, b)
+
+  require contact(a, b) == :cross
+
+  claim pass_through_at(a, b, place.0, place.1, place.2)
+
+  lines_meet(a, b)
+  sides_that_are_not_apart_meet(a, b)
+}
+
+// Sides that have two points in common are said to run along each other.
+pub proof fn sides_that_meet_twice_are_along(
+  a: Side,
+  b: Side,
+  s: (Int, Int),
+  t: (Int, Int),
+  whole: Int,
+) {
+  require meet_at(a, b, s.0, t.0, whole), meet_at(a, b, s.1, t.1, whole)
+  require a.from != a.to, s.0 != s.1
+
+  claim contact(a, b) == :along
+
+  sides_that_meet_are_not_apart(a, b, s.0, t.0, whole)
+  meeting_has_no_area(a, b, s.0, t.0, whole)
+  meeting_has_no_area(a, b, s.1, t.1, whole)
+  spans_that_meet_twice_overlap(a.from.x, a.to.x, b.from.x, b.to.x, s, t, whole)
+  spans_that_meet_twice_overlap(a.from.y, a.to.y, b.from.y, b.to.y, s, t, whole)
+  mixes_differ(area(a, b.from), area(a, b.to), t.0, t.1, whole)
+  prove area(a, b.from) == area(a, b.to)
+}
+
+// And sides that are said to do that have two different ends that are on both of them.
+pub proof fn sides_that_are_along_meet_twice(a: Side, b: Side) {
+  spec ends = [a.from, a.to, b.from, b.to]
+
+  require contact(a, b) == :along
+
+  claim any one in ends {
+    any other in ends {
+      one != other and is_on(a, one) and is_on(b, one) and is_on(a, other) and is_on(b, other)
+    }
+  }
+
+  contact_is_mutual(a, b)
+  lines_meet(a, b)
+  prove every end in ends { area(a, end) == 0 and area(b, end) == 0 }
+  prove every end in ends {
+    if is_in_span(a, end) { is_on(a, end) }
+  } by {
+    point_in_span_is_on_side(a, end)
+  }
+
+  prove every end in ends {
+    if is_in_span(b, end) { is_on(b, end) }
+  } by {
+    point_in_span_is_on_side(b, end)
+  }
+
+  parallel_sides_are_both_upright(
+    a.to.x - a.from.x,
+    a.to.y - a.from.y,
+    b.to.x - b.from.x,
+    b.to.y - b.from.y,
+  )
+  prove a.from != a.to and b.from != b.to and slant(a, b) == 0
+  prove (a.from.x == a.to.x) == (b.from.x == b.to.x)
+  if a.from.x != a.to.x and overlap(a.from.x, a.to.x, b.from.x, b.to.x) == 0 {
+    touching_sides_have_no_stretch(a, b)
+  }
+
+  prove any one in ends {
+    any other in ends {
+      one != other
+        and is_in_span(a, one)
+        and is_in_span(b, one)
+        and is_in_span(a, other)
+        and is_in_span(b, other)
+    }
+  }
+}
+
+pub spec fn is_on(side: Side, point: Point) -> Bool {
+  meet_at(side, Side { from: point, to: point }, part_to(side, point), 0, span(side))
+}
+
+proof fn parallel_sides_are_both_upright(a_x: Int, a_y: Int, b_x: Int, b_y: Int) {
+  claim if a_x * b_y - a_y * b_x == 0 and (a_x != 0 or a_y != 0) and (b_x != 0 or b_y != 0) {
+    (a_x == 0) == (b_x == 0)
+  }
+}
+
+proof fn touching_sides_have_no_stretch(a: Side, b: Side) {
+  require area(a, b.from) == 0, area(a, b.to) == 0, a.from.x != a.to.x
+  require overlap(a.from.x, a.to.x, b.from.x, b.to.x) == 0
+
+  claim overlap(a.from.y, a.to.y, b.from.y, b.to.y) <= 0
+
+  (dx, dy) = (a.to.x - a.from.x, a.to.y - a.from.y)
+  ends = [a.from, a.to, b.from, b.to]
+  prove every one in ends {
+    every other in ends { dx * (one.y - other.y) == dy * (one.x - other.x) }
+  }
+
+  prove every one in ends {
+    every other in ends {
+      if one.x <= other.x {
+        if (dx > 0) == (dy > 0) { one.y <= other.y } else { one.y >= other.y }
+      }
+    }
+  } by {
+    same_slope(dx, dy, other.x - one.x, other.y - one.y)
+  }
+}
+
+proof fn same_slope(dx: Int, dy: Int, x: Int, y: Int) {
+  require dx != 0, x >= 0, dx * y == dy * x
+
+  claim if (dx > 0) == (dy > 0) { y >= 0 } else { y <= 0 }
+}
+
+proof fn mixes_differ(from: Int, to: Int, one: Int, other: Int, whole: Int) {
+  claim (mix(from, to, one, whole) == mix(from, to, other, whole)) == (from == to or one == other)
+}
+
+proof fn spans_that_meet_twice_overlap(
+  a_from: Coordinate,
+  a_to: Coordinate,
+  b_from: Coordinate,
+  b_to: Coordinate,
+  s: (Int, Int),
+  t: (Int, Int),
+  whole: Int,
+) {
+  require 0 <= s.0 <= whole, 0 <= s.1 <= whole, 0 <= t.0 <= whole, 0 <= t.1 <= whole, s.0 != s.1
+  require mix(a_from, a_to, s.0, whole) == mix(b_from, b_to, t.0, whole)
+  require mix(a_from, a_to, s.1, whole) == mix(b_from, b_to, t.1, whole)
+
+  claim if a_from != a_to { overlap(a_from, a_to, b_from, b_to) > 0 and t.0 != t.1 }
+
+  mixes_differ(a_from, a_to, s.0, s.1, whole)
+  mix_is_between(a_from, a_to, s.0, whole)
+  mix_is_between(a_from, a_to, s.1, whole)
+  mix_is_between(b_from, b_to, t.0, whole)
+  mix_is_between(b_from, b_to, t.1, whole)
+}
+
+// Returns the `s`, the `t` and the `whole` of a place where two sides meet, if they do.
+spec fn meeting_place(a: Side, b: Side) -> (Int, Int, Int) {
+  if slant(a, b) > 0 { return (area(b, a.from), -area(a, b.from), slant(a, b)) }
+  if slant(a, b) < 0 { return (-area(b, a.from), area(a, b.from), -slant(a, b)) }
+  if is_in_span(a, b.from) { return (part_to(a, b.from), 0, span(a)) }
+  if is_in_span(a, b.to) { return (part_to(a, b.to), span(a), span(a)) }
+  if is_in_span(b, a.from) { return (0, part_to(b, a.from), span(b)) }
+  (span(b), part_to(b, a.to), span(b))
+}
+
+// These three measure a side along x, or along y if it runs due north or south.
+spec fn span(side: Side) -> Int { max(part_to(side, side.to), 1) }
+
+spec fn part_to(side: Side, point: Point) -> Int {
+  if side.from.x != side.to.x {
+    (point.x - side.from.x).abs()
+  } else {
+    (point.y - side.from.y).abs()
+  }
+}
+
+spec fn is_in_span(side: Side, point: Point) -> Bool {
+  spans_meet(side.from.x, side.to.x, point.x, point.x)
+    and (side.from.x != side.to.x or spans_meet(side.from.y, side.to.y, point.y, point.y))
+}
+
+proof fn point_in_span_is_on_side(side: Side, point: Point) {
+  require area(side, point) == 0
+
+  claim if is_in_span(side, point) { is_on(side, point) }
+}
+
+proof fn sides_in_line_have_an_end_in_span(a: Side, b: Side) {
+  require boxes_are_within(a, b, 0)
+
+  claim is_in_span(a, b.from) or is_in_span(a, b.to) or is_in_span(b, a.from) or is_in_span(b, a.to)
+}
+
+proof fn lines_meet(a: Side, b: Side) {
+  spec s = area(b, a.from)
+  spec t = -area(a, b.from)
+
+  claim slant(a, b) == area(a, b.to) - area(a, b.from)
+    and slant(a, b) == area(b, a.from) - area(b, a.to)
+  claim mix(a.from.x, a.to.x, s, slant(a, b)) == mix(b.from.x, b.to.x, t, slant(a, b))
+  claim mix(a.from.y, a.to.y, s, slant(a, b)) == mix(b.from.y, b.to.y, t, slant(a, b))
+}
+
+// The point where two sides meet is on a's line, so its area is zero.
+proof fn meeting_has_no_area(a: Side, b: Side, s: Int, t: Int, whole: Int) {
+  require meet_at(a, b, s, t, whole)
+
+  claim mix(area(a, b.from), area(a, b.to), t, whole) == 0
+}
+
+proof fn zero_is_strictly_between(from: Int, to: Int, part: Int, whole: Int) {
+  require 0 < part < whole, from != to, mix(from, to, part, whole) == 0
+
+  claim min(from, to) < 0 < max(from, to)
+}
+
 proof fn mix_is_between(from: Int, to: Int, part: Int, whole: Int) {
   require 0 <= part <= whole
 
@@ -250,9 +506,7 @@ proof fn ends_are_not_on_one_hand(a: Side, b: Side, s: Int, t: Int, whole: Int) 
 
   claim min(area(a, b.from), area(a, b.to)) <= 0 <= max(area(a, b.from), area(a, b.to))
 
-  // The point where they meet is on a's line, so its area is zero.
-  prove mix(area(a, b.from), area(a, b.to), t, whole) == 0
-
+  meeting_has_no_area(a, b, s, t, whole)
   mix_is_between(area(a, b.from), area(a, b.to), t, whole)
 }
 
