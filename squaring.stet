@@ -11,7 +11,7 @@ import ./src/neighbours {
 }
 import ./src/settle { LeftAlone, are_all_clear, settle }
 import ./src/survey {
-  Features, UnknownPoint, are_sites, places, ring_of, sites_of, without_repeats,
+  Features, UnknownPoint, are_attached, are_sites, places, ring_of, sites_of, without_repeats,
 }
 
 pub data Options {
@@ -73,14 +73,8 @@ export fn square(points: [Point], features: Features, options: Options = Options
 
   // Any other wall that lies along a wall or a path keeps both of its ends where they are.
   claim if succeeds {
-    every building, outline in features.buildings {
-      corners = corners_at(outline, points)
-      every i in 0..corners.size {
-        wall = side_at(corners, i)
-        if is_unjoined(wall, building, features, points) {
-          stays(wall.from, result.moves) and stays(wall.to, result.moves)
-        }
-      }
+    every building in 0..features.buildings.size {
+      holds_unjoined_walls(building, features, points, result.moves)
     }
   }
 
@@ -88,8 +82,8 @@ export fn square(points: [Point], features: Features, options: Options = Options
   // half the tolerance.
   claim if succeeds {
     every outline in features.buildings {
-      traced = corners_at(outline, points)
-      keeps_odd_angles(traced, moved(traced, result.moves), options.tolerance)
+      building = motion_of(outline, points, result.moves)
+      keeps_odd_angles(building.traced, building.now, options.tolerance)
     }
   }
 
@@ -105,12 +99,7 @@ export fn square(points: [Point], features: Features, options: Options = Options
   claim if succeeds {
     every outline in features.buildings {
       every path in features.paths {
-        every i in 0..path.size {
-          if path.size == 1 or i + 1 < path.size {
-            ends = places(path[i..min(i + 2, path.size)], points)
-            is_clear(motion_of(outline, points, result.moves), Motion { traced: ends, now: ends })
-          }
-        }
+        is_clear_of_path(motion_of(outline, points, result.moves), path, points)
       }
     }
   }
@@ -149,54 +138,10 @@ export fn square(points: [Point], features: Features, options: Options = Options
   var layout = Layout.new(points, is_held, options.limit)
   leftovers = settle(edit layout, rings, neighbours, options.tolerance)
   moves = moves_of(layout, site_of, corners_of(features, points.size))
-  prove every i, outline in features.buildings {
-    places(rings[i], points) == corners_at(outline, points)
-  } by {
-    ring_is_at_the_corners(outline, site_of, points)
-  }
-
-  prove every i, outline in features.buildings {
-    places(rings[i], layout.now) == moved(corners_at(outline, points), moves)
-  } by {
-    ring_goes_where_it_is_moved(outline, rings[i], site_of, points, layout.now, moves)
-  }
-
-  prove every path in features.paths { has_path(shapes, path.map(point => site_of[point])) }
-  prove every site in wall_ends {
-    if site < points.size and site_of[site] == site { stays(points[site], moves) }
-  }
-
-  prove every building, outline in features.buildings {
-    corners = corners_at(outline, points)
-    every i in 0..corners.size {
-      wall = side_at(corners, i)
-      if is_unjoined(wall, building, features, points) {
-        stays(wall.from, moves) and stays(wall.to, moves)
-      }
-    }
-  } by {
-    unjoined_walls_stay(features, points, site_of, rings, shapes, wall_ends, moves, building)
-  }
-
-  prove every i, outline in features.buildings {
-    motion(rings[i], layout) == motion_of(outline, points, moves)
-  }
-
-  prove every path in features.paths {
-    every ring in rings {
-      every i in 0..path.size {
-        if path.size == 1 or i + 1 < path.size {
-          is_clear(motion(ring, layout), Motion {
-            traced: places(path[i..min(i + 2, path.size)], points),
-            now: places(path[i..min(i + 2, path.size)], points),
-          })
-        }
-      }
-    }
-  } by {
-    ring_is_clear_of_path_side(ring, path, i, rings, shapes, site_of, layout)
-  }
-
+  proof rings_stand_for_outlines(features, site_of, rings, layout, moves)
+  proof unjoined_walls_stay(features, site_of, rings, shapes, wall_ends, layout, moves)
+  proof shared_corners_attach_rings(features, site_of, rings, layout, moves)
+  proof paths_are_cleared(features, site_of, rings, shapes, layout, moves)
   Report { moves, left_alone: leftovers.left_alone, partly_squared: leftovers.partly_squared }
 }
 
@@ -229,6 +174,31 @@ spec fn destination(corner: Point, moves: [Move]) -> Point {
 
 spec fn stays(place: Point, moves: [Move]) -> Bool {
   every move in moves { move.from != place }
+}
+
+// Says that a building is clear of each side of a path, or of its only point.
+spec fn is_clear_of_path(building: Motion, path: [Size], points: [Point]) -> Bool {
+  (path.size != 1 or is_clear(building, fixed_at(path, points)))
+    and every i in 1..path.size { is_clear(building, fixed_at(path[i - 1..i + 1], points)) }
+}
+
+spec fn fixed_at(ends: [Size], points: [Point]) -> Motion {
+  Motion { traced: places(ends, points), now: places(ends, points) }
+}
+
+spec fn holds_unjoined_walls(
+  building: Int,
+  features: Features,
+  points: [Point],
+  moves: [Move],
+) -> Bool {
+  corners = corners_at(features.buildings[building], points)
+  every i in 0..corners.size {
+    wall = side_at(corners, i)
+    if is_unjoined(wall, building, features, points) {
+      stays(wall.from, moves) and stays(wall.to, moves)
+    }
+  }
 }
 
 // Says that a building's wall lies along a wall or a path, without having the same two ends.

@@ -2,6 +2,115 @@
 
 part of squaring
 
+// Says how `square` gets its rings from the outlines, and its moves from the layout.
+spec fn are_related(
+  features: Features,
+  site_of: [Size],
+  rings: [List<Size>],
+  layout: Layout,
+  moves: [Move],
+) -> Bool {
+  points = layout.traced
+  are_sites(site_of, points)
+    and features.fit(points.size)
+    and rings.size == features.buildings.size
+    and (every i, outline in features.buildings {
+      rings[i] == without_repeats(outline.map(point => site_of[point]))
+        and (every point in outline { rings[i].has(site_of[point]) })
+        and (every site in rings[i] {
+          any point in outline { site_of[point] == site }
+        })
+        and (every point in outline {
+          layout.now[site_of[point]] == points[point]
+            or has_move(moves, point, layout.now[site_of[point]])
+        })
+    })
+    and (every move in moves {
+      move.point < points.size
+        and move.from == points[move.point]
+        and move.to == layout.now[site_of[move.point]]
+        and move.to != move.from
+    })
+}
+
+proof fn rings_stand_for_outlines(
+  features: Features,
+  site_of: [Size],
+  rings: [List<Size>],
+  layout: Layout,
+  moves: [Move],
+) {
+  require are_related(features, site_of, rings, layout, moves)
+
+  claim every i, outline in features.buildings {
+    motion(rings[i], layout) == motion_of(outline, layout.traced, moves)
+  }
+
+  prove every i, outline in features.buildings {
+    places(rings[i], layout.traced) == corners_at(outline, layout.traced)
+  } by {
+    ring_is_at_the_corners(outline, site_of, layout.traced)
+  }
+
+  prove every i, outline in features.buildings {
+    places(rings[i], layout.now) == moved(corners_at(outline, layout.traced), moves)
+  } by {
+    ring_goes_where_it_is_moved(outline, rings[i], site_of, layout.traced, layout.now, moves)
+  }
+}
+
+proof fn unjoined_walls_stay(
+  features: Features,
+  site_of: [Size],
+  rings: [List<Size>],
+  shapes: [Shape],
+  wall_ends: [Size],
+  layout: Layout,
+  moves: [Move],
+) {
+  spec points = layout.traced
+
+  require are_related(features, site_of, rings, layout, moves), layout.holds(wall_ends)
+  require has_buildings(shapes, rings)
+  require every path in features.paths { has_path(shapes, path.map(point => site_of[point])) }
+  require every shape in shapes {
+    shape.feature is :path(_) or every other in shapes { has_ends(wall_ends, shape, other, points) }
+  }
+
+  claim every building in 0..features.buildings.size {
+    holds_unjoined_walls(building, features, points, moves)
+  } by {
+    rings_stand_for_outlines(features, site_of, rings, layout, moves)
+    unjoined_walls_of_one_building_stay(
+      features, points, site_of, rings, shapes, wall_ends, moves, building,
+    )
+  }
+}
+
+proof fn paths_are_cleared(
+  features: Features,
+  site_of: [Size],
+  rings: [List<Size>],
+  shapes: [Shape],
+  layout: Layout,
+  moves: [Move],
+) {
+  require are_related(features, site_of, rings, layout, moves), are_all_clear(rings, shapes, layout)
+  require every path in features.paths { has_path(shapes, path.map(point => site_of[point])) }
+  require every path in features.paths {
+    every point in path { layout.is_held[site_of[point]] }
+  }
+
+  claim every i, outline in features.buildings {
+    every path in features.paths {
+      is_clear_of_path(motion_of(outline, layout.traced, moves), path, layout.traced)
+    }
+  } by {
+    rings_stand_for_outlines(features, site_of, rings, layout, moves)
+    ring_is_clear_of_path(rings[i], path, rings, shapes, site_of, layout)
+  }
+}
+
 proof fn ring_is_at_the_corners(outline: [Size], site_of: [Size], points: [Point]) {
   require are_sites(site_of, points), every point in outline { point < points.size }
 
@@ -57,7 +166,7 @@ proof fn ring_goes_where_it_is_moved(
   prove every point in outline { destination(points[point], moves) == now[site_of[point]] }
 }
 
-proof fn unjoined_walls_stay(
+proof fn unjoined_walls_of_one_building_stay(
   features: Features,
   points: [Point],
   site_of: [Size],
@@ -86,12 +195,7 @@ proof fn unjoined_walls_stay(
     if site < points.size and site_of[site] == site { stays(points[site], moves) }
   }
 
-  claim every i in 0..corners.size {
-    wall = side_at(corners, i)
-    if is_unjoined(wall, building, features, points) {
-      stays(wall.from, moves) and stays(wall.to, moves)
-    }
-  }
+  claim holds_unjoined_walls(building, features, points, moves)
 
   ring = rings[building]
   if shapes.first_where(
@@ -164,27 +268,63 @@ proof fn unjoined_wall_has_a_shape(
   }
 }
 
-proof fn ring_is_clear_of_path_side(
+proof fn ring_is_clear_of_path(
   ring: [Size],
   path: [Size],
-  i: Int,
   rings: [List<Size>],
   shapes: [Shape],
   site_of: [Size],
   layout: Layout,
 ) {
-  spec ends = places(path[i..min(i + 2, path.size)], layout.traced)
-
-  require 0 <= i < path.size, path.size == 1 or i + 1 < path.size
   require are_sites(site_of, layout.traced),
     every point in path { point < site_of.size and layout.is_held[site_of[point]] }
   require has_path(shapes, path.map(point => site_of[point]))
   require are_all_clear(rings, shapes, layout), any other in rings { other == ring }
 
-  claim is_clear(motion(ring, layout), Motion { traced: ends, now: ends })
+  claim is_clear_of_path(motion(ring, layout), path, layout.traced)
 
-  sites = path.map(point => site_of[point])[i..min(i + 2, path.size)]
-  prove has_path_side(shapes, sites)
-  prove layout.holds(sites)
-  prove places(sites, layout.traced) == ends and places(sites, layout.now) == ends
+  sites = path.map(point => site_of[point])
+  if path.size == 1 {
+    ring_is_clear_of_side(ring, path, sites, rings, shapes, layout)
+  }
+
+  prove every i in 1..path.size {
+    is_clear(motion(ring, layout), fixed_at(path[i - 1..i + 1], layout.traced))
+  } by {
+    ring_is_clear_of_side(ring, path[i - 1..i + 1], sites[i - 1..i + 1], rings, shapes, layout)
+  }
+}
+
+proof fn ring_is_clear_of_side(
+  ring: [Size],
+  ends: [Size],
+  sites: [Size],
+  rings: [List<Size>],
+  shapes: [Shape],
+  layout: Layout,
+) {
+  require has_path_side(shapes, sites),
+    layout.holds(sites),
+    places(sites, layout.traced) == places(ends, layout.traced)
+  require are_all_clear(rings, shapes, layout), any other in rings { other == ring }
+
+  claim is_clear(motion(ring, layout), fixed_at(ends, layout.traced))
+
+  prove motion(sites, layout) == fixed_at(ends, layout.traced)
+}
+
+proof fn shared_corners_attach_rings(
+  features: Features,
+  site_of: [Size],
+  rings: [List<Size>],
+  layout: Layout,
+  moves: [Move],
+) {
+  require are_related(features, site_of, rings, layout, moves)
+
+  claim every i, outline in features.buildings {
+    every j, other in features.buildings {
+      if share_a_corner(outline, other, layout.traced) { are_attached(rings[i], rings[j]) }
+    }
+  }
 }

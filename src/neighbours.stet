@@ -266,6 +266,8 @@ pub spec fn motion(ring: [Size], layout: Layout) -> Motion {
 // Says that no two sides meet more than they did, and that no side has newly got inside the other
 // outline. The two may be one and the same.
 pub spec fn is_clear(a: Motion, b: Motion) -> Bool {
+  opaque
+
   a.now.size == a.traced.size
     and b.now.size == b.traced.size
     and meet_no_more(a, b)
@@ -395,10 +397,4 @@ pub proof fn clear_is_mutual(a: Motion, b: Motion) {
     contact_is_mutual(side_at(a.now, i), side_at(b.now, j))
     contact_is_mutual(side_at(a.traced, i), side_at(b.traced, j))
   }
-}
-
-pub proof fn unmoved_shapes_are_clear(a: Motion, b: Motion) {
-  require a.now == a.traced, b.now == b.traced
-
-  claim is_clear(a, b)
 }

@@ -1,13 +1,13 @@
 // Squares each group in turn, and says which ones it had to leave alone.
 
+part proofs/settle
+
 import ./angles { Tolerance, keeps_odd_angles }
 import ./contact { crosses_itself }
 import ./geometry { Point }
 import ./group { Group }
 import ./layout { Layout }
-import ./neighbours {
-  Neighbours, Shape, clear_is_mutual, has_buildings, is_clear, motion, unmoved_shapes_are_clear,
-}
+import ./neighbours { Neighbours, Shape, clear_is_mutual, has_buildings, is_clear, motion }
 import ./survey { Feature, Ring, are_attached, groups_of, is_grouping, outline_at, places }
 
 // Why a group kept its exact coordinates.
@@ -85,15 +85,8 @@ pub fn settle(
       and reasons.size == groups.size
     invariant layout.is_like(old layout)
 
-    // A group is in line for a turn, waiting for one building or squared, but never two of those.
-    // So one that's been squared gets no more turns.
-    invariant every i in 0..groups.size {
-      turns[next..].count_of(i)
-          + blocked_by.sum(waiting => waiting.count_of(i))
-          + Int(is_squared[i])
-        <= 1
-    }
-
+    // A group that's been squared gets no more turns, so it's never put back.
+    invariant are_in_one_place(turns[next..], blocked_by, is_squared)
     invariant every ring in rings { is_unforced(ring, layout, tolerance) }
     invariant are_all_clear(rings, shapes, layout)
     invariant neighbours.are_like(old neighbours) and neighbours.reach_all_but([], layout)
@@ -104,25 +97,7 @@ pub fn settle(
     next += 1
     spec before = layout
     outcome = square_group(edit layout, groups[turn], rings, edit neighbours, tolerance)
-    prove every i, buildings in groups {
-      if i != turn and are_unmoved(buildings, rings, before) {
-        are_unmoved(buildings, rings, layout)
-      }
-    } by {
-      other_groups_stay(groups, rings, turn, i, before.now, layout.now)
-    }
-
-    prove every building, ring in rings {
-      (any member in groups[turn] { member == building })
-        or places(ring, layout.now) == places(ring, before.now)
-    } by {
-      other_buildings_stay(groups, rings, turn, building, before.now, layout.now)
-    }
-
-    prove are_all_clear(rings, shapes, layout) by {
-      all_stay_clear(groups[turn], rings, shapes, before, layout)
-    }
-
+    proof turn_keeps_the_rules(groups, rings, turn, shapes, before, layout, tolerance)
     match outcome {
       :already_square => {}
       :nudged(wobbly) => {
@@ -131,12 +106,7 @@ pub fn settle(
         partly_squared.extend(wobbly)
         for building in groups[turn] {
           invariant next <= turns.size
-          invariant every i in 0..groups.size {
-            turns[next..].count_of(i)
-                + blocked_by.sum(waiting => waiting.count_of(i))
-                + Int(is_squared[i])
-              <= 1
-          }
+          invariant are_in_one_place(turns[next..], blocked_by, is_squared)
 
           turns.append(replace(edit blocked_by[building], []))
         }
@@ -154,6 +124,15 @@ pub fn settle(
   }
 
   Leftovers { left_alone, partly_squared: partly_squared.sorted() }
+}
+
+// Says that a group may be in line for a turn, waiting for one building or squared, but never two
+// of those.
+spec fn are_in_one_place(in_line: [Int], blocked_by: [List<Int>], is_squared: [Bool]) -> Bool {
+  every group in 0..is_squared.size {
+    waits = blocked_by.sum(waiting => waiting.count_of(group))
+    in_line.count_of(group) + waits + Int(is_squared[group]) <= 1
+  }
 }
 
 fn square_group(
@@ -219,80 +198,10 @@ spec fn moves_only(buildings: [Size], rings: [Ring], before: [Point], after: [Po
   }
 }
 
-proof fn other_groups_stay(
-  groups: [List<Size>],
-  rings: [Ring],
-  turn: Int,
-  other: Int,
-  before: [Point],
-  after: [Point],
-) {
-  require is_grouping(groups, rings),
-    0 <= turn < groups.size,
-    0 <= other < groups.size,
-    other != turn
-  require moves_only(groups[turn], rings, before, after)
-
-  claim every building in groups[other] {
-    every site in rings[building] { after.get(site) == before.get(site) }
-  }
-}
-
-proof fn other_buildings_stay(
-  groups: [List<Size>],
-  rings: [Ring],
-  turn: Int,
-  building: Int,
-  before: [Point],
-  after: [Point],
-) {
-  require is_grouping(groups, rings), 0 <= turn < groups.size, 0 <= building < rings.size
-  require moves_only(groups[turn], rings, before, after)
-
-  claim (any member in groups[turn] { member == building })
-    or places(rings[building], after) == places(rings[building], before)
-}
-
 spec fn are_clear(buildings: [Size], rings: [Ring], shapes: [Shape], layout: Layout) -> Bool {
   every building in buildings {
     building < rings.size and every shape in shapes {
       is_clear(motion(rings[building], layout), motion(shape.ring, layout))
-    }
-  }
-}
-
-// Two shapes are clear if either one has just been checked, or if neither has moved.
-proof fn all_stay_clear(
-  group: [Size],
-  rings: [Ring],
-  shapes: [Shape],
-  before: Layout,
-  after: Layout,
-) {
-  require after.is_like(before), has_buildings(shapes, rings), are_all_clear(rings, shapes, before)
-  require after.now == before.now or are_clear(group, rings, shapes, after)
-  require every building, ring in rings {
-    (any member in group { member == building })
-      or places(ring, after.now) == places(ring, before.now)
-  }
-
-  claim are_all_clear(rings, shapes, after)
-
-  if after.now != before.now {
-    prove every member in group {
-      every ring in rings { is_clear(motion(rings[member], after), motion(ring, after)) }
-    }
-
-    prove every member in group {
-      every ring in rings { is_clear(motion(ring, after), motion(rings[member], after)) }
-    } by {
-      clear_is_mutual(motion(rings[member], after), motion(ring, after))
-    }
-
-    prove every shape in shapes {
-      if after.holds(shape.ring) {
-        places(shape.ring, after.now) == places(shape.ring, before.now)
-      }
     }
   }
 }

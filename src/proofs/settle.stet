@@ -1,0 +1,112 @@
+// Lemmas that say what one group's turn does to the rest of the map.
+
+part of settle
+
+proof fn turn_keeps_the_rules(
+  groups: [List<Size>],
+  rings: [Ring],
+  turn: Int,
+  shapes: [Shape],
+  before: Layout,
+  after: Layout,
+  tolerance: Tolerance,
+) {
+  require is_grouping(groups, rings), 0 <= turn < groups.size, has_buildings(shapes, rings)
+  require after.is_like(before), moves_only(groups[turn], rings, before.now, after.now)
+  require are_all_clear(rings, shapes, before),
+    every ring in rings { is_unforced(ring, before, tolerance) }
+  require after.now == before.now or are_clear(groups[turn], rings, shapes, after)
+  require after.now == before.now
+    or every building in groups[turn] { is_unforced(rings[building], after, tolerance) }
+
+  claim are_all_clear(rings, shapes, after)
+  claim every ring in rings { is_unforced(ring, after, tolerance) }
+  claim every i, buildings in groups {
+    if i != turn and are_unmoved(buildings, rings, before) { are_unmoved(buildings, rings, after) }
+  }
+
+  prove every i, buildings in groups {
+    if i != turn and are_unmoved(buildings, rings, before) { are_unmoved(buildings, rings, after) }
+  } by {
+    other_groups_stay(groups, rings, turn, i, before.now, after.now)
+  }
+
+  prove every building, ring in rings {
+    (any member in groups[turn] { member == building })
+      or places(ring, after.now) == places(ring, before.now)
+  } by {
+    other_buildings_stay(groups, rings, turn, building, before.now, after.now)
+  }
+
+  all_stay_clear(groups[turn], rings, shapes, before, after)
+}
+
+proof fn other_groups_stay(
+  groups: [List<Size>],
+  rings: [Ring],
+  turn: Int,
+  other: Int,
+  before: [Point],
+  after: [Point],
+) {
+  require is_grouping(groups, rings),
+    0 <= turn < groups.size,
+    0 <= other < groups.size,
+    other != turn
+  require moves_only(groups[turn], rings, before, after)
+
+  claim every building in groups[other] {
+    every site in rings[building] { after.get(site) == before.get(site) }
+  }
+}
+
+proof fn other_buildings_stay(
+  groups: [List<Size>],
+  rings: [Ring],
+  turn: Int,
+  building: Int,
+  before: [Point],
+  after: [Point],
+) {
+  require is_grouping(groups, rings), 0 <= turn < groups.size, 0 <= building < rings.size
+  require moves_only(groups[turn], rings, before, after)
+
+  claim (any member in groups[turn] { member == building })
+    or places(rings[building], after) == places(rings[building], before)
+}
+
+// Two shapes are clear if either one has just been checked, or if neither has moved.
+proof fn all_stay_clear(
+  group: [Size],
+  rings: [Ring],
+  shapes: [Shape],
+  before: Layout,
+  after: Layout,
+) {
+  require after.is_like(before), has_buildings(shapes, rings), are_all_clear(rings, shapes, before)
+  require after.now == before.now or are_clear(group, rings, shapes, after)
+  require every building, ring in rings {
+    (any member in group { member == building })
+      or places(ring, after.now) == places(ring, before.now)
+  }
+
+  claim are_all_clear(rings, shapes, after)
+
+  if after.now != before.now {
+    prove every member in group {
+      every ring in rings { is_clear(motion(rings[member], after), motion(ring, after)) }
+    }
+
+    prove every member in group {
+      every ring in rings { is_clear(motion(ring, after), motion(rings[member], after)) }
+    } by {
+      clear_is_mutual(motion(rings[member], after), motion(ring, after))
+    }
+
+    prove every shape in shapes {
+      if after.holds(shape.ring) {
+        places(shape.ring, after.now) == places(shape.ring, before.now)
+      }
+    }
+  }
+}
