@@ -50,6 +50,13 @@ export fn square(points: [Point], features: Features, options: Options = Options
 
   claim if succeeds { is_in_order(result.moves) }
 
+  // Only a building's corners move.
+  claim if succeeds {
+    every move in result.moves {
+      any outline in features.buildings { outline.has(move.point) }
+    }
+  }
+
   // **Pins and paths.** Nothing moves from where a pin or a path's point is.
   claim if succeeds {
     every move in result.moves {
@@ -248,6 +255,12 @@ fn corners_of(features: Features, point_count: Size) -> List<Bool> {
     every point in outline { result[point] }
   }
 
+  claim every point in 0..point_count {
+    if result[point] {
+      any outline in features.buildings { outline.has(point) }
+    }
+  }
+
   var is_corner = List.filled(point_count, false)
   for outline in features.buildings {
     for point in outline { is_corner[point] = true }
@@ -263,6 +276,7 @@ fn moves_of(layout: Layout, site_of: [Size], is_corner: [Bool]) -> List<Move> {
       and move.from == layout.traced[move.point]
       and move.to == layout.now[site_of[move.point]]
       and move.to != move.from
+      and is_corner[move.point]
   }
 
   claim every point, from in layout.traced {
