@@ -114,6 +114,38 @@ test "a side that only touches an outline or runs along it doesn't enter" {
   expect not sides_of(outline).any(wall => enters(wall, outline))
 }
 
+// Returns whether a point is inside an outline and not on it, by counting the walls that a ray
+// crosses. The ray is too steep to pass through another point of a small grid.
+fn is_inside(point: Point, outline: [Point]) -> Bool {
+  walls = sides_of(outline)
+  ray = side(point.x, point.y, point.x - 1, point.y + 1000)
+  walls.all(wall => contact(wall, Side { from: point, to: point }) == :apart)
+    and walls.count(wall => contact(wall, ray) == :cross) % 2 == 1
+}
+
+// One of the 16 points of a grid of 4 by 4.
+type GridPoint = Int where 0 <= it < 16
+
+fn twelve_times(n: GridPoint) -> Point { Point { x: n % 4 * 12, y: n / 4 * 12 } }
+
+// A side can only pass a corner at a half or a third of its length, so its twelfths are enough.
+test "a side enters an outline just if it crosses a wall or has a point inside" (
+  corners: [GridPoint; 6],
+) {
+  outline = corners[..each(1..=6)].map(twelve_times)
+  for n in 0..256 {
+    (from, to) = (twelve_times(n % 16), twelve_times(n / 16))
+    twelfths = List.filled_by(13, i => Point {
+      x: from.x + (to.x - from.x) / 12 * i,
+      y: from.y + (to.y - from.y) / 12 * i,
+    })
+
+    expected = sides_of(outline).any(wall => contact(Side { from, to }, wall) == :cross)
+      or twelfths.any(point => is_inside(point, outline))
+    expect enters(Side { from, to }, outline) == expected
+  }
+}
+
 test "a bow tie crosses itself" {
   expect crosses_itself(points_at([(0, 0), (4, 4), (4, 0), (0, 4)]))
   expect not crosses_itself(notched)
