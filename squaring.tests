@@ -192,6 +192,27 @@ test "a house is squared once the neighbour in its way has been" {
   ]
 }
 
+test "a row of houses that each wait for the next is squared from its far end" {
+  // Each house bulges into a dent in the one to its west.
+  var points = List<Point>(), buildings = List<List<Size>>()
+  for house in 0..4 {
+    places = [(200, 0), (5000, 0), (4750, 6000), (5000, 12_000), (200, 12_000), (-200, 6000)]
+    buildings.push(List.filled_by(places.size, corner => points.size + corner))
+    points.extend(points_at(places.map(((x, y)) => (x + 5000 * house, y))))
+  }
+
+  expect_squared(points, Features { buildings }, moved: all_of(points))
+
+  report = square(points, Features { buildings, pinned: buildings[3] })
+  expect report.moves.is_empty()
+  expect report.left_alone.map(group => group.reason) == [
+    :would_cross(:building(1)),
+    :would_cross(:building(2)),
+    :would_cross(:building(3)),
+    :no_room,
+  ]
+}
+
 test "houses that the limit keeps from being square are nudged, and listed" {
   report = square(terrace, houses, Options { limit: 30 })
   expect report.moved() == all_of(terrace) and report.left_alone.is_empty()

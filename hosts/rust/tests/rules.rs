@@ -2,7 +2,7 @@
 
 use editor::sample::{Dice, Snap, Tracer};
 use editor::Editor;
-use stet_squaring::{Features, Options, Point, Report};
+use stet_squaring::{Features, Options, Point, Reason, Report};
 
 type Side = (Point, Point);
 
@@ -30,6 +30,10 @@ fn angles(ring: &[Point]) -> Vec<f64> {
 
 fn off_square(angle: f64) -> f64 {
     [90.0, 180.0, 270.0].map(|meant| (angle - meant).abs()).into_iter().fold(360.0, f64::min)
+}
+
+fn is_near_right_angle(angle: f64, tolerance: f64) -> bool {
+    (angle % 180.0 - 90.0).abs() < tolerance - 1e-9
 }
 
 #[derive(Debug, PartialEq, PartialOrd)]
@@ -88,6 +92,73 @@ fn is_inside(point: Point, ring: &[usize], points: &[Point]) -> bool {
     (index_pairs(ring).map(sweep).sum::<f64>() / 360.0).round() % 2.0 != 0.0
 }
 
+/// Returns a building and all that can be reached from it through corners at one place, in order.
+fn group_of(building: usize, rings: &[Vec<usize>], traced: &[Point]) -> Vec<usize> {
+    let (mut group, mut next) = (vec![building], 0);
+    while let Some(&member) = group.get(next) {
+        let places = place_list(&rings[member], traced);
+        for (index, ring) in rings.iter().enumerate() {
+            if !group.contains(&index) && ring.iter().any(|&i| places.contains(&traced[i])) {
+                group.push(index);
+            }
+        }
+        next += 1;
+    }
+    group.sort();
+    group
+}
+
+fn is_broken(ring: &[usize], traced: &[Point]) -> bool {
+    let walls: Vec<_> = index_pairs(ring).map(|(a, b)| (traced[a], traced[b])).collect();
+    ring.len() < 3
+        || walls.iter().any(|&a| walls.iter().any(|&b| meeting(a, b) == Meeting::Through))
+}
+
+/// Returns whether a corner that was traced near a right angle is now off square by more than
+/// rounding explains. One that's nearly straight could be part of a curve, so it isn't judged.
+fn still_wobbles(ring: &[usize], traced: &[Point], now: &[Point], tolerance: f64) -> bool {
+    let (before, after) = (angles(&place_list(ring, traced)), angles(&place_list(ring, now)));
+    let length = |(a, b): (usize, usize)| distance(traced[a], (traced[b], traced[b]));
+    let slack: Vec<_> = index_pairs(ring).map(|wall| (1.5 / length(wall)).to_degrees()).collect();
+    (0..ring.len()).any(|i| {
+        let allowed = 0.1 + slack[i] + slack[(i + ring.len() - 1) % ring.len()];
+        is_near_right_angle(before[i], tolerance) && off_square(after[i]) > allowed + 1e-9
+    })
+}
+
+/// Checks that the report lists what wasn't squared, and that what it says is so.
+fn check_lists(traced: &[Point], now: &[Point], map: &Features, tolerance: f64, report: &Report) {
+    let rings: Vec<_> = map.buildings.iter().map(|outline| corners(outline, traced)).collect();
+    for group in &report.left_alone {
+        assert_eq!(group.buildings, group_of(group.buildings[0], &map.buildings, traced));
+        let own: Vec<_> = group.buildings.iter().flat_map(|&i| map.buildings[i].clone()).collect();
+        let places = place_list(&own, traced);
+        assert_eq!(place_list(&own, now), places, "a group that was left alone moved");
+
+        let broken = group.buildings.iter().find(|&&i| is_broken(&rings[i], traced));
+        match group.reason {
+            Reason::BrokenOutline(building) => assert_eq!(broken, Some(&building)),
+            _ => assert_eq!(broken, None),
+        }
+    }
+
+    let firsts: Vec<_> = report.left_alone.iter().map(|group| group.buildings[0]).collect();
+    for list in [&firsts, &report.partly_squared] {
+        assert!(list.windows(2).all(|pair| pair[0] < pair[1]), "{list:?} isn't in order");
+    }
+
+    for (index, ring) in rings.iter().enumerate() {
+        let is_left = report.left_alone.iter().any(|group| group.buildings.contains(&index));
+        if report.partly_squared.contains(&index) {
+            let angles = angles(&place_list(ring, now));
+            assert!(!is_left && angles.into_iter().any(|angle| off_square(angle) > 0.1));
+        } else if !is_left {
+            let is_fine = !is_broken(ring, traced) && !still_wobbles(ring, traced, now, tolerance);
+            assert!(is_fine, "building {index} wasn't squared, and isn't listed");
+        }
+    }
+}
+
 /// Squares a map, checks every rule, and returns the report and the new points.
 fn square_by_the_rules(traced: &[Point], map: &Features, options: Options) -> (Report, Vec<Point>) {
     let mut editor = Editor::new(traced.to_vec(), map.clone());
@@ -109,12 +180,16 @@ fn square_by_the_rules(traced: &[Point], map: &Features, options: Options) -> (R
                 let change = (after - before).abs();
                 assert!(change <= options.tolerance / 2.0 + 1e-9, "{before} became {after}");
             }
+            if is_near_right_angle(before, options.tolerance) {
+                assert!(off_square(after) <= options.tolerance + 1e-9, "{before} became {after}");
+            }
         }
     }
 
     let walls = rings.iter().flat_map(|ring| index_pairs(ring));
     let steps = map.paths.iter().flat_map(|path| path.windows(2).map(|pair| (pair[0], pair[1])));
-    let sides: Vec<_> = walls.chain(steps).collect();
+    let dots = map.paths.iter().filter(|path| path.len() == 1).map(|path| (path[0], path[0]));
+    let sides: Vec<_> = walls.chain(steps).chain(dots).collect();
     for (i, &(a, b)) in sides.iter().enumerate() {
         for &(c, d) in &sides[..i] {
             let before = meeting((traced[a], traced[b]), (traced[c], traced[d]));
@@ -148,16 +223,7 @@ fn square_by_the_rules(traced: &[Point], map: &Features, options: Options) -> (R
         }
     }
 
-    for group in &report.left_alone {
-        let own: Vec<_> = group.buildings.iter().flat_map(|&i| map.buildings[i].clone()).collect();
-        let places = place_list(&own, traced);
-        assert_eq!(place_list(&own, &now), places, "a group that was left alone moved");
-        for (index, outline) in map.buildings.iter().enumerate() {
-            let is_attached = outline.iter().any(|&point| places.contains(&traced[point]));
-            assert!(!is_attached || group.buildings.contains(&index), "a group is incomplete");
-        }
-    }
-
+    check_lists(traced, &now, map, options.tolerance, &report);
     editor.undo();
     assert_eq!(editor.points(), traced);
     (report, now)
@@ -238,6 +304,24 @@ fn a_block_with_odd_corners_all_over_still_loses_most_of_its_wobble() {
         outlines.flat_map(|outline| angles(&place_list(outline, points))).map(off_square).sum()
     };
     assert!(wobble(&now) < wobble(&tracer.points) / 2.0);
+}
+
+/// Houses get in each other's way here, so groups are put back, wait and take more turns.
+#[test]
+fn crowded_houses_keep_the_rules() {
+    let (mut squared, mut blocked) = (0, 0);
+    for seed in 0..1500 {
+        let mut tracer = Tracer::new(seed, 0.25);
+        let step = Dice(seed).between(4.1, 4.4);
+        for i in 0..25 {
+            let (x, y) = (f64::from(i % 5) * step, f64::from(i / 5) * step);
+            tracer.building(&[(x, y), (x + 4.0, y), (x + 4.0, y + 4.0), (x, y + 4.0)]);
+        }
+        let (report, _) = square_by_the_rules(&tracer.points, &tracer.features, Options::default());
+        blocked += report.left_alone.len();
+        squared += 25 - report.left_alone.len() - report.partly_squared.len();
+    }
+    assert!(squared > 10_000 && blocked > 5_000, "{squared} squared and {blocked} blocked");
 }
 
 /// On a coarse grid, points coincide, walls overlap and outlines collapse all the time.
