@@ -162,8 +162,6 @@ proof fn ring_goes_where_it_is_moved(
   }
 
   claim places(ring, now) == moved(places(ring, points), moves)
-
-  prove every point in outline { destination(points[point], moves) == now[site_of[point]] }
 }
 
 proof fn unjoined_walls_of_one_building_stay(
@@ -252,19 +250,6 @@ proof fn unjoined_wall_has_a_shape(
 
   claim any other in shapes {
     lies_along(wall, places(other.ring, points), other.feature == own.feature)
-  }
-
-  prove every path in features.paths {
-    every i in 1..path.size {
-      places(path.map(point => site_of[point])[i - 1..i + 1], points)
-        == places(path[i - 1..i + 1], points)
-    }
-  }
-
-  prove every path in features.paths {
-    every i in 1..path.size {
-      has_path_side(shapes, path.map(point => site_of[point])[i - 1..i + 1])
-    }
   }
 }
 

@@ -138,7 +138,6 @@ pub fn BoxTree.meeting(self, bounds: Bounds) -> List<Size> {
   if not @nodes.is_empty() { to_visit.push(@nodes.size - 1) }
   while to_visit.pop() is some(at) {
     invariant every waiting in to_visit { waiting < @nodes.size }
-    invariant every position in found { position < @boxes.size and @boxes[position].meets(bounds) }
     invariant every position, box in @boxes {
       if box.meets(bounds) {
         (any item in found { item == position })

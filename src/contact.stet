@@ -71,7 +71,7 @@ pub fn is_nearly_along(a: Side, b: Side) -> Bool {
   proof near_point_is_by_the_box(b, a.from)
   proof near_point_is_by_the_box(b, a.to)
   proof near_point_is_by_the_box(a, b.from)
-  proof near_point_is_by_the_box(a, b.to)
+  proof near_point_is_by_the_box(a, b.to)  // The last of the four.
   if overlap(a.from.x, a.to.x, b.from.x, b.to.x) < -snap_distance { return false }
   if overlap(a.from.y, a.to.y, b.from.y, b.to.y) < -snap_distance { return false }
 
@@ -166,12 +166,6 @@ fn is_middle_inside(a: Point, b: Point, walls: [Side]) -> Bool {
   (x, y) = (a.x + b.x, a.y + b.y)
   var is_inside = false
   for done, wall in walls {
-    invariant if is_inside {
-      not is_west and any seen in walls {
-        2 * min(seen.from.y, seen.to.y) <= y <= 2 * max(seen.from.y, seen.to.y)
-      }
-    }
-
     // If every wall is to the east, it counts each time that they pass from one side of y to the
     // other, and they end where they began.
     invariant if is_east {
@@ -244,7 +238,6 @@ pub proof fn sides_that_are_not_apart_meet(a: Side, b: Side) {
     point_in_span_is_on_side(a, b.to)
     point_in_span_is_on_side(b, a.from)
     point_in_span_is_on_side(b, a.to)
-    sides_in_line_have_an_end_in_span(a, b)
   }
 }
 
@@ -266,7 +259,6 @@ pub proof fn sides_that_pass_through_cross(a: Side, b: Side, s: Int, t: Int, who
 
   sides_that_meet_are_not_apart(a, b, s, t, whole)
   lines_meet(a, b)
-  meeting_has_no_area(a, b, s, t, whole)
   meeting_has_no_area(b, a, t, s, whole)
   zero_is_strictly_between(area(a, b.from), area(a, b.to), t, whole)
   zero_is_strictly_between(area(b, a.from), area(b, a.to), s, whole)
@@ -280,7 +272,6 @@ pub proof fn sides_that_cross_pass_through(a: Side, b: Side) {
 
   claim pass_through_at(a, b, place.0, place.1, place.2)
 
-  lines_meet(a, b)
   sides_that_are_not_apart_meet(a, b)
 }
 
@@ -303,7 +294,6 @@ pub proof fn sides_that_meet_twice_are_along(
   spans_that_meet_twice_overlap(a.from.x, a.to.x, b.from.x, b.to.x, s, t, whole)
   spans_that_meet_twice_overlap(a.from.y, a.to.y, b.from.y, b.to.y, s, t, whole)
   mixes_differ(area(a, b.from), area(a, b.to), t.0, t.1, whole)
-  prove area(a, b.from) == area(a, b.to)
 }
 
 // And sides that are said to do that have two different ends that are on both of them.
@@ -319,7 +309,6 @@ pub proof fn sides_that_are_along_meet_twice(a: Side, b: Side) {
   }
 
   contact_is_mutual(a, b)
-  lines_meet(a, b)
   prove every end in ends { area(a, end) == 0 and area(b, end) == 0 }
   prove every end in ends {
     if is_in_span(a, end) { is_on(a, end) }
@@ -329,8 +318,6 @@ pub proof fn sides_that_are_along_meet_twice(a: Side, b: Side) {
 
   prove every end in ends {
     if is_in_span(b, end) { is_on(b, end) }
-  } by {
-    point_in_span_is_on_side(b, end)
   }
 
   parallel_sides_are_both_upright(
@@ -427,9 +414,4 @@ spec fn nearest_place(side: Side, point: Point) -> (Int, Int) {
   if ahead <= 0 { (0, 1) } else if ahead >= length { (1, 1) } else { (ahead, length) }
 }
 
-pub proof fn contact_is_mutual(a: Side, b: Side) {
-  claim contact(a, b) == contact(b, a)
-
-  on_one_line_is_mutual(a, b)
-  on_one_line_is_mutual(b, a)
-}
+pub proof fn contact_is_mutual(a: Side, b: Side) { claim contact(a, b) == contact(b, a) }

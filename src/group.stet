@@ -64,14 +64,7 @@ pub fn Group.new(rings: [Ring], traced: [Point], tolerance: Tolerance) -> Group 
       any other in rings { other.has(site) }
     }
 
-    corners = ring.map(site => {
-      invariant every key, _ in numbers {
-        any other in rings { other.has(key) }
-      }
-
-      numbers.get_or_insert(site, numbers.size)
-    })
-
+    corners = ring.map(site => numbers.get_or_insert(site, numbers.size))
     outline = outline_at(ring, traced)
     var walls = List<Wall>()
     for i, side in sides_of(outline) {
@@ -173,11 +166,7 @@ fn House.spoiler(self, layout: Layout, tolerance: Tolerance) -> Ends? {
 
   // Blaming a wall that's already held would keep `nudge` from ending.
   (traced_sides, sides) = (sides_of(traced), sides_of(now))
-  spec all = suspects
   suspects.retain(i => sides[i] != traced_sides[i])
-  prove if suspects.is_empty() {
-    every i in all { side_at(now, i) == side_at(traced, i) }
-  }
 
   prove if suspects.is_empty() {
     every corner, is_meant in @is_meant {

@@ -2,9 +2,7 @@
 // crossing that the mapper drew doesn't count.
 
 import ./box_tree { Bounds, BoxTree }
-import ./contact {
-  boxes_are_within, contact, contact_is_mutual, enters, is_beside, is_nearly_along, snap_distance,
-}
+import ./contact { contact, enters, is_nearly_along, snap_distance }
 import ./geometry { Point, Side, side_at, sides_of }
 import ./layout { Layout }
 import ./survey { Feature, Ring, outline_at, places }
@@ -200,13 +198,7 @@ pub fn Neighbours.find_crossing(edit self, moved: [Ring], layout: Layout) -> Fea
 
   @farthest = max(@farthest, farthest_move(moved, layout))
   prove @reach_all_but([], layout)
-  for checked, ring in moved {
-    invariant every done in 0..checked {
-      every shape in @shapes {
-        is_clear(motion(moved[done], layout), motion(shape.ring, layout))
-      }
-    }
-
+  for ring in moved {
     building = Change.new(ring, layout)
     bounds = Bounds.around(building.now)
     nearby = @tree.meeting(bounds.grown(@farthest))
@@ -339,13 +331,6 @@ fn Change.meets_more(self, other: Change) -> Bool {
     }
   }
 
-  prove every i in 0..@now.size {
-    every j in 0..other.now.size {
-      Int(contact(@sides[i].now, other.sides[j].now))
-        <= Int(contact(@sides[i].traced, other.sides[j].traced))
-    }
-  }
-
   false
 }
 
@@ -377,24 +362,10 @@ proof fn shapes_in_separate_boxes_are_clear(
     or around_b.south > around_a.north + gap
 
   claim is_clear(a, b)
-
-  prove every i in 0..a.now.size { is_beside(side_at(a.now, i), b.now) }
-  prove every i in 0..b.now.size { is_beside(side_at(b.now, i), a.now) }
 }
 
 pub proof fn clear_is_mutual(a: Motion, b: Motion) {
   require is_clear(a, b)
 
   claim is_clear(b, a)
-
-  prove every i in 0..a.now.size {
-    every j in 0..b.now.size {
-      contact(side_at(a.now, i), side_at(b.now, j)) == contact(side_at(b.now, j), side_at(a.now, i))
-        and contact(side_at(a.traced, i), side_at(b.traced, j))
-          == contact(side_at(b.traced, j), side_at(a.traced, i))
-    }
-  } by {
-    contact_is_mutual(side_at(a.now, i), side_at(b.now, j))
-    contact_is_mutual(side_at(a.traced, i), side_at(b.traced, j))
-  }
 }

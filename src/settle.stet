@@ -83,12 +83,13 @@ pub fn settle(
     invariant 0 <= next <= turns.size
       and is_squared.size == groups.size
       and reasons.size == groups.size
-    invariant layout.is_like(old layout)
 
     // A group that's been squared gets no more turns, so it's never put back.
     invariant are_in_one_place(turns[next..], blocked_by, is_squared)
-    invariant every ring in rings { is_unforced(ring, layout, tolerance) }
+
+    // The rules hold for the whole map between any two turns.
     invariant are_all_clear(rings, shapes, layout)
+    invariant every ring in rings { is_unforced(ring, layout, tolerance) }
     invariant neighbours.are_like(old neighbours) and neighbours.reach_all_but([], layout)
     invariant every i, buildings in groups {
       if is_squared[i] { reasons[i] is none } else { are_unmoved(buildings, rings, layout) }
@@ -105,7 +106,6 @@ pub fn settle(
         reasons[turn] = none
         partly_squared.extend(wobbly)
         for building in groups[turn] {
-          invariant next <= turns.size
           invariant are_in_one_place(turns[next..], blocked_by, is_squared)
 
           turns.append(replace(edit blocked_by[building], []))
@@ -174,7 +174,6 @@ fn square_group(
 
   if neighbours.find_crossing(own_rings, layout) is some(obstacle) {
     for done, site in group.sites {
-      invariant layout.is_like(old layout)
       invariant every other in 0..layout.now.size {
         layout.now[other] == old layout.now[other]
           or any i in done..group.sites.size { group.sites[i] == other }

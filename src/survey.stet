@@ -178,10 +178,6 @@ fn labels_of(rings: [Ring]) -> List<Size> {
 
   var attached = UnionFind.new(), first_building_at = Map<Size, Size>()
   for building, ring in rings {
-    invariant every done in 0..building {
-      is_linked(done, rings[done], first_building_at, attached)
-    }
-
     for i, site in ring {
       invariant every done in 0..building {
         is_linked(done, rings[done], first_building_at, attached)

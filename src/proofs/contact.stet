@@ -16,9 +16,6 @@ proof fn touching_sides_have_no_stretch(a: Side, b: Side) {
 
   (dx, dy) = (a.to.x - a.from.x, a.to.y - a.from.y)
   ends = [a.from, a.to, b.from, b.to]
-  prove every one in ends {
-    every other in ends { dx * (one.y - other.y) == dy * (one.x - other.x) }
-  }
 
   prove every one in ends {
     every other in ends {
@@ -74,12 +71,6 @@ proof fn point_in_span_is_on_side(side: Side, point: Point) {
   claim if is_in_span(side, point) { is_on(side, point) }
 }
 
-proof fn sides_in_line_have_an_end_in_span(a: Side, b: Side) {
-  require boxes_are_within(a, b, 0)
-
-  claim is_in_span(a, b.from) or is_in_span(a, b.to) or is_in_span(b, a.from) or is_in_span(b, a.to)
-}
-
 proof fn lines_meet(a: Side, b: Side) {
   spec s = area(b, a.from)
   spec t = -area(a, b.from)
@@ -129,7 +120,6 @@ proof fn ends_are_not_on_one_hand(a: Side, b: Side, s: Int, t: Int, whole: Int) 
 
   claim min(area(a, b.from), area(a, b.to)) <= 0 <= max(area(a, b.from), area(a, b.to))
 
-  meeting_has_no_area(a, b, s, t, whole)
   mix_is_between(area(a, b.from), area(a, b.to), t, whole)
 }
 
@@ -228,20 +218,4 @@ proof fn hand_of_a_point_beside(wall: Side, a: Point, b: Point) {
     (if x < 2 * min(wall.from.x, wall.to.x) { left < 0 })
       and (if x > 2 * max(wall.from.x, wall.to.x) { left > 0 })
   }
-
-  prove 2 * left
-    == (2 * wall.to.y - y) * (2 * wall.from.x - x) + (y - 2 * wall.from.y) * (2 * wall.to.x - x)
-}
-
-proof fn on_one_line_is_mutual(a: Side, b: Side) {
-  claim if area(a, b.from) == 0 and area(a, b.to) == 0 and a.from != a.to {
-    area(b, a.from) == 0 and area(b, a.to) == 0
-  }
-
-  (dx, dy) = (a.to.x - a.from.x, a.to.y - a.from.y)
-  prove area(b, a.from) - area(b, a.to) == area(a, b.to) - area(a, b.from)
-  prove dx * area(b, a.from)
-    == (b.from.x - a.from.x) * area(a, b.to) - (b.to.x - a.from.x) * area(a, b.from)
-  prove dy * area(b, a.from)
-    == (b.from.y - a.from.y) * area(a, b.to) - (b.to.y - a.from.y) * area(a, b.from)
 }
