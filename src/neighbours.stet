@@ -2,7 +2,7 @@
 // crossing that the mapper drew doesn't count.
 
 import ./box_tree { Bounds, BoxTree }
-import ./contact { contact, enters, is_nearly_along, snap_distance }
+import ./contact { Contact, contact, enters, is_nearly_along, snap_distance }
 import ./geometry { Point, Side, side_at, sides_of }
 import ./layout { Layout }
 import ./survey { Feature, Ring, outline_at, places }
@@ -269,9 +269,20 @@ pub spec fn is_clear(a: Motion, b: Motion) -> Bool {
 spec fn meet_no_more(a: Motion, b: Motion) -> Bool {
   every i in 0..a.now.size {
     every j in 0..b.now.size {
-      Int(contact(side_at(a.now, i), side_at(b.now, j)))
-        <= Int(contact(side_at(a.traced, i), side_at(b.traced, j)))
+      rank(contact(side_at(a.now, i), side_at(b.now, j)))
+        <= rank(contact(side_at(a.traced, i), side_at(b.traced, j)))
     }
+  }
+}
+
+// The code goes by the order of Contact's cases. This is spelled out so that it can't change with
+// it.
+spec fn rank(meeting: Contact) -> Int {
+  match meeting {
+    :apart => 0
+    :touch => 1
+    :along => 2
+    :cross => 3
   }
 }
 
@@ -322,7 +333,7 @@ fn Change.meets_more(self, other: Change) -> Bool {
   for i, a in @sides {
     invariant every done in 0..i {
       every b in other.sides {
-        Int(contact(@sides[done].now, b.now)) <= Int(contact(@sides[done].traced, b.traced))
+        rank(contact(@sides[done].now, b.now)) <= rank(contact(@sides[done].traced, b.traced))
       }
     }
 
