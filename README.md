@@ -60,24 +60,27 @@ test/hosts.sh builds the crate and runs the editor's tests.
 
 ## What's proved
 For every call of `square` that returns:
-- No point moves farther than the limit.
+- No point moves farther than the limit, and only buildings' corners move.
 - Pinned points and the points of paths never move.
 - When a corner moves, every building's corner at that place moves to the same new place. So a wall stays shared if both houses have its two ends.
+- Any other wall that lies along a wall or a path keeps both of its ends where they are. The test of 2 mm and 10 mm under "Shared walls" gives exactly the answer that's described there, at any angle and any size.
+- A group that's listed as left alone keeps its exact coordinates, and no building that's attached to it is missing from the list.
 - It fails with `UnknownPoint` exactly when an index is past the end of the point array.
 
-For any two sides that are compared, the test of 2 mm and 10 mm under "Shared walls" gives exactly the answer that's described there, at any angle and any size.
-
 ## What's checked on every call
-- An angle that's more than the tolerance from square or straight changes by at most half the tolerance. It's proved that a group's adjustment ends only once it has passed this check. The check itself is only tested.
-- A group whose adjustment makes a new crossing is put back. It's proved that two sides with a point in common are never taken to be apart. Finding the sides to compare, telling a touch from a crossing, and noticing what's covered whole are only tested.
+These two rules hold because the library tests its own answer, and backs off if it fails. It's proved that the moves which `square` returns always pass, for every building on the map.
+- **Odd angles.** An angle that's more than the tolerance from square or straight changes by at most half the tolerance. The proof takes the angles as the library measures them, in floating point. Measuring them is only tested.
+- **Crossings.** No wall newly touches, runs along or crosses a wall or a path, and no touch becomes an overlap or a crossing. That includes the walls of one building. It's proved that the search misses no neighbour, wherever that has moved to, and that the test of how two sides meet is exact. Nor does a wall or a path newly end up inside a building, but telling what's inside an outline is only tested.
 
 ## What's only tested
+The rules above would also hold if nothing ever moved. So it's only tested:
 - That corners come out square, and that curves are recognized.
-- That groups are found, and that one that's left alone keeps its exact coordinates.
-- That a wall stays shared when its houses have different ends for it, or a path runs along it. That covers finding the sides to compare, and holding their ends.
+- That a building that wasn't squared is listed, and with the right reason.
+- That a group has only attached buildings, and that one that's blocked gets another turn.
+- That no wall is held without cause.
 - That a call always ends, and doesn't panic.
 
-The rules are also compared with a slow model in Rust, on 600 made-up settlements and 60,000 random scribbles. In 150 of the settlements, corners are snapped to walls at every angle. No real tracing has been tried.
+The rules are also compared with a slow model in Rust, on 600 made-up settlements, 1,500 crowded blocks and 60,000 random scribbles. In 150 of the settlements, corners are snapped to walls at every angle. No real tracing has been tried.
 
 ## Speed
 On one core, a settlement of 100,000 buildings takes about 4 s, and 10,000 houses in one attached group take 0.6 s. If that group has odd corners all over, it's solved many times, and takes 15 s. Comparing two outlines takes time in proportion to the product of their corner counts, which comes to 0.05 s for a building with 2,000.
