@@ -1,5 +1,5 @@
 import ./src/angles { off_square, turns_of }
-import ./src/shapes { all_of, points_at }
+import ./src/shapes { all_of, bent_row, houses_in_a_row, points_at }
 import ./src/survey { outline_at }
 
 // Two wobbly houses side by side, which share the wall from point 1 to point 2.
@@ -222,6 +222,40 @@ test "houses that the limit keeps from being square are nudged, and listed" {
 test "a house that's pinned askew is listed, and its neighbour is still squared" {
   report = square(terrace, Features { ..houses, pinned: [1, 4, 5, 2] })
   expect report.partly_squared == [1] and is_square([0, 1, 2, 3], report.applied_to(terrace))
+}
+
+// A house with four corners has half the area that its diagonals span.
+fn floor_area(house: [Size], points: [Point]) -> F64 {
+  [a, b, c, d] = outline_at(house, points) else panic("it has four corners")
+  (Side { from: a, to: c }).vector().cross((Side { from: b, to: d }).vector()).abs() / 2.0
+}
+
+// Expects some points to move, and no house's area to change by more than this share.
+fn expect_sizes_kept(points: [Point], features: Features, limit: Distance, share: F64) {
+  report = square(points, features, Options { limit })
+  expect not report.moves.is_empty()
+  for house in features.buildings {
+    kept = floor_area(house, report.applied_to(points)) / floor_area(house, points)
+    expect kept.is_near(1.0, share)
+  }
+}
+
+test "a row of houses that follows a bend isn't squashed" {
+  features = Features { buildings: houses_in_a_row(12) }
+  expect_sizes_kept(bent_row(12, 4.0, 3000.0, 3000.0), features, each(500, 1000), share: 0.1)
+}
+
+test "houses on a path that bends aren't pulled in toward it" {
+  points = points_at([(0, 0), (0, 3000), (3000, 0), (3000, 3000), (6000, 300), (6000, 3300)])
+  features = Features { buildings: houses_in_a_row(2), paths: [[0, 2, 4]] }
+  expect_sizes_kept(points, features, each(500, 2000), share: 0.05)
+}
+
+test "a room isn't squashed to suit pins that are askew" {
+  points = points_at([(0, 0), (2858, 967), (5586, 1935), (-920, 2885), (1908, 3742), (4854, 4794)])
+    + points_at([(-1886, 5762), (1033, 6748), (3990, 7636)])
+  buildings: List<List<Size>> = [[0, 1, 4, 3], [1, 2, 5, 4], [3, 4, 7, 6], [4, 5, 8, 7]]
+  expect_sizes_kept(points, Features { buildings, pinned: [0, 2, 8] }, each(500, 2000), share: 0.25)
 }
 
 test "any points and options get an answer" (points: [Point; 7], options: Options) {

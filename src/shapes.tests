@@ -16,5 +16,20 @@ pub fn round_hut(corners: Size, radius: F64) -> List<Point> {
   })
 }
 
+// Returns the corners of a row of houses that follows a bend, turning by `degrees` at each shared
+// wall. The front corners have even indexes, and each is followed by the one behind it.
+pub fn bent_row(houses: Size, degrees: F64, width: F64, depth: F64) -> List<Point> {
+  radius = width / degrees.to_radians()
+  List.filled_by(2 * houses + 2, i => {
+    angle = (F64(i / 2) - F64(houses) / 2.0) * degrees.to_radians()
+    distance = radius + depth * F64(i % 2)
+    nearest_point(distance * angle.sin(), distance * angle.cos() - radius)
+  })
+}
+
+pub fn houses_in_a_row(houses: Size) -> List<List<Size>> {
+  List.filled_by(houses, i => [2 * i, 2 * i + 2, 2 * i + 3, 2 * i + 1])
+}
+
 // Returns the outline that visits all of the points in order.
 pub fn all_of(points: [Point]) -> List<Size> { List.filled_by(points.size, i => i) }
