@@ -3,7 +3,7 @@
 part proofs/squaring
 
 import ./src/angles { Tolerance, keeps_odd_angles }
-import ./src/geometry { Distance, Point, Side, is_within, side_at }
+import ./src/geometry { Distance, Point, Side, is_within, keeps_its_size, side_at }
 import ./src/layout { Layout }
 import ./src/neighbours {
   Motion, Neighbours, Shape, is_clear, motion, has_buildings, has_ends, has_ends_of_wall, has_path,
@@ -91,6 +91,14 @@ export fn square(points: [Point], features: Features, options: Options = Options
     every outline in features.buildings {
       building = motion_of(outline, points, result.moves)
       keeps_odd_angles(building.traced, building.now, options.tolerance)
+    }
+  }
+
+  // **Size.** No building's area changes by more than a quarter.
+  claim if succeeds {
+    every outline in features.buildings {
+      building = motion_of(outline, points, result.moves)
+      keeps_its_size(building.traced, building.now)
     }
   }
 

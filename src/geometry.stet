@@ -41,3 +41,18 @@ pub spec fn side_before(outline: [Point], i: Int) -> Side {
 pub spec fn is_within(a: Point, b: Point, limit: Int) -> Bool {
   (a.x - b.x) * (a.x - b.x) + (a.y - b.y) * (a.y - b.y) <= limit * limit
 }
+
+// Returns the area inside an outline, in square millimetres.
+pub fn area_of(outline: [Point]) -> F64 {
+  origin = outline.first() else return 0.0
+  twice = sides_of(outline)
+    .sum(side => (Side { from: origin, to: side.from }).vector().cross(side.vector()))
+  twice.abs() / 2.0
+}
+
+// Says that an outline's area has changed by at most a quarter.
+pub spec fn keeps_its_size(traced: [Point], now: [Point]) -> Bool {
+  opaque
+
+  now == traced or (area_of(now) - area_of(traced)).abs() <= area_of(traced) / 4.0
+}

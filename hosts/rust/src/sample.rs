@@ -100,6 +100,23 @@ impl Tracer {
         }
     }
 
+    /// Traces a row of attached houses that turns by some degrees at each shared wall. The front
+    /// corners come first, in order.
+    pub fn bent_row(&mut self, houses: usize, degrees: f64, (width, depth): (f64, f64)) {
+        let (first, step) = (self.points.len(), degrees.to_radians());
+        let radius = width / step;
+        for distance in [radius, radius + depth] {
+            for corner in 0..=houses {
+                let (sin, cos) = ((corner as f64 - houses as f64 / 2.0) * step).sin_cos();
+                self.click((distance * sin, distance * cos - radius));
+            }
+        }
+        for front in first..first + houses {
+            let back = front + houses + 1;
+            self.features.buildings.push(vec![front, front + 1, back + 1, back]);
+        }
+    }
+
     #[rustfmt::skip]
     fn plot(&mut self) {
         match self.dice.below(8) {

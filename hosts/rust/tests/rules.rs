@@ -28,6 +28,12 @@ fn angles(ring: &[Point]) -> Vec<f64> {
     (0..n).map(|i| angle(i).rem_euclid(360.0)).collect()
 }
 
+/// Adds up the strips under an outline's walls, where the library adds up triangles.
+fn area(ring: &[usize], points: &[Point]) -> f64 {
+    let strip = |(a, b): Side| i128::from(a.x - b.x) * i128::from(a.y + b.y);
+    index_pairs(ring).map(|(a, b)| strip((points[a], points[b]))).sum::<i128>().abs() as f64 / 2.0
+}
+
 fn off_square(angle: f64) -> f64 {
     [90.0, 180.0, 270.0].map(|meant| (angle - meant).abs()).into_iter().fold(360.0, f64::min)
 }
@@ -174,6 +180,9 @@ fn square_by_the_rules(traced: &[Point], map: &Features, options: Options) -> (R
     }
 
     for ring in &rings {
+        let (before, after) = (area(ring, traced), area(ring, &now));
+        assert!((after - before).abs() <= before / 4.0, "an area of {before} became {after}");
+
         let before = angles(&place_list(ring, traced));
         for (before, after) in before.into_iter().zip(angles(&place_list(ring, &now))) {
             if off_square(before) > options.tolerance + 1e-9 {
@@ -304,6 +313,37 @@ fn a_block_with_odd_corners_all_over_still_loses_most_of_its_wobble() {
         outlines.flat_map(|outline| angles(&place_list(outline, points))).map(off_square).sum()
     };
     assert!(wobble(&now) < wobble(&tracer.points) / 2.0);
+}
+
+/// The walls of these rows can't all be squared, and making the houses smaller doesn't help.
+#[test]
+fn bent_rows_keep_their_area() {
+    for seed in 0..400 {
+        let mut dice = Dice(seed);
+        let (houses, degrees) = (2 + dice.below(19), dice.between(0.5, 8.0));
+        let mut tracer = Tracer::new(seed, dice.between(0.0, 0.1));
+        tracer.bent_row(houses, degrees, (dice.between(2.5, 5.0), dice.between(2.5, 5.0)));
+        let (traced, map) = (tracer.points, tracer.features);
+        let options = Options { limit: [100, 500, 1000][dice.below(3)], ..Options::default() };
+        let (_, now) = square_by_the_rules(&traced, &map, options);
+
+        let total = |points| map.buildings.iter().map(|house| area(house, points)).sum::<f64>();
+        let kept = total(&now) / total(&traced);
+        assert!((kept - 1.0).abs() < 0.05, "seed {seed}: the row kept {kept} of its area");
+    }
+}
+
+#[test]
+fn blocks_that_are_pinned_askew_keep_the_rules() {
+    for seed in 0..1500 {
+        let mut dice = Dice(seed);
+        let (columns, rows) = (2 + dice.below(3), 1 + dice.below(3));
+        let mut tracer = Tracer::new(seed, dice.between(0.05, 0.3));
+        tracer.block(columns, rows, (3.0 * columns as f64, 3.0 * rows as f64));
+        tracer.features.pinned = (0..3).map(|_| dice.below(tracer.points.len())).collect();
+        let options = Options { limit: [500, 2000, 100_000][dice.below(3)], ..Options::default() };
+        square_by_the_rules(&tracer.points, &tracer.features, options);
+    }
 }
 
 /// Houses get in each other's way here, so groups are put back, wait and take more turns.
