@@ -1,8 +1,9 @@
 // Finds how far to shift each point of a group, all at once, so that its walls line up.
 //
-// It minimizes the sum of each wall's length times the square of its angle from where it should
-// point, plus a small cost for moving. A wall that two houses share is in a family of each, which
-// is what ties their directions together. The method is projected gradient descent with momentum
+// It minimizes the sum of each wall's traced length times the squared sine of its angle from where
+// it should point, plus a small cost for moving. A wall's length now doesn't count, or shrinking a
+// house would pass for squaring it. A wall that two houses share is in a family of each, which is
+// what ties their directions together. The method is projected gradient descent with momentum
 // (FISTA with restarts), and each family's direction is fitted again at every step.
 
 import ./geometry { Vector }
@@ -63,21 +64,23 @@ fn no_longer_than(shift: Vector, reach: F64) -> Vector {
   if shift.length_squared() <= reach * reach { shift } else { shift * (reach / shift.length()) }
 }
 
-// Pulls a wall's ends toward a line. `is_across` says that the line is at right angles to the
-// direction of the spring's bundle.
+// Turns a wall toward a line, and costs half of `weight` times the squared sine of the angle
+// between them. `is_across` says that the line is at right angles to the direction of the spring's
+// bundle.
 data Spring { wall: Wall, weight: F64, is_across: Bool }
 
 // Springs that share a direction, which follows their walls unless it's fixed.
 data Bundle { direction: Vector, is_fixed: Bool, springs: List<Spring> }
 
-// `stiffness` bounds how fast each point's slope can change, so a step of slope / stiffness never
-// overshoots.
+// `stiffness` bounds how fast each point's slope changes where it was last found, so a step of
+// slope / stiffness doesn't overshoot.
 data Springs { bundles: List<Bundle>, stiffness: List<F64> }
 
 fn Spring.new(wall: Wall, direction: Vector, weight: F64) -> Spring {
+  length = wall.traced.length()
   Spring {
     wall,
-    weight: weight * typical_wall / max(wall.traced.length(), shortest_weighed_wall),
+    weight: weight * length * length * typical_wall / max(length, shortest_weighed_wall),
     is_across: wall.traced.cross(direction).abs() > wall.traced.dot(direction).abs(),
   }
 }
@@ -87,6 +90,9 @@ fn Spring.span(self, shifts: [Vector]) -> Vector {
   span = @wall.traced + shifts[@wall.to] - shifts[@wall.from]
   if @is_across { span.perpendicular() } else { span }
 }
+
+// A wall that has shrunk to nothing counts as a millimetre long.
+fn per_length_squared(span: Vector) -> F64 { 1.0 / max(span.length_squared(), 1.0) }
 
 fn Springs.new(puzzle: Puzzle) -> Springs {
   var bundles = puzzle.alignments.map(alignment => Bundle {
@@ -101,39 +107,40 @@ fn Springs.new(puzzle: Puzzle) -> Springs {
     bundles.push(Bundle { direction, is_fixed: true, springs })
   }
 
-  var stiffness = List.filled(puzzle.reach.size, moving_weight)
-  for bundle in bundles {
-    for spring in bundle.springs {
-      stiffness[spring.wall.from] += 2.0 * spring.weight
-      stiffness[spring.wall.to] += 2.0 * spring.weight
-    }
-  }
-
-  Springs { bundles, stiffness }
+  Springs { bundles, stiffness: List.filled(puzzle.reach.size, moving_weight) }
 }
 
-// Sets `slopes` to the gradient of the cost at `shifts`.
+// Sets `slopes` to the gradient of the cost at `shifts`, and finds the stiffness there.
 fn Springs.find_slopes(edit self, shifts: [Vector], edit slopes: [Vector]) {
-  for i, shift in shifts { slopes[i] = shift * moving_weight }
+  for i, shift in shifts {
+    (slopes[i], @stiffness[i]) = (shift * moving_weight, moving_weight)
+  }
+
   for edit bundle in @bundles {
     if not bundle.is_fixed { bundle.fit_direction(shifts) }
-    normal = bundle.direction.perpendicular()
     for spring in bundle.springs {
-      pull = spring.weight * spring.span(shifts).dot(normal)
-      slope = pull * if spring.is_across { bundle.direction } else { normal }
+      span = spring.span(shifts)
+      scale = per_length_squared(span)
+      stiffness = spring.weight * scale
+      pull = stiffness * scale * bundle.direction.cross(span) * bundle.direction.dot(span)
+
+      // The slope is at right angles to the wall itself, so it turns it and doesn't shorten it.
+      slope = pull * if spring.is_across { span } else { span.perpendicular() }
       slopes[spring.wall.to] += slope
       slopes[spring.wall.from] -= slope
+      @stiffness[spring.wall.to] += 2.0 * stiffness
+      @stiffness[spring.wall.from] += 2.0 * stiffness
     }
   }
 }
 
-// The best direction is the spans' principal axis. They're nearly parallel, so one step of power
-// iteration finds it.
+// The best direction is the principal axis of the spans' headings. They're nearly parallel, so one
+// step of power iteration finds it.
 fn Bundle.fit_direction(edit self, shifts: [Vector]) {
   var total = Vector.zero()
   for spring in @springs {
     span = spring.span(shifts)
-    total += span * (spring.weight * span.dot(@direction))
+    total += span * (spring.weight * per_length_squared(span) * span.dot(@direction))
   }
 
   // If every wall has shrunk to nothing, any direction fits.

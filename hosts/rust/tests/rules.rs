@@ -38,6 +38,12 @@ fn off_square(angle: f64) -> f64 {
     [90.0, 180.0, 270.0].map(|meant| (angle - meant).abs()).into_iter().fold(360.0, f64::min)
 }
 
+/// Returns how many degrees a map's corners are from square or straight, in all.
+fn wobble(map: &Features, points: &[Point]) -> f64 {
+    let outlines = map.buildings.iter();
+    outlines.flat_map(|outline| angles(&place_list(outline, points))).map(off_square).sum()
+}
+
 fn is_near_right_angle(angle: f64, tolerance: f64) -> bool {
     (angle % 180.0 - 90.0).abs() < tolerance - 1e-9
 }
@@ -308,14 +314,11 @@ fn a_block_with_odd_corners_all_over_still_loses_most_of_its_wobble() {
     let mut tracer = Tracer::new(1, 0.3);
     tracer.block(20, 20, (80.0, 80.0));
     let (_, now) = square_by_the_rules(&tracer.points, &tracer.features, Options::default());
-    let wobble = |points: &[Point]| -> f64 {
-        let outlines = tracer.features.buildings.iter();
-        outlines.flat_map(|outline| angles(&place_list(outline, points))).map(off_square).sum()
-    };
-    assert!(wobble(&now) < wobble(&tracer.points) / 2.0);
+    assert!(wobble(&tracer.features, &now) < wobble(&tracer.features, &tracer.points) / 2.0);
 }
 
-/// The walls of these rows can't all be squared, and making the houses smaller doesn't help.
+/// Most of these rows can't be straightened, and making their houses smaller doesn't help. One that
+/// can be gives up some of its longer, outer side.
 #[test]
 fn bent_rows_keep_their_area() {
     for seed in 0..400 {
@@ -329,7 +332,9 @@ fn bent_rows_keep_their_area() {
 
         let total = |points| map.buildings.iter().map(|house| area(house, points)).sum::<f64>();
         let kept = total(&now) / total(&traced);
-        assert!((kept - 1.0).abs() < 0.05, "seed {seed}: the row kept {kept} of its area");
+        let is_straightened = wobble(&map, &now) < wobble(&map, &traced) / 10.0;
+        let allowed = if is_straightened { 0.07 } else { 0.05 };
+        assert!((kept - 1.0).abs() < allowed, "seed {seed}: the row kept {kept} of its area");
     }
 }
 
