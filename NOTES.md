@@ -10,10 +10,11 @@ None.
 4. An angle that's far from square is never forced.
 5. Squaring never makes a building cross a building or a path.
 6. A group that's left alone keeps its exact coordinates, and is listed.
+7. No building's area changes by more than a quarter.
 
 ## Other rules
 - An editor that rounds the answer to a grid coarser than a millimetre can undo the guarantees by as much as it rounds.
-- A group is made as square as the limit and its pins allow. It isn't left alone for needing more, and its buildings that still wobble are listed in `partly_squared`.
+- A group is made as square as the limit, its pins and rule 7 allow. It isn't left alone for needing more, and its buildings that still wobble are listed in `partly_squared`.
 - A point that a path shares with a building counts as pinned.
 - No clearance is kept. A wall may end up a millimetre from a path or a neighbour.
 - Three or more gentle corners in a row (under 40° each) are a curve if their sides' headings differ by more than twice the tolerance. So is a whole outline that never turns by 60°. A curve isn't straightened.

@@ -68,8 +68,9 @@ For every call of `square` that returns:
 - It fails with `UnknownPoint` exactly when an index is past the end of the point array.
 
 ## What's checked on every call
-These two rules hold because the library tests its own answer, and backs off if it fails. It's proved that the moves which `square` returns always pass, for every building on the map.
-- **Odd angles.** An angle that's more than the tolerance from square or straight changes by at most half the tolerance. The proof takes the angles as the library measures them, in floating point. Measuring them is only tested.
+These three rules hold because the library tests its own answer, and backs off if it fails. It's proved that the moves which `square` returns always pass, for every building on the map. Angles and areas are measured in floating point, and measuring them is only tested.
+- **Odd angles.** An angle that's more than the tolerance from square or straight changes by at most half the tolerance.
+- **Size.** A building's area changes by at most a quarter.
 - **Crossings.** No wall newly touches, runs along or crosses a wall or a path, and no touch becomes an overlap or a crossing. That includes the walls of one building. It's proved that the search misses no neighbour, wherever that has moved to, and that the test of how two sides meet is exact. Nor does a wall or a path newly end up inside a building, but telling what's inside an outline is only tested.
 
 ## What's only tested

@@ -30,7 +30,7 @@ pub data Report {
   // The groups that couldn't be squared, in order of their first buildings.
   left_alone: List<LeftAlone>,
   // The buildings in the other groups that still have a wobble, in order. Squaring it would have
-  // broken the limit, moved a pin or forced an odd angle.
+  // broken the limit, moved a pin, forced an odd angle or resized a building.
   partly_squared: List<Size>,
 }
 

@@ -4,7 +4,7 @@ import ./angles {
   Tolerance, is_fair, keeps_odd_angles, meant_square, off_square, turn, turn_at, turns_of,
 }
 import ./directions { families_of }
-import ./geometry { Point, Side, side_at, side_before, sides_of }
+import ./geometry { Point, Side, Vector, area_of, keeps_its_size, side_at, side_before, sides_of }
 import ./layout { Layout }
 import ./solver { Alignment, Puzzle, Wall, solve }
 import ./survey { Ring, outline_at, places }
@@ -14,6 +14,10 @@ const invisible_wobble = 0.1
 
 // Rounding a wall's ends can leave one this many millimetres out of line with the other.
 const rounding_error = 1.5
+
+// When a house has been resized, its corners may next move only this share of the farthest that one
+// of them did.
+const shorter_reach = 0.7
 
 // The solver numbers the group's sites from 0, by their positions in `sites`.
 pub type Group {
@@ -96,6 +100,7 @@ fn House.is_wobbly(self, points: [Point]) -> Bool {
 // Moves the group's sites to where its buildings are as square as they can be, with no corner
 // changed unfairly. A wall that spoils a corner is released from its direction, and if it still
 // does, its ends are held. A held wall can't move, so at worst this ends with nothing moved.
+// A house that's been resized is given less and less reach, which at worst ends the same way.
 pub fn Group.nudge(self, edit layout: Layout) {
   proved require @knows_odd_angles(layout.traced)
 
@@ -109,18 +114,43 @@ pub fn Group.nudge(self, edit layout: Layout) {
     keeps_odd_angles(places(ring, layout.traced), places(ring, layout.now), @tolerance)
   }
 
+  claim every ring in @rings() {
+    keeps_its_size(places(ring, layout.traced), places(ring, layout.now))
+  }
+
   var reach = @sites.map(site => F64(layout.reach(site))), released = Set<Ends>()
   loop {
     shifts = solve(@puzzle(reach, released))
     for number, site in @sites { layout.place(site, shifts[number]) }
 
     spoilers = @spoilers(layout)
-    if spoilers.is_empty() { return }
+    resized = @houses.filter(house => house.is_resized(layout))
+    if spoilers.is_empty() and resized.is_empty() { return }
+
+    for house in resized { house.shorten_reach(edit reach, shifts) }
     for (from, to) in spoilers {
       if released.has((from, to)) { (reach[from], reach[to]) = (0.0, 0.0) }
     }
 
     released.add_all(spoilers)
+  }
+}
+
+// Where pins or a bend keep walls from being square, squashing one room and stretching another can
+// gain a fraction of a degree. That isn't worth taking them off their roofs.
+fn House.is_resized(self, layout: Layout) -> Bool {
+  claim result or keeps_its_size(places(@ring, layout.traced), places(@ring, layout.now))
+
+  before = area_of(outline_at(@ring, layout.traced))
+  after = area_of(outline_at(@ring, layout.now))
+  not ((after - before).abs() <= before / 4.0)
+}
+
+fn House.shorten_reach(self, edit reach: [F64], shifts: [Vector]) {
+  var farthest = 0.0
+  for wall in @walls { farthest = max(farthest, shifts[wall.from].length()) }
+  for wall in @walls {
+    reach[wall.from] = min(reach[wall.from], shorter_reach * farthest)
   }
 }
 

@@ -4,7 +4,7 @@ part proofs/settle
 
 import ./angles { Tolerance, keeps_odd_angles }
 import ./contact { crosses_itself }
-import ./geometry { Point }
+import ./geometry { Point, keeps_its_size }
 import ./group { Group }
 import ./layout { Layout }
 import ./neighbours { Neighbours, Shape, clear_is_mutual, has_buildings, is_clear, motion }
@@ -32,8 +32,10 @@ pub spec fn are_unmoved(buildings: [Size], rings: [Ring], layout: Layout) -> Boo
   every building in buildings { building < rings.size and layout.keeps(rings[building]) }
 }
 
+// Says that a building has kept its odd angles and its size.
 pub spec fn is_unforced(ring: Ring, layout: Layout, tolerance: Tolerance) -> Bool {
-  keeps_odd_angles(places(ring, layout.traced), places(ring, layout.now), tolerance)
+  (traced, now) = (places(ring, layout.traced), places(ring, layout.now))
+  keeps_odd_angles(traced, now, tolerance) and keeps_its_size(traced, now)
 }
 
 // Says that every building is clear of every building, and of every shape that can't move.
