@@ -258,6 +258,14 @@ test "a room isn't squashed to suit pins that are askew" {
   expect_sizes_kept(points, Features { buildings, pinned: [0, 2, 8] }, each(500, 2000), share: 0.25)
 }
 
+test "a hall's curved front isn't flattened by the stalls along it" {
+  points = bent_row(7, 4.0, 3000.0, 2500.0) + points_at([(10_396, -8000), (-10_396, -8000)])
+  hall: List<Size> = [0, 2, 4, 6, 8, 10, 12, 14, 16, 17]
+  stalls = houses_in_a_row(7)[..each(2, 7)]
+  now = square(points, Features { buildings: stalls + [hall] }).applied_to(points)
+  expect turns_of(outline_at(hall, now))[1..7].all(turn => turn.is_near(-4.0, 0.1))
+}
+
 test "any points and options get an answer" (points: [Point; 7], options: Options) {
   features = Features { buildings: [[0, 1, 2, 3], [1, 4, 2]], paths: [[5, 6]] }
   expect square(points, features, options) succeeds
