@@ -48,6 +48,34 @@ fn is_near_right_angle(angle: f64, tolerance: f64) -> bool {
     (angle % 180.0 - 90.0).abs() < tolerance - 1e-9
 }
 
+/// Returns whether a corner is part of a curve, as NOTES.md describes one.
+fn is_in_curve(angles: &[f64], corner: usize, tolerance: f64) -> bool {
+    let n = angles.len();
+    let turn = |i: usize| 180.0 - angles[i % n];
+    if (0..n).all(|i| turn(i).abs() < 60.0) {
+        return true;
+    }
+
+    let is_gentle = |i: &usize| turn(*i).abs() < 40.0;
+    let Some(first) = (0..=corner + n).rev().take_while(is_gentle).last() else { return false };
+    let mut headings = vec![0.0];
+    for i in (first..).take_while(is_gentle) {
+        headings.push(headings[headings.len() - 1] + turn(i));
+    }
+    let differ = |a: &f64| headings.iter().any(|b| a - b > 2.0 * tolerance + 1e-9);
+    headings.len() > 3 && headings.iter().any(differ)
+}
+
+/// Checks that a curve keeps its angles, except next to a corner that was meant to be square.
+fn check_curves(before: &[f64], after: &[f64], tolerance: f64) {
+    let n = before.len();
+    let is_meant = |i: usize| (before[i % n] % 180.0 - 90.0).abs() <= tolerance + 1e-9;
+    for i in (0..n).filter(|&i| is_in_curve(before, i, tolerance)) {
+        let is_kept = (after[i] - before[i]).abs() < 0.1;
+        assert!(is_kept || is_meant(i + 1) || is_meant(i + n - 1), "{before:?} became {after:?}");
+    }
+}
+
 #[derive(Debug, PartialEq, PartialOrd)]
 enum Meeting {
     Apart,
@@ -189,8 +217,9 @@ fn square_by_the_rules(traced: &[Point], map: &Features, options: Options) -> (R
         let (before, after) = (area(ring, traced), area(ring, &now));
         assert!((after - before).abs() <= before / 4.0, "an area of {before} became {after}");
 
-        let before = angles(&place_list(ring, traced));
-        for (before, after) in before.into_iter().zip(angles(&place_list(ring, &now))) {
+        let (before, after) = (angles(&place_list(ring, traced)), angles(&place_list(ring, &now)));
+        check_curves(&before, &after, options.tolerance);
+        for (before, after) in before.into_iter().zip(after) {
             if off_square(before) > options.tolerance + 1e-9 {
                 let change = (after - before).abs();
                 assert!(change <= options.tolerance / 2.0 + 1e-9, "{before} became {after}");
@@ -336,6 +365,24 @@ fn bent_rows_keep_their_area() {
         let allowed = if is_straightened { 0.07 } else { 0.05 };
         assert!((kept - 1.0).abs() < allowed, "seed {seed}: the row kept {kept} of its area");
     }
+}
+
+#[test]
+fn curves_with_stalls_along_them_keep_the_rules() {
+    let mut with_moves = 0;
+    for seed in 0..1000 {
+        let mut dice = Dice(seed);
+        let (walls, is_round) = (8 + dice.below(80), dice.below(2) == 0);
+        let degrees = if is_round { 360.0 } else { dice.between(25.0, 200.0) } / walls as f64;
+        let mut tracer = Tracer::new(seed, dice.between(0.0, 0.1));
+        tracer.bent_row(walls, degrees, (3.0, 2.5));
+        let (traced, mut map) = (tracer.points, tracer.features);
+        map.buildings.retain(|_| dice.below(3) == 0);
+        map.buildings.push((0..walls + usize::from(!is_round)).collect());
+        let (report, _) = square_by_the_rules(&traced, &map, Options::default());
+        with_moves += usize::from(!report.moves.is_empty());
+    }
+    assert!(with_moves > 500, "only {with_moves} maps had a move");
 }
 
 #[test]
