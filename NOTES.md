@@ -17,7 +17,7 @@ None.
 - A group is made as square as the limit, its pins and rule 7 allow. It isn't left alone for needing more, and its buildings that still wobble are listed in `partly_squared`.
 - A point that a path shares with a building counts as pinned.
 - No clearance is kept. A wall may end up a millimetre from a path or a neighbour.
-- Three or more gentle corners in a row (under 40° each) are a curve if their sides' headings differ by more than twice the tolerance. So is a whole outline that never turns by 60°. A curve isn't straightened.
+- Three or more gentle corners in a row (under 40° each) are a curve if their sides' headings differ by more than twice the tolerance. So is a whole outline that never turns by 60°. A curve's corners stay put, and attached houses are squared to them. So does the corner at each end of it, unless that was meant to be square, and then the curve's last angle may give a little.
 - Buildings are attached if they have a corner at the same place, even under two indexes. Such corners move together, and a pin or a path on one holds them all.
 - A group with no corner more than about 0.1° from what was meant is neither moved nor listed.
 - A point that's in no outline never moves.

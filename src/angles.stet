@@ -43,17 +43,23 @@ pub fn meant_square(turns: [F64], tolerance: Tolerance) -> List<Bool> {
     if is_meant { off_square(turns[corner]) <= tolerance }
   }
 
-  if turns.all(turn => turn.abs() < sharp_turn) { return List.filled(turns.size, false) }
+  is_curved = curves_of(turns, tolerance)
+  List.filled_by(turns.size, i => off_square(turns[i]) <= tolerance and not is_curved[i])
+}
 
-  var is_meant = turns.map(turn => off_square(turn) <= tolerance)
+// Returns whether each corner is part of a curve.
+pub fn curves_of(turns: [F64], tolerance: Tolerance) -> List<Bool> {
+  if turns.all(turn => turn.abs() < sharp_turn) { return List.filled(turns.size, true) }
+
+  var is_curved = List.filled(turns.size, false)
   for run in runs_between(turns.map(turn => turn.abs() >= gentle_turn)) {
     gentle = run.filter(corner => turns[corner].abs() < gentle_turn)
     if is_curve(gentle.map(corner => turns[corner]), tolerance) {
-      for corner in gentle { is_meant[corner] = false }
+      for corner in gentle { is_curved[corner] = true }
     }
   }
 
-  is_meant
+  is_curved
 }
 
 // Returns whether a corner's turn may change from `before` to `after`. A corner has to give a

@@ -1,7 +1,8 @@
 // Squares one group of attached buildings, with no regard for its neighbours.
 
 import ./angles {
-  Tolerance, is_fair, keeps_odd_angles, meant_square, off_square, turn, turn_at, turns_of,
+  Tolerance, curves_of, is_fair, keeps_odd_angles, meant_square, off_square, turn, turn_at,
+  turns_of,
 }
 import ./directions { families_of }
 import ./geometry { Point, Side, Vector, area_of, keeps_its_size, side_at, side_before, sides_of }
@@ -119,6 +120,7 @@ pub fn Group.nudge(self, edit layout: Layout) {
   }
 
   var reach = @sites.map(site => F64(layout.reach(site))), released = Set<Ends>()
+  for house in @houses { house.hold_curves(edit reach, layout.traced, @tolerance) }
   loop {
     shifts = solve(@puzzle(reach, released))
     for number, site in @sites { layout.place(site, shifts[number]) }
@@ -133,6 +135,16 @@ pub fn Group.nudge(self, edit layout: Layout) {
     }
 
     released.add_all(spoilers)
+  }
+}
+
+// A gentle curve turns by less than a corner may give, so neighbours could flatten it. Its corners
+// are held, and so is the one at each end, unless that was meant to be square.
+fn House.hold_curves(self, edit reach: [F64], traced: [Point], tolerance: Tolerance) {
+  is_curved = curves_of(turns_of(outline_at(@ring, traced)), tolerance)
+  for corner, wall in @walls {
+    is_by_a_curve = is_curved[@before(corner)] or is_curved[(corner + 1) % @ring.size]
+    if is_by_a_curve and not @is_meant[corner] { reach[wall.from] = 0.0 }
   }
 }
 
