@@ -90,6 +90,16 @@ test "a group with a bow tie is listed" {
   expect report.left_alone == [LeftAlone { buildings: [0, 1], reason: :broken_outline(1) }]
 }
 
+test "an outline that crosses itself at a corner is listed, and so is one with two corners" {
+  points = points_at([(0, 0), (4000, 100), (4100, 4000), (8000, 4100), (8100, 8000), (4000, 8100)])
+    + points_at([(-100, 4000)])
+  figure_of_eight: List<Size> = [0, 1, 2, 5, 4, 3, 2, 6]
+  expect square(points, Features { buildings: [each(figure_of_eight, [0, 1, 0, 1])] }) == Report {
+    ..nothing_to_do,
+    left_alone: [LeftAlone { buildings: [0], reason: :broken_outline(0) }],
+  }
+}
+
 test "a group that would cross a footpath stays, and one beside it is squared" {
   hut = points_at([(9500, 0), (12_000, 60), (12_050, 3000), (9450, 2950)])
   points = terrace + hut + points_at([(9080, -1000), (8900, 5000)])
