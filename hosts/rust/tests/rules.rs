@@ -2,6 +2,7 @@
 
 use editor::sample::{Dice, Snap, Tracer};
 use editor::Editor;
+use std::collections::BTreeSet;
 use stet_squaring::{Features, Options, Point, Reason, Report};
 
 type Side = (Point, Point);
@@ -148,10 +149,37 @@ fn group_of(building: usize, rings: &[Vec<usize>], traced: &[Point]) -> Vec<usiz
     group
 }
 
+/// Returns how many times a ring goes counterclockwise around the places just to each hand of a
+/// wall, between each two corners that are on it.
+fn windings_beside((a, b): Side, ring: &[Point]) -> Vec<i64> {
+    let is_on = |&p: &Point| meeting((a, b), (p, p)) != Meeting::Apart;
+    let mut stops: Vec<_> = ring.iter().copied().filter(is_on).collect();
+    stops.sort();
+    stops.dedup();
+
+    let from_a = |p: Point| ((p.x - a.x) as f64, (p.y - a.y) as f64);
+    let winding = |x: f64, y: f64| {
+        let corner = |i: usize| from_a(ring[i % ring.len()]);
+        let bearing = |i: usize| (corner(i).1 - y).atan2(corner(i).0 - x).to_degrees();
+        let sweep = |i: usize| (bearing(i + 1) - bearing(i) + 540.0) % 360.0 - 180.0;
+        ((0..ring.len()).map(sweep).sum::<f64>() / 360.0).round() as i64
+    };
+    let beside = |pair: &[Point]| {
+        let (p, q, wall) = (from_a(pair[0]), from_a(pair[1]), from_a(b));
+        let (x, y) = ((p.0 + q.0) / 2.0, (p.1 + q.1) / 2.0);
+        [1e-8, -1e-8].map(|step| winding(x - step * wall.1, y + step * wall.0))
+    };
+    stops.windows(2).flat_map(beside).collect()
+}
+
+/// A sound outline goes around each place once or not at all, and always the same way.
 fn is_broken(ring: &[usize], traced: &[Point]) -> bool {
+    let corners = place_list(ring, traced);
     let walls: Vec<_> = index_pairs(ring).map(|(a, b)| (traced[a], traced[b])).collect();
-    ring.len() < 3
+    let windings: Vec<_> = walls.iter().flat_map(|&wall| windings_beside(wall, &corners)).collect();
+    BTreeSet::from_iter(&corners).len() < 3
         || walls.iter().any(|&a| walls.iter().any(|&b| meeting(a, b) == Meeting::Through))
+        || ![1, -1].iter().any(|&once| windings.iter().all(|&n| n == 0 || n == once))
 }
 
 /// Returns whether a corner that was traced near a right angle is now off square by more than
@@ -437,6 +465,21 @@ fn scribbles_keep_the_rules() {
         with_moves += usize::from(!square_by_the_rules(&points, &map, options).0.moves.is_empty());
     }
     assert!(with_moves > 2000, "only {with_moves} maps had a move");
+}
+
+/// On a tiny grid, a long outline keeps coming back to its own corners and walls.
+#[test]
+fn tangled_outlines_are_listed_just_when_they_are_broken() {
+    let grid: Vec<_> = (0..12).map(|i| Point { x: i % 4 * 1000, y: i / 4 * 1000 }).collect();
+    let mut sound = 0;
+    for seed in 0..100_000 {
+        let mut dice = Dice(seed);
+        let outline = (0..5 + dice.below(6)).map(|_| dice.below(grid.len())).collect();
+        let map = Features::with_defaults(vec![outline]);
+        let (report, _) = square_by_the_rules(&grid, &map, Options::default());
+        sound += usize::from(report.left_alone.is_empty());
+    }
+    assert!(sound > 5000, "only {sound} outlines were sound");
 }
 
 #[test]
