@@ -20,6 +20,7 @@ None.
 - Three or more gentle corners in a row (under 40° each) are a curve if their sides' headings differ by more than twice the tolerance. So is a whole outline that never turns by 60°. A curve's corners stay put, and attached houses are squared to them. So does the corner at each end of it, unless that was meant to be square, and then the curve's last angle may give a little.
 - Buildings are attached if they have a corner at the same place, even under two indexes. Such corners move together, and a pin or a path on one holds them all.
 - A group with no corner more than about 0.1° from what was meant is neither moved nor listed.
+- An outline that passes through itself at a corner, or goes around twice, crosses itself. One that only touches itself, or goes in around a courtyard and out again, doesn't.
 - A point that's in no outline never moves.
 - No angle changes by more than half the tolerance, unless it's moving toward the square or straight that was meant, and no wobble grows past the tolerance. Where either would happen, a wall at that corner isn't squared, and the rest of the group is.
 - A new touch counts as a crossing, and so does covering a small building or a short path whole.

@@ -122,21 +122,30 @@ pub fn enters(side: Side, outline: [Point]) -> Bool {
   claim if result { not is_beside(side, outline) }
 
   walls = sides_of(outline)
-  var stops: List<Point> = [side.from, side.to]
-  for wall in walls {
-    invariant every stop in stops { boxes_are_within(side, Side { from: stop, to: stop }, 0) }
-
-    if contact(side, wall) == :cross { return true }
-    if contact(side, Side { from: wall.from, to: wall.from }) != :apart { stops.push(wall.from) }
-  }
+  if walls.any(wall => contact(side, wall) == :cross) { return true }
 
   // Between two stops, the side is all inside, all outside or all on a wall.
-  stops.sort_by(stop => (stop.x, stop.y))
+  stops = stops_along(side, outline)
   for i in 1..stops.size {
     if is_middle_inside(stops[i - 1], stops[i], walls) { return true }
   }
 
   false
+}
+
+// Returns a side's ends and the corners that are on it, in order along it.
+fn stops_along(side: Side, outline: [Point]) -> List<Point> {
+  claim every stop in result { boxes_are_within(side, Side { from: stop, to: stop }, 0) }
+
+  var stops: List<Point> = [side.from, side.to]
+  for corner in outline {
+    invariant every stop in stops { boxes_are_within(side, Side { from: stop, to: stop }, 0) }
+
+    if contact(side, Side { from: corner, to: corner }) != :apart { stops.push(corner) }
+  }
+
+  stops.sort_by(stop => (stop.x, stop.y))
+  stops
 }
 
 // Says that an outline is all to the west, east, south or north of a side.
@@ -185,14 +194,48 @@ fn is_middle_inside(a: Point, b: Point, walls: [Side]) -> Bool {
   is_inside
 }
 
-// Returns whether two of an outline's walls pass through each other.
+// Returns whether an outline passes through itself. One that only touches itself, as around a
+// courtyard, doesn't.
 pub fn crosses_itself(outline: [Point]) -> Bool {
   walls = sides_of(outline)
+  var meetings = 0
   for i, wall in walls {
-    if walls[..i].any(earlier => contact(wall, earlier) == :cross) { return true }
+    for earlier in walls[..i] {
+      meeting = contact(wall, earlier)
+      if meeting == :cross { return true }
+      if meeting != :apart { meetings += 1 }
+    }
   }
 
-  false
+  // Usually each wall meets only the next one.
+  meetings > walls.size and winds_wrongly(outline)
+}
+
+// Returns whether an outline goes around some place twice, or around two places in opposite
+// directions, as it does if it passes through itself at a corner. Its walls don't cross, so each
+// space that they enclose is just east of the middle of some stretch between two stops.
+fn winds_wrongly(outline: [Point]) -> Bool {
+  walls = sides_of(outline)
+  var least = 0, most = 0
+  for wall in walls {
+    stops = stops_along(wall, outline)
+    for i in 1..stops.size {
+      winding = winding_east_of_middle(stops[i - 1], stops[i], walls)
+      (least, most) = (min(least, winding), max(most, winding))
+    }
+  }
+
+  most - least > 1
+}
+
+// Returns how many times some walls go counterclockwise around the place that's just east of
+// halfway between two points.
+fn winding_east_of_middle(a: Point, b: Point, walls: [Side]) -> Int {
+  walls.sum(wall => {
+    rise = Int(2 * wall.to.y > a.y + b.y) - Int(2 * wall.from.y > a.y + b.y)
+    is_east = sign(area(wall, a) + area(wall, b)) == rise
+    if is_east { rise } else { 0 }
+  })
 }
 
 // Says that the point `s / whole` of the way along `a` is also `t / whole` of the way along `b`.

@@ -150,3 +150,24 @@ test "a bow tie crosses itself" {
   expect crosses_itself(points_at([(0, 0), (4, 4), (4, 0), (0, 4)]))
   expect not crosses_itself(notched)
 }
+
+test "an outline can cross itself at a corner, on a wall or along one" {
+  for corners in [
+    points_at([(0, 0), (2, 2), (4, 4), (4, 0), (2, 2), (0, 4)]),
+    points_at([(0, 0), (4, 4), (4, 0), (2, 2), (0, 4)]),
+    points_at([(0, 0), (2, 2), (4, 2), (6, 4), (6, 0), (4, 2), (2, 2), (0, 4)]),
+    points_at([(0, 0), (4, 0), (0, 4), (0, 0), (4, 0), (0, 4)]),
+  ] {
+    expect crosses_itself(corners) and crosses_itself(corners.reversed())
+  }
+}
+
+test "an outline that only touches itself, or goes in around a courtyard, doesn't cross itself" {
+  for corners in [
+    points_at([(0, 0), (2, 2), (4, 0), (4, 4), (2, 2), (0, 4)]),
+    points_at([(0, 0), (4, 0), (4, 4), (2, 0), (0, 4)]),
+    points_at([(0, 0), (9, 0), (0, 9), (0, 0), (2, 2), (2, 5), (5, 2), (2, 2)]),
+  ] {
+    expect not crosses_itself(corners) and not crosses_itself(corners.reversed())
+  }
+}

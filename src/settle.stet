@@ -161,7 +161,9 @@ fn square_group(
 
   for building in buildings {
     outline = outline_at(rings[building], layout.traced)
-    if outline.size < 3 or crosses_itself(outline) { return :left_alone(:broken_outline(building)) }
+    if Set.of(outline).size < 3 or crosses_itself(outline) {
+      return :left_alone(:broken_outline(building))
+    }
   }
 
   own_rings = buildings.map(building => rings[building])
