@@ -1,7 +1,10 @@
 # Notes
 
 ## Open questions about the spec
-None.
+- **Should a corner that's snapped to a wall count as touching it?** Crossings are judged exactly, so one that rounds to just inside the wall is a traced crossing, and may get deeper. A path that ends 1 mm inside a wall can end 154 mm inside it, with nothing listed. A millimetre farther out, the house is left alone. The alternative is to treat a corner within 2 mm as a touch.
+- **Should a second call square an angle that was odd as traced?** One that's 12° off may give way to 7°, and the next call takes it for a wobble. That happens to nearly half of the odd corners of very shaky houses. The alternative is to keep odd angles outside the tolerance, which would leave more houses partly squared.
+- **Should a wall be squared part of the way?** It's all or nothing where an odd angle is in the way. So a house with corners that are 7.6°, 4.3°, 5.6° and 17.5° off gets `NoRoom`, though it could be a little squarer. And squaring one corner of a group can, rarely, add more wobble to the others than it removes.
+- **Is a quarter the right bound for rule 7?** The spec gives none. A smaller one would keep pinned blocks nearer to their roofs, and leave more small rooms partly squared.
 
 ## Rules that must always hold
 1. No point moves farther than the limit.

@@ -40,9 +40,9 @@ assert_eq!(report.moves.len(), 5);
 |-|-|
 | `WouldCross(feature)` | squaring it would make it cross, touch or cover that building or path |
 | `BrokenOutline(building)` | that building crosses itself, or has fewer than three corners |
-| `NoRoom` | its pins, its odd angles and the limit let nothing get squarer |
+| `NoRoom` | no wall could be squared, given its pins, shared walls, curves, odd angles and the limit |
 
-An option that's out of range, or a coordinate more than 100,000 km from the origin, is rejected as an invalid argument.
+An option that's out of range, an index over 2^56 or a coordinate more than 100,000 km from the origin is rejected as an invalid argument.
 
 To square only some buildings, pass the others too and pin their points, so that they still count as obstacles. NOTES.md has the finer rules.
 
@@ -69,19 +69,20 @@ For every call of `square` that returns:
 
 ## What's checked on every call
 These three rules hold because the library tests its own answer, and backs off if it fails. It's proved that the moves which `square` returns always pass, for every building on the map. Angles and areas are measured in floating point, and measuring them is only tested.
-- **Odd angles.** An angle that's more than the tolerance from square or straight changes by at most half the tolerance.
+- **Odd angles.** An angle that's more than the tolerance from square or straight changes by at most half the tolerance. That can bring it within the tolerance, and then a second call squares it.
 - **Size.** A building's area changes by at most a quarter.
-- **Crossings.** No wall newly touches, runs along or crosses a wall or a path, and no touch becomes an overlap or a crossing. That includes the walls of one building. It's proved that the search misses no neighbour, wherever that has moved to, and that the test of how two sides meet is exact. Nor does a wall or a path newly end up inside a building, but telling what's inside an outline is only tested.
+- **Crossings.** No wall newly touches, runs along or crosses a wall or a path, and no touch becomes an overlap or a crossing. That includes the walls of one building. It's proved that the search misses no neighbour, wherever that has moved to, and that the test of how two sides meet is exact. Nor does a wall or a path newly end up inside a building, but telling what's inside an outline is only tested. A crossing that was already traced can get deeper, even if it was only a snapped corner that's a millimetre inside a wall.
 
 ## What's only tested
 The rules above would also hold if nothing ever moved. So it's only tested:
-- That corners come out square, and that curves are recognized.
+- That corners come out square, and that curves are recognized and keep their shapes.
+- That a bent row of houses keeps nearly all of its area.
 - That a building that wasn't squared is listed, and with the right reason.
 - That a group has only attached buildings, and that one that's blocked gets another turn.
 - That no wall is held without cause.
 - That a call always ends, and doesn't panic.
 
-The rules are also compared with a slow model in Rust, on 600 made-up settlements, 1,500 crowded blocks and 60,000 random scribbles. In 150 of the settlements, corners are snapped to walls at every angle. No real tracing has been tried.
+The rules are also compared with a slow model in Rust, on 600 made-up settlements, 3,000 crowded or pinned blocks, 1,400 bent rows and curves, and 160,000 random scribbles. In 150 of the settlements, corners are snapped to walls at every angle. No real tracing has been tried.
 
 ## Speed
-On one core, a settlement of 100,000 buildings takes about 4 s, and 10,000 houses in one attached group take 0.6 s. If that group has odd corners all over, it's solved many times, and takes 15 s. Comparing two outlines takes time in proportion to the product of their corner counts, which comes to 0.05 s for a building with 2,000.
+On one core, a settlement of 100,000 buildings takes about 6 s, and 10,000 houses in one attached group take 0.8 s. If that group has odd corners all over, it's solved many times, and takes 25 s. Comparing two outlines takes time in proportion to the product of their corner counts, which comes to 0.05 s for a building with 2,000.

@@ -16,7 +16,7 @@ pub type Reason =
   | would_cross(Feature)
   // This building crosses itself, or has fewer than three corners.
   | broken_outline(Size)
-  // Its pins, its odd angles and the limit let nothing get squarer.
+  // No wall could be squared, given its pins, shared walls, curves, odd angles and the limit.
   | no_room
 
 // A group of attached buildings that kept its exact coordinates.
