@@ -269,6 +269,8 @@ proof fn ring_is_clear_of_path(
   claim is_clear_of_path(motion(ring, layout), path, layout.traced)
 
   sites = path.map(point => site_of[point])
+
+  // A path with one point has no sides, so the point stands for one.
   if path.size == 1 {
     ring_is_clear_of_side(ring, path, sites, rings, shapes, layout)
   }

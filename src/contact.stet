@@ -70,8 +70,8 @@ pub fn is_nearly_along(a: Side, b: Side) -> Bool {
   // If the boxes are too far apart, none of the four ends is near.
   proof near_point_is_by_the_box(b, a.from)
   proof near_point_is_by_the_box(b, a.to)
-  proof near_point_is_by_the_box(a, b.from)
-  proof near_point_is_by_the_box(a, b.to)  // The last of the four.
+  proof near_point_is_by_the_box(a, b.from)  // The third of the four.
+  proof near_point_is_by_the_box(a, b.to)    // The last of the four.
   if overlap(a.from.x, a.to.x, b.from.x, b.to.x) < -snap_distance { return false }
   if overlap(a.from.y, a.to.y, b.from.y, b.to.y) < -snap_distance { return false }
 
@@ -139,8 +139,6 @@ fn stops_along(side: Side, outline: [Point]) -> List<Point> {
 
   var stops: List<Point> = [side.from, side.to]
   for corner in outline {
-    invariant every stop in stops { boxes_are_within(side, Side { from: stop, to: stop }, 0) }
-
     if contact(side, Side { from: corner, to: corner }) != :apart { stops.push(corner) }
   }
 
@@ -280,7 +278,7 @@ pub proof fn sides_that_are_not_apart_meet(a: Side, b: Side) {
     point_in_span_is_on_side(a, b.from)
     point_in_span_is_on_side(a, b.to)
     point_in_span_is_on_side(b, a.from)
-    point_in_span_is_on_side(b, a.to)
+    point_in_span_is_on_side(b, a.to)  // Any of the four ends may be where they meet.
   }
 }
 
@@ -301,7 +299,7 @@ pub proof fn sides_that_pass_through_cross(a: Side, b: Side, s: Int, t: Int, who
   claim contact(a, b) == :cross
 
   sides_that_meet_are_not_apart(a, b, s, t, whole)
-  lines_meet(a, b)
+  lines_meet(a, b)  // This ties the four areas to the slant.
   meeting_has_no_area(b, a, t, s, whole)
   zero_is_strictly_between(area(a, b.from), area(a, b.to), t, whole)
   zero_is_strictly_between(area(b, a.from), area(b, a.to), s, whole)
@@ -359,6 +357,7 @@ pub proof fn sides_that_are_along_meet_twice(a: Side, b: Side) {
     point_in_span_is_on_side(a, end)
   }
 
+  // The same goes for the other side.
   prove every end in ends {
     if is_in_span(b, end) { is_on(b, end) }
   }

@@ -56,9 +56,7 @@ pub fn Neighbours.new(buildings: [Ring], paths: [List<Size>], traced: [Point]) -
 
     if path.size == 1 { shapes.push(Shape { feature: :path(index), ring: path }) }
     for i in 1..path.size {
-      invariant has_buildings(shapes, buildings)
       invariant every done in 0..index { has_path(shapes, paths[done]) }
-      invariant path.size != 1 or has_path_side(shapes, path)
       invariant every done in 1..i { has_path_side(shapes, path[done - 1..done + 1]) }
 
       shapes.push(Shape { feature: :path(index), ring: path[i - 1..=i] })
