@@ -181,10 +181,51 @@ test "walls that are 3 mm apart aren't shared" {
   }
 }
 
-test "a single corner near a wall holds nothing" {
+// A wobbly house whose front wall runs east along y = 0, from point 0 to point 1.
+const cottage: List<Point> = points_at([(0, 0), (6000, 0), (6100, 4000), (-100, 4400)])
+const with_a_path = Features { buildings: [[0, 1, 2, 3]], paths: [[4, 5]] }
+
+test "a path that's snapped to a wall still ends there, on either hand" {
+  points = cottage + points_at([(5000, each(1, 0, -1)), (5000, -3000)])
+  expect_squared(points, with_a_path, moved: [2, 3])
+}
+
+test "a path touches a wall from 2 mm away, but not from 3" {
+  expect_squared(cottage + points_at([(1000, -2), (1000, -3000)]), with_a_path, moved: [2, 3])
+  expect_squared(cottage + points_at([(1000, -3), (1000, -3000)]), with_a_path, moved: [0, 1, 2, 3])
+}
+
+test "a path stays on its wall when the map is turned" {
+  points = points_at([(0, 0), (4800, 3600), (2480, 6860), (-2720, 3460), (3999, 3000), (5800, 600)])
+  expect_squared(points, with_a_path, moved: [2, 3])
+}
+
+test "a corner that's snapped just inside a wall doesn't sink in" {
+  points = cottage + points_at([(5000, 1), (7000, -2100), (5100, -4000), (3000, -2000)])
+  expect_squared(points, unjoined, moved: [2, 3, 5, 6, 7])
+}
+
+test "a corner that's snapped just outside a wall doesn't part from it" {
   points = points_at([(0, 0), (6000, 0), (6150, 4000), (-100, 4200)])
     + points_at([(3000, -1), (5000, -2100), (3100, -4000), (1000, -2000)])
-  expect_squared(points, unjoined, moved: all_of(points))
+  expect_squared(points, unjoined, moved: [2, 3, 5, 6, 7])
+}
+
+test "a corner that's snapped to a path stays on it" {
+  expect_squared(cottage + points_at([(4000, -1999), (8000, 2001)]), with_a_path, moved: [0, 2, 3])
+}
+
+test "a house with paths at its front and its back has no room" {
+  points = cottage + points_at([(1000, 1), (1000, -3000), (3000, 4200), (3000, 7000)])
+  expect square(points, Features { ..with_a_path, paths: [[4, 5], [6, 7]] })
+    == Report { ..nothing_to_do, left_alone: [LeftAlone { buildings: [0], reason: :no_room }] }
+}
+
+test "a touch doesn't make two houses one group" {
+  points = cottage + points_at([(5000, 1), (7000, -2100), (5100, -4000), (3000, -2000)])
+  report = square(points, Features { ..unjoined, pinned: [2, 3] })
+  expect report.moved() == [5, 6, 7]
+  expect report.left_alone == [LeftAlone { buildings: [0], reason: :no_room }]
 }
 
 test "a house is squared once the neighbour in its way has been" {
