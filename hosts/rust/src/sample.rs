@@ -191,13 +191,45 @@ impl Tracer {
         }
     }
 
-    /// Traces a square of plots with snapped corners, well apart and each turned its own way.
+    /// Traces a house or a path, and something that's snapped to its east side at a single point.
+    fn touching_plot(&mut self) {
+        let west = self.clicks(&[(-4.0, 0.0), (0.0, 0.0), (0.0, 6.0), (-4.0, 6.0)]);
+        let (side, share) = ((west[1], west[2]), self.dice.between(0.05, 0.95));
+        let point = self.click_in_line(side, share);
+        self.snaps.push(Snap { point, side });
+
+        let y = 6.0 * share;
+        let far = self.clicks(&[(3.0, y - 3.0), (6.0, y), (3.0, y + 3.0)]);
+        let east = vec![point, far[0], far[1], far[2]];
+        let (buildings, paths) = match self.dice.below(6) {
+            0 => (vec![west, east], vec![]),
+            1 => (vec![east, west], vec![]),
+            2 => (vec![east], vec![west]),
+            3 => (vec![west], vec![vec![far[1], point]]),
+            4 => (vec![west], vec![vec![far[0], point, far[2]]]),
+            _ => (vec![west], vec![vec![point]]),
+        };
+        self.features.buildings.extend(buildings);
+        self.features.paths.extend(paths);
+    }
+
+    /// Traces plots where a wall or a path lies along another wall.
     pub fn snapped_settlement(&mut self, plots_across: usize) {
+        self.turned_plots(plots_across, Self::snapped_plot);
+    }
+
+    /// Traces plots where a single point touches a wall or a path.
+    pub fn touching_settlement(&mut self, plots_across: usize) {
+        self.turned_plots(plots_across, Self::touching_plot);
+    }
+
+    /// Traces a square of plots, well apart and each turned its own way.
+    fn turned_plots(&mut self, plots_across: usize, plot: fn(&mut Self)) {
         for row in 0..plots_across {
             for column in 0..plots_across {
                 self.origin = (KIBERA.0 + 20.0 * column as f64, KIBERA.1 + 20.0 * row as f64);
                 self.tilt = self.dice.between(0.0, TAU);
-                self.snapped_plot();
+                plot(self);
             }
         }
     }

@@ -3,7 +3,7 @@
 use editor::sample::{Dice, Snap, Tracer};
 use editor::Editor;
 use std::collections::BTreeSet;
-use stet_squaring::{Features, Options, Point, Reason, Report};
+use stet_squaring::{square, Features, Options, Point, Reason, Report};
 
 type Side = (Point, Point);
 
@@ -124,6 +124,26 @@ fn nearly_along(a: Side, b: Side) -> bool {
     let ends = [(a.0, b), (a.1, b), (b.0, a), (b.1, a)].into_iter();
     let near: Vec<_> = ends.filter(|&(end, other)| distance(end, other) <= 2.0 + 1e-9).collect();
     near.iter().any(|(p, _)| near.iter().any(|(q, _)| distance(*p, (*q, *q)) > 10.0 + 1e-9))
+}
+
+/// Returns each point that touches another feature's wall or side, and the ends of what it touches.
+fn points_in_touches(traced: &[Point], map: &Features) -> Vec<usize> {
+    let buildings = map.buildings.iter().map(|outline| (outline, outline.len()));
+    let paths = map.paths.iter().map(|path| (path, path.len().saturating_sub(1)));
+    let features: Vec<_> = buildings.chain(paths).collect();
+    let mut found = Vec::new();
+    for (i, &(own, side_count)) in features.iter().enumerate() {
+        for (a, b) in index_pairs(own).take(side_count).filter(|&(a, b)| traced[a] != traced[b]) {
+            let others = features[..i].iter().chain(&features[i + 1..]);
+            for &point in others.flat_map(|other| other.0) {
+                let (place, side) = (traced[point], (traced[a], traced[b]));
+                if distance(place, side) <= 2.0 + 1e-9 && place != side.0 && place != side.1 {
+                    found.extend([point, a, b]);
+                }
+            }
+        }
+    }
+    found
 }
 
 /// Returns whether a ring goes around a point an odd number of times. The point isn't on it.
@@ -286,6 +306,14 @@ fn square_by_the_rules(traced: &[Point], map: &Features, options: Options) -> (R
         }
     }
 
+    // A touch holds its three points just as pins would.
+    let touching = points_in_touches(traced, map);
+    assert_eq!(place_list(&touching, &now), place_list(&touching, traced), "a touch moved");
+    if !touching.is_empty() {
+        let with_pins = Features { pinned: [touching, map.pinned.clone()].concat(), ..map.clone() };
+        assert_eq!(square(traced, &with_pins, &options).unwrap(), report);
+    }
+
     // A side that's clear of a building's walls has to stay clear, but it could be swallowed whole.
     for ring in &rings {
         for &(a, b) in sides.iter().filter(|(a, _)| is_inside(now[*a], ring, &now)) {
@@ -333,24 +361,35 @@ fn settlements_keep_the_rules_and_come_out_square() {
     assert!(listed * 20 < buildings, "{listed} of {buildings} buildings weren't squared");
 }
 
-/// This goes by what the mapper did, and not by the library's rule for a shared wall.
+/// This goes by what the mapper did, and not by the library's rules for shared walls and touches.
+fn check_snaps(seed: u64, tracer: Tracer) {
+    let (report, now) = square_by_the_rules(&tracer.points, &tracer.features, Options::default());
+    for Snap { point, side: (a, b) } in tracer.snaps {
+        let gap = distance(now[point], (now[a], now[b]));
+        assert!(gap < 1.0, "seed {seed}: {point} is {gap} mm from {a}-{b}");
+    }
+    assert!(report.left_alone.is_empty() && report.partly_squared.is_empty(), "seed {seed}");
+    for outline in &tracer.features.buildings {
+        let angles = angles(&place_list(outline, &now));
+        assert!(angles.into_iter().all(|angle| off_square(angle) < 0.1), "seed {seed}");
+    }
+}
+
 #[test]
 fn snapped_corners_stay_on_their_walls_whichever_way_the_map_is_turned() {
     for seed in 0..150 {
         let mut tracer = Tracer::new(seed, 0.1);
         tracer.snapped_settlement(5);
-        let (report, now) =
-            square_by_the_rules(&tracer.points, &tracer.features, Options::default());
+        check_snaps(seed, tracer);
+    }
+}
 
-        for Snap { point, side: (a, b) } in tracer.snaps {
-            let gap = distance(now[point], (now[a], now[b]));
-            assert!(gap < 1.0, "seed {seed}: {point} is {gap} mm from {a}-{b}");
-        }
-        assert!(report.left_alone.is_empty() && report.partly_squared.is_empty(), "seed {seed}");
-        for outline in &tracer.features.buildings {
-            let angles = angles(&place_list(outline, &now));
-            assert!(angles.into_iter().all(|angle| off_square(angle) < 0.1), "seed {seed}");
-        }
+#[test]
+fn single_snapped_points_stay_on_their_walls_and_paths_whichever_way_the_map_is_turned() {
+    for seed in 0..150 {
+        let mut tracer = Tracer::new(seed, 0.1);
+        tracer.touching_settlement(5);
+        check_snaps(seed, tracer);
     }
 }
 

@@ -31,6 +31,14 @@ fn a_hundred_thousand_buildings_with_snapped_corners() {
 }
 
 #[test]
+fn a_hundred_thousand_buildings_that_are_touched() {
+    let mut tracer = Tracer::new(1, 0.1);
+    tracer.touching_settlement(280);
+    assert!(tracer.features.buildings.len() > 100_000);
+    assert_eq!(share_not_squared("touching", &tracer), 0.0);
+}
+
+#[test]
 fn ten_thousand_houses_in_one_group() {
     let mut tracer = Tracer::new(1, 0.1);
     tracer.block(100, 100, (400.0, 400.0));
