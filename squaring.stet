@@ -3,6 +3,7 @@
 part proofs/squaring
 
 import ./src/angles { Tolerance, keeps_odd_angles }
+import ./src/contact { is_near }
 import ./src/geometry { Distance, Point, Side, is_within, keeps_its_size, side_at }
 import ./src/layout { Layout }
 import ./src/neighbours {
@@ -82,6 +83,26 @@ export fn square(points: [Point], features: Features, options: Options = Options
   claim if succeeds {
     every building in 0..features.buildings.size {
       holds_unjoined_walls(building, features, points, result.moves)
+    }
+  }
+
+  // **Touches.** A point that touches a wall or a path stays, and so do the ends of that side.
+  claim if succeeds {
+    every point: Point, side: Side {
+      if is_snapped(point, side, features, points) and point != side.from and point != side.to {
+        stays(point, result.moves)
+          and stays(side.from, result.moves)
+          and stays(side.to, result.moves)
+      }
+    }
+  }
+
+  // Nothing that was snapped sinks into its wall or parts from it, even at one of the wall's ends.
+  claim if succeeds {
+    every point: Point, side: Side {
+      if is_snapped(point, side, features, points) {
+        is_near(moved_side(side, result.moves), destination(point, result.moves))
+      }
     }
   }
 
@@ -178,6 +199,10 @@ spec fn moved(corners: [Point], moves: [Move]) -> [Point] {
   corners.map(corner => destination(corner, moves))
 }
 
+spec fn moved_side(side: Side, moves: [Move]) -> Side {
+  Side { from: destination(side.from, moves), to: destination(side.to, moves) }
+}
+
 spec fn motion_of(outline: [Size], points: [Point], moves: [Move]) -> Motion {
   traced = corners_at(outline, points)
   Motion { traced, now: moved(traced, moves) }
@@ -224,6 +249,29 @@ spec fn is_unjoined(wall: Side, building: Int, features: Features, points: [Poin
     or (any path in features.paths {
       any i in 1..path.size { lies_along(wall, places(path[i - 1..i + 1], points), false) }
     })
+}
+
+// Says that a point was traced within 2 mm of a side, and that they're a building's corner and
+// another's wall, a building's corner and a path's side, or a path's point and a building's wall.
+spec fn is_snapped(point: Point, side: Side, features: Features, points: [Point]) -> Bool {
+  is_near(side, point) and any building, outline in features.buildings {
+    corners = corners_at(outline, points)
+    (any other, neighbour in features.buildings {
+      other != building and corners.has(point) and is_wall_of(side, corners_at(neighbour, points))
+    })
+      or (any path in features.paths {
+        (corners.has(point) and is_side_of_path(side, places(path, points)))
+          or (places(path, points).has(point) and is_wall_of(side, corners))
+      })
+  }
+}
+
+spec fn is_wall_of(side: Side, corners: [Point]) -> Bool {
+  any i in 0..corners.size { side == side_at(corners, i) }
+}
+
+spec fn is_side_of_path(side: Side, path: [Point]) -> Bool {
+  any i in 1..path.size { side.from == path[i - 1] and side.to == path[i] }
 }
 
 spec fn share_a_corner(a: [Size], b: [Size], points: [Point]) -> Bool {

@@ -94,7 +94,7 @@ pub spec fn boxes_are_within(a: Side, b: Side, gap: Int) -> Bool {
 }
 
 // Returns whether a point is within the snap distance of the nearest point between a side's ends.
-fn is_near(side: Side, point: Point) -> Bool {
+pub fn is_near(side: Side, point: Point) -> Bool {
   most = snap_distance * snap_distance
   length_squared = distance_squared(side.from, side.to)
   ahead = advance(side, point)
