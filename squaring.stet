@@ -170,7 +170,8 @@ export fn square(points: [Point], features: Features, options: Options = Options
   neighbours = Neighbours.new(rings, paths, points)
   spec shapes = neighbours.shapes
   wall_ends = neighbours.ends_of_unjoined_walls(points)
-  is_held = held_sites(features, site_of, wall_ends)
+  touching = neighbours.sites_of_touches(points)
+  is_held = held_sites(features, site_of, wall_ends, touching)
   var layout = Layout.new(points, is_held, options.limit)
   leftovers = settle(edit layout, rings, neighbours, options.tolerance)
   moves = moves_of(layout, site_of, corners_of(features, points.size))
@@ -280,12 +281,18 @@ spec fn share_a_corner(a: [Size], b: [Size], points: [Point]) -> Bool {
   }
 }
 
-fn held_sites(features: Features, site_of: [Size], wall_ends: [Size]) -> List<Bool> {
+fn held_sites(
+  features: Features,
+  site_of: [Size],
+  wall_ends: [Size],
+  touching: [Size],
+) -> List<Bool> {
   proved require features.fit(site_of.size)
   proved require every site in site_of { site < site_of.size }
 
   claim result.size == site_of.size
   claim every site in wall_ends { result[site] }
+  claim every site in touching { result[site] }
   claim every pin in features.pinned { result[site_of[pin]] }
   claim every path in features.paths {
     every point in path { result[site_of[point]] }
@@ -293,6 +300,7 @@ fn held_sites(features: Features, site_of: [Size], wall_ends: [Size]) -> List<Bo
 
   var is_held = List.filled(site_of.size, false)
   for site in wall_ends { is_held[site] = true }
+  for site in touching { is_held[site] = true }
   for pin in features.pinned { is_held[site_of[pin]] = true }
   for path in features.paths {
     for point in path { is_held[site_of[point]] = true }

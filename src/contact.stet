@@ -87,6 +87,19 @@ pub fn is_nearly_along(a: Side, b: Side) -> Bool {
   false
 }
 
+// Returns whether a point is on a side but for rounding, and isn't one of its ends. Unlike a
+// Contact's `touch`, this allows for a point that's a hair across the side or short of it.
+pub fn touches(point: Point, side: Side) -> Bool {
+  claim result == (is_near(side, point) and point != side.from and point != side.to)
+  claim if result { boxes_are_within(side, Side { from: point, to: point }, 2) }
+
+  proof near_point_is_by_the_box(side, point)
+  if overlap(side.from.x, side.to.x, point.x, point.x) < -snap_distance { return false }
+  if overlap(side.from.y, side.to.y, point.y, point.y) < -snap_distance { return false }
+
+  point != side.from and point != side.to and is_near(side, point)
+}
+
 // Says that the boxes around two sides are at most `gap` apart along each axis.
 pub spec fn boxes_are_within(a: Side, b: Side, gap: Int) -> Bool {
   overlap(a.from.x, a.to.x, b.from.x, b.to.x) >= -gap

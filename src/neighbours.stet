@@ -2,7 +2,7 @@
 // crossing that the mapper drew doesn't count.
 
 import ./box_tree { Bounds, BoxTree }
-import ./contact { Contact, contact, enters, is_nearly_along, snap_distance }
+import ./contact { Contact, contact, enters, is_nearly_along, snap_distance, touches }
 import ./geometry { Point, Side, side_at, sides_of }
 import ./layout { Layout }
 import ./survey { Feature, Ring, outline_at, places }
@@ -151,6 +151,41 @@ fn is_unjoined(a: Side, b: Side, is_own: Bool) -> Bool {
   if a == b or a == (Side { from: b.to, to: b.from }) { return false }
 
   contact(a, b) == :along or (not is_own and is_nearly_along(a, b))
+}
+
+// Returns each site that touches a side of another feature, and the ends of that side. Like an
+// unjoined wall, a touch can only be kept by staying put.
+pub fn Neighbours.sites_of_touches(self, traced: [Point]) -> List<Size> {
+  proved require @are_traced_at(traced)
+
+  var sites = List<Size>()
+  for shape in @shapes {
+    if shape.feature is :path(_) { continue }
+
+    reach = Bounds.around(outline_at(shape.ring, traced)).grown(snap_distance)
+    for near in @tree.meeting(reach) {
+      other = @shapes[near]
+      if other.feature == shape.feature { continue }
+
+      add_touches(edit sites, shape.ring, other.ring, traced)
+
+      // Another building's corners are tried in its own turn.
+      if other.feature is :path(_) { add_touches(edit sites, other.ring, shape.ring, traced) }
+    }
+  }
+
+  sites
+}
+
+// Adds each of `corners` that touches a side of `ring`, and the ends of that side.
+fn add_touches(edit sites: List<Size>, corners: Ring, ring: Ring, traced: [Point]) {
+  for i, from in ring {
+    to = ring[(i + 1) % ring.size]
+    side = Side { from: traced[from], to: traced[to] }
+    for corner in corners {
+      if touches(traced[corner], side) { sites.extend([corner, from, to]) }
+    }
+  }
 }
 
 // Says that no site has moved more than `farthest` along an axis, unless it's in one of these

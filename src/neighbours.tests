@@ -90,3 +90,36 @@ test "a building's own walls hold each other only if they're exactly in line" {
   places = [(0, 0), (100, 0), (100, 100), (50, 100), (50, 40), (50 - gap, 90), (0, 90)]
   expect held(places, [[0, 1, 2, 3, 4, 5, 6]]) == if gap == 0 { [3, 4, 5] } else { [] }
 }
+
+// Returns the sites that are held for a touch, in order.
+fn touching(places: [(Int, Int)], buildings: [Ring], paths: [List<Size>] = []) -> List<Size> {
+  points = points_at(places)
+  Set.of(Neighbours.new(buildings, paths, points).sites_of_touches(points)).keys().sorted()
+}
+
+test "a point touches a side from 2 mm away but not from 3, on either hand and facing any way" {
+  (gap, quarters) = (each(-3..=3), each(0..4))
+  var places: List<(Int, Int)> = [(0, 0), (100, 0), (50, 80), (40, -gap), (0, -70), (90, -70)]
+  for _ in 0..quarters { places = places.map(((x, y)) => (-y, x)) }
+  expected: List<Size> = if gap.abs() <= 2 { [0, 1, 3] } else { [] }
+  expect touching(places, [[0, 1, 2], [3, 4, 5]]) == expected
+  expect touching(places, [[0, 1, 2]], paths: [each([4, 3], [4, 3, 5], [3])]) == expected
+  expect touching(places, [[3, 4, 5]], paths: [[2, 0, 1]]) == expected
+}
+
+test "a corner that's shared isn't a touch, but one that's a millimetre off is" {
+  places = [(0, 0), (100, 0), (50, 80), (101, 0), (200, -10), (150, -80)]
+  expect touching(places, [[0, 1, 2], [1, 4, 5]]).is_empty()
+  expect touching(places, [[0, 1, 2], [3, 4, 5]]) == [0, 1, 2, 3, 4, 5]
+}
+
+test "a corner doesn't touch its own building's wall, unless that's a neighbour's too" {
+  places = [(0, 0), (100, 0), (100, 100), (50, 1), (0, 100), (50, -80)]
+  expect touching(places, [ring]).is_empty()
+  expect touching(places, [ring, [0, 1, 5]]) == [0, 1, 3]
+}
+
+test "a path has no side from its last point back to its first" {
+  places = [(0, 0), (100, 0), (50, 80), (40, 0), (0, -70), (90, -70)]
+  expect touching(places, [[3, 4, 5]], paths: [[0, 2, 1]]).is_empty()
+}

@@ -361,18 +361,20 @@ fn settlements_keep_the_rules_and_come_out_square() {
     assert!(listed * 20 < buildings, "{listed} of {buildings} buildings weren't squared");
 }
 
+/// Squares a map, checks that each snapped point is still on its side, and returns the new points.
 /// This goes by what the mapper did, and not by the library's rules for shared walls and touches.
-fn check_snaps(seed: u64, tracer: Tracer) {
+fn square_with_snaps(seed: u64, tracer: &Tracer) -> Vec<Point> {
     let (report, now) = square_by_the_rules(&tracer.points, &tracer.features, Options::default());
-    for Snap { point, side: (a, b) } in tracer.snaps {
+    for &Snap { point, side: (a, b) } in &tracer.snaps {
         let gap = distance(now[point], (now[a], now[b]));
         assert!(gap < 1.0, "seed {seed}: {point} is {gap} mm from {a}-{b}");
     }
     assert!(report.left_alone.is_empty() && report.partly_squared.is_empty(), "seed {seed}");
-    for outline in &tracer.features.buildings {
-        let angles = angles(&place_list(outline, &now));
-        assert!(angles.into_iter().all(|angle| off_square(angle) < 0.1), "seed {seed}");
-    }
+    now
+}
+
+fn is_square(outline: &[usize], points: &[Point]) -> bool {
+    angles(&place_list(outline, points)).into_iter().all(|angle| off_square(angle) < 0.1)
 }
 
 #[test]
@@ -380,7 +382,10 @@ fn snapped_corners_stay_on_their_walls_whichever_way_the_map_is_turned() {
     for seed in 0..150 {
         let mut tracer = Tracer::new(seed, 0.1);
         tracer.snapped_settlement(5);
-        check_snaps(seed, tracer);
+        let now = square_with_snaps(seed, &tracer);
+        for outline in &tracer.features.buildings {
+            assert!(is_square(outline, &now), "seed {seed}");
+        }
     }
 }
 
@@ -389,7 +394,12 @@ fn single_snapped_points_stay_on_their_walls_and_paths_whichever_way_the_map_is_
     for seed in 0..150 {
         let mut tracer = Tracer::new(seed, 0.1);
         tracer.touching_settlement(5);
-        check_snaps(seed, tracer);
+        let now = square_with_snaps(seed, &tracer);
+        for outline in &tracer.features.buildings {
+            // One that's traced square but for rounding isn't moved, and `check_lists` judges that.
+            let is_as_traced = place_list(outline, &now) == place_list(outline, &tracer.points);
+            assert!(is_as_traced || is_square(outline, &now), "seed {seed}");
+        }
     }
 }
 
