@@ -3,12 +3,12 @@
 part proofs/squaring
 
 import ./src/angles { Tolerance, keeps_odd_angles }
-import ./src/contact { is_near }
+import ./src/contact { is_near, touches }
 import ./src/geometry { Distance, Point, Side, is_within, keeps_its_size, side_at }
 import ./src/layout { Layout }
 import ./src/neighbours {
   Motion, Neighbours, Shape, is_clear, motion, has_buildings, has_ends, has_ends_of_wall, has_path,
-  has_path_side, lies_along,
+  has_path_side, has_touches, has_touches_on, lies_along,
 }
 import ./src/settle { LeftAlone, are_all_clear, settle }
 import ./src/survey {
@@ -177,6 +177,7 @@ export fn square(points: [Point], features: Features, options: Options = Options
   moves = moves_of(layout, site_of, corners_of(features, points.size))
   proof rings_stand_for_outlines(features, site_of, rings, layout, moves)
   proof unjoined_walls_stay(features, site_of, rings, shapes, wall_ends, layout, moves)
+  proof touches_stay(features, site_of, rings, shapes, touching, layout, moves)
   proof shared_corners_attach_rings(features, site_of, rings, layout, moves)
   proof paths_are_cleared(features, site_of, rings, shapes, layout, moves)
   Report { moves, left_alone: leftovers.left_alone, partly_squared: leftovers.partly_squared }
@@ -255,6 +256,8 @@ spec fn is_unjoined(wall: Side, building: Int, features: Features, points: [Poin
 // Says that a point was traced within 2 mm of a side, and that they're a building's corner and
 // another's wall, a building's corner and a path's side, or a path's point and a building's wall.
 spec fn is_snapped(point: Point, side: Side, features: Features, points: [Point]) -> Bool {
+  opaque
+
   is_near(side, point) and any building, outline in features.buildings {
     corners = corners_at(outline, points)
     (any other, neighbour in features.buildings {
@@ -291,8 +294,8 @@ fn held_sites(
   proved require every site in site_of { site < site_of.size }
 
   claim result.size == site_of.size
-  claim every site in wall_ends { result[site] }
-  claim every site in touching { result[site] }
+  claim every site in wall_ends { site < result.size and result[site] }
+  claim every site in touching { site < result.size and result[site] }
   claim every pin in features.pinned { result[site_of[pin]] }
   claim every path in features.paths {
     every point in path { result[site_of[point]] }

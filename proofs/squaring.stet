@@ -87,6 +87,60 @@ proof fn unjoined_walls_stay(
   }
 }
 
+proof fn touches_stay(
+  features: Features,
+  site_of: [Size],
+  rings: [List<Size>],
+  shapes: [Shape],
+  touching: [Size],
+  layout: Layout,
+  moves: [Move],
+) {
+  spec points = layout.traced
+
+  require are_related(features, site_of, rings, layout, moves), layout.holds(touching)
+  require has_buildings(shapes, rings)
+  require every path in features.paths { has_path(shapes, path.map(point => site_of[point])) }
+  require every shape in shapes {
+    shape.feature is :path(_)
+      or every other in shapes { has_touches(touching, shape, other, points) }
+  }
+
+  claim every point: Point, side: Side {
+    if is_snapped(point, side, features, points) and point != side.from and point != side.to {
+      stays(point, moves) and stays(side.from, moves) and stays(side.to, moves)
+    }
+  }
+
+  rings_stand_for_outlines(features, site_of, rings, layout, moves)
+  prove held_sites_stay(touching, site_of, points, moves)
+  prove every i, outline in features.buildings {
+    every j, other in features.buildings {
+      if i != j {
+        keeps_touches(corners_at(outline, points), corners_at(other, points), moves)
+      }
+    }
+  } by {
+    if i != j {
+      touches_on_a_ring_stay(rings[i], rings[j], touching, site_of, points, moves)
+    }
+  }
+
+  prove every i, outline in features.buildings {
+    every path in features.paths {
+      keeps_touches_with_path(corners_at(outline, points), places(path, points), moves)
+    }
+  } by {
+    touches_with_a_path_stay(i, rings, path, shapes, touching, site_of, points, moves)
+  }
+
+  prove every point: Point, side: Side {
+    if is_snapped(point, side, features, points) { keeps_touch(point, side, moves) }
+  } by {
+    snapped_point_is_covered(point, side, features, points, moves)
+  }
+}
+
 proof fn paths_are_cleared(
   features: Features,
   site_of: [Size],
@@ -251,6 +305,128 @@ proof fn unjoined_wall_has_a_shape(
   claim any other in shapes {
     lies_along(wall, places(other.ring, points), other.feature == own.feature)
   }
+}
+
+spec fn keeps_touch(point: Point, side: Side, moves: [Move]) -> Bool {
+  opaque
+
+  if touches(point, side) {
+    stays(point, moves) and stays(side.from, moves) and stays(side.to, moves)
+  }
+}
+
+spec fn keeps_touches(corners: [Point], outline: [Point], moves: [Move]) -> Bool {
+  every corner in corners {
+    every i in 0..outline.size { keeps_touch(corner, side_at(outline, i), moves) }
+  }
+}
+
+spec fn keeps_touches_with_path(corners: [Point], path: [Point], moves: [Move]) -> Bool {
+  keeps_touches(path, corners, moves) and every i in 1..path.size {
+    every corner in corners {
+      keeps_touch(corner, Side { from: path[i - 1], to: path[i] }, moves)
+    }
+  }
+}
+
+spec fn held_sites_stay(held: [Size], site_of: [Size], points: [Point], moves: [Move]) -> Bool {
+  site_of.size == points.size and every site in held {
+    if site < points.size and site_of[site] == site { stays(points[site], moves) }
+  }
+}
+
+proof fn touches_on_a_ring_stay(
+  corners: [Size],
+  ring: [Size],
+  touching: [Size],
+  site_of: [Size],
+  points: [Point],
+  moves: [Move],
+) {
+  require held_sites_stay(touching, site_of, points, moves)
+  require every site in corners { site < points.size and site_of[site] == site }
+  require every site in ring { site < points.size and site_of[site] == site }
+  require has_touches_on(touching, corners, ring, points)
+
+  claim keeps_touches(places(corners, points), places(ring, points), moves)
+}
+
+proof fn touches_with_a_path_stay(
+  building: Int,
+  rings: [List<Size>],
+  path: [Size],
+  shapes: [Shape],
+  touching: [Size],
+  site_of: [Size],
+  points: [Point],
+  moves: [Move],
+) {
+  require 0 <= building < rings.size, has_buildings(shapes, rings)
+  require are_sites(site_of, points), held_sites_stay(touching, site_of, points, moves)
+  require every site in rings[building] { site < points.size and site_of[site] == site }
+  require every point in path { point < points.size }
+  require has_path(shapes, path.map(point => site_of[point]))
+  require every shape in shapes {
+    shape.feature is :path(_)
+      or every other in shapes { has_touches(touching, shape, other, points) }
+  }
+
+  claim keeps_touches_with_path(places(rings[building], points), places(path, points), moves)
+
+  (ring, sites) = (rings[building], path.map(point => site_of[point]))
+  (corners, stops) = (places(ring, points), places(path, points))
+  prove places(sites, points) == stops
+
+  // A path with one point has no sides, so the point stands for one.
+  if path.size == 1 {
+    touches_on_a_ring_stay(sites, ring, touching, site_of, points, moves)
+  }
+
+  prove every i in 1..path.size {
+    keeps_touches(stops[i - 1..i + 1], corners, moves)
+      and keeps_touches(corners, stops[i - 1..i + 1], moves)
+  } by {
+    prove has_path_side(shapes, sites[i - 1..i + 1])
+    prove places(sites[i - 1..i + 1], points) == stops[i - 1..i + 1]
+    touches_on_a_ring_stay(sites[i - 1..i + 1], ring, touching, site_of, points, moves)
+    touches_on_a_ring_stay(ring, sites[i - 1..i + 1], touching, site_of, points, moves)
+  }
+
+  sides_make_up_a_path(corners, stops, moves)
+}
+
+proof fn sides_make_up_a_path(corners: [Point], path: [Point], moves: [Move]) {
+  require path.size != 1 or keeps_touches(path, corners, moves)
+  require every i in 1..path.size {
+    keeps_touches(path[i - 1..i + 1], corners, moves)
+      and keeps_touches(corners, path[i - 1..i + 1], moves)
+  }
+
+  claim keeps_touches_with_path(corners, path, moves)
+}
+
+proof fn snapped_point_is_covered(
+  point: Point,
+  side: Side,
+  features: Features,
+  points: [Point],
+  moves: [Move],
+) {
+  require every i, outline in features.buildings {
+    every j, other in features.buildings {
+      if i != j {
+        keeps_touches(corners_at(outline, points), corners_at(other, points), moves)
+      }
+    }
+  }
+
+  require every outline in features.buildings {
+    every path in features.paths {
+      keeps_touches_with_path(corners_at(outline, points), places(path, points), moves)
+    }
+  }
+
+  claim if is_snapped(point, side, features, points) { keeps_touch(point, side, moves) }
 }
 
 proof fn ring_is_clear_of_path(

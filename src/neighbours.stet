@@ -158,12 +158,27 @@ fn is_unjoined(a: Side, b: Side, is_own: Bool) -> Bool {
 pub fn Neighbours.sites_of_touches(self, traced: [Point]) -> List<Size> {
   proved require @are_traced_at(traced)
 
+  claim every shape in @shapes {
+    shape.feature is :path(_)
+      or every other in @shapes { has_touches(result, shape, other, traced) }
+  }
+
   var sites = List<Size>()
-  for shape in @shapes {
+  for at, shape in @shapes {
+    invariant every done in 0..at {
+      @shapes[done].feature is :path(_)
+        or every other in @shapes { has_touches(sites, @shapes[done], other, traced) }
+    }
+
     if shape.feature is :path(_) { continue }
 
     reach = Bounds.around(outline_at(shape.ring, traced)).grown(snap_distance)
-    for near in @tree.meeting(reach) {
+    nearby = @tree.meeting(reach)
+    spec before = sites
+    for tried, near in nearby {
+      invariant every site in before { sites.has(site) }
+      invariant every done in 0..tried { has_touches(sites, shape, @shapes[nearby[done]], traced) }
+
       other = @shapes[near]
       if other.feature == shape.feature { continue }
 
@@ -172,6 +187,10 @@ pub fn Neighbours.sites_of_touches(self, traced: [Point]) -> List<Size> {
       // Another building's corners are tried in its own turn.
       if other.feature is :path(_) { add_touches(edit sites, other.ring, shape.ring, traced) }
     }
+
+    prove every position, other in @shapes {
+      if not @tree.boxes[position].meets(reach) { has_touches(sites, shape, other, traced) }
+    }
   }
 
   sites
@@ -179,11 +198,33 @@ pub fn Neighbours.sites_of_touches(self, traced: [Point]) -> List<Size> {
 
 // Adds each of `corners` that touches a side of `ring`, and the ends of that side.
 fn add_touches(edit sites: List<Size>, corners: Ring, ring: Ring, traced: [Point]) {
+  claim every site in old sites { sites.has(site) }
+  claim has_touches_on(sites, corners, ring, traced)
+
   for i, from in ring {
     to = ring[(i + 1) % ring.size]
     side = Side { from: traced[from], to: traced[to] }
     for corner in corners {
       if touches(traced[corner], side) { sites.extend([corner, from, to]) }
+    }
+  }
+}
+
+// Says that `sites` has the touches of a building's corners on another shape, and if that's a path,
+// those of its points on the building.
+pub spec fn has_touches(sites: [Size], building: Shape, other: Shape, traced: [Point]) -> Bool {
+  (other.feature == building.feature or has_touches_on(sites, building.ring, other.ring, traced))
+    and (other.feature is :building(_) or has_touches_on(sites, other.ring, building.ring, traced))
+}
+
+pub spec fn has_touches_on(sites: [Size], corners: [Size], ring: [Size], traced: [Point]) -> Bool {
+  every i in 0..ring.size {
+    every j in 0..corners.size {
+      if touches(places(corners, traced)[j], side_at(places(ring, traced), i)) {
+        sites.has(corners[j])
+          and sites.has(ring[i])
+          and sites.has(ring[if i + 1 == ring.size { 0 } else { i + 1 }])
+      }
     }
   }
 }
