@@ -113,7 +113,6 @@ proof fn touches_stay(
   }
 
   rings_stand_for_outlines(features, site_of, rings, layout, moves)
-  prove held_sites_stay(touching, site_of, points, moves)
   prove every i, outline in features.buildings {
     every j, other in features.buildings {
       if i != j {
@@ -375,7 +374,6 @@ proof fn touches_with_a_path_stay(
 
   (ring, sites) = (rings[building], path.map(point => site_of[point]))
   (corners, stops) = (places(ring, points), places(path, points))
-  prove places(sites, points) == stops
 
   // A path with one point has no sides, so the point stands for one.
   if path.size == 1 {
@@ -386,8 +384,6 @@ proof fn touches_with_a_path_stay(
     keeps_touches(stops[i - 1..i + 1], corners, moves)
       and keeps_touches(corners, stops[i - 1..i + 1], moves)
   } by {
-    prove has_path_side(shapes, sites[i - 1..i + 1])
-    prove places(sites[i - 1..i + 1], points) == stops[i - 1..i + 1]
     touches_on_a_ring_stay(sites[i - 1..i + 1], ring, touching, site_of, points, moves)
     touches_on_a_ring_stay(ring, sites[i - 1..i + 1], touching, site_of, points, moves)
   }

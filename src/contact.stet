@@ -69,7 +69,7 @@ pub fn is_nearly_along(a: Side, b: Side) -> Bool {
 
   // If the boxes are too far apart, none of the four ends is near.
   proof near_point_is_by_the_box(b, a.from)
-  proof near_point_is_by_the_box(b, a.to)
+  proof near_point_is_by_the_box(b, a.to)    // The second of the four.
   proof near_point_is_by_the_box(a, b.from)  // The third of the four.
   proof near_point_is_by_the_box(a, b.to)    // The last of the four.
   if overlap(a.from.x, a.to.x, b.from.x, b.to.x) < -snap_distance { return false }

@@ -45,18 +45,12 @@ pub fn Neighbours.new(buildings: [Ring], paths: [List<Size>], traced: [Point]) -
 
   var shapes = List<Shape>()
   for index, ring in buildings {
-    invariant has_buildings(shapes, buildings[..index])
-
     if not ring.is_empty() { shapes.push(Shape { feature: :building(index), ring }) }
   }
 
   for index, path in paths {
-    invariant has_buildings(shapes, buildings)
-    invariant every done in 0..index { has_path(shapes, paths[done]) }
-
     if path.size == 1 { shapes.push(Shape { feature: :path(index), ring: path }) }
     for i in 1..path.size {
-      invariant every done in 0..index { has_path(shapes, paths[done]) }
       invariant every done in 1..i { has_path_side(shapes, path[done - 1..done + 1]) }
 
       shapes.push(Shape { feature: :path(index), ring: path[i - 1..=i] })

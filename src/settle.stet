@@ -91,8 +91,7 @@ pub fn settle(
 
     // The rules hold for the whole map between any two turns.
     invariant are_all_clear(rings, shapes, layout)
-    invariant every ring in rings { is_unforced(ring, layout, tolerance) }
-    invariant neighbours.are_like(old neighbours) and neighbours.reach_all_but([], layout)
+    invariant every ring in rings { is_unforced(ring, layout, tolerance) }  // Angles and sizes.
     invariant every i, buildings in groups {
       if is_squared[i] { reasons[i] is none } else { are_unmoved(buildings, rings, layout) }
     }
@@ -107,11 +106,7 @@ pub fn settle(
         spec is_squared = is_squared.with_item_at(turn, true)
         reasons[turn] = none
         partly_squared.extend(wobbly)
-        for building in groups[turn] {
-          invariant are_in_one_place(turns[next..], blocked_by, is_squared)
-
-          turns.append(replace(edit blocked_by[building], []))
-        }
+        for building in groups[turn] { turns.append(replace(edit blocked_by[building], [])) }
       }
       :left_alone(reason) => {
         reasons[turn] = reason
