@@ -1,10 +1,7 @@
 # Notes
 
 ## Open questions about the spec
-- **Should a corner that's snapped to a wall count as touching it?** Crossings are judged exactly, so one that rounds to just inside the wall is a traced crossing, and may get deeper. A path that ends 1 mm inside a wall can end 154 mm inside it, with nothing listed. A millimetre farther out, the house is left alone. The alternative is to treat a corner within 2 mm as a touch.
-- **Should a second call square an angle that was odd as traced?** One that's 12° off may give way to 7°, and the next call takes it for a wobble. That happens to nearly half of the odd corners of very shaky houses. The alternative is to keep odd angles outside the tolerance, which would leave more houses partly squared.
-- **Should a wall be squared part of the way?** It's all or nothing where an odd angle is in the way. So a house with corners that are 7.6°, 4.3°, 5.6° and 17.5° off gets `NoRoom`, though it could be a little squarer. And squaring one corner of a group can, rarely, add more wobble to the others than it removes.
-- **Is a quarter the right bound for rule 7?** The spec gives none. A smaller one would keep pinned blocks nearer to their roofs, and leave more small rooms partly squared.
+- **Is it a touch if a corner is near its own building's wall, and a neighbour shares that wall or that corner?** It's taken to be one, since it's also one building's corner on another's wall. The alternative would hold fewer points, but could let the corner part from the neighbour.
 
 ## Rules that must always hold
 1. No point moves farther than the limit.
@@ -14,6 +11,7 @@
 5. Squaring never makes a building cross a building or a path.
 6. A group that's left alone keeps its exact coordinates, and is listed.
 7. No building's area changes by more than a quarter.
+8. A corner or a path that's snapped to a wall, and a corner that's snapped to a path, is still on it after squaring, whichever way the map is turned. A building's own walls don't count.
 
 ## Other rules
 - An editor that rounds the answer to a grid coarser than a millimetre can undo the guarantees by as much as it rounds.
@@ -26,7 +24,10 @@
 - An outline that passes through itself at a corner, or goes around twice, crosses itself. One that only touches itself, or goes in around a courtyard and out again, doesn't.
 - A point that's in no outline never moves.
 - No angle changes by more than half the tolerance, unless it's moving toward the square or straight that was meant, and no wobble grows past the tolerance. Where either would happen, a wall at that corner isn't squared, and the rest of the group is.
-- A new touch counts as a crossing, and so does covering a small building or a short path whole.
+- A wall is squared fully or not at all where an odd angle is in the way. So a house can get `NoRoom` though it could be a little squarer, and a group can, rarely, gain wobble overall.
+- Newly meeting a wall or a path, even at one point, counts as a crossing, and so does covering a small building or a short path whole.
+- A corner that misses a neighbour's corner by up to 2 mm touches both of the walls there, so three corners of each building stay put.
+- A path with only one point can touch a wall. A pin that's in no outline or path can't.
 - A crossing that was traced doesn't stop a group, as long as it stays between the same two sides or goes away.
 - A wall that lies exactly along another wall or a path stays put however short the overlap is, unless they have the same two ends. That goes for two walls of one building too, but the 2 mm that README.md allows doesn't.
 - Groups take turns in the editor's order, and each has to clear the others where they then are. One that's blocked tries again if the building in its way is squared. Two that block each other are both left alone.

@@ -38,9 +38,9 @@ assert_eq!(report.moves.len(), 5);
 
 | A group is left alone with | If |
 |-|-|
-| `WouldCross(feature)` | squaring it would make it cross, touch or cover that building or path |
+| `WouldCross(feature)` | squaring it would make it cross, meet or cover that building or path |
 | `BrokenOutline(building)` | that building crosses itself, or has fewer than three corners |
-| `NoRoom` | no wall could be squared, given its pins, shared walls, curves, odd angles and the limit |
+| `NoRoom` | no wall could be squared, given its pins, shared walls, touches, curves, odd angles and the limit |
 
 An option that's out of range, an index over 2^56 or a coordinate more than 100,000 km from the origin is rejected as an invalid argument.
 
@@ -49,7 +49,14 @@ To square only some buildings, pass the others too and pin their points, so that
 ## Shared walls
 Walls with the same two ends move together. Any other wall that lies along another building's wall, or along a side of a path, keeps both of its ends where they are, and the rest of its building is squared to it. That doesn't make the two buildings one group.
 
-A snapped corner is rounded to the millimetre, so the two needn't be exactly in line. It's enough that two of their four ends, **more than 10 mm apart**, are each **at most 2 mm** from the other wall or side. That's measured to the nearest point between its ends, on either hand. A single corner that only touches a wall holds nothing, and crossings are still judged exactly.
+A snapped corner is rounded to the millimetre, so the two needn't be exactly in line. It's enough that two of their four ends, **more than 10 mm apart**, are each **at most 2 mm** from the other wall or side. That's measured to the nearest point between its ends, on either hand.
+
+## Touches
+A building's corner **touches** another building's wall, or a side of a path, if as traced it's **at most 2 mm** from it, and isn't at the same place as either of its ends. A path's point touches a building's wall in the same way. The distance is measured as it is for shared walls.
+
+The point that touches stays where it is, and so do both ends of what it touches. The rest of each building is squared to them, and is listed as it would be with pins there. So a four-cornered house that's touched at its front and its back can't move at all. A touch doesn't make two buildings one group, and a corner that's near one of its own building's walls isn't a touch.
+
+Crossings are still judged exactly. One that was traced more than 2 mm deep isn't a touch, and may get deeper with nothing listed.
 
 ## The demo
 hosts/rust is a small editor with undo. Once the crate is built, this squares a made-up settlement and draws it before and after. Red buildings were left alone, yellow ones partly squared, and blue dots are pins.
@@ -64,6 +71,7 @@ For every call of `square` that returns:
 - Pinned points and the points of paths never move.
 - When a corner moves, every building's corner at that place moves to the same new place. So a wall stays shared if both houses have its two ends.
 - Any other wall that lies along a wall or a path keeps both of its ends where they are. The test of 2 mm and 10 mm under "Shared walls" gives exactly the answer that's described there, at any angle and any size.
+- A point that touches a wall or a path stays where it is, and so do both ends of what it touches. A corner that was within 2 mm of another building's wall or of a path's side still is, and so is a path's point that was within 2 mm of a wall.
 - A group that's listed as left alone keeps its exact coordinates, and no building that's attached to it is missing from the list.
 - It fails with `UnknownPoint` exactly when an index is past the end of the point array.
 
@@ -71,7 +79,7 @@ For every call of `square` that returns:
 These three rules hold because the library tests its own answer, and backs off if it fails. It's proved that the moves which `square` returns always pass, for every building on the map. Angles and areas are measured in floating point, and measuring them is only tested.
 - **Odd angles.** An angle that's more than the tolerance from square or straight changes by at most half the tolerance. That can bring it within the tolerance, and then a second call squares it.
 - **Size.** A building's area changes by at most a quarter.
-- **Crossings.** No wall newly touches, runs along or crosses a wall or a path, and no touch becomes an overlap or a crossing. That includes the walls of one building. It's proved that the search misses no neighbour, wherever that has moved to, and that the test of how two sides meet is exact. Nor does a wall or a path newly end up inside a building, but telling what's inside an outline is only tested. A crossing that was already traced can get deeper, even if it was only a snapped corner that's a millimetre inside a wall.
+- **Crossings.** No wall newly meets, runs along or crosses a wall or a path, and two that only met at an end of one don't come to overlap or cross. That includes the walls of one building. It's proved that the search misses no neighbour, wherever that has moved to, and that the test of how two sides meet is exact. Nor does a wall or a path newly end up inside a building, but telling what's inside an outline is only tested. A crossing that was traced more than 2 mm deep can get deeper.
 
 ## What's only tested
 The rules above would also hold if nothing ever moved. So it's only tested:
@@ -79,10 +87,10 @@ The rules above would also hold if nothing ever moved. So it's only tested:
 - That a bent row of houses keeps nearly all of its area.
 - That a building that wasn't squared is listed, and with the right reason.
 - That a group has only attached buildings, and that one that's blocked gets another turn.
-- That no wall is held without cause.
+- That no wall or corner is held without cause, and that a touch gives the same report as pins would.
 - That a call always ends, and doesn't panic.
 
-The rules are also compared with a slow model in Rust, on 600 made-up settlements, 3,000 crowded or pinned blocks, 1,400 bent rows and curves, and 160,000 random scribbles. In 150 of the settlements, corners are snapped to walls at every angle. No real tracing has been tried.
+The rules are also compared with a slow model in Rust, on 750 made-up settlements, 3,000 crowded or pinned blocks, 1,400 bent rows and curves, and 160,000 random scribbles. In 300 of the settlements, walls, corners and paths are snapped to each other at every angle. No real tracing has been tried.
 
 ## Speed
 On one core, a settlement of 100,000 buildings takes about 6 s, and 10,000 houses in one attached group take 0.8 s. If that group has odd corners all over, it's solved many times, and takes 25 s. Comparing two outlines takes time in proportion to the product of their corner counts, which comes to 0.05 s for a building with 2,000.

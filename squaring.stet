@@ -123,7 +123,7 @@ export fn square(points: [Point], features: Features, options: Options = Options
     }
   }
 
-  // **Crossings.** No building newly crosses, touches or covers itself, another one or a path.
+  // **Crossings.** No building newly crosses, meets or covers itself, another one or a path.
   claim if succeeds {
     every outline in features.buildings {
       every other in features.buildings {

@@ -243,7 +243,7 @@ pub spec fn Neighbours.are_like(self, other: Neighbours) -> Bool {
   @shapes == other.shapes and @tree.boxes == other.tree.boxes
 }
 
-// Returns something that these buildings newly cross, touch or cover. Call it whenever buildings
+// Returns something that these buildings newly cross, meet or cover. Call it whenever buildings
 // have moved, since it's also how the search learns to look farther.
 pub fn Neighbours.find_crossing(edit self, moved: [Ring], layout: Layout) -> Feature? {
   proved require @are_traced_at(layout.traced) and @reach_all_but(moved, layout)

@@ -12,11 +12,12 @@ import ./survey { Feature, Ring, are_attached, groups_of, is_grouping, outline_a
 
 // Why a group kept its exact coordinates.
 pub type Reason =
-  // Squaring it would make it cross, touch or cover this, which may be one of its own buildings.
+  // Squaring it would make it cross, meet or cover this, which may be one of its own buildings.
   | would_cross(Feature)
   // This building crosses itself, or has fewer than three corners.
   | broken_outline(Size)
-  // No wall could be squared, given its pins, shared walls, curves, odd angles and the limit.
+  // No wall could be squared, given its pins, shared walls, touches, curves, odd angles and the
+  // limit.
   | no_room
 
 // A group of attached buildings that kept its exact coordinates.
