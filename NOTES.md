@@ -1,7 +1,8 @@
 # Notes
 
 ## Open questions about the spec
-- **Is it a touch if a corner is near its own building's wall, and a neighbour shares that wall or that corner?** It's taken to be one, since it's also one building's corner on another's wall. The alternative would hold fewer points, but could let the corner part from the neighbour.
+- **Should buildings that already meet keep the rest of their alley?** Their gap is 0, so as the ticket defines it, nothing is kept between them. The same goes for a building and a side of a path that it meets. A group that would cross such a neighbour doesn't give way, and is left alone as before.
+- **Should a path that was traced off the middle of its lane keep the lane's whole width?** Each hand is judged by itself. With a width of 800, a lane that has walls 100 and 900 from the path may end up with them 100 and 400 from it. Only the clearance between the two buildings stops that.
 
 ## Rules that must always hold
 1. No point moves farther than the limit.
@@ -12,12 +13,16 @@
 6. A group that's left alone keeps its exact coordinates, and is listed.
 7. No building's area changes by more than a quarter.
 8. A corner or a path that's snapped to a wall, and a corner that's snapped to a path, is still on it after squaring, whichever way the map is turned. A building's own walls don't count.
+9. Squaring never narrows an alley or a footpath to less than was asked for, and one that was already narrower gets no narrower, whichever way the map is turned. That is, every gap ends up at least what's wanted or what was traced, whichever is less.
 
 ## Other rules
 - An editor that rounds the answer to a grid coarser than a millimetre can undo the guarantees by as much as it rounds.
-- A group is made as square as the limit, its pins and rule 7 allow. It isn't left alone for needing more, and its buildings that still wobble are listed in `partly_squared`.
+- A group is made as square as the limit, its pins, rule 7 and rule 9 allow. It isn't left alone for needing more, and its buildings that still wobble are listed in `partly_squared`.
 - A point that a path shares with a building counts as pinned.
-- No clearance is kept. A wall may end up a millimetre from a path or a neighbour.
+- A group that would come too close to something, or cross something that it has a gap to keep from, gives way by no more than its gaps call for. Nothing moves just to widen a gap.
+- A gap that ends up over 2 mm but under what's wanted is listed, whether or not anything there moved.
+- Half of an odd clearance is rounded up, as half of a width is. A path with a width of 0 wants no gap, whatever the clearance.
+- Where no gap is wanted, a wall may end up a millimetre from a path or a neighbour.
 - Three or more gentle corners in a row (under 40° each) are a curve if their sides' headings differ by more than twice the tolerance. So is a whole outline that never turns by 60°. A curve's corners stay put, and attached houses are squared to them. So does the corner at each end of it, unless that was meant to be square, and then the curve's last angle may give a little.
 - Buildings are attached if they have a corner at the same place, even under two indexes. Such corners move together, and a pin or a path on one holds them all.
 - A group with no corner more than about 0.1° from what was meant is neither moved nor listed.
@@ -27,7 +32,8 @@
 - A wall is squared fully or not at all where an odd angle is in the way. So a house can get `NoRoom` though it could be a little squarer, and a group can, rarely, gain wobble overall.
 - Newly meeting a wall or a path, even at one point, counts as a crossing, and so does covering a small building or a short path whole.
 - A corner that misses a neighbour's corner by up to 2 mm touches both of the walls there, so three corners of each building stay put.
+- A corner that's near its own building's wall touches it if a neighbour shares that wall or that corner.
 - A path with only one point can touch a wall. A pin that's in no outline or path can't.
 - A crossing that was traced doesn't stop a group, as long as it stays between the same two sides or goes away.
 - A wall that lies exactly along another wall or a path stays put however short the overlap is, unless they have the same two ends. That goes for two walls of one building too, but the 2 mm that README.md allows doesn't.
-- Groups take turns in the editor's order, and each has to clear the others where they then are. One that's blocked tries again if the building in its way is squared. Two that block each other are both left alone.
+- Groups take turns in the editor's order, and each has to clear the others where they then are. So the first may use up an alley's spare width. One that's blocked, or that gave way, tries again if a building in its way is squared. Two that block each other, with no gap to keep, are both left alone.
