@@ -28,7 +28,7 @@ pub fn contact(a: Side, b: Side) -> Contact {
 }
 
 // Returns the length that two spans have in common, which is negative if there's a gap.
-fn overlap(a_from: Int, a_to: Int, b_from: Int, b_to: Int) -> Int {
+pub fn overlap(a_from: Int, a_to: Int, b_from: Int, b_to: Int) -> Int {
   min(max(a_from, a_to), max(b_from, b_to)) - max(min(a_from, a_to), min(b_from, b_to))
 }
 
@@ -40,7 +40,7 @@ fn spans_meet(a_from: Int, a_to: Int, b_from: Int, b_to: Int) -> Bool {
 fn hand(side: Side, point: Point) -> Int { sign(area(side, point)) }
 
 // Returns twice the signed area of the triangle that a side makes with a point.
-fn area(side: Side, point: Point) -> i128 {
+pub fn area(side: Side, point: Point) -> i128 {
   i128(side.to.x - side.from.x) * (point.y - side.from.y)
     - i128(side.to.y - side.from.y) * (point.x - side.from.x)
 }
@@ -120,12 +120,12 @@ pub fn is_near(side: Side, point: Point) -> Bool {
 }
 
 // Returns a side's length times how far along its line a point is.
-fn advance(side: Side, point: Point) -> i128 {
+pub fn advance(side: Side, point: Point) -> i128 {
   i128(side.to.x - side.from.x) * (point.x - side.from.x)
     + i128(side.to.y - side.from.y) * (point.y - side.from.y)
 }
 
-fn distance_squared(a: Point, b: Point) -> i128 {
+pub fn distance_squared(a: Point, b: Point) -> i128 {
   i128(a.x - b.x) * (a.x - b.x) + i128(a.y - b.y) * (a.y - b.y)
 }
 
