@@ -17,6 +17,7 @@ let features = Features {
     buildings: vec![vec![0, 1, 2, 3], vec![1, 4, 5, 2]],
     paths: vec![],
     pinned: vec![0],
+    widths: vec![],
 };
 
 let report = square(&points, &features, &Options::default()).expect("the indexes are good");

@@ -4,15 +4,17 @@ part proofs/squaring
 
 import ./src/angles { Tolerance, keeps_odd_angles }
 import ./src/contact { is_near, touches }
+import ./src/gaps { Width }
 import ./src/geometry { Distance, Point, Side, is_within, keeps_its_size, side_at }
 import ./src/layout { Layout }
 import ./src/neighbours {
-  Motion, Neighbours, Shape, is_clear, motion, has_buildings, has_ends, has_ends_of_wall, has_path,
-  has_path_side, has_touches, has_touches_on, lies_along,
+  Motion, NarrowGap, Neighbours, Shape, is_clear, motion, has_buildings, has_ends, has_ends_of_wall,
+  has_path, has_path_side, has_touches, has_touches_on, lies_along,
 }
 import ./src/settle { LeftAlone, are_all_clear, settle }
 import ./src/survey {
-  Features, UnknownPoint, are_attached, are_sites, places, ring_of, sites_of, without_repeats,
+  Features, UnknownPath, UnknownPoint, are_attached, are_sites, places, ring_of, sites_of,
+  without_repeats,
 }
 
 pub data Options {
@@ -20,6 +22,8 @@ pub data Options {
   limit: Distance = 500,
   // How many degrees an angle may be from square or straight, and still count as a wobble.
   tolerance: Tolerance = 10.0,
+  // The gap that's wanted between buildings, in millimetres. A path with no width wants half of it.
+  clearance: Width = 0,
 }
 
 // A change to the point at one index. To undo it, put `from` back.
@@ -33,12 +37,18 @@ pub data Report {
   // The buildings in the other groups that still have a wobble, in order. Squaring it would have
   // broken the limit, moved a pin, forced an odd angle or resized a building.
   partly_squared: List<Size>,
+  // The gaps for the mapper to check, whether or not anything there moved. They're in order of
+  // their buildings, with other buildings before paths. A path has just its least such gap.
+  narrow_gaps: List<NarrowGap>,
 }
 
 // Works out how to square the buildings. It changes nothing: the editor applies the moves.
 export fn square(points: [Point], features: Features, options: Options = Options {}) -> Report
-    fails UnknownPoint {
-  claim succeeds == features.fit(points.size)
+    fails UnknownPoint | UnknownPath {
+  claim (fails UnknownPoint) == not features.fit(points.size)
+  claim succeeds
+    == (features.fit(points.size)
+      and every given in features.widths { given.path < features.paths.size })
 
   // **The limit.** A move starts where its point is, and no point gets a second one.
   claim if succeeds {
@@ -164,23 +174,29 @@ export fn square(points: [Point], features: Features, options: Options = Options
   }
 
   features.check(points.size)
+  path_gaps = features.gaps_for_paths(options.clearance)
   site_of = sites_of(points)
   rings = features.buildings.map(outline => ring_of(outline, site_of))
   paths = features.paths.map(path => path.map(point => site_of[point]))
-  neighbours = Neighbours.new(rings, paths, points)
+  var neighbours = Neighbours.new(rings, paths, points, options.clearance, path_gaps)
   spec shapes = neighbours.shapes
   wall_ends = neighbours.ends_of_unjoined_walls(points)
   touching = neighbours.sites_of_touches(points)
   is_held = held_sites(features, site_of, wall_ends, touching)
   var layout = Layout.new(points, is_held, options.limit)
-  leftovers = settle(edit layout, rings, neighbours, options.tolerance)
+  leftovers = settle(edit layout, rings, edit neighbours, options.tolerance)
   moves = moves_of(layout, site_of, corners_of(features, points.size))
   proof rings_stand_for_outlines(features, site_of, rings, layout, moves)
   proof unjoined_walls_stay(features, site_of, rings, shapes, wall_ends, layout, moves)
   proof touches_stay(features, site_of, rings, shapes, touching, layout, moves)
   proof shared_corners_attach_rings(features, site_of, rings, layout, moves)
   proof paths_are_cleared(features, site_of, rings, shapes, layout, moves)
-  Report { moves, left_alone: leftovers.left_alone, partly_squared: leftovers.partly_squared }
+  Report {
+    moves,
+    left_alone: leftovers.left_alone,
+    partly_squared: leftovers.partly_squared,
+    narrow_gaps: neighbours.narrow_gaps(layout),
+  }
 }
 
 spec fn is_in_order(moves: [Move]) -> Bool {

@@ -1,6 +1,6 @@
 import ./src/angles { off_square, turns_of }
 import ./src/shapes { all_of, bent_row, houses_in_a_row, points_at }
-import ./src/survey { outline_at }
+import ./src/survey { PathWidth, outline_at }
 
 // Two wobbly houses side by side, which share the wall from point 1 to point 2.
 const terrace: List<Point> =
@@ -8,7 +8,7 @@ const terrace: List<Point> =
 
 const houses = Features { buildings: [[0, 1, 2, 3], [1, 4, 5, 2]] }
 const unjoined = Features { buildings: [[0, 1, 2, 3], [4, 5, 6, 7]] }
-const nothing_to_do = Report { moves: [], left_alone: [], partly_squared: [] }
+const nothing_to_do = Report { moves: [], left_alone: [], partly_squared: [], narrow_gaps: [] }
 
 fn Report.applied_to(self, points: [Point]) -> List<Point> {
   var now = copy points
@@ -326,4 +326,58 @@ test "a building as large as the map is no trouble" {
   far = 100_000_000_000
   points = points_at([(-far, -far), (far, 9000 - far), (far, far), (-far, far - 3_000_000_000)])
   expect square(points, Features { buildings: [all_of(points)] }, Options { limit: far }) succeeds
+}
+
+// A house whose east wall leans out, so that squaring it brings point 1 some 170 mm east.
+const leaning: List<Point> = points_at([(0, 0), (6000, 0), (6400, 4000), (0, 4000)])
+const by_a_path: List<Point> = leaning + points_at([(6500, -3000), (6500, 500)])
+const roomy = Options { clearance: 600 }
+
+// Returns the leaning house, and a square shed whose west wall is at `x`.
+fn by_a_shed(x: Int) -> List<Point> {
+  leaning + points_at([(x, -2500), (x + 3000, -2500), (x + 3000, 500), (x, 500)])
+}
+
+fn with_widths(widths: [Width], path: Size = 0) -> Features {
+  Features { ..with_a_path, widths: widths.map(width => PathWidth { path, width }) }
+}
+
+test "a width for a path that doesn't exist is refused, after any unknown point" {
+  expect square(by_a_path, with_widths([800], path: 1), roomy) fails UnknownPath { path: 1 }
+  expect square(leaning, with_widths([800], path: 1), roomy) fails UnknownPoint { point: 4, .. }
+}
+
+test "a narrow gap is listed though nothing there can move" {
+  expect square(by_a_shed(6100), Features { ..unjoined, pinned: [0, 1, 2, 3] }, roomy) == Report {
+    ..nothing_to_do,
+    left_alone: [LeftAlone { buildings: [0], reason: :no_room }],
+    narrow_gaps: [NarrowGap { building: 0, other: :building(1), gap: 49 }],
+  }
+}
+
+test "a gap is narrow from 3 mm to just under what's wanted, and isn't widened" {
+  gap = each(0, 2, 3, 599, 600)
+  shed = by_a_shed(0)[4..]
+  points = shed + by_a_shed(3000 + gap)[4..]
+  narrow = NarrowGap { building: 0, other: :building(1), gap }
+  narrow_gaps: List<NarrowGap> = if gap is 3 | 599 { [narrow] } else { [] }
+  expect square(points, unjoined, roomy) == Report { ..nothing_to_do, narrow_gaps }
+}
+
+test "narrow gaps are in order, and a path is listed once with its least" {
+  sheds = [3100, 0, -3200].flat_map(x => copy by_a_shed(x)[4..])
+
+  // The second path ends on the middle shed, and then doubles back toward it twice.
+  paths = points_at([(4000, 520), (1000, 500), (1000, 900), (1500, 570), (2000, 900), (2500, 590)])
+  features = Features {
+    buildings: [[4, 5, 6, 7], [8, 9, 10, 11], [0, 1, 2, 3]],
+    paths: [[12], [13, 14, 15, 16, 17]],
+  }
+
+  expect square(sheds + paths, features, roomy).narrow_gaps == [
+    NarrowGap { building: 0, other: :building(1), gap: 200 },
+    NarrowGap { building: 0, other: :building(2), gap: 100 },
+    NarrowGap { building: 0, other: :path(1), gap: 70 },
+    NarrowGap { building: 2, other: :path(0), gap: 20 },
+  ]
 }

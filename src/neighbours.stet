@@ -3,14 +3,21 @@
 
 import ./box_tree { Bounds, BoxTree }
 import ./contact { Contact, contact, enters, is_nearly_along, snap_distance, touches }
+import ./gaps { Width, gap_between }
 import ./geometry { Point, Side, side_at, sides_of }
 import ./layout { Layout }
 import ./survey { Feature, Ring, outline_at, places }
 
 // A building, or one side of a path. That's a ring of two sites, with nothing inside it.
-pub data Shape { feature: Feature, ring: Ring }
+// `wanted` is the gap that it wants from a building.
+pub data Shape { feature: Feature, ring: Ring, wanted: Width }
 
-// The tree has the shapes as they were traced. None has moved more than `farthest` along an axis.
+// A gap that's over 2 mm but under what's wanted, as it is after the moves. `other` is a path, or a
+// building with a higher index.
+pub data NarrowGap { building: Size, other: Feature, gap: Width }
+
+// The tree has the shapes as they were traced, each with the gap that it wants around it. None has
+// moved more than `farthest` along an axis.
 pub type Neighbours { pub readonly shapes: List<Shape>, tree: BoxTree, farthest: Size = 0 }
 
 // Says that the tree has a box around each shape, as it is at these points.
@@ -37,27 +44,39 @@ pub spec fn has_path_side(shapes: [Shape], ends: [Size]) -> Bool {
   any shape in shapes { shape.feature is :path(_) and shape.ring == ends }
 }
 
-// The buildings and the paths are lists of sites.
-pub fn Neighbours.new(buildings: [Ring], paths: [List<Size>], traced: [Point]) -> Neighbours {
+// The buildings and the paths are lists of sites. `path_gaps` has the gap that each path wants.
+pub fn Neighbours.new(
+  buildings: [Ring],
+  paths: [List<Size>],
+  traced: [Point],
+  clearance: Width,
+  path_gaps: [Width],
+) -> Neighbours {
   claim has_buildings(result.shapes, buildings)
   claim every path in paths { has_path(result.shapes, path) }
   claim result.are_traced_at(traced)
 
   var shapes = List<Shape>()
   for index, ring in buildings {
-    if not ring.is_empty() { shapes.push(Shape { feature: :building(index), ring }) }
-  }
-
-  for index, path in paths {
-    if path.size == 1 { shapes.push(Shape { feature: :path(index), ring: path }) }
-    for i in 1..path.size {
-      invariant every done in 1..i { has_path_side(shapes, path[done - 1..done + 1]) }
-
-      shapes.push(Shape { feature: :path(index), ring: path[i - 1..=i] })
+    if not ring.is_empty() {
+      shapes.push(Shape { feature: :building(index), ring, wanted: clearance })
     }
   }
 
-  boxes = shapes.map(shape => Bounds.around(outline_at(shape.ring, traced)))
+  for index, path in paths {
+    wanted = path_gaps[index]
+    if path.size == 1 {
+      shapes.push(Shape { feature: :path(index), ring: path, wanted })
+    }
+
+    for i in 1..path.size {
+      invariant every done in 1..i { has_path_side(shapes, path[done - 1..done + 1]) }
+
+      shapes.push(Shape { feature: :path(index), ring: path[i - 1..=i], wanted })
+    }
+  }
+
+  boxes = shapes.map(shape => Bounds.around(outline_at(shape.ring, traced)).grown(shape.wanted))
   Neighbours { shapes, tree: BoxTree.new(boxes) }
 }
 
@@ -295,6 +314,33 @@ pub fn Neighbours.find_crossing(edit self, moved: [Ring], layout: Layout) -> Fea
   }
 
   none
+}
+
+// Returns the narrow gaps in order of their buildings, and then of the shapes.
+pub fn Neighbours.narrow_gaps(self, layout: Layout) -> List<NarrowGap> {
+  var found = List<NarrowGap>()
+  if @shapes.all(shape => shape.wanted == 0) { return found }
+
+  for at, shape in @shapes {
+    :building(building) = shape.feature else continue
+    outline = outline_at(shape.ring, layout.now)
+    for near in @tree.meeting(Bounds.around(outline).grown(@farthest)) {
+      if near <= at { continue }
+
+      other = @shapes[near]
+      gap = gap_between(outline, outline_at(other.ring, layout.now), other.wanted)
+      if gap <= snap_distance or gap == other.wanted { continue }
+
+      // A path's sides are next to each other among the shapes.
+      if found.last() is some(last) and last.building == building and last.other == other.feature {
+        found[found.size - 1].gap = min(last.gap, gap)
+      } else {
+        found.push(NarrowGap { building, other: other.feature, gap })
+      }
+    }
+  }
+
+  found
 }
 
 // Returns the most that any of these rings' sites has moved along an axis.

@@ -5,6 +5,10 @@ import ./shapes { points_at }
 const house: List<Point> = points_at([(0, 0), (100, 0), (100, 100), (50, 90), (0, 100)])
 const ring: Ring = [0, 1, 2, 3, 4]
 
+fn with_no_gaps(buildings: [Ring], paths: [List<Size>], points: [Point]) -> Neighbours {
+  Neighbours.new(buildings, paths, points, 0, paths.map(_ => 0))
+}
+
 // Moves the dip north, and returns what the house runs into. The other points are from 5 on.
 fn hit(
   north: F64,
@@ -15,7 +19,7 @@ fn hit(
   points = house + points_at(others)
   var layout = Layout.new(points, List.filled(points.size, false), 500)
   layout.place(3, Vector { x: 0.0, y: north })
-  var neighbours = Neighbours.new([ring] + buildings, paths, points)
+  var neighbours = with_no_gaps([ring] + buildings, paths, points)
   neighbours.find_crossing([ring], layout)
 }
 
@@ -54,7 +58,7 @@ test "a neighbour is found where it has moved to" {
   points = house + points_at([(0, 400), (50, 300), (100, 400)])
   shed: Ring = [5, 6, 7]
   var layout = Layout.new(points, List.filled(points.size, false), 500)
-  var neighbours = Neighbours.new([ring, shed], [], points)
+  var neighbours = with_no_gaps([ring, shed], [], points)
   layout.place(6, Vector { x: 0.0, y: -195.0 })
   expect neighbours.find_crossing([shed], layout) is none
   layout.place(3, Vector { x: 0.0, y: 20.0 })
@@ -64,7 +68,7 @@ test "a neighbour is found where it has moved to" {
 // Returns the sites that are held for lying along something, in order.
 fn held(places: [(Int, Int)], buildings: [Ring], paths: [List<Size>] = []) -> List<Size> {
   points = points_at(places)
-  Set.of(Neighbours.new(buildings, paths, points).ends_of_unjoined_walls(points)).keys().sorted()
+  Set.of(with_no_gaps(buildings, paths, points).ends_of_unjoined_walls(points)).keys().sorted()
 }
 
 test "a wall is held by a path on any side of it, from 2 mm away but not from 3" {
@@ -94,7 +98,7 @@ test "a building's own walls hold each other only if they're exactly in line" {
 // Returns the sites that are held for a touch, in order.
 fn touching(places: [(Int, Int)], buildings: [Ring], paths: [List<Size>] = []) -> List<Size> {
   points = points_at(places)
-  Set.of(Neighbours.new(buildings, paths, points).sites_of_touches(points)).keys().sorted()
+  Set.of(with_no_gaps(buildings, paths, points).sites_of_touches(points)).keys().sorted()
 }
 
 test "a point touches a side from 2 mm away but not from 3, on either hand and facing any way" {

@@ -52,7 +52,7 @@ pub spec fn are_all_clear(rings: [Ring], shapes: [Shape], layout: Layout) -> Boo
 pub fn settle(
   edit layout: Layout,
   rings: [Ring],
-  take neighbours: Neighbours,
+  edit neighbours: Neighbours,
   tolerance: Tolerance,
 ) -> Leftovers {
   spec shapes = (old neighbours).shapes

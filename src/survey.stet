@@ -1,9 +1,10 @@
 // Checks what the editor passed, and works out which buildings are attached.
 
 import graph { UnionFind }
+import ./gaps { Width }
 import ./geometry { Point }
 
-// What's on the map. Each number is an index into the point array.
+// What's on the map. A point is given by its index in the point array.
 pub data Features {
   // Each building's outline, in either direction. The first point may be repeated at the end.
   buildings: List<List<Size>>,
@@ -11,7 +12,12 @@ pub data Features {
   paths: List<List<Size>> = [],
   // Other points that must not move.
   pinned: List<Size> = [],
+  // How wide some of the paths' lanes are. If a path has several widths, the largest counts.
+  widths: List<PathWidth> = [],
 }
+
+// The width of the lane that a path runs down the middle of. `path` is its index in `paths`.
+pub data PathWidth { path: Size, width: Width }
 
 // A building or a path, by its index.
 pub type Feature = building(Size) | path(Size)
@@ -30,6 +36,13 @@ UnknownPoint is Shown {
 
     "{owner} has point {@point}, which isn't in the point array"
   }
+}
+
+// A path that was given a width, but is past the end of the list of paths.
+pub data UnknownPath { path: Size }
+
+UnknownPath is Shown {
+  fn text(self) -> Text { "path {@path} has a width, but isn't in the list of paths" }
 }
 
 pub spec fn Features.fit(self, point_count: Int) -> Bool {
@@ -56,6 +69,17 @@ fn check_points(points: [Size], point_count: Size, feature: Feature?) fails Unkn
   for point in points {
     if point >= point_count { fail UnknownPoint { point, feature } }
   }
+}
+
+// Returns the gap that each path wants, which is half of its width or else of the clearance.
+pub fn Features.gaps_for_paths(self, clearance: Width) -> List<Width> fails UnknownPath {
+  var widest = List<Width?>.filled(@paths.size, none)
+  for PathWidth { path, width } in @widths {
+    if path >= @paths.size { fail UnknownPath { path } }
+    widest[path] = max(width, widest[path] else 0)
+  }
+
+  widest.map(width => (width else clearance).ceil_div(2))
 }
 
 // Returns each point's *site*, which is the first point at the same place. The other modules work

@@ -8,6 +8,13 @@ test "an index past the point array is refused, with its owner" {
   expect features.check(6) succeeds
 }
 
+test "a path wants half of its largest width, or else of the clearance, rounded up" {
+  given = [(0, 200), (2, 0), (0, 801), (0, 300)]
+  widths = given.map(((path, width)) => PathWidth { path, width })
+  features = Features { buildings: [], paths: [[], [], []], widths }
+  expect features.gaps_for_paths(601) == [401, 301, 0]
+}
+
 test "points at one place have one site" {
   expect sites_of(points_at([(1, 2), (2, 1), (1, 2), (2, 1), (0, 0)])) == [0, 1, 0, 1, 4]
 }

@@ -2,7 +2,7 @@
 
 pub mod sample;
 
-use stet_squaring::{square, stet, Features, Move, Options, Point, Report, UnknownPoint};
+use stet_squaring::{square, stet, Features, Move, Options, Point, Report, SquareFailure};
 
 pub struct Editor {
     points: Vec<Point>,
@@ -24,7 +24,7 @@ impl Editor {
     }
 
     /// Squares every building, as one step in the undo history.
-    pub fn square(&mut self, options: &Options) -> Result<Report, stet::Error<UnknownPoint>> {
+    pub fn square(&mut self, options: &Options) -> Result<Report, stet::Error<SquareFailure>> {
         let report = square(&self.points, &self.features, options)?;
         for change in &report.moves {
             self.points[change.point] = change.to;

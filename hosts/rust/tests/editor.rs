@@ -1,5 +1,6 @@
 use editor::Editor;
-use stet_squaring::{stet, Feature, Features, LeftAlone, Options, Point, Reason, UnknownPoint};
+use stet_squaring::{stet, Feature, Features, LeftAlone, Options, PathWidth, Point, Reason};
+use stet_squaring::{SquareFailure, UnknownPath, UnknownPoint};
 
 fn points(places: &[(i64, i64)]) -> Vec<Point> {
     places.iter().map(|&(x, y)| Point { x, y }).collect()
@@ -43,7 +44,8 @@ fn a_group_that_is_left_alone_is_listed() {
 fn a_bad_index_is_a_failure_that_names_its_owner() {
     let mut editor = Editor::new(house(), Features { paths: vec![vec![0, 9]], ..one_building() });
     let Err(stet::Error::Failed(problem)) = editor.square(&Options::default()) else { panic!() };
-    assert_eq!(problem, UnknownPoint { point: 9, feature: Some(Feature::Path(0)) });
+    let unknown = UnknownPoint { point: 9, feature: Some(Feature::Path(0)) };
+    assert_eq!(problem, SquareFailure::UnknownPoint(unknown));
     assert_eq!(problem.to_string(), "path 0 has point 9, which isn't in the point array");
 }
 
@@ -60,5 +62,32 @@ fn a_number_out_of_range_is_rejected() {
         let result = Editor::new(points, one_building()).square(&options);
         let Err(stet::Error::Call(error)) = result else { panic!("{options:?} was accepted") };
         assert_eq!(error.kind, stet::ErrorKind::InvalidArgument);
+    }
+}
+
+fn with_a_width(path: usize, width: i64) -> Features {
+    Features { paths: vec![vec![0, 1]], widths: vec![PathWidth { path, width }], ..one_building() }
+}
+
+#[test]
+fn a_width_for_an_unknown_path_is_a_failure_that_names_it() {
+    let mut editor = Editor::new(house(), with_a_width(1, 800));
+    let Err(stet::Error::Failed(problem)) = editor.square(&Options::default()) else { panic!() };
+    assert_eq!(problem, SquareFailure::UnknownPath(UnknownPath { path: 1 }));
+    assert_eq!(problem.to_string(), "path 1 has a width, but isn't in the list of paths");
+}
+
+#[test]
+fn a_clearance_or_a_width_is_from_0_to_20_000() {
+    for (size, is_valid) in [(-1, false), (0, true), (20_000, true), (20_001, false)] {
+        for (clearance, width) in [(size, 800), (600, size)] {
+            let options = Options { clearance, ..Options::default() };
+            let rejection = match Editor::new(house(), with_a_width(0, width)).square(&options) {
+                Ok(_) => None,
+                Err(stet::Error::Call(error)) => Some(error.kind),
+                Err(failure) => panic!("{failure}"),
+            };
+            assert_eq!(rejection, (!is_valid).then_some(stet::ErrorKind::InvalidArgument));
+        }
     }
 }

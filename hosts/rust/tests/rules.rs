@@ -3,7 +3,9 @@
 use editor::sample::{Dice, Snap, Tracer};
 use editor::Editor;
 use std::collections::BTreeSet;
-use stet_squaring::{square, Features, Options, Point, Reason, Report};
+use stet_squaring::{
+    square, Feature, Features, NarrowGap, Options, PathWidth, Point, Reason, Report,
+};
 
 type Side = (Point, Point);
 
@@ -247,6 +249,60 @@ fn check_lists(traced: &[Point], now: &[Point], map: &Features, tolerance: f64, 
     }
 }
 
+/// Returns the shortest distance between two outlines, rounded down, or None if one is empty.
+fn gap(one: &[usize], other: &[usize], points: &[Point]) -> Option<i64> {
+    let between = |a: Side, b: Side| match meeting(a, b) {
+        Meeting::Apart => [(a.0, b), (a.1, b), (b.0, a), (b.1, a)]
+            .map(|(end, side)| (distance(end, side) + 1e-9) as i64),
+        _ => [0; 4],
+    };
+    let side = |(a, b): (usize, usize)| (points[a], points[b]);
+    let from = |a| index_pairs(other).flat_map(move |b| between(side(a), side(b)));
+    index_pairs(one).flat_map(from).min()
+}
+
+/// A building, and a later building or one side of a path, as the ticket on alleys describes them.
+struct Pair<'a> {
+    building: usize,
+    other: Feature,
+    outline: &'a [usize],
+    wanted: i64,
+}
+
+/// Returns every pair that wants a gap, in the order of the report.
+fn pairs(map: &Features, clearance: i64) -> Vec<Pair<'_>> {
+    let mut pairs = Vec::new();
+    for building in 0..map.buildings.len() {
+        for (index, outline) in map.buildings.iter().enumerate().skip(building + 1) {
+            let other = Feature::Building(index);
+            pairs.push(Pair { building, other, outline, wanted: clearance });
+        }
+        for (index, path) in map.paths.iter().enumerate() {
+            let widths = map.widths.iter().filter(|given| given.path == index);
+            let wanted = (widths.map(|given| given.width).max().unwrap_or(clearance) + 1) / 2;
+            for outline in path.windows(if path.len() == 1 { 1 } else { 2 }) {
+                pairs.push(Pair { building, other: Feature::Path(index), outline, wanted });
+            }
+        }
+    }
+    pairs.retain(|pair| pair.wanted > 0);
+    pairs
+}
+
+/// Checks that just the narrow gaps are listed.
+fn check_gaps(now: &[Point], map: &Features, clearance: i64, report: &Report) {
+    let mut narrow = Vec::new();
+    for Pair { building, other, outline, wanted } in pairs(map, clearance) {
+        let Some(gap) = gap(&map.buildings[building], outline, now) else { continue };
+        if 2 < gap && gap < wanted {
+            narrow.push(NarrowGap { building, other, gap });
+        }
+    }
+    narrow.sort();
+    narrow.dedup_by_key(|entry| (entry.building, entry.other.clone()));
+    assert_eq!(report.narrow_gaps, narrow);
+}
+
 /// Squares a map, checks every rule, and returns the report and the new points.
 fn square_by_the_rules(traced: &[Point], map: &Features, options: Options) -> (Report, Vec<Point>) {
     let mut editor = Editor::new(traced.to_vec(), map.clone());
@@ -324,6 +380,7 @@ fn square_by_the_rules(traced: &[Point], map: &Features, options: Options) -> (R
     }
 
     check_lists(traced, &now, map, options.tolerance, &report);
+    check_gaps(&now, map, options.clearance, &report);
     editor.undo();
     assert_eq!(editor.points(), traced);
     (report, now)
@@ -410,7 +467,7 @@ fn very_shaky_settlements_keep_the_rules_under_any_options() {
         let mut tracer = Tracer::new(seed, dice.between(0.0, 1.2));
         tracer.settlement(4);
         let limit = [0, 1, 40, 500, 100_000][dice.below(5)];
-        let options = Options { limit, tolerance: dice.between(1.0, 30.0) };
+        let options = Options { limit, tolerance: dice.between(1.0, 30.0), clearance: 0 };
         square_by_the_rules(&tracer.points, &tracer.features, options);
     }
 }
@@ -493,27 +550,70 @@ fn crowded_houses_keep_the_rules() {
     assert!(squared > 10_000 && blocked > 5_000, "{squared} squared and {blocked} blocked");
 }
 
-/// On a coarse grid, points coincide, walls overlap and outlines collapse all the time.
+/// Returns a random map, and how wide it is. On a coarse grid, points coincide, walls overlap and
+/// outlines collapse all the time.
+fn scribble(dice: &mut Dice) -> (Vec<Point>, Features, usize) {
+    let (cells, cell) = ([4, 8, 30][dice.below(3)], [1, 7, 1000][dice.below(3)]);
+    let mut coordinate = || (dice.below(cells) * cell) as i64;
+    let points: Vec<_> = (0..14).map(|_| Point { x: coordinate(), y: coordinate() }).collect();
+    let mut lists = |most: usize, longest: usize| -> Vec<Vec<usize>> {
+        let list = |dice: &mut Dice| (0..dice.below(longest + 1)).map(|_| dice.below(14)).collect();
+        (0..=dice.below(most)).map(|_| list(dice)).collect()
+    };
+    let (buildings, paths, pinned) = (lists(3, 6), lists(1, 3), lists(1, 2).concat());
+    (points, Features { buildings, paths, pinned, widths: Vec::new() }, cells * cell)
+}
+
 #[test]
 fn scribbles_keep_the_rules() {
     let mut with_moves = 0;
     for seed in 0..60_000 {
         let mut dice = Dice(seed);
-        let (cells, cell) = ([4, 8, 30][dice.below(3)], [1, 7, 1000][dice.below(3)]);
-        let mut coordinate = || (dice.below(cells) * cell) as i64;
-        let points: Vec<_> = (0..14).map(|_| Point { x: coordinate(), y: coordinate() }).collect();
-        let mut lists = |most: usize, longest: usize| -> Vec<Vec<usize>> {
-            let list =
-                |dice: &mut Dice| (0..dice.below(longest + 1)).map(|_| dice.below(14)).collect();
-            (0..=dice.below(most)).map(|_| list(&mut dice)).collect()
-        };
-        let map =
-            Features { buildings: lists(3, 6), paths: lists(1, 3), pinned: lists(1, 2).concat() };
-        let limit = dice.below(cells * cell) as i64;
-        let options = Options { limit, tolerance: dice.between(1.0, 30.0) };
+        let (points, map, size) = scribble(&mut dice);
+        let limit = dice.below(size) as i64;
+        let options = Options { limit, tolerance: dice.between(1.0, 30.0), clearance: 0 };
         with_moves += usize::from(!square_by_the_rules(&points, &map, options).0.moves.is_empty());
     }
     assert!(with_moves > 2000, "only {with_moves} maps had a move");
+}
+
+/// Gives each path no width, one or two.
+fn give_widths(map: &mut Features, dice: &mut Dice, most: usize) {
+    for path in 0..map.paths.len() {
+        for _ in 0..dice.below(3) {
+            map.widths.push(PathWidth { path, width: dice.below(most + 1) as i64 });
+        }
+    }
+}
+
+#[test]
+fn scribbles_keep_their_gaps() {
+    let (mut with_moves, mut narrow) = (0, 0);
+    for seed in 0..60_000 {
+        let mut dice = Dice(seed);
+        let (points, mut map, size) = scribble(&mut dice);
+        give_widths(&mut map, &mut dice, size.min(20_000));
+        let (limit, clearance) = (dice.below(size) as i64, dice.below(size.min(20_000)) as i64);
+        let options = Options { limit, tolerance: dice.between(1.0, 30.0), clearance };
+        let (report, _) = square_by_the_rules(&points, &map, options);
+        with_moves += usize::from(!report.moves.is_empty());
+        narrow += report.narrow_gaps.len();
+    }
+    assert!(with_moves > 2000 && narrow > 2000, "{with_moves} had a move, {narrow} narrow gaps");
+}
+
+#[test]
+fn shaky_settlements_keep_their_gaps_under_any_options() {
+    for seed in 0..400 {
+        let mut dice = Dice(seed);
+        let mut tracer = Tracer::new(seed, dice.between(0.0, 0.6));
+        tracer.settlement(4);
+        give_widths(&mut tracer.features, &mut dice, 2000);
+        let limit = [1, 40, 500, 500, 100_000][dice.below(5)];
+        let clearance = [0, 3, 601, 1500, 20_000][dice.below(5)];
+        let options = Options { limit, tolerance: dice.between(1.0, 30.0), clearance };
+        square_by_the_rules(&tracer.points, &tracer.features, options);
+    }
 }
 
 /// On a tiny grid, a long outline keeps coming back to its own corners and walls.
