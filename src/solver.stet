@@ -6,6 +6,7 @@
 // what ties their directions together. The method is projected gradient descent with momentum
 // (FISTA with restarts), and each family's direction is fitted again at every step.
 
+import ./fences { Fence, Fences, no_longer_than }
 import ./geometry { Vector }
 
 // A wall between two of the group's points, and its vector as it was traced, which isn't zero.
@@ -15,7 +16,12 @@ pub data Wall { from: Size, to: Size, traced: Vector }
 pub data Alignment { direction: Vector, walls: List<Wall> }
 
 // `reach` has how far each point may move. The odd walls try to keep their traced headings.
-pub data Puzzle { reach: List<F64>, alignments: List<Alignment>, odd_walls: List<Wall> }
+pub data Puzzle {
+  reach: List<F64>,
+  alignments: List<Alignment>,
+  odd_walls: List<Wall>,
+  fences: List<Fence> = [],
+}
 
 // The weights are relative to that of an aligned wall of this length, in millimetres.
 const typical_wall = 4000.0
@@ -38,15 +44,17 @@ const max_steps = 3000
 
 // Returns each point's shift from where it was traced.
 pub fn solve(puzzle: Puzzle) -> List<Vector> {
-  var springs = Springs.new(puzzle)
+  var springs = Springs.new(puzzle), fences = Fences.new(puzzle.fences, puzzle.reach)
   var shifts = List.filled(puzzle.reach.size, Vector.zero())
-  var ahead = copy shifts, slopes = copy shifts, run = 0.0
+  var ahead = copy shifts, slopes = copy shifts, targets = copy shifts, run = 0.0
   for _ in 0..max_steps {
     springs.find_slopes(ahead, edit slopes)
+    for i, edit target in targets { target = ahead[i] - slopes[i] / springs.stiffness[i] }
+    fences.push(edit targets, shifts, springs.stiffness)
     momentum = run / (run + 3.0)
     var uphill = 0.0, longest_squared = 0.0
     for i, reach in puzzle.reach {
-      next = no_longer_than(ahead[i] - slopes[i] / springs.stiffness[i], reach)
+      next = no_longer_than(targets[i], reach)
       (push, progress) = (next - ahead[i], next - shifts[i])
       uphill -= push.dot(progress) * springs.stiffness[i]
       longest_squared = max(longest_squared, push.length_squared())
@@ -58,10 +66,6 @@ pub fn solve(puzzle: Puzzle) -> List<Vector> {
   }
 
   shifts
-}
-
-fn no_longer_than(shift: Vector, reach: F64) -> Vector {
-  if shift.length_squared() <= reach * reach { shift } else { shift * (reach / shift.length()) }
 }
 
 // Turns a wall toward a line, and costs half of `weight` times the squared sine of the angle

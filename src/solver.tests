@@ -1,4 +1,5 @@
 import ./angles { off_square, turn }
+import ./fences { rounding_margin }
 
 const east = Vector { x: 1.0, y: 0.0 }
 
@@ -65,4 +66,53 @@ test "an odd wall keeps its heading" {
   shifts = solve(Puzzle { reach: [500.0; 6], alignments: [corner], odd_walls: [slant] })
   expect off_square(turn(wall(0, 1).shifted(shifts), wall(1, 2).shifted(shifts))) < 0.01
   expect turn(slant.traced, slant.shifted(shifts)).abs() < 0.01
+}
+
+// The number of a point that can't move, which stands for whatever is beside the houses.
+const ground = 6
+
+// Keeps the east wall, from point 4 to point 5, this far from a post.
+fn post_at(x: F64, y: F64, gap: F64) -> Fence {
+  offset = Vector { x, y } - traced[4]
+  Fence { corner: ground, from: 4, to: 5, offset, span: wall(4, 5).traced, gap }
+}
+
+fn solve_behind(fence: Fence, reach: [F64]) -> List<Vector> {
+  alignments: List<Alignment> = [house(west_house), house(east_house)]
+  solve(Puzzle { reach: reach + [0.0], alignments, odd_walls: [], fences: [fence] })
+}
+
+// Returns how far a fence's corner is to the right of its side.
+fn Fence.room(self, shifts: [Vector]) -> F64 {
+  span = @span + shifts[@to] - shifts[@from]
+  (@offset + shifts[@corner] - shifts[@from]).cross(span) / span.length()
+}
+
+test "a fence that isn't reached changes nothing" {
+  expect solve_behind(post_at(9500.0, 3500.0, 300.0), [500.0; 6])[..6] == solve_houses([500.0; 6])
+}
+
+test "a wall is squared as near to a post as it may be, and doesn't pass it" {
+  (x, gap) = each((9220.0, 300.0), (8916.0, 3.0))
+  fence = post_at(x, 3500.0, gap)
+  expect fence.room(solve_houses([500.0; 6]) + [Vector.zero()]) < gap - 20.0
+
+  shifts = solve_behind(fence, [500.0; 6])
+  expect worst_corner(shifts) < 0.01 and fence.room(shifts).is_near(gap + rounding_margin, 0.01)
+}
+
+test "a fence between two points that move parts them both" {
+  // This keeps the west wall's north end from the shared wall.
+  offset = traced[3] - traced[2]
+  fence = Fence { corner: 3, from: 2, to: 1, offset, span: wall(2, 1).traced, gap: 5180.0 }
+  (free, shifts) = (solve_houses([500.0; 6]), solve_behind(fence, [500.0; 6]))
+  expect worst_corner(shifts) < 0.01
+  expect fence.room(shifts).is_near(5180.0 + 2.0 * rounding_margin, 0.01)
+  expect shifts[3].x < free[3].x - 30.0 and shifts[2].x > free[2].x + 30.0
+}
+
+test "where houses can't be both square and behind a fence, the fence wins" {
+  fence = post_at(9220.0, 3500.0, 300.0)
+  shifts = solve_behind(fence, [0.0, 0.0, 500.0, 500.0, 0.0, 500.0])
+  expect worst_corner(shifts) > 0.1 and fence.room(shifts) >= 300.0
 }

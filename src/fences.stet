@@ -1,0 +1,112 @@
+// Keeps corners away from sides while the solver moves them.
+//
+// After each step of the descent, the fences push its points back by as little as they can. Each
+// fence in turn changes its force until it's just met, or lets go (Hildreth's method). The forces
+// are kept from one step to the next, so they usually need little correcting.
+
+import ./geometry { Vector }
+
+// Keeps the point `corner` at least `gap` from the side between two others. With no shifts,
+// `offset` runs from `from` to the corner, and `span` runs from `from` to `to`.
+pub data Fence { corner: Size, from: Size, to: Size, offset: Vector, span: Vector, gap: F64 }
+
+// Rounding moves a point by less than this many millimetres.
+pub const rounding_margin = 0.75
+
+// The pushing ends when no fence is wrong by this many millimetres.
+const settled_push = 0.001
+
+// What's still wrong after this many sweeps is left for the next step.
+const max_sweeps = 8
+
+// A fence can't push if its points would give less than this. Either they're held, or it bears on
+// the very end of a side that's held there.
+const least_give = 1e-9
+
+// A fence as a straight barrier, which is right for the points as they were at the last step. The
+// corner is nearest to the place `share` of the way along the side, and `outward` points from there
+// to the corner. The shifts have to part them by `need` in that direction.
+data Barrier { fence: Fence, outward: Vector, share: F64 = 0.0, need: F64 = 0.0, force: F64 = 0.0 }
+
+pub type Fences { barriers: List<Barrier>, reach: List<F64> }
+
+// `reach` has how far each point may move.
+pub fn Fences.new(fences: [Fence], reach: [F64]) -> Fences {
+  Fences { barriers: fences.map(fence => Barrier { fence, outward: Vector.zero() }), reach }
+}
+
+// Moves each of `targets` so that, once they're cut down to their reach, the fences are met.
+// `shifts` has where the points are coming from, and a stiffer point gives way less.
+pub fn Fences.push(edit self, edit targets: [Vector], shifts: [Vector], stiffness: [F64]) {
+  for edit barrier in @barriers {
+    barrier.aim(shifts)
+    if barrier.force > 0.0 { barrier.apply(barrier.force, edit targets, stiffness) }
+  }
+
+  for _ in 0..max_sweeps {
+    var worst = 0.0
+    for edit barrier in @barriers {
+      worst = max(worst, barrier.correct(edit targets, @reach, stiffness))
+    }
+
+    if worst < settled_push { return }
+  }
+}
+
+pub fn no_longer_than(shift: Vector, reach: F64) -> Vector {
+  if shift.length_squared() <= reach * reach { shift } else { shift * (reach / shift.length()) }
+}
+
+// Returns how far along a side the place is that's nearest to a point, from 0 to 1. Both vectors
+// run from the side's start.
+pub fn nearest_share(offset: Vector, span: Vector) -> F64 {
+  (ahead, whole) = (offset.dot(span), span.length_squared())
+  if ahead <= 0.0 { 0.0 } else if ahead >= whole { 1.0 } else { ahead / whole }
+}
+
+fn Barrier.aim(edit self, shifts: [Vector]) {
+  (corner, from, to) = (shifts[@fence.corner], shifts[@fence.from], shifts[@fence.to])
+  (offset, span) = (@fence.offset + corner - from, @fence.span + to - from)
+  @share = nearest_share(offset, span)
+
+  // A corner that has slipped across the side has to be pushed back, and not farther on.
+  if (offset - span * @share).normalize() is some(outward) {
+    @outward = if outward.dot(@outward) < 0.0 { -outward } else { outward }
+  }
+
+  margin = slop(corner) + (1.0 - @share) * slop(from) + @share * slop(to)
+  @need = @fence.gap + margin - @outward.dot(@fence.offset - @fence.span * @share)
+}
+
+// Returns the room to leave for rounding a shift. A point that stays put needs none, so a gap
+// that's already as narrow as it may be doesn't push anything away.
+fn slop(shift: Vector) -> F64 { min(shift.length_squared(), rounding_margin) }
+
+// Changes the force to what the barrier needs, and returns how many millimetres that made up.
+fn Barrier.correct(edit self, edit targets: [Vector], reach: [F64], stiffness: [F64]) -> F64 {
+  var shortfall = @need, give = 0.0
+  for (point, part) in @parts() {
+    if reach[point] == 0.0 { continue }
+
+    shortfall -= part * @outward.dot(no_longer_than(targets[point], reach[point]))
+    give += part * part / stiffness[point]
+  }
+
+  if give < least_give or (shortfall <= 0.0 and @force == 0.0) { return 0.0 }
+
+  change = max(shortfall / give, -@force)
+  @force += change
+  @apply(change, edit targets, stiffness)
+  change.abs() * give
+}
+
+fn Barrier.apply(self, force: F64, edit targets: [Vector], stiffness: [F64]) {
+  for (point, part) in @parts() {
+    targets[point] += @outward * (force * part / stiffness[point])
+  }
+}
+
+// Returns the fence's points, each with how much its moving outward adds to the gap.
+fn Barrier.parts(self) -> [(Size, F64); 3] {
+  [(@fence.corner, 1.0), (@fence.from, @share - 1.0), (@fence.to, -@share)]
+}
