@@ -18,7 +18,12 @@ pub data NarrowGap { building: Size, other: Feature, gap: Width }
 
 // The tree has the shapes as they were traced, each with the gap that it wants around it. None has
 // moved more than `farthest` along an axis.
-pub type Neighbours { pub readonly shapes: List<Shape>, tree: BoxTree, farthest: Size = 0 }
+pub type Neighbours {
+  pub readonly shapes: List<Shape>,
+  tree: BoxTree,
+  wants_gaps: Bool,
+  farthest: Size = 0,
+}
 
 // Says that the tree has a box around each shape, as it is at these points.
 pub spec fn Neighbours.are_traced_at(self, traced: [Point]) -> Bool {
@@ -77,7 +82,7 @@ pub fn Neighbours.new(
   }
 
   boxes = shapes.map(shape => Bounds.around(outline_at(shape.ring, traced)).grown(shape.wanted))
-  Neighbours { shapes, tree: BoxTree.new(boxes) }
+  Neighbours { shapes, tree: BoxTree.new(boxes), wants_gaps: shapes.any(shape => shape.wanted > 0) }
 }
 
 // Returns the ends of the walls that run along another wall or a path, without having the same two
@@ -316,15 +321,44 @@ pub fn Neighbours.find_crossing(edit self, moved: [Ring], layout: Layout) -> Fea
   none
 }
 
+// Returns the positions of the buildings that have come too close to something. Their gap from it
+// is less than what's wanted, and less than what was traced.
+pub fn Neighbours.too_close(self, moved: [Ring], layout: Layout) -> List<Size> {
+  var found = List<Size>()
+  if not @wants_gaps { return found }
+
+  for at, ring in moved {
+    outline = outline_at(ring, layout.now)
+    for near in @near(outline) {
+      shape = @shapes[near]
+      gap = gap_between(outline, outline_at(shape.ring, layout.now), shape.wanted)
+      if gap < shape.wanted and gap < shape.least_gap(ring, layout.traced) { found.push_unique(at) }
+    }
+  }
+
+  found
+}
+
+// Returns the gap that a building has to keep from this shape.
+pub fn Shape.least_gap(self, building: Ring, traced: [Point]) -> Width {
+  gap_between(outline_at(building, traced), outline_at(@ring, traced), @wanted)
+}
+
+// Returns the positions of the shapes that may now be nearer to an outline than they want, in
+// order.
+fn Neighbours.near(self, outline: [Point]) -> List<Size> {
+  @tree.meeting(Bounds.around(outline).grown(@farthest))
+}
+
 // Returns the narrow gaps in order of their buildings, and then of the shapes.
 pub fn Neighbours.narrow_gaps(self, layout: Layout) -> List<NarrowGap> {
   var found = List<NarrowGap>()
-  if @shapes.all(shape => shape.wanted == 0) { return found }
+  if not @wants_gaps { return found }
 
   for at, shape in @shapes {
     :building(building) = shape.feature else continue
     outline = outline_at(shape.ring, layout.now)
-    for near in @tree.meeting(Bounds.around(outline).grown(@farthest)) {
+    for near in @near(outline) {
       if near <= at { continue }
 
       other = @shapes[near]

@@ -127,3 +127,20 @@ test "a path has no side from its last point back to its first" {
   places = [(0, 0), (100, 0), (50, 80), (40, 0), (0, -70), (90, -70)]
   expect touching(places, [[3, 4, 5]], paths: [[0, 2, 1]]).is_empty()
 }
+
+// Moves the dip north toward a post, and returns whether the house has come too close to it.
+fn is_too_close(north: F64, wanted: Width) -> Bool {
+  points = house + points_at([(50, 300)])
+  var layout = Layout.new(points, List.filled(points.size, false), 500)
+  layout.place(3, Vector { x: 0.0, y: north })
+  not Neighbours.new([ring], [[5]], points, 0, [wanted]).too_close([ring], layout).is_empty()
+}
+
+// As traced, the walls beside the dip are 205.9 mm from the post.
+test is_too_close {
+  110.0, 100 => false
+  111.0, 100 => true
+  3.0, 900   => false
+  4.0, 900   => true
+  209.0, 0   => false
+}

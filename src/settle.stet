@@ -16,8 +16,8 @@ pub type Reason =
   | would_cross(Feature)
   // This building crosses itself, or has fewer than three corners.
   | broken_outline(Size)
-  // No wall could be squared, given its pins, shared walls, touches, curves, odd angles and the
-  // limit.
+  // No wall could be squared, given its pins, shared walls, touches, curves, odd angles, gaps and
+  // the limit.
   | no_room
 
 // A group of attached buildings that kept its exact coordinates.
@@ -172,7 +172,8 @@ fn square_group(
     return :left_alone(:no_room)
   }
 
-  if neighbours.find_crossing(own_rings, layout) is some(obstacle) {
+  obstacle = neighbours.find_crossing(own_rings, layout)
+  if obstacle is not none or not neighbours.too_close(own_rings, layout).is_empty() {
     for done, site in group.sites {
       invariant every other in 0..layout.now.size {
         layout.now[other] == old layout.now[other]
@@ -182,7 +183,7 @@ fn square_group(
       layout.put_back(site)
     }
 
-    return :left_alone(:would_cross(obstacle))
+    return :left_alone(if obstacle is some(feature) { :would_cross(feature) } else { :no_room })
   }
 
   :nudged(group.wobbly_rings(layout.now).map(i => buildings[i]))

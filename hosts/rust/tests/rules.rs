@@ -289,11 +289,13 @@ fn pairs(map: &Features, clearance: i64) -> Vec<Pair<'_>> {
     pairs
 }
 
-/// Checks that just the narrow gaps are listed.
-fn check_gaps(now: &[Point], map: &Features, clearance: i64, report: &Report) {
+/// Checks that no gap has narrowed too far, and that just the narrow ones are listed.
+fn check_gaps(traced: &[Point], now: &[Point], map: &Features, clearance: i64, report: &Report) {
     let mut narrow = Vec::new();
     for Pair { building, other, outline, wanted } in pairs(map, clearance) {
-        let Some(gap) = gap(&map.buildings[building], outline, now) else { continue };
+        let gaps = [traced, now].map(|points| gap(&map.buildings[building], outline, points));
+        let [Some(before), Some(gap)] = gaps else { continue };
+        assert!(gap >= wanted.min(before), "{building} and {other:?} went from {before} to {gap}");
         if 2 < gap && gap < wanted {
             narrow.push(NarrowGap { building, other, gap });
         }
@@ -380,7 +382,7 @@ fn square_by_the_rules(traced: &[Point], map: &Features, options: Options) -> (R
     }
 
     check_lists(traced, &now, map, options.tolerance, &report);
-    check_gaps(&now, map, options.clearance, &report);
+    check_gaps(traced, &now, map, options.clearance, &report);
     editor.undo();
     assert_eq!(editor.points(), traced);
     (report, now)
