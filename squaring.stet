@@ -35,7 +35,7 @@ pub data Report {
   // The groups that couldn't be squared, in order of their first buildings.
   left_alone: List<LeftAlone>,
   // The buildings in the other groups that still have a wobble, in order. Squaring it would have
-  // broken the limit, moved a pin, forced an odd angle or resized a building.
+  // broken the limit, moved a pin, forced an odd angle, resized a building or narrowed a gap.
   partly_squared: List<Size>,
   // The gaps for the mapper to check, whether or not anything there moved. They're in order of
   // their buildings, with other buildings before paths. A path has just its least such gap.

@@ -1,6 +1,7 @@
 import ./src/angles { off_square, turns_of }
+import ./src/gaps { gap_between }
 import ./src/shapes { all_of, bent_row, houses_in_a_row, points_at }
-import ./src/survey { PathWidth, outline_at }
+import ./src/survey { Feature, PathWidth, outline_at }
 
 // Two wobbly houses side by side, which share the wall from point 1 to point 2.
 const terrace: List<Point> =
@@ -380,4 +381,128 @@ test "narrow gaps are in order, and a path is listed once with its least" {
     NarrowGap { building: 0, other: :path(1), gap: 70 },
     NarrowGap { building: 2, other: :path(0), gap: 20 },
   ]
+}
+
+// Returns the gap between the leaning house and the next building, or else the first path.
+fn gap_beside(points: [Point], features: Features) -> Width {
+  other = features.buildings.get(1) else features.paths[0]
+  gap_between(points[..4], outline_at(other, points), 20_000)
+}
+
+// Expects just these points to move, every building to come out square, and the gap beside the
+// leaning house to be from `least` to 20 mm more. It's to be listed just if it's `narrow`.
+fn expect_gives_way(
+  points: [Point],
+  features: Features,
+  least: Width,
+  narrow: Feature? = none,
+  options: Options = roomy,
+  moved: [Size] = [0, 1, 2, 3],
+) {
+  report = square(points, features, options)
+  now = report.applied_to(points)
+  gap = gap_beside(now, features)
+  expect least <= gap <= least + 20
+  expect report.moved() == moved and features.buildings.all(house => is_square(house, now))
+  expect report.left_alone.is_empty() and report.partly_squared.is_empty()
+  expect report.narrow_gaps
+    == [narrow].filter_map(other => NarrowGap { building: 0, other: try other, gap })
+}
+
+test "a house is squared just far enough from a shed, whichever way the map is turned" {
+  turned = points_at([(0, 0), (4800, 3600), (2720, 7040), (-2400, 3200)])
+    + points_at([(6860, 2020), (9260, 3820), (7460, 6220), (5060, 4420)])
+  points = each(by_a_shed(6700), turned)
+  expect gap_beside(points, unjoined) == 646
+  expect_gives_way(points, unjoined, least: 600)
+}
+
+test "with no clearance, an alley is narrowed and nothing is listed" {
+  report = square(by_a_shed(6700), unjoined)
+  now = report.applied_to(by_a_shed(6700))
+  expect now[..4] == points_at([(-29, 43), (6170, -48), (6229, 3957), (30, 4048)])
+  expect gap_beside(now, unjoined) == 521
+  expect report == Report { ..nothing_to_do, moves: report.moves }
+}
+
+test "a narrow alley gets no narrower, even where the house would have crossed it" {
+  (x, traced) = each((6350, 298), (6100, 49))
+  expect gap_beside(by_a_shed(x), unjoined) == traced
+  expect_gives_way(by_a_shed(x), unjoined, least: traced, narrow: Feature.building(1))
+}
+
+test "a house that leaves a path half of the clearance moves as it would with none" {
+  report = square(by_a_path, with_a_path, roomy)
+  expect report == square(by_a_path, with_a_path)
+  expect gap_beside(report.applied_to(by_a_path), with_a_path) == 321
+}
+
+test "a path keeps half of its largest width, with or without a clearance" {
+  options = Options { clearance: each(600, 0) }
+  expect_gives_way(by_a_path, with_widths([801, 200]), least: 401, options: options)
+}
+
+test "a path that's narrower than its width gets no narrower" {
+  expect gap_beside(by_a_path, with_a_path) == 447
+  expect_gives_way(by_a_path, with_widths([1200]), least: 447, narrow: Feature.path(0))
+}
+
+test "a house gives way to a path's only point, and doesn't swallow it" {
+  points = leaning + points_at([(6100, 500)])
+  features = Features { ..with_a_path, paths: [[4]] }
+  expect_gives_way(points, features, least: 49, narrow: Feature.path(0))
+}
+
+test "two houses that would block each other are both squared" {
+  points = leaning + points_at([(6100, 0), (12_000, 0), (12_000, 4000), (6500, 4000)])
+  expect gap_beside(points, unjoined) == 99 and square(points, unjoined).moves.is_empty()
+
+  report = square(points, unjoined, roomy)
+  now = report.applied_to(points)
+  gap = gap_beside(now, unjoined)
+  expect gap >= 99 and unjoined.buildings.all(house => is_square(house, now))
+  narrow = NarrowGap { building: 0, other: :building(1), gap }
+  expect report == Report { ..nothing_to_do, moves: report.moves, narrow_gaps: [narrow] }
+}
+
+test "a house gives way without parting from a path that touches it" {
+  points = by_a_shed(6700) + points_at([(0, 2000), (-3000, 2000)])
+  expect_gives_way(points, Features { ..unjoined, paths: [[8, 9]] }, least: 600, moved: [1, 2])
+}
+
+test "a house that can't be both square and clear is listed, and the next one is still squared" {
+  points = by_a_shed(6700) + points_at([(3000, 4000), (3000, 7000), (-4000, 100), (-4100, 3900)])
+  features = Features { buildings: unjoined.buildings + [[10, 0, 3, 11]], paths: [[8, 9]] }
+  report = square(points, features, roomy)
+  now = report.applied_to(points)
+  expect 600 <= gap_beside(now, features) <= 620 and is_square([10, 0, 3, 11], now)
+  expect report.partly_squared == [0] and report.left_alone.is_empty()
+}
+
+test "giving way keeps to the limit" {
+  report = square(by_a_shed(6700), unjoined, Options { ..roomy, limit: 100 })
+  expect report.moves.all(
+    move => (Side { from: move.from, to: move.to }).vector().length() <= 100.0
+  )
+  expect report.partly_squared == [0]
+  expect gap_beside(report.applied_to(by_a_shed(6700)), unjoined) >= 600
+}
+
+test "a house whose only free corner is against a narrow gap has no room" {
+  // The path goes around point 1, and is 100 mm from it to the south and to the east.
+  points = leaning + points_at([(5000, -100), (6100, -100), (6100, 0)])
+  features = Features { ..with_a_path, paths: [[4, 5, 6]], pinned: [0, 2, 3] }
+  report = square(points, features, roomy)
+  expect report.moves.is_empty()
+  expect report.left_alone == [LeftAlone { buildings: [0], reason: :no_room }]
+}
+
+test "a house that gives way to a path and so crosses a neighbour is left alone" {
+  points = by_a_path + points_at([(-40, -900), (-40, 900), (-3000, 0)])
+  features = Features { ..with_widths([1200]), buildings: [[0, 1, 2, 3], [6, 7, 8]] }
+  expect square(points, Features { ..features, widths: [] }).left_alone.is_empty()
+
+  report = square(points, features)
+  expect report.moves.is_empty()
+  expect report.left_alone == [LeftAlone { buildings: [0], reason: :would_cross(:building(1)) }]
 }

@@ -1,12 +1,14 @@
-// Squares one group of attached buildings, with no regard for its neighbours.
+// Squares one group of attached buildings, knowing its neighbours only as fences.
 
 import ./angles {
   Tolerance, curves_of, is_fair, keeps_odd_angles, meant_square, off_square, turn, turn_at,
   turns_of,
 }
 import ./directions { families_of }
+import ./fences { Fence }
 import ./geometry { Point, Side, Vector, area_of, keeps_its_size, side_at, side_before, sides_of }
 import ./layout { Layout }
+import ./leeway { Leeway }
 import ./solver { Alignment, Puzzle, Wall, solve }
 import ./survey { Ring, outline_at, places }
 
@@ -102,7 +104,7 @@ fn House.is_wobbly(self, points: [Point]) -> Bool {
 // changed unfairly. A wall that spoils a corner is released from its direction, and if it still
 // does, its ends are held. A held wall can't move, so at worst this ends with nothing moved.
 // A house that's been resized is given less and less reach, which at worst ends the same way.
-pub fn Group.nudge(self, edit layout: Layout) {
+pub fn Group.nudge(self, edit layout: Layout, leeway: Leeway) {
   proved require @knows_odd_angles(layout.traced)
 
   claim layout.is_like(old layout)
@@ -119,10 +121,10 @@ pub fn Group.nudge(self, edit layout: Layout) {
     keeps_its_size(places(ring, layout.traced), places(ring, layout.now))
   }
 
-  var reach = @sites.map(site => F64(layout.reach(site))), released = Set<Ends>()
+  var reach = copy leeway.reach, released = Set<Ends>()
   for house in @houses { house.hold_curves(edit reach, layout.traced, @tolerance) }
   loop {
-    shifts = solve(@puzzle(reach, released))
+    shifts = solve(@puzzle(reach, released, leeway.fences))
     for number, site in @sites { layout.place(site, shifts[number]) }
 
     spoilers = @spoilers(layout)
@@ -227,7 +229,7 @@ fn swing(wall: Wall, now: Side) -> F64 {
   if now.from == now.to { 180.0 } else { turn(wall.traced, now.vector()).abs() }
 }
 
-fn Group.puzzle(self, reach: [F64], released: Set<Ends>) -> Puzzle {
+fn Group.puzzle(self, reach: [F64], released: Set<Ends>, fences: [Fence]) -> Puzzle {
   var alignments = List<Alignment>(), odd_walls = List<Wall>()
   for house in @houses {
     is_bound = house.walls.map(wall => not released.has(ends_of(wall)))
@@ -248,5 +250,5 @@ fn Group.puzzle(self, reach: [F64], released: Set<Ends>) -> Puzzle {
     }
   }
 
-  Puzzle { reach, alignments, odd_walls }
+  Puzzle { reach, alignments, odd_walls, fences }
 }

@@ -346,8 +346,8 @@ pub fn Shape.least_gap(self, building: Ring, traced: [Point]) -> Width {
 
 // Returns the positions of the shapes that may now be nearer to an outline than they want, in
 // order.
-fn Neighbours.near(self, outline: [Point]) -> List<Size> {
-  @tree.meeting(Bounds.around(outline).grown(@farthest))
+pub fn Neighbours.near(self, outline: [Point], farther: Int = 0) -> List<Size> {
+  @tree.meeting(Bounds.around(outline).grown(@farthest + farther))
 }
 
 // Returns the narrow gaps in order of their buildings, and then of the shapes.

@@ -7,6 +7,7 @@ import ./contact { crosses_itself }
 import ./geometry { Point, keeps_its_size }
 import ./group { Group }
 import ./layout { Layout }
+import ./leeway { Leeway }
 import ./neighbours { Neighbours, Shape, clear_is_mutual, has_buildings, is_clear, motion }
 import ./survey { Feature, Ring, are_attached, groups_of, is_grouping, outline_at, places }
 
@@ -167,13 +168,7 @@ fn square_group(
   if group.wobbly_rings(layout.traced).is_empty() { return :already_square }
 
   prove every site in group.sites { layout.now.get(site) == layout.traced.get(site) }
-  group.nudge(edit layout)
-  if group.sites.all(site => layout.now[site] == layout.traced[site]) {
-    return :left_alone(:no_room)
-  }
-
-  obstacle = neighbours.find_crossing(own_rings, layout)
-  if obstacle is not none or not neighbours.too_close(own_rings, layout).is_empty() {
+  if nudge_clear(group, own_rings, edit layout, edit neighbours) is some(reason) {
     for done, site in group.sites {
       invariant every other in 0..layout.now.size {
         layout.now[other] == old layout.now[other]
@@ -183,10 +178,33 @@ fn square_group(
       layout.put_back(site)
     }
 
-    return :left_alone(if obstacle is some(feature) { :would_cross(feature) } else { :no_room })
+    return :left_alone(reason)
   }
 
   :nudged(group.wobbly_rings(layout.now).map(i => buildings[i]))
+}
+
+// Nudges a group, and has it give way until it's clear of everything. If that can't be done, this
+// returns why, and the group has to be put back.
+fn nudge_clear(
+  group: Group,
+  rings: [Ring],
+  edit layout: Layout,
+  edit neighbours: Neighbours,
+) -> Reason? {
+  var leeway = Leeway.new(group.sites, layout)
+  loop {
+    group.nudge(edit layout, leeway)
+    if group.sites.all(site => layout.now[site] == layout.traced[site]) { return :no_room }
+
+    obstacle = neighbours.find_crossing(rings, layout)
+    too_close = neighbours.too_close(rings, layout)
+    if obstacle is none and too_close.is_empty() { return none }
+
+    if not leeway.tighten(rings, too_close, neighbours, layout) {
+      return if obstacle is some(feature) { :would_cross(feature) } else { :no_room }
+    }
+  }
 }
 
 // Says that only these buildings' sites have moved.

@@ -1,0 +1,146 @@
+// Works out how a group may move without coming too close to its neighbours. This only guides the
+// solver, in floating point. Whatever comes of it is still judged exactly.
+
+import ./fences { Fence, nearest_share, rounding_margin }
+import ./geometry { Point, Side, Vector }
+import ./layout { Layout }
+import ./neighbours { Neighbours }
+import ./survey { Ring, outline_at }
+
+// Giving way can take a point farther than plain squaring did, so fences are put up for moves that
+// are this many times as long.
+const spare_sway = 1.5
+
+// When a building is too close in spite of its fences, its corners may next move only this share as
+// far as they did.
+const shorter_reach = 0.7
+
+// The lists are by the solver's numbers for a group's sites. `reach` has one more number at the
+// end, with no reach, which stands for every other site.
+pub type Leeway {
+  sites: List<Size>,
+  // Where the sites were before this turn, which was clear of everything.
+  start: List<Point>,
+  pub readonly reach: List<F64>,
+  pub readonly fences: List<Fence> = [],
+  // The fences are enough so long as no point moves farther than this from its start.
+  sway: F64 = 0.0,
+}
+
+// Returns a leeway with no fences, for a group that's about to be nudged.
+pub fn Leeway.new(sites: [Size], layout: Layout) -> Leeway {
+  reach = sites.map(site => F64(layout.reach(site)))
+  Leeway { sites, start: outline_at(sites, layout.now), reach: reach + [0.0] }
+}
+
+// Learns from a nudge that ran into something. `too_close` has the positions of the rings that
+// narrowed a gap. Returns false if another nudge would do no better.
+pub fn Leeway.tighten(
+  edit self,
+  rings: [Ring],
+  too_close: [Size],
+  neighbours: Neighbours,
+  layout: Layout,
+) -> Bool {
+  numbers = Map.of_pairs(List.filled_by(@sites.size, number => (@sites[number], Size(number))))
+  var farthest = 0.0
+  for number, site in @sites {
+    farthest = max(farthest, between(@start[number], layout.now[site]).length())
+  }
+
+  if farthest > @sway {
+    @sway = spare_sway * farthest
+    @put_up_fences(rings, numbers, neighbours, layout)
+
+    // A point that's rounded past the limit is drawn back, by more than a fence allows for.
+    for edit reach in @reach {
+      reach = min(reach, max(F64(layout.limit) - rounding_margin, 0.0))
+    }
+
+    return not @fences.is_empty()
+  }
+
+  // The descent was cut off, or rounding undid it. At worst this ends with nothing moved.
+  var has_changed = false
+  for at in too_close {
+    for site in rings[at] {
+      number = numbers.get(site) else panic("a group has its rings' sites")
+      moved = between(layout.traced[site], layout.now[site]).length()
+      has_changed = has_changed or moved > 0.0
+      @reach[number] = shorter_reach * min(@reach[number], moved)
+    }
+  }
+
+  has_changed
+}
+
+fn between(from: Point, to: Point) -> Vector { (Side { from, to }).vector() }
+
+// A corner, as the solver knows it. `base` is where it is with no shift.
+data Post { number: Size, base: Point, start: Point, is_free: Bool }
+
+fn Leeway.posts(self, ring: Ring, numbers: Map<Size, Size>, layout: Layout) -> List<Post> {
+  ring.map(site => match numbers.get(site) {
+    some(number) => Post {
+      number,
+      base: layout.traced[site],
+      start: @start[number],
+      is_free: @reach[number] > 0.0,
+    }
+    none => Post {
+      number: @sites.size,
+      base: layout.now[site],
+      start: layout.now[site],
+      is_free: false,
+    }
+  })
+}
+
+// Two outlines keep their gap if each one's corners keep it from the other's sides.
+fn Leeway.put_up_fences(
+  edit self,
+  rings: [Ring],
+  numbers: Map<Size, Size>,
+  neighbours: Neighbours,
+  layout: Layout,
+) {
+  @fences.clear()
+  farther = (2.0 * @sway).ceil().to_int() else panic("a move is within the limit")
+  for ring in rings {
+    own = @posts(ring, numbers, layout)
+    for near in neighbours.near(own.map(post => post.start), farther) {
+      shape = neighbours.shapes[near]
+      gap = F64(shape.least_gap(ring, layout.traced))
+      if gap == 0.0 { continue }
+
+      others = @posts(shape.ring, numbers, layout)
+      @fence_off(own, others, gap)
+
+      // Another of the group's buildings does this for itself.
+      if others.all(post => not post.is_free) { @fence_off(others, own, gap) }
+    }
+  }
+}
+
+// Adds a fence for each corner that could come within `gap` of one of an outline's sides.
+fn Leeway.fence_off(edit self, corners: [Post], outline: [Post], gap: F64) {
+  for i, from in outline {
+    to = outline[(i + 1) % outline.size]
+    span = between(from.start, to.start)
+    for corner in corners {
+      movers = Int(corner.is_free) + Int(from.is_free or to.is_free)
+      offset = between(from.start, corner.start)
+      distance = (offset - span * nearest_share(offset, span)).length()
+      if movers == 0 or distance > gap + F64(movers) * @sway { continue }
+
+      @fences.push(Fence {
+        corner: corner.number,
+        from: from.number,
+        to: to.number,
+        offset: between(from.base, corner.base),
+        span: between(from.base, to.base),
+        gap,
+      })
+    }
+  }
+}
