@@ -497,6 +497,13 @@ test "a house whose only free corner is against a narrow gap has no room" {
   expect report.left_alone == [LeftAlone { buildings: [0], reason: :no_room }]
 }
 
+test "a square house isn't pushed back from a narrow gap when the next one gives way" {
+  points = by_a_shed(6700) + points_at([(-4000, 0), (-4000, 4000), (-4100, 0), (-4100, 4000)])
+  buildings = unjoined.buildings + [[8, 0, 3, 9]]
+  features = Features { buildings, paths: [[10, 11]], pinned: [0, 3] }
+  expect square(points, features, roomy).moved() == [1, 2]
+}
+
 test "a house that gives way to a path and so crosses a neighbour is left alone" {
   points = by_a_path + points_at([(-40, -900), (-40, 900), (-3000, 0)])
   features = Features { ..with_widths([1200]), buildings: [[0, 1, 2, 3], [6, 7, 8]] }

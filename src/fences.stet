@@ -2,7 +2,7 @@
 //
 // After each step of the descent, the fences push its points back by as little as they can. Each
 // fence in turn changes its force until it's just met, or lets go (Hildreth's method). The forces
-// are kept from one step to the next, so they usually need little correcting.
+// are kept from one step to the next, so one pass in each is enough for them to settle.
 
 import ./geometry { Vector }
 
@@ -13,12 +13,6 @@ pub data Fence { corner: Size, from: Size, to: Size, offset: Vector, span: Vecto
 // Rounding moves a point by less than this many millimetres.
 pub const rounding_margin = 0.75
 
-// The pushing ends when no fence is wrong by this many millimetres.
-const settled_push = 0.001
-
-// What's still wrong after this many sweeps is left for the next step.
-const max_sweeps = 8
-
 // A fence can't push if its points would give less than this. Either they're held, or it bears on
 // the very end of a side that's held there.
 const least_give = 1e-9
@@ -28,29 +22,32 @@ const least_give = 1e-9
 // to the corner. The shifts have to part them by `need` in that direction.
 data Barrier { fence: Fence, outward: Vector, share: F64 = 0.0, need: F64 = 0.0, force: F64 = 0.0 }
 
-pub type Fences { barriers: List<Barrier>, reach: List<F64> }
+// `margins` has the room to leave for rounding each point. One that hasn't moved needs none, so a
+// gap that's already as narrow as it may be doesn't push anything away.
+pub type Fences { barriers: List<Barrier>, reach: List<F64>, margins: List<F64> }
 
 // `reach` has how far each point may move.
 pub fn Fences.new(fences: [Fence], reach: [F64]) -> Fences {
-  Fences { barriers: fences.map(fence => Barrier { fence, outward: Vector.zero() }), reach }
+  barriers = fences.map(fence => Barrier { fence, outward: Vector.zero() })
+  Fences { barriers, reach, margins: reach.map(_ => 0.0) }
 }
 
 // Moves each of `targets` so that, once they're cut down to their reach, the fences are met.
 // `shifts` has where the points are coming from, and a stiffer point gives way less.
 pub fn Fences.push(edit self, edit targets: [Vector], shifts: [Vector], stiffness: [F64]) {
+  if @barriers.is_empty() { return }
+
+  // A margin is never taken back, or the descent could go back and forth without end.
+  for i, shift in shifts {
+    if shift.length_squared() >= 0.25 { @margins[i] = rounding_margin }
+  }
+
   for edit barrier in @barriers {
-    barrier.aim(shifts)
+    barrier.aim(shifts, @margins)
     if barrier.force > 0.0 { barrier.apply(barrier.force, edit targets, stiffness) }
   }
 
-  for _ in 0..max_sweeps {
-    var worst = 0.0
-    for edit barrier in @barriers {
-      worst = max(worst, barrier.correct(edit targets, @reach, stiffness))
-    }
-
-    if worst < settled_push { return }
-  }
+  for edit barrier in @barriers { barrier.correct(edit targets, @reach, stiffness) }
 }
 
 pub fn no_longer_than(shift: Vector, reach: F64) -> Vector {
@@ -64,7 +61,7 @@ pub fn nearest_share(offset: Vector, span: Vector) -> F64 {
   if ahead <= 0.0 { 0.0 } else if ahead >= whole { 1.0 } else { ahead / whole }
 }
 
-fn Barrier.aim(edit self, shifts: [Vector]) {
+fn Barrier.aim(edit self, shifts: [Vector], margins: [F64]) {
   (corner, from, to) = (shifts[@fence.corner], shifts[@fence.from], shifts[@fence.to])
   (offset, span) = (@fence.offset + corner - from, @fence.span + to - from)
   @share = nearest_share(offset, span)
@@ -74,16 +71,12 @@ fn Barrier.aim(edit self, shifts: [Vector]) {
     @outward = if outward.dot(@outward) < 0.0 { -outward } else { outward }
   }
 
-  margin = slop(corner) + (1.0 - @share) * slop(from) + @share * slop(to)
+  margin = @parts().sum(((point, part)) => part.abs() * margins[point])
   @need = @fence.gap + margin - @outward.dot(@fence.offset - @fence.span * @share)
 }
 
-// Returns the room to leave for rounding a shift. A point that stays put needs none, so a gap
-// that's already as narrow as it may be doesn't push anything away.
-fn slop(shift: Vector) -> F64 { min(shift.length_squared(), rounding_margin) }
-
-// Changes the force to what the barrier needs, and returns how many millimetres that made up.
-fn Barrier.correct(edit self, edit targets: [Vector], reach: [F64], stiffness: [F64]) -> F64 {
+// Changes the force to what the barrier needs.
+fn Barrier.correct(edit self, edit targets: [Vector], reach: [F64], stiffness: [F64]) {
   var shortfall = @need, give = 0.0
   for (point, part) in @parts() {
     if reach[point] == 0.0 { continue }
@@ -92,12 +85,11 @@ fn Barrier.correct(edit self, edit targets: [Vector], reach: [F64], stiffness: [
     give += part * part / stiffness[point]
   }
 
-  if give < least_give or (shortfall <= 0.0 and @force == 0.0) { return 0.0 }
+  if give < least_give or (shortfall <= 0.0 and @force == 0.0) { return }
 
   change = max(shortfall / give, -@force)
   @force += change
   @apply(change, edit targets, stiffness)
-  change.abs() * give
 }
 
 fn Barrier.apply(self, force: F64, edit targets: [Vector], stiffness: [F64]) {

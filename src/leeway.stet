@@ -13,7 +13,7 @@ const spare_sway = 1.5
 
 // When a building is too close in spite of its fences, its corners may next move only this share as
 // far as they did.
-const shorter_reach = 0.7
+const shorter_reach = 0.5
 
 // The lists are by the solver's numbers for a group's sites. `reach` has one more number at the
 // end, with no reach, which stands for every other site.
@@ -31,6 +31,13 @@ pub type Leeway {
 pub fn Leeway.new(sites: [Size], layout: Layout) -> Leeway {
   reach = sites.map(site => F64(layout.reach(site)))
   Leeway { sites, start: outline_at(sites, layout.now), reach: reach + [0.0] }
+}
+
+// Returns whether a nudge came to nothing. The room that a fence leaves for rounding can push a
+// corner back by a millimetre, and that doesn't count.
+pub fn Leeway.has_no_room(self, layout: Layout) -> Bool {
+  most = if @fences.is_empty() { 0.0 } else { 1.0 }
+  @sites.all(site => between(layout.traced[site], layout.now[site]).max_abs_component() <= most)
 }
 
 // Learns from a nudge that ran into something. `too_close` has the positions of the rings that
@@ -67,7 +74,7 @@ pub fn Leeway.tighten(
       number = numbers.get(site) else panic("a group has its rings' sites")
       moved = between(layout.traced[site], layout.now[site]).length()
       has_changed = has_changed or moved > 0.0
-      @reach[number] = shorter_reach * min(@reach[number], moved)
+      @reach[number] = (shorter_reach * min(@reach[number], moved)).floor()
     }
   }
 

@@ -195,7 +195,7 @@ fn nudge_clear(
   var leeway = Leeway.new(group.sites, layout)
   loop {
     group.nudge(edit layout, leeway)
-    if group.sites.all(site => layout.now[site] == layout.traced[site]) { return :no_room }
+    if leeway.has_no_room(layout) { return :no_room }
 
     obstacle = neighbours.find_crossing(rings, layout)
     too_close = neighbours.too_close(rings, layout)

@@ -100,6 +100,14 @@ impl Tracer {
         }
     }
 
+    /// Traces a square of houses that stand free, each 4 m wide and `step` from the last.
+    pub fn crowd(&mut self, across: usize, step: f64) {
+        for i in 0..across * across {
+            let (x, y) = ((i % across) as f64 * step, (i / across) as f64 * step);
+            self.building(&[(x, y), (x + 4.0, y), (x + 4.0, y + 4.0), (x, y + 4.0)]);
+        }
+    }
+
     /// Traces a row of attached houses that turns by some degrees at each shared wall. The front
     /// corners come first, in order.
     pub fn bent_row(&mut self, houses: usize, degrees: f64, (width, depth): (f64, f64)) {

@@ -540,16 +540,34 @@ fn crowded_houses_keep_the_rules() {
     let (mut squared, mut blocked) = (0, 0);
     for seed in 0..1500 {
         let mut tracer = Tracer::new(seed, 0.25);
-        let step = Dice(seed).between(4.1, 4.4);
-        for i in 0..25 {
-            let (x, y) = (f64::from(i % 5) * step, f64::from(i / 5) * step);
-            tracer.building(&[(x, y), (x + 4.0, y), (x + 4.0, y + 4.0), (x, y + 4.0)]);
-        }
+        tracer.crowd(5, Dice(seed).between(4.1, 4.4));
         let (report, _) = square_by_the_rules(&tracer.points, &tracer.features, Options::default());
         blocked += report.left_alone.len();
         squared += 25 - report.left_alone.len() - report.partly_squared.len();
     }
     assert!(squared > 10_000 && blocked > 5_000, "{squared} squared and {blocked} blocked");
+}
+
+/// A house that stands free can always be squared smaller, however little room it has.
+#[test]
+fn crowded_houses_give_way_and_come_out_square() {
+    let mut gave_way = 0;
+    for seed in 0..600 {
+        let mut dice = Dice(seed);
+        let mut tracer = Tracer::new(seed, 0.1);
+        tracer.crowd(5, dice.between(4.29, 4.8));
+        let (traced, map) = (tracer.points, tracer.features);
+        let options = Options { clearance: [50, 600][dice.below(2)], ..Options::default() };
+        let (report, now) = square_by_the_rules(&traced, &map, options);
+        assert!(report.left_alone.is_empty() && report.partly_squared.is_empty(), "seed {seed}");
+        for outline in &map.buildings {
+            let is_as_traced = place_list(outline, &now) == place_list(outline, &traced);
+            assert!(is_as_traced || is_square(outline, &now), "seed {seed}");
+        }
+        let plain = square(&traced, &map, &Options::default()).unwrap();
+        gave_way += usize::from(report.moves != plain.moves);
+    }
+    assert!(gave_way > 200, "only {gave_way} maps gave way");
 }
 
 /// Returns a random map, and how wide it is. On a coarse grid, points coincide, walls overlap and
