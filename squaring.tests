@@ -456,13 +456,7 @@ test "a house gives way to a path's only point, and doesn't swallow it" {
 test "two houses that would block each other are both squared" {
   points = leaning + points_at([(6100, 0), (12_000, 0), (12_000, 4000), (6500, 4000)])
   expect gap_beside(points, unjoined) == 99 and square(points, unjoined).moves.is_empty()
-
-  report = square(points, unjoined, roomy)
-  now = report.applied_to(points)
-  gap = gap_beside(now, unjoined)
-  expect gap >= 99 and unjoined.buildings.all(house => is_square(house, now))
-  narrow = NarrowGap { building: 0, other: :building(1), gap }
-  expect report == Report { ..nothing_to_do, moves: report.moves, narrow_gaps: [narrow] }
+  expect_gives_way(points, unjoined, least: 99, narrow: Feature.building(1), moved: all_of(points))
 }
 
 test "a house gives way without parting from a path that touches it" {
@@ -512,4 +506,26 @@ test "a house that gives way to a path and so crosses a neighbour is left alone"
   report = square(points, features)
   expect report.moves.is_empty()
   expect report.left_alone == [LeftAlone { buildings: [0], reason: :would_cross(:building(1)) }]
+}
+
+test "a house doesn't give way to a neighbour that's then squared out of its way" {
+  // The neighbour's west wall leans toward the house, and squaring it makes room.
+  points = leaning + points_at([(7300, -3500), (10_000, -3500), (10_000, 500), (6700, 500)])
+  expect square(points, Features { ..unjoined, pinned: [4, 5, 6, 7] }, roomy).moves[1].to.x < 6150
+  expect square(points, unjoined, roomy) == square(points, unjoined)
+}
+
+test "a row of houses that each need the next one's room is squared from its far end" {
+  // Each house bulges into a dent in the one to its west, and the pins leave it no other way out.
+  var points = List<Point>(), buildings = List<List<Size>>(), pinned = List<Size>()
+  for house in 0..4 {
+    places = [(200, 0), (5000, 0), (4750, 6000), (5000, 12_000), (200, 12_000), (-200, 6000)]
+    buildings.push(List.filled_by(places.size, corner => points.size + corner))
+    pinned.extend([0, 1, 3, 4].map(corner => points.size + corner))
+    points.extend(points_at(places.map(((x, y)) => (x + 5000 * house, y))))
+  }
+
+  report = square(points, Features { buildings, pinned }, roomy)
+  expect report.left_alone.is_empty() and report.partly_squared.is_empty()
+  expect buildings.all(house => is_square(house, report.applied_to(points)))
 }

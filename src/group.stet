@@ -5,7 +5,6 @@ import ./angles {
   turns_of,
 }
 import ./directions { families_of }
-import ./fences { Fence }
 import ./geometry { Point, Side, Vector, area_of, keeps_its_size, side_at, side_before, sides_of }
 import ./layout { Layout }
 import ./leeway { Leeway }
@@ -13,7 +12,7 @@ import ./solver { Alignment, Puzzle, Wall, solve }
 import ./survey { Ring, outline_at, places }
 
 // A corner that's within this many degrees is square, for all that a map can show.
-const invisible_wobble = 0.1
+pub const invisible_wobble = 0.1
 
 // Rounding a wall's ends can leave one this many millimetres out of line with the other.
 const rounding_error = 1.5
@@ -84,20 +83,36 @@ pub fn Group.new(rings: [Ring], traced: [Point], tolerance: Tolerance) -> Group 
   Group { sites: numbers.keys(), houses, tolerance }
 }
 
-// Returns the positions of the rings that have a corner that was meant to be square or straight,
-// and isn't at these points.
-pub fn Group.wobbly_rings(self, points: [Point]) -> List<Int> {
-  List.filled_by(@houses.size, i => i).filter(i => @houses[i].is_wobbly(points))
+// What's left to square. `rings` has the positions of those with a corner that was meant to be
+// square or straight, and isn't. `degrees` is the root of the sum of those corners' squared errors.
+pub data Wobble { rings: List<Size>, degrees: F64 }
+
+// Fewer wobbly buildings count for more than fewer degrees.
+pub fn Wobble.is_less_than(self, other: Wobble, by: F64 = 0.0) -> Bool {
+  (@rings.size, @degrees + by) < (other.rings.size, other.degrees)
 }
 
-fn House.is_wobbly(self, points: [Point]) -> Bool {
-  slack = @walls.map(wall => (rounding_error / wall.traced.length()).to_degrees())
-  for i, now in turns_of(outline_at(@ring, points)) {
-    allowed = invisible_wobble + slack[i] + slack[@before(i)]
-    if @is_meant[i] and off_square(now) > allowed { return true }
+pub fn Group.wobble(self, points: [Point]) -> Wobble {
+  var rings = List<Size>(), total = 0.0
+  for at, house in @houses {
+    errors = house.errors(points)
+    if not errors.is_empty() { rings.push(at) }
+    total += errors.sum(error => error * error)
   }
 
-  false
+  Wobble { rings, degrees: total.sqrt() }
+}
+
+// Returns how many degrees each corner that still wobbles is from what was meant.
+fn House.errors(self, points: [Point]) -> List<F64> {
+  slack = @walls.map(wall => (rounding_error / wall.traced.length()).to_degrees())
+  var errors = List<F64>()
+  for i, now in turns_of(outline_at(@ring, points)) {
+    allowed = invisible_wobble + slack[i] + slack[@before(i)]
+    if @is_meant[i] and off_square(now) > allowed { errors.push(off_square(now)) }
+  }
+
+  errors
 }
 
 // Moves the group's sites to where its buildings are as square as they can be, with no corner
@@ -124,7 +139,7 @@ pub fn Group.nudge(self, edit layout: Layout, leeway: Leeway) {
   var reach = copy leeway.reach, released = Set<Ends>()
   for house in @houses { house.hold_curves(edit reach, layout.traced, @tolerance) }
   loop {
-    shifts = solve(@puzzle(reach, released, leeway.fences))
+    shifts = solve(@puzzle(reach, released, leeway))
     for number, site in @sites { layout.place(site, shifts[number]) }
 
     spoilers = @spoilers(layout)
@@ -229,7 +244,7 @@ fn swing(wall: Wall, now: Side) -> F64 {
   if now.from == now.to { 180.0 } else { turn(wall.traced, now.vector()).abs() }
 }
 
-fn Group.puzzle(self, reach: [F64], released: Set<Ends>, fences: [Fence]) -> Puzzle {
+fn Group.puzzle(self, reach: [F64], released: Set<Ends>, leeway: Leeway) -> Puzzle {
   var alignments = List<Alignment>(), odd_walls = List<Wall>()
   for house in @houses {
     is_bound = house.walls.map(wall => not released.has(ends_of(wall)))
@@ -250,5 +265,5 @@ fn Group.puzzle(self, reach: [F64], released: Set<Ends>, fences: [Fence]) -> Puz
     }
   }
 
-  Puzzle { reach, alignments, odd_walls, fences }
+  Puzzle { reach, alignments, odd_walls, fences: leeway.fences, start: leeway.shifts }
 }

@@ -53,11 +53,21 @@ pub fn Layout.place(edit self, point: Size, shift: Vector) {
   if not @is_held[point] { @now[point] = shifted(@traced[point], shift, @limit) }
 }
 
-pub fn Layout.put_back(edit self, point: Size) {
-  claim @now[point] == @traced[point]
+// Says that a point may be at a place.
+pub spec fn Layout.allows(self, point: Size, place: Point) -> Bool {
+  point < @traced.size
+    and is_within(@traced[point], place, @limit)
+    and (not @is_held[point] or place == @traced[point])
+}
+
+// Puts a point back at a place where it has been.
+pub fn Layout.put_back(edit self, point: Size, place: Point) {
+  proved require @allows(point, place)
+
+  claim @now[point] == place
   claim every i in 0..@now.size { i == point or @now[i] == old @now[i] }
 
-  @now[point] = @traced[point]
+  @now[point] = place
 }
 
 // Rounds a shift to whole millimetres, and keeps it within the limit and on the map.

@@ -23,6 +23,10 @@ pub type Leeway {
   start: List<Point>,
   pub readonly reach: List<F64>,
   pub readonly fences: List<Fence> = [],
+  // The shifts that the solver begins from. They're those of `start` once there are fences.
+  pub readonly shifts: List<Vector> = [],
+  // The other groups' buildings that there are fences against.
+  pub readonly in_the_way: Set<Size> = Set(),
   // The fences are enough so long as no point moves farther than this from its start.
   sway: F64 = 0.0,
 }
@@ -112,6 +116,7 @@ fn Leeway.put_up_fences(
   layout: Layout,
 ) {
   @fences.clear()
+  @shifts = List.filled_by(@sites.size, i => between(layout.traced[@sites[i]], @start[i]))
   farther = (2.0 * @sway).ceil().to_int() else panic("a move is within the limit")
   for ring in rings {
     own = @posts(ring, numbers, layout)
@@ -121,10 +126,14 @@ fn Leeway.put_up_fences(
       if gap == 0.0 { continue }
 
       others = @posts(shape.ring, numbers, layout)
+      count = @fences.size
       @fence_off(own, others, gap)
 
-      // Another of the group's buildings does this for itself.
-      if others.all(post => not post.is_free) { @fence_off(others, own, gap) }
+      // Another of the group's buildings does the rest for itself.
+      if numbers.has(shape.ring[0]) and shape.feature is :building(_) { continue }
+
+      @fence_off(others, own, gap)
+      if @fences.size > count and shape.feature is :building(other) { _ = @in_the_way.add(other) }
     }
   }
 }

@@ -5,7 +5,7 @@ part proofs/settle
 import ./angles { Tolerance, keeps_odd_angles }
 import ./contact { crosses_itself }
 import ./geometry { Point, keeps_its_size }
-import ./group { Group }
+import ./group { Group, Wobble, invisible_wobble }
 import ./layout { Layout }
 import ./leeway { Leeway }
 import ./neighbours { Neighbours, Shape, clear_is_mutual, has_buildings, is_clear, motion }
@@ -26,8 +26,10 @@ pub data LeftAlone { buildings: List<Size>, reason: Reason }
 
 pub data Leftovers { left_alone: List<LeftAlone>, partly_squared: List<Size> }
 
-// `nudged` has the buildings that are still wobbly.
-type Outcome = already_square | nudged(List<Size>) | left_alone(Reason)
+type Outcome = already_square | nudged(Wobble) | left_alone(Reason)
+
+// How a group has fared so far, and whether it has a turn coming.
+data Standing { outcome: Outcome = :already_square, is_in_line: Bool = true }
 
 // Says that these buildings are where they were traced.
 pub spec fn are_unmoved(buildings: [Size], rings: [Ring], layout: Layout) -> Bool {
@@ -76,81 +78,80 @@ pub fn settle(
   }
 
   groups = groups_of(rings)
-  var reasons = List<Reason?>.filled(groups.size, none), partly_squared = List<Size>()
+  var standings = List.filled(groups.size, Standing {})
 
-  // A building that's in the way may yet be squared out of it. The groups that it blocked then get
-  // another turn.
+  // A building that's in the way may yet be squared out of it. The groups that it blocked, or that
+  // gave way to it, then get another turn.
   var turns = List.filled_by(groups.size, i => i), next = 0
-  var blocked_by = List.filled(rings.size, List<Int>())
-  spec var is_squared = groups.map(_ => false)
+  var waiting_for = List.filled(rings.size, List<Int>())
   while turns.get(next) is some(turn) {
-    invariant 0 <= next <= turns.size
-      and is_squared.size == groups.size
-      and reasons.size == groups.size
-
-    // A group that's been squared gets no more turns, so it's never put back.
-    invariant are_in_one_place(turns[next..], blocked_by, is_squared)
+    invariant standings.size == groups.size
 
     // The rules hold for the whole map between any two turns.
     invariant are_all_clear(rings, shapes, layout)
     invariant every ring in rings { is_unforced(ring, layout, tolerance) }  // Angles and sizes.
     invariant every i, buildings in groups {
-      if is_squared[i] { reasons[i] is none } else { are_unmoved(buildings, rings, layout) }
+      standings[i].outcome is :nudged(_) or are_unmoved(buildings, rings, layout)
     }
 
     next += 1
     spec before = layout
-    outcome = square_group(edit layout, groups[turn], rings, edit neighbours, tolerance)
+    (outcome, in_the_way) =
+      square_group(edit layout, groups[turn], rings, edit neighbours, tolerance)
     proof turn_keeps_the_rules(groups, rings, turn, shapes, before, layout, tolerance)
-    match outcome {
-      :already_square => {}
-      :nudged(wobbly) => {
-        spec is_squared = is_squared.with_item_at(turn, true)
-        reasons[turn] = none
-        partly_squared.extend(wobbly)
-        for building in groups[turn] { turns.append(replace(edit blocked_by[building], [])) }
-      }
-      :left_alone(reason) => {
-        reasons[turn] = reason
-        if reason is :would_cross(:building(building)) { blocked_by[building].push(turn) }
+    for building in in_the_way { waiting_for[building].push(turn) }
+    if not standings[turn].record(outcome) { continue }
+
+    for building in groups[turn] {
+      for other in replace(edit waiting_for[building], []) {
+        if not replace(edit standings[other].is_in_line, true) { turns.push(other) }
       }
     }
   }
 
-  var left_alone = List<LeftAlone>()
+  var left_alone = List<LeftAlone>(), partly_squared = List<Size>()
   for i, buildings in groups {
-    if reasons[i] is some(reason) { left_alone.push(LeftAlone { buildings, reason }) }
+    match standings[i].outcome {
+      :already_square => {}
+      :nudged(wobble) => partly_squared.extend(wobble.rings.map(at => buildings[at]))
+      :left_alone(reason) => left_alone.push(LeftAlone { buildings, reason })
+    }
   }
 
   Leftovers { left_alone, partly_squared: partly_squared.sorted() }
 }
 
-// Says that a group may be in line for a turn, waiting for one building or squared, but never two
-// of those.
-spec fn are_in_one_place(in_line: [Int], blocked_by: [List<Int>], is_squared: [Bool]) -> Bool {
-  every group in 0..is_squared.size {
-    waits = blocked_by.sum(waiting => waiting.count_of(group))
-    in_line.count_of(group) + waits + Int(is_squared[group]) <= 1
+// Ends a group's turn, and returns whether those that wait for it should have another. After its
+// first nudge that takes getting squarer, or neighbours could trade millimetres without end.
+fn Standing.record(edit self, outcome: Outcome) -> Bool {
+  @is_in_line = false
+  :nudged(last) = @outcome else {
+    @outcome = outcome
+    return outcome is :nudged(_)
   }
+
+  // If it couldn't do better, it's still where its last nudge left it.
+  :nudged(wobble) = outcome else return false
+  is_squarer = wobble.is_less_than(last, by: invisible_wobble)
+  @outcome = outcome
+  is_squarer
 }
 
+// Returns what came of a group's turn, and the other buildings that were in its way.
 fn square_group(
   edit layout: Layout,
   buildings: [Size],
   rings: [Ring],
   edit neighbours: Neighbours,
   tolerance: Tolerance,
-) -> Outcome {
-  // Other groups have been cleared against this one where it is now, so that has to be where it
-  // would be put back.
-  proved require are_unmoved(buildings, rings, layout)
+) -> (Outcome, List<Size>) {
   proved require neighbours.are_traced_at(layout.traced) and neighbours.reach_all_but([], layout)
 
   claim layout.is_like(old layout)
   claim neighbours.are_like(old neighbours) and neighbours.reach_all_but([], layout)
-  claim if result is not :nudged(_) { layout.now == old layout.now }
-  claim if result is :nudged(_) { are_clear(buildings, rings, neighbours.shapes, layout) }
-  claim if result is :nudged(_) {
+  claim if result.0 is not :nudged(_) { layout.now == old layout.now }
+  claim if result.0 is :nudged(_) { are_clear(buildings, rings, neighbours.shapes, layout) }
+  claim if result.0 is :nudged(_) {
     every building in buildings { is_unforced(rings[building], layout, tolerance) }
   }
 
@@ -159,29 +160,49 @@ fn square_group(
   for building in buildings {
     outline = outline_at(rings[building], layout.traced)
     if Set.of(outline).size < 3 or crosses_itself(outline) {
-      return :left_alone(:broken_outline(building))
+      return (:left_alone(:broken_outline(building)), [])
     }
   }
 
   own_rings = buildings.map(building => rings[building])
   group = Group.new(own_rings, layout.traced, tolerance)
-  if group.wobbly_rings(layout.traced).is_empty() { return :already_square }
+  if group.wobble(layout.traced).rings.is_empty() { return (:already_square, []) }
 
-  prove every site in group.sites { layout.now.get(site) == layout.traced.get(site) }
-  if nudge_clear(group, own_rings, edit layout, edit neighbours) is some(reason) {
-    for done, site in group.sites {
-      invariant every other in 0..layout.now.size {
-        layout.now[other] == old layout.now[other]
-          or any i in done..group.sites.size { group.sites[i] == other }
-      }
+  var leeway = Leeway.new(group.sites, layout)
+  outcome = improve(group, own_rings, edit leeway, edit layout, edit neighbours)
+  var in_the_way = leeway.in_the_way.keys()
+  if outcome is :left_alone(:would_cross(:building(building))) { in_the_way.push(building) }
+  (outcome, in_the_way)
+}
 
-      layout.put_back(site)
-    }
-
-    return :left_alone(reason)
+// Nudges a group clear of everything, or else leaves it where it is. One that has moved already
+// only moves again if that makes it no less square.
+fn improve(
+  group: Group,
+  rings: [Ring],
+  edit leeway: Leeway,
+  edit layout: Layout,
+  edit neighbours: Neighbours,
+) -> Outcome {
+  start = outline_at(group.sites, layout.now)
+  has_moved = start != outline_at(group.sites, layout.traced)
+  to_beat = if has_moved { some(group.wobble(layout.now)) } else { none }
+  reason = nudge_clear(group, rings, edit leeway, edit layout, edit neighbours)
+  if reason is none {
+    wobble = group.wobble(layout.now)
+    if not (to_beat is some(before) and before.is_less_than(wobble)) { return :nudged(wobble) }
   }
 
-  :nudged(group.wobbly_rings(layout.now).map(i => buildings[i]))
+  for done, site in group.sites {
+    invariant every other in 0..layout.now.size {
+      layout.now[other] == old layout.now[other]
+        or any i in done..group.sites.size { group.sites[i] == other }
+    }
+
+    layout.put_back(site, start[done])
+  }
+
+  :left_alone(reason else :no_room)
 }
 
 // Nudges a group, and has it give way until it's clear of everything. If that can't be done, this
@@ -189,10 +210,10 @@ fn square_group(
 fn nudge_clear(
   group: Group,
   rings: [Ring],
+  edit leeway: Leeway,
   edit layout: Layout,
   edit neighbours: Neighbours,
 ) -> Reason? {
-  var leeway = Leeway.new(group.sites, layout)
   loop {
     group.nudge(edit layout, leeway)
     if leeway.has_no_room(layout) { return :no_room }

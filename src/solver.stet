@@ -21,6 +21,8 @@ pub data Puzzle {
   alignments: List<Alignment>,
   odd_walls: List<Wall>,
   fences: List<Fence> = [],
+  // The shifts to begin from, which meet the fences. Any that are left out are zero.
+  start: List<Vector> = [],
 }
 
 // The weights are relative to that of an aligned wall of this length, in millimetres.
@@ -45,7 +47,8 @@ const max_steps = 3000
 // Returns each point's shift from where it was traced.
 pub fn solve(puzzle: Puzzle) -> List<Vector> {
   var springs = Springs.new(puzzle), fences = Fences.new(puzzle.fences, puzzle.reach)
-  var shifts = List.filled(puzzle.reach.size, Vector.zero())
+  var shifts = copy puzzle.start
+  shifts.grow_to(puzzle.reach.size, Vector.zero())
   var ahead = copy shifts, slopes = copy shifts, targets = copy shifts, run = 0.0
   for _ in 0..max_steps {
     springs.find_slopes(ahead, edit slopes)

@@ -548,6 +548,24 @@ fn crowded_houses_keep_the_rules() {
     assert!(squared > 10_000 && blocked > 5_000, "{squared} squared and {blocked} blocked");
 }
 
+/// Returns whether a building is where it would be with no neighbours, or else has a gap that's
+/// within 20 mm of the least that's allowed.
+fn gives_no_more_than_it_must(
+    building: usize,
+    [traced, now]: [&[Point]; 2],
+    map: &Features,
+    clearance: i64,
+) -> bool {
+    let own = &map.buildings[building];
+    let mut alone = Editor::new(traced.to_vec(), Features::with_defaults(vec![own.clone()]));
+    alone.square(&Options::default()).unwrap();
+    let is_tight = |other: &Vec<usize>| {
+        let [before, after] = [traced, now].map(|points| gap(own, other, points).unwrap());
+        other != own && after <= before.min(clearance) + 20
+    };
+    place_list(own, now) == place_list(own, alone.points()) || map.buildings.iter().any(is_tight)
+}
+
 /// A house that stands free can always be squared smaller, however little room it has.
 #[test]
 fn crowded_houses_give_way_and_come_out_square() {
@@ -560,9 +578,12 @@ fn crowded_houses_give_way_and_come_out_square() {
         let options = Options { clearance: [50, 600][dice.below(2)], ..Options::default() };
         let (report, now) = square_by_the_rules(&traced, &map, options);
         assert!(report.left_alone.is_empty() && report.partly_squared.is_empty(), "seed {seed}");
-        for outline in &map.buildings {
+        for (index, outline) in map.buildings.iter().enumerate() {
             let is_as_traced = place_list(outline, &now) == place_list(outline, &traced);
             assert!(is_as_traced || is_square(outline, &now), "seed {seed}");
+            let is_least =
+                gives_no_more_than_it_must(index, [&traced, &now], &map, options.clearance);
+            assert!(is_least, "seed {seed}: {index} gave way too far");
         }
         let plain = square(&traced, &map, &Options::default()).unwrap();
         gave_way += usize::from(report.moves != plain.moves);
