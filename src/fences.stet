@@ -20,11 +20,25 @@ const least_give = 1e-9
 // A fence as a straight barrier, which is right for the points as they were at the last step. The
 // corner is nearest to the place `share` of the way along the side, and `outward` points from there
 // to the corner. The shifts have to part them by `need` in that direction.
-data Barrier { fence: Fence, outward: Vector, share: F64 = 0.0, need: F64 = 0.0, force: F64 = 0.0 }
+data Barrier {
+  fence: Fence,
+  outward: Vector,
+  share: F64 = 0.0,
+  need: F64 = 0.0,
+  force: F64 = 0.0,
+  // With no force, it can be skipped until the points have travelled this far.
+  asleep_until: F64 = 0.0,
+}
 
 // `margins` has the room to leave for rounding each point. One that hasn't moved needs none, so a
-// gap that's already as narrow as it may be doesn't push anything away.
-pub type Fences { barriers: List<Barrier>, reach: List<F64>, margins: List<F64> }
+// gap that's already as narrow as it may be doesn't push anything away. `travelled` adds up
+// the most that each step could have taken off a gap.
+pub type Fences {
+  barriers: List<Barrier>,
+  reach: List<F64>,
+  margins: List<F64>,
+  travelled: F64 = 0.0,
+}
 
 // `reach` has how far each point may move.
 pub fn Fences.new(fences: [Fence], reach: [F64]) -> Fences {
@@ -43,11 +57,28 @@ pub fn Fences.push(edit self, edit targets: [Vector], shifts: [Vector], stiffnes
   }
 
   for edit barrier in @barriers {
+    if barrier.force == 0.0 { continue }
+
     barrier.aim(shifts, @margins)
-    if barrier.force > 0.0 { barrier.apply(barrier.force, edit targets, stiffness) }
+    barrier.apply(barrier.force, edit targets, stiffness)
   }
 
-  for edit barrier in @barriers { barrier.correct(edit targets, @reach, stiffness) }
+  var longest_squared = 0.0
+  for i, shift in shifts {
+    step = no_longer_than(targets[i], @reach[i]) - shift
+    longest_squared = max(longest_squared, step.length_squared())
+  }
+
+  @travelled += 2.0 * longest_squared.sqrt()
+  for edit barrier in @barriers {
+    if barrier.force == 0.0 {
+      if @travelled < barrier.asleep_until { continue }
+      barrier.aim(shifts, @margins)
+    }
+
+    spare = barrier.correct(edit targets, @reach, stiffness)
+    barrier.asleep_until = @travelled + spare - 2.0 * rounding_margin
+  }
 }
 
 pub fn no_longer_than(shift: Vector, reach: F64) -> Vector {
@@ -75,8 +106,8 @@ fn Barrier.aim(edit self, shifts: [Vector], margins: [F64]) {
   @need = @fence.gap + margin - @outward.dot(@fence.offset - @fence.span * @share)
 }
 
-// Changes the force to what the barrier needs.
-fn Barrier.correct(edit self, edit targets: [Vector], reach: [F64], stiffness: [F64]) {
+// Changes the force to what the barrier needs, and returns how many millimetres there are to spare.
+fn Barrier.correct(edit self, edit targets: [Vector], reach: [F64], stiffness: [F64]) -> F64 {
   var shortfall = @need, give = 0.0
   for (point, part) in @parts() {
     if reach[point] == 0.0 { continue }
@@ -85,11 +116,12 @@ fn Barrier.correct(edit self, edit targets: [Vector], reach: [F64], stiffness: [
     give += part * part / stiffness[point]
   }
 
-  if give < least_give or (shortfall <= 0.0 and @force == 0.0) { return }
+  if give < least_give or (shortfall <= 0.0 and @force == 0.0) { return -shortfall }
 
   change = max(shortfall / give, -@force)
   @force += change
   @apply(change, edit targets, stiffness)
+  0.0
 }
 
 fn Barrier.apply(self, force: F64, edit targets: [Vector], stiffness: [F64]) {

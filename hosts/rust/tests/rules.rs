@@ -648,10 +648,11 @@ fn shaky_settlements_keep_their_gaps_under_any_options() {
     for seed in 0..400 {
         let mut dice = Dice(seed);
         let mut tracer = Tracer::new(seed, dice.between(0.0, 0.6));
-        tracer.settlement(4);
-        give_widths(&mut tracer.features, &mut dice, 2000);
         let limit = [1, 40, 500, 500, 100_000][dice.below(5)];
         let clearance = [0, 3, 601, 1500, 20_000][dice.below(5)];
+        // At the widest, every building has a gap to keep from every other.
+        tracer.settlement(if clearance == 20_000 { 2 } else { 4 });
+        give_widths(&mut tracer.features, &mut dice, 2000);
         let options = Options { limit, tolerance: dice.between(1.0, 30.0), clearance };
         square_by_the_rules(&tracer.points, &tracer.features, options);
     }

@@ -6,8 +6,13 @@ use stet_squaring::{square, Options};
 
 /// Returns the share of the buildings that were left alone or only partly squared.
 fn share_not_squared(what: &str, tracer: &Tracer) -> f64 {
+    share_not_squared_with(0, what, tracer)
+}
+
+fn share_not_squared_with(clearance: i64, what: &str, tracer: &Tracer) -> f64 {
+    let options = Options { clearance, ..Options::default() };
     let (start, count) = (Instant::now(), tracer.features.buildings.len());
-    let report = square(&tracer.points, &tracer.features, &Options::default()).unwrap();
+    let report = square(&tracer.points, &tracer.features, &options).unwrap();
     let left: usize = report.left_alone.iter().map(|group| group.buildings.len()).sum();
     let partly = report.partly_squared.len();
     println!("{what}: {count} buildings in {:?}, {left} left, {partly} partly", start.elapsed());
@@ -20,6 +25,25 @@ fn a_settlement_of_a_hundred_thousand_buildings() {
     tracer.settlement(170);
     assert!(tracer.features.buildings.len() > 100_000);
     assert!(share_not_squared("settlement", &tracer) < 0.05);
+}
+
+/// README.md has the numbers that this prints.
+#[test]
+fn a_tight_settlement_with_a_clearance_and_without() {
+    let mut tracer = Tracer::new(1, 0.2);
+    tracer.settlement(170);
+    let (with, without) = std::thread::scope(|scope| {
+        let without = scope.spawn(|| share_not_squared("tight", &tracer));
+        (share_not_squared_with(600, "tight, at 600", &tracer), without.join().unwrap())
+    });
+    assert!(with < without && without < 0.05);
+}
+
+#[test]
+fn a_hundred_thousand_houses_that_nearly_all_give_way() {
+    let mut tracer = Tracer::new(1, 0.1);
+    tracer.crowd(317, 4.5);
+    assert_eq!(share_not_squared_with(600, "crowd", &tracer), 0.0);
 }
 
 #[test]
