@@ -529,3 +529,17 @@ test "a row of houses that each need the next one's room is squared from its far
   expect report.left_alone.is_empty() and report.partly_squared.is_empty()
   expect buildings.all(house => is_square(house, report.applied_to(points)))
 }
+
+test "one tight spot doesn't cost a row its squaring" {
+  // The front of the row is dented at point 6, around a post, and pins keep it from backing away.
+  var points =
+    points_at(List.filled_by(14, i => (i / 2 * 4000 + i % 3 * 40, i % 2 * 4000 + i % 5 * 20)))
+  points[6].y = 250
+  points.push(Point { x: points[6].x, y: 150 })
+  pinned: List<Size> = each([0, 12], [4, 8])
+  features = Features { buildings: houses_in_a_row(6), paths: [[14]], pinned }
+  report = square(points, features, roomy)
+  expect report.partly_squared == [2, 3] and report.left_alone.is_empty()
+  expect report.narrow_gaps.map(narrow => narrow.building) == [2, 3]
+  expect report.narrow_gaps.all(narrow => narrow.gap >= 99)
+}

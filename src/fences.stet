@@ -85,20 +85,25 @@ pub fn no_longer_than(shift: Vector, reach: F64) -> Vector {
   if shift.length_squared() <= reach * reach { shift } else { shift * (reach / shift.length()) }
 }
 
-// Returns how far along a side the place is that's nearest to a point, from 0 to 1. Both vectors
-// run from the side's start.
-pub fn nearest_share(offset: Vector, span: Vector) -> F64 {
+// Returns how much farther a fence's corner is from its side than it has to be.
+pub fn Fence.spare(self, shifts: [Vector]) -> F64 { @nearest(shifts).1.length() - @gap }
+
+// Returns how far along the side the place is that's nearest to the corner, from 0 to 1, and the
+// vector from there to the corner.
+fn Fence.nearest(self, shifts: [Vector]) -> (F64, Vector) {
+  offset = @offset + shifts[@corner] - shifts[@from]
+  span = @span + shifts[@to] - shifts[@from]
   (ahead, whole) = (offset.dot(span), span.length_squared())
-  if ahead <= 0.0 { 0.0 } else if ahead >= whole { 1.0 } else { ahead / whole }
+  share = if ahead <= 0.0 { 0.0 } else if ahead >= whole { 1.0 } else { ahead / whole }
+  (share, offset - span * share)
 }
 
 fn Barrier.aim(edit self, shifts: [Vector], margins: [F64]) {
-  (corner, from, to) = (shifts[@fence.corner], shifts[@fence.from], shifts[@fence.to])
-  (offset, span) = (@fence.offset + corner - from, @fence.span + to - from)
-  @share = nearest_share(offset, span)
+  (share, to_corner) = @fence.nearest(shifts)
+  @share = share
 
   // A corner that has slipped across the side has to be pushed back, and not farther on.
-  if (offset - span * @share).normalize() is some(outward) {
+  if to_corner.normalize() is some(outward) {
     @outward = if outward.dot(@outward) < 0.0 { -outward } else { outward }
   }
 

@@ -246,7 +246,8 @@ fn swing(wall: Wall, now: Side) -> F64 {
 
 fn Group.puzzle(self, reach: [F64], released: Set<Ends>, leeway: Leeway) -> Puzzle {
   var alignments = List<Alignment>(), odd_walls = List<Wall>()
-  for house in @houses {
+  for at, house in @houses {
+    yields = leeway.yielding.has(at)
     is_bound = house.walls.map(wall => not released.has(ends_of(wall)))
     is_meant = List.filled_by(
       house.ring.size,
@@ -256,7 +257,7 @@ fn Group.puzzle(self, reach: [F64], released: Set<Ends>, leeway: Leeway) -> Puzz
     var is_aligned = List.filled(house.walls.size, false)
     for family in families_of(house.walls.map(wall => wall.traced), is_meant, @tolerance) {
       walls = family.walls.map(i => house.walls[i])
-      alignments.push(Alignment { direction: family.direction, walls })
+      alignments.push(Alignment { direction: family.direction, walls, yields })
       for i in family.walls { is_aligned[i] = true }
     }
 

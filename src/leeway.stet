@@ -1,7 +1,7 @@
 // Works out how a group may move without coming too close to its neighbours. This only guides the
 // solver, in floating point. Whatever comes of it is still judged exactly.
 
-import ./fences { Fence, nearest_share, rounding_margin }
+import ./fences { Fence, rounding_margin }
 import ./geometry { Point, Side, Vector }
 import ./layout { Layout }
 import ./neighbours { Neighbours }
@@ -15,6 +15,9 @@ const spare_sway = 1.5
 // far as they did.
 const shorter_reach = 0.5
 
+// A corner is up against a fence if it has less than this many millimetres to spare.
+const pressing = 20.0
+
 // The lists are by the solver's numbers for a group's sites. `reach` has one more number at the
 // end, with no reach, which stands for every other site.
 pub type Leeway {
@@ -23,6 +26,10 @@ pub type Leeway {
   start: List<Point>,
   pub readonly reach: List<F64>,
   pub readonly fences: List<Fence> = [],
+  // For each fence, the position of the ring that it was put up for.
+  owners: List<Size> = [],
+  // The positions of the rings that should wobble so that the others needn't.
+  pub readonly yielding: Set<Size> = Set(),
   // The shifts that the solver begins from. They're those of `start` once there are fences.
   pub readonly shifts: List<Vector> = [],
   // The other groups' buildings that there are fences against.
@@ -85,27 +92,28 @@ pub fn Leeway.tighten(
   has_changed
 }
 
+// The solver spreads the wobble of a tight spot along a whole row. Given the positions of the rings
+// that still wobble, this has those that are up against a fence take it all in the next nudge,
+// unless there are no others to spare.
+pub fn Leeway.confine(edit self, wobbly: [Size], layout: Layout) {
+  shifts = @shifts_to(outline_at(@sites, layout.now), layout)
+  var pressed = Set<Size>()
+  for i, fence in @fences {
+    if fence.spare(shifts) < pressing { _ = pressed.add(@owners[i]) }
+  }
+
+  culprits = pressed.intersection(Set.of(wobbly))
+  if culprits.size < wobbly.size { @yielding = culprits }
+}
+
 fn between(from: Point, to: Point) -> Vector { (Side { from, to }).vector() }
 
-// A corner, as the solver knows it. `base` is where it is with no shift.
-data Post { number: Size, base: Point, start: Point, is_free: Bool }
-
-fn Leeway.posts(self, ring: Ring, numbers: Map<Size, Size>, layout: Layout) -> List<Post> {
-  ring.map(site => match numbers.get(site) {
-    some(number) => Post {
-      number,
-      base: layout.traced[site],
-      start: @start[number],
-      is_free: @reach[number] > 0.0,
-    }
-    none => Post {
-      number: @sites.size,
-      base: layout.now[site],
-      start: layout.now[site],
-      is_free: false,
-    }
-  })
+fn Leeway.shifts_to(self, places: [Point], layout: Layout) -> List<Vector> {
+  List.filled_by(@sites.size, i => between(layout.traced[@sites[i]], places[i])) + [Vector.zero()]
 }
+
+// A corner as the solver knows it, and where it is with no shift.
+data Post { number: Size, base: Point }
 
 // Two outlines keep their gap if each one's corners keep it from the other's sides.
 fn Leeway.put_up_fences(
@@ -115,17 +123,16 @@ fn Leeway.put_up_fences(
   neighbours: Neighbours,
   layout: Layout,
 ) {
-  @fences.clear()
-  @shifts = List.filled_by(@sites.size, i => between(layout.traced[@sites[i]], @start[i]))
+  (@fences, @owners, @shifts) = ([], [], @shifts_to(@start, layout))
   farther = (2.0 * @sway).ceil().to_int() else panic("a move is within the limit")
-  for ring in rings {
-    own = @posts(ring, numbers, layout)
-    for near in neighbours.near(own.map(post => post.start), farther) {
+  for at, ring in rings {
+    own = posts_of(ring, numbers, layout)
+    for near in neighbours.near(own.map(post => @start[post.number]), farther) {
       shape = neighbours.shapes[near]
       gap = F64(shape.least_gap(ring, layout.traced))
       if gap == 0.0 { continue }
 
-      others = @posts(shape.ring, numbers, layout)
+      others = posts_of(shape.ring, numbers, layout)
       count = @fences.size
       @fence_off(own, others, gap)
 
@@ -135,28 +142,35 @@ fn Leeway.put_up_fences(
       @fence_off(others, own, gap)
       if @fences.size > count and shape.feature is :building(other) { _ = @in_the_way.add(other) }
     }
+
+    @owners.grow_to(@fences.size, at)
   }
+}
+
+fn posts_of(ring: Ring, numbers: Map<Size, Size>, layout: Layout) -> List<Post> {
+  ring.map(site => match numbers.get(site) {
+    some(number) => Post { number, base: layout.traced[site] }
+    none => Post { number: numbers.size, base: layout.now[site] }
+  })
 }
 
 // Adds a fence for each corner that could come within `gap` of one of an outline's sides.
 fn Leeway.fence_off(edit self, corners: [Post], outline: [Post], gap: F64) {
   for i, from in outline {
     to = outline[(i + 1) % outline.size]
-    span = between(from.start, to.start)
+    side_moves = @reach[from.number] > 0.0 or @reach[to.number] > 0.0
     for corner in corners {
-      movers = Int(corner.is_free) + Int(from.is_free or to.is_free)
-      offset = between(from.start, corner.start)
-      distance = (offset - span * nearest_share(offset, span)).length()
-      if movers == 0 or distance > gap + F64(movers) * @sway { continue }
-
-      @fences.push(Fence {
+      fence = Fence {
         corner: corner.number,
         from: from.number,
         to: to.number,
         offset: between(from.base, corner.base),
         span: between(from.base, to.base),
         gap,
-      })
+      }
+
+      movers = Int(@reach[corner.number] > 0.0) + Int(side_moves)
+      if movers > 0 and fence.spare(@shifts) <= F64(movers) * @sway { @fences.push(fence) }
     }
   }
 }

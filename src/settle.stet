@@ -169,7 +169,12 @@ fn square_group(
   if group.wobble(layout.traced).rings.is_empty() { return (:already_square, []) }
 
   var leeway = Leeway.new(group.sites, layout)
-  outcome = improve(group, own_rings, edit leeway, edit layout, edit neighbours)
+  var outcome = improve(group, own_rings, edit leeway, edit layout, edit neighbours)
+  if not leeway.yielding.is_empty() {
+    confined = improve(group, own_rings, edit leeway, edit layout, edit neighbours)
+    if confined is :nudged(_) { outcome = confined }
+  }
+
   var in_the_way = leeway.in_the_way.keys()
   if outcome is :left_alone(:would_cross(:building(building))) { in_the_way.push(building) }
   (outcome, in_the_way)
@@ -185,12 +190,17 @@ fn improve(
   edit neighbours: Neighbours,
 ) -> Outcome {
   start = outline_at(group.sites, layout.now)
-  has_moved = start != outline_at(group.sites, layout.traced)
-  to_beat = if has_moved { some(group.wobble(layout.now)) } else { none }
+  is_first = start == outline_at(group.sites, layout.traced)
+  before = if is_first { none } else { some(group.wobble(layout.now)) }
   reason = nudge_clear(group, rings, edit leeway, edit layout, edit neighbours)
   if reason is none {
     wobble = group.wobble(layout.now)
-    if not (to_beat is some(before) and before.is_less_than(wobble)) { return :nudged(wobble) }
+    leeway.confine(wobble.rings, layout)
+    last = before else return :nudged(wobble)
+
+    // Squaring more houses isn't worth making the others worse than the whole group was traced.
+    most = max(last.degrees, group.wobble(layout.traced).degrees)
+    if not last.is_less_than(wobble) and wobble.degrees <= most { return :nudged(wobble) }
   }
 
   for done, site in group.sites {
