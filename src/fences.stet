@@ -102,9 +102,14 @@ fn Barrier.aim(edit self, shifts: [Vector], margins: [F64]) {
   (share, to_corner) = @fence.nearest(shifts)
   @share = share
 
-  // A corner that has slipped across the side has to be pushed back, and not farther on.
+  // A corner that has slipped across the side, or past its end, has to be pushed back the way that
+  // it came.
   if to_corner.normalize() is some(outward) {
-    @outward = if outward.dot(@outward) < 0.0 { -outward } else { outward }
+    if outward.dot(@outward) >= 0.0 {
+      @outward = outward
+    } else if 0.0 < share < 1.0 {
+      @outward = -outward
+    }
   }
 
   margin = @parts().sum(((point, part)) => part.abs() * margins[point])

@@ -591,6 +591,30 @@ fn crowded_houses_give_way_and_come_out_square() {
     assert!(gave_way > 200, "only {gave_way} maps gave way");
 }
 
+/// A post that's a few millimetres from a corner could slip past it in one step of the descent.
+#[test]
+fn rows_give_way_to_posts_right_by_their_corners() {
+    for seed in 0..600 {
+        let mut dice = Dice(seed);
+        let mut tracer = Tracer::new(seed, dice.between(0.02, 0.3));
+        tracer.bent_row(8, dice.between(0.5, 8.0), (3.0, 3.0));
+        let (mut traced, mut map) = (tracer.points, tracer.features);
+        for _ in 0..6 {
+            let corner = traced[dice.below(18)];
+            let mut miss = || dice.between(-20.0, 20.0) as i64;
+            map.paths.push(vec![traced.len()]);
+            traced.push(Point { x: corner.x + miss(), y: corner.y + miss() });
+        }
+
+        let options = Options { clearance: 600, ..Options::default() };
+        for group in square_by_the_rules(&traced, &map, options).0.left_alone {
+            let Reason::WouldCross(Feature::Path(post)) = group.reason else { continue };
+            let meets = |house: &Vec<usize>| gap(house, &map.paths[post], &traced) == Some(0);
+            assert!(map.buildings.iter().any(meets), "seed {seed}: it had a gap from {post}");
+        }
+    }
+}
+
 /// Returns a random map, and how wide it is. On a coarse grid, points coincide, walls overlap and
 /// outlines collapse all the time.
 fn scribble(dice: &mut Dice) -> (Vec<Point>, Features, usize) {
