@@ -403,7 +403,7 @@ pub spec fn is_on(side: Side, point: Point) -> Bool {
 }
 
 // Returns the `s`, the `t` and the `whole` of a place where two sides meet, if they do.
-spec fn meeting_place(a: Side, b: Side) -> (Int, Int, Int) {
+pub spec fn meeting_place(a: Side, b: Side) -> (Int, Int, Int) {
   if slant(a, b) > 0 { return (area(b, a.from), -area(a, b.from), slant(a, b)) }
   if slant(a, b) < 0 { return (-area(b, a.from), area(a, b.from), -slant(a, b)) }
   if is_in_span(a, b.from) { return (part_to(a, b.from), 0, span(a)) }
@@ -464,7 +464,7 @@ pub proof fn no_far_point_is_near(side: Side, point: Point) {
 }
 
 // Returns the `part` and the `whole` of that place.
-spec fn nearest_place(side: Side, point: Point) -> (Int, Int) {
+pub spec fn nearest_place(side: Side, point: Point) -> (Int, Int) {
   (length, ahead) = (distance_squared(side.from, side.to), advance(side, point))
   if ahead <= 0 { (0, 1) } else if ahead >= length { (1, 1) } else { (ahead, length) }
 }

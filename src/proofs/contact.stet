@@ -71,7 +71,7 @@ proof fn point_in_span_is_on_side(side: Side, point: Point) {
   claim if is_in_span(side, point) { is_on(side, point) }
 }
 
-proof fn lines_meet(a: Side, b: Side) {
+pub proof fn lines_meet(a: Side, b: Side) {
   spec s = area(b, a.from)
   spec t = -area(a, b.from)
 
@@ -94,7 +94,7 @@ proof fn zero_is_strictly_between(from: Int, to: Int, part: Int, whole: Int) {
   claim min(from, to) < 0 < max(from, to)
 }
 
-proof fn mix_is_between(from: Int, to: Int, part: Int, whole: Int) {
+pub proof fn mix_is_between(from: Int, to: Int, part: Int, whole: Int) {
   require 0 <= part <= whole
 
   claim whole * min(from, to) <= mix(from, to, part, whole) <= whole * max(from, to)
@@ -163,11 +163,11 @@ proof fn near_place_is_in_span(from: Int, to: Int, at: Int, other: Int, part: In
 
 // The gap's square is a parabola in `part`. Here and below, `length` and `start` are the squares of
 // the side's length and of the gap at its start.
-spec fn parabola(length: Int, ahead: Int, start: Int, part: Int, whole: Int) -> Int {
+pub spec fn parabola(length: Int, ahead: Int, start: Int, part: Int, whole: Int) -> Int {
   part * part * length - 2 * part * whole * ahead + whole * whole * start
 }
 
-proof fn expand_gap(side: Side, point: Point, part: Int, whole: Int) {
+pub proof fn expand_gap(side: Side, point: Point, part: Int, whole: Int) {
   spec length = distance_squared(side.from, side.to)
   spec ahead = advance(side, point)
   spec start = distance_squared(side.from, point)
