@@ -9,9 +9,10 @@ import ./src/geometry { Distance, Point, Side, is_within, keeps_its_size, side_a
 import ./src/layout { Layout }
 import ./src/neighbours {
   Motion, NarrowGap, Neighbours, Shape, is_clear, motion, has_buildings, has_ends, has_ends_of_wall,
-  has_path, has_path_side, has_touches, has_touches_on, lies_along,
+  has_lane, has_lane_side, keeps_gap, has_path, has_path_side, has_touches, has_touches_on,
+  lies_along,
 }
-import ./src/settle { LeftAlone, are_all_clear, settle }
+import ./src/settle { LeftAlone, are_all_clear, keep_all_gaps, settle }
 import ./src/survey {
   Features, UnknownPath, UnknownPoint, are_attached, are_sites, places, ring_of, sites_of,
   without_repeats,
@@ -46,9 +47,7 @@ pub data Report {
 export fn square(points: [Point], features: Features, options: Options = Options {}) -> Report
     fails UnknownPoint | UnknownPath {
   claim (fails UnknownPoint) == not features.fit(points.size)
-  claim succeeds
-    == (features.fit(points.size)
-      and every given in features.widths { given.path < features.paths.size })
+  claim succeeds == (features.fit(points.size) and features.has_its_paths())
 
   // **The limit.** A move starts where its point is, and no point gets a second one.
   claim if succeeds {
@@ -150,6 +149,32 @@ export fn square(points: [Point], features: Features, options: Options = Options
     }
   }
 
+  // **Gaps.** An alley ends up at least as wide as the clearance, or else as it was traced.
+  claim if succeeds {
+    every outline in features.buildings {
+      every other in features.buildings {
+        keeps_gap(
+          motion_of(outline, points, result.moves),
+          motion_of(other, points, result.moves),
+          options.clearance,
+        )
+      }
+    }
+  }
+
+  // No building takes more of a path's lane than it did as traced.
+  claim if succeeds {
+    every outline in features.buildings {
+      every index, path in features.paths {
+        every gap: Width {
+          if features.asks_for(gap, index, options.clearance) {
+            keeps_gap_from_path(motion_of(outline, points, result.moves), path, points, gap)
+          }
+        }
+      }
+    }
+  }
+
   // **Groups that are left alone.** Nothing moves from where one of their corners is.
   claim if succeeds {
     every group in result.left_alone {
@@ -191,6 +216,7 @@ export fn square(points: [Point], features: Features, options: Options = Options
   proof touches_stay(features, site_of, rings, shapes, touching, layout, moves)
   proof shared_corners_attach_rings(features, site_of, rings, layout, moves)
   proof paths_are_cleared(features, site_of, rings, shapes, layout, moves)
+  proof gaps_are_kept(features, site_of, rings, shapes, options.clearance, path_gaps, layout, moves)
   Report {
     moves,
     left_alone: leftovers.left_alone,
@@ -238,6 +264,13 @@ spec fn stays(place: Point, moves: [Move]) -> Bool {
 spec fn is_clear_of_path(building: Motion, path: [Size], points: [Point]) -> Bool {
   (path.size != 1 or is_clear(building, fixed_at(path, points)))
     and every i in 1..path.size { is_clear(building, fixed_at(path[i - 1..i + 1], points)) }
+}
+
+spec fn keeps_gap_from_path(building: Motion, path: [Size], points: [Point], wanted: Int) -> Bool {
+  (path.size != 1 or keeps_gap(building, fixed_at(path, points), wanted))
+    and every i in 1..path.size {
+      keeps_gap(building, fixed_at(path[i - 1..i + 1], points), wanted)
+    }
 }
 
 spec fn fixed_at(ends: [Size], points: [Point]) -> Motion {

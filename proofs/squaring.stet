@@ -487,3 +487,114 @@ proof fn shared_corners_attach_rings(
     }
   }
 }
+
+proof fn gaps_are_kept(
+  features: Features,
+  site_of: [Size],
+  rings: [List<Size>],
+  shapes: [Shape],
+  clearance: Int,
+  path_gaps: [Width],
+  layout: Layout,
+  moves: [Move],
+) {
+  spec points = layout.traced
+
+  require are_related(features, site_of, rings, layout, moves)
+  require keep_all_gaps(rings, shapes, clearance, layout), path_gaps.size == features.paths.size
+  require every i, path in features.paths {
+    has_lane(shapes, path.map(point => site_of[point]), path_gaps[i])
+  }
+
+  require every path in features.paths {
+    every point in path { layout.is_held[site_of[point]] }
+  }
+
+  claim every outline in features.buildings {
+    every other in features.buildings {
+      keeps_gap(motion_of(outline, points, moves), motion_of(other, points, moves), clearance)
+    }
+  }
+
+  claim every i, outline in features.buildings {
+    every index, path in features.paths {
+      every gap: Width {
+        if gap <= path_gaps[index] {
+          keeps_gap_from_path(motion_of(outline, points, moves), path, points, gap)
+        }
+      }
+    }
+  } by {
+    rings_stand_for_outlines(features, site_of, rings, layout, moves)
+    if gap <= path_gaps[index] {
+      ring_keeps_gap_from_path(rings[i], path, shapes, site_of, layout, path_gaps[index], gap)
+    }
+  }
+
+  rings_stand_for_outlines(features, site_of, rings, layout, moves)
+}
+
+spec fn keeps_held_gaps(ring: [Size], shapes: [Shape], layout: Layout) -> Bool {
+  every shape in shapes {
+    if layout.holds(shape.ring) {
+      keeps_gap(motion(ring, layout), motion(shape.ring, layout), shape.wanted)
+    }
+  }
+}
+
+proof fn ring_keeps_gap_from_path(
+  ring: [Size],
+  path: [Size],
+  shapes: [Shape],
+  site_of: [Size],
+  layout: Layout,
+  wanted: Int,
+  gap: Int,
+) {
+  require are_sites(site_of, layout.traced),
+    every point in path { point < site_of.size and layout.is_held[site_of[point]] }
+  require has_lane(shapes, path.map(point => site_of[point]), wanted), gap <= wanted
+  require keeps_held_gaps(ring, shapes, layout)
+
+  claim keeps_gap_from_path(motion(ring, layout), path, layout.traced, gap)
+
+  sites = path.map(point => site_of[point])
+
+  // A path with one point has no sides, so the point stands for one.
+  if path.size == 1 {
+    ring_keeps_gap_from_side(ring, path, sites, shapes, layout, wanted, gap)
+  }
+
+  prove every i in 1..path.size {
+    keeps_gap(motion(ring, layout), fixed_at(path[i - 1..i + 1], layout.traced), gap)
+  } by {
+    ring_keeps_gap_from_side(
+      ring,
+      path[i - 1..i + 1],
+      sites[i - 1..i + 1],
+      shapes,
+      layout,
+      wanted,
+      gap,
+    )
+  }
+}
+
+proof fn ring_keeps_gap_from_side(
+  ring: [Size],
+  ends: [Size],
+  sites: [Size],
+  shapes: [Shape],
+  layout: Layout,
+  wanted: Int,
+  gap: Int,
+) {
+  require has_lane_side(shapes, sites, wanted), layout.holds(sites), gap <= wanted
+  require places(sites, layout.traced) == places(ends, layout.traced)
+  require keeps_held_gaps(ring, shapes, layout)
+
+  claim keeps_gap(motion(ring, layout), fixed_at(ends, layout.traced), gap)
+
+  prove motion(sites, layout) == fixed_at(ends, layout.traced)
+  prove keeps_gap(motion(ring, layout), motion(sites, layout), wanted)
+}

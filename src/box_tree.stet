@@ -40,6 +40,11 @@ pub spec fn Bounds.has(self, point: Point) -> Bool {
   @west <= point.x <= @east and @south <= point.y <= @north
 }
 
+// Says that the bounds have a point, with this much room on every side of it.
+pub spec fn Bounds.has_around(self, point: Point, room: Int) -> Bool {
+  @west + room <= point.x <= @east - room and @south + room <= point.y <= @north - room
+}
+
 spec fn Bounds.covers(self, other: Bounds) -> Bool {
   @west <= other.west and other.east <= @east and @south <= other.south and other.north <= @north
 }

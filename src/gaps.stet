@@ -4,8 +4,8 @@
 part proofs/gaps
 
 import ./contact {
-  advance, area, boxes_are_within, contact, distance_squared, expand_gap, gap_squared, meet_at,
-  meeting_place, mix, mix_is_between, nearest_place, overlap, parabola,
+  advance, area, boxes_are_within, contact, contact_is_mutual, distance_squared, expand_gap,
+  gap_squared, meet_at, meeting_place, mix, mix_is_between, nearest_place, overlap, parabola,
   sides_that_are_not_apart_meet, sides_that_meet_are_not_apart, slant, lines_meet,
 }
 import ./geometry { Point, Side, max_coordinate, side_at, sides_of }
@@ -37,6 +37,19 @@ spec fn is_closer(side: Side, point: Point, gap: Int) -> Bool {
   if ahead <= 0 { return distance_squared(side.from, point) < gap * gap }
   if ahead >= length { return distance_squared(side.to, point) < gap * gap }
   area(side, point) * area(side, point) < gap * gap * length
+}
+
+pub proof fn closer_is_mutual(a: [Point], b: [Point], gap: Int) {
+  claim are_closer(a, b, gap) == are_closer(b, a, gap)
+
+  prove every i in 0..a.size {
+    every j in 0..b.size {
+      sides_are_closer(side_at(a, i), side_at(b, j), gap)
+        == sides_are_closer(side_at(b, j), side_at(a, i), gap)
+    }
+  } by {
+    contact_is_mutual(side_at(a, i), side_at(b, j))
+  }
 }
 
 // Returns the gap between two outlines, or `most` if that's less. A side of a path is an outline

@@ -3,7 +3,9 @@
 
 import ./box_tree { Bounds, BoxTree }
 import ./contact { Contact, contact, enters, is_nearly_along, snap_distance, touches }
-import ./gaps { Width, gap_between }
+import ./gaps {
+  Width, are_closer, close_sides_have_close_boxes, closer_is_mutual, gap_between, sides_are_closer,
+}
 import ./geometry { Point, Side, side_at, sides_of }
 import ./layout { Layout }
 import ./survey { Feature, Ring, outline_at, places }
@@ -21,14 +23,19 @@ pub data NarrowGap { building: Size, other: Feature, gap: Width }
 pub type Neighbours {
   pub readonly shapes: List<Shape>,
   tree: BoxTree,
+  pub readonly clearance: Width,
   wants_gaps: Bool,
   farthest: Size = 0,
 }
+  claim every shape in @shapes { shape.feature is :path(_) or shape.wanted == @clearance }
+  claim @wants_gaps or every shape in @shapes { shape.wanted == 0 }
 
 // Says that the tree has a box around each shape, as it is at these points.
 pub spec fn Neighbours.are_traced_at(self, traced: [Point]) -> Bool {
   @tree.boxes.size == @shapes.size and every i, shape in @shapes {
-    every site in shape.ring { site < traced.size and @tree.boxes[i].has(traced[site]) }
+    every site in shape.ring {
+      site < traced.size and @tree.boxes[i].has_around(traced[site], shape.wanted)
+    }
   }
 }
 
@@ -49,6 +56,16 @@ pub spec fn has_path_side(shapes: [Shape], ends: [Size]) -> Bool {
   any shape in shapes { shape.feature is :path(_) and shape.ring == ends }
 }
 
+// Says that each side of a path, or its only point, is a shape that wants this gap.
+pub spec fn has_lane(shapes: [Shape], path: [Size], wanted: Int) -> Bool {
+  (path.size != 1 or has_lane_side(shapes, path, wanted))
+    and every i in 1..path.size { has_lane_side(shapes, path[i - 1..i + 1], wanted) }
+}
+
+pub spec fn has_lane_side(shapes: [Shape], ends: [Size], wanted: Int) -> Bool {
+  any shape in shapes { shape.ring == ends and shape.wanted == wanted }
+}
+
 // The buildings and the paths are lists of sites. `path_gaps` has the gap that each path wants.
 pub fn Neighbours.new(
   buildings: [Ring],
@@ -59,7 +76,11 @@ pub fn Neighbours.new(
 ) -> Neighbours {
   claim has_buildings(result.shapes, buildings)
   claim every path in paths { has_path(result.shapes, path) }
-  claim result.are_traced_at(traced)
+  claim every i, path in paths {
+    i < path_gaps.size and has_lane(result.shapes, path, path_gaps[i])
+  }
+
+  claim result.are_traced_at(traced) and result.clearance == clearance
 
   var shapes = List<Shape>()
   for index, ring in buildings {
@@ -76,13 +97,19 @@ pub fn Neighbours.new(
 
     for i in 1..path.size {
       invariant every done in 1..i { has_path_side(shapes, path[done - 1..done + 1]) }
+      invariant every done in 1..i { has_lane_side(shapes, path[done - 1..done + 1], wanted) }
 
       shapes.push(Shape { feature: :path(index), ring: path[i - 1..=i], wanted })
     }
   }
 
   boxes = shapes.map(shape => Bounds.around(outline_at(shape.ring, traced)).grown(shape.wanted))
-  Neighbours { shapes, tree: BoxTree.new(boxes), wants_gaps: shapes.any(shape => shape.wanted > 0) }
+  Neighbours {
+    shapes,
+    tree: BoxTree.new(boxes),
+    clearance,
+    wants_gaps: shapes.any(shape => shape.wanted > 0),
+  }
 }
 
 // Returns the ends of the walls that run along another wall or a path, without having the same two
@@ -264,7 +291,7 @@ spec fn has_moved_at_most(site: Int, most: Int, layout: Layout) -> Bool {
 
 // Says that the tree and the shapes are the same.
 pub spec fn Neighbours.are_like(self, other: Neighbours) -> Bool {
-  @shapes == other.shapes and @tree.boxes == other.tree.boxes
+  @shapes == other.shapes and @tree.boxes == other.tree.boxes and @clearance == other.clearance
 }
 
 // Returns something that these buildings newly cross, meet or cover. Call it whenever buildings
@@ -324,19 +351,77 @@ pub fn Neighbours.find_crossing(edit self, moved: [Ring], layout: Layout) -> Fea
 // Returns the positions of the buildings that have come too close to something. Their gap from it
 // is less than what's wanted, and less than what was traced.
 pub fn Neighbours.too_close(self, moved: [Ring], layout: Layout) -> List<Size> {
+  proved require @are_traced_at(layout.traced) and @reach_all_but([], layout)
+
+  claim if result.is_empty() {
+    every ring in moved { keeps_its_gaps(ring, @shapes, layout) }
+  }
+
   var found = List<Size>()
   if not @wants_gaps { return found }
 
   for at, ring in moved {
-    outline = outline_at(ring, layout.now)
-    for near in @near(outline) {
-      shape = @shapes[near]
-      gap = gap_between(outline, outline_at(shape.ring, layout.now), shape.wanted)
-      if gap < shape.wanted and gap < shape.least_gap(ring, layout.traced) { found.push_unique(at) }
+    invariant if found.is_empty() {
+      every done in 0..at { keeps_its_gaps(moved[done], @shapes, layout) }
     }
+
+    if @narrows_a_gap(ring, layout) { found.push(at) }
   }
 
   found
+}
+
+fn Neighbours.narrows_a_gap(self, ring: Ring, layout: Layout) -> Bool {
+  proved require @are_traced_at(layout.traced) and @reach_all_but([], layout)
+
+  claim result == not keeps_its_gaps(ring, @shapes, layout)
+
+  outline = outline_at(ring, layout.now)
+  bounds = Bounds.around(outline)
+  nearby = @tree.meeting(bounds.grown(@farthest))
+  prove every position, shape in @shapes {
+    if not @tree.boxes[position].meets(bounds.grown(@farthest)) {
+      keeps_gap(motion(ring, layout), motion(shape.ring, layout), shape.wanted)
+    }
+  } by {
+    shapes_in_separate_boxes_keep_their_gap(
+      motion(ring, layout),
+      motion(shape.ring, layout),
+      bounds,
+      @tree.boxes[position],
+      @farthest,
+      shape.wanted,
+    )
+  }
+
+  nearby.any(near => @shapes[near].is_too_close_to(ring, layout))
+}
+
+fn Shape.is_too_close_to(self, building: Ring, layout: Layout) -> Bool {
+  claim result == not keeps_gap(motion(building, layout), motion(@ring, layout), @wanted)
+
+  gap = gap_between(outline_at(building, layout.now), outline_at(@ring, layout.now), @wanted)
+  prove if gap < @wanted {
+    are_closer(places(building, layout.now), places(@ring, layout.now), gap + 1)
+  }
+
+  gap < @wanted and gap < @least_gap(building, layout.traced)
+}
+
+// Says that a gap is at least what's wanted or what was traced, whichever is less. That is, the
+// outlines haven't come within any distance, up to what's wanted, that they weren't within before.
+pub spec fn keeps_gap(a: Motion, b: Motion, wanted: Int) -> Bool {
+  opaque
+
+  every gap in 1..=wanted {
+    if are_closer(a.now, b.now, gap) { are_closer(a.traced, b.traced, gap) }
+  }
+}
+
+pub spec fn keeps_its_gaps(building: Ring, shapes: [Shape], layout: Layout) -> Bool {
+  every shape in shapes {
+    keeps_gap(motion(building, layout), motion(shape.ring, layout), shape.wanted)
+  }
 }
 
 // Returns the gap that a building has to keep from this shape.
@@ -527,4 +612,45 @@ pub proof fn clear_is_mutual(a: Motion, b: Motion) {
   require is_clear(a, b)
 
   claim is_clear(b, a)
+}
+
+proof fn shapes_in_separate_boxes_keep_their_gap(
+  a: Motion,
+  b: Motion,
+  around_a: Bounds,
+  around_b: Bounds,
+  moved: Int,
+  wanted: Int,
+) {
+  require every corner in a.now { around_a.has(corner) }
+  require every corner in b.now { around_b.has_around(corner, wanted - moved) }
+  require around_a.west - moved > around_b.east
+    or around_b.west > around_a.east + moved
+    or around_a.south - moved > around_b.north
+    or around_b.south > around_a.north + moved
+
+  claim keeps_gap(a, b, wanted)
+
+  prove every gap in 1..=wanted {
+    every i in 0..a.now.size {
+      every j in 0..b.now.size {
+        not sides_are_closer(side_at(a.now, i), side_at(b.now, j), gap)
+      }
+    }
+  } by {
+    close_sides_have_close_boxes(side_at(a.now, i), side_at(b.now, j), gap)
+  }
+}
+
+pub proof fn gap_is_mutual(a: Motion, b: Motion, wanted: Int) {
+  require keeps_gap(a, b, wanted)
+
+  claim keeps_gap(b, a, wanted)
+
+  prove every gap in 1..=wanted {
+    if are_closer(b.now, a.now, gap) { are_closer(b.traced, a.traced, gap) }
+  } by {
+    closer_is_mutual(a.now, b.now, gap)
+    closer_is_mutual(a.traced, b.traced, gap)
+  }
 }

@@ -8,7 +8,10 @@ import ./geometry { Point, keeps_its_size }
 import ./group { Group, Wobble, invisible_wobble }
 import ./layout { Layout }
 import ./leeway { Leeway }
-import ./neighbours { Neighbours, Shape, clear_is_mutual, has_buildings, is_clear, motion }
+import ./neighbours {
+  Neighbours, Shape, clear_is_mutual, gap_is_mutual, has_buildings, is_clear, keeps_gap,
+  keeps_its_gaps, motion,
+}
 import ./survey { Feature, Ring, are_attached, groups_of, is_grouping, outline_at, places }
 
 // Why a group kept its exact coordinates.
@@ -52,6 +55,20 @@ pub spec fn are_all_clear(rings: [Ring], shapes: [Shape], layout: Layout) -> Boo
   }
 }
 
+// Says the same of their gaps.
+pub spec fn keep_all_gaps(rings: [Ring], shapes: [Shape], clearance: Int, layout: Layout) -> Bool {
+  every ring in rings {
+    (every other in rings {
+      keeps_gap(motion(ring, layout), motion(other, layout), clearance)
+    })
+      and (every shape in shapes {
+        if layout.holds(shape.ring) {
+          keeps_gap(motion(ring, layout), motion(shape.ring, layout), shape.wanted)
+        }
+      })
+  }
+}
+
 pub fn settle(
   edit layout: Layout,
   rings: [Ring],
@@ -59,6 +76,7 @@ pub fn settle(
   tolerance: Tolerance,
 ) -> Leftovers {
   spec shapes = (old neighbours).shapes
+  spec clearance = (old neighbours).clearance
 
   proved require layout.now == layout.traced
   proved require neighbours.are_traced_at(layout.traced) and has_buildings(neighbours.shapes, rings)
@@ -66,6 +84,7 @@ pub fn settle(
   claim layout.is_like(old layout)
   claim every ring in rings { is_unforced(ring, layout, tolerance) }
   claim are_all_clear(rings, shapes, layout)
+  claim keep_all_gaps(rings, shapes, clearance, layout)
   claim every group in result.left_alone { are_unmoved(group.buildings, rings, layout) }
   claim every group in result.left_alone {
     every building in group.buildings {
@@ -89,6 +108,7 @@ pub fn settle(
 
     // The rules hold for the whole map between any two turns.
     invariant are_all_clear(rings, shapes, layout)
+    invariant keep_all_gaps(rings, shapes, clearance, layout)
     invariant every ring in rings { is_unforced(ring, layout, tolerance) }  // Angles and sizes.
     invariant every i, buildings in groups {
       standings[i].outcome is :nudged(_) or are_unmoved(buildings, rings, layout)
@@ -99,6 +119,7 @@ pub fn settle(
     (outcome, in_the_way) =
       square_group(edit layout, groups[turn], rings, edit neighbours, tolerance)
     proof turn_keeps_the_rules(groups, rings, turn, shapes, before, layout, tolerance)
+    proof turn_keeps_the_gaps(groups, rings, turn, shapes, clearance, before, layout)
     for building in in_the_way { waiting_for[building].push(turn) }
     if not standings[turn].record(outcome) { continue }
 
@@ -155,6 +176,10 @@ fn square_group(
     every building in buildings { is_unforced(rings[building], layout, tolerance) }
   }
 
+  claim if result.0 is :nudged(_) {
+    every building in buildings { keeps_its_gaps(rings[building], neighbours.shapes, layout) }
+  }
+
   claim moves_only(buildings, rings, old layout.now, layout.now)
 
   for building in buildings {
@@ -189,6 +214,17 @@ fn improve(
   edit layout: Layout,
   edit neighbours: Neighbours,
 ) -> Outcome {
+  proved require is_made_of(group, rings, layout.traced)
+  proved require neighbours.are_traced_at(layout.traced) and neighbours.reach_all_but([], layout)
+
+  claim layout.is_like(old layout) and moves_only_sites(group.sites, old layout.now, layout.now)
+  claim neighbours.are_like(old neighbours) and neighbours.reach_all_but([], layout)
+  claim if result is :nudged(_) {
+    keep_the_rules(rings, neighbours.shapes, layout, group.tolerance)
+  } else {
+    layout.now == old layout.now
+  }
+
   start = outline_at(group.sites, layout.now)
   is_first = start == outline_at(group.sites, layout.traced)
   before = if is_first { none } else { some(group.wobble(layout.now)) }
@@ -204,13 +240,15 @@ fn improve(
   }
 
   for done, site in group.sites {
-    invariant every other in 0..layout.now.size {
+    invariant layout.is_like(old layout) and every other in 0..layout.now.size {
       layout.now[other] == old layout.now[other]
         or any i in done..group.sites.size { group.sites[i] == other }
     }
 
     layout.put_back(site, start[done])
   }
+
+  prove layout.now == old layout.now
 
   :left_alone(reason else :no_room)
 }
@@ -224,7 +262,21 @@ fn nudge_clear(
   edit layout: Layout,
   edit neighbours: Neighbours,
 ) -> Reason? {
+  proved require is_made_of(group, rings, layout.traced)
+  proved require neighbours.are_traced_at(layout.traced) and neighbours.reach_all_but([], layout)
+
+  claim layout.is_like(old layout) and moves_only_sites(group.sites, old layout.now, layout.now)
+  claim neighbours.are_like(old neighbours) and neighbours.reach_all_but([], old layout)
+  claim if result is none {
+    neighbours.reach_all_but([], layout)
+      and keep_the_rules(rings, neighbours.shapes, layout, group.tolerance)
+  }
+
   loop {
+    invariant layout.is_like(old layout)
+      and moves_only_sites(group.sites, old layout.now, layout.now)
+    invariant neighbours.are_like(old neighbours) and neighbours.reach_all_but([], old layout)
+
     group.nudge(edit layout, leeway)
     if leeway.has_no_room(layout) { return :no_room }
 
@@ -235,6 +287,31 @@ fn nudge_clear(
     if not leeway.tighten(rings, too_close, neighbours, layout) {
       return if obstacle is some(feature) { :would_cross(feature) } else { :no_room }
     }
+  }
+}
+
+spec fn is_made_of(group: Group, rings: [Ring], traced: [Point]) -> Bool {
+  group.rings() == rings and group.knows_odd_angles(traced) and every site in group.sites {
+    any ring in rings { ring.has(site) }
+  }
+}
+
+spec fn keep_the_rules(
+  rings: [Ring],
+  shapes: [Shape],
+  layout: Layout,
+  tolerance: Tolerance,
+) -> Bool {
+  every ring in rings {
+    is_unforced(ring, layout, tolerance)
+      and keeps_its_gaps(ring, shapes, layout)
+      and every shape in shapes { is_clear(motion(ring, layout), motion(shape.ring, layout)) }
+  }
+}
+
+spec fn moves_only_sites(sites: [Size], before: [Point], after: [Point]) -> Bool {
+  after.size == before.size and every site in 0..before.size {
+    after[site] == before[site] or any own in sites { own == site }
   }
 }
 

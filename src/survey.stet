@@ -71,10 +71,42 @@ fn check_points(points: [Size], point_count: Size, feature: Feature?) fails Unkn
   }
 }
 
+pub spec fn Features.has_its_paths(self) -> Bool {
+  every given in @widths { given.path < @paths.size }
+}
+
+// Says that a path asks for at least this gap, which is half of a width, rounded up.
+pub spec fn Features.asks_for(self, gap: Int, path: Int, clearance: Int) -> Bool {
+  if any given in @widths { given.path == path } {
+    any given in @widths { given.path == path and 2 * gap <= given.width + 1 }
+  } else {
+    2 * gap <= clearance + 1
+  }
+}
+
 // Returns the gap that each path wants, which is half of its width or else of the clearance.
 pub fn Features.gaps_for_paths(self, clearance: Width) -> List<Width> fails UnknownPath {
+  claim succeeds == @has_its_paths()
+  claim if succeeds {
+    result.size == @paths.size and every path, wanted in result {
+      every gap: Width { @asks_for(gap, path, clearance) == (gap <= wanted) }
+    }
+  }
+
   var widest = List<Width?>.filled(@paths.size, none)
-  for PathWidth { path, width } in @widths {
+  for done, PathWidth { path, width } in @widths {
+    invariant widest.size == @paths.size and every i in 0..done {
+      @widths[i].path < @paths.size
+        and widest[@widths[i].path] is some(most)
+        and @widths[i].width <= most
+    }
+
+    invariant every index, found in widest {
+      if found is some(most) {
+        any i in 0..done { @widths[i].path == index and @widths[i].width == most }
+      }
+    }
+
     if path >= @paths.size { fail UnknownPath { path } }
     widest[path] = max(width, widest[path] else 0)
   }

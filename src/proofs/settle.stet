@@ -110,3 +110,52 @@ proof fn all_stay_clear(
     }
   }
 }
+
+// The same goes for two shapes' gap.
+proof fn turn_keeps_the_gaps(
+  groups: [List<Size>],
+  rings: [Ring],
+  turn: Int,
+  shapes: [Shape],
+  clearance: Int,
+  before: Layout,
+  after: Layout,
+) {
+  require is_grouping(groups, rings), 0 <= turn < groups.size, has_buildings(shapes, rings)
+  require every shape in shapes { shape.feature is :path(_) or shape.wanted == clearance }
+  require after.is_like(before), moves_only(groups[turn], rings, before.now, after.now)
+  require keep_all_gaps(rings, shapes, clearance, before)
+  require after.now == before.now
+    or every building in groups[turn] { keeps_its_gaps(rings[building], shapes, after) }
+
+  claim keep_all_gaps(rings, shapes, clearance, after)
+
+  if after.now != before.now {
+    prove every building, ring in rings {
+      (any member in groups[turn] { member == building })
+        or places(ring, after.now) == places(ring, before.now)
+    } by {
+      other_buildings_stay(groups, rings, turn, building, before.now, after.now)
+    }
+
+    prove every member in groups[turn] {
+      every ring in rings {
+        keeps_gap(motion(rings[member], after), motion(ring, after), clearance)
+      }
+    }
+
+    prove every member in groups[turn] {
+      every ring in rings {
+        keeps_gap(motion(ring, after), motion(rings[member], after), clearance)
+      }
+    } by {
+      gap_is_mutual(motion(rings[member], after), motion(ring, after), clearance)
+    }
+
+    prove every shape in shapes {
+      if after.holds(shape.ring) {
+        places(shape.ring, after.now) == places(shape.ring, before.now)
+      }
+    }
+  }
+}
