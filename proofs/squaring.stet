@@ -525,7 +525,6 @@ proof fn gaps_are_kept(
       }
     }
   } by {
-    rings_stand_for_outlines(features, site_of, rings, layout, moves)
     if gap <= path_gaps[index] {
       ring_keeps_gap_from_path(rings[i], path, shapes, site_of, layout, path_gaps[index], gap)
     }
@@ -596,5 +595,4 @@ proof fn ring_keeps_gap_from_side(
   claim keeps_gap(motion(ring, layout), fixed_at(ends, layout.traced), gap)
 
   prove motion(sites, layout) == fixed_at(ends, layout.traced)
-  prove keeps_gap(motion(ring, layout), motion(sites, layout), wanted)
 }

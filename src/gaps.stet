@@ -4,9 +4,9 @@
 part proofs/gaps
 
 import ./contact {
-  advance, area, boxes_are_within, contact, contact_is_mutual, distance_squared, expand_gap,
-  gap_squared, meet_at, meeting_place, mix, mix_is_between, nearest_place, overlap, parabola,
-  sides_that_are_not_apart_meet, sides_that_meet_are_not_apart, slant, lines_meet,
+  advance, area, boxes_are_within, contact, distance_squared, expand_gap, gap_squared, meet_at,
+  meeting_place, mix, nearest_place, overlap, parabola, sides_that_are_not_apart_meet,
+  sides_that_meet_are_not_apart, slant, lines_meet,
 }
 import ./geometry { Point, Side, max_coordinate, side_at, sides_of }
 
@@ -47,8 +47,6 @@ pub proof fn closer_is_mutual(a: [Point], b: [Point], gap: Int) {
       sides_are_closer(side_at(a, i), side_at(b, j), gap)
         == sides_are_closer(side_at(b, j), side_at(a, i), gap)
     }
-  } by {
-    contact_is_mutual(side_at(a, i), side_at(b, j))
   }
 }
 

@@ -361,10 +361,6 @@ pub fn Neighbours.too_close(self, moved: [Ring], layout: Layout) -> List<Size> {
   if not @wants_gaps { return found }
 
   for at, ring in moved {
-    invariant if found.is_empty() {
-      every done in 0..at { keeps_its_gaps(moved[done], @shapes, layout) }
-    }
-
     if @narrows_a_gap(ring, layout) { found.push(at) }
   }
 
@@ -401,10 +397,6 @@ fn Shape.is_too_close_to(self, building: Ring, layout: Layout) -> Bool {
   claim result == not keeps_gap(motion(building, layout), motion(@ring, layout), @wanted)
 
   gap = gap_between(outline_at(building, layout.now), outline_at(@ring, layout.now), @wanted)
-  prove if gap < @wanted {
-    are_closer(places(building, layout.now), places(@ring, layout.now), gap + 1)
-  }
-
   gap < @wanted and gap < @least_gap(building, layout.traced)
 }
 
@@ -651,6 +643,6 @@ pub proof fn gap_is_mutual(a: Motion, b: Motion, wanted: Int) {
     if are_closer(b.now, a.now, gap) { are_closer(b.traced, a.traced, gap) }
   } by {
     closer_is_mutual(a.now, b.now, gap)
-    closer_is_mutual(a.traced, b.traced, gap)
+    closer_is_mutual(a.traced, b.traced, gap)  // It's mutual as traced too.
   }
 }

@@ -94,7 +94,7 @@ proof fn zero_is_strictly_between(from: Int, to: Int, part: Int, whole: Int) {
   claim min(from, to) < 0 < max(from, to)
 }
 
-pub proof fn mix_is_between(from: Int, to: Int, part: Int, whole: Int) {
+proof fn mix_is_between(from: Int, to: Int, part: Int, whole: Int) {
   require 0 <= part <= whole
 
   claim whole * min(from, to) <= mix(from, to, part, whole) <= whole * max(from, to)

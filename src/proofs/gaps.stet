@@ -33,7 +33,6 @@ proof fn close_place_is_found(side: Side, point: Point, gap: Int, part: Int, who
 
   claim is_closer(side, point, gap)
 
-  expand_gap(side, point, part, whole)
   (length, start) = (distance_squared(side.from, side.to), distance_squared(side.from, point))
   parabola_is_below(length, advance(side, point), start, gap * gap, part, whole)
 }
@@ -87,18 +86,12 @@ proof fn close_places_have_close_spans(
   require -(gap * whole) < mix(a_from, a_to, s, whole) - mix(b_from, b_to, t, whole) < gap * whole
 
   claim min(a_from, a_to) < max(b_from, b_to) + gap and min(b_from, b_to) < max(a_from, a_to) + gap
-
-  mix_is_between(a_from, a_to, s, whole)
-  mix_is_between(b_from, b_to, t, whole)
 }
 
 proof fn close_square_fits(n: i128, gap: Width, length: i128) {
   require 0 <= length <= 8 * max_coordinate * max_coordinate
 
   claim if n * n < gap * gap * length { n.checked_mul(n) is not none }
-
-  prove gap * gap <= 400_000_000
-  prove gap * gap * length <= 400_000_000 * length
 }
 
 proof fn close_end_has_a_place(a: Side, b: Side, end: Point, gap: Int) {
@@ -109,7 +102,6 @@ proof fn close_end_has_a_place(a: Side, b: Side, end: Point, gap: Int) {
   claim if is_closer(a, end, gap) and end == b.to { are_closer_at(a, b, gap, part, whole, whole) }
 
   close_point_has_a_place(a, end, gap)
-  ends_are_places(a, b, gap, part, whole)
 }
 
 proof fn ends_are_places(a: Side, b: Side, gap: Int, part: Int, whole: Int) {
@@ -243,11 +235,6 @@ proof fn blend_is_inside(near: Places, far: Places, end: Int) {
   claim every other in 0..4 {
     if far.inside(other) >= 0 { blended.inside(other) >= 0 }
   }
-
-  prove every other in 0..4 {
-    blended.inside(other)
-      == -far.inside(end) * near.inside(other) + near.inside(end) * far.inside(other)
-  }
 }
 
 proof fn blend_is_no_farther(
@@ -299,7 +286,6 @@ proof fn scaled_offset_is_short(
 
   prove scale * scale * (x * x + y * y) < scale * scale * (gap * gap * whole * whole)
   prove (scale * whole) * (scale * whole) <= far_whole * far_whole
-  prove gap * gap * ((scale * whole) * (scale * whole)) <= gap * gap * (far_whole * far_whole)
 }
 
 proof fn close_places_at_an_end_are_found(a: Side, b: Side, gap: Int, at: Places) {
@@ -307,9 +293,10 @@ proof fn close_places_at_an_end_are_found(a: Side, b: Side, gap: Int, at: Places
 
   claim sides_are_closer(a, b, gap)
 
-  closer_is_mutual_at(a, b, gap, at.s, at.t, at.whole)
   ends_are_places(a, b, gap, at.s, at.whole)
   ends_are_places(b, a, gap, at.t, at.whole)
+
+  // Whichever of the four ends it is, that end is close to the other side.
   if at.t == 0 {
     close_place_is_found(a, b.from, gap, at.s, at.whole)
   } else if at.t == at.whole {

@@ -140,12 +140,6 @@ proof fn turn_keeps_the_gaps(
 
     prove every member in groups[turn] {
       every ring in rings {
-        keeps_gap(motion(rings[member], after), motion(ring, after), clearance)
-      }
-    }
-
-    prove every member in groups[turn] {
-      every ring in rings {
         keeps_gap(motion(ring, after), motion(rings[member], after), clearance)
       }
     } by {
