@@ -19,8 +19,8 @@
 - An editor that rounds the answer to a grid coarser than a millimetre can undo the guarantees by as much as it rounds.
 - A group is made as square as the limit, its pins, rule 7 and rule 9 allow. It isn't left alone for needing more, and its buildings that still wobble are listed in `partly_squared`.
 - A point that a path shares with a building counts as pinned.
-- A group that would come too close to something, or cross something that it has a gap to keep from, gives way by no more than its gaps call for. Nothing moves just to widen a gap.
-- A gap that ends up over 2 mm but under what's wanted is listed, whether or not anything there moved.
+- A group that would come too close to something, or cross something that it has a gap to keep from, gives way by no more than its gaps call for, and a millimetre or two for rounding. If no corner could then move by more than a millimetre each way, it has no room.
+- Where a gap keeps a group from being square, the houses at the tight spot keep the wobble so that the others needn't, unless that would leave the group wobblier than it was traced.
 - Half of an odd clearance is rounded up, as half of a width is. A path with a width of 0 wants no gap, whatever the clearance.
 - Where no gap is wanted, a wall may end up a millimetre from a path or a neighbour.
 - Three or more gentle corners in a row (under 40° each) are a curve if their sides' headings differ by more than twice the tolerance. So is a whole outline that never turns by 60°. A curve's corners stay put, and attached houses are squared to them. So does the corner at each end of it, unless that was meant to be square, and then the curve's last angle may give a little.
@@ -36,4 +36,4 @@
 - A path with only one point can touch a wall. A pin that's in no outline or path can't.
 - A crossing that was traced doesn't stop a group, as long as it stays between the same two sides or goes away.
 - A wall that lies exactly along another wall or a path stays put however short the overlap is, unless they have the same two ends. That goes for two walls of one building too, but the 2 mm that README.md allows doesn't.
-- Groups take turns in the editor's order, and each has to clear the others where they then are. So the first may use up an alley's spare width. One that's blocked, or that gave way, tries again if a building in its way is squared. Two that block each other, with no gap to keep, are both left alone.
+- Groups take turns in the editor's order, and each has to clear the others where they then are. So the first may use up an alley's spare width. One that's blocked, or that gave way, tries again if a building in its way is squared, and keeps its first answer if that was squarer. Two that block each other, with no gap to keep, are both left alone.

@@ -1,6 +1,6 @@
 # squaring
 
-Nudges the corners of hand-traced buildings toward right angles and straight walls. Attached houses are solved together, and round huts, cut corners and slanted wings keep their shapes. It's a library in Stet, for a map editor in Rust.
+Nudges the corners of hand-traced buildings toward right angles and straight walls. Attached houses are solved together, and round huts, cut corners and slanted wings keep their shapes. Alleys and footpaths can be kept as wide as they were traced. It's a library in Stet, for a map editor in Rust.
 
 ## Using it
 Build the crate, and add `stet_squaring = { path = "dist/rust" }` to your dependencies.
@@ -36,14 +36,15 @@ assert_eq!(report.moves.len(), 5);
 |-|-|-|
 | `limit` | 500 | The farthest that a point may move in one call, in millimetres |
 | `tolerance` | 10 | How many degrees from square or straight is still a wobble. At least 1, and under 30 |
+| `clearance` | 0 | The gap that's wanted between buildings, in millimetres. At most 20,000 |
 
 | A group is left alone with | If |
 |-|-|
 | `WouldCross(feature)` | squaring it would make it cross, meet or cover that building or path |
 | `BrokenOutline(building)` | that building crosses itself, or has fewer than three corners |
-| `NoRoom` | no wall could be squared, given its pins, shared walls, touches, curves, odd angles and the limit |
+| `NoRoom` | no wall could be squared, given its pins, shared walls, touches, curves, odd angles, gaps and the limit |
 
-An option that's out of range, an index over 2^56 or a coordinate more than 100,000 km from the origin is rejected as an invalid argument.
+A call fails with `UnknownPoint` if an index is past the end of the point array, or else with `UnknownPath` if a width is for a path that doesn't exist. An option or a width that's out of range, an index over 2^56 or a coordinate more than 100,000 km from the origin is rejected as an invalid argument.
 
 To square only some buildings, pass the others too and pin their points, so that they still count as obstacles. NOTES.md has the finer rules.
 
@@ -59,8 +60,24 @@ The point that touches stays where it is, and so do both ends of what it touches
 
 Crossings are still judged exactly. One that was traced more than 2 mm deep isn't a touch, and may get deeper with nothing listed.
 
+## Alleys and footpaths
+A **gap** is the shortest distance between two buildings' outlines, or between an outline and one side of a path, or a path's only point. It's rounded down to a whole millimetre. Buildings want the `clearance` between them, even within one group. A path wants half of its width, rounded up, or half of the clearance if it has none. Give it one by adding `PathWidth { path, width }` to `widths`, from 0 to 20,000 mm. If a path has several, the largest counts.
+
+After squaring, **every gap is at least what's wanted or what was traced, whichever is less.** Things that meet or cross as traced have a gap of 0, so nothing more is kept between them. That includes attached houses.
+
+A group that would come too close gives way: it's squared a little farther off, smaller or turned. Where it can't be both square and clear, the gap wins, and the houses that still wobble are in `partly_squared`. Nothing moves just to widen a gap.
+
+`narrow_gaps` lists the gaps that end up over 2 mm but under what's wanted, whether or not anything there moved. Each has the `building`, the `other` building or path, and the `gap` after the moves. Two buildings are listed under the lower index, and a building and a path once, with the least such gap. They're in order of `building`, with other buildings before paths.
+
+Here's a tight made-up settlement of 108,538 buildings, whose clicks miss by up to 200 mm each way. "Square" counts every building that isn't listed, so it includes the round huts.
+
+| Clearance | Square | Partly squared | Left alone |
+|-|-:|-:|-:|
+| 0 | 107,152 | 643 | 743 |
+| 600 | 107,745 | 793 | 0 |
+
 ## The demo
-hosts/rust is a small editor with undo. Once the crate is built, this squares a made-up settlement and draws it before and after. Red buildings were left alone, yellow ones partly squared, and blue dots are pins.
+hosts/rust is a small editor with undo. Once the crate is built, this squares a made-up settlement with a clearance of 600, and draws it before and after. Red buildings were left alone, yellow ones partly squared, blue dots are pins, and red rings mark the narrow gaps.
 ```sh
 cargo run --release --manifest-path hosts/rust/Cargo.toml > dist/demo.svg
 ```
@@ -74,24 +91,29 @@ For every call of `square` that returns:
 - Any other wall that lies along a wall or a path keeps both of its ends where they are. The test of 2 mm and 10 mm under "Shared walls" gives exactly the answer that's described there, at any angle and any size.
 - A point that touches a wall or a path stays where it is, and so do both ends of what it touches. A corner that was within 2 mm of another building's wall or of a path's side still is, and so is a path's point that was within 2 mm of a wall.
 - A group that's listed as left alone keeps its exact coordinates, and no building that's attached to it is missing from the list.
-- It fails with `UnknownPoint` exactly when an index is past the end of the point array.
+- It fails with `UnknownPoint` exactly when an index is past the end of the point array, and otherwise it fails exactly when a width is for a path that doesn't exist.
 
 ## What's checked on every call
-These three rules hold because the library tests its own answer, and backs off if it fails. It's proved that the moves which `square` returns always pass, for every building on the map. Angles and areas are measured in floating point, and measuring them is only tested.
+These four rules hold because the library tests its own answer, and backs off if it fails. It's proved that the moves which `square` returns always pass, for every building on the map. Angles and areas are measured in floating point, and measuring them is only tested.
 - **Odd angles.** An angle that's more than the tolerance from square or straight changes by at most half the tolerance. That can bring it within the tolerance, and then a second call squares it.
 - **Size.** A building's area changes by at most a quarter.
 - **Crossings.** No wall newly meets, runs along or crosses a wall or a path, and two that only met at an end of one don't come to overlap or cross. That includes the walls of one building. It's proved that the search misses no neighbour, wherever that has moved to, and that the test of how two sides meet is exact. Nor does a wall or a path newly end up inside a building, but telling what's inside an outline is only tested. A crossing that was traced more than 2 mm deep can get deeper.
+- **Gaps.** Every gap is at least what's wanted or what was traced, whichever is less. It's proved that the search misses no neighbour, that each path gets the gap that its widths or the clearance ask for, and that a gap is exactly the shortest distance between two outlines, rounded down, at any angle and any size.
 
 ## What's only tested
 The rules above would also hold if nothing ever moved. So it's only tested:
 - That corners come out square, and that curves are recognized and keep their shapes.
 - That a bent row of houses keeps nearly all of its area.
 - That a building that wasn't squared is listed, and with the right reason.
-- That a group has only attached buildings, and that one that's blocked gets another turn.
+- That a group gives way and isn't refused, that it gives no more than its gaps call for, and that one tight spot doesn't spoil a row.
+- That `narrow_gaps` has just the narrow gaps, in order.
+- That a group has only attached buildings, and that one that's blocked or gave way gets another turn.
 - That no wall or corner is held without cause, and that a touch gives the same report as pins would.
 - That a call always ends, and doesn't panic.
 
-The rules are also compared with a slow model in Rust, on 750 made-up settlements, 3,000 crowded or pinned blocks, 1,400 bent rows and curves, and 160,000 random scribbles. In 300 of the settlements, walls, corners and paths are snapped to each other at every angle. No real tracing has been tried.
+The rules are also compared with a slow model in Rust, on 1,150 made-up settlements, 3,600 crowded or pinned blocks, 2,000 bent rows and curves, and 220,000 random scribbles. Of each kind, 400, 600, 600 and 60,000 are for trying clearances. In 300 of the settlements, walls, corners and paths are snapped to each other at every angle. No real tracing has been tried.
 
 ## Speed
 On one core, a settlement of 100,000 buildings takes about 6 s, and 10,000 houses in one attached group take 0.8 s. If that group has odd corners all over, it's solved many times, and takes 25 s. Comparing two outlines takes time in proportion to the product of their corner counts, which comes to 0.05 s for a building with 2,000.
+
+A clearance of 600 makes a tight settlement take about two and a half times as long, or 12 s for 100,000 buildings. A clearance of several houses' widths is far slower, since each building then has a gap to keep on every side. At 20,000, a settlement of 3,300 takes 40 s, and most of it can only be partly squared.
