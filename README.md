@@ -111,7 +111,7 @@ The rules above would also hold if nothing ever moved. So it's only tested:
 - That no wall or corner is held without cause, and that a touch gives the same report as pins would.
 - That a call always ends, and doesn't panic.
 
-The rules are also compared with a slow model in Rust, on 1,150 made-up settlements, 3,600 crowded or pinned blocks, 2,000 bent rows and curves, and 220,000 random scribbles. Of each kind, 400, 600, 600 and 60,000 are for trying clearances. In 300 of the settlements, walls, corners and paths are snapped to each other at every angle. No real tracing has been tried.
+The rules are also compared with a slow model in Rust, on 1,150 made-up settlements, 3,600 crowded or pinned blocks, 2,000 bent rows and curves, and 220,000 random scribbles. Over 60,000 of those maps have a clearance or widths. In 300 of the settlements, walls, corners and paths are snapped to each other at every angle. No real tracing has been tried.
 
 ## Speed
 On one core, a settlement of 100,000 buildings takes about 6 s, and 10,000 houses in one attached group take 0.8 s. If that group has odd corners all over, it's solved many times, and takes 25 s. Comparing two outlines takes time in proportion to the product of their corner counts, which comes to 0.05 s for a building with 2,000.

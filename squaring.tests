@@ -543,3 +543,18 @@ test "one tight spot doesn't cost a row its squaring" {
   expect report.narrow_gaps.map(narrow => narrow.building) == [2, 3]
   expect report.narrow_gaps.all(narrow => narrow.gap >= 99)
 }
+
+test "two buildings in one group keep their gap, and share the giving way" {
+  // A triangular yard joins the house to the shed.
+  points = by_a_shed(6350) + points_at([(12_000, 6000)])
+  features = Features { buildings: unjoined.buildings + [[2, 6, 8]] }
+  expect gap_beside(square(points, features).applied_to(points), features) < 290
+
+  report = square(points, features, roomy)
+  now = report.applied_to(points)
+  gap = gap_beside(now, features)
+  expect 298 <= gap <= 318 and now[7].x > points[7].x
+  expect unjoined.buildings.all(house => is_square(house, now))
+  narrow = NarrowGap { building: 0, other: :building(1), gap }
+  expect report == Report { ..nothing_to_do, moves: report.moves, narrow_gaps: [narrow] }
+}
