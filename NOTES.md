@@ -1,8 +1,8 @@
 # Notes
 
 ## Open questions about the spec
-- **Should buildings that already meet keep the rest of their alley?** Their gap is 0, so as the ticket defines it, nothing is kept between them. The same goes for a building and a side of a path that it meets. A group that would cross such a neighbour doesn't give way, and is left alone as before.
-- **Should a path that was traced off the middle of its lane keep the lane's whole width?** Each hand is judged by itself. With a width of 800, a lane that has walls 100 and 900 from the path may end up with them 100 and 400 from it. Only the clearance between the two buildings stops that.
+- **Should a broken outline that isn't selected stop the selected houses in its group?** It's taken not to, since the selected buildings are to be squared and it can't move. It's only an obstacle, and isn't reported.
+- **Should selected houses that are joined only through unselected ones be separate groups?** They're taken to be one, since a selection doesn't change what's attached. So if one is broken or would cross something, all are left alone, and the entry has the whole group, with its unselected buildings.
 
 ## Rules that must always hold
 1. No point moves farther than the limit.
@@ -10,14 +10,15 @@
 3. A wall that two houses share, or that a path runs along, stays shared, whichever way the map is turned.
 4. An angle that's far from square is never forced.
 5. Squaring never makes a building cross a building or a path.
-6. A group that's left alone keeps its exact coordinates, and is listed.
+6. A group that's left alone keeps its exact coordinates, and is listed if it has a selected building.
 7. No building's area changes by more than a quarter.
 8. A corner or a path that's snapped to a wall, and a corner that's snapped to a path, is still on it after squaring, whichever way the map is turned. A building's own walls don't count.
 9. Squaring never narrows an alley or a footpath to less than was asked for, and one that was already narrower gets no narrower, whichever way the map is turned. That is, every gap ends up at least what's wanted or what was traced, whichever is less.
+10. A building that isn't selected keeps its exact coordinates, even at a corner that it shares with one that is.
 
 ## Other rules
 - An editor that rounds the answer to a grid coarser than a millimetre can undo the guarantees by as much as it rounds.
-- A group is made as square as the limit, its pins, rule 7 and rule 9 allow. It isn't left alone for needing more, and its buildings that still wobble are listed in `partly_squared`.
+- A group is made as square as the limit, its pins and rules 7, 9 and 10 allow. It isn't left alone for needing more, and its selected buildings that still wobble are listed in `partly_squared`.
 - A point that a path shares with a building counts as pinned.
 - A group that would come too close to something, or cross something that it has a gap to keep from, gives way by no more than its gaps call for, and a millimetre or two for rounding. If no corner could then move by more than a millimetre each way, it has no room.
 - Where a gap keeps a group from being square, the houses at the tight spot keep the wobble so that the others needn't, unless that would leave the group wobblier than it was traced.
@@ -25,7 +26,7 @@
 - Where no gap is wanted, a wall may end up a millimetre from a path or a neighbour.
 - Three or more gentle corners in a row (under 40° each) are a curve if their sides' headings differ by more than twice the tolerance. So is a whole outline that never turns by 60°. A curve's corners stay put, and attached houses are squared to them. So does the corner at each end of it, unless that was meant to be square, and then the curve's last angle may give a little.
 - Buildings are attached if they have a corner at the same place, even under two indexes. Such corners move together, and a pin or a path on one holds them all.
-- A group with no corner more than about 0.1° from what was meant is neither moved nor listed.
+- A group whose selected buildings have no corner more than about 0.1° from what was meant is neither moved nor listed.
 - An outline that passes through itself at a corner, or goes around twice, crosses itself. One that only touches itself, or goes in around a courtyard and out again, doesn't.
 - A point that's in no outline never moves.
 - No angle changes by more than half the tolerance, unless it's moving toward the square or straight that was meant, and no wobble grows past the tolerance. Where either would happen, a wall at that corner isn't squared, and the rest of the group is.

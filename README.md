@@ -63,7 +63,9 @@ Crossings are still judged exactly. One that was traced more than 2 mm deep isn'
 ## Alleys and footpaths
 A **gap** is the shortest distance between two buildings' outlines, or between an outline and one side of a path, or a path's only point. It's rounded down to a whole millimetre. Buildings want the `clearance` between them, even within one group. A path wants half of its width, rounded up, or half of the clearance if it has none. Give it one by adding `PathWidth { path, width }` to `widths`, from 0 to 20,000 mm. If a path has several, the largest counts.
 
-After squaring, **every gap is at least what's wanted or what was traced, whichever is less.** Things that meet or cross as traced have a gap of 0, so nothing more is kept between them. That includes attached houses.
+After squaring, **every gap is at least what's wanted or what was traced, whichever is less.** That has two limits:
+- **Things that already meet keep no gap.** If they meet or cross as traced, their gap is 0, so the rest of their alley isn't kept. That includes attached houses, and a building and a side of a path that it meets.
+- **Each hand of a path is judged by itself.** So a lane whose path was traced off its middle can end up narrower than its width. With a width of 800, walls that are 100 and 900 from the path may end up 100 and 400 from it. Only the clearance between the two buildings stops that.
 
 A group that would come too close gives way: it's squared a little farther off, smaller or turned. Where it can't be both square and clear, the gap wins, and the houses that still wobble are in `partly_squared`. Nothing moves just to widen a gap.
 
