@@ -4,7 +4,8 @@ import ./shapes { all_of, points_at, round_hut }
 fn nudged(points: [Point], rings: [Ring]) -> List<Point> {
   var layout = Layout.new(points, List.filled(points.size, false), 500)
   group = Group.new(rings, points, 10.0)
-  group.nudge(edit layout, Leeway.new(group.sites, layout))
+  buildings: List<Size> = List.filled_by(rings.size, i => i)
+  group.nudge(edit layout, Leeway.new(buildings, group.sites, layout))
   layout.now
 }
 

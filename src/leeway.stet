@@ -21,6 +21,8 @@ const pressing = 20.0
 // The lists are by the solver's numbers for a group's sites. `reach` has one more number at the
 // end, with no reach, which stands for every other site.
 pub type Leeway {
+  // The buildings that are being squared together, by the editor's numbers.
+  buildings: Set<Size>,
   sites: List<Size>,
   // Where the sites were before this turn, which was clear of everything.
   start: List<Point>,
@@ -32,16 +34,21 @@ pub type Leeway {
   pub readonly yielding: Set<Size> = Set(),
   // The shifts that the solver begins from. They're those of `start` once there are fences.
   pub readonly shifts: List<Vector> = [],
-  // The other groups' buildings that there are fences against.
+  // The other buildings that there are fences against.
   pub readonly in_the_way: Set<Size> = Set(),
   // The fences are enough so long as no point moves farther than this from its start.
   sway: F64 = 0.0,
 }
 
 // Returns a leeway with no fences, for a group that's about to be nudged.
-pub fn Leeway.new(sites: [Size], layout: Layout) -> Leeway {
+pub fn Leeway.new(buildings: [Size], sites: [Size], layout: Layout) -> Leeway {
   reach = sites.map(site => F64(layout.reach(site)))
-  Leeway { sites, start: outline_at(sites, layout.now), reach: reach + [0.0] }
+  Leeway {
+    buildings: Set.of(buildings),
+    sites,
+    start: outline_at(sites, layout.now),
+    reach: reach + [0.0],
+  }
 }
 
 // Returns whether a nudge came to nothing. The room that a fence leaves for rounding can push a
@@ -136,8 +143,8 @@ fn Leeway.put_up_fences(
       count = @fences.size
       @fence_off(own, others, gap)
 
-      // Another of the group's buildings does the rest for itself.
-      if numbers.has(shape.ring[0]) and shape.feature is :building(_) { continue }
+      // Another building that's being squared does the rest for itself.
+      if shape.feature is :building(other) and @buildings.has(other) { continue }
 
       @fence_off(others, own, gap)
       if @fences.size > count and shape.feature is :building(other) { _ = @in_the_way.add(other) }

@@ -193,7 +193,7 @@ fn square_group(
   group = Group.new(own_rings, layout.traced, tolerance)
   if group.wobble(layout.traced).rings.is_empty() { return (:already_square, []) }
 
-  var leeway = Leeway.new(group.sites, layout)
+  var leeway = Leeway.new(buildings, group.sites, layout)
   var outcome = improve(group, own_rings, edit leeway, edit layout, edit neighbours)
   if not leeway.yielding.is_empty() {
     confined = improve(group, own_rings, edit leeway, edit layout, edit neighbours)
