@@ -18,6 +18,7 @@ let features = Features {
     paths: vec![],
     pinned: vec![0],
     widths: vec![],
+    selection: None,
 };
 
 let report = square(&points, &features, &Options::default()).expect("the indexes are good");

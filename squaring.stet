@@ -14,8 +14,8 @@ import ./src/neighbours {
 }
 import ./src/settle { LeftAlone, are_all_clear, keep_all_gaps, settle }
 import ./src/survey {
-  Features, UnknownPath, UnknownPoint, are_attached, are_sites, places, ring_of, sites_of,
-  without_repeats,
+  Features, UnknownBuilding, UnknownPath, UnknownPoint, are_attached, are_sites, places, ring_of,
+  sites_of, without_repeats,
 }
 
 pub data Options {
@@ -33,19 +33,20 @@ pub data Move { point: Size, from: Point, to: Point }
 pub data Report {
   // The points that move, in order of their indexes. Apply all of them or none.
   moves: List<Move>,
-  // The groups that couldn't be squared, in order of their first buildings.
+  // The groups whose selected buildings couldn't be squared, in order of their first buildings.
   left_alone: List<LeftAlone>,
-  // The buildings in the other groups that still have a wobble, in order. Squaring it would have
-  // broken the limit, moved a pin, forced an odd angle, resized a building or narrowed a gap.
+  // The selected buildings in the other groups that still have a wobble, in order. Squaring it
+  // would have broken the limit, moved a pin or a building that isn't selected, forced an odd
+  // angle, resized a building or narrowed a gap.
   partly_squared: List<Size>,
   // The gaps for the mapper to check, whether or not anything there moved. They're in order of
   // their buildings, with other buildings before paths. A path has just its least such gap.
   narrow_gaps: List<NarrowGap>,
 }
 
-// Works out how to square the buildings. It changes nothing: the editor applies the moves.
+// Works out how to square the selected buildings. It changes nothing: the editor applies the moves.
 export fn square(points: [Point], features: Features, options: Options = Options {}) -> Report
-    fails UnknownPoint | UnknownPath {
+    fails UnknownPoint | UnknownPath | UnknownBuilding {
   claim (fails UnknownPoint) == not features.fit(points.size)
   claim succeeds == (features.fit(points.size) and features.has_its_paths())
 
@@ -200,6 +201,7 @@ export fn square(points: [Point], features: Features, options: Options = Options
 
   features.check(points.size)
   path_gaps = features.gaps_for_paths(options.clearance)
+  is_selected = features.selected_buildings()
   site_of = sites_of(points)
   rings = features.buildings.map(outline => ring_of(outline, site_of))
   paths = features.paths.map(path => path.map(point => site_of[point]))
@@ -207,9 +209,9 @@ export fn square(points: [Point], features: Features, options: Options = Options
   spec shapes = neighbours.shapes
   wall_ends = neighbours.ends_of_unjoined_walls(points)
   touching = neighbours.sites_of_touches(points)
-  is_held = held_sites(features, site_of, wall_ends, touching)
+  is_held = held_sites(features, is_selected, site_of, wall_ends, touching)
   var layout = Layout.new(points, is_held, options.limit)
-  leftovers = settle(edit layout, rings, edit neighbours, options.tolerance)
+  leftovers = settle(edit layout, rings, is_selected, edit neighbours, options.tolerance)
   moves = moves_of(layout, site_of, corners_of(features, points.size))
   proof rings_stand_for_outlines(features, site_of, rings, layout, moves)
   proof unjoined_walls_stay(features, site_of, rings, shapes, wall_ends, layout, moves)
@@ -335,6 +337,7 @@ spec fn share_a_corner(a: [Size], b: [Size], points: [Point]) -> Bool {
 
 fn held_sites(
   features: Features,
+  is_selected: [Bool],
   site_of: [Size],
   wall_ends: [Size],
   touching: [Size],
@@ -356,6 +359,11 @@ fn held_sites(
   for pin in features.pinned { is_held[site_of[pin]] = true }
   for path in features.paths {
     for point in path { is_held[site_of[point]] = true }
+  }
+
+  for building, outline in features.buildings {
+    if is_selected[building] { continue }
+    for point in outline { is_held[site_of[point]] = true }
   }
 
   is_held

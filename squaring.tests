@@ -558,3 +558,129 @@ test "two buildings in one group keep their gap, and share the giving way" {
   narrow = NarrowGap { building: 0, other: :building(1), gap }
   expect report == Report { ..nothing_to_do, moves: report.moves, narrow_gaps: [narrow] }
 }
+
+// Two leaning houses and a bow tie, all well apart.
+const street: List<Point> = leaning
+  + points_at([(20_000, 0), (26_000, 0), (26_400, 4000), (20_000, 4000)])
+  + points_at([(40_000, 0), (44_000, 4000), (44_000, 0), (40_000, 4000)])
+
+const three_apart = Features { buildings: [[0, 1, 2, 3], [4, 5, 6, 7], [8, 9, 10, 11]] }
+const first_squared: List<Point> = points_at([(-29, 43), (6170, -48), (6229, 3957), (30, 4048)])
+
+const second_squared: List<Point> =
+  points_at([(19_971, 43), (26_170, -48), (26_229, 3957), (20_030, 4048)])
+
+const bow_tie = LeftAlone { buildings: [2], reason: :broken_outline(2) }
+
+fn Features.selecting(self, selection: List<Size>) -> Features { Features { ..self, selection } }
+
+// Returns the moves that take the street's points to these places, starting with point `first`.
+fn street_moves(first: Size, ends: [Point]) -> List<Move> {
+  List.filled_by(ends.size, i => Move { point: first + i, from: street[first + i], to: ends[i] })
+}
+
+test "just the selected house is squared, however often it's selected" {
+  expect square(street, three_apart.selecting(each([1], [1, 1])))
+    == Report { ..nothing_to_do, moves: street_moves(4, second_squared) }
+}
+
+test "selecting every building is the same as having no selection" {
+  moves = street_moves(0, first_squared + second_squared)
+  expect square(street, each(three_apart, three_apart.selecting([2, 0, 1])))
+    == Report { ..nothing_to_do, moves, left_alone: [bow_tie] }
+}
+
+test "an empty selection selects nothing" {
+  expect square(street, three_apart.selecting([])) == nothing_to_do
+}
+
+test "a selected bow tie is listed" {
+  expect square(street, three_apart.selecting([2]))
+    == Report { ..nothing_to_do, left_alone: [bow_tie] }
+}
+
+test "a selected house that's partly squared keeps its number" {
+  ends = points_at([(19_954, 88), (26_095, -29), (26_303, 3976), (20_043, 4090)])
+  expect square(street, three_apart.selecting([1]), Options { limit: 100 })
+    == Report { ..nothing_to_do, moves: street_moves(4, ends), partly_squared: [1] }
+}
+
+test "a pinned house is listed only if it's selected" {
+  features = Features { ..three_apart, pinned: [4, 5, 6, 7] }
+  expect square(street, features.selecting([1]))
+    == Report { ..nothing_to_do, left_alone: [LeftAlone { buildings: [1], reason: :no_room }] }
+  expect square(street, features.selecting([0]))
+    == Report { ..nothing_to_do, moves: street_moves(0, first_squared) }
+}
+
+test "the first unknown building is refused, after any unknown point or path" {
+  var features = three_apart.selecting([0, 7, 3])
+  expect square(street, features) fails UnknownBuilding { building: 7 }
+  expect square(street, three_apart.selecting([3])) fails UnknownBuilding { building: 3 }
+
+  features.widths.push(PathWidth { path: 0, width: 800 })
+  expect square(street, features) fails UnknownPath { path: 0 }
+
+  features.buildings[2] = [8, 9, 10, 12]
+  expect square(street, features) fails UnknownPoint { point: 12, .. }
+}
+
+test "a house is squared to the wall of an unselected one, even if each has its own points for it" {
+  points = terrace + [terrace[1], terrace[2]]
+  east: List<Size> = each([1, 4, 5, 2], [6, 4, 5, 7])
+  report = square(points, Features { buildings: [[0, 1, 2, 3], east], selection: [1] })
+  expect report.moved() == [4, 5] and is_square(east, report.applied_to(points))
+  expect report == Report { ..nothing_to_do, moves: report.moves }
+}
+
+test "only the selected house of a group is listed as partly squared" {
+  house: Size = each(0, 1)
+  expect square(terrace, houses.selecting([house]), Options { limit: 30 }).partly_squared == [house]
+}
+
+test "a square house isn't listed for the wobble of an unselected one in its group" {
+  now = square(terrace, houses.selecting([1])).applied_to(terrace)
+  expect not is_square([0, 1, 2, 3], now)
+  expect square(now, houses.selecting([1])) == nothing_to_do
+}
+
+test "a house whose corners are all unselected houses' has no room, and its group is listed whole" {
+  row = Features { buildings: houses_in_a_row(3), selection: [1] }
+  expect square(bent_row(3, 4.0, 3000.0, 3000.0), row) == Report {
+    ..nothing_to_do,
+    left_alone: [LeftAlone { buildings: [0, 1, 2], reason: :no_room }],
+  }
+}
+
+test "a bow tie stops its group only if it's selected" {
+  features = Features { buildings: [[0, 1, 2, 3], [1, 5, 4, 2]] }
+  expect square(terrace, features.selecting([0])) == square(terrace, houses.selecting([0]))
+  expect square(terrace, features.selecting([1])) == square(terrace, features)
+}
+
+test "a house doesn't cross an unselected one, and gives way to it if there's a gap to keep" {
+  features = unjoined.selecting([0])
+  expect square(by_a_shed(6100), features) == Report {
+    ..nothing_to_do,
+    left_alone: [LeftAlone { buildings: [0], reason: :would_cross(:building(1)) }],
+  }
+
+  expect_gives_way(by_a_shed(6100), features, least: 49, narrow: Feature.building(1))
+}
+
+test "a house gives way to an unselected one in its own group" {
+  // A triangular yard joins the house to the shed, whose outline may begin at their shared corner.
+  points = by_a_shed(6350) + points_at([(12_000, 6000)])
+  shed: List<Size> = each([4, 5, 6, 7], [6, 7, 4, 5])
+  features = Features { buildings: [[0, 1, 2, 3], shed, [2, 6, 8]], selection: [0, 2] }
+  report = square(points, features, roomy)
+  now = report.applied_to(points)
+  expect 298 <= gap_beside(now, features) <= 318 and is_square([0, 1, 2, 3], now)
+  expect now[4..8] == points[4..8]
+}
+
+test "a wall stays on the corner of an unselected house that's snapped to it" {
+  points = cottage + points_at([(5000, 1), (7000, -2100), (5100, -4000), (3000, -2000)])
+  expect square(points, unjoined.selecting([0])).moved() == [2, 3]
+  expect square(points, unjoined.selecting([1])).moved() == [5, 6, 7]
+}

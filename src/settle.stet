@@ -1,4 +1,4 @@
-// Squares each group in turn, and says which ones it had to leave alone.
+// Squares each group's selected buildings in turn, and says which groups it had to leave alone.
 
 part proofs/settle
 
@@ -20,11 +20,11 @@ pub type Reason =
   | would_cross(Feature)
   // This building crosses itself, or has fewer than three corners.
   | broken_outline(Size)
-  // No wall could be squared, given its pins, shared walls, touches, curves, odd angles, gaps and
-  // the limit.
+  // No wall could be squared, given its pins, unselected buildings, shared walls, touches, curves,
+  // odd angles, gaps and the limit.
   | no_room
 
-// A group of attached buildings that kept its exact coordinates.
+// A group of attached buildings that kept its exact coordinates. It has the unselected ones too.
 pub data LeftAlone { buildings: List<Size>, reason: Reason }
 
 pub data Leftovers { left_alone: List<LeftAlone>, partly_squared: List<Size> }
@@ -69,9 +69,12 @@ pub spec fn keep_all_gaps(rings: [Ring], shapes: [Shape], clearance: Int, layout
   }
 }
 
+// A building that isn't selected has its sites held. It's only an obstacle, so its own wobbles and
+// faults don't count.
 pub fn settle(
   edit layout: Layout,
   rings: [Ring],
+  is_selected: [Bool],
   edit neighbours: Neighbours,
   tolerance: Tolerance,
 ) -> Leftovers {
@@ -97,6 +100,7 @@ pub fn settle(
   }
 
   groups = groups_of(rings)
+  selected_in = groups.map(group => group.filter(building => is_selected[building]))
   var standings = List.filled(groups.size, Standing {})
 
   // A building that's in the way may yet be squared out of it. The groups that it blocked, or that
@@ -117,13 +121,13 @@ pub fn settle(
     next += 1
     spec before = layout
     (outcome, in_the_way) =
-      square_group(edit layout, groups[turn], rings, edit neighbours, tolerance)
+      square_group(edit layout, selected_in[turn], rings, edit neighbours, tolerance)
     proof turn_keeps_the_rules(groups, rings, turn, shapes, before, layout, tolerance)
     proof turn_keeps_the_gaps(groups, rings, turn, shapes, clearance, before, layout)
     for building in in_the_way { waiting_for[building].push(turn) }
     if not standings[turn].record(outcome) { continue }
 
-    for building in groups[turn] {
+    for building in selected_in[turn] {
       for other in replace(edit waiting_for[building], []) {
         if not replace(edit standings[other].is_in_line, true) { turns.push(other) }
       }
@@ -134,7 +138,7 @@ pub fn settle(
   for i, buildings in groups {
     match standings[i].outcome {
       :already_square => {}
-      :nudged(wobble) => partly_squared.extend(wobble.rings.map(at => buildings[at]))
+      :nudged(wobble) => partly_squared.extend(wobble.rings.map(at => selected_in[i][at]))
       :left_alone(reason) => left_alone.push(LeftAlone { buildings, reason })
     }
   }

@@ -14,6 +14,9 @@ pub data Features {
   pinned: List<Size> = [],
   // How wide some of the paths' lanes are. If a path has several widths, the largest counts.
   widths: List<PathWidth> = [],
+  // The buildings to square, by their indexes in `buildings`. The others stay as they were traced.
+  // With no selection, every building is squared.
+  selection: List<Size>? = none,
 }
 
 // The width of the lane that a path runs down the middle of. `path` is its index in `paths`.
@@ -43,6 +46,15 @@ pub data UnknownPath { path: Size }
 
 UnknownPath is Shown {
   fn text(self) -> Text { "path {@path} has a width, but isn't in the list of paths" }
+}
+
+// A building that was selected, but is past the end of the list of buildings.
+pub data UnknownBuilding { building: Size }
+
+UnknownBuilding is Shown {
+  fn text(self) -> Text {
+    "building {@building} is selected, but isn't in the list of buildings"
+  }
 }
 
 pub spec fn Features.fit(self, point_count: Int) -> Bool {
@@ -112,6 +124,18 @@ pub fn Features.gaps_for_paths(self, clearance: Width) -> List<Width> fails Unkn
   }
 
   widest.map(width => (width else clearance).ceil_div(2))
+}
+
+// Returns whether each building is to be squared.
+pub fn Features.selected_buildings(self) -> List<Bool> fails UnknownBuilding {
+  selection = @selection else return List.filled(@buildings.size, true)
+  var is_selected = List.filled(@buildings.size, false)
+  for building in selection {
+    if building >= @buildings.size { fail UnknownBuilding { building } }
+    is_selected[building] = true
+  }
+
+  is_selected
 }
 
 // Returns each point's *site*, which is the first point at the same place. The other modules work

@@ -626,7 +626,7 @@ fn scribble(dice: &mut Dice) -> (Vec<Point>, Features, usize) {
         (0..=dice.below(most)).map(|_| list(dice)).collect()
     };
     let (buildings, paths, pinned) = (lists(3, 6), lists(1, 3), lists(1, 2).concat());
-    (points, Features { buildings, paths, pinned, widths: Vec::new() }, cells * cell)
+    (points, Features { paths, pinned, ..Features::with_defaults(buildings) }, cells * cell)
 }
 
 #[test]
