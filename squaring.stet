@@ -39,8 +39,9 @@ pub data Report {
   // would have broken the limit, moved a pin or a building that isn't selected, forced an odd
   // angle, resized a building or narrowed a gap.
   partly_squared: List<Size>,
-  // The gaps for the mapper to check, whether or not anything there moved. They're in order of
-  // their buildings, with other buildings before paths. A path has just its least such gap.
+  // The selected buildings' gaps for the mapper to check, whether or not anything there moved.
+  // They're in order of their buildings, with other buildings before paths. A path has just its
+  // least such gap.
   narrow_gaps: List<NarrowGap>,
 }
 
@@ -223,7 +224,7 @@ export fn square(points: [Point], features: Features, options: Options = Options
     moves,
     left_alone: leftovers.left_alone,
     partly_squared: leftovers.partly_squared,
-    narrow_gaps: neighbours.narrow_gaps(layout),
+    narrow_gaps: neighbours.narrow_gaps(layout, is_selected),
   }
 }
 

@@ -684,3 +684,26 @@ test "a wall stays on the corner of an unselected house that's snapped to it" {
   expect square(points, unjoined.selecting([0])).moved() == [2, 3]
   expect square(points, unjoined.selecting([1])).moved() == [5, 6, 7]
 }
+
+test "a narrow gap is listed if either of its buildings is selected" {
+  sheds =
+    [0, 3400, 6900].flat_map(x => points_at([(x, 0), (x + 3000, 0), (x + 3000, 3000), (x, 3000)]))
+  points = sheds + points_at([(-1000, -200), (11_000, -200)])
+  features = Features { ..three_apart, paths: [[12, 13]] }
+  expect square(points, features.selecting([]), roomy) == nothing_to_do
+  expect square(points, features.selecting([2]), roomy) == Report {
+    ..nothing_to_do,
+    narrow_gaps: [
+      NarrowGap { building: 1, other: :building(2), gap: 500 },
+      NarrowGap { building: 2, other: :path(0), gap: 200 },
+    ],
+  }
+
+  expect square(points, features.selecting([0]), roomy) == Report {
+    ..nothing_to_do,
+    narrow_gaps: [
+      NarrowGap { building: 0, other: :building(1), gap: 400 },
+      NarrowGap { building: 0, other: :path(0), gap: 200 },
+    ],
+  }
+}

@@ -427,8 +427,9 @@ pub fn Neighbours.near(self, outline: [Point], farther: Int = 0) -> List<Size> {
   @tree.meeting(Bounds.around(outline).grown(@farthest + farther))
 }
 
-// Returns the narrow gaps in order of their buildings, and then of the shapes.
-pub fn Neighbours.narrow_gaps(self, layout: Layout) -> List<NarrowGap> {
+// Returns the narrow gaps that have a selected building, in order of their buildings and then of
+// the shapes.
+pub fn Neighbours.narrow_gaps(self, layout: Layout, is_selected: [Bool]) -> List<NarrowGap> {
   var found = List<NarrowGap>()
   if not @wants_gaps { return found }
 
@@ -439,6 +440,9 @@ pub fn Neighbours.narrow_gaps(self, layout: Layout) -> List<NarrowGap> {
       if near <= at { continue }
 
       other = @shapes[near]
+      is_other_selected = other.feature is :building(neighbour) and is_selected[neighbour]
+      if not is_selected[building] and not is_other_selected { continue }
+
       gap = gap_between(outline, outline_at(other.ring, layout.now), other.wanted)
       if gap <= snap_distance or gap == other.wanted { continue }
 
