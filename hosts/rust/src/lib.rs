@@ -23,7 +23,12 @@ impl Editor {
         &self.features
     }
 
-    /// Squares every building, as one step in the undo history.
+    /// Chooses the buildings to square. With `None`, that's all of them.
+    pub fn select(&mut self, selection: Option<Vec<usize>>) {
+        self.features.selection = selection;
+    }
+
+    /// Squares the selected buildings, as one step in the undo history.
     pub fn square(&mut self, options: &Options) -> Result<Report, stet::Error<SquareFailure>> {
         let report = square(&self.points, &self.features, options)?;
         for change in &report.moves {

@@ -1,6 +1,6 @@
 use editor::Editor;
 use stet_squaring::{stet, Feature, Features, LeftAlone, Options, PathWidth, Point, Reason};
-use stet_squaring::{SquareFailure, UnknownPath, UnknownPoint};
+use stet_squaring::{SquareFailure, UnknownBuilding, UnknownPath, UnknownPoint};
 
 fn points(places: &[(i64, i64)]) -> Vec<Point> {
     places.iter().map(|&(x, y)| Point { x, y }).collect()
@@ -90,4 +90,24 @@ fn a_clearance_or_a_width_is_from_0_to_20_000() {
             assert_eq!(rejection, (!is_valid).then_some(stet::ErrorKind::InvalidArgument));
         }
     }
+}
+
+#[test]
+fn an_empty_selection_is_not_the_same_as_none() {
+    let mut editor = Editor::new(house(), one_building());
+    for (selection, moves) in [(Some(vec![0]), 4), (Some(vec![]), 0), (None, 4)] {
+        editor.select(selection);
+        assert_eq!(editor.square(&Options::default()).unwrap().moves.len(), moves);
+        assert_eq!(editor.undo(), moves > 0);
+    }
+}
+
+#[test]
+fn selecting_an_unknown_building_is_a_failure_that_names_it() {
+    let mut editor = Editor::new(house(), one_building());
+    editor.select(Some(vec![0, 7, 3]));
+    let Err(stet::Error::Failed(problem)) = editor.square(&Options::default()) else { panic!() };
+    assert_eq!(problem, SquareFailure::UnknownBuilding(UnknownBuilding { building: 7 }));
+    assert_eq!(problem.to_string(), "building 7 is selected, but isn't in the list of buildings");
+    assert_eq!(editor.points(), house());
 }

@@ -216,6 +216,16 @@ fn still_wobbles(ring: &[usize], traced: &[Point], now: &[Point], tolerance: f64
     })
 }
 
+fn is_selected(building: usize, map: &Features) -> bool {
+    map.selection.as_ref().map_or(true, |selection| selection.contains(&building))
+}
+
+/// Returns the corners of the buildings that aren't selected.
+fn unselected_points(map: &Features) -> Vec<usize> {
+    let others = (0..map.buildings.len()).filter(|&building| !is_selected(building, map));
+    others.flat_map(|building| map.buildings[building].clone()).collect()
+}
+
 /// Checks that the report lists what wasn't squared, and that what it says is so.
 fn check_lists(traced: &[Point], now: &[Point], map: &Features, tolerance: f64, report: &Report) {
     let rings: Vec<_> = map.buildings.iter().map(|outline| corners(outline, traced)).collect();
@@ -225,7 +235,11 @@ fn check_lists(traced: &[Point], now: &[Point], map: &Features, tolerance: f64, 
         let places = place_list(&own, traced);
         assert_eq!(place_list(&own, now), places, "a group that was left alone moved");
 
-        let broken = group.buildings.iter().find(|&&i| is_broken(&rings[i], traced));
+        let selected = || group.buildings.iter().filter(|&&i| is_selected(i, map));
+        let broken = selected().find(|&&i| is_broken(&rings[i], traced));
+        let mut angles = selected().flat_map(|&i| angles(&place_list(&rings[i], traced)));
+        let has_wobble = angles.any(|angle| (0.1..=tolerance + 1e-9).contains(&off_square(angle)));
+        assert!(broken.is_some() || has_wobble, "{group:?} has nothing selected to square");
         match group.reason {
             Reason::BrokenOutline(building) => assert_eq!(broken, Some(&building)),
             _ => assert_eq!(broken, None),
@@ -242,7 +256,8 @@ fn check_lists(traced: &[Point], now: &[Point], map: &Features, tolerance: f64, 
         if report.partly_squared.contains(&index) {
             let angles = angles(&place_list(ring, now));
             assert!(!is_left && angles.into_iter().any(|angle| off_square(angle) > 0.1));
-        } else if !is_left {
+            assert!(is_selected(index, map), "building {index} is listed, but isn't selected");
+        } else if !is_left && is_selected(index, map) {
             let is_fine = !is_broken(ring, traced) && !still_wobbles(ring, traced, now, tolerance);
             assert!(is_fine, "building {index} wasn't squared, and isn't listed");
         }
@@ -296,7 +311,9 @@ fn check_gaps(traced: &[Point], now: &[Point], map: &Features, clearance: i64, r
         let gaps = [traced, now].map(|points| gap(&map.buildings[building], outline, points));
         let [Some(before), Some(gap)] = gaps else { continue };
         assert!(gap >= wanted.min(before), "{building} and {other:?} went from {before} to {gap}");
-        if 2 < gap && gap < wanted {
+        let has_selected = is_selected(building, map)
+            || matches!(other, Feature::Building(index) if is_selected(index, map));
+        if has_selected && 2 < gap && gap < wanted {
             narrow.push(NarrowGap { building, other, gap });
         }
     }
@@ -317,6 +334,9 @@ fn square_by_the_rules(traced: &[Point], map: &Features, options: Options) -> (R
     }
     for &point in map.pinned.iter().chain(map.paths.iter().flatten()) {
         assert_eq!(now[point], traced[point], "a pin or a path moved");
+    }
+    for point in unselected_points(map) {
+        assert_eq!(now[point], traced[point], "a building that isn't selected moved");
     }
 
     for ring in &rings {
@@ -679,6 +699,62 @@ fn shaky_settlements_keep_their_gaps_under_any_options() {
         give_widths(&mut tracer.features, &mut dice, 2000);
         let options = Options { limit, tolerance: dice.between(1.0, 30.0), clearance };
         square_by_the_rules(&tracer.points, &tracer.features, options);
+    }
+}
+
+/// Selects some of the buildings, in any order and with repeats.
+fn select_some(map: &mut Features, dice: &mut Dice) {
+    let count = map.buildings.len();
+    map.selection = Some((0..dice.below(2 * count + 1)).map(|_| dice.below(count)).collect());
+}
+
+#[test]
+fn scribbles_with_a_selection_keep_the_rules() {
+    let mut with_moves = 0;
+    for seed in 0..60_000 {
+        let mut dice = Dice(seed);
+        let (points, mut map, size) = scribble(&mut dice);
+        select_some(&mut map, &mut dice);
+        let limit = dice.below(size) as i64;
+        let clearance = (dice.below(2) * dice.below(size.min(20_000))) as i64;
+        let options = Options { limit, tolerance: dice.between(1.0, 30.0), clearance };
+        with_moves += usize::from(!square_by_the_rules(&points, &map, options).0.moves.is_empty());
+    }
+    assert!(with_moves > 1000, "only {with_moves} maps had a move");
+}
+
+#[test]
+fn settlements_keep_the_rules_with_all_of_their_buildings_selected_or_some() {
+    for seed in 0..600 {
+        let mut dice = Dice(seed);
+        let mut tracer = Tracer::new(seed, dice.between(0.0, 0.4));
+        let kinds = [Tracer::settlement, Tracer::snapped_settlement, Tracer::touching_settlement];
+        kinds[dice.below(3)](&mut tracer, 4);
+        let (traced, mut map) = (tracer.points, tracer.features);
+        let options = Options { clearance: [0, 600, 1500][dice.below(3)], ..Options::default() };
+
+        let with_none = square(&traced, &map, &options).unwrap();
+        map.selection = Some((0..map.buildings.len()).rev().collect());
+        assert_eq!(square(&traced, &map, &options).unwrap(), with_none, "seed {seed}");
+
+        select_some(&mut map, &mut dice);
+        square_by_the_rules(&traced, &map, options);
+    }
+}
+
+/// The rules would also hold if a selected house were never squared.
+#[test]
+fn selected_houses_in_a_crowd_move_as_if_the_others_were_pinned() {
+    for seed in 0..400 {
+        let mut dice = Dice(seed);
+        let mut tracer = Tracer::new(seed, 0.2);
+        tracer.crowd(5, dice.between(4.1, 4.8));
+        let (traced, mut map) = (tracer.points, tracer.features);
+        select_some(&mut map, &mut dice);
+        let options = Options { clearance: [0, 600][dice.below(2)], ..Options::default() };
+        let (report, _) = square_by_the_rules(&traced, &map, options);
+        let with_pins = Features { pinned: unselected_points(&map), selection: None, ..map };
+        assert_eq!(report.moves, square(&traced, &with_pins, &options).unwrap().moves, "{seed}");
     }
 }
 

@@ -40,6 +40,18 @@ fn a_tight_settlement_with_a_clearance_and_without() {
 }
 
 #[test]
+fn five_houses_selected_among_a_hundred_thousand() {
+    let mut tracer = Tracer::new(1, 0.1);
+    tracer.crowd(317, 4.5);
+    tracer.features.selection = Some((50_000..50_005).collect());
+    let (options, start) = (Options { clearance: 600, ..Options::default() }, Instant::now());
+    let report = square(&tracer.points, &tracer.features, &options).unwrap();
+    println!("five selected: {:?}", start.elapsed());
+    assert!(report.moves.iter().map(|change| change.point).eq(200_000..200_020));
+    assert!(report.left_alone.is_empty() && report.partly_squared.is_empty());
+}
+
+#[test]
 fn a_hundred_thousand_houses_that_nearly_all_give_way() {
     let mut tracer = Tracer::new(1, 0.1);
     tracer.crowd(317, 4.5);
