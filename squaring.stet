@@ -49,7 +49,14 @@ pub data Report {
 export fn square(points: [Point], features: Features, options: Options = Options {}) -> Report
     fails UnknownPoint | UnknownPath | UnknownBuilding {
   claim (fails UnknownPoint) == not features.fit(points.size)
-  claim succeeds == (features.fit(points.size) and features.has_its_paths())
+  claim (fails UnknownPath) == (features.fit(points.size) and not features.has_its_paths())
+  claim if features.fit(points.size) and features.has_its_paths() {
+    if features.first_unknown_building() is some(first) {
+      fails UnknownBuilding { building } and building == first
+    } else {
+      succeeds
+    }
+  }
 
   // **The limit.** A move starts where its point is, and no point gets a second one.
   claim if succeeds {
@@ -76,6 +83,31 @@ export fn square(points: [Point], features: Features, options: Options = Options
         and (every path in features.paths {
           every point in path { points[point] != move.from }
         })
+    }
+  }
+
+  // **The selection.** Nothing moves from where a corner of any other building is.
+  claim if succeeds {
+    every building, outline in features.buildings {
+      features.selects(building) or every corner in outline { stays(points[corner], result.moves) }
+    }
+  }
+
+  // Each entry in the report has a selected building.
+  claim if succeeds {
+    every building in result.partly_squared { features.selects(building) }
+  }
+
+  claim if succeeds {
+    every group in result.left_alone {
+      any building in group.buildings { features.selects(building) }
+    }
+  }
+
+  claim if succeeds {
+    every narrow in result.narrow_gaps {
+      features.selects(narrow.building)
+        or (narrow.other is :building(other) and features.selects(other))
     }
   }
 
@@ -343,7 +375,7 @@ fn held_sites(
   wall_ends: [Size],
   touching: [Size],
 ) -> List<Bool> {
-  proved require features.fit(site_of.size)
+  proved require features.fit(site_of.size) and is_selected.size == features.buildings.size
   proved require every site in site_of { site < site_of.size }
 
   claim result.size == site_of.size
@@ -352,6 +384,10 @@ fn held_sites(
   claim every pin in features.pinned { result[site_of[pin]] }
   claim every path in features.paths {
     every point in path { result[site_of[point]] }
+  }
+
+  claim every building, outline in features.buildings {
+    is_selected[building] or every point in outline { result[site_of[point]] }
   }
 
   var is_held = List.filled(site_of.size, false)

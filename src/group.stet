@@ -93,6 +93,8 @@ pub fn Wobble.is_less_than(self, other: Wobble, by: F64 = 0.0) -> Bool {
 }
 
 pub fn Group.wobble(self, points: [Point]) -> Wobble {
+  claim result.rings.size <= @rings().size
+
   var rings = List<Size>(), total = 0.0
   for at, house in @houses {
     errors = house.errors(points)

@@ -430,6 +430,11 @@ pub fn Neighbours.near(self, outline: [Point], farther: Int = 0) -> List<Size> {
 // Returns the narrow gaps that have a selected building, in order of their buildings and then of
 // the shapes.
 pub fn Neighbours.narrow_gaps(self, layout: Layout, is_selected: [Bool]) -> List<NarrowGap> {
+  claim every narrow in result {
+    is_selected.get(narrow.building) == true
+      or (narrow.other is :building(other) and is_selected.get(other) == true)
+  }
+
   var found = List<NarrowGap>()
   if not @wants_gaps { return found }
 

@@ -69,8 +69,12 @@ pub spec fn keep_all_gaps(rings: [Ring], shapes: [Shape], clearance: Int, layout
   }
 }
 
-// A building that isn't selected has its sites held. It's only an obstacle, so its own wobbles and
-// faults don't count.
+pub spec fn holds_unselected(rings: [Ring], is_selected: [Bool], layout: Layout) -> Bool {
+  is_selected.size == rings.size
+    and every building, ring in rings { is_selected[building] or layout.holds(ring) }
+}
+
+// A building that isn't selected is only an obstacle, so its own wobbles and faults don't count.
 pub fn settle(
   edit layout: Layout,
   rings: [Ring],
@@ -83,6 +87,7 @@ pub fn settle(
 
   proved require layout.now == layout.traced
   proved require neighbours.are_traced_at(layout.traced) and has_buildings(neighbours.shapes, rings)
+  proved require holds_unselected(rings, is_selected, layout)
 
   claim layout.is_like(old layout)
   claim every ring in rings { is_unforced(ring, layout, tolerance) }
@@ -97,6 +102,11 @@ pub fn settle(
         }
       }
     }
+  }
+
+  claim every building in result.partly_squared { building < rings.size and is_selected[building] }
+  claim every group in result.left_alone {
+    any building in group.buildings { is_selected[building] }
   }
 
   groups = groups_of(rings)
@@ -118,12 +128,25 @@ pub fn settle(
       standings[i].outcome is :nudged(_) or are_unmoved(buildings, rings, layout)
     }
 
+    invariant every i, standing in standings {
+      if standing.outcome is :left_alone(_) { selected_in[i].size > 0 }
+    }
+
     next += 1
     spec before = layout
     (outcome, in_the_way) =
       square_group(edit layout, selected_in[turn], rings, edit neighbours, tolerance)
-    proof turn_keeps_the_rules(groups, rings, turn, shapes, before, layout, tolerance)
-    proof turn_keeps_the_gaps(groups, rings, turn, shapes, clearance, before, layout)
+    proof turn_moves_only_its_own(
+      groups,
+      rings,
+      turn,
+      is_selected,
+      selected_in[turn],
+      before,
+      layout,
+    )
+    proof turn_keeps_the_rules(selected_in[turn], rings, shapes, before, layout, tolerance)
+    proof turn_keeps_the_gaps(selected_in[turn], rings, shapes, clearance, before, layout)
     for building in in_the_way { waiting_for[building].push(turn) }
     if not standings[turn].record(outcome) { continue }
 
@@ -185,6 +208,7 @@ fn square_group(
   }
 
   claim moves_only(buildings, rings, old layout.now, layout.now)
+  claim if buildings.is_empty() { result.0 is :already_square }
 
   for building in buildings {
     outline = outline_at(rings[building], layout.traced)

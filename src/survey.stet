@@ -126,8 +126,29 @@ pub fn Features.gaps_for_paths(self, clearance: Width) -> List<Width> fails Unkn
   widest.map(width => (width else clearance).ceil_div(2))
 }
 
+pub spec fn Features.selects(self, building: Int) -> Bool {
+  selection = @selection else return true
+  any selected in selection { selected == building }
+}
+
+// Returns the first number in the selection that isn't a building's.
+pub spec fn Features.first_unknown_building(self) -> Size? {
+  (try @selection).first_where(building => building >= @buildings.size)
+}
+
 // Returns whether each building is to be squared.
 pub fn Features.selected_buildings(self) -> List<Bool> fails UnknownBuilding {
+  claim if @first_unknown_building() is some(first) {
+    fails UnknownBuilding { building } and building == first
+  } else {
+    succeeds
+  }
+
+  claim if succeeds {
+    result.size == @buildings.size
+      and every building, is_selected in result { is_selected == @selects(building) }
+  }
+
   selection = @selection else return List.filled(@buildings.size, true)
   var is_selected = List.filled(@buildings.size, false)
   for building in selection {

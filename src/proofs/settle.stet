@@ -2,29 +2,35 @@
 
 part of settle
 
-proof fn turn_keeps_the_rules(
+// Says that every building but these is where it was before.
+spec fn others_stay(group: [Size], rings: [Ring], before: Layout, after: Layout) -> Bool {
+  every building, ring in rings {
+    (any member in group { member == building })
+      or places(ring, after.now) == places(ring, before.now)
+  }
+}
+
+// Other groups have none of the sites that moved, and this group's unselected buildings are held.
+proof fn turn_moves_only_its_own(
   groups: [List<Size>],
   rings: [Ring],
   turn: Int,
-  shapes: [Shape],
+  is_selected: [Bool],
+  selected: [Size],
   before: Layout,
   after: Layout,
-  tolerance: Tolerance,
 ) {
-  require is_grouping(groups, rings), 0 <= turn < groups.size, has_buildings(shapes, rings)
-  require after.is_like(before), moves_only(groups[turn], rings, before.now, after.now)
-  require are_all_clear(rings, shapes, before),
-    every ring in rings { is_unforced(ring, before, tolerance) }
-  require after.now == before.now or are_clear(groups[turn], rings, shapes, after)
-  require after.now == before.now
-    or every building in groups[turn] { is_unforced(rings[building], after, tolerance) }
+  require is_grouping(groups, rings), 0 <= turn < groups.size
+  require holds_unselected(rings, is_selected, before)
+  require selected == groups[turn].filter(building => is_selected[building])
+  require after.is_like(before), moves_only(selected, rings, before.now, after.now)
 
-  claim are_all_clear(rings, shapes, after)
-  claim every ring in rings { is_unforced(ring, after, tolerance) }
+  claim others_stay(selected, rings, before, after)
   claim every i, buildings in groups {
     if i != turn and are_unmoved(buildings, rings, before) { are_unmoved(buildings, rings, after) }
   }
 
+  prove moves_only(groups[turn], rings, before.now, after.now)
   prove every i, buildings in groups {
     if i != turn and are_unmoved(buildings, rings, before) { are_unmoved(buildings, rings, after) }
   } by {
@@ -38,7 +44,31 @@ proof fn turn_keeps_the_rules(
     other_buildings_stay(groups, rings, turn, building, before.now, after.now)
   }
 
-  all_stay_clear(groups[turn], rings, shapes, before, after)
+  prove every building, ring in rings {
+    is_selected[building] or places(ring, after.now) == places(ring, before.now)
+  }
+}
+
+proof fn turn_keeps_the_rules(
+  group: [Size],
+  rings: [Ring],
+  shapes: [Shape],
+  before: Layout,
+  after: Layout,
+  tolerance: Tolerance,
+) {
+  require has_buildings(shapes, rings), every building in group { building < rings.size }
+  require after.is_like(before), others_stay(group, rings, before, after)
+  require are_all_clear(rings, shapes, before),
+    every ring in rings { is_unforced(ring, before, tolerance) }
+  require after.now == before.now or are_clear(group, rings, shapes, after)
+  require after.now == before.now
+    or every building in group { is_unforced(rings[building], after, tolerance) }
+
+  claim are_all_clear(rings, shapes, after)
+  claim every ring in rings { is_unforced(ring, after, tolerance) }
+
+  all_stay_clear(group, rings, shapes, before, after)
 }
 
 proof fn other_groups_stay(
@@ -85,10 +115,7 @@ proof fn all_stay_clear(
 ) {
   require after.is_like(before), has_buildings(shapes, rings), are_all_clear(rings, shapes, before)
   require after.now == before.now or are_clear(group, rings, shapes, after)
-  require every building, ring in rings {
-    (any member in group { member == building })
-      or places(ring, after.now) == places(ring, before.now)
-  }
+  require others_stay(group, rings, before, after)
 
   claim are_all_clear(rings, shapes, after)
 
@@ -113,32 +140,24 @@ proof fn all_stay_clear(
 
 // The same goes for two shapes' gap.
 proof fn turn_keeps_the_gaps(
-  groups: [List<Size>],
+  group: [Size],
   rings: [Ring],
-  turn: Int,
   shapes: [Shape],
   clearance: Int,
   before: Layout,
   after: Layout,
 ) {
-  require is_grouping(groups, rings), 0 <= turn < groups.size, has_buildings(shapes, rings)
+  require has_buildings(shapes, rings), every building in group { building < rings.size }
   require every shape in shapes { shape.feature is :path(_) or shape.wanted == clearance }
-  require after.is_like(before), moves_only(groups[turn], rings, before.now, after.now)
+  require after.is_like(before), others_stay(group, rings, before, after)
   require keep_all_gaps(rings, shapes, clearance, before)
   require after.now == before.now
-    or every building in groups[turn] { keeps_its_gaps(rings[building], shapes, after) }
+    or every building in group { keeps_its_gaps(rings[building], shapes, after) }
 
   claim keep_all_gaps(rings, shapes, clearance, after)
 
   if after.now != before.now {
-    prove every building, ring in rings {
-      (any member in groups[turn] { member == building })
-        or places(ring, after.now) == places(ring, before.now)
-    } by {
-      other_buildings_stay(groups, rings, turn, building, before.now, after.now)
-    }
-
-    prove every member in groups[turn] {
+    prove every member in group {
       every ring in rings {
         keeps_gap(motion(ring, after), motion(rings[member], after), clearance)
       }
