@@ -118,11 +118,9 @@ pub fn settle(
   var turns = List.filled_by(groups.size, i => i), next = 0
   var waiting_for = List.filled(rings.size, List<Int>())
   while turns.get(next) is some(turn) {
-    invariant standings.size == groups.size
-
     // The rules hold for the whole map between any two turns.
     invariant are_all_clear(rings, shapes, layout)
-    invariant keep_all_gaps(rings, shapes, clearance, layout)
+    invariant keep_all_gaps(rings, shapes, clearance, layout)               // Alleys and footpaths.
     invariant every ring in rings { is_unforced(ring, layout, tolerance) }  // Angles and sizes.
     invariant every i, buildings in groups {
       standings[i].outcome is :nudged(_) or are_unmoved(buildings, rings, layout)

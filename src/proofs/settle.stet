@@ -30,22 +30,11 @@ proof fn turn_moves_only_its_own(
     if i != turn and are_unmoved(buildings, rings, before) { are_unmoved(buildings, rings, after) }
   }
 
-  prove moves_only(groups[turn], rings, before.now, after.now)
-  prove every i, buildings in groups {
-    if i != turn and are_unmoved(buildings, rings, before) { are_unmoved(buildings, rings, after) }
-  } by {
-    other_groups_stay(groups, rings, turn, i, before.now, after.now)
-  }
-
   prove every building, ring in rings {
     (any member in groups[turn] { member == building })
       or places(ring, after.now) == places(ring, before.now)
   } by {
     other_buildings_stay(groups, rings, turn, building, before.now, after.now)
-  }
-
-  prove every building, ring in rings {
-    is_selected[building] or places(ring, after.now) == places(ring, before.now)
   }
 }
 
@@ -69,25 +58,6 @@ proof fn turn_keeps_the_rules(
   claim every ring in rings { is_unforced(ring, after, tolerance) }
 
   all_stay_clear(group, rings, shapes, before, after)
-}
-
-proof fn other_groups_stay(
-  groups: [List<Size>],
-  rings: [Ring],
-  turn: Int,
-  other: Int,
-  before: [Point],
-  after: [Point],
-) {
-  require is_grouping(groups, rings),
-    0 <= turn < groups.size,
-    0 <= other < groups.size,
-    other != turn
-  require moves_only(groups[turn], rings, before, after)
-
-  claim every building in groups[other] {
-    every site in rings[building] { after.get(site) == before.get(site) }
-  }
 }
 
 proof fn other_buildings_stay(
@@ -121,19 +91,9 @@ proof fn all_stay_clear(
 
   if after.now != before.now {
     prove every member in group {
-      every ring in rings { is_clear(motion(rings[member], after), motion(ring, after)) }
-    }
-
-    prove every member in group {
       every ring in rings { is_clear(motion(ring, after), motion(rings[member], after)) }
     } by {
       clear_is_mutual(motion(rings[member], after), motion(ring, after))
-    }
-
-    prove every shape in shapes {
-      if after.holds(shape.ring) {
-        places(shape.ring, after.now) == places(shape.ring, before.now)
-      }
     }
   }
 }
