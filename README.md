@@ -42,12 +42,30 @@ assert_eq!(report.moves.len(), 5);
 | A group is left alone with | If |
 |-|-|
 | `WouldCross(feature)` | squaring it would make it cross, meet or cover that building or path |
-| `BrokenOutline(building)` | that building crosses itself, or has fewer than three corners |
-| `NoRoom` | no wall could be squared, given its pins, shared walls, touches, curves, odd angles, gaps and the limit |
+| `BrokenOutline(building)` | that building is selected, and crosses itself or has fewer than three corners |
+| `NoRoom` | no wall could be squared, given its pins, unselected buildings, shared walls, touches, curves, odd angles, gaps and the limit |
 
-A call fails with `UnknownPoint` if an index is past the end of the point array, or else with `UnknownPath` if a width is for a path that doesn't exist. An option or a width that's out of range, an index over 2^56 or a coordinate more than 100,000 km from the origin is rejected as an invalid argument.
+A call fails with `UnknownPoint` if an index is past the end of the point array, or else with `UnknownPath` if a width is for a path that doesn't exist, or else with `UnknownBuilding` for the first number in the selection that isn't a building's. An option or a width that's out of range, an index over 2^56 or a coordinate more than 100,000 km from the origin is rejected as an invalid argument.
 
-To square only some buildings, pass the others too and pin their points, so that they still count as obstacles. NOTES.md has the finer rules.
+NOTES.md has the finer rules.
+
+## Squaring a selection
+To square only some buildings, pass the whole map, and put their numbers in `selection`. Order and repeats don't matter. `None` selects every building, and an empty list selects nothing.
+```rust
+use stet_squaring::{square, Features, Options, Point};
+
+let points = [(40, -90), (5000, 70), (5130, 4000), (-60, 4110), (9000, -120), (8900, 3950)]
+    .map(|(x, y)| Point { x, y });
+let buildings = vec![vec![0, 1, 2, 3], vec![1, 4, 5, 2]];
+let features = Features { selection: Some(vec![1]), ..Features::with_defaults(buildings) };
+
+let report = square(&points, &features, &Options::default()).expect("the indexes are good");
+let moved: Vec<_> = report.moves.iter().map(|change| change.point).collect();
+assert_eq!(moved, [4, 5]); // Points 1 and 2 are also building 0's.
+```
+**A building that isn't selected keeps its exact coordinates.** It still counts for crossings, shared walls, touches and gaps. A corner that it shares with a selected building stays put, and the rest of the selected one is squared to it. So a house that's selected without the others in its row may be only partly squared, or have no room.
+
+The report is about the selection, and buildings keep their numbers. Only a selected building is listed as partly squared. A group is listed as left alone only if its selected buildings couldn't be squared, and the entry has its unselected ones too. A narrow gap is listed only if at least one of its buildings is selected.
 
 ## Shared walls
 Walls with the same two ends move together. Any other wall that lies along another building's wall, or along a side of a path, keeps both of its ends where they are, and the rest of its building is squared to it. That doesn't make the two buildings one group.
@@ -70,7 +88,7 @@ After squaring, **every gap is at least what's wanted or what was traced, whiche
 
 A group that would come too close gives way: it's squared a little farther off, smaller or turned. Where it can't be both square and clear, the gap wins, and the houses that still wobble are in `partly_squared`. Nothing moves just to widen a gap.
 
-`narrow_gaps` lists the gaps that end up over 2 mm but under what's wanted, whether or not anything there moved. Each has the `building`, the `other` building or path, and the `gap` after the moves. Two buildings are listed under the lower index, and a building and a path once, with the least such gap. They're in order of `building`, with other buildings before paths.
+`narrow_gaps` lists the selected buildings' gaps that end up over 2 mm but under what's wanted, whether or not anything there moved. Each has the `building`, the `other` building or path, and the `gap` after the moves. Two buildings are listed under the lower index, and a building and a path once, with the least such gap. They're in order of `building`, with other buildings before paths.
 
 Here's a tight made-up settlement of 108,538 buildings, whose clicks miss by up to 200 mm each way. "Square" counts every building that isn't listed, so it includes the round huts.
 
@@ -90,11 +108,13 @@ test/hosts.sh builds the crate and runs the editor's tests.
 For every call of `square` that returns:
 - No point moves farther than the limit, and only buildings' corners move.
 - Pinned points and the points of paths never move.
+- A building that isn't selected keeps its exact coordinates.
+- Only a selected building is listed as partly squared, and each group or narrow gap that's listed has a selected building.
 - When a corner moves, every building's corner at that place moves to the same new place. So a wall stays shared if both houses have its two ends.
 - Any other wall that lies along a wall or a path keeps both of its ends where they are. The test of 2 mm and 10 mm under "Shared walls" gives exactly the answer that's described there, at any angle and any size.
 - A point that touches a wall or a path stays where it is, and so do both ends of what it touches. A corner that was within 2 mm of another building's wall or of a path's side still is, and so is a path's point that was within 2 mm of a wall.
 - A group that's listed as left alone keeps its exact coordinates, and no building that's attached to it is missing from the list.
-- It fails with `UnknownPoint` exactly when an index is past the end of the point array, and otherwise it fails exactly when a width is for a path that doesn't exist.
+- It fails with `UnknownPoint` exactly when an index is past the end of the point array, and otherwise with `UnknownPath` exactly when a width is for a path that doesn't exist. Beyond that it fails exactly when the selection has a building that doesn't exist, and `UnknownBuilding` names the first.
 
 ## What's checked on every call
 These four rules hold because the library tests its own answer, and backs off if it fails. It's proved that the moves which `square` returns always pass, for every building on the map. Angles and areas are measured in floating point, and measuring them is only tested.
@@ -107,16 +127,17 @@ These four rules hold because the library tests its own answer, and backs off if
 The rules above would also hold if nothing ever moved. So it's only tested:
 - That corners come out square, and that curves are recognized and keep their shapes.
 - That a bent row of houses keeps nearly all of its area.
-- That a building that wasn't squared is listed, and with the right reason.
+- That a selected building that wasn't squared is listed, and with the right reason.
+- That selecting every building gives the same report as no selection, and that an unselected building's wobble or broken outline doesn't get its group listed.
 - That a group gives way and isn't refused, that it gives no more than its gaps call for, and that one tight spot doesn't spoil a row.
 - That `narrow_gaps` has just the narrow gaps, in order.
 - That a group has only attached buildings, and that one that's blocked or gave way gets another turn.
 - That no wall or corner is held without cause, and that a touch gives the same report as pins would.
 - That a call always ends, and doesn't panic.
 
-The rules are also compared with a slow model in Rust, on 1,150 made-up settlements, 3,600 crowded or pinned blocks, 2,000 bent rows and curves, and 220,000 random scribbles. Over 60,000 of those maps have a clearance or widths. In 300 of the settlements, walls, corners and paths are snapped to each other at every angle. No real tracing has been tried.
+The rules are also compared with a slow model in Rust, on 1,750 made-up settlements, 4,000 crowded or pinned blocks, 2,000 bent rows and curves, and 280,000 random scribbles. Over 60,000 of those maps have a clearance or widths, and 61,000 have a selection. In over 300 of the settlements, walls, corners and paths are snapped to each other at every angle. No real tracing has been tried.
 
 ## Speed
-On one core, a settlement of 100,000 buildings takes about 6 s, and 10,000 houses in one attached group take 0.8 s. If that group has odd corners all over, it's solved many times, and takes 25 s. Comparing two outlines takes time in proportion to the product of their corner counts, which comes to 0.05 s for a building with 2,000.
+On one core, a settlement of 100,000 buildings takes about 6 s, and 10,000 houses in one attached group take 0.8 s. If that group has odd corners all over, it's solved many times, and takes 25 s. Comparing two outlines takes time in proportion to the product of their corner counts, which comes to 0.05 s for a building with 2,000. The whole map is read however little is selected, so squaring five houses among 100,000 takes about 0.4 s.
 
 A clearance of 600 makes a tight settlement take about two and a half times as long, or 12 s for 100,000 buildings. A clearance of several houses' widths is far slower, since each building then has a gap to keep on every side. At 20,000, a settlement of 3,300 takes 40 s, and most of it can only be partly squared.
