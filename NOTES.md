@@ -1,7 +1,7 @@
 # Notes
 
 ## Open questions about the spec
-- **Should a broken outline that isn't selected stop the selected houses in its group?** It's taken not to, since the selected buildings are to be squared and it can't move. It's only an obstacle, and isn't reported.
+- **Should a broken outline that isn't selected stop the selected houses in its group?** It's taken not to, since the selected buildings are to be squared and it can't move. It's only an obstacle, and isn't reported as broken.
 - **Should selected houses that are joined only through unselected ones be separate groups?** They're taken to be one, since a selection doesn't change what's attached. So if one is broken or would cross something, all are left alone, and the entry has the whole group, with its unselected buildings.
 
 ## Rules that must always hold
