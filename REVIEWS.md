@@ -1,0 +1,38 @@
+# Reviews
+
+## 2027-01-07, at 7130faf
+I called the release crate from Rust, and judged its answers with separate geometry. I tried:
+- over 200,000 shaky copies of known square shapes, some turned, pinned or given other tolerances
+- 225,000 tight streets with paths, pins, selections, and several limits and clearances
+- 246,000 houses and rows with a path's end, a path's only point or a shed just off a wall
+- 1.4 million maps full of ties, duplicates and empty outlines, with options and coordinates up to their bounds
+- 100,000 houses in rows, and up to 10,099 in one group, with a clearance and without
+
+No call panicked or hung. In the streets, no gap between buildings was narrowed too far, and `narrow_gaps` was always exact. I found two bugs. In both, a house that could be squared isn't, and the reason that's listed is wrong.
+
+Cases have the default options, and no paths, pins or selection, unless they say otherwise.
+
+### Bugs
+**1. A house that stands alone, with every corner within the tolerance, gets `NoRoom` or is only partly squared.**
+- Input: points (250, 0), (5350, -150), (5250, 3200), (2650, 2750), (2350, 3700), (250, 3350), and building [0, 1, 2, 3, 4, 5]. It's an L whose worst corner is 9.5° off.
+- Right answer: it's squared, and nothing is listed. It has no pin, neighbour, curve or odd angle, and NOTES.md says that a group is made as square as the limit allows. (0, 0), (5300, 0), (5300, 2900), (2600, 2900), (2600, 3500), (0, 3500) is square, moves no point over 321 mm, and changes the area by 2%.
+- What it did: nothing moved, and the house was left alone with `NoRoom`, even with a limit of 5,000. With a tolerance of 15 it's squared.
+- A milder input: the same outline at (-250, -100), (7700, -150), (7450, 1900), (5300, 1450), (4950, 5450), (150, 5400), whose worst corner is 7.3° off. It's within 391 mm of (0, 0), (7600, 0), (7600, 1700), (5000, 1700), (5000, 5700), (0, 5700). It came back partly squared, with four corners still off and the worst grown to 8.1°. A second call gave `NoRoom`.
+- How often: with clicks that miss by up to 200 or 300 mm each way, and every corner within 10° of what was meant, 95 of 23,630 lone Ls were listed. So were 204 of 6,587 houses with a step of up to 600 mm in one wall, some for under a degree, and 6 of 24,817 with extra points along one wall. None of 38,410 rectangles was.
+
+**2. With a larger limit, a row is refused for a crossing where it should give way.**
+- Input: points (-140, -70), (-2260, 180), (-4680, 470), (-6900, 930), (-9250, 1080), (-760, -5710), (-3070, -5440), (-5350, -5260), (-7660, -4770), (-10030, -4490), (-3770, 430). Buildings [0, 1, 6, 5], [1, 2, 7, 6], [2, 3, 8, 7] and [3, 4, 9, 8], path [10], the selection [0, 1, 2], a clearance of 600 and a limit of 1,000. The path is 68 mm from building 1.
+- Right answer: the group gives way and keeps the 68 mm, as README.md and NOTES.md say of one that would cross something that it has a gap from. It does so with a limit of 200, 500 or 600, where building 0 comes out square, and 1 and 2 partly squared. A limit of 1,000 allows each of those answers.
+- What it did: nothing moved, and the group was left alone with `WouldCross(Path(0))`. A limit of 2,000 gives the same.
+- How often: once in the 225,000 streets.
+
+### For the owner to decide
+The rules allow these, but each could hurt a mapper. "The house" is (0, 0), (6000, 0), (6400, 4000), (0, 4000).
+- **A shared wall can slide off its roof for almost no gain.** On bug 2's map with the default limit, point 2 moves 499 mm. Building 1 loses 18% of its area, and building 2 gains 16%. With a limit of 200, no area changes by over 5%, and every angle comes out within 0.3° of the same. Should a move have to be worth its size?
+- **One selected house stops another that it doesn't adjoin.** In a row of five, with the first wobbly and the last a bow tie, the selection [0] squares the first, and [0, 4] moves nothing. This is the second open question in NOTES.md.
+- **A partly squared house can look worse than it was traced.** Take (-240, 240), (2790, -130), (5250, -90), (7670, -30), (-90, 3270), (2390, 3560), (5380, 3600), (7830, 3650), with buildings [0, 1, 5, 4], [1, 2, 6, 5] and [2, 3, 7, 6], and the selection [0, 1]. Building 1's worst corner goes from 5.4° off to 8.2°, and no house comes out square.
+- **A near miss of a wall gets deeper, with nothing listed.** A path from (9000, 20) to (5997, 20) ends 5 mm inside the house. After squaring it's 174 mm inside, even with a clearance of 600.
+- **A wall leaves a pin that's on it but in no outline,** such as a door. One at (6020, 200) ends up 154 mm inside the house, with nothing listed.
+- **A wall that wanders is taken for a curve, with nothing listed.** In a rectangle whose front is (0, 0), (2000, 0), (3000, 100), (4000, 300), (5000, 400), (6000, 400), (7000, 300), (8000, 100), (9000, 0), (11000, 0), no turn is over 6°, and the report is empty.
+- **One huge group takes minutes with a clearance.** I joined 100 rows of 100 rooms at one end, each room 3 m square, with 800 mm alleys and clicks that miss by up to 200 mm each way. That took 171 s with a clearance of 600, and 18 s with none. README.md gives two and a half times as long for its settlement. 100,000 such rooms in rows of ten took 26 s and 5 s.
+- **Some passages aren't kept, as you've already settled.** With a clearance of 600, the alley between two buildings that overlap elsewhere went from 149 mm to 21, and was listed. The way into one building's own yard went from 543 mm to 415, and wasn't.
