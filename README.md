@@ -111,17 +111,17 @@ For every call of `square` that returns:
 - A building that isn't selected keeps its exact coordinates.
 - Only a selected building is listed as partly squared, and each group or narrow gap that's listed has a selected building.
 - When a corner moves, every building's corner at that place moves to the same new place. So a wall stays shared if both houses have its two ends.
-- Any other wall that lies along a wall or a path keeps both of its ends where they are. The test of 2 mm and 10 mm under "Shared walls" gives exactly the answer that's described there, at any angle and any size.
+- Any other wall that lies along another building's wall or a path, as "Shared walls" describes, keeps both of its ends where they are. That holds at any angle and any size.
 - A point that touches a wall or a path stays where it is, and so do both ends of what it touches. A corner that was within 2 mm of another building's wall or of a path's side still is, and so is a path's point that was within 2 mm of a wall.
 - A group that's listed as left alone keeps its exact coordinates, and no building that's attached to it is missing from the list.
-- It fails with `UnknownPoint` exactly when an index is past the end of the point array, and otherwise with `UnknownPath` exactly when a width is for a path that doesn't exist. Beyond that it fails exactly when the selection has a building that doesn't exist, and `UnknownBuilding` names the first.
+- If its arguments are in range, it fails exactly when a point, a width's path or a selected building doesn't exist, and it reports them in that order. `UnknownBuilding` names the first such number in the selection.
 
 ## What's checked on every call
-These four rules hold because the library tests its own answer, and backs off if it fails. It's proved that the moves which `square` returns always pass, for every building on the map. Angles and areas are measured in floating point, and measuring them is only tested.
+These four rules hold because the library tests its own answer, and backs off if it fails. It's proved that the moves which `square` returns always pass, for every building on the map, and that no neighbour is overlooked. Angles and areas are measured in floating point, and measuring them is only tested.
 - **Odd angles.** An angle that's more than the tolerance from square or straight changes by at most half the tolerance. That can bring it within the tolerance, and then a second call squares it.
 - **Size.** A building's area changes by at most a quarter.
-- **Crossings.** No wall newly meets, runs along or crosses a wall or a path, and two that only met at an end of one don't come to overlap or cross. That includes the walls of one building. It's proved that the search misses no neighbour, wherever that has moved to, and that the test of how two sides meet is exact. Nor does a wall or a path newly end up inside a building, but telling what's inside an outline is only tested. A crossing that was traced more than 2 mm deep can get deeper.
-- **Gaps.** Every gap is at least what's wanted or what was traced, whichever is less. It's proved that the search misses no neighbour, that each path gets the gap that its widths or the clearance ask for, and that a gap is exactly the shortest distance between two outlines, rounded down, at any angle and any size.
+- **Crossings.** No wall newly meets, runs along or crosses a wall or a path, and two that only met at an end of one don't come to overlap or cross. That includes the walls of one building. No wall or path newly ends up inside a building either. Telling how two sides meet is proved exact, but telling what's inside an outline is only tested. A crossing that was traced more than 2 mm deep can get deeper.
+- **Gaps.** Every gap is at least what's wanted or what was traced, whichever is less. It's proved that gaps are measured exactly, and that each path wants the gap that its widths or the clearance ask for. Only the narrowest place between two buildings counts, so an alley that's too narrow at one end can become as narrow all along. A passage between two walls of one building isn't kept, and the two limits under "Alleys and footpaths" apply.
 
 ## What's only tested
 The rules above would also hold if nothing ever moved. So it's only tested:
@@ -130,9 +130,10 @@ The rules above would also hold if nothing ever moved. So it's only tested:
 - That a selected building that wasn't squared is listed, and with the right reason.
 - That selecting every building gives the same report as no selection, and that an unselected building's wobble or broken outline doesn't get its group listed.
 - That a group gives way and isn't refused, that it gives no more than its gaps call for, and that one tight spot doesn't spoil a row.
-- That `narrow_gaps` has just the narrow gaps, in order.
+- That `narrow_gaps` has all of the selected buildings' narrow gaps and no others, in order and with the right sizes.
 - That a group has only attached buildings, and that one that's blocked or gave way gets another turn.
 - That no wall or corner is held without cause, and that a touch gives the same report as pins would.
+- That `UnknownPoint` and `UnknownPath` name the right point and path.
 - That a call always ends, and doesn't panic.
 
 The rules are also compared with a slow model in Rust, on 1,750 made-up settlements, 4,000 crowded or pinned blocks, 2,000 bent rows and curves, and 280,000 random scribbles. Over 60,000 of those maps have a clearance or widths, and 61,000 have a selection. In over 300 of the settlements, walls, corners and paths are snapped to each other at every angle. No real tracing has been tried.
