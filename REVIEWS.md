@@ -36,3 +36,4 @@ The rules allow these, but each could hurt a mapper. "The house" is (0, 0), (600
 - **A wall that wanders is taken for a curve, with nothing listed.** In a rectangle whose front is (0, 0), (2000, 0), (3000, 100), (4000, 300), (5000, 400), (6000, 400), (7000, 300), (8000, 100), (9000, 0), (11000, 0), no turn is over 6°, and the report is empty.
 - **One huge group takes minutes with a clearance.** I joined 100 rows of 100 rooms at one end, each room 3 m square, with 800 mm alleys and clicks that miss by up to 200 mm each way. That took 171 s with a clearance of 600, and 18 s with none. README.md gives two and a half times as long for its settlement. 100,000 such rooms in rows of ten took 26 s and 5 s.
 - **Some passages aren't kept, as you've already settled.** With a clearance of 600, the alley between two buildings that overlap elsewhere went from 149 mm to 21, and was listed. The way into one building's own yard went from 543 mm to 415, and wasn't.
+- **Only an alley's narrowest place is kept.** Pin the house's points 2 and 3, and put a square neighbour's wall along x = 6500. With a clearance of 600, an alley that went from 500 mm to 100 ends up about 100 all along. It's listed as 100.
