@@ -707,3 +707,35 @@ test "a narrow gap is listed if either of its buildings is selected" {
     ],
   }
 }
+
+// A row of three: a leaning house, a square one and a bow tie.
+const broken_row: List<Point> = points_at([(0, 0), (4000, 0), (4000, 4000), (300, 4000)])
+  + points_at([(8000, 0), (8000, 4000), (12_000, 4000), (12_000, 0)])
+
+const three_joined = Features { buildings: [[0, 1, 2, 3], [1, 4, 5, 2], [4, 6, 7, 5]] }
+
+// Expects the first house of that row to be squared, and the last to be left alone by itself.
+fn expect_ends_apart(points: [Point], features: Features, last: LeftAlone) {
+  report = square(points, features.selecting([0, 2]))
+  expect report.moved() == [0, 3]
+  expect report.moves.map(move => move.to) == points_at([(151, 0), (151, 4000)])
+  expect report == Report { ..nothing_to_do, moves: report.moves, left_alone: [last] }
+}
+
+test "a selected bow tie doesn't stop a house that's joined to it only by an unselected one" {
+  expect_ends_apart(broken_row, three_joined, bow_tie)
+}
+
+test "a blocked house doesn't stop one that's joined to it only by an unselected one" {
+  points =
+    broken_row[..6] + points_at([(12_000, 0), (12_400, 4000), (12_100, -3000), (12_100, 500)])
+  blocked = LeftAlone { buildings: [2], reason: :would_cross(:path(0)) }
+  expect_ends_apart(points, Features { ..three_joined, paths: [[8, 9]] }, blocked)
+}
+
+test "a bow tie's group has just the selected houses that are attached to it" {
+  expect square(broken_row, three_joined.selecting([1, 2]))
+    == Report { ..nothing_to_do, left_alone: [LeftAlone { ..bow_tie, buildings: [1, 2] }] }
+  expect square(broken_row, three_joined)
+    == Report { ..nothing_to_do, left_alone: [LeftAlone { ..bow_tie, buildings: [0, 1, 2] }] }
+}
