@@ -93,14 +93,14 @@ export fn square(points: [Point], features: Features, options: Options = Options
     }
   }
 
-  // Each entry in the report has a selected building.
+  // Each entry in the report has a selected building, and only a narrow gap can have any other.
   claim if succeeds {
     every building in result.partly_squared { features.selects(building) }
   }
 
   claim if succeeds {
     every group in result.left_alone {
-      any building in group.buildings { features.selects(building) }
+      group.buildings.size > 0 and every building in group.buildings { features.selects(building) }
     }
   }
 
@@ -219,12 +219,12 @@ export fn square(points: [Point], features: Features, options: Options = Options
     }
   }
 
-  // They're listed whole, with every building that has a corner at the same place as one of theirs.
+  // They're listed whole, with every selected building that has a corner where one of theirs is.
   claim if succeeds {
     every group in result.left_alone {
       every building in group.buildings {
         every other, outline in features.buildings {
-          if share_a_corner(features.buildings[building], outline, points) {
+          if features.selects(other) and share_a_corner(features.buildings[building], outline, points) {
             any member in group.buildings { member == other }
           }
         }

@@ -155,13 +155,15 @@ fn is_inside(point: Point, ring: &[usize], points: &[Point]) -> bool {
     (index_pairs(ring).map(sweep).sum::<f64>() / 360.0).round() % 2.0 != 0.0
 }
 
-/// Returns a building and all that can be reached from it through corners at one place, in order.
-fn group_of(building: usize, rings: &[Vec<usize>], traced: &[Point]) -> Vec<usize> {
+/// Returns a building and the selected ones that can be reached from it, through corners at one
+/// place and no unselected building. They're in order.
+fn group_of(building: usize, map: &Features, traced: &[Point]) -> Vec<usize> {
     let (mut group, mut next) = (vec![building], 0);
     while let Some(&member) = group.get(next) {
-        let places = place_list(&rings[member], traced);
-        for (index, ring) in rings.iter().enumerate() {
-            if !group.contains(&index) && ring.iter().any(|&i| places.contains(&traced[i])) {
+        let places = place_list(&map.buildings[member], traced);
+        for (index, outline) in map.buildings.iter().enumerate() {
+            let is_attached = outline.iter().any(|&i| places.contains(&traced[i]));
+            if is_attached && is_selected(index, map) && !group.contains(&index) {
                 group.push(index);
             }
         }
@@ -230,16 +232,17 @@ fn unselected_points(map: &Features) -> Vec<usize> {
 fn check_lists(traced: &[Point], now: &[Point], map: &Features, tolerance: f64, report: &Report) {
     let rings: Vec<_> = map.buildings.iter().map(|outline| corners(outline, traced)).collect();
     for group in &report.left_alone {
-        assert_eq!(group.buildings, group_of(group.buildings[0], &map.buildings, traced));
+        assert!(group.buildings.iter().all(|&i| is_selected(i, map)), "{group:?} isn't selected");
+        assert_eq!(group.buildings, group_of(group.buildings[0], map, traced));
         let own: Vec<_> = group.buildings.iter().flat_map(|&i| map.buildings[i].clone()).collect();
         let places = place_list(&own, traced);
         assert_eq!(place_list(&own, now), places, "a group that was left alone moved");
 
-        let selected = || group.buildings.iter().filter(|&&i| is_selected(i, map));
-        let broken = selected().find(|&&i| is_broken(&rings[i], traced));
-        let mut angles = selected().flat_map(|&i| angles(&place_list(&rings[i], traced)));
+        let members = || group.buildings.iter();
+        let broken = members().find(|&&i| is_broken(&rings[i], traced));
+        let mut angles = members().flat_map(|&i| angles(&place_list(&rings[i], traced)));
         let has_wobble = angles.any(|angle| (0.1..=tolerance + 1e-9).contains(&off_square(angle)));
-        assert!(broken.is_some() || has_wobble, "{group:?} has nothing selected to square");
+        assert!(broken.is_some() || has_wobble, "{group:?} has nothing to square");
         match group.reason {
             Reason::BrokenOutline(building) => assert_eq!(broken, Some(&building)),
             _ => assert_eq!(broken, None),
@@ -755,6 +758,28 @@ fn selected_houses_in_a_crowd_move_as_if_the_others_were_pinned() {
         let (report, _) = square_by_the_rules(&traced, &map, options);
         let with_pins = Features { pinned: unselected_points(&map), selection: None, ..map };
         assert_eq!(report.moves, square(&traced, &with_pins, &options).unwrap().moves, "{seed}");
+    }
+}
+
+#[test]
+fn each_selected_stretch_of_a_row_fares_as_if_it_were_selected_alone() {
+    for seed in 0..1000 {
+        let mut dice = Dice(seed);
+        let mut tracer = Tracer::new(seed, 0.15);
+        tracer.block(9, 1, (27.0, 4.0));
+        let (traced, mut map) = (tracer.points, tracer.features);
+        map.buildings[dice.below(9)].swap(1, 2); // That makes a bow tie.
+        select_some(&mut map, &mut dice);
+        let (report, now) = square_by_the_rules(&traced, &map, Options::default());
+
+        for building in (0..9).filter(|&building| is_selected(building, &map)) {
+            let alone =
+                Features { selection: Some(group_of(building, &map, &traced)), ..map.clone() };
+            let (own_report, own_now) = square_by_the_rules(&traced, &alone, Options::default());
+            let outline = &map.buildings[building];
+            assert_eq!(place_list(outline, &now), place_list(outline, &own_now), "seed {seed}");
+            assert!(own_report.left_alone.iter().all(|group| report.left_alone.contains(group)));
+        }
     }
 }
 
