@@ -1,8 +1,7 @@
 # Notes
 
 ## Open questions about the spec
-- **Should a broken outline that isn't selected stop the selected houses in its group?** It's taken not to, since the selected buildings are to be squared and it can't move. It's only an obstacle, and isn't reported as broken.
-- **Should selected houses that are joined only through unselected ones be separate groups?** They're taken to be one, since a selection doesn't change what's attached. So if one is broken or would cross something, all are left alone, and the entry has the whole group, with its unselected buildings.
+None.
 
 ## Rules that must always hold
 1. No point moves farther than the limit.
@@ -10,7 +9,7 @@
 3. A wall that two houses share, or that a path runs along, stays shared, whichever way the map is turned.
 4. An angle that's far from square is never forced.
 5. Squaring never makes a building cross a building or a path.
-6. A group that's left alone keeps its exact coordinates, and is listed if it has a selected building.
+6. A group that's left alone keeps its exact coordinates, and is listed. It has only selected buildings, and no selected building that's attached to it is missing.
 7. No building's area changes by more than a quarter.
 8. A corner or a path that's snapped to a wall, and a corner that's snapped to a path, is still on it after squaring, whichever way the map is turned. A building's own walls don't count.
 9. Squaring never narrows an alley or a footpath to less than was asked for, and one that was already narrower gets no narrower, whichever way the map is turned. That is, every gap ends up at least what's wanted or what was traced, whichever is less.
@@ -26,7 +25,8 @@
 - Where no gap is wanted, a wall may end up a millimetre from a path or a neighbour.
 - Three or more gentle corners in a row (under 40° each) are a curve if their sides' headings differ by more than twice the tolerance. So is a whole outline that never turns by 60°. A curve's corners stay put, and attached houses are squared to them. So does the corner at each end of it, unless that was meant to be square, and then the curve's last angle may give a little.
 - Buildings are attached if they have a corner at the same place, even under two indexes. Such corners move together, and a pin or a path on one holds them all.
-- A group whose selected buildings have no corner more than about 0.1° from what was meant is neither moved nor listed.
+- An unselected broken outline stops nothing, and isn't reported as broken.
+- A group that has no corner more than about 0.1° from what was meant is neither moved nor listed.
 - An outline that passes through itself at a corner, or goes around twice, crosses itself. One that only touches itself, or goes in around a courtyard and out again, doesn't.
 - A point that's in no outline never moves.
 - No angle changes by more than half the tolerance, unless it's moving toward the square or straight that was meant, and no wobble grows past the tolerance. Where either would happen, a wall at that corner isn't squared, and the rest of the group is.

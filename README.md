@@ -42,7 +42,7 @@ assert_eq!(report.moves.len(), 5);
 | A group is left alone with | If |
 |-|-|
 | `WouldCross(feature)` | squaring it would make it cross, meet or cover that building or path |
-| `BrokenOutline(building)` | that building is selected, and crosses itself or has fewer than three corners |
+| `BrokenOutline(building)` | that building crosses itself or has fewer than three corners |
 | `NoRoom` | no wall could be squared, given its pins, unselected buildings, shared walls, touches, curves, odd angles, gaps and the limit |
 
 A call fails with `UnknownPoint` if an index is past the end of the point array, or else with `UnknownPath` if a width is for a path that doesn't exist, or else with `UnknownBuilding` for the first number in the selection that isn't a building's. An option or a width that's out of range, an index over 2^56 or a coordinate more than 100,000 km from the origin is rejected as an invalid argument.
@@ -65,7 +65,7 @@ assert_eq!(moved, [4, 5]); // Points 1 and 2 are also building 0's.
 ```
 **A building that isn't selected keeps its exact coordinates.** It still counts for crossings, shared walls, touches and gaps. A corner that it shares with a selected building stays put, and the rest of the selected one is squared to it. So a house that's selected without the others in its row may be only partly squared, or have no room.
 
-The report is about the selection, and buildings keep their numbers. Only a selected building is listed as partly squared. A group is listed as left alone only if its selected buildings couldn't be squared, and the entry has its unselected ones too. A narrow gap is listed only if at least one of its buildings is selected.
+The report is about the selection, and buildings keep their numbers. Only a selected building is listed as partly squared. A group has only selected buildings, which are attached directly or through other selected ones. Each is squared or left alone by itself, and its entry names just those buildings. A narrow gap is listed only if at least one of its buildings is selected.
 
 ## Shared walls
 Walls with the same two ends move together. Any other wall that lies along another building's wall, or along a side of a path, keeps both of its ends where they are, and the rest of its building is squared to it. That doesn't make the two buildings one group.
@@ -109,11 +109,11 @@ For every call of `square` that returns:
 - No point moves farther than the limit, and only buildings' corners move.
 - Pinned points and the points of paths never move.
 - A building that isn't selected keeps its exact coordinates.
-- Only a selected building is listed as partly squared, and each group or narrow gap that's listed has a selected building.
+- Only selected buildings are listed as partly squared or left alone, and each narrow gap that's listed has a selected building.
 - When a corner moves, every building's corner at that place moves to the same new place. So a wall stays shared if both houses have its two ends.
 - Any other wall that lies along another building's wall or a path, as "Shared walls" describes, keeps both of its ends where they are. That holds at any angle and any size.
 - A point that touches a wall or a path stays where it is, and so do both ends of what it touches. A corner that was within 2 mm of another building's wall or of a path's side still is, and so is a path's point that was within 2 mm of a wall.
-- A group that's listed as left alone keeps its exact coordinates, and no building that's attached to it is missing from the list.
+- A group that's listed as left alone keeps its exact coordinates, and no selected building that's attached to it is missing from the list.
 - If its arguments are in range, it fails exactly when a point, a width's path or a selected building doesn't exist, and it reports them in that order. `UnknownBuilding` names the first such number in the selection.
 
 ## What's checked on every call
@@ -128,10 +128,10 @@ The rules above would also hold if nothing ever moved. So it's only tested:
 - That corners come out square, and that curves are recognized and keep their shapes.
 - That a bent row of houses keeps nearly all of its area.
 - That a selected building that wasn't squared is listed, and with the right reason.
-- That selecting every building gives the same report as no selection, and that an unselected building's wobble or broken outline doesn't get its group listed.
+- That selecting every building gives the same report as no selection, and that an unselected building's wobble or broken outline doesn't get its neighbours listed.
 - That a group gives way and isn't refused, that it gives no more than its gaps call for, and that one tight spot doesn't spoil a row.
 - That `narrow_gaps` has all of the selected buildings' narrow gaps and no others, in order and with the right sizes.
-- That a group has only attached buildings, and that one that's blocked or gave way gets another turn.
+- That a group's buildings are all attached through selected ones, and that one that's blocked or gave way gets another turn.
 - That no wall or corner is held without cause, and that a touch gives the same report as pins would.
 - That `UnknownPoint` and `UnknownPath` name the right point and path.
 - That a call always ends, and doesn't panic.

@@ -33,7 +33,7 @@ pub data Move { point: Size, from: Point, to: Point }
 pub data Report {
   // The points that move, in order of their indexes. Apply all of them or none.
   moves: List<Move>,
-  // The groups whose selected buildings couldn't be squared, in order of their first buildings.
+  // The groups of selected buildings that couldn't be squared, in order of their first buildings.
   left_alone: List<LeftAlone>,
   // The selected buildings in the other groups that still have a wobble, in order. Squaring it
   // would have broken the limit, moved a pin or a building that isn't selected, forced an odd
@@ -224,7 +224,8 @@ export fn square(points: [Point], features: Features, options: Options = Options
     every group in result.left_alone {
       every building in group.buildings {
         every other, outline in features.buildings {
-          if features.selects(other) and share_a_corner(features.buildings[building], outline, points) {
+          if features.selects(other)
+              and share_a_corner(features.buildings[building], outline, points) {
             any member in group.buildings { member == other }
           }
         }

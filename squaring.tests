@@ -633,29 +633,30 @@ test "a house is squared to the wall of an unselected one, even if each has its 
   expect report == Report { ..nothing_to_do, moves: report.moves }
 }
 
-test "only the selected house of a group is listed as partly squared" {
+test "only the selected house of a pair is listed as partly squared" {
   house: Size = each(0, 1)
   expect square(terrace, houses.selecting([house]), Options { limit: 30 }).partly_squared == [house]
 }
 
-test "a square house isn't listed for the wobble of an unselected one in its group" {
+test "a square house isn't listed for the wobble of an unselected one that it adjoins" {
   now = square(terrace, houses.selecting([1])).applied_to(terrace)
   expect not is_square([0, 1, 2, 3], now)
   expect square(now, houses.selecting([1])) == nothing_to_do
 }
 
-test "a house whose corners are all unselected houses' has no room, and its group is listed whole" {
+test "a house whose corners are all unselected houses' has no room, and is listed alone" {
   row = Features { buildings: houses_in_a_row(3), selection: [1] }
-  expect square(bent_row(3, 4.0, 3000.0, 3000.0), row) == Report {
-    ..nothing_to_do,
-    left_alone: [LeftAlone { buildings: [0, 1, 2], reason: :no_room }],
-  }
+  expect square(bent_row(3, 4.0, 3000.0, 3000.0), row)
+    == Report { ..nothing_to_do, left_alone: [LeftAlone { buildings: [1], reason: :no_room }] }
 }
 
-test "a bow tie stops its group only if it's selected" {
+test "a bow tie is listed only if it's selected" {
   features = Features { buildings: [[0, 1, 2, 3], [1, 5, 4, 2]] }
   expect square(terrace, features.selecting([0])) == square(terrace, houses.selecting([0]))
-  expect square(terrace, features.selecting([1])) == square(terrace, features)
+  expect square(terrace, features.selecting([1])) == Report {
+    ..nothing_to_do,
+    left_alone: [LeftAlone { buildings: [1], reason: :broken_outline(1) }],
+  }
 }
 
 test "a house doesn't cross an unselected one, and gives way to it if there's a gap to keep" {
@@ -668,7 +669,7 @@ test "a house doesn't cross an unselected one, and gives way to it if there's a 
   expect_gives_way(by_a_shed(6100), features, least: 49, narrow: Feature.building(1))
 }
 
-test "a house gives way to an unselected one in its own group" {
+test "a house gives way to an unselected one that its group adjoins" {
   // A triangular yard joins the house to the shed, whose outline may begin at their shared corner.
   points = by_a_shed(6350) + points_at([(12_000, 6000)])
   shed: List<Size> = each([4, 5, 6, 7], [6, 7, 4, 5])

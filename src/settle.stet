@@ -1,4 +1,4 @@
-// Squares each group's selected buildings in turn, and says which groups it had to leave alone.
+// Squares each group of selected buildings in turn, and says which groups it had to leave alone.
 
 part proofs/settle
 
@@ -24,7 +24,8 @@ pub type Reason =
   // odd angles, gaps and the limit.
   | no_room
 
-// A group of attached buildings that kept its exact coordinates. It has the unselected ones too.
+// A group that kept its exact coordinates. Its buildings are selected, and are attached directly or
+// through each other.
 pub data LeftAlone { buildings: List<Size>, reason: Reason }
 
 pub data Leftovers { left_alone: List<LeftAlone>, partly_squared: List<Size> }
@@ -97,7 +98,7 @@ pub fn settle(
   claim every group in result.left_alone {
     every building in group.buildings {
       every other, ring in rings {
-        if are_attached(rings[building], ring) {
+        if is_selected[other] and are_attached(rings[building], ring) {
           any member in group.buildings { member == other }
         }
       }
@@ -106,11 +107,10 @@ pub fn settle(
 
   claim every building in result.partly_squared { building < rings.size and is_selected[building] }
   claim every group in result.left_alone {
-    any building in group.buildings { is_selected[building] }
+    group.buildings.size > 0 and every building in group.buildings { is_selected[building] }
   }
 
-  groups = groups_of(rings)
-  selected_in = groups.map(group => group.filter(building => is_selected[building]))
+  groups = groups_of(rings, is_selected)
   var standings = List.filled(groups.size, Standing {})
 
   // A building that's in the way may yet be squared out of it. The groups that it blocked, or that
@@ -127,28 +127,20 @@ pub fn settle(
     }
 
     invariant every i, standing in standings {
-      if standing.outcome is :left_alone(_) { selected_in[i].size > 0 }
+      if standing.outcome is :left_alone(_) { groups[i].size > 0 }
     }
 
     next += 1
     spec before = layout
     (outcome, in_the_way) =
-      square_group(edit layout, selected_in[turn], rings, edit neighbours, tolerance)
-    proof turn_moves_only_its_own(
-      groups,
-      rings,
-      turn,
-      is_selected,
-      selected_in[turn],
-      before,
-      layout,
-    )
-    proof turn_keeps_the_rules(selected_in[turn], rings, shapes, before, layout, tolerance)
-    proof turn_keeps_the_gaps(selected_in[turn], rings, shapes, clearance, before, layout)
+      square_group(edit layout, groups[turn], rings, edit neighbours, tolerance)
+    proof turn_moves_only_its_own(groups, rings, turn, is_selected, before, layout)
+    proof turn_keeps_the_rules(groups[turn], rings, shapes, before, layout, tolerance)
+    proof turn_keeps_the_gaps(groups[turn], rings, shapes, clearance, before, layout)
     for building in in_the_way { waiting_for[building].push(turn) }
     if not standings[turn].record(outcome) { continue }
 
-    for building in selected_in[turn] {
+    for building in groups[turn] {
       for other in replace(edit waiting_for[building], []) {
         if not replace(edit standings[other].is_in_line, true) { turns.push(other) }
       }
@@ -159,7 +151,7 @@ pub fn settle(
   for i, buildings in groups {
     match standings[i].outcome {
       :already_square => {}
-      :nudged(wobble) => partly_squared.extend(wobble.rings.map(at => selected_in[i][at]))
+      :nudged(wobble) => partly_squared.extend(wobble.rings.map(at => buildings[at]))
       :left_alone(reason) => left_alone.push(LeftAlone { buildings, reason })
     }
   }

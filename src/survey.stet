@@ -225,13 +225,15 @@ pub spec fn are_attached(a: Ring, b: Ring) -> Bool {
   any site in a { b.has(site) }
 }
 
-// Says that each building is in just one group, along with every building that's attached to it.
-pub spec fn is_grouping(groups: [List<Size>], rings: [Ring]) -> Bool {
-  (every group in groups {
-    every building in group { building < rings.size }
-  })
+// Says that the groups have only selected buildings. Each of those is in just one, along with every
+// other that's attached to it.
+pub spec fn is_grouping(groups: [List<Size>], rings: [Ring], is_selected: [Bool]) -> Bool {
+  is_selected.size == rings.size
+    and (every group in groups {
+      every building in group { building < rings.size and is_selected[building] }
+    })
     and (every building in 0..rings.size {
-      any group in groups {
+      not is_selected[building] or any group in groups {
         any member in group { member == building }
       }
     })
@@ -246,42 +248,51 @@ pub spec fn is_grouping(groups: [List<Size>], rings: [Ring]) -> Bool {
     })
 }
 
-// Returns the buildings in each group of those that are joined by their sites. The groups, and
-// the buildings in each, are in the editor's order.
-pub fn groups_of(rings: [Ring]) -> List<List<Size>> {
-  claim is_grouping(result, rings)
+// Returns the selected buildings, in groups of those that are joined by their own sites. The
+// groups, and the buildings in each, are in the editor's order.
+pub fn groups_of(rings: [Ring], is_selected: [Bool]) -> List<List<Size>> {
+  require is_selected.size == rings.size
 
-  labels = labels_of(rings)
+  claim is_grouping(result, rings, is_selected)
+
+  labels = labels_of(rings, is_selected)
   var groups = Map<Size, List<Size>>()
   for building, label in labels {
     invariant every key, group in groups {
-      every member in group { member < building and labels[member] == key }
+      every member in group {
+        member < building and is_selected[member] and labels[member] == key
+      }
     }
 
     invariant every done in 0..building {
-      groups.get(labels[done]) is some(group) and any member in group { member == done }
+      not is_selected[done]
+        or (groups.get(labels[done]) is some(group) and any member in group { member == done })
     }
 
-    groups.get_or_insert(label, []).push(building)
+    if is_selected[building] { groups.get_or_insert(label, []).push(building) }
   }
 
   groups.values()
 }
 
-// Returns the first building in each building's group.
-fn labels_of(rings: [Ring]) -> List<Size> {
+// Returns the first building in each selected building's group.
+fn labels_of(rings: [Ring], is_selected: [Bool]) -> List<Size> {
+  require is_selected.size == rings.size
+
   claim result.size == rings.size
   claim every a, ring in rings {
     every b, other in rings {
-      if are_attached(ring, other) { result[a] == result[b] }
+      if is_selected[a] and is_selected[b] and are_attached(ring, other) { result[a] == result[b] }
     }
   }
 
   var attached = UnionFind.new(), first_building_at = Map<Size, Size>()
   for building, ring in rings {
+    if not is_selected[building] { continue }
+
     for i, site in ring {
       invariant every done in 0..building {
-        is_linked(done, rings[done], first_building_at, attached)
+        not is_selected[done] or is_linked(done, rings[done], first_building_at, attached)
       }
 
       invariant is_linked(building, ring[..i], first_building_at, attached)

@@ -29,7 +29,8 @@ test "a ring drops a closing point and a doubled one" {
 
 test "buildings are grouped through their neighbours, even by one corner" {
   rings: List<Ring> = [[0, 1, 2], [3, 4, 5], [6, 7, 8], [], [1, 2, 9, 6]]
-  expect groups_of(rings) == [[0, 2, 4], [1], [3]]
+  expect groups_of(rings, [true; 5]) == [[0, 2, 4], [1], [3]]
+  expect groups_of(rings, [true, true, true, true, false]) == [[0], [1], [2], [3]]
 }
 
 // Returns a building and all that can be reached from it through shared sites, in order.
@@ -51,5 +52,5 @@ test "a group has just the buildings that a plain search reaches" (outlines: Lis
   rings: List<Ring> = outlines.first_items(12).map(sites => [sites[0], sites[1]])
   var expected = List<List<Size>>()
   for building in 0..rings.size { expected.push_unique(reached_from(building, rings)) }
-  expect groups_of(rings) == expected
+  expect groups_of(rings, rings.map(_ => true)) == expected
 }

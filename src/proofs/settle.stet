@@ -10,22 +10,20 @@ spec fn others_stay(group: [Size], rings: [Ring], before: Layout, after: Layout)
   }
 }
 
-// Other groups have none of the sites that moved, and this group's unselected buildings are held.
+// Other groups have none of the sites that moved, and unselected buildings are held.
 proof fn turn_moves_only_its_own(
   groups: [List<Size>],
   rings: [Ring],
   turn: Int,
   is_selected: [Bool],
-  selected: [Size],
   before: Layout,
   after: Layout,
 ) {
-  require is_grouping(groups, rings), 0 <= turn < groups.size
+  require is_grouping(groups, rings, is_selected), 0 <= turn < groups.size
   require holds_unselected(rings, is_selected, before)
-  require selected == groups[turn].filter(building => is_selected[building])
-  require after.is_like(before), moves_only(selected, rings, before.now, after.now)
+  require after.is_like(before), moves_only(groups[turn], rings, before.now, after.now)
 
-  claim others_stay(selected, rings, before, after)
+  claim others_stay(groups[turn], rings, before, after)
   claim every i, buildings in groups {
     if i != turn and are_unmoved(buildings, rings, before) { are_unmoved(buildings, rings, after) }
   }
@@ -34,7 +32,9 @@ proof fn turn_moves_only_its_own(
     (any member in groups[turn] { member == building })
       or places(ring, after.now) == places(ring, before.now)
   } by {
-    other_buildings_stay(groups, rings, turn, building, before.now, after.now)
+    if is_selected[building] {
+      other_buildings_stay(groups, rings, turn, is_selected, building, before.now, after.now)
+    }
   }
 }
 
@@ -64,12 +64,15 @@ proof fn other_buildings_stay(
   groups: [List<Size>],
   rings: [Ring],
   turn: Int,
+  is_selected: [Bool],
   building: Int,
   before: [Point],
   after: [Point],
 ) {
-  require is_grouping(groups, rings), 0 <= turn < groups.size, 0 <= building < rings.size
-  require moves_only(groups[turn], rings, before, after)
+  require is_grouping(groups, rings, is_selected),
+    0 <= turn < groups.size,
+    0 <= building < rings.size
+  require is_selected[building], moves_only(groups[turn], rings, before, after)
 
   claim (any member in groups[turn] { member == building })
     or places(rings[building], after) == places(rings[building], before)
