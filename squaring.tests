@@ -740,3 +740,26 @@ test "a bow tie's group has just the selected houses that are attached to it" {
   expect square(broken_row, three_joined)
     == Report { ..nothing_to_do, left_alone: [LeftAlone { ..bow_tie, buildings: [0, 1, 2] }] }
 }
+
+// Four rooms in a row, whose front corners come first.
+const four_rooms = Features { buildings: [[0, 1, 6, 5], [1, 2, 7, 6], [2, 3, 8, 7], [3, 4, 9, 8]] }
+
+// The last point is a post that's 68 mm from the second room.
+const by_a_post: List<Point> = points_at([
+  (-140, -70),
+  (-2260, 180),
+  (-4680, 470),
+  (-6900, 930),
+  (-9250, 1080),
+  (-760, -5710),
+]) + points_at([(-3070, -5440), (-5350, -5260), (-7660, -4770), (-10_030, -4490), (-3770, 430)])
+
+const with_a_post = Features { ..four_rooms, paths: [[10]], selection: [0, 1, 2] }
+
+test "a row gives way to a post, whatever the limit" {
+  report = square(by_a_post, with_a_post, Options { ..roomy, limit: each(200, 500, 1000, 2000) })
+  now = report.applied_to(by_a_post)
+  expect report.left_alone.is_empty() and report.partly_squared == [1, 2]
+  expect is_square(four_rooms.buildings[0], now)
+  expect gap_between(outline_at(four_rooms.buildings[1], now), now[10..], 300) >= 68
+}
