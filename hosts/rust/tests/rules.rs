@@ -325,6 +325,25 @@ fn check_gaps(traced: &[Point], now: &[Point], map: &Features, clearance: i64, r
     assert_eq!(report.narrow_gaps, narrow);
 }
 
+/// Checks that no group is refused for crossing something that it should have given way to.
+fn check_refusals(traced: &[Point], map: &Features, clearance: i64, report: &Report) {
+    for group in &report.left_alone {
+        let Reason::WouldCross(obstacle) = &group.reason else { continue };
+        let meets = |outline: &[usize]| {
+            group.buildings.iter().any(|&i| gap(&map.buildings[i], outline, traced) == Some(0))
+        };
+        let has_a_gap_to_keep = match obstacle {
+            Feature::Building(other) => clearance > 0 && !meets(&map.buildings[*other]),
+            Feature::Path(_) => {
+                let mut sides = pairs(map, clearance);
+                sides.retain(|pair| pair.other == *obstacle);
+                !sides.is_empty() && !sides.iter().any(|side| meets(side.outline))
+            }
+        };
+        assert!(!has_a_gap_to_keep, "{group:?} didn't give way");
+    }
+}
+
 /// Squares a map, checks every rule, and returns the report and the new points.
 fn square_by_the_rules(traced: &[Point], map: &Features, options: Options) -> (Report, Vec<Point>) {
     let mut editor = Editor::new(traced.to_vec(), map.clone());
@@ -406,6 +425,7 @@ fn square_by_the_rules(traced: &[Point], map: &Features, options: Options) -> (R
 
     check_lists(traced, &now, map, options.tolerance, &report);
     check_gaps(traced, &now, map, options.clearance, &report);
+    check_refusals(traced, map, options.clearance, &report);
     editor.undo();
     assert_eq!(editor.points(), traced);
     (report, now)
@@ -634,6 +654,32 @@ fn rows_give_way_to_posts_right_by_their_corners() {
             let Reason::WouldCross(Feature::Path(post)) = group.reason else { continue };
             let meets = |house: &Vec<usize>| gap(house, &map.paths[post], &traced) == Some(0);
             assert!(map.buildings.iter().any(meets), "seed {seed}: it had a gap from {post}");
+        }
+    }
+}
+
+/// A wall that moves far enough can swallow a small thing whole, and have its gap again.
+#[test]
+fn rows_give_way_to_posts_and_tiny_sheds_by_their_walls_whatever_the_limit() {
+    for seed in 0..1000 {
+        let mut dice = Dice(seed);
+        let mut tracer = Tracer::new(seed, 0.15);
+        tracer.block(6, 1, (14.4, 5.0));
+        for _ in 0..2 {
+            let (x, y) = (dice.between(-7.0, 7.0), dice.between(2.5, 2.65));
+            tracer.building(&[(x, y), (x + 0.1, y + 0.1), (x - 0.1, y + 0.1)]);
+        }
+        let (mut traced, mut map) = (tracer.points, tracer.features);
+        for front in 0..6 {
+            let (a, b, share) = (traced[front], traced[front + 1], dice.between(0.0, 1.0));
+            let mut by = |a, b| a + ((b - a) as f64 * share + dice.between(-80.0, 80.0)) as i64;
+            map.paths.push(vec![traced.len()]);
+            traced.push(Point { x: by(a.x, b.x), y: by(a.y, b.y) });
+        }
+        select_some(&mut map, &mut dice);
+        for limit in [200, 1000, 100_000] {
+            let options = Options { limit, clearance: 600, ..Options::default() };
+            square_by_the_rules(&traced, &map, options);
         }
     }
 }
