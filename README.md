@@ -86,7 +86,7 @@ After squaring, **every gap is at least what's wanted or what was traced, whiche
 - **Things that already meet keep no gap.** If they meet or cross as traced, their gap is 0, so the rest of their alley isn't kept. That includes attached houses, and a building and a side of a path that it meets.
 - **Each hand of a path is judged by itself.** So a lane whose path was traced off its middle can end up narrower than its width. With a width of 800, walls that are 100 and 900 from the path may end up 100 and 400 from it. Only the clearance between the two buildings stops that.
 
-A group that would come too close gives way: it's squared a little farther off, smaller or turned. Where it can't be both square and clear, the gap wins, and the houses that still wobble are in `partly_squared`. Nothing moves just to widen a gap.
+A group that would come too close gives way, whatever the limit: it's squared a little farther off, smaller or turned. Where it can't be both square and clear, the gap wins, and the houses that still wobble are in `partly_squared`. Nothing moves just to widen a gap.
 
 `narrow_gaps` lists the selected buildings' gaps that end up over 2 mm but under what's wanted, whether or not anything there moved. Each has the `building`, the `other` building or path, and the `gap` after the moves. Two buildings are listed under the lower index, and a building and a path once, with the least such gap. They're in order of `building`, with other buildings before paths.
 

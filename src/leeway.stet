@@ -58,12 +58,12 @@ pub fn Leeway.has_no_room(self, layout: Layout) -> Bool {
   @sites.all(site => between(layout.traced[site], layout.now[site]).max_abs_component() <= most)
 }
 
-// Learns from a nudge that ran into something. `too_close` has the positions of the rings that
-// narrowed a gap. Returns false if another nudge would do no better.
+// Learns from a nudge that ran into something. `at_fault` has the positions of the rings that
+// narrowed a gap or overran it. Returns false if another nudge would do no better.
 pub fn Leeway.tighten(
   edit self,
   rings: [Ring],
-  too_close: [Size],
+  at_fault: [Size],
   neighbours: Neighbours,
   layout: Layout,
 ) -> Bool {
@@ -87,7 +87,7 @@ pub fn Leeway.tighten(
 
   // The descent was cut off, or rounding undid it. At worst this ends with nothing moved.
   var has_changed = false
-  for at in too_close {
+  for at in at_fault {
     for site in rings[at] {
       number = numbers.get(site) else panic("a group has its rings' sites")
       moved = between(layout.traced[site], layout.now[site]).length()

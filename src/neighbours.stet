@@ -416,6 +416,26 @@ pub spec fn keeps_its_gaps(building: Ring, shapes: [Shape], layout: Layout) -> B
   }
 }
 
+// Returns the positions of the buildings that have run into something that they have a gap to keep
+// from. Such a building needn't be too close, since it may have swallowed the thing whole.
+pub fn Neighbours.overrunning(self, moved: [Ring], layout: Layout) -> List<Size> {
+  var found = List<Size>()
+  if not @wants_gaps { return found }
+
+  for at, ring in moved {
+    building = Change.new(ring, layout)
+    overruns = @near(building.now).any(near => {
+      shape = @shapes[near]
+      shape.least_gap(ring, layout.traced) > 0
+        and building.runs_into(Change.new(shape.ring, layout))
+    })
+
+    if overruns { found.push(at) }
+  }
+
+  found
+}
+
 // Returns the gap that a building has to keep from this shape.
 pub fn Shape.least_gap(self, building: Ring, traced: [Point]) -> Width {
   gap_between(outline_at(building, traced), outline_at(@ring, traced), @wanted)

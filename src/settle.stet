@@ -302,7 +302,8 @@ fn nudge_clear(
     too_close = neighbours.too_close(rings, layout)
     if obstacle is none and too_close.is_empty() { return none }
 
-    if not leeway.tighten(rings, too_close, neighbours, layout) {
+    at_fault = if too_close.is_empty() { neighbours.overrunning(rings, layout) } else { too_close }
+    if not leeway.tighten(rings, at_fault, neighbours, layout) {
       return if obstacle is some(feature) { :would_cross(feature) } else { :no_room }
     }
   }
