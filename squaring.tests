@@ -763,3 +763,32 @@ test "a row gives way to a post, whatever the limit" {
   expect is_square(four_rooms.buildings[0], now)
   expect gap_between(outline_at(four_rooms.buildings[1], now), now[10..], 300) >= 68
 }
+
+// Expects a group to move, nothing to be listed, and a second call to find nothing to do.
+fn expect_finished(points: [Point], features: Features, options: Options = Options {}) {
+  report = square(points, features, options)
+  expect report == Report { ..nothing_to_do, moves: report.moves } and not report.moves.is_empty()
+  expect square(report.applied_to(points), features, options) == nothing_to_do
+}
+
+test "a lone L is squared, though its errors add up to more than the tolerance" {
+  points = each(
+    points_at([(250, 0), (5350, -150), (5250, 3200), (2650, 2750), (2350, 3700), (250, 3350)]),
+    points_at([(-250, -100), (7700, -150), (7450, 1900), (5300, 1450), (4950, 5450), (150, 5400)]),
+  )
+
+  expect_squared(points, Features { buildings: [all_of(points)] }, moved: all_of(points))
+}
+
+test "a staggered row is squared, though one of its steps is short" {
+  points = points_at([(-17, -462), (1, 4043), (4232, -700), (4200, -61), (4005, 3866)])
+    + points_at([(3997, 4018), (7714, -244), (7703, -16), (7509, 3976), (7454, 5112)])
+    + points_at([(11_327, -297), (11_555, 5086)])
+  buildings: List<List<Size>> = [[2, 3, 4, 1, 0], [7, 8, 5, 4, 3], [10, 11, 9, 8, 7, 6]]
+  expect_finished(points, Features { buildings })
+}
+
+test "a bent row is squared in one call if the limit is ample" {
+  features = Features { buildings: houses_in_a_row(16) }
+  expect_finished(bent_row(16, 2.0, 3000.0, 4000.0), features, Options { limit: 10_000 })
+}
