@@ -125,6 +125,26 @@ impl Tracer {
         }
     }
 
+    /// Traces a row of attached houses, given how far north each one's front and back are.
+    pub fn staggered_row(&mut self, width: f64, houses: &[(f64, f64)]) {
+        let mut places = Vec::new();
+        for (i, &(front, back)) in houses.iter().enumerate() {
+            places.extend([(i, front), (i, back), (i + 1, front), (i + 1, back)]);
+        }
+        places.sort_by(|a, b| a.1.total_cmp(&b.1));
+        let clicks: Vec<_> =
+            places.iter().map(|&(i, y)| self.click((i as f64 * width, y))).collect();
+
+        // A house's side has the corners of its neighbour that are on it.
+        for (i, &(front, back)) in houses.iter().enumerate() {
+            let side = |at: usize| {
+                let is_on = move |&(i, y): &(usize, f64)| i == at && (front..=back).contains(&y);
+                places.iter().zip(&clicks).filter(move |pair| is_on(pair.0)).map(|pair| *pair.1)
+            };
+            self.features.buildings.push(side(i + 1).chain(side(i).rev()).collect());
+        }
+    }
+
     #[rustfmt::skip]
     fn plot(&mut self) {
         match self.dice.below(8) {

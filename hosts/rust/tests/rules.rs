@@ -463,6 +463,51 @@ fn settlements_keep_the_rules_and_come_out_square() {
     assert!(listed * 20 < buildings, "{listed} of {buildings} buildings weren't squared");
 }
 
+/// Traces an L, a house with a slight step, a staggered row or a bent one. A seed gives the same
+/// shape, whatever the wobble.
+fn free_group(seed: u64, wobble: f64) -> Tracer {
+    let (mut dice, mut tracer) = (Dice(!seed), Tracer::new(seed, wobble));
+    let (width, depth) = (dice.between(3.0, 8.0), dice.between(3.0, 6.0));
+    match dice.below(20) {
+        0 => tracer.bent_row(2 + dice.below(19), dice.between(0.5, 3.0), (width, depth)),
+        1..=7 => {
+            let count = 2 + dice.below(4);
+            let house = |_| (dice.between(-0.7, 0.7), depth + dice.between(-0.7, 0.7));
+            tracer.staggered_row(width, &Vec::from_iter((0..count).map(house)));
+        }
+        kind => {
+            let step = if kind < 14 { dice.between(0.02, 0.6) } else { dice.between(0.6, 2.0) };
+            let (x, y) = (width * dice.between(0.3, 0.7), depth - step);
+            let corners = [(0.0, 0.0), (width, 0.0), (width, y), (x, y), (x, depth), (0.0, depth)];
+            tracer.building(&corners);
+        }
+    }
+    tracer
+}
+
+#[test]
+fn a_group_that_nothing_holds_comes_out_square_if_every_corner_was_meant_to_be() {
+    let mut tried = 0;
+    for seed in 0..100_000 {
+        let meant = free_group(seed, 0.0).points;
+        let tracer = free_group(seed, [0.1, 0.2, 0.3][seed as usize % 3]);
+        let (traced, map) = (tracer.points, tracer.features);
+        let is_within_tolerance = |outline: &Vec<usize>| {
+            let [meant, traced] = [&meant, &traced].map(|at| angles(&place_list(outline, at)));
+            meant.iter().zip(traced).all(|(a, b)| ((a / 90.0).round() * 90.0 - b).abs() < 10.0)
+        };
+        if !map.buildings.iter().all(is_within_tolerance) {
+            continue;
+        }
+
+        tried += 1;
+        let options = Options { limit: 20_000, ..Options::default() };
+        let (report, _) = square_by_the_rules(&traced, &map, options);
+        assert!(report.left_alone.is_empty() && report.partly_squared.is_empty(), "seed {seed}");
+    }
+    assert!(tried > 20_000, "only {tried} groups were within the tolerance");
+}
+
 /// Squares a map, checks that each snapped point is still on its side, and returns the new points.
 /// This goes by what the mapper did, and not by the library's rules for shared walls and touches.
 fn square_with_snaps(seed: u64, tracer: &Tracer) -> Vec<Point> {
