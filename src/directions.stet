@@ -26,11 +26,15 @@ pub fn families_of(walls: [Vector], is_meant: [Bool], tolerance: Tolerance) -> L
     }
   }
 
-  // Small errors can add up along a run, until a wall has nothing to do with its direction.
+  // Small errors can add up along a run, until a wall has nothing to do with its direction. Lining
+  // it up would then force an odd corner, if it has one.
   for edit family in families {
     direction = main_direction(walls, family.walls)
     family.direction = direction
-    family.walls.retain(wall => off_axis(direction, walls[wall]) <= tolerance)
+    family.walls.retain(wall => {
+      has_no_odd_corner = is_meant[wall] and is_meant[(wall + 1) % walls.size]
+      has_no_odd_corner or off_axis(direction, walls[wall]) <= tolerance
+    })
   }
 
   families.filter(family => family.walls.size >= 2)

@@ -42,9 +42,10 @@ test "a building with no square corner has no direction" {
   expect families_at([(0, 0), (6000, 0), (7500, 4000), (1500, 4000)]).is_empty()
 }
 
-test "a wall that has drifted away from its run is left out" {
+test "a wall that has drifted away from its run is left out only at an odd corner" {
   walls = [(0.0, 20.0), (90.0, 20.0), (189.0, 1.0), (288.0, 1.0)].map(
     ((degrees, length)) => unit_at(degrees.to_radians()) * length
   )
   expect families_of(walls, [false, true, true, true], 10.0)[0].walls == [0, 1, 2]
+  expect families_of(walls, [true; 4], 10.0)[0].walls == [0, 1, 2, 3]
 }
