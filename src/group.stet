@@ -117,11 +117,17 @@ fn House.errors(self, points: [Point]) -> List<F64> {
   errors
 }
 
+// How to go about a nudge.
+pub data Manner {
+  // The positions of the rings that should wobble so that the others needn't.
+  yielding: Set<Size> = Set(),
+}
+
 // Moves the group's sites to where its buildings are as square as they can be, with no corner
 // changed unfairly. A wall that spoils a corner is released from its direction, and if it still
 // does, its ends are held. A held wall can't move, so at worst this ends with nothing moved.
 // A house that's been resized is given less and less reach, which at worst ends the same way.
-pub fn Group.nudge(self, edit layout: Layout, leeway: Leeway) {
+pub fn Group.nudge(self, edit layout: Layout, leeway: Leeway, manner: Manner = Manner {}) {
   proved require @knows_odd_angles(layout.traced)
 
   claim layout.is_like(old layout)
@@ -141,7 +147,7 @@ pub fn Group.nudge(self, edit layout: Layout, leeway: Leeway) {
   var reach = copy leeway.reach, released = Set<Ends>()
   for house in @houses { house.hold_curves(edit reach, layout.traced, @tolerance) }
   loop {
-    shifts = solve(@puzzle(reach, released, leeway))
+    shifts = solve(@puzzle(reach, released, leeway, manner))
     for number, site in @sites { layout.place(site, shifts[number]) }
 
     spoilers = @spoilers(layout)
@@ -246,10 +252,10 @@ fn swing(wall: Wall, now: Side) -> F64 {
   if now.from == now.to { 180.0 } else { turn(wall.traced, now.vector()).abs() }
 }
 
-fn Group.puzzle(self, reach: [F64], released: Set<Ends>, leeway: Leeway) -> Puzzle {
+fn Group.puzzle(self, reach: [F64], released: Set<Ends>, leeway: Leeway, manner: Manner) -> Puzzle {
   var alignments = List<Alignment>(), odd_walls = List<Wall>()
   for at, house in @houses {
-    yields = leeway.yielding.has(at)
+    yields = manner.yielding.has(at)
     is_bound = house.walls.map(wall => not released.has(ends_of(wall)))
     is_meant = List.filled_by(
       house.ring.size,

@@ -60,14 +60,20 @@ pub spec fn Layout.allows(self, point: Size, place: Point) -> Bool {
     and (not @is_held[point] or place == @traced[point])
 }
 
-// Puts a point back at a place where it has been.
-pub fn Layout.put_back(edit self, point: Size, place: Point) {
-  proved require @allows(point, place)
+// Puts some points back at places where they have been.
+pub fn Layout.put_back(edit self, points: [Size], places: [Point]) {
+  proved require places.size == points.size
+    and every i, point in points { @allows(point, places[i]) }
 
-  claim @now[point] == place
-  claim every i in 0..@now.size { i == point or @now[i] == old @now[i] }
+  claim every point in 0..@now.size {
+    if points.has(point) {
+      any i in 0..points.size { points[i] == point and @now[point] == places[i] }
+    } else {
+      @now[point] == old @now[point]
+    }
+  }
 
-  @now[point] = place
+  for i, point in points { @now[point] = places[i] }
 }
 
 // Rounds a shift to whole millimetres, and keeps it within the limit and on the map.

@@ -18,6 +18,6 @@ test "only a point that isn't held moves, and it can be put back" {
   var layout = Layout.new([origin, origin], [true, false], 100)
   for point in 0..2 { layout.place(point, Vector { x: 5.0, y: 0.0 }) }
   expect layout.now == [origin, Point { x: 5, y: 0 }]
-  layout.put_back(1, origin)
+  layout.put_back([1], [origin])
   expect layout.now == layout.traced
 }

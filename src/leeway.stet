@@ -30,8 +30,6 @@ pub type Leeway {
   pub readonly fences: List<Fence> = [],
   // For each fence, the position of the ring that it was put up for.
   owners: List<Size> = [],
-  // The positions of the rings that should wobble so that the others needn't.
-  pub readonly yielding: Set<Size> = Set(),
   // The shifts that the solver begins from. They're those of `start` once there are fences.
   pub readonly shifts: List<Vector> = [],
   // The other buildings that there are fences against.
@@ -100,9 +98,9 @@ pub fn Leeway.tighten(
 }
 
 // The solver spreads the wobble of a tight spot along a whole row. Given the positions of the rings
-// that still wobble, this has those that are up against a fence take it all in the next nudge,
-// unless there are no others to spare.
-pub fn Leeway.confine(edit self, wobbly: [Size], layout: Layout) {
+// that still wobble, this returns those that are up against a fence, and so should take it all.
+// There are none if there are no others to spare.
+pub fn Leeway.culprits(self, wobbly: [Size], layout: Layout) -> Set<Size> {
   shifts = @shifts_to(outline_at(@sites, layout.now), layout)
   var pressed = Set<Size>()
   for i, fence in @fences {
@@ -110,7 +108,7 @@ pub fn Leeway.confine(edit self, wobbly: [Size], layout: Layout) {
   }
 
   culprits = pressed.intersection(Set.of(wobbly))
-  if culprits.size < wobbly.size { @yielding = culprits }
+  if culprits.size < wobbly.size { culprits } else { Set() }
 }
 
 fn between(from: Point, to: Point) -> Vector { (Side { from, to }).vector() }

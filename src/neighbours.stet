@@ -289,9 +289,12 @@ spec fn has_moved_at_most(site: Int, most: Int, layout: Layout) -> Bool {
   -most <= to.x - from.x <= most and -most <= to.y - from.y <= most
 }
 
-// Says that the tree and the shapes are the same.
+// Says that the tree and the shapes are the same, and that the search looks at least as far.
 pub spec fn Neighbours.are_like(self, other: Neighbours) -> Bool {
-  @shapes == other.shapes and @tree.boxes == other.tree.boxes and @clearance == other.clearance
+  @shapes == other.shapes
+    and @tree.boxes == other.tree.boxes
+    and @clearance == other.clearance
+    and @farthest >= other.farthest
 }
 
 // Returns something that these buildings newly cross, meet or cover. Call it whenever buildings
@@ -299,7 +302,7 @@ pub spec fn Neighbours.are_like(self, other: Neighbours) -> Bool {
 pub fn Neighbours.find_crossing(edit self, moved: [Ring], layout: Layout) -> Feature? {
   proved require @are_traced_at(layout.traced) and @reach_all_but(moved, layout)
 
-  claim @are_like(old self) and @reach_all_but([], layout) and @farthest >= old @farthest
+  claim @are_like(old self) and @reach_all_but([], layout)
   claim if result is none {
     every ring in moved {
       every shape in @shapes { is_clear(motion(ring, layout), motion(shape.ring, layout)) }

@@ -5,13 +5,14 @@ part proofs/settle
 import ./angles { Tolerance, keeps_odd_angles }
 import ./contact { crosses_itself }
 import ./geometry { Point, keeps_its_size }
-import ./group { Group, Wobble, invisible_wobble }
+import ./group { Group, Manner, Wobble, invisible_wobble }
 import ./layout { Layout }
 import ./leeway { Leeway }
 import ./neighbours {
   Neighbours, Shape, clear_is_mutual, gap_is_mutual, has_buildings, is_clear, keeps_gap,
   keeps_its_gaps, motion,
 }
+import ./search { Search, attempts }
 import ./survey { Feature, Ring, are_attached, groups_of, is_grouping, outline_at, places }
 
 // Why a group kept its exact coordinates.
@@ -212,19 +213,13 @@ fn square_group(
   if group.wobble(layout.traced).rings.is_empty() { return (:already_square, []) }
 
   var leeway = Leeway.new(buildings, group.sites, layout)
-  var outcome = improve(group, own_rings, edit leeway, edit layout, edit neighbours)
-  if not leeway.yielding.is_empty() {
-    confined = improve(group, own_rings, edit leeway, edit layout, edit neighbours)
-    if confined is :nudged(_) { outcome = confined }
-  }
-
+  outcome = improve(group, own_rings, edit leeway, edit layout, edit neighbours)
   var in_the_way = leeway.in_the_way.keys()
   if outcome is :left_alone(:would_cross(:building(building))) { in_the_way.push(building) }
   (outcome, in_the_way)
 }
 
-// Nudges a group clear of everything, or else leaves it where it is. One that has moved already
-// only moves again if that makes it no less square.
+// Moves a group to the best answer that's clear of everything, or else leaves it where it is.
 fn improve(
   group: Group,
   rings: [Ring],
@@ -244,31 +239,35 @@ fn improve(
   }
 
   start = outline_at(group.sites, layout.now)
-  is_first = start == outline_at(group.sites, layout.traced)
-  before = if is_first { none } else { some(group.wobble(layout.now)) }
-  reason = nudge_clear(group, rings, edit leeway, edit layout, edit neighbours)
-  if reason is none {
-    wobble = group.wobble(layout.now)
-    leeway.confine(wobble.rings, layout)
-    last = before else return :nudged(wobble)
-
-    // Squaring more houses isn't worth making the others worse than the whole group was traced.
-    most = max(last.degrees, group.wobble(layout.traced).degrees)
-    if not last.is_less_than(wobble) and wobble.degrees <= most { return :nudged(wobble) }
-  }
-
-  for done, site in group.sites {
-    invariant layout.is_like(old layout) and every other in 0..layout.now.size {
-      layout.now[other] == old layout.now[other]
-        or any i in done..group.sites.size { group.sites[i] == other }
+  var search = Search.new(group, layout), refusal: Reason? = :no_room
+  for attempt in attempts {
+    invariant layout.is_like(old layout)
+      and moves_only_sites(group.sites, old layout.now, layout.now)
+    invariant neighbours.are_like(old neighbours)
+    invariant neighbours.reach_all_but([], layout) and neighbours.reach_all_but([], old layout)
+    invariant if refusal is none {
+      keep_the_rules(rings, neighbours.shapes, layout, group.tolerance)
     }
 
-    layout.put_back(site, start[done])
+    manner = search.manner_of(attempt, leeway, layout) else continue
+    spec before = layout
+    best = outline_at(group.sites, layout.now)
+    reason = nudge_clear(group, rings, manner, edit leeway, edit layout, edit neighbours)
+    if reason is none and search.offer(attempt, manner, group, layout) {
+      refusal = none
+    } else {
+      layout.put_back(group.sites, best)
+      prove layout.now == before.now
+      if refusal is not none { refusal = reason else :no_room }
+    }
   }
 
+  if refusal is none and search.has_succeeded() { return :nudged(group.wobble(layout.now)) }
+
+  layout.put_back(group.sites, start)
   prove layout.now == old layout.now
 
-  :left_alone(reason else :no_room)
+  :left_alone(refusal else :no_room)
 }
 
 // Nudges a group, and has it give way until it's clear of everything. If that can't be done, this
@@ -276,6 +275,7 @@ fn improve(
 fn nudge_clear(
   group: Group,
   rings: [Ring],
+  manner: Manner,
   edit leeway: Leeway,
   edit layout: Layout,
   edit neighbours: Neighbours,
@@ -295,7 +295,7 @@ fn nudge_clear(
       and moves_only_sites(group.sites, old layout.now, layout.now)
     invariant neighbours.are_like(old neighbours) and neighbours.reach_all_but([], old layout)
 
-    group.nudge(edit layout, leeway)
+    group.nudge(edit layout, leeway, manner)
     if leeway.has_no_room(layout) { return :no_room }
 
     obstacle = neighbours.find_crossing(rings, layout)

@@ -1,0 +1,75 @@
+// Decides which ways to try nudging a group in its turn, and which of the answers to keep.
+
+import ./geometry { Side }
+import ./group { Group, Manner, Wobble }
+import ./layout { Layout }
+import ./leeway { Leeway }
+
+pub type Attempt =
+  // This is enough for nearly every group.
+  | plain
+  // The houses at a tight spot take the wobble, so that the others needn't.
+  | confined
+
+// They're tried in this order, until the group is square.
+pub const attempts: List<Attempt> = [:plain, :confined]
+
+// How square a group is, and how far each of its sites is from where it was traced.
+data Answer { wobble: Wobble, distances: List<F64> }
+
+fn Answer.new(group: Group, layout: Layout) -> Answer {
+  moves = group.sites.map(site => Side { from: layout.traced[site], to: layout.now[site] })
+  Answer { wobble: group.wobble(layout.now), distances: moves.map(move => move.vector().length()) }
+}
+
+fn Answer.has_moved(self) -> Bool { @distances.any(distance => distance > 0.0) }
+
+// `start` is how the turn found the group. `best` is the last answer to be kept, which is where the
+// group is between attempts, and `manner` is how it got there.
+pub type Search { traced: Wobble, start: Answer, best: Answer, manner: Manner = Manner {} }
+
+pub fn Search.new(group: Group, layout: Layout) -> Search {
+  start = Answer.new(group, layout)
+  Search { traced: group.wobble(layout.traced), start, best: start }
+}
+
+// Returns how to nudge the group in an attempt, or none if there's no call for it.
+pub fn Search.manner_of(self, attempt: Attempt, leeway: Leeway, layout: Layout) -> Manner? {
+  match attempt {
+    :plain => Manner {}
+    _ if @best.wobble.rings.is_empty() or not @best.has_moved() => none
+    :confined => {
+      yielding = leeway.culprits(@best.wobble.rings, layout)
+      if yielding.is_empty() { none } else { Manner { yielding } }
+    }
+  }
+}
+
+// Judges where an attempt has left the group, and returns whether that's the new best answer.
+pub fn Search.offer(
+  edit self,
+  attempt: Attempt,
+  manner: Manner,
+  group: Group,
+  layout: Layout,
+) -> Bool {
+  answer = Answer.new(group, layout)
+  is_kept = match attempt {
+    :plain => true
+    :confined => @is_no_worse(answer.wobble, @best.wobble)
+  }
+
+  if is_kept { (@best, @manner) = (answer, manner) }
+  is_kept
+}
+
+// Returns whether the group may stay at its best answer. One that has moved in an earlier turn only
+// moves again if that makes it no less square.
+pub fn Search.has_succeeded(self) -> Bool {
+  not @start.has_moved() or @is_no_worse(@best.wobble, @start.wobble)
+}
+
+// Squaring more houses isn't worth making the others worse than the whole group was traced.
+fn Search.is_no_worse(self, wobble: Wobble, last: Wobble) -> Bool {
+  not last.is_less_than(wobble) and wobble.degrees <= max(last.degrees, @traced.degrees)
+}
