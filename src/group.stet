@@ -5,6 +5,7 @@ import ./angles {
   turns_of,
 }
 import ./directions { families_of }
+import ./fences { Fence }
 import ./geometry { Point, Side, Vector, area_of, keeps_its_size, side_at, side_before, sides_of }
 import ./layout { Layout }
 import ./leeway { Leeway }
@@ -20,6 +21,9 @@ const rounding_error = 1.5
 // When a house has been resized, its corners may next move only this share of the farthest that one
 // of them did.
 const shorter_reach = 0.7
+
+// A short wall that keeps this share of its length can still be squared as finely as it was traced.
+const kept_length = 0.9
 
 // The solver numbers the group's sites from 0, by their positions in `sites`.
 pub type Group {
@@ -121,6 +125,8 @@ fn House.errors(self, points: [Point]) -> List<F64> {
 pub data Manner {
   // The positions of the rings that should wobble so that the others needn't.
   yielding: Set<Size> = Set(),
+  // A house that doesn't come out square keeps its walls near their traced lengths.
+  is_taut: Bool = false,
 }
 
 // Moves the group's sites to where its buildings are as square as they can be, with no corner
@@ -144,11 +150,14 @@ pub fn Group.nudge(self, edit layout: Layout, leeway: Leeway, manner: Manner = M
     keeps_its_size(places(ring, layout.traced), places(ring, layout.now))
   }
 
-  var reach = copy leeway.reach, released = Set<Ends>()
+  var reach = copy leeway.reach, released = Set<Ends>(), struts = Map<Ends, Fence>()
   for house in @houses { house.hold_curves(edit reach, layout.traced, @tolerance) }
   loop {
-    shifts = solve(@puzzle(reach, released, leeway, manner))
+    var puzzle = @puzzle(reach, released, leeway, manner)
+    puzzle.fences.extend(struts.values())
+    shifts = solve(puzzle)
     for number, site in @sites { layout.place(site, shifts[number]) }
+    if manner.is_taut and @add_struts(edit struts, shifts, layout) { continue }
 
     spoilers = @spoilers(layout)
     resized = @houses.filter(house => house.is_resized(layout))
@@ -160,6 +169,42 @@ pub fn Group.nudge(self, edit layout: Layout, leeway: Leeway, manner: Manner = M
     }
 
     released.add_all(spoilers)
+  }
+}
+
+// Squaring can crush a step in a wall, until it's turned inside out or is too short for whole
+// millimetres to line it up. This props such walls open in the houses that haven't come out right,
+// and returns whether any of the struts is new.
+fn Group.add_struts(self, edit struts: Map<Ends, Fence>, shifts: [Vector], layout: Layout) -> Bool {
+  count = struts.size
+  for house in @houses {
+    is_right = house.errors(layout.now).is_empty()
+      and house.spoiler(layout, @tolerance) is none
+      and not house.is_resized(layout)
+    if is_right { continue }
+
+    for wall in house.walls {
+      if is_crushed(wall, shifts) { struts[ends_of(wall)] = strut_for(wall) }
+    }
+  }
+
+  struts.size > count
+}
+
+fn is_crushed(wall: Wall, shifts: [Vector]) -> Bool {
+  traced = wall.traced.length()
+  length = traced + (shifts[wall.to] - shifts[wall.from]).dot(wall.traced) / traced
+  length < kept_length * traced and length * invisible_wobble.to_radians() < rounding_error
+}
+
+fn strut_for(wall: Wall) -> Fence {
+  Fence {
+    corner: wall.to,
+    from: wall.from,
+    to: wall.from,
+    offset: wall.traced,
+    span: Vector.zero(),
+    gap: kept_length * wall.traced.length(),
   }
 }
 

@@ -10,9 +10,11 @@ pub type Attempt =
   | plain
   // The houses at a tight spot take the wobble, so that the others needn't.
   | confined
+  // This props up a step that was crushed.
+  | taut
 
 // They're tried in this order, until the group is square.
-pub const attempts: List<Attempt> = [:plain, :confined]
+pub const attempts: List<Attempt> = [:plain, :confined, :taut]
 
 // How square a group is, and how far each of its sites is from where it was traced.
 data Answer { wobble: Wobble, distances: List<F64> }
@@ -37,7 +39,9 @@ pub fn Search.new(group: Group, layout: Layout) -> Search {
 pub fn Search.manner_of(self, attempt: Attempt, leeway: Leeway, layout: Layout) -> Manner? {
   match attempt {
     :plain => Manner {}
-    _ if @best.wobble.rings.is_empty() or not @best.has_moved() => none
+    _ if @best.wobble.rings.is_empty() => none
+    :taut => Manner { ..@manner, is_taut: true }
+    _ if not @best.has_moved() => none
     :confined => {
       yielding = leeway.culprits(@best.wobble.rings, layout)
       if yielding.is_empty() { none } else { Manner { yielding } }
@@ -57,6 +61,7 @@ pub fn Search.offer(
   is_kept = match attempt {
     :plain => true
     :confined => @is_no_worse(answer.wobble, @best.wobble)
+    :taut => answer.wobble.rings.size < @best.wobble.rings.size
   }
 
   if is_kept { (@best, @manner) = (answer, manner) }
