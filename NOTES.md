@@ -18,6 +18,7 @@ None.
 ## Other rules
 - An editor that rounds the answer to a grid coarser than a millimetre can undo the guarantees by as much as it rounds.
 - A group is made as square as the limit, its pins and rules 7, 9 and 10 allow. It isn't left alone for needing more, and its selected buildings that still wobble are listed in `partly_squared`.
+- A short step in a wall keeps nine tenths of its length, if shrinking further would keep its house from being square.
 - A point that a path shares with a building counts as pinned.
 - A group that would come too close to something, or cross something that it has a gap to keep from, gives way by no more than its gaps call for, and a millimetre or two for rounding. If no corner could then move by more than a millimetre each way, it has no room.
 - Where a gap keeps a group from being square, the houses at the tight spot keep the wobble so that the others needn't, unless that would leave the group wobblier than it was traced.

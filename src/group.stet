@@ -87,6 +87,12 @@ pub fn Group.new(rings: [Ring], traced: [Point], tolerance: Tolerance) -> Group 
   Group { sites: numbers.keys(), houses, tolerance }
 }
 
+// Returns whether every corner may move, and was meant to be square or straight.
+pub fn Group.is_free(self, layout: Layout) -> Bool {
+  @sites.all(site => not layout.is_held[site])
+    and @houses.all(house => not house.is_meant.has(false))
+}
+
 // What's left to square. `rings` has the positions of those with a corner that was meant to be
 // square or straight, and isn't. `degrees` is the root of the sum of those corners' squared errors.
 pub data Wobble { rings: List<Size>, degrees: F64 }
@@ -127,6 +133,8 @@ pub data Manner {
   yielding: Set<Size> = Set(),
   // A house that doesn't come out square keeps its walls near their traced lengths.
   is_taut: Bool = false,
+  // Corners go as far as it takes, even for the last fraction of a degree.
+  insists: Bool = false,
 }
 
 // Moves the group's sites to where its buildings are as square as they can be, with no corner
@@ -319,5 +327,12 @@ fn Group.puzzle(self, reach: [F64], released: Set<Ends>, leeway: Leeway, manner:
     }
   }
 
-  Puzzle { reach, alignments, odd_walls, fences: leeway.fences, start: leeway.shifts }
+  Puzzle {
+    reach,
+    alignments,
+    odd_walls,
+    fences: leeway.fences,
+    start: leeway.shifts,
+    insists: manner.insists,
+  }
 }

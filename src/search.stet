@@ -12,9 +12,11 @@ pub type Attempt =
   | confined
   // This props up a step that was crushed.
   | taut
+  // The cost of moving leaves a little of the bend in a long row, even if nothing holds it.
+  | insistent
 
 // They're tried in this order, until the group is square.
-pub const attempts: List<Attempt> = [:plain, :confined, :taut]
+pub const attempts: List<Attempt> = [:plain, :confined, :taut, :insistent]
 
 // How square a group is, and how far each of its sites is from where it was traced.
 data Answer { wobble: Wobble, distances: List<F64> }
@@ -36,7 +38,13 @@ pub fn Search.new(group: Group, layout: Layout) -> Search {
 }
 
 // Returns how to nudge the group in an attempt, or none if there's no call for it.
-pub fn Search.manner_of(self, attempt: Attempt, leeway: Leeway, layout: Layout) -> Manner? {
+pub fn Search.manner_of(
+  self,
+  attempt: Attempt,
+  group: Group,
+  leeway: Leeway,
+  layout: Layout,
+) -> Manner? {
   match attempt {
     :plain => Manner {}
     _ if @best.wobble.rings.is_empty() => none
@@ -46,6 +54,7 @@ pub fn Search.manner_of(self, attempt: Attempt, leeway: Leeway, layout: Layout) 
       yielding = leeway.culprits(@best.wobble.rings, layout)
       if yielding.is_empty() { none } else { Manner { yielding } }
     }
+    :insistent => if group.is_free(layout) { Manner { is_taut: true, insists: true } } else { none }
   }
 }
 
@@ -62,6 +71,7 @@ pub fn Search.offer(
     :plain => true
     :confined => @is_no_worse(answer.wobble, @best.wobble)
     :taut => answer.wobble.rings.size < @best.wobble.rings.size
+    :insistent => answer.wobble.rings.is_empty()
   }
 
   if is_kept { (@best, @manner) = (answer, manner) }

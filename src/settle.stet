@@ -249,7 +249,7 @@ fn improve(
       keep_the_rules(rings, neighbours.shapes, layout, group.tolerance)
     }
 
-    manner = search.manner_of(attempt, leeway, layout) else continue
+    manner = search.manner_of(attempt, group, leeway, layout) else continue
     spec before = layout
     best = outline_at(group.sites, layout.now)
     reason = nudge_clear(group, rings, manner, edit leeway, edit layout, edit neighbours)

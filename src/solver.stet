@@ -24,6 +24,8 @@ pub data Puzzle {
   fences: List<Fence> = [],
   // The shifts to begin from, which meet the fences. Any that are left out are zero.
   start: List<Vector> = [],
+  // Once the descent has settled, it goes on with no cost for moving.
+  insists: Bool = false,
 }
 
 // The weights are relative to that of an aligned wall of this length, in millimetres.
@@ -48,12 +50,17 @@ const max_steps = 3000
 
 // Returns each point's shift from where it was traced.
 pub fn solve(puzzle: Puzzle) -> List<Vector> {
+  shifts = descend(puzzle, puzzle.start, moving_weight)
+  if puzzle.insists { descend(puzzle, shifts, 0.0) } else { shifts }
+}
+
+fn descend(puzzle: Puzzle, start: [Vector], moving_cost: F64) -> List<Vector> {
   var springs = Springs.new(puzzle), fences = Fences.new(puzzle.fences, puzzle.reach)
-  var shifts = copy puzzle.start
+  var shifts = copy start
   shifts.grow_to(puzzle.reach.size, Vector.zero())
   var ahead = copy shifts, slopes = copy shifts, targets = copy shifts, run = 0.0
   for _ in 0..max_steps {
-    springs.find_slopes(ahead, edit slopes)
+    springs.find_slopes(ahead, moving_cost, edit slopes)
     for i, edit target in targets { target = ahead[i] - slopes[i] / springs.stiffness[i] }
     fences.push(edit targets, shifts, springs.stiffness)
     momentum = run / (run + 3.0)
@@ -122,9 +129,9 @@ fn Springs.new(puzzle: Puzzle) -> Springs {
 }
 
 // Sets `slopes` to the gradient of the cost at `shifts`, and finds the stiffness there.
-fn Springs.find_slopes(edit self, shifts: [Vector], edit slopes: [Vector]) {
+fn Springs.find_slopes(edit self, shifts: [Vector], moving_cost: F64, edit slopes: [Vector]) {
   for i, shift in shifts {
-    (slopes[i], @stiffness[i]) = (shift * moving_weight, moving_weight)
+    (slopes[i], @stiffness[i]) = (shift * moving_cost, moving_weight)
   }
 
   for edit bundle in @bundles {
