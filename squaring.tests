@@ -1,5 +1,6 @@
 import ./src/angles { off_square, turns_of }
 import ./src/gaps { gap_between }
+import ./src/group { Group }
 import ./src/shapes { all_of, bent_row, houses_in_a_row, points_at }
 import ./src/survey { Feature, PathWidth, outline_at }
 
@@ -791,4 +792,37 @@ test "a staggered row is squared, though one of its steps is short" {
 test "a bent row is squared in one call if the limit is ample" {
   features = Features { buildings: houses_in_a_row(16) }
   expect_finished(bent_row(16, 2.0, 3000.0, 4000.0), features, Options { limit: 10_000 })
+}
+
+// Expects the first `count` buildings to end up better, or else to stay put for having no room.
+fn expect_no_worse(points: [Point], features: Features, count: Size) {
+  report = square(points, features)
+  if report.moves.is_empty() {
+    expect report.left_alone.map(group => group.reason) == [:no_room]
+  } else {
+    group = Group.new(features.buildings[..count], points, 10.0)
+    expect group.wobble(report.applied_to(points)).is_less_than(group.wobble(points))
+  }
+}
+
+test "two houses that can't be squared aren't left worse than they were traced" {
+  points = points_at([(-240, 240), (2790, -130), (5250, -90), (7670, -30)])
+    + points_at([(-90, 3270), (2390, 3560), (5380, 3600), (7830, 3650)])
+  buildings: List<List<Size>> = [[0, 1, 5, 4], [1, 2, 6, 5], [2, 3, 7, 6]]
+  expect_no_worse(points, Features { buildings, selection: [0, 1] }, count: 2)
+}
+
+test "a house with one free corner isn't left worse than it was traced" {
+  points = points_at([(0, 0), (2739, 1581), (876, 5978), (38, 6476), (-2852, 4786)])
+  expect_no_worse(points, Features { buildings: [all_of(points)], pinned: [0, 1, 2, 4] }, count: 1)
+}
+
+test "a square house isn't bent for a neighbour that can't be squared" {
+  points = points_at([(0, 0), (3070, 0), (6210, -290), (0, 4390), (3070, 4390), (5900, 4670)])
+  features = Features { buildings: [[0, 1, 4, 3], [1, 2, 5, 4]], pinned: [0, 2, 4, 5] }
+  expect_no_worse(points, features, count: 2)
+
+  report = square(points, features)
+  expect is_square([0, 1, 4, 3], report.applied_to(points))
+  expect report.moves.is_empty() or report.partly_squared == [1]
 }
