@@ -238,6 +238,11 @@ fn improve(
     layout.now == old layout.now
   }
 
+  // A group that moves ends up squarer than it was traced.
+  claim if result is :nudged(_) {
+    group.wobble(layout.now).is_less_than(group.wobble(layout.traced))
+  }
+
   start = outline_at(group.sites, layout.now)
   var search = Search.new(group, layout), refusal: Reason? = :no_room
   for attempt in attempts {

@@ -206,16 +206,43 @@ fn is_broken(ring: &[usize], traced: &[Point]) -> bool {
         || ![1, -1].iter().any(|&once| windings.iter().all(|&n| n == 0 || n == once))
 }
 
-/// Returns whether a corner that was traced near a right angle is now off square by more than
-/// rounding explains. One that's nearly straight could be part of a curve, so it isn't judged.
-fn still_wobbles(ring: &[usize], traced: &[Point], now: &[Point], tolerance: f64) -> bool {
+/// Returns how far off each corner now is that was meant to be square or straight, if that's more
+/// than rounding explains.
+fn errors(ring: &[usize], traced: &[Point], now: &[Point], tolerance: f64) -> Vec<f64> {
     let (before, after) = (angles(&place_list(ring, traced)), angles(&place_list(ring, now)));
     let length = |(a, b): (usize, usize)| distance(traced[a], (traced[b], traced[b]));
     let slack: Vec<_> = index_pairs(ring).map(|wall| (1.5 / length(wall)).to_degrees()).collect();
-    (0..ring.len()).any(|i| {
+    let wobbles = |&i: &usize| {
+        let is_meant = off_square(before[i]) <= tolerance && !is_in_curve(&before, i, tolerance);
         let allowed = 0.1 + slack[i] + slack[(i + ring.len() - 1) % ring.len()];
-        is_near_right_angle(before[i], tolerance) && off_square(after[i]) > allowed + 1e-9
-    })
+        is_meant && off_square(after[i]) > allowed + 1e-9
+    };
+    (0..ring.len()).filter(wobbles).map(|i| off_square(after[i])).collect()
+}
+
+/// Returns how many of a group's buildings wobble, and the sum of the squares of their wobbly
+/// corners' errors. A pair that's less is better.
+fn score(group: &[&[usize]], traced: &[Point], now: &[Point], tolerance: f64) -> (usize, f64) {
+    let errors: Vec<_> = group.iter().map(|ring| errors(ring, traced, now, tolerance)).collect();
+    let wobbly = errors.iter().filter(|house| !house.is_empty()).count();
+    (wobbly, errors.iter().flatten().map(|error| error * error).sum())
+}
+
+/// Checks that each group that has moved is the better for it.
+fn check_gains(traced: &[Point], now: &[Point], map: &Features, options: Options) {
+    let rings: Vec<_> = map.buildings.iter().map(|outline| corners(outline, traced)).collect();
+    let mut seen = BTreeSet::new();
+    for (building, ring) in rings.iter().enumerate() {
+        if seen.contains(&building) || place_list(ring, now) == place_list(ring, traced) {
+            continue;
+        }
+
+        let group = group_of(building, map, traced);
+        let own: Vec<_> = group.iter().map(|&i| &rings[i][..]).collect();
+        let [before, after] = [traced, now].map(|at| score(&own, traced, at, options.tolerance));
+        assert!(after < before, "{group:?} went from {before:?} to {after:?}");
+        seen.extend(group);
+    }
 }
 
 fn is_selected(building: usize, map: &Features) -> bool {
@@ -261,7 +288,8 @@ fn check_lists(traced: &[Point], now: &[Point], map: &Features, tolerance: f64, 
             assert!(!is_left && angles.into_iter().any(|angle| off_square(angle) > 0.1));
             assert!(is_selected(index, map), "building {index} is listed, but isn't selected");
         } else if !is_left && is_selected(index, map) {
-            let is_fine = !is_broken(ring, traced) && !still_wobbles(ring, traced, now, tolerance);
+            let is_fine =
+                !is_broken(ring, traced) && errors(ring, traced, now, tolerance).is_empty();
             assert!(is_fine, "building {index} wasn't squared, and isn't listed");
         }
     }
@@ -426,6 +454,7 @@ fn square_by_the_rules(traced: &[Point], map: &Features, options: Options) -> (R
     check_lists(traced, &now, map, options.tolerance, &report);
     check_gaps(traced, &now, map, options.clearance, &report);
     check_refusals(traced, map, options.clearance, &report);
+    check_gains(traced, &now, map, options);
     editor.undo();
     assert_eq!(editor.points(), traced);
     (report, now)
