@@ -14,6 +14,7 @@ None.
 8. A corner or a path that's snapped to a wall, and a corner that's snapped to a path, is still on it after squaring, whichever way the map is turned. A building's own walls don't count.
 9. Squaring never narrows an alley or a footpath to less than was asked for, and one that was already narrower gets no narrower, whichever way the map is turned. That is, every gap ends up at least what's wanted or what was traced, whichever is less.
 10. A building that isn't selected keeps its exact coordinates, even at a corner that it shares with one that is.
+11. A group that's moved ends up squarer than it was traced. Fewer of its buildings wobble, or as many do and the sum of the squares of their wobbly corners' errors is smaller.
 
 ## Other rules
 - An editor that rounds the answer to a grid coarser than a millimetre can undo the guarantees by as much as it rounds.
@@ -31,7 +32,7 @@ None.
 - An outline that passes through itself at a corner, or goes around twice, crosses itself. One that only touches itself, or goes in around a courtyard and out again, doesn't.
 - A point that's in no outline never moves.
 - No angle changes by more than half the tolerance, unless it's moving toward the square or straight that was meant, and no wobble grows past the tolerance. Where either would happen, a wall at that corner isn't squared, and the rest of the group is.
-- A wall is squared fully or not at all where an odd angle is in the way. So a house can get `NoRoom` though it could be a little squarer, and a group can, rarely, gain wobble overall.
+- A wall is squared fully or not at all where an odd angle is in the way. So a house can get `NoRoom` though it could be a little squarer.
 - Newly meeting a wall or a path, even at one point, counts as a crossing, and so does covering a small building or a short path whole.
 - A corner that misses a neighbour's corner by up to 2 mm touches both of the walls there, so three corners of each building stay put.
 - A corner that's near its own building's wall touches it if a neighbour shares that wall or that corner.

@@ -14,9 +14,11 @@ pub type Attempt =
   | taut
   // The cost of moving leaves a little of the bend in a long row, even if nothing holds it.
   | insistent
+  // If the best answer so far won't do, the houses that were traced square are kept so.
+  | careful
 
 // They're tried in this order, until the group is square.
-pub const attempts: List<Attempt> = [:plain, :confined, :taut, :insistent]
+pub const attempts: List<Attempt> = [:plain, :confined, :taut, :insistent, :careful]
 
 // How square a group is, and how far each of its sites is from where it was traced.
 data Answer { wobble: Wobble, distances: List<F64> }
@@ -55,6 +57,10 @@ pub fn Search.manner_of(
       if yielding.is_empty() { none } else { Manner { yielding } }
     }
     :insistent => if group.is_free(layout) { Manner { is_taut: true, insists: true } } else { none }
+    :careful => {
+      if @best.wobble.is_less_than(@traced) { return none }
+      Manner { yielding: Set.of(@traced.rings), is_taut: true }
+    }
   }
 }
 
@@ -72,16 +78,18 @@ pub fn Search.offer(
     :confined => @is_no_worse(answer.wobble, @best.wobble)
     :taut => answer.wobble.rings.size < @best.wobble.rings.size
     :insistent => answer.wobble.rings.is_empty()
+    :careful => answer.wobble.is_less_than(@traced)
   }
 
   if is_kept { (@best, @manner) = (answer, manner) }
   is_kept
 }
 
-// Returns whether the group may stay at its best answer. One that has moved in an earlier turn only
-// moves again if that makes it no less square.
-pub fn Search.has_succeeded(self) -> Bool {
-  not @start.has_moved() or @is_no_worse(@best.wobble, @start.wobble)
+// Returns whether the group may stay at its best answer, which is where it is. One that has moved
+// in an earlier turn only moves again if that makes it no less square.
+pub fn Search.has_succeeded(self, group: Group, layout: Layout) -> Bool {
+  group.wobble(layout.now).is_less_than(group.wobble(layout.traced))
+    and (not @start.has_moved() or @is_no_worse(@best.wobble, @start.wobble))
 }
 
 // Squaring more houses isn't worth making the others worse than the whole group was traced.

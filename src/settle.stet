@@ -21,8 +21,8 @@ pub type Reason =
   | would_cross(Feature)
   // This building crosses itself, or has fewer than three corners.
   | broken_outline(Size)
-  // No wall could be squared, given its pins, unselected buildings, shared walls, touches, curves,
-  // odd angles, gaps and the limit.
+  // It couldn't be made squarer, given its pins, unselected buildings, shared walls, touches,
+  // curves, odd angles, gaps and the limit.
   | no_room
 
 // A group that kept its exact coordinates. Its buildings are selected, and are attached directly or
@@ -267,7 +267,9 @@ fn improve(
     }
   }
 
-  if refusal is none and search.has_succeeded() { return :nudged(group.wobble(layout.now)) }
+  if refusal is none and search.has_succeeded(group, layout) {
+    return :nudged(group.wobble(layout.now))
+  }
 
   layout.put_back(group.sites, start)
   prove layout.now == old layout.now
