@@ -826,3 +826,23 @@ test "a square house isn't bent for a neighbour that can't be squared" {
   expect is_square([0, 1, 4, 3], report.applied_to(points))
   expect report.moves.is_empty() or report.partly_squared == [1]
 }
+
+// Returns the points after this many calls, with each one's moves applied before the next.
+fn after_calls(calls: Size, points: [Point], features: Features, options: Options) -> List<Point> {
+  var now = copy points
+  for _ in 0..calls { now = square(now, features, options).applied_to(now) }
+  now
+}
+
+test "a house that the limit held back is finished by the next call" {
+  (features, options) = (Features { buildings: [[0, 1, 2, 3]] }, Options { limit: 100 })
+  expect square(leaning, features, options).partly_squared == [0]
+  expect_finished(after_calls(1, leaning, features, options), features, options)
+}
+
+test "a crooked house between square ones is finished by later calls, and doesn't bend them" {
+  points = points_at(List.filled_by(8, i => (i / 2 * 3000, i % 2 * 4000 + i / 4 * 200)))
+  (features, options) = (Features { buildings: houses_in_a_row(3) }, Options { limit: 20 })
+  expect square(points, features, options).partly_squared == [1]
+  expect square(after_calls(10, points, features, options), features, options) == nothing_to_do
+}

@@ -6,7 +6,9 @@ import ./angles {
 }
 import ./directions { families_of }
 import ./fences { Fence }
-import ./geometry { Point, Side, Vector, area_of, keeps_its_size, side_at, side_before, sides_of }
+import ./geometry {
+  Point, Side, Vector, area_of, keeps_its_size, max_coordinate, side_at, side_before, sides_of,
+}
 import ./layout { Layout }
 import ./leeway { Leeway }
 import ./solver { Alignment, Puzzle, Wall, solve }
@@ -102,6 +104,11 @@ pub fn Wobble.is_less_than(self, other: Wobble, by: F64 = 0.0) -> Bool {
   (@rings.size, @degrees + by) < (other.rings.size, other.degrees)
 }
 
+// Returns whether some building is square that wasn't before.
+pub fn Wobble.squares_any_of(self, before: Wobble) -> Bool {
+  not Set.of(@rings).has_all(Set.of(before.rings))
+}
+
 pub fn Group.wobble(self, points: [Point]) -> Wobble {
   claim result.rings.size <= @rings().size
 
@@ -131,6 +138,8 @@ fn House.errors(self, points: [Point]) -> List<F64> {
 pub data Manner {
   // The positions of the rings that should wobble so that the others needn't.
   yielding: Set<Size> = Set(),
+  // What their walls count for, where the others' count for 1.
+  yielding_weight: F64 = 0.01,
   // A house that doesn't come out square keeps its walls near their traced lengths.
   is_taut: Bool = false,
   // Corners go as far as it takes, even for the last fraction of a degree.
@@ -178,6 +187,16 @@ pub fn Group.nudge(self, edit layout: Layout, leeway: Leeway, manner: Manner = M
 
     released.add_all(spoilers)
   }
+}
+
+// Returns how the group would wobble if there were no limit. It's tried on a map of its own, where
+// each site goes by the solver's number for it.
+pub fn Group.unlimited_wobble(self, layout: Layout, leeway: Leeway) -> Wobble {
+  traced = outline_at(@sites, layout.traced)
+  group = Group.new(@houses.map(house => house.walls.map(wall => wall.from)), traced, @tolerance)
+  var trial = Layout.new(traced, @sites.map(site => layout.is_held[site]), max_coordinate)
+  group.nudge(edit trial, leeway.unlimited(layout), Manner { is_taut: true, insists: true })
+  group.wobble(trial.now)
 }
 
 // Squaring can crush a step in a wall, until it's turned inside out or is too short for whole
@@ -308,7 +327,7 @@ fn swing(wall: Wall, now: Side) -> F64 {
 fn Group.puzzle(self, reach: [F64], released: Set<Ends>, leeway: Leeway, manner: Manner) -> Puzzle {
   var alignments = List<Alignment>(), odd_walls = List<Wall>()
   for at, house in @houses {
-    yields = manner.yielding.has(at)
+    weight = if manner.yielding.has(at) { manner.yielding_weight } else { 1.0 }
     is_bound = house.walls.map(wall => not released.has(ends_of(wall)))
     is_meant = List.filled_by(
       house.ring.size,
@@ -318,7 +337,7 @@ fn Group.puzzle(self, reach: [F64], released: Set<Ends>, leeway: Leeway, manner:
     var is_aligned = List.filled(house.walls.size, false)
     for family in families_of(house.walls.map(wall => wall.traced), is_meant, @tolerance) {
       walls = family.walls.map(i => house.walls[i])
-      alignments.push(Alignment { direction: family.direction, walls, yields })
+      alignments.push(Alignment { direction: family.direction, walls, weight })
       for i in family.walls { is_aligned[i] = true }
     }
 

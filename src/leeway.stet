@@ -2,7 +2,7 @@
 // solver, in floating point. Whatever comes of it is still judged exactly.
 
 import ./fences { Fence, rounding_margin }
-import ./geometry { Point, Side, Vector }
+import ./geometry { Point, Side, Vector, max_coordinate }
 import ./layout { Layout }
 import ./neighbours { Neighbours }
 import ./survey { Ring, outline_at }
@@ -47,6 +47,12 @@ pub fn Leeway.new(buildings: [Size], sites: [Size], layout: Layout) -> Leeway {
     start: outline_at(sites, layout.now),
     reach: reach + [0.0],
   }
+}
+
+// Returns this leeway with its fences and held sites, but no limit.
+pub fn Leeway.unlimited(self, layout: Layout) -> Leeway {
+  reach = @sites.map(site => if layout.is_held[site] { 0.0 } else { F64(max_coordinate) })
+  Leeway { ..self, reach: reach + [0.0] }
 }
 
 // Returns whether a nudge came to nothing. The room that a fence leaves for rounding can push a

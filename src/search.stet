@@ -14,11 +14,14 @@ pub type Attempt =
   | taut
   // The cost of moving leaves a little of the bend in a long row, even if nothing holds it.
   | insistent
-  // If the best answer so far won't do, the houses that were traced square are kept so.
-  | careful
+  // If the best answer so far won't do, the houses that were traced square are kept so, and the
+  // others' walls have this weight. A small limit may only get anywhere with a larger one, which
+  // lets the square houses bend by as much as can't be seen.
+  | careful(F64)
 
 // They're tried in this order, until the group is square.
-pub const attempts: List<Attempt> = [:plain, :confined, :taut, :insistent, :careful]
+pub const attempts: List<Attempt> = [:plain, :confined, :taut, :insistent]
+  + [0.01, 0.02, 0.04, 0.08, 0.16, 0.32, 0.64].map(weight => Attempt.careful(weight))
 
 // How square a group is, and how far each of its sites is from where it was traced.
 data Answer { wobble: Wobble, distances: List<F64> }
@@ -32,7 +35,15 @@ fn Answer.has_moved(self) -> Bool { @distances.any(distance => distance > 0.0) }
 
 // `start` is how the turn found the group. `best` is the last answer to be kept, which is where the
 // group is between attempts, and `manner` is how it got there.
-pub type Search { traced: Wobble, start: Answer, best: Answer, manner: Manner = Manner {} }
+pub type Search {
+  traced: Wobble,
+  start: Answer,
+  best: Answer,
+  manner: Manner = Manner {},
+  // Whether a wobbly house would come out square with no limit. It's slow to find out, so this is
+  // none until it matters.
+  can_finish: Bool? = none,
+}
 
 pub fn Search.new(group: Group, layout: Layout) -> Search {
   start = Answer.new(group, layout)
@@ -41,7 +52,7 @@ pub fn Search.new(group: Group, layout: Layout) -> Search {
 
 // Returns how to nudge the group in an attempt, or none if there's no call for it.
 pub fn Search.manner_of(
-  self,
+  edit self,
   attempt: Attempt,
   group: Group,
   leeway: Leeway,
@@ -57,9 +68,13 @@ pub fn Search.manner_of(
       if yielding.is_empty() { none } else { Manner { yielding } }
     }
     :insistent => if group.is_free(layout) { Manner { is_taut: true, insists: true } } else { none }
-    :careful => {
+    :careful(_) if @can_finish == false => none
+    :careful(yielding_weight) => {
       if @best.wobble.is_less_than(@traced) { return none }
-      Manner { yielding: Set.of(@traced.rings), is_taut: true }
+
+      insists = @can_finish else group.unlimited_wobble(layout, leeway).squares_any_of(@traced)
+      @can_finish = insists
+      Manner { yielding: Set.of(@traced.rings), yielding_weight, is_taut: true, insists }
     }
   }
 }
@@ -78,7 +93,7 @@ pub fn Search.offer(
     :confined => @is_no_worse(answer.wobble, @best.wobble)
     :taut => answer.wobble.rings.size < @best.wobble.rings.size
     :insistent => answer.wobble.rings.is_empty()
-    :careful => answer.wobble.is_less_than(@traced)
+    :careful(_) => answer.wobble.is_less_than(@traced)
   }
 
   if is_kept { (@best, @manner) = (answer, manner) }

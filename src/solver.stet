@@ -12,9 +12,9 @@ import ./geometry { Vector }
 // A wall between two of the group's points, and its vector as it was traced, which isn't zero.
 pub data Wall { from: Size, to: Size, traced: Vector }
 
-// Walls that should all run along one direction or across it. `direction` is a first guess. If
-// they yield, they're only lined up as far as that costs the other alignments next to nothing.
-pub data Alignment { direction: Vector, walls: List<Wall>, yields: Bool = false }
+// Walls that should all run along one direction or across it. `direction` is a first guess. With a
+// small weight, they're only lined up as far as that costs the other alignments next to nothing.
+pub data Alignment { direction: Vector, walls: List<Wall>, weight: F64 = 1.0 }
 
 // `reach` has how far each point may move. The odd walls try to keep their traced headings.
 pub data Puzzle {
@@ -34,9 +34,8 @@ const typical_wall = 4000.0
 // Shorter walls weigh the same as one this long, or they'd slow the descent to a crawl.
 const shortest_weighed_wall = 100.0
 
-// An odd wall gives way to an aligned one, and so does one that yields.
+// An odd wall gives way to an aligned one.
 const odd_wall_weight = 0.02
-const yielding_weight = 0.01
 
 // This leaves a wall less than a millimetre out of line, and keeps a long row of houses from
 // being pulled off its roofs for less than that.
@@ -114,9 +113,7 @@ fn Springs.new(puzzle: Puzzle) -> Springs {
   var bundles = puzzle.alignments.map(alignment => Bundle {
     direction: alignment.direction,
     is_fixed: false,
-    springs: alignment.walls.map(wall => {
-      Spring.new(wall, alignment.direction, if alignment.yields { yielding_weight } else { 1.0 })
-    }),
+    springs: alignment.walls.map(wall => Spring.new(wall, alignment.direction, alignment.weight)),
   })
 
   for wall in puzzle.odd_walls {
