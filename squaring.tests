@@ -846,3 +846,38 @@ test "a crooked house between square ones is finished by later calls, and doesn'
   expect square(points, features, options).partly_squared == [1]
   expect square(after_calls(10, points, features, options), features, options) == nothing_to_do
 }
+
+test "squaring two rooms again and again doesn't slide the wall between them" {
+  points = points_at([(100, 100), (2950, 50), (6050, -100), (9050, -50), (11_950, -50)])
+    + points_at([(-100, 4000), (3000, 4100), (6050, 3900), (9000, 3950), (12_050, 4050)])
+  middle = four_rooms.selecting([1, 2])
+  pinned = Features { ..four_rooms, pinned: [0, 1, 3, 4, 5, 6, 8, 9] }
+  (features, options) = each(
+    (middle, Options {}),
+    (middle, roomy),
+    (middle, Options { limit: 2000 }),
+    (pinned, Options {}),
+  )
+
+  listed: List<Size> = features.selection else [0, 1, 2, 3]
+  expect square(points, features, options).partly_squared == listed
+  for calls in 1..=20 {
+    now = after_calls(calls, points, features, options)
+    expect all_of(points)
+      .all(i => (Side { from: points[i], to: now[i] }).vector().length() <= 250.0)
+    for room in four_rooms.buildings[1..3] {
+      expect turns_of(outline_at(room, now)).all(turn => off_square(turn) <= 2.0)
+    }
+
+    expect square(now, features, options)
+      == Report { ..nothing_to_do, left_alone: [LeftAlone { buildings: listed, reason: :no_room }] }
+  }
+}
+
+test "a wall doesn't slide while the next house is squared" {
+  options = Options { ..roomy, limit: each(200, 500, 1000, 2000) }
+  now = after_calls(1, by_a_post, with_a_post, options)
+  for room in four_rooms.buildings {
+    expect (floor_area(room, now) / floor_area(room, by_a_post)).is_near(1.0, 0.1)
+  }
+}
