@@ -228,7 +228,11 @@ fn score(group: &[&[usize]], traced: &[Point], now: &[Point], tolerance: f64) ->
     (wobbly, errors.iter().flatten().map(|error| error * error).sum())
 }
 
-/// Checks that each group that has moved is the better for it.
+fn farthest_move(points: &[usize], traced: &[Point], now: &[Point]) -> f64 {
+    points.iter().map(|&i| distance(traced[i], (now[i], now[i]))).fold(0.0, f64::max)
+}
+
+/// Checks that each group that has moved is the better for it, and that the move was worth it.
 fn check_gains(traced: &[Point], now: &[Point], map: &Features, options: Options) {
     let rings: Vec<_> = map.buildings.iter().map(|outline| corners(outline, traced)).collect();
     let mut seen = BTreeSet::new();
@@ -241,6 +245,16 @@ fn check_gains(traced: &[Point], now: &[Point], map: &Features, options: Options
         let own: Vec<_> = group.iter().map(|&i| &rings[i][..]).collect();
         let [before, after] = [traced, now].map(|at| score(&own, traced, at, options.tolerance));
         assert!(after < before, "{group:?} went from {before:?} to {after:?}");
+
+        let wobbles = |ring, at| !errors(ring, traced, at, options.tolerance).is_empty();
+        let squares_a_house = own.iter().any(|ring| wobbles(ring, traced) && !wobbles(ring, now));
+        let (farthest, gain) =
+            (farthest_move(&own.concat(), traced, now), before.1.sqrt() - after.1.sqrt());
+        // Only later calls can show that a move which the limit cut short was going to square one.
+        let is_cut_short = farthest >= options.limit as f64 - 2.0;
+        let is_worth_it =
+            squares_a_house || is_cut_short || gain + 1e-9 >= farthest.max(20.0) / 200.0;
+        assert!(is_worth_it, "{group:?} moved {farthest:.0} mm for {gain:.2} degrees");
         seen.extend(group);
     }
 }
@@ -667,6 +681,32 @@ fn square_to_rest(
         points = now;
     }
     None
+}
+
+/// Few of these can be squared. Their clicks miss by at most 142 mm, so a corner that goes much
+/// farther than twice that has left its roof.
+#[test]
+fn rows_that_are_held_askew_come_to_rest_on_their_roofs() {
+    for seed in 0..3000 {
+        let mut dice = Dice(seed);
+        let count = 4 + dice.below(4);
+        let mut tracer = Tracer::new(seed, 0.1);
+        tracer.block(count, 1, (3.0 * count as f64, 4.0));
+        let (traced, mut map) = (tracer.points, tracer.features);
+        if dice.below(2) == 0 {
+            map.selection = Some((1..count - 1).collect());
+        } else {
+            map.pinned = vec![0, count, count + 1, 2 * count + 1, dice.below(traced.len())];
+        }
+        let (limit, clearance) = ([200, 500, 2000][dice.below(3)], [0, 600][dice.below(2)]);
+        let options = Options { limit, clearance, ..Options::default() };
+
+        let Some((_, now)) = square_to_rest(&traced, &map, options, 5) else {
+            panic!("seed {seed} is still moving");
+        };
+        let farthest = farthest_move(&map.buildings.concat(), &traced, &now);
+        assert!(farthest < 400.0, "seed {seed}: a corner has moved {farthest:.0} mm");
+    }
 }
 
 /// Part of the way to square can be no better than the start, if it bends a square neighbour.
