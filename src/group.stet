@@ -220,7 +220,7 @@ fn Group.add_struts(self, edit struts: Map<Ends, Fence>, shifts: [Vector], layou
 
 fn is_crushed(wall: Wall, shifts: [Vector]) -> Bool {
   traced = wall.traced.length()
-  length = traced + (shifts[wall.to] - shifts[wall.from]).dot(wall.traced) / traced
+  length = wall.shifted(shifts).dot(wall.traced) / traced
   length < kept_length * traced and length * invisible_wobble.to_radians() < rounding_error
 }
 
@@ -352,6 +352,7 @@ fn Group.puzzle(self, reach: [F64], released: Set<Ends>, leeway: Leeway, manner:
     odd_walls,
     fences: leeway.fences,
     start: leeway.shifts,
+    is_taut: manner.is_taut,
     insists: manner.insists,
   }
 }

@@ -1,17 +1,22 @@
 // Decides which ways to try nudging a group in its turn, and which of the answers to keep.
 
 import ./geometry { Side }
-import ./group { Group, Manner, Wobble }
+import ./group { Group, Manner, Wobble, invisible_wobble }
 import ./layout { Layout }
 import ./leeway { Leeway }
+
+// How far a corner may go to take one degree off a group's wobble, if that squares no house.
+const millimetres_per_degree = 200.0
 
 pub type Attempt =
   // This is enough for nearly every group.
   | plain
   // The houses at a tight spot take the wobble, so that the others needn't.
   | confined
-  // This props up a step that was crushed.
+  // This brings back a wall that slid for next to no gain, and props up a step that was crushed.
   | taut
+  // If that cost a house its squaring, the wobbly ones yield to it as well.
+  | taut_and_yielding
   // The cost of moving leaves a little of the bend in a long row, even if nothing holds it.
   | insistent
   // If the best answer so far won't do, the houses that were traced square are kept so, and the
@@ -20,7 +25,7 @@ pub type Attempt =
   | careful(F64)
 
 // They're tried in this order, until the group is square.
-pub const attempts: List<Attempt> = [:plain, :confined, :taut, :insistent]
+pub const attempts: List<Attempt> = [:plain, :confined, :taut, :taut_and_yielding, :insistent]
   + [0.01, 0.02, 0.04, 0.08, 0.16, 0.32, 0.64].map(weight => Attempt.careful(weight))
 
 // How square a group is, and how far each of its sites is from where it was traced.
@@ -33,6 +38,19 @@ fn Answer.new(group: Group, layout: Layout) -> Answer {
 
 fn Answer.has_moved(self) -> Bool { @distances.any(distance => distance > 0.0) }
 
+// Returns whether this squares more houses than another answer, or else as many, and the other
+// takes a corner farther than its gain is worth. A difference that can't be seen doesn't count.
+fn Answer.is_thriftier_than(self, other: Answer) -> Bool {
+  if @wobble.rings.size != other.wobble.rings.size { return @wobble.is_less_than(other.wobble) }
+
+  allowed = millimetres_per_degree * (@wobble.degrees - other.wobble.degrees + invisible_wobble)
+  for site, distance in @distances {
+    if other.distances[site] - distance > allowed { return true }
+  }
+
+  false
+}
+
 // `start` is how the turn found the group. `best` is the last answer to be kept, which is where the
 // group is between attempts, and `manner` is how it got there.
 pub type Search {
@@ -40,6 +58,8 @@ pub type Search {
   start: Answer,
   best: Answer,
   manner: Manner = Manner {},
+  // Whether the last answer to be offered had more wobbly houses than the best.
+  has_lost_a_house: Bool = false,
   // Whether a wobbly house would come out square with no limit. It's slow to find out, so this is
   // none until it matters.
   can_finish: Bool? = none,
@@ -67,7 +87,10 @@ pub fn Search.manner_of(
       yielding = leeway.culprits(@best.wobble.rings, layout)
       if yielding.is_empty() { none } else { Manner { yielding } }
     }
-    :insistent => if group.is_free(layout) { Manner { is_taut: true, insists: true } } else { none }
+    :taut_and_yielding if not @has_lost_a_house => none
+    :taut_and_yielding => Manner { yielding: Set.of(@best.wobble.rings), is_taut: true }
+    :insistent if not group.is_free(layout) => none
+    :insistent => Manner { is_taut: true, insists: true }
     :careful(_) if @can_finish == false => none
     :careful(yielding_weight) => {
       if @best.wobble.is_less_than(@traced) { return none }
@@ -91,11 +114,12 @@ pub fn Search.offer(
   is_kept = match attempt {
     :plain => true
     :confined => @is_no_worse(answer.wobble, @best.wobble)
-    :taut => answer.wobble.rings.size < @best.wobble.rings.size
+    :taut | :taut_and_yielding => answer.is_thriftier_than(@best)
     :insistent => answer.wobble.rings.is_empty()
     :careful(_) => answer.wobble.is_less_than(@traced)
   }
 
+  @has_lost_a_house = answer.wobble.rings.size > @best.wobble.rings.size
   if is_kept { (@best, @manner) = (answer, manner) }
   is_kept
 }

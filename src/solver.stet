@@ -12,6 +12,8 @@ import ./geometry { Vector }
 // A wall between two of the group's points, and its vector as it was traced, which isn't zero.
 pub data Wall { from: Size, to: Size, traced: Vector }
 
+pub fn Wall.shifted(self, shifts: [Vector]) -> Vector { @traced + shifts[@to] - shifts[@from] }
+
 // Walls that should all run along one direction or across it. `direction` is a first guess. With a
 // small weight, they're only lined up as far as that costs the other alignments next to nothing.
 pub data Alignment { direction: Vector, walls: List<Wall>, weight: F64 = 1.0 }
@@ -24,6 +26,8 @@ pub data Puzzle {
   fences: List<Fence> = [],
   // The shifts to begin from, which meet the fences. Any that are left out are zero.
   start: List<Vector> = [],
+  // A wall resists a change in its length, for as long as it's out of line.
+  is_taut: Bool = false,
   // Once the descent has settled, it goes on with no cost for moving.
   insists: Bool = false,
 }
@@ -40,6 +44,11 @@ const odd_wall_weight = 0.02
 // This leaves a wall less than a millimetre out of line, and keeps a long row of houses from
 // being pulled off its roofs for less than that.
 const moving_weight = 0.001
+
+// Walls that can't all be lined up gain a little if some stretch and others shrink. A taut wall's
+// resistance grows with its angle just as that gain does, so whatever the angle, it gives by about
+// one part in this many.
+const tautness = 50.0
 
 // The descent ends when no point is pushed this far, in millimetres.
 const settled_step = 0.0005
@@ -89,7 +98,7 @@ data Bundle { direction: Vector, is_fixed: Bool, springs: List<Spring> }
 
 // `stiffness` bounds how fast each point's slope changes where it was last found, so a step of
 // slope / stiffness doesn't overshoot.
-data Springs { bundles: List<Bundle>, stiffness: List<F64> }
+data Springs { bundles: List<Bundle>, stiffness: List<F64>, is_taut: Bool }
 
 fn Spring.new(wall: Wall, direction: Vector, weight: F64) -> Spring {
   length = wall.traced.length()
@@ -102,7 +111,7 @@ fn Spring.new(wall: Wall, direction: Vector, weight: F64) -> Spring {
 
 // Returns the shifted wall, turned if need be so that it should run along its bundle's direction.
 fn Spring.span(self, shifts: [Vector]) -> Vector {
-  span = @wall.traced + shifts[@wall.to] - shifts[@wall.from]
+  span = @wall.shifted(shifts)
   if @is_across { span.perpendicular() } else { span }
 }
 
@@ -122,7 +131,11 @@ fn Springs.new(puzzle: Puzzle) -> Springs {
     bundles.push(Bundle { direction, is_fixed: true, springs })
   }
 
-  Springs { bundles, stiffness: List.filled(puzzle.reach.size, moving_weight) }
+  Springs {
+    bundles,
+    stiffness: List.filled(puzzle.reach.size, moving_weight),
+    is_taut: puzzle.is_taut,
+  }
 }
 
 // Sets `slopes` to the gradient of the cost at `shifts`, and finds the stiffness there.
@@ -136,11 +149,19 @@ fn Springs.find_slopes(edit self, shifts: [Vector], moving_cost: F64, edit slope
     for spring in bundle.springs {
       span = spring.span(shifts)
       scale = per_length_squared(span)
-      stiffness = spring.weight * scale
-      pull = stiffness * scale * bundle.direction.cross(span) * bundle.direction.dot(span)
+      var stiffness = spring.weight * scale
+      offset = bundle.direction.cross(span)
+      pull = stiffness * scale * offset * bundle.direction.dot(span)
 
-      // The slope is at right angles to the wall itself, so it turns it and doesn't shorten it.
-      slope = pull * if spring.is_across { span } else { span.perpendicular() }
+      // This slope is at right angles to the wall itself, so it turns it and doesn't shorten it.
+      var slope = pull * if spring.is_across { span } else { span.perpendicular() }
+      if @is_taut {
+        tension = tautness * stiffness * scale * offset * offset
+        stretch = 1.0 - spring.wall.traced.length() * scale.sqrt()
+        slope += spring.wall.shifted(shifts) * (tension * stretch)
+        stiffness += tension
+      }
+
       slopes[spring.wall.to] += slope
       slopes[spring.wall.from] -= slope
       @stiffness[spring.wall.to] += 2.0 * stiffness

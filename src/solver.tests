@@ -27,8 +27,6 @@ fn solve_houses(reach: [F64]) -> List<Vector> {
   solve(Puzzle { reach, alignments: [house(west_house), house(east_house)], odd_walls: [] })
 }
 
-fn Wall.shifted(self, shifts: [Vector]) -> Vector { @traced + shifts[@to] - shifts[@from] }
-
 fn worst_corner(shifts: [Vector]) -> F64 {
   var worst = 0.0
   for corners in [west_house, east_house] {
@@ -58,6 +56,15 @@ test "with too little reach, the houses get squarer but not square" {
   shifts = solve_houses([30.0; 6])
   expect shifts.all(shift => shift.length() < 30.001)
   expect 0.5 < worst_corner(shifts) < worst_corner([Vector.zero(); 6]) - 1.0
+}
+
+test "between walls that are held askew, a taut wall is turned and doesn't slide" {
+  alignments: List<Alignment> = [house(west_house), house(east_house)]
+  slack = Puzzle { reach: [0.0, 500.0, 500.0, 0.0, 0.0, 0.0], alignments, odd_walls: [] }
+  (slid, turned) = (solve(slack), solve(Puzzle { ..slack, is_taut: true }))
+  expect (slid[1].x + slid[2].x).abs() / 2.0 > 250.0
+  expect (turned[1].x + turned[2].x).abs() / 2.0 < 100.0
+  expect worst_corner(turned).is_near(worst_corner(slid), 0.2)
 }
 
 test "an odd wall keeps its heading" {
