@@ -15,6 +15,7 @@ None.
 9. Squaring never narrows an alley or a footpath to less than was asked for, and one that was already narrower gets no narrower, whichever way the map is turned. That is, every gap ends up at least what's wanted or what was traced, whichever is less.
 10. A building that isn't selected keeps its exact coordinates, even at a corner that it shares with one that is.
 11. A group that's moved ends up squarer than it was traced. Fewer of its buildings wobble, or as many do and the sum of the squares of their wobbly corners' errors is smaller.
+12. Squaring again doesn't walk a wall off its roof for next to no gain. README.md says which moves are worth making.
 
 ## Other rules
 - An editor that rounds the answer to a grid coarser than a millimetre can undo the guarantees by as much as it rounds.

@@ -43,11 +43,22 @@ assert_eq!(report.moves.len(), 5);
 |-|-|
 | `WouldCross(feature)` | squaring it would make it cross, meet or cover that building or path |
 | `BrokenOutline(building)` | that building crosses itself or has fewer than three corners |
-| `NoRoom` | no wall could be squared, given its pins, unselected buildings, shared walls, touches, curves, odd angles, gaps and the limit |
+| `NoRoom` | it wobbles but has no move worth making, given its pins, unselected buildings, shared walls, touches, curves, odd angles, gaps and the limit |
 
 A call fails with `UnknownPoint` if an index is past the end of the point array, or else with `UnknownPath` if a width is for a path that doesn't exist, or else with `UnknownBuilding` for the first number in the selection that isn't a building's. An option or a width that's out of range, an index over 2^56 or a coordinate more than 100,000 km from the origin is rejected as an invalid argument.
 
 NOTES.md has the finer rules.
+
+## Which moves are worth making
+A corner **wobbles** if it was meant to be square or straight, and is off by more than 0.1° plus what rounding causes. A group's **wobble** is the root of the sum of the squares of those corners' errors, in degrees.
+
+A group moves only if it ends up **better**: fewer of its buildings wobble, or as many do and its wobble is smaller. The move also has to be worth it:
+
+**A move that makes a house square is always worth it, even if the limit cuts it short. Any other has to take a degree off the group's wobble for every 200 mm that its farthest corner goes, and at least 0.1°.**
+
+So a house that only the limit held back is finished by later calls, and repeated calls come to rest. A group that then still wobbles is listed with `NoRoom`.
+
+**The limit and the quarter of the area count from each call's own points.** The library doesn't know where a point was first traced, so several calls can move it farther than the limit, and change a building's area by more than a quarter.
 
 ## Squaring a selection
 To square only some buildings, pass the whole map, and put their numbers in `selection`. Order and repeats don't matter. `None` selects every building, and an empty list selects nothing.

@@ -8,6 +8,9 @@ import ./leeway { Leeway }
 // How far a corner may go to take one degree off a group's wobble, if that squares no house.
 const millimetres_per_degree = 200.0
 
+// Rounding leaves a corner that the limit stopped no more than this many millimetres short of it.
+const short_of_the_limit = 2.0
+
 pub type Attempt =
   // This is enough for nearly every group.
   | plain
@@ -19,7 +22,7 @@ pub type Attempt =
   | taut_and_yielding
   // The cost of moving leaves a little of the bend in a long row, even if nothing holds it.
   | insistent
-  // If the best answer so far won't do, the houses that were traced square are kept so, and the
+  // If the best answer isn't worth it, the houses that were traced square are kept so, and the
   // others' walls have this weight. A small limit may only get anywhere with a larger one, which
   // lets the square houses bend by as much as can't be seen.
   | careful(F64)
@@ -93,10 +96,13 @@ pub fn Search.manner_of(
     :insistent => Manner { is_taut: true, insists: true }
     :careful(_) if @can_finish == false => none
     :careful(yielding_weight) => {
-      if @best.wobble.is_less_than(@traced) { return none }
+      if @is_worth_it(@best, layout) { return none }
 
       insists = @can_finish else group.unlimited_wobble(layout, leeway).squares_any_of(@traced)
       @can_finish = insists
+
+      // Knowing that may be all that the best answer needed.
+      if @is_worth_it(@best, layout) { return none }
       Manner { yielding: Set.of(@traced.rings), yielding_weight, is_taut: true, insists }
     }
   }
@@ -116,7 +122,7 @@ pub fn Search.offer(
     :confined => @is_no_worse(answer.wobble, @best.wobble)
     :taut | :taut_and_yielding => answer.is_thriftier_than(@best)
     :insistent => answer.wobble.rings.is_empty()
-    :careful(_) => answer.wobble.is_less_than(@traced)
+    :careful(_) => @is_worth_it(answer, layout)
   }
 
   @has_lost_a_house = answer.wobble.rings.size > @best.wobble.rings.size
@@ -128,7 +134,20 @@ pub fn Search.offer(
 // in an earlier turn only moves again if that makes it no less square.
 pub fn Search.has_succeeded(self, group: Group, layout: Layout) -> Bool {
   group.wobble(layout.now).is_less_than(group.wobble(layout.traced))
+    and @is_worth_it(@best, layout)
     and (not @start.has_moved() or @is_no_worse(@best.wobble, @start.wobble))
+}
+
+// Returns whether an answer is better than the tracing, by enough to be worth the distance.
+fn Search.is_worth_it(self, answer: Answer, layout: Layout) -> Bool {
+  if not answer.wobble.is_less_than(@traced) { return false }
+  if answer.wobble.squares_any_of(@traced) { return true }
+
+  farthest = answer.distances.max() else panic("a group has corners")
+  if @can_finish == true and farthest >= F64(layout.limit) - short_of_the_limit { return true }
+
+  @traced.degrees - answer.wobble.degrees
+    >= max(farthest / millimetres_per_degree, invisible_wobble)
 }
 
 // Squaring more houses isn't worth making the others worse than the whole group was traced.

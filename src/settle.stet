@@ -21,8 +21,8 @@ pub type Reason =
   | would_cross(Feature)
   // This building crosses itself, or has fewer than three corners.
   | broken_outline(Size)
-  // It couldn't be made squarer, given its pins, unselected buildings, shared walls, touches,
-  // curves, odd angles, gaps and the limit.
+  // It wobbles, but has no move worth making, given its pins, unselected buildings, shared walls,
+  // touches, curves, odd angles, gaps and the limit.
   | no_room
 
 // A group that kept its exact coordinates. Its buildings are selected, and are attached directly or
