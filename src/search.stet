@@ -39,7 +39,13 @@ fn Answer.new(group: Group, layout: Layout) -> Answer {
   Answer { wobble: group.wobble(layout.now), distances: moves.map(move => move.vector().length()) }
 }
 
-fn Answer.has_moved(self) -> Bool { @distances.any(distance => distance > 0.0) }
+fn Answer.farthest(self) -> F64 { @distances.max() else panic("a group has corners") }
+
+fn Answer.has_moved(self) -> Bool { @farthest() > 0.0 }
+
+fn Answer.is_cut_short(self, layout: Layout) -> Bool {
+  @farthest() >= F64(layout.limit) - short_of_the_limit
+}
 
 // Returns whether this squares more houses than another answer, or else as many, and the other
 // takes a corner farther than its gain is worth. A difference that can't be seen doesn't count.
@@ -92,7 +98,7 @@ pub fn Search.manner_of(
     }
     :taut_and_yielding if not @has_lost_a_house => none
     :taut_and_yielding => Manner { yielding: Set.of(@best.wobble.rings), is_taut: true }
-    :insistent if not group.is_free(layout) => none
+    :insistent if @best.is_cut_short(layout) or not group.is_free(layout) => none
     :insistent => Manner { is_taut: true, insists: true }
     :careful(_) if @can_finish == false => none
     :careful(yielding_weight) => {
@@ -142,12 +148,10 @@ pub fn Search.has_succeeded(self, group: Group, layout: Layout) -> Bool {
 fn Search.is_worth_it(self, answer: Answer, layout: Layout) -> Bool {
   if not answer.wobble.is_less_than(@traced) { return false }
   if answer.wobble.squares_any_of(@traced) { return true }
+  if @can_finish == true and answer.is_cut_short(layout) { return true }
 
-  farthest = answer.distances.max() else panic("a group has corners")
-  if @can_finish == true and farthest >= F64(layout.limit) - short_of_the_limit { return true }
-
-  @traced.degrees - answer.wobble.degrees
-    >= max(farthest / millimetres_per_degree, invisible_wobble)
+  gain = @traced.degrees - answer.wobble.degrees
+  gain >= max(answer.farthest() / millimetres_per_degree, invisible_wobble)
 }
 
 // Squaring more houses isn't worth making the others worse than the whole group was traced.
