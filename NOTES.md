@@ -1,7 +1,7 @@
 # Notes
 
 ## Open questions about the spec
-None.
+- **Should a long row that really bends be straightened?** It's taken to be, since a move that makes a house square is always worth it. Fifty rooms that turn by 1° each end up square and 7 m off their roofs after some 30 calls, or 11 m after one with no real limit. Only a bound on the distance from the first tracing would stop that.
 
 ## Rules that must always hold
 1. No point moves farther than the limit.
@@ -19,7 +19,10 @@ None.
 
 ## Other rules
 - An editor that rounds the answer to a grid coarser than a millimetre can undo the guarantees by as much as it rounds.
-- A group is made as square as the limit, its pins and rules 7, 9 and 10 allow. It isn't left alone for needing more, and its selected buildings that still wobble are listed in `partly_squared`.
+- A group is made as square as the limit, its pins and rules 7 and 9 to 12 allow. It isn't left alone for needing more, and its buildings that still wobble are listed in `partly_squared`.
+- A group that nothing holds, and whose corners were all meant to be square or straight, comes out square if the limit is ample. Rules 5 and 7 still apply, so one with a neck that's narrower than its clicks' errors can be refused for crossing itself. A bent row of 100 rooms takes several calls.
+- Rule 11 outranks finishing a house in later calls. With a limit of 10 mm or less, a group can rarely stop short of square, and have no room.
+- Which corners were meant to be square is judged before the move, for rules 11 and 12 too.
 - A short step in a wall keeps nine tenths of its length, if shrinking further would keep its house from being square.
 - A point that a path shares with a building counts as pinned.
 - A group that would come too close to something, or cross something that it has a gap to keep from, gives way by no more than its gaps call for, and a millimetre or two for rounding. If no corner could then move by more than a millimetre each way, it has no room.

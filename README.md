@@ -105,8 +105,8 @@ Here's a tight made-up settlement of 108,538 buildings, whose clicks miss by up 
 
 | Clearance | Square | Partly squared | Left alone |
 |-|-:|-:|-:|
-| 0 | 107,152 | 643 | 743 |
-| 600 | 107,745 | 793 | 0 |
+| 0 | 107,155 | 643 | 740 |
+| 600 | 107,748 | 790 | 0 |
 
 ## The demo
 hosts/rust is a small editor with undo. Once the crate is built, this squares a made-up settlement with a clearance of 600, and draws it before and after. Red buildings were left alone, yellow ones partly squared, blue dots are pins, and red rings mark the narrow gaps.
@@ -134,9 +134,13 @@ These four rules hold because the library tests its own answer, and backs off if
 - **Crossings.** No wall newly meets, runs along or crosses a wall or a path, and two that only met at an end of one don't come to overlap or cross. That includes the walls of one building. No wall or path newly ends up inside a building either. Telling how two sides meet is proved exact, but telling what's inside an outline is only tested. A crossing that was traced more than 2 mm deep can get deeper.
 - **Gaps.** Every gap is at least what's wanted or what was traced, whichever is less. It's proved that gaps are measured exactly, and that each path wants the gap that its widths or the clearance ask for. Only the narrowest place between two buildings counts, so an alley that's too narrow at one end can become as narrow all along. A passage between two walls of one building isn't kept, and the two limits under "Alleys and footpaths" apply.
 
+A group that moves is also checked to be better than it was traced. It's proved that no group's turn moves it without passing that check. Measuring the wobble is only tested, and so is that the same holds of the moves that `square` returns.
+
 ## What's only tested
 The rules above would also hold if nothing ever moved. So it's only tested:
 - That corners come out square, and that curves are recognized and keep their shapes.
+- That each move is worth making, that no wall slides while another house is being squared, and that repeated calls come to rest.
+- That a group that nothing holds comes out square, and that one that only the limit held back is finished by later calls.
 - That a bent row of houses keeps nearly all of its area.
 - That a selected building that wasn't squared is listed, and with the right reason.
 - That selecting every building gives the same report as no selection, and that an unselected building's wobble or broken outline doesn't get its neighbours listed.
@@ -147,9 +151,11 @@ The rules above would also hold if nothing ever moved. So it's only tested:
 - That `UnknownPoint` and `UnknownPath` name the right point and path.
 - That a call always ends, and doesn't panic.
 
-The rules are also compared with a slow model in Rust, on 1,750 made-up settlements, 4,000 crowded or pinned blocks, 2,000 bent rows and curves, and 280,000 random scribbles. Over 60,000 of those maps have a clearance or widths, and 61,000 have a selection. In over 300 of the settlements, walls, corners and paths are snapped to each other at every angle. No real tracing has been tried.
+The rules are also compared with a slow model in Rust, on 1,750 made-up settlements, 4,000 crowded or pinned blocks, 2,000 bent rows and curves, over 20,000 houses and rows that nothing holds, 2,000 rows with posts or bow ties, 3,900 rows that are squared again and again, and 280,000 random scribbles. Over 60,000 of those maps have a clearance or widths, and over 60,000 have a selection. In over 300 of the settlements, walls, corners and paths are snapped to each other at every angle. No real tracing has been tried.
 
 ## Speed
-On one core, a settlement of 100,000 buildings takes about 6 s, and 10,000 houses in one attached group take 0.8 s. If that group has odd corners all over, it's solved many times, and takes 25 s. Comparing two outlines takes time in proportion to the product of their corner counts, which comes to 0.05 s for a building with 2,000. The whole map is read however little is selected, so squaring five houses among 100,000 takes about 0.4 s.
+On one core, a settlement of 100,000 buildings takes about 6 s, and 10,000 houses in one attached group take 0.8 s. If that group has odd corners all over, it's solved many times, and takes about 30 s. Comparing two outlines takes time in proportion to the product of their corner counts, which comes to 0.05 s for a building with 2,000. The whole map is read however little is selected, so squaring five houses among 100,000 takes about 0.4 s.
 
-A clearance of 600 makes a tight settlement take about two and a half times as long, or 12 s for 100,000 buildings. A clearance of several houses' widths is far slower, since each building then has a gap to keep on every side. At 20,000, a settlement of 3,300 takes 40 s, and most of it can only be partly squared.
+A group that doesn't come out square is solved again in other ways, and takes two to four times as long as one that does. So a selection or a small limit that leaves most groups partly squared can double the time.
+
+A clearance of 600 makes a tight settlement take about two and a half times as long, or 12 s for 100,000 buildings. A clearance of several houses' widths is far slower, since each building then has a gap to keep on every side. At 20,000, a settlement of 3,300 takes about two minutes, and most of it can only be partly squared.
