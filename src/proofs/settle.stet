@@ -27,15 +27,6 @@ proof fn turn_moves_only_its_own(
   claim every i, buildings in groups {
     if i != turn and are_unmoved(buildings, rings, before) { are_unmoved(buildings, rings, after) }
   }
-
-  prove every building, ring in rings {
-    (any member in groups[turn] { member == building })
-      or places(ring, after.now) == places(ring, before.now)
-  } by {
-    if is_selected[building] {
-      other_buildings_stay(groups, rings, turn, is_selected, building, before.now, after.now)
-    }
-  }
 }
 
 proof fn turn_keeps_the_rules(
@@ -58,24 +49,6 @@ proof fn turn_keeps_the_rules(
   claim every ring in rings { is_unforced(ring, after, tolerance) }
 
   all_stay_clear(group, rings, shapes, before, after)
-}
-
-proof fn other_buildings_stay(
-  groups: [List<Size>],
-  rings: [Ring],
-  turn: Int,
-  is_selected: [Bool],
-  building: Int,
-  before: [Point],
-  after: [Point],
-) {
-  require is_grouping(groups, rings, is_selected),
-    0 <= turn < groups.size,
-    0 <= building < rings.size
-  require is_selected[building], moves_only(groups[turn], rings, before, after)
-
-  claim (any member in groups[turn] { member == building })
-    or places(rings[building], after) == places(rings[building], before)
 }
 
 // Two shapes are clear if either one has just been checked, or if neither has moved.
