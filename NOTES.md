@@ -36,7 +36,7 @@
 - An outline that passes through itself at a corner, or goes around twice, crosses itself. One that only touches itself, or goes in around a courtyard and out again, doesn't.
 - A point that's in no outline never moves.
 - No angle changes by more than half the tolerance, unless it's moving toward the square or straight that was meant, and no wobble grows past the tolerance. Where either would happen, a wall at that corner isn't squared, and the rest of the group is.
-- A wall is squared fully or not at all where an odd angle is in the way. So a house can get `NoRoom` though it could be a little squarer.
+- A wall is squared fully or not at all where an odd angle is in the way. So a house can get `NoRoom` though it could be a little squarer. Only if that answer moves and isn't worth it may a wall be turned part of the way.
 - Newly meeting a wall or a path, even at one point, counts as a crossing, and so does covering a small building or a short path whole.
 - A corner that misses a neighbour's corner by up to 2 mm touches both of the walls there, so three corners of each building stay put.
 - A corner that's near its own building's wall touches it if a neighbour shares that wall or that corner.
