@@ -1,8 +1,5 @@
 # Notes
 
-## Open questions about the spec
-- **Should a long row that really bends be straightened?** It's taken to be, since a move that makes a house square is always worth it. Fifty rooms that turn by 1° each end up square and 7 m off their roofs after some 30 calls, or 11 m after one with no real limit. Only a bound on the distance from the first tracing would stop that.
-
 ## Rules that must always hold
 1. No point moves farther than the limit.
 2. Pinned points and paths never move.
@@ -18,29 +15,17 @@
 12. Squaring again doesn't walk a wall off its roof for next to no gain. README.md says which moves are worth making.
 
 ## Other rules
-- An editor that rounds the answer to a grid coarser than a millimetre can undo the guarantees by as much as it rounds.
-- A group is made as square as the limit, its pins and rules 7 and 9 to 12 allow. It isn't left alone for needing more, and its buildings that still wobble are listed in `partly_squared`.
-- A group that nothing holds, and whose corners were all meant to be square or straight, comes out square if the limit is ample. Rules 5 and 7 still apply, so one with a neck that's narrower than its clicks' errors can be refused for crossing itself. A bent row of 100 rooms takes several calls.
-- Rule 11 outranks finishing a house in later calls. With a limit of 10 mm or less, a group can rarely stop short of square, and have no room.
-- Which corners were meant to be square is judged before the move, for rules 11 and 12 too.
-- A short step in a wall keeps nine tenths of its length, if shrinking further would keep its house from being square.
-- A point that a path shares with a building counts as pinned.
-- A group that would come too close to something, or cross something that it has a gap to keep from, gives way by no more than its gaps call for, and a millimetre or two for rounding. If no corner could then move by more than a millimetre each way, it has no room.
-- Where a gap keeps a group from being square, the houses at the tight spot keep the wobble so that the others needn't, unless that would leave the group wobblier than it was traced.
-- Half of an odd clearance is rounded up, as half of a width is. A path with a width of 0 wants no gap, whatever the clearance.
-- Where no gap is wanted, a wall may end up a millimetre from a path or a neighbour.
-- Three or more gentle corners in a row (under 40° each) are a curve if their sides' headings differ by more than twice the tolerance. So is a whole outline that never turns by 60°. A curve's corners stay put, and attached houses are squared to them. So does the corner at each end of it, unless that was meant to be square, and then the curve's last angle may give a little.
-- Buildings are attached if they have a corner at the same place, even under two indexes. Such corners move together, and a pin or a path on one holds them all.
-- An unselected broken outline stops nothing, and isn't reported as broken.
-- A group that has no corner more than about 0.1° from what was meant is neither moved nor listed.
-- An outline that passes through itself at a corner, or goes around twice, crosses itself. One that only touches itself, or goes in around a courtyard and out again, doesn't.
-- A point that's in no outline never moves.
-- No angle changes by more than half the tolerance, unless it's moving toward the square or straight that was meant, and no wobble grows past the tolerance. Where either would happen, a wall at that corner isn't squared, and the rest of the group is.
-- A wall is squared fully or not at all where an odd angle is in the way. So a house can get `NoRoom` though it could be a little squarer. Only if that answer moves and isn't worth it may a wall be turned part of the way.
-- Newly meeting a wall or a path, even at one point, counts as a crossing, and so does covering a small building or a short path whole.
-- A corner that misses a neighbour's corner by up to 2 mm touches both of the walls there, so three corners of each building stay put.
-- A corner that's near its own building's wall touches it if a neighbour shares that wall or that corner.
-- A path with only one point can touch a wall. A pin that's in no outline or path can't.
-- A crossing that was traced doesn't stop a group, as long as it stays between the same two sides or goes away.
-- A wall that lies exactly along another wall or a path stays put however short the overlap is, unless they have the same two ends. That goes for two walls of one building too, but the 2 mm that README.md allows doesn't.
-- Groups take turns in the editor's order, and each has to clear the others where they then are. So the first may use up an alley's spare width. One that's blocked, or that gave way, tries again if a building in its way is squared, and keeps its first answer if that was squarer. Two that block each other, with no gap to keep, are both left alone.
+- **Groups.** Buildings are attached if they have a corner at the same place, even under two indexes. Such corners move together, and a pin or a path's point at that place holds them all.
+- **Turns.** Groups take turns in the editor's order, and each has to clear the others where they then are. So the first may use up an alley's spare width. One that's blocked, or that gave way, tries again if a building in its way is squared, and keeps its first answer if that was squarer. Two that block each other, with no gap to keep, are both left alone.
+- **How square a group gets.** A group is made as square as the rules above allow, and isn't left alone for needing more. One that nothing holds, and whose corners were all meant to be square or straight, comes out square if the limit is ample and rules 5 and 7 allow it, though a bent row of 100 rooms takes several calls. Rule 11 outranks finishing a house in later calls, so with a limit of 10 mm or less, a group can rarely stop short of square, and have no room.
+- **What was meant.** Which corners were meant to be square is judged before the move, for rules 11 and 12 too.
+- **Angles.** No angle changes by more than half the tolerance, unless it's moving toward the square or straight that was meant, and no wobble grows past the tolerance. Where either would happen, a wall at that corner isn't squared at all, and the rest of the group is. So a house can get `NoRoom` though it could be a little squarer. Only if that answer moves and isn't worth it may the wall be turned part of the way.
+- **Curves.** Three or more gentle corners in a row (under 40° each) are a curve if their sides' headings differ by more than twice the tolerance. So is a whole outline that never turns by 60°. A curve's corners stay put, and attached houses are squared to them. So does the corner at each end of it, unless that was meant to be square, and then the curve's last angle may give a little.
+- **Steps.** A short step in a wall keeps nine tenths of its length, if shrinking further would keep its house from being square.
+- **Broken outlines.** An outline that passes through itself at a corner, or goes around twice, crosses itself. One that only touches itself, or goes in around a courtyard and out again, doesn't.
+- **Traced crossings.** A crossing that was traced doesn't stop a group, as long as it stays between the same two sides or goes away.
+- **Walls exactly in line.** A wall that lies exactly along another wall or a path stays put however short the overlap is, unless they have the same two ends. That goes for two walls of one building too, but the 2 mm that README.md allows doesn't.
+- **Touches.** A corner that misses a neighbour's corner by up to 2 mm touches both of the walls there, so three corners of each building stay put. One that's near its own building's wall touches it if a neighbour shares that wall or that corner. A path with only one point can touch a wall.
+- **Wanted gaps.** Half of an odd clearance is rounded up, as half of a width is. A path with a width of 0 wants no gap, whatever the clearance. Where no gap is wanted, a wall may end up a millimetre from a path or a neighbour.
+- **Giving way.** A group that would come too close to something, or cross something that it has a gap to keep from, gives way by no more than its gaps call for, and a millimetre or two for rounding. If no corner could then move by more than a millimetre each way, it has no room. Where a gap keeps it from being square, the houses at the tight spot keep the wobble so that the others needn't, unless that would leave the group wobblier than it was traced.
+- **Rounding.** An editor that rounds the answer to a grid coarser than a millimetre can undo the guarantees by as much as it rounds.

@@ -49,16 +49,27 @@ A call fails with `UnknownPoint` if an index is past the end of the point array,
 
 NOTES.md has the finer rules.
 
+## Limits that a mapper will meet
+- **Wobble is judged by angle alone.** A click that misses by 100 mm turns a 400 mm wall by 14°, which passes for a slant that was meant. So a short wall can stay skew, and isn't listed. A wall that wanders can be taken for a curve and kept, and a very shaky round hut can be taken for a house and nudged.
+- **A row that really bends is straightened** by repeated calls or a large limit, and can end up metres off its roofs. Fifty rooms that turn by 1° each are 7 m off after some 30 calls, or 11 m after one with no real limit.
+- **Each call starts afresh.** The library doesn't know where a point was first traced, so several calls can move it farther than the limit, and change a building's area by more than a quarter.
+- **A wing can lose most of its width,** with nothing listed, since only the whole building's area is kept. A very thin neck, one that's narrower than its clicks' errors, can get a house refused for crossing itself.
+- **A pin that's in no outline doesn't hold the wall that it's on.** So a wall can leave a pinned door behind, unless the door is one of the outline's points.
+- **An outline has no holes.** To trace a courtyard, take the outline in around it and out again.
+- **A doubled click that's slightly off can break an outline.** Two clicks in a row at the same place count as one corner. If they're a millimetre apart, they can make a twist that's too small to see, and the whole group is left alone.
+- **A crossing that was traced can get deeper,** with nothing listed, if it was more than 2 mm deep and so isn't a touch.
+- **Not every passage is kept.** Only the narrowest place between two buildings counts, so an alley that's too narrow at one end can become as narrow all along. Things that already meet keep no gap, and nor do two walls of one building.
+- **A narrow gap isn't always an alley.** It can be a stretch of shared wall inside a block, where two houses just miss each other. It's still listed, and it can keep that block from being quite square.
+- **A clearance is very slow on long winding rows.** With a clearance of 600, three such rows of 300 rooms have taken 15 s, and three of 1,000 about three minutes.
+
 ## Which moves are worth making
-A corner **wobbles** if it was meant to be square or straight, and is off by more than 0.1° plus what rounding causes. A group's **wobble** is the root of the sum of the squares of those corners' errors, in degrees.
+A corner **wobbles** if it was meant to be square or straight, and is off by more than 0.1° plus what rounding causes. A group's **wobble** is the root of the sum of the squares of those corners' errors, in degrees. A group with no wobble is neither moved nor listed.
 
 A group moves only if it ends up **better**: fewer of its buildings wobble, or as many do and its wobble is smaller. The move also has to be worth it:
 
 **A move that makes a house square is always worth it, even if the limit cuts it short. Any other has to take a degree off the group's wobble for every 200 mm that its farthest corner goes, and at least 0.1°.**
 
 So a house that only the limit held back is finished by later calls, and repeated calls come to rest. A group that then still wobbles is listed with `NoRoom`.
-
-**The limit and the quarter of the area count from each call's own points.** The library doesn't know where a point was first traced, so several calls can move it farther than the limit, and change a building's area by more than a quarter.
 
 ## Squaring a selection
 To square only some buildings, pass the whole map, and put their numbers in `selection`. Order and repeats don't matter. `None` selects every building, and an empty list selects nothing.
@@ -76,7 +87,7 @@ assert_eq!(moved, [4, 5]); // Points 1 and 2 are also building 0's.
 ```
 **A building that isn't selected keeps its exact coordinates.** It still counts for crossings, shared walls, touches and gaps. A corner that it shares with a selected building stays put, and the rest of the selected one is squared to it. So a house that's selected without the others in its row may be only partly squared, or have no room.
 
-The report is about the selection, and buildings keep their numbers. Only a selected building is listed as partly squared. A group has only selected buildings, which are attached directly or through other selected ones. Each is squared or left alone by itself, and its entry names just those buildings. A narrow gap is listed only if at least one of its buildings is selected.
+The report is about the selection, and buildings keep their numbers. Only a selected building is listed as partly squared, and a broken outline that isn't selected stops nothing and isn't reported. A group has only selected buildings, which are attached directly or through other selected ones. Each is squared or left alone by itself, and its entry names just those buildings. A narrow gap is listed only if at least one of its buildings is selected.
 
 ## Shared walls
 Walls with the same two ends move together. Any other wall that lies along another building's wall, or along a side of a path, keeps both of its ends where they are, and the rest of its building is squared to it. That doesn't make the two buildings one group.
@@ -87,8 +98,6 @@ A snapped corner is rounded to the millimetre, so the two needn't be exactly in 
 A building's corner **touches** another building's wall, or a side of a path, if as traced it's **at most 2 mm** from it, and isn't at the same place as either of its ends. A path's point touches a building's wall in the same way. The distance is measured as it is for shared walls.
 
 The point that touches stays where it is, and so do both ends of what it touches. The rest of each building is squared to them, and is listed as it would be with pins there. So a four-cornered house that's touched at its front and its back can't move at all. A touch doesn't make two buildings one group, and a corner that's near one of its own building's walls isn't a touch.
-
-Crossings are still judged exactly. One that was traced more than 2 mm deep isn't a touch, and may get deeper with nothing listed.
 
 ## Alleys and footpaths
 A **gap** is the shortest distance between two buildings' outlines, or between an outline and one side of a path, or a path's only point. It's rounded down to a whole millimetre. Buildings want the `clearance` between them, even within one group. A path wants half of its width, rounded up, or half of the clearance if it has none. Give it one by adding `PathWidth { path, width }` to `widths`, from 0 to 20,000 mm. If a path has several, the largest counts.
@@ -132,7 +141,7 @@ These four rules hold because the library tests its own answer, and backs off if
 - **Odd angles.** An angle that's more than the tolerance from square or straight changes by at most half the tolerance. That can bring it within the tolerance, and then a second call squares it.
 - **Size.** A building's area changes by at most a quarter.
 - **Crossings.** No wall newly meets, runs along or crosses a wall or a path, and two that only met at an end of one don't come to overlap or cross. That includes the walls of one building. No wall or path newly ends up inside a building either. Telling how two sides meet is proved exact, but telling what's inside an outline is only tested. A crossing that was traced more than 2 mm deep can get deeper.
-- **Gaps.** Every gap is at least what's wanted or what was traced, whichever is less. It's proved that gaps are measured exactly, and that each path wants the gap that its widths or the clearance ask for. Only the narrowest place between two buildings counts, so an alley that's too narrow at one end can become as narrow all along. A passage between two walls of one building isn't kept, and the two limits under "Alleys and footpaths" apply.
+- **Gaps.** Every gap is at least what's wanted or what was traced, whichever is less. It's proved that gaps are measured exactly, and that each path wants the gap that its widths or the clearance ask for. Not every passage is a gap, as "Limits that a mapper will meet" and "Alleys and footpaths" explain.
 
 A group that moves is also checked to be better than it was traced. It's proved that no group's turn moves it without passing that check. Measuring the wobble is only tested, and so is that the same holds of the moves that `square` returns.
 
