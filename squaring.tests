@@ -1,6 +1,7 @@
 import ./src/angles { off_square, turns_of }
 import ./src/gaps { gap_between }
 import ./src/group { Group }
+import ./src/settle { Reason }
 import ./src/shapes { all_of, bent_row, houses_in_a_row, points_at }
 import ./src/survey { Feature, PathWidth, outline_at }
 
@@ -20,24 +21,41 @@ fn Report.applied_to(self, points: [Point]) -> List<Point> {
 
 fn Report.moved(self) -> List<Size> { @moves.map(move => move.point) }
 
-fn is_square(outline: [Size], points: [Point]) -> Bool {
-  turns_of(outline_at(outline, points)).all(turn => off_square(turn) < 0.1)
+fn is_square(outline: [Size], points: [Point], degrees: F64 = 0.1) -> Bool {
+  turns_of(outline_at(outline, points)).all(turn => off_square(turn) < degrees)
 }
 
-// Expects just these points to move, every building to come out square, and nothing to be listed.
-fn expect_squared(points: [Point], features: Features, moved: [Size]) {
-  report = square(points, features)
+// Returns the report of a call that moves nothing, and lists just one group.
+fn refusal_of(buildings: List<Size>, reason: Reason) -> Report {
+  Report { ..nothing_to_do, left_alone: [LeftAlone { buildings, reason }] }
+}
+
+// Expects just the points in `moved` to move, each selected building to end up within `degrees` of
+// square, and a second call to find nothing more to do. Nothing may be listed but the narrow gaps
+// between the pairs in `narrow`.
+fn expect_squared(
+  points: [Point],
+  features: Features,
+  moved: [Size],
+  options: Options = Options {},
+  narrow: [(Size, Feature)] = [],
+  degrees: F64 = 0.1,
+) {
+  report = square(points, features, options)
+  now = report.applied_to(points)
   expect report.moved() == moved
-  expect features.buildings.all(house => is_square(house, report.applied_to(points)))
+  for building, outline in features.buildings {
+    is_selected = features.selection?.has(building) else true
+    expect not is_selected or is_square(outline, now, degrees)
+  }
+
   expect report.left_alone.is_empty() and report.partly_squared.is_empty()
+  expect report.narrow_gaps.map(gap => (gap.building, gap.other)) == narrow
+  expect square(now, features, options) == Report { ..report, moves: [] }
 }
 
 test "attached houses are squared, and then there's nothing more to do" {
-  report = square(terrace, houses)
-  now = report.applied_to(terrace)
-  expect report.left_alone.is_empty() and houses.buildings.all(house => is_square(house, now))
-  expect report.partly_squared.is_empty()
-  expect square(now, houses) == nothing_to_do
+  expect_squared(terrace, houses, moved: all_of(terrace))
 }
 
 test "an empty map needs nothing" {
@@ -50,9 +68,7 @@ test "an index past the point array is refused" {
 
 test "houses are squared around a pin and a door on a path" {
   points = terrace + points_at([(5000, -3000)])
-  report = square(points, Features { ..houses, paths: [[6, 1]], pinned: [3] })
-  expect report.moved() == [0, 2, 4, 5]
-  expect houses.buildings.all(house => is_square(house, report.applied_to(points)))
+  expect_squared(points, Features { ..houses, paths: [[6, 1]], pinned: [3] }, moved: [0, 2, 4, 5])
 }
 
 test "a wall that each house has its own points for stays shared" {
@@ -68,11 +84,7 @@ test "a point that's in no outline stays, even on a corner" {
 }
 
 test "a group that can't move is listed" {
-  stuck = Report {
-    ..nothing_to_do,
-    left_alone: [LeftAlone { buildings: [0, 1], reason: :no_room }],
-  }
-
+  stuck = refusal_of([0, 1], :no_room)
   expect square(terrace, Features { ..houses, pinned: all_of(terrace) }) == stuck
   expect square(terrace, houses, Options { limit: 0 }) == stuck
 }
@@ -87,19 +99,16 @@ test "a group with a collapsed outline is listed" {
 }
 
 test "a group with a bow tie is listed" {
-  report = square(terrace, Features { buildings: [[0, 1, 2, 3], [1, 5, 4, 2]] })
-  expect report.moves.is_empty()
-  expect report.left_alone == [LeftAlone { buildings: [0, 1], reason: :broken_outline(1) }]
+  expect square(terrace, Features { buildings: [[0, 1, 2, 3], [1, 5, 4, 2]] })
+    == refusal_of([0, 1], :broken_outline(1))
 }
 
 test "an outline that crosses itself at a corner is listed, and so is one with two corners" {
   points = points_at([(0, 0), (4000, 100), (4100, 4000), (8000, 4100), (8100, 8000), (4000, 8100)])
     + points_at([(-100, 4000)])
   figure_of_eight: List<Size> = [0, 1, 2, 5, 4, 3, 2, 6]
-  expect square(points, Features { buildings: [each(figure_of_eight, [0, 1, 0, 1])] }) == Report {
-    ..nothing_to_do,
-    left_alone: [LeftAlone { buildings: [0], reason: :broken_outline(0) }],
-  }
+  expect square(points, Features { buildings: [each(figure_of_eight, [0, 1, 0, 1])] })
+    == refusal_of([0], :broken_outline(0))
 }
 
 test "a group that would cross a footpath stays, and one beside it is squared" {
@@ -115,23 +124,19 @@ test "a group that would cross a footpath stays, and one beside it is squared" {
 
 test "a group that would cross a building stays" {
   points = terrace + points_at([(8920, 3900), (12_000, 3000), (11_000, 6000)])
-  report = square(points, Features { buildings: houses.buildings + [[6, 7, 8]] })
-  expect report.moves.is_empty()
-  expect report.left_alone == [LeftAlone { buildings: [0, 1], reason: :would_cross(:building(2)) }]
+  expect square(points, Features { buildings: houses.buildings + [[6, 7, 8]] })
+    == refusal_of([0, 1], :would_cross(:building(2)))
 }
 
 test "a wall that's shared without its corners stays put, and both houses are squared to it" {
   points = points_at([(40, -90), (5000, 0), (5000, 6000), (-60, 6110)])
     + points_at([(5000, 1000), (9000, 880), (8900, 3950), (5000, 4000)])
-  buildings: List<List<Size>> = [[0, 1, 2, 3], [4, 5, 6, 7]]
-  report = square(points, Features { buildings })
-  expect report.moved() == [0, 3, 5, 6]
-  expect buildings.all(house => is_square(house, report.applied_to(points)))
+  expect_squared(points, unjoined, moved: [0, 3, 5, 6])
 }
 
 test "a wall that a path runs along stays put" {
   points = points_at([(0, 0), (5000, 0), (5130, 4000), (-60, 4110), (-900, 0), (7000, 0)])
-  expect square(points, Features { buildings: [[0, 1, 2, 3]], paths: [[4, 5]] }).moved() == [2, 3]
+  expect_squared(points, with_a_path, moved: [2, 3])
 }
 
 test "a corner that's snapped to a slanted wall stays on it, on either hand" {
@@ -154,7 +159,7 @@ test "houses that share a wall don't block each other when the map is turned" {
 
 test "a wall that a slanted path runs along stays put" {
   points = points_at([(0, 0), (6000, 301), (5950, 4400), (-300, 4000), (-2000, -101), (9000, 451)])
-  expect_squared(points, Features { buildings: [[0, 1, 2, 3]], paths: [[4, 5]] }, moved: [2, 3])
+  expect_squared(points, with_a_path, moved: [2, 3])
 }
 
 // Returns two houses whose facing walls are parallel, and this many millimetres apart.
@@ -220,7 +225,7 @@ test "a corner that's snapped to a path stays on it" {
 test "a house with paths at its front and its back has no room" {
   points = cottage + points_at([(1000, 1), (1000, -3000), (3000, 4200), (3000, 7000)])
   expect square(points, Features { ..with_a_path, paths: [[4, 5], [6, 7]] })
-    == Report { ..nothing_to_do, left_alone: [LeftAlone { buildings: [0], reason: :no_room }] }
+    == refusal_of([0], :no_room)
 }
 
 test "a touch doesn't make two houses one group" {
@@ -235,9 +240,7 @@ test "a house is squared once the neighbour in its way has been" {
   points = points_at([(0, 0), (5000, 0), (4750, 6000), (5000, 12_000), (0, 12_000)])
     + points_at([(5200, 0), (9000, 0), (9000, 12_000), (5200, 12_000), (4800, 6000)])
   buildings: List<List<Size>> = [[0, 1, 2, 3, 4], [5, 6, 7, 8, 9]]
-  report = square(points, Features { buildings })
-  expect report.left_alone.is_empty()
-  expect buildings.all(house => is_square(house, report.applied_to(points)))
+  expect_squared(points, Features { buildings }, moved: [1, 2, 3, 5, 8, 9])
 
   expect square(points, Features { buildings, pinned: buildings[1] }).left_alone == [
     LeftAlone { buildings: [0], reason: :would_cross(:building(1)) },
@@ -245,15 +248,21 @@ test "a house is squared once the neighbour in its way has been" {
   ]
 }
 
-test "a row of houses that each wait for the next is squared from its far end" {
-  // Each house bulges into a dent in the one to its west.
+// Returns the points and outlines of four houses that each bulge into a dent in the one to the
+// west. A house's dent is at its corner 2, and its bulge at its corner 5.
+fn dented_row() -> (List<Point>, List<List<Size>>) {
+  places = [(200, 0), (5000, 0), (4750, 6000), (5000, 12_000), (200, 12_000), (-200, 6000)]
   var points = List<Point>(), buildings = List<List<Size>>()
   for house in 0..4 {
-    places = [(200, 0), (5000, 0), (4750, 6000), (5000, 12_000), (200, 12_000), (-200, 6000)]
     buildings.push(List.filled_by(places.size, corner => points.size + corner))
     points.extend(points_at(places.map(((x, y)) => (x + 5000 * house, y))))
   }
 
+  (points, buildings)
+}
+
+test "a row of houses that each wait for the next is squared from its far end" {
+  (points, buildings) = dented_row()
   expect_squared(points, Features { buildings }, moved: all_of(points))
 
   report = square(points, Features { buildings, pinned: buildings[3] })
@@ -390,8 +399,8 @@ fn gap_beside(points: [Point], features: Features) -> Width {
   gap_between(points[..4], outline_at(other, points), 20_000)
 }
 
-// Expects just these points to move, every building to come out square, and the gap beside the
-// leaning house to be from `least` to 20 mm more. It's to be listed just if it's `narrow`.
+// Expects a map to be squared, and the gap beside the leaning house to be from `least` to 20 mm
+// more. It's to be listed just if it's `narrow`.
 fn expect_gives_way(
   points: [Point],
   features: Features,
@@ -400,14 +409,12 @@ fn expect_gives_way(
   options: Options = roomy,
   moved: [Size] = [0, 1, 2, 3],
 ) {
+  pairs: List<(Size, Feature)> = if narrow is some(other) { [(0, other)] } else { [] }
+  expect_squared(points, features, moved, options, narrow: pairs)
+
   report = square(points, features, options)
-  now = report.applied_to(points)
-  gap = gap_beside(now, features)
-  expect least <= gap <= least + 20
-  expect report.moved() == moved and features.buildings.all(house => is_square(house, now))
-  expect report.left_alone.is_empty() and report.partly_squared.is_empty()
-  expect report.narrow_gaps
-    == [narrow].filter_map(other => NarrowGap { building: 0, other: try other, gap })
+  gap = gap_beside(report.applied_to(points), features)
+  expect least <= gap <= least + 20 and report.narrow_gaps.all(listed => listed.gap == gap)
 }
 
 test "a house is squared just far enough from a shed, whichever way the map is turned" {
@@ -421,7 +428,7 @@ test "a house is squared just far enough from a shed, whichever way the map is t
 test "with no clearance, an alley is narrowed and nothing is listed" {
   report = square(by_a_shed(6700), unjoined)
   now = report.applied_to(by_a_shed(6700))
-  expect now[..4] == points_at([(-29, 43), (6170, -48), (6229, 3957), (30, 4048)])
+  expect now[..4] == first_squared
   expect gap_beside(now, unjoined) == 521
   expect report == Report { ..nothing_to_do, moves: report.moves }
 }
@@ -517,18 +524,12 @@ test "a house doesn't give way to a neighbour that's then squared out of its way
 }
 
 test "a row of houses that each need the next one's room is squared from its far end" {
-  // Each house bulges into a dent in the one to its west, and the pins leave it no other way out.
-  var points = List<Point>(), buildings = List<List<Size>>(), pinned = List<Size>()
-  for house in 0..4 {
-    places = [(200, 0), (5000, 0), (4750, 6000), (5000, 12_000), (200, 12_000), (-200, 6000)]
-    buildings.push(List.filled_by(places.size, corner => points.size + corner))
-    pinned.extend([0, 1, 3, 4].map(corner => points.size + corner))
-    points.extend(points_at(places.map(((x, y)) => (x + 5000 * house, y))))
-  }
-
-  report = square(points, Features { buildings, pinned }, roomy)
-  expect report.left_alone.is_empty() and report.partly_squared.is_empty()
-  expect buildings.all(house => is_square(house, report.applied_to(points)))
+  // The pins leave a house no other way out.
+  (points, buildings) = dented_row()
+  pinned = buildings.flat_map(house => [0, 1, 3, 4].map(corner => house[corner]))
+  moved = buildings.flat_map(house => [2, 5].map(corner => house[corner]))
+  alleys: List<(Size, Feature)> = [(0, :building(1)), (1, :building(2)), (2, :building(3))]
+  expect_squared(points, Features { buildings, pinned }, moved, roomy, narrow: alleys)
 }
 
 test "one tight spot doesn't cost a row its squaring" {
@@ -608,8 +609,7 @@ test "a selected house that's partly squared keeps its number" {
 
 test "a pinned house is listed only if it's selected" {
   features = Features { ..three_apart, pinned: [4, 5, 6, 7] }
-  expect square(street, features.selecting([1]))
-    == Report { ..nothing_to_do, left_alone: [LeftAlone { buildings: [1], reason: :no_room }] }
+  expect square(street, features.selecting([1])) == refusal_of([1], :no_room)
   expect square(street, features.selecting([0]))
     == Report { ..nothing_to_do, moves: street_moves(0, first_squared) }
 }
@@ -629,9 +629,9 @@ test "the first unknown building is refused, after any unknown point or path" {
 test "a house is squared to the wall of an unselected one, even if each has its own points for it" {
   points = terrace + [terrace[1], terrace[2]]
   east: List<Size> = each([1, 4, 5, 2], [6, 4, 5, 7])
-  report = square(points, Features { buildings: [[0, 1, 2, 3], east], selection: [1] })
-  expect report.moved() == [4, 5] and is_square(east, report.applied_to(points))
-  expect report == Report { ..nothing_to_do, moves: report.moves }
+  expect_squared(points, Features { buildings: [[0, 1, 2, 3], east], selection: [1] }, moved: [
+    4, 5,
+  ])
 }
 
 test "only the selected house of a pair is listed as partly squared" {
@@ -647,25 +647,18 @@ test "a square house isn't listed for the wobble of an unselected one that it ad
 
 test "a house whose corners are all unselected houses' has no room, and is listed alone" {
   row = Features { buildings: houses_in_a_row(3), selection: [1] }
-  expect square(bent_row(3, 4.0, 3000.0, 3000.0), row)
-    == Report { ..nothing_to_do, left_alone: [LeftAlone { buildings: [1], reason: :no_room }] }
+  expect square(bent_row(3, 4.0, 3000.0, 3000.0), row) == refusal_of([1], :no_room)
 }
 
 test "a bow tie is listed only if it's selected" {
   features = Features { buildings: [[0, 1, 2, 3], [1, 5, 4, 2]] }
   expect square(terrace, features.selecting([0])) == square(terrace, houses.selecting([0]))
-  expect square(terrace, features.selecting([1])) == Report {
-    ..nothing_to_do,
-    left_alone: [LeftAlone { buildings: [1], reason: :broken_outline(1) }],
-  }
+  expect square(terrace, features.selecting([1])) == refusal_of([1], :broken_outline(1))
 }
 
 test "a house doesn't cross an unselected one, and gives way to it if there's a gap to keep" {
   features = unjoined.selecting([0])
-  expect square(by_a_shed(6100), features) == Report {
-    ..nothing_to_do,
-    left_alone: [LeftAlone { buildings: [0], reason: :would_cross(:building(1)) }],
-  }
+  expect square(by_a_shed(6100), features) == refusal_of([0], :would_cross(:building(1)))
 
   expect_gives_way(by_a_shed(6100), features, least: 49, narrow: Feature.building(1))
 }
@@ -737,9 +730,8 @@ test "a blocked house doesn't stop one that's joined to it only by an unselected
 
 test "a bow tie's group has just the selected houses that are attached to it" {
   expect square(broken_row, three_joined.selecting([1, 2]))
-    == Report { ..nothing_to_do, left_alone: [LeftAlone { ..bow_tie, buildings: [1, 2] }] }
-  expect square(broken_row, three_joined)
-    == Report { ..nothing_to_do, left_alone: [LeftAlone { ..bow_tie, buildings: [0, 1, 2] }] }
+    == refusal_of([1, 2], :broken_outline(2))
+  expect square(broken_row, three_joined) == refusal_of([0, 1, 2], :broken_outline(2))
 }
 
 // Four rooms in a row, whose front corners come first.
@@ -765,13 +757,6 @@ test "a row gives way to a post, whatever the limit" {
   expect gap_between(outline_at(four_rooms.buildings[1], now), now[10..], 300) >= 68
 }
 
-// Expects a group to move, nothing to be listed, and a second call to find nothing to do.
-fn expect_finished(points: [Point], features: Features, options: Options = Options {}) {
-  report = square(points, features, options)
-  expect report == Report { ..nothing_to_do, moves: report.moves } and not report.moves.is_empty()
-  expect square(report.applied_to(points), features, options) == nothing_to_do
-}
-
 test "a lone L is squared, though its errors add up to more than the tolerance" {
   points = each(
     points_at([(250, 0), (5350, -150), (5250, 3200), (2650, 2750), (2350, 3700), (250, 3350)]),
@@ -786,12 +771,14 @@ test "a staggered row is squared, though one of its steps is short" {
     + points_at([(3997, 4018), (7714, -244), (7703, -16), (7509, 3976), (7454, 5112)])
     + points_at([(11_327, -297), (11_555, 5086)])
   buildings: List<List<Size>> = [[2, 3, 4, 1, 0], [7, 8, 5, 4, 3], [10, 11, 9, 8, 7, 6]]
-  expect_finished(points, Features { buildings })
+
+  // On a step this short, a millimetre of rounding is 0.4°.
+  expect_squared(points, Features { buildings }, moved: all_of(points), degrees: 0.5)
 }
 
 test "a bent row is squared in one call if the limit is ample" {
-  features = Features { buildings: houses_in_a_row(16) }
-  expect_finished(bent_row(16, 2.0, 3000.0, 4000.0), features, Options { limit: 10_000 })
+  (points, buildings) = (bent_row(16, 2.0, 3000.0, 4000.0), houses_in_a_row(16))
+  expect_squared(points, Features { buildings }, all_of(points), Options { limit: 10_000 })
 }
 
 // Expects the first `count` buildings to end up better, or else to stay put for having no room.
@@ -837,7 +824,7 @@ fn after_calls(calls: Size, points: [Point], features: Features, options: Option
 test "a house that the limit held back is finished by the next call" {
   (features, options) = (Features { buildings: [[0, 1, 2, 3]] }, Options { limit: 100 })
   expect square(leaning, features, options).partly_squared == [0]
-  expect_finished(after_calls(1, leaning, features, options), features, options)
+  expect_squared(after_calls(1, leaning, features, options), features, all_of(leaning), options)
 }
 
 test "a crooked house between square ones is finished by later calls, and doesn't bend them" {
@@ -869,8 +856,7 @@ test "squaring two rooms again and again doesn't slide the wall between them" {
       expect turns_of(outline_at(room, now)).all(turn => off_square(turn) <= 2.0)
     }
 
-    expect square(now, features, options)
-      == Report { ..nothing_to_do, left_alone: [LeftAlone { buildings: listed, reason: :no_room }] }
+    expect square(now, features, options) == refusal_of(listed, :no_room)
   }
 }
 
