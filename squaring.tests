@@ -59,7 +59,8 @@ fn dented_row() -> (List<Point>, List<List<Size>>) {
   (points, buildings)
 }
 
-const one_and_a_path = Features { buildings: [[0, 1, 2, 3]], paths: [[4, 5]] }
+const one_alone = Features { buildings: [[0, 1, 2, 3]] }
+const one_and_a_path = Features { ..one_alone, paths: [[4, 5]] }
 const two_joined = Features { buildings: [[0, 1, 2, 3], [1, 4, 5, 2]] }
 const two_apart = Features { buildings: [[0, 1, 2, 3], [4, 5, 6, 7]] }
 const three_apart = Features { buildings: [[0, 1, 2, 3], [4, 5, 6, 7], [8, 9, 10, 11]] }
@@ -84,6 +85,12 @@ const nothing_to_do = Report { moves: [], left_alone: [], partly_squared: [], na
 // Returns the report of a call that moves nothing, and lists just one group.
 fn refusal_of(buildings: List<Size>, reason: Reason) -> Report {
   Report { ..nothing_to_do, left_alone: [LeftAlone { buildings, reason }] }
+}
+
+// Returns the report of a call that takes the points to these places, and lists nothing.
+fn moving(points: [Point], places: [Point]) -> Report {
+  moves = List.filled_by(points.size, i => Move { point: i, from: points[i], to: places[i] })
+  Report { ..nothing_to_do, moves: moves.filter(move => move.to != move.from) }
 }
 
 const bow_tie_left_alone = LeftAlone { buildings: [2], reason: :broken_outline(2) }
@@ -201,10 +208,25 @@ test "a building as large as the map is no trouble" {
   expect square(points, Features { buildings: [all_of(points)] }, Options { limit: far }) succeeds
 }
 
+test "an outline may run either way, and end with its first point" {
+  expect square(leaning, Features { buildings: [[0, 3, 2, 1, 0]] })
+    == moving(leaning, leaning_squared)
+}
+
 // ---- How square a group gets --------------------------------------------------------------------
 
 test "attached houses are squared, and then there's nothing more to do" {
   expect_squared(terrace, two_joined, moved: all_of(terrace))
+}
+
+test "a corner wobbles only if it's off by more than 0.1° and what rounding causes" {
+  // That comes to 0.136° here. Two corners are 0.129° off, and then 0.143°.
+  var points = points_at([(0, 0), (6000, 0), (6009, 4000), (0, 4000)])
+  expect square(points, one_alone) == nothing_to_do
+
+  points[2].x = 6010
+  squared = points_at([(-1, 1), (6004, -1), (6006, 3999), (1, 4001)])
+  expect square(points, one_alone) == moving(points, squared)
 }
 
 test "a lone L is squared, though its errors add up to more than the tolerance" {
@@ -240,9 +262,9 @@ test "houses that the limit keeps from being square are nudged, and listed" {
 }
 
 test "a house that the limit held back is finished by the next call" {
-  (features, options) = (Features { buildings: [[0, 1, 2, 3]] }, Options { limit: 100 })
-  expect square(leaning, features, options).partly_squared == [0]
-  expect_squared(after_calls(1, leaning, features, options), features, all_of(leaning), options)
+  options = Options { limit: 100 }
+  expect square(leaning, one_alone, options).partly_squared == [0]
+  expect_squared(after_calls(1, leaning, one_alone, options), one_alone, all_of(leaning), options)
 }
 
 test "a crooked house between square ones is finished by later calls, and doesn't bend them" {
@@ -268,6 +290,17 @@ test "a house that's pinned askew is listed, and its neighbour is still squared"
 
 test "a point that's in no outline stays, even on a corner" {
   expect square(terrace + [terrace[0]], two_joined).moved() == all_of(terrace)
+}
+
+test "a pin that's in no outline holds a corner that it's on" {
+  points = leaning + [leaning[1]]
+  squared = points_at([(-37, 120), (6000, 0), (6079, 3944), (41, 4064)])
+  expect square(points, Features { ..one_alone, pinned: [4] }) == moving(leaning, squared)
+}
+
+test "a pin that's in no outline doesn't hold a wall that it's on" {
+  points = leaning + points_at([(6020, 200)])
+  expect square(points, Features { ..one_alone, pinned: [4] }) == moving(leaning, leaning_squared)
 }
 
 // ---- Shared walls (rule 3) ----------------------------------------------------------------------
@@ -342,6 +375,28 @@ test "a shared wall doesn't make two houses one group" {
 
 // ---- Odd angles and curves (rule 4) -------------------------------------------------------------
 
+test "a slanted house is squared only if it's within the tolerance" {
+  // Every corner is 11.997° off.
+  points = points_at([(0, 0), (6000, 0), (6850, 4000), (850, 4000)])
+  expect square(points, one_alone, Options { tolerance: 11.9 }) == nothing_to_do
+
+  squared = points_at([(304, 178), (6278, -218), (6546, 3822), (572, 4218)])
+  expect square(points, one_alone, Options { tolerance: 12.0 }) == moving(points, squared)
+}
+
+test "a front is a curve only if its headings differ by more than twice the tolerance" {
+  // They differ by 22.6°.
+  front = points_at([(0, 0), (2000, 0), (3000, 100), (4000, 300), (5000, 400), (6000, 400)])
+    + points_at([(7000, 300), (8000, 100), (9000, 0), (11_000, 0)])
+  points = front + points_at([(11_000, 5000), (0, 5000)])
+  features = Features { buildings: [all_of(points)] }
+  expect square(points, features) == nothing_to_do
+
+  report = square(points, features, Options { tolerance: 12.0 })
+  expect report.moved() == all_of(front) and report.moves.all(move => move.to.y == 165)
+  expect report == Report { ..nothing_to_do, moves: report.moves }
+}
+
 test "a hall's curved front isn't flattened by the stalls along it" {
   points = bent_row(7, 4.0, 3000.0, 2500.0) + points_at([(10_396, -8000), (-10_396, -8000)])
   hall: List<Size> = [0, 2, 4, 6, 8, 10, 12, 14, 16, 17]
@@ -396,6 +451,11 @@ test "a row of houses that each wait for the next is squared from its far end" {
   ]
 }
 
+test "a path that was traced right through a house doesn't stop it" {
+  points = leaning + points_at([(3000, -2000), (3000, 6000)])
+  expect square(points, one_and_a_path, roomy) == moving(leaning, leaning_squared)
+}
+
 // ---- Groups that are left alone (rule 6) --------------------------------------------------------
 
 // A row of three: a leaning house, a square one and a bow tie.
@@ -436,6 +496,15 @@ test "an outline that crosses itself at a corner is listed, and so is one with t
   figure_of_eight: List<Size> = [0, 1, 2, 5, 4, 3, 2, 6]
   expect square(points, Features { buildings: [each(figure_of_eight, [0, 1, 0, 1])] })
     == refusal_of([0], :broken_outline(0))
+}
+
+test "a doubled click is one corner, but one that's a millimetre off can break the outline" {
+  features = Features { buildings: [[0, 1, 2, 4, 3]] }
+  points = leaning + [leaning[2]]
+  expect square(points, features) == moving(points, leaning_squared + [leaning_squared[2]])
+
+  twisted = leaning + points_at([(6401, 3999)])
+  expect square(twisted, features) == refusal_of([0], :broken_outline(0))
 }
 
 test "a selected bow tie doesn't stop a house that's joined to it only by an unselected one" {
@@ -567,6 +636,16 @@ test "a house that leaves a path half of the clearance moves as it would with no
 test "a path keeps half of its largest width, with or without a clearance" {
   options = Options { clearance: each(600, 0) }
   expect_gives_way(leaning_by_a_path, one_and_a_wide_path([801, 200]), least: 401, options: options)
+}
+
+test "a path with a width of 0 has no gap to keep, but one with no width has" {
+  points = leaning + points_at([(6100, -3000), (6100, 500)])
+  expect square(points, one_and_a_wide_path([0]), roomy) == refusal_of([0], :would_cross(:path(0)))
+
+  squared = points_at([(-41, 64), (6038, -65), (6123, 3940), (44, 4069)])
+  narrow = NarrowGap { building: 0, other: :path(0), gap: 49 }
+  expect square(points, one_and_a_path, roomy)
+    == Report { ..moving(leaning, squared), narrow_gaps: [narrow] }
 }
 
 test "a path that's narrower than its width gets no narrower" {
@@ -763,20 +842,15 @@ test "a narrow gap is listed if either of its buildings is selected" {
 const second_squared: List<Point> =
   points_at([(19_971, 43), (26_170, -48), (26_229, 3957), (20_030, 4048)])
 
-// Returns the moves that take the street's points to these places, starting with point `first`.
-fn street_moves(first: Size, ends: [Point]) -> List<Move> {
-  List.filled_by(ends.size, i => Move { point: first + i, from: street[first + i], to: ends[i] })
-}
-
 test "just the selected house is squared, however often it's selected" {
   expect square(street, three_apart.selecting(each([1], [1, 1])))
-    == Report { ..nothing_to_do, moves: street_moves(4, second_squared) }
+    == moving(street[..8], leaning + second_squared)
 }
 
 test "selecting every building is the same as having no selection" {
-  moves = street_moves(0, leaning_squared + second_squared)
+  both_squared = moving(street[..8], leaning_squared + second_squared)
   expect square(street, each(three_apart, three_apart.selecting([2, 0, 1])))
-    == Report { ..nothing_to_do, moves, left_alone: [bow_tie_left_alone] }
+    == Report { ..both_squared, left_alone: [bow_tie_left_alone] }
 }
 
 test "an empty selection selects nothing" {
@@ -791,14 +865,13 @@ test "a selected bow tie is listed" {
 test "a selected house that's partly squared keeps its number" {
   ends = points_at([(19_954, 88), (26_095, -29), (26_303, 3976), (20_043, 4090)])
   expect square(street, three_apart.selecting([1]), Options { limit: 100 })
-    == Report { ..nothing_to_do, moves: street_moves(4, ends), partly_squared: [1] }
+    == Report { ..moving(street[..8], leaning + ends), partly_squared: [1] }
 }
 
 test "a pinned house is listed only if it's selected" {
   features = Features { ..three_apart, pinned: [4, 5, 6, 7] }
   expect square(street, features.selecting([1])) == refusal_of([1], :no_room)
-  expect square(street, features.selecting([0]))
-    == Report { ..nothing_to_do, moves: street_moves(0, leaning_squared) }
+  expect square(street, features.selecting([0])) == moving(leaning, leaning_squared)
 }
 
 test "a house is squared to the wall of an unselected one, even if each has its own points for it" {
@@ -892,6 +965,17 @@ test "a square house isn't bent for a neighbour that can't be squared" {
 }
 
 // ---- Which moves are worth making (rule 12) -----------------------------------------------------
+
+test "a gain that's worth a short move isn't worth one that's ten times as long" {
+  // The move takes 3.8° off the wobble for 249 mm.
+  points = points_at([(0, 0), (6000, 0), (6200, 4000), (300, 4000)])
+  features = Features { ..one_alone, pinned: [0, 1, 2] }
+  nudged = points[..3] + points_at([(83, 4122)])
+  expect square(points, features) == Report { ..moving(points, nudged), partly_squared: [0] }
+
+  larger = points.map(point => Point { x: 10 * point.x, y: 10 * point.y })
+  expect square(larger, features, Options { limit: 5000 }) == refusal_of([0], :no_room)
+}
 
 test "squaring two rooms again and again doesn't slide the wall between them" {
   points = points_at([(100, 100), (2950, 50), (6050, -100), (9050, -50), (11_950, -50)])
