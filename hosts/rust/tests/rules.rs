@@ -871,6 +871,7 @@ fn crowded_houses_give_way_and_come_out_square() {
 }
 
 /// A post that's a few millimetres from a corner could slip past it in one step of the descent.
+/// The row would then be refused, which `check_giving_way` doesn't allow.
 #[test]
 fn rows_give_way_to_posts_right_by_their_corners() {
     for seed in 0..600 {
@@ -885,12 +886,7 @@ fn rows_give_way_to_posts_right_by_their_corners() {
             traced.push(Point { x: corner.x + miss(), y: corner.y + miss() });
         }
 
-        let options = Options { clearance: 600, ..Options::default() };
-        for group in square_by_the_rules(&traced, &map, options).0.left_alone {
-            let Reason::WouldCross(Feature::Path(post)) = group.reason else { continue };
-            let meets = |house: &Vec<usize>| gap(house, &map.paths[post], &traced) == Some(0);
-            assert!(map.buildings.iter().any(meets), "seed {seed}: it had a gap from {post}");
-        }
+        square_by_the_rules(&traced, &map, Options { clearance: 600, ..Options::default() });
     }
 }
 
@@ -934,17 +930,58 @@ fn scribble(dice: &mut Dice) -> (Vec<Point>, Features, usize) {
     (points, Features { paths, pinned, ..Features::with_defaults(buildings) }, cells * cell)
 }
 
-#[test]
-fn scribbles_keep_the_rules() {
-    let mut with_moves = 0;
+/// What a scribble has besides its buildings, paths and pins.
+enum Extra {
+    Nothing,
+    /// A clearance, and widths for its paths.
+    Gaps,
+    /// A selection, and half of the time a clearance.
+    Selection,
+}
+
+/// Squares many scribbles, and returns how many had a move and how many narrow gaps were listed.
+fn square_scribbles(extra: Extra) -> (usize, usize) {
+    let (mut with_moves, mut narrow) = (0, 0);
     for seed in 0..60_000 {
         let mut dice = Dice(seed);
-        let (points, map, size) = scribble(&mut dice);
+        let (points, mut map, size) = scribble(&mut dice);
+        let widest = size.min(20_000);
+        match extra {
+            Extra::Nothing => {}
+            Extra::Gaps => give_widths(&mut map, &mut dice, widest),
+            Extra::Selection => select_some(&mut map, &mut dice),
+        }
         let limit = dice.below(size) as i64;
-        let options = Options { limit, tolerance: dice.between(1.0, 30.0), clearance: 0 };
-        with_moves += usize::from(!square_by_the_rules(&points, &map, options).0.moves.is_empty());
+        let clearance = match extra {
+            Extra::Nothing => 0,
+            Extra::Gaps => dice.below(widest),
+            Extra::Selection => dice.below(2) * dice.below(widest),
+        } as i64;
+        let options = Options { limit, tolerance: dice.between(1.0, 30.0), clearance };
+
+        let (report, _) = square_by_the_rules(&points, &map, options);
+        with_moves += usize::from(!report.moves.is_empty());
+        narrow += report.narrow_gaps.len();
     }
+    (with_moves, narrow)
+}
+
+#[test]
+fn scribbles_keep_the_rules() {
+    let (with_moves, _) = square_scribbles(Extra::Nothing);
     assert!(with_moves > 2000, "only {with_moves} maps had a move");
+}
+
+#[test]
+fn scribbles_keep_their_gaps() {
+    let (with_moves, narrow) = square_scribbles(Extra::Gaps);
+    assert!(with_moves > 2000 && narrow > 2000, "{with_moves} had a move, {narrow} narrow gaps");
+}
+
+#[test]
+fn scribbles_with_a_selection_keep_the_rules() {
+    let (with_moves, _) = square_scribbles(Extra::Selection);
+    assert!(with_moves > 1000, "only {with_moves} maps had a move");
 }
 
 /// Gives each path no width, one or two.
@@ -954,22 +991,6 @@ fn give_widths(map: &mut Features, dice: &mut Dice, most: usize) {
             map.widths.push(PathWidth { path, width: dice.below(most + 1) as i64 });
         }
     }
-}
-
-#[test]
-fn scribbles_keep_their_gaps() {
-    let (mut with_moves, mut narrow) = (0, 0);
-    for seed in 0..60_000 {
-        let mut dice = Dice(seed);
-        let (points, mut map, size) = scribble(&mut dice);
-        give_widths(&mut map, &mut dice, size.min(20_000));
-        let (limit, clearance) = (dice.below(size) as i64, dice.below(size.min(20_000)) as i64);
-        let options = Options { limit, tolerance: dice.between(1.0, 30.0), clearance };
-        let (report, _) = square_by_the_rules(&points, &map, options);
-        with_moves += usize::from(!report.moves.is_empty());
-        narrow += report.narrow_gaps.len();
-    }
-    assert!(with_moves > 2000 && narrow > 2000, "{with_moves} had a move, {narrow} narrow gaps");
 }
 
 #[test]
@@ -991,21 +1012,6 @@ fn shaky_settlements_keep_their_gaps_under_any_options() {
 fn select_some(map: &mut Features, dice: &mut Dice) {
     let count = map.buildings.len();
     map.selection = Some((0..dice.below(2 * count + 1)).map(|_| dice.below(count)).collect());
-}
-
-#[test]
-fn scribbles_with_a_selection_keep_the_rules() {
-    let mut with_moves = 0;
-    for seed in 0..60_000 {
-        let mut dice = Dice(seed);
-        let (points, mut map, size) = scribble(&mut dice);
-        select_some(&mut map, &mut dice);
-        let limit = dice.below(size) as i64;
-        let clearance = (dice.below(2) * dice.below(size.min(20_000))) as i64;
-        let options = Options { limit, tolerance: dice.between(1.0, 30.0), clearance };
-        with_moves += usize::from(!square_by_the_rules(&points, &map, options).0.moves.is_empty());
-    }
-    assert!(with_moves > 1000, "only {with_moves} maps had a move");
 }
 
 #[test]
