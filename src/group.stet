@@ -22,7 +22,7 @@ const rounding_error = 1.5
 
 // When a house has been resized, its corners may next move only this share of the farthest that one
 // of them did.
-const shorter_reach = 0.7
+const reach_when_resized = 0.7
 
 // A short wall that keeps this share of its length can still be squared as finely as it was traced.
 const kept_length = 0.9
@@ -224,6 +224,8 @@ fn is_crushed(wall: Wall, shifts: [Vector]) -> Bool {
   length < kept_length * traced and length * invisible_wobble.to_radians() < rounding_error
 }
 
+// A strut keeps a wall's two ends apart. A fence keeps a corner from a side, so one end is the
+// corner, and the other is a side with no length.
 fn strut_for(wall: Wall) -> Fence {
   Fence {
     corner: wall.to,
@@ -259,7 +261,7 @@ fn House.shorten_reach(self, edit reach: [F64], shifts: [Vector]) {
   var farthest = 0.0
   for wall in @walls { farthest = max(farthest, shifts[wall.from].length()) }
   for wall in @walls {
-    reach[wall.from] = min(reach[wall.from], shorter_reach * farthest)
+    reach[wall.from] = min(reach[wall.from], reach_when_resized * farthest)
   }
 }
 

@@ -13,7 +13,7 @@ const spare_sway = 1.5
 
 // When a building is too close in spite of its fences, its corners may next move only this share as
 // far as they did.
-const shorter_reach = 0.5
+const reach_when_too_close = 0.5
 
 // A corner is up against a fence if it has less than this many millimetres to spare.
 const pressing = 20.0
@@ -55,9 +55,9 @@ pub fn Leeway.unlimited(self, layout: Layout) -> Leeway {
   Leeway { ..self, reach: reach + [0.0] }
 }
 
-// Returns whether a nudge came to nothing. The room that a fence leaves for rounding can push a
-// corner back by a millimetre, and that doesn't count.
-pub fn Leeway.has_no_room(self, layout: Layout) -> Bool {
+// Returns whether a nudge has left every site where it was traced. The room that a fence leaves for
+// rounding can push a corner back by a millimetre, and that doesn't count.
+pub fn Leeway.has_moved_nothing(self, layout: Layout) -> Bool {
   most = if @fences.is_empty() { 0.0 } else { 1.0 }
   @sites.all(site => between(layout.traced[site], layout.now[site]).max_abs_component() <= most)
 }
@@ -96,7 +96,7 @@ pub fn Leeway.tighten(
       number = numbers.get(site) else panic("a group has its rings' sites")
       moved = between(layout.traced[site], layout.now[site]).length()
       has_changed = has_changed or moved > 0.0
-      @reach[number] = (shorter_reach * min(@reach[number], moved)).floor()
+      @reach[number] = (reach_when_too_close * min(@reach[number], moved)).floor()
     }
   }
 

@@ -303,7 +303,7 @@ fn nudge_clear(
     invariant neighbours.are_like(old neighbours) and neighbours.reach_all_but([], old layout)
 
     group.nudge(edit layout, leeway, manner)
-    if leeway.has_no_room(layout) { return :no_room }
+    if leeway.has_moved_nothing(layout) { return :no_room }
 
     obstacle = neighbours.find_crossing(rings, layout)
     too_close = neighbours.too_close(rings, layout)

@@ -1,10 +1,13 @@
 // Finds how far to shift each point of a group, all at once, so that its walls line up.
 //
 // It minimizes the sum of each wall's traced length times the squared sine of its angle from where
-// it should point, plus a small cost for moving. A wall's length now doesn't count, or shrinking a
-// house would pass for squaring it. A wall that two houses share is in a family of each, which is
-// what ties their directions together. The method is projected gradient descent with momentum
-// (FISTA with restarts), and each family's direction is fitted again at every step.
+// it should point, plus a small cost for moving. Going by the traced length means that shrinking a
+// house can't pass for squaring it. A change in length has no cost of its own unless the puzzle is
+// taut, and then a wall resists it for as long as it's out of line.
+//
+// A wall that two houses share is in a family of each, which is what ties their directions
+// together. The method is projected gradient descent with momentum (FISTA with restarts), and each
+// family's direction is fitted again at every step.
 
 import ./fences { Fence, Fences, no_longer_than }
 import ./geometry { Vector }

@@ -50,8 +50,8 @@ fn off_square(angle: f64) -> f64 {
     [90.0, 180.0, 270.0].map(|meant| (angle - meant).abs()).into_iter().fold(360.0, f64::min)
 }
 
-/// Returns how many degrees a map's corners are from square or straight, in all.
-fn wobble(map: &Features, points: &[Point]) -> f64 {
+/// Returns how many degrees a map's corners are from square or straight in all, even odd ones.
+fn total_off_square(map: &Features, points: &[Point]) -> f64 {
     let outlines = map.buildings.iter();
     outlines.flat_map(|outline| angles(&place_list(outline, points))).map(off_square).sum()
 }
@@ -264,7 +264,8 @@ fn gap(one: &[usize], other: &[usize], points: &[Point]) -> Option<i64> {
     index_pairs(one).flat_map(from).min()
 }
 
-/// A building, and a later building or one side of a path, as the ticket on alleys describes them.
+/// A building, and a later building or one side of a path, with the gap that's wanted between them.
+/// `outline` is the other's.
 struct Pair<'a> {
     building: usize,
     other: Feature,
@@ -687,7 +688,8 @@ fn a_block_with_odd_corners_all_over_still_loses_most_of_its_wobble() {
     let mut tracer = Tracer::new(1, 0.3);
     tracer.block(20, 20, (80.0, 80.0));
     let (_, now) = square_by_the_rules(&tracer.points, &tracer.features, Options::default());
-    assert!(wobble(&tracer.features, &now) < wobble(&tracer.features, &tracer.points) / 2.0);
+    let [before, after] = [&tracer.points, &now].map(|at| total_off_square(&tracer.features, at));
+    assert!(after < before / 2.0);
 }
 
 /// Most of these rows can't be straightened, and making their houses smaller doesn't help. One that
@@ -705,7 +707,7 @@ fn bent_rows_keep_their_area() {
 
         let total = |points| map.buildings.iter().map(|house| area(house, points)).sum::<f64>();
         let kept = total(&now) / total(&traced);
-        let is_straightened = wobble(&map, &now) < wobble(&map, &traced) / 10.0;
+        let is_straightened = total_off_square(&map, &now) < total_off_square(&map, &traced) / 10.0;
         let allowed = if is_straightened { 0.07 } else { 0.05 };
         assert!((kept - 1.0).abs() < allowed, "seed {seed}: the row kept {kept} of its area");
     }
