@@ -8,11 +8,11 @@ import ./src/gaps { Width }
 import ./src/geometry { Distance, Point, Side, is_within, keeps_its_size, side_at }
 import ./src/layout { Layout }
 import ./src/neighbours {
-  Motion, NarrowGap, Neighbours, Shape, is_clear, motion, has_buildings, has_ends, has_ends_of_wall,
-  has_lane, has_lane_side, keeps_gap, has_path, has_path_side, has_touches, has_touches_on,
-  lies_along,
+  Motion, NarrowGap, Neighbours, Shape, is_clear, motion, has_buildings, has_lane, has_lane_side,
+  keeps_gap, has_path, has_path_side,
 }
 import ./src/settle { LeftAlone, are_all_clear, keep_all_gaps, settle }
+import ./src/snaps { has_all_snaps, has_ends, has_touches_on, lies_along, snapped_sites }
 import ./src/survey {
   Features, UnknownBuilding, UnknownPath, UnknownPoint, are_attached, are_sites, places, ring_of,
   sites_of, without_repeats,
@@ -241,15 +241,14 @@ export fn square(points: [Point], features: Features, options: Options = Options
   paths = features.paths.map(path => path.map(point => site_of[point]))
   var neighbours = Neighbours.new(rings, paths, points, options.clearance, path_gaps)
   spec shapes = neighbours.shapes
-  wall_ends = neighbours.ends_of_unjoined_walls(points)
-  touching = neighbours.sites_of_touches(points)
-  is_held = held_sites(features, is_selected, site_of, wall_ends, touching)
+  snapped = snapped_sites(neighbours, points)
+  is_held = held_sites(features, is_selected, site_of, snapped)
   var layout = Layout.new(points, is_held, options.limit)
   leftovers = settle(edit layout, rings, is_selected, edit neighbours, options.tolerance)
   moves = moves_of(layout, site_of, corners_of(features, points.size))
   proof rings_stand_for_outlines(features, site_of, rings, layout, moves)
-  proof unjoined_walls_stay(features, site_of, rings, shapes, wall_ends, layout, moves)
-  proof touches_stay(features, site_of, rings, shapes, touching, layout, moves)
+  proof unjoined_walls_stay(features, site_of, rings, shapes, snapped, layout, moves)
+  proof touches_stay(features, site_of, rings, shapes, snapped, layout, moves)
   proof shared_corners_attach_rings(features, site_of, rings, layout, moves)
   proof paths_are_cleared(features, site_of, rings, shapes, layout, moves)
   proof gaps_are_kept(features, site_of, rings, shapes, options.clearance, path_gaps, layout, moves)
@@ -373,15 +372,13 @@ fn held_sites(
   features: Features,
   is_selected: [Bool],
   site_of: [Size],
-  wall_ends: [Size],
-  touching: [Size],
+  snapped: [Size],
 ) -> List<Bool> {
   proved require features.fit(site_of.size) and is_selected.size == features.buildings.size
   proved require every site in site_of { site < site_of.size }
 
   claim result.size == site_of.size
-  claim every site in wall_ends { site < result.size and result[site] }
-  claim every site in touching { site < result.size and result[site] }
+  claim every site in snapped { site < result.size and result[site] }
   claim every pin in features.pinned { result[site_of[pin]] }
   claim every path in features.paths {
     every point in path { result[site_of[point]] }
@@ -392,8 +389,7 @@ fn held_sites(
   }
 
   var is_held = List.filled(site_of.size, false)
-  for site in wall_ends { is_held[site] = true }
-  for site in touching { is_held[site] = true }
+  for site in snapped { is_held[site] = true }
   for pin in features.pinned { is_held[site_of[pin]] = true }
   for path in features.paths {
     for point in path { is_held[site_of[point]] = true }

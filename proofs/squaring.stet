@@ -64,25 +64,23 @@ proof fn unjoined_walls_stay(
   site_of: [Size],
   rings: [List<Size>],
   shapes: [Shape],
-  wall_ends: [Size],
+  snapped: [Size],
   layout: Layout,
   moves: [Move],
 ) {
   spec points = layout.traced
 
-  require are_related(features, site_of, rings, layout, moves), layout.holds(wall_ends)
+  require are_related(features, site_of, rings, layout, moves), layout.holds(snapped)
   require has_buildings(shapes, rings)
   require every path in features.paths { has_path(shapes, path.map(point => site_of[point])) }
-  require every shape in shapes {
-    shape.feature is :path(_) or every other in shapes { has_ends(wall_ends, shape, other, points) }
-  }
+  require has_all_snaps(snapped, shapes, points)
 
   claim every building in 0..features.buildings.size {
     holds_unjoined_walls(building, features, points, moves)
   } by {
     rings_stand_for_outlines(features, site_of, rings, layout, moves)
     unjoined_walls_of_one_building_stay(
-      features, points, site_of, rings, shapes, wall_ends, moves, building,
+      features, points, site_of, rings, shapes, snapped, moves, building,
     )
   }
 }
@@ -92,19 +90,16 @@ proof fn touches_stay(
   site_of: [Size],
   rings: [List<Size>],
   shapes: [Shape],
-  touching: [Size],
+  snapped: [Size],
   layout: Layout,
   moves: [Move],
 ) {
   spec points = layout.traced
 
-  require are_related(features, site_of, rings, layout, moves), layout.holds(touching)
+  require are_related(features, site_of, rings, layout, moves), layout.holds(snapped)
   require has_buildings(shapes, rings)
   require every path in features.paths { has_path(shapes, path.map(point => site_of[point])) }
-  require every shape in shapes {
-    shape.feature is :path(_)
-      or every other in shapes { has_touches(touching, shape, other, points) }
-  }
+  require has_all_snaps(snapped, shapes, points)
 
   claim every point: Point, side: Side {
     if is_snapped(point, side, features, points) and point != side.from and point != side.to {
@@ -121,7 +116,7 @@ proof fn touches_stay(
     }
   } by {
     if i != j {
-      touches_on_a_ring_stay(rings[i], rings[j], touching, site_of, points, moves)
+      touches_on_a_ring_stay(rings[i], rings[j], snapped, site_of, points, moves)
     }
   }
 
@@ -130,7 +125,7 @@ proof fn touches_stay(
       keeps_touches_with_path(corners_at(outline, points), places(path, points), moves)
     }
   } by {
-    touches_with_a_path_stay(i, rings, path, shapes, touching, site_of, points, moves)
+    touches_with_a_path_stay(i, rings, path, shapes, snapped, site_of, points, moves)
   }
 
   prove every point: Point, side: Side {
@@ -223,7 +218,7 @@ proof fn unjoined_walls_of_one_building_stay(
   site_of: [Size],
   rings: [List<Size>],
   shapes: [Shape],
-  wall_ends: [Size],
+  snapped: [Size],
   moves: [Move],
   building: Int,
 ) {
@@ -238,11 +233,8 @@ proof fn unjoined_walls_of_one_building_stay(
   require every site in rings[building] { site < points.size and site_of[site] == site }
   require has_buildings(shapes, rings)
   require every path in features.paths { has_path(shapes, path.map(point => site_of[point])) }
-  require every shape in shapes {
-    shape.feature is :path(_) or every other in shapes { has_ends(wall_ends, shape, other, points) }
-  }
-
-  require every site in wall_ends {
+  require has_all_snaps(snapped, shapes, points)
+  require every site in snapped {
     if site < points.size and site_of[site] == site { stays(points[site], moves) }
   }
 
@@ -272,10 +264,10 @@ proof fn unjoined_walls_of_one_building_stay(
     }
 
     prove places(own.ring, points) == corners
-    prove every other in shapes { has_ends(wall_ends, own, other, points) }
+    prove every other in shapes { has_ends(snapped, own, other, points) }
     prove every i in 0..corners.size {
       if is_unjoined(side_at(corners, i), building, features, points) {
-        wall_ends.has(ring[i]) and wall_ends.has(ring[if i + 1 == ring.size { 0 } else { i + 1 }])
+        snapped.has(ring[i]) and snapped.has(ring[if i + 1 == ring.size { 0 } else { i + 1 }])
       }
     }
   }
@@ -337,15 +329,15 @@ spec fn held_sites_stay(held: [Size], site_of: [Size], points: [Point], moves: [
 proof fn touches_on_a_ring_stay(
   corners: [Size],
   ring: [Size],
-  touching: [Size],
+  snapped: [Size],
   site_of: [Size],
   points: [Point],
   moves: [Move],
 ) {
-  require held_sites_stay(touching, site_of, points, moves)
+  require held_sites_stay(snapped, site_of, points, moves)
   require every site in corners { site < points.size and site_of[site] == site }
   require every site in ring { site < points.size and site_of[site] == site }
-  require has_touches_on(touching, corners, ring, points)
+  require has_touches_on(snapped, corners, ring, points)
 
   claim keeps_touches(places(corners, points), places(ring, points), moves)
 }
@@ -355,20 +347,17 @@ proof fn touches_with_a_path_stay(
   rings: [List<Size>],
   path: [Size],
   shapes: [Shape],
-  touching: [Size],
+  snapped: [Size],
   site_of: [Size],
   points: [Point],
   moves: [Move],
 ) {
   require 0 <= building < rings.size, has_buildings(shapes, rings)
-  require are_sites(site_of, points), held_sites_stay(touching, site_of, points, moves)
+  require are_sites(site_of, points), held_sites_stay(snapped, site_of, points, moves)
   require every site in rings[building] { site < points.size and site_of[site] == site }
   require every point in path { point < points.size }
   require has_path(shapes, path.map(point => site_of[point]))
-  require every shape in shapes {
-    shape.feature is :path(_)
-      or every other in shapes { has_touches(touching, shape, other, points) }
-  }
+  require has_all_snaps(snapped, shapes, points)
 
   claim keeps_touches_with_path(places(rings[building], points), places(path, points), moves)
 
@@ -377,15 +366,15 @@ proof fn touches_with_a_path_stay(
 
   // A path with one point has no sides, so the point stands for one.
   if path.size == 1 {
-    touches_on_a_ring_stay(sites, ring, touching, site_of, points, moves)
+    touches_on_a_ring_stay(sites, ring, snapped, site_of, points, moves)
   }
 
   prove every i in 1..path.size {
     keeps_touches(stops[i - 1..i + 1], corners, moves)
       and keeps_touches(corners, stops[i - 1..i + 1], moves)
   } by {
-    touches_on_a_ring_stay(sites[i - 1..i + 1], ring, touching, site_of, points, moves)
-    touches_on_a_ring_stay(ring, sites[i - 1..i + 1], touching, site_of, points, moves)
+    touches_on_a_ring_stay(sites[i - 1..i + 1], ring, snapped, site_of, points, moves)
+    touches_on_a_ring_stay(ring, sites[i - 1..i + 1], snapped, site_of, points, moves)
   }
 
   sides_make_up_a_path(corners, stops, moves)

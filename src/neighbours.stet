@@ -2,7 +2,7 @@
 // crossing that the mapper drew doesn't count.
 
 import ./box_tree { Bounds, BoxTree }
-import ./contact { Contact, contact, enters, is_nearly_along, snap_distance, touches }
+import ./contact { Contact, contact, enters, snap_distance }
 import ./gaps {
   Width, are_closer, close_sides_have_close_boxes, closer_is_mutual, gap_between, sides_are_closer,
 }
@@ -22,7 +22,7 @@ pub data NarrowGap { building: Size, other: Feature, gap: Width }
 // moved more than `farthest` along an axis.
 pub type Neighbours {
   pub readonly shapes: List<Shape>,
-  tree: BoxTree,
+  pub readonly tree: BoxTree,
   pub readonly clearance: Width,
   wants_gaps: Bool,
   farthest: Size = 0,
@@ -109,168 +109,6 @@ pub fn Neighbours.new(
     tree: BoxTree.new(boxes),
     clearance,
     wants_gaps: shapes.any(shape => shape.wanted > 0),
-  }
-}
-
-// Returns the ends of the walls that run along another wall or a path, without having the same two
-// ends. Once such a wall has turned, there may be no point of the grid on it for the other to end
-// at, so it can only stay shared by staying put.
-pub fn Neighbours.ends_of_unjoined_walls(self, traced: [Point]) -> List<Size> {
-  proved require @are_traced_at(traced)
-
-  claim every shape in @shapes {
-    shape.feature is :path(_) or every other in @shapes { has_ends(result, shape, other, traced) }
-  }
-
-  var ends = List<Size>()
-  for at, shape in @shapes {
-    invariant every done in 0..at {
-      @shapes[done].feature is :path(_)
-        or every other in @shapes { has_ends(ends, @shapes[done], other, traced) }
-    }
-
-    if shape.feature is :path(_) { continue }
-
-    outline = outline_at(shape.ring, traced)
-    walls = sides_of(outline)
-    reach = Bounds.around(outline).grown(snap_distance)
-    nearby = @tree.meeting(reach)
-    spec before = ends
-    for tried, near in nearby {
-      invariant every site in before { ends.has(site) }
-      invariant every done in 0..tried { has_ends(ends, shape, @shapes[nearby[done]], traced) }
-
-      is_own = @shapes[near].feature == shape.feature
-      others = sides_of(outline_at(@shapes[near].ring, traced))
-      spec so_far = ends
-      for i, wall in walls {
-        invariant every site in so_far { ends.has(site) }
-        invariant every done in 0..i { has_ends_of_wall(ends, shape, done, @shapes[near], traced) }
-
-        if others.any(other => is_unjoined(wall, other, is_own)) {
-          ends.extend([shape.ring[i], shape.ring[(i + 1) % walls.size]])
-        }
-      }
-    }
-
-    prove every position, other in @shapes {
-      if not @tree.boxes[position].meets(reach) { has_ends(ends, shape, other, traced) }
-    }
-  }
-
-  ends
-}
-
-// Says that `ends` has both ends of each of a building's walls that's shared with another shape.
-pub spec fn has_ends(ends: [Size], building: Shape, other: Shape, traced: [Point]) -> Bool {
-  every i in 0..building.ring.size { has_ends_of_wall(ends, building, i, other, traced) }
-}
-
-pub spec fn has_ends_of_wall(
-  ends: [Size],
-  building: Shape,
-  i: Int,
-  other: Shape,
-  traced: [Point],
-) -> Bool {
-  wall = side_at(places(building.ring, traced), i)
-  if lies_along(wall, places(other.ring, traced), other.feature == building.feature) {
-    ends.has(building.ring[i])
-      and ends.has(building.ring[if i + 1 == building.ring.size { 0 } else { i + 1 }])
-  }
-}
-
-// Says that a wall lies along a side of an outline, and doesn't have the same two ends as that
-// side. The 2 mm for rounding isn't allowed if it's the wall's own outline.
-pub spec fn lies_along(wall: Side, outline: [Point], is_own: Bool) -> Bool {
-  any i in 0..outline.size {
-    side = side_at(outline, i)
-    not (wall.from == side.from and wall.to == side.to)
-      and not (wall.from == side.to and wall.to == side.from)
-      and (contact(wall, side) == :along or (not is_own and is_nearly_along(wall, side)))
-  }
-}
-
-// `is_own` says that the sides are walls of one building, which have to be exactly in line.
-fn is_unjoined(a: Side, b: Side, is_own: Bool) -> Bool {
-  if a == b or a == (Side { from: b.to, to: b.from }) { return false }
-
-  contact(a, b) == :along or (not is_own and is_nearly_along(a, b))
-}
-
-// Returns each site that touches a side of another feature, and the ends of that side. Like an
-// unjoined wall, a touch can only be kept by staying put.
-pub fn Neighbours.sites_of_touches(self, traced: [Point]) -> List<Size> {
-  proved require @are_traced_at(traced)
-
-  claim every shape in @shapes {
-    shape.feature is :path(_)
-      or every other in @shapes { has_touches(result, shape, other, traced) }
-  }
-
-  var sites = List<Size>()
-  for at, shape in @shapes {
-    invariant every done in 0..at {
-      @shapes[done].feature is :path(_)
-        or every other in @shapes { has_touches(sites, @shapes[done], other, traced) }
-    }
-
-    if shape.feature is :path(_) { continue }
-
-    reach = Bounds.around(outline_at(shape.ring, traced)).grown(snap_distance)
-    nearby = @tree.meeting(reach)
-    spec before = sites
-    for tried, near in nearby {
-      invariant every site in before { sites.has(site) }
-      invariant every done in 0..tried { has_touches(sites, shape, @shapes[nearby[done]], traced) }
-
-      other = @shapes[near]
-      if other.feature == shape.feature { continue }
-
-      add_touches(edit sites, shape.ring, other.ring, traced)
-
-      // Another building's corners are tried in its own turn.
-      if other.feature is :path(_) { add_touches(edit sites, other.ring, shape.ring, traced) }
-    }
-
-    prove every position, other in @shapes {
-      if not @tree.boxes[position].meets(reach) { has_touches(sites, shape, other, traced) }
-    }
-  }
-
-  sites
-}
-
-// Adds each of `corners` that touches a side of `ring`, and the ends of that side.
-fn add_touches(edit sites: List<Size>, corners: Ring, ring: Ring, traced: [Point]) {
-  claim every site in old sites { sites.has(site) }
-  claim has_touches_on(sites, corners, ring, traced)
-
-  for i, from in ring {
-    to = ring[(i + 1) % ring.size]
-    side = Side { from: traced[from], to: traced[to] }
-    for corner in corners {
-      if touches(traced[corner], side) { sites.extend([corner, from, to]) }
-    }
-  }
-}
-
-// Says that `sites` has the touches of a building's corners on another shape, and if that's a path,
-// those of its points on the building.
-pub spec fn has_touches(sites: [Size], building: Shape, other: Shape, traced: [Point]) -> Bool {
-  (other.feature == building.feature or has_touches_on(sites, building.ring, other.ring, traced))
-    and (other.feature is :building(_) or has_touches_on(sites, other.ring, building.ring, traced))
-}
-
-pub spec fn has_touches_on(sites: [Size], corners: [Size], ring: [Size], traced: [Point]) -> Bool {
-  every i in 0..ring.size {
-    every j in 0..corners.size {
-      if touches(places(corners, traced)[j], side_at(places(ring, traced), i)) {
-        sites.has(corners[j])
-          and sites.has(ring[i])
-          and sites.has(ring[if i + 1 == ring.size { 0 } else { i + 1 }])
-      }
-    }
   }
 }
 
