@@ -8,8 +8,8 @@ import ./src/gaps { Width }
 import ./src/geometry { Distance, Point, Side, is_within, keeps_its_size, side_at }
 import ./src/layout { Layout }
 import ./src/neighbours {
-  Motion, NarrowGap, Neighbours, Shape, is_clear, motion, has_buildings, has_lane, has_lane_side,
-  keeps_gap, has_path, has_path_side,
+  Motion, NarrowGap, Neighbours, Shape, is_clear, motion, has_buildings, keeps_gap, has_path,
+  has_path_side,
 }
 import ./src/settle { LeftAlone, are_all_clear, keep_all_gaps, settle }
 import ./src/snaps { has_all_snaps, has_ends, has_touches_on, lies_along, snapped_sites }
@@ -247,11 +247,10 @@ export fn square(points: [Point], features: Features, options: Options = Options
   leftovers = settle(edit layout, rings, is_selected, edit neighbours, options.tolerance)
   moves = moves_of(layout, site_of, corners_of(features, points.size))
   proof rings_stand_for_outlines(features, site_of, rings, layout, moves)
-  proof unjoined_walls_stay(features, site_of, rings, shapes, snapped, layout, moves)
-  proof touches_stay(features, site_of, rings, shapes, snapped, layout, moves)
+  proof unjoined_walls_stay(features, site_of, rings, shapes, path_gaps, snapped, layout, moves)
+  proof touches_stay(features, site_of, rings, shapes, path_gaps, snapped, layout, moves)
   proof shared_corners_attach_rings(features, site_of, rings, layout, moves)
-  proof paths_are_cleared(features, site_of, rings, shapes, layout, moves)
-  proof gaps_are_kept(features, site_of, rings, shapes, options.clearance, path_gaps, layout, moves)
+  proof buildings_keep_off_paths(features, site_of, rings, shapes, path_gaps, layout, moves)
   Report {
     moves,
     left_alone: leftovers.left_alone,

@@ -33,6 +33,12 @@ spec fn are_related(
     })
 }
 
+spec fn has_paths(shapes: [Shape], features: Features, site_of: [Size], gaps: [Width]) -> Bool {
+  gaps.size == features.paths.size and every i, path in features.paths {
+    has_path(shapes, path.map(point => site_of[point]), gaps[i])
+  }
+}
+
 proof fn rings_stand_for_outlines(
   features: Features,
   site_of: [Size],
@@ -64,6 +70,7 @@ proof fn unjoined_walls_stay(
   site_of: [Size],
   rings: [List<Size>],
   shapes: [Shape],
+  path_gaps: [Width],
   snapped: [Size],
   layout: Layout,
   moves: [Move],
@@ -72,7 +79,7 @@ proof fn unjoined_walls_stay(
 
   require are_related(features, site_of, rings, layout, moves), layout.holds(snapped)
   require has_buildings(shapes, rings)
-  require every path in features.paths { has_path(shapes, path.map(point => site_of[point])) }
+  require has_paths(shapes, features, site_of, path_gaps)
   require has_all_snaps(snapped, shapes, points)
 
   claim every building in 0..features.buildings.size {
@@ -80,7 +87,7 @@ proof fn unjoined_walls_stay(
   } by {
     rings_stand_for_outlines(features, site_of, rings, layout, moves)
     unjoined_walls_of_one_building_stay(
-      features, points, site_of, rings, shapes, snapped, moves, building,
+      features, points, site_of, rings, shapes, path_gaps, snapped, moves, building,
     )
   }
 }
@@ -90,6 +97,7 @@ proof fn touches_stay(
   site_of: [Size],
   rings: [List<Size>],
   shapes: [Shape],
+  path_gaps: [Width],
   snapped: [Size],
   layout: Layout,
   moves: [Move],
@@ -98,7 +106,7 @@ proof fn touches_stay(
 
   require are_related(features, site_of, rings, layout, moves), layout.holds(snapped)
   require has_buildings(shapes, rings)
-  require every path in features.paths { has_path(shapes, path.map(point => site_of[point])) }
+  require has_paths(shapes, features, site_of, path_gaps)
   require has_all_snaps(snapped, shapes, points)
 
   claim every point: Point, side: Side {
@@ -121,41 +129,27 @@ proof fn touches_stay(
   }
 
   prove every i, outline in features.buildings {
-    every path in features.paths {
+    every index, path in features.paths {
       keeps_touches_with_path(corners_at(outline, points), places(path, points), moves)
     }
   } by {
-    touches_with_a_path_stay(i, rings, path, shapes, snapped, site_of, points, moves)
+    touches_with_a_path_stay(
+      i,
+      rings,
+      path,
+      shapes,
+      path_gaps[index],
+      snapped,
+      site_of,
+      points,
+      moves,
+    )
   }
 
   prove every point: Point, side: Side {
     if is_snapped(point, side, features, points) { keeps_touch(point, side, moves) }
   } by {
     snapped_point_is_covered(point, side, features, points, moves)
-  }
-}
-
-proof fn paths_are_cleared(
-  features: Features,
-  site_of: [Size],
-  rings: [List<Size>],
-  shapes: [Shape],
-  layout: Layout,
-  moves: [Move],
-) {
-  require are_related(features, site_of, rings, layout, moves), are_all_clear(rings, shapes, layout)
-  require every path in features.paths { has_path(shapes, path.map(point => site_of[point])) }
-  require every path in features.paths {
-    every point in path { layout.is_held[site_of[point]] }
-  }
-
-  claim every i, outline in features.buildings {
-    every path in features.paths {
-      is_clear_of_path(motion_of(outline, layout.traced, moves), path, layout.traced)
-    }
-  } by {
-    rings_stand_for_outlines(features, site_of, rings, layout, moves)
-    ring_is_clear_of_path(rings[i], path, rings, shapes, site_of, layout)
   }
 }
 
@@ -218,6 +212,7 @@ proof fn unjoined_walls_of_one_building_stay(
   site_of: [Size],
   rings: [List<Size>],
   shapes: [Shape],
+  path_gaps: [Width],
   snapped: [Size],
   moves: [Move],
   building: Int,
@@ -232,7 +227,7 @@ proof fn unjoined_walls_of_one_building_stay(
 
   require every site in rings[building] { site < points.size and site_of[site] == site }
   require has_buildings(shapes, rings)
-  require every path in features.paths { has_path(shapes, path.map(point => site_of[point])) }
+  require has_paths(shapes, features, site_of, path_gaps)
   require has_all_snaps(snapped, shapes, points)
   require every site in snapped {
     if site < points.size and site_of[site] == site { stays(points[site], moves) }
@@ -257,6 +252,7 @@ proof fn unjoined_walls_of_one_building_stay(
         site_of,
         rings,
         shapes,
+        path_gaps,
         own,
         building,
         side_at(corners, i),
@@ -279,6 +275,7 @@ proof fn unjoined_wall_has_a_shape(
   site_of: [Size],
   rings: [List<Size>],
   shapes: [Shape],
+  path_gaps: [Width],
   own: Shape,
   building: Int,
   wall: Side,
@@ -290,7 +287,7 @@ proof fn unjoined_wall_has_a_shape(
   }
 
   require has_buildings(shapes, rings)
-  require every path in features.paths { has_path(shapes, path.map(point => site_of[point])) }
+  require has_paths(shapes, features, site_of, path_gaps)
   require is_unjoined(wall, building, features, points)
 
   claim any other in shapes {
@@ -347,6 +344,7 @@ proof fn touches_with_a_path_stay(
   rings: [List<Size>],
   path: [Size],
   shapes: [Shape],
+  wanted: Int,
   snapped: [Size],
   site_of: [Size],
   points: [Point],
@@ -356,7 +354,7 @@ proof fn touches_with_a_path_stay(
   require are_sites(site_of, points), held_sites_stay(snapped, site_of, points, moves)
   require every site in rings[building] { site < points.size and site_of[site] == site }
   require every point in path { point < points.size }
-  require has_path(shapes, path.map(point => site_of[point]))
+  require has_path(shapes, path.map(point => site_of[point]), wanted)
   require has_all_snaps(snapped, shapes, points)
 
   claim keeps_touches_with_path(places(rings[building], points), places(path, points), moves)
@@ -414,53 +412,6 @@ proof fn snapped_point_is_covered(
   claim if is_snapped(point, side, features, points) { keeps_touch(point, side, moves) }
 }
 
-proof fn ring_is_clear_of_path(
-  ring: [Size],
-  path: [Size],
-  rings: [List<Size>],
-  shapes: [Shape],
-  site_of: [Size],
-  layout: Layout,
-) {
-  require are_sites(site_of, layout.traced),
-    every point in path { point < site_of.size and layout.is_held[site_of[point]] }
-  require has_path(shapes, path.map(point => site_of[point]))
-  require are_all_clear(rings, shapes, layout), any other in rings { other == ring }
-
-  claim is_clear_of_path(motion(ring, layout), path, layout.traced)
-
-  sites = path.map(point => site_of[point])
-
-  // A path with one point has no sides, so the point stands for one.
-  if path.size == 1 {
-    ring_is_clear_of_side(ring, path, sites, rings, shapes, layout)
-  }
-
-  prove every i in 1..path.size {
-    is_clear(motion(ring, layout), fixed_at(path[i - 1..i + 1], layout.traced))
-  } by {
-    ring_is_clear_of_side(ring, path[i - 1..i + 1], sites[i - 1..i + 1], rings, shapes, layout)
-  }
-}
-
-proof fn ring_is_clear_of_side(
-  ring: [Size],
-  ends: [Size],
-  sites: [Size],
-  rings: [List<Size>],
-  shapes: [Shape],
-  layout: Layout,
-) {
-  require has_path_side(shapes, sites),
-    layout.holds(sites),
-    places(sites, layout.traced) == places(ends, layout.traced)
-  require are_all_clear(rings, shapes, layout), any other in rings { other == ring }
-
-  claim is_clear(motion(ring, layout), fixed_at(ends, layout.traced))
-
-  prove motion(sites, layout) == fixed_at(ends, layout.traced)
-}
-
 proof fn shared_corners_attach_rings(
   features: Features,
   site_of: [Size],
@@ -477,12 +428,12 @@ proof fn shared_corners_attach_rings(
   }
 }
 
-proof fn gaps_are_kept(
+// To *keep off* something is to stay clear of it, and to keep the gap that it wants.
+proof fn buildings_keep_off_paths(
   features: Features,
   site_of: [Size],
   rings: [List<Size>],
   shapes: [Shape],
-  clearance: Int,
   path_gaps: [Width],
   layout: Layout,
   moves: [Move],
@@ -490,98 +441,85 @@ proof fn gaps_are_kept(
   spec points = layout.traced
 
   require are_related(features, site_of, rings, layout, moves)
-  require keep_all_gaps(rings, shapes, clearance, layout), path_gaps.size == features.paths.size
-  require every i, path in features.paths {
-    has_lane(shapes, path.map(point => site_of[point]), path_gaps[i])
-  }
-
+  require has_paths(shapes, features, site_of, path_gaps)
+  require every ring in rings { keeps_off_held_shapes(ring, shapes, layout) }
   require every path in features.paths {
     every point in path { layout.is_held[site_of[point]] }
   }
 
-  claim every outline in features.buildings {
-    every other in features.buildings {
-      keeps_gap(motion_of(outline, points, moves), motion_of(other, points, moves), clearance)
-    }
-  }
-
   claim every i, outline in features.buildings {
     every index, path in features.paths {
-      every gap: Width {
-        if gap <= path_gaps[index] {
-          keeps_gap_from_path(motion_of(outline, points, moves), path, points, gap)
-        }
-      }
+      keeps_off_path(motion_of(outline, points, moves), path, points, path_gaps[index])
     }
   } by {
-    if gap <= path_gaps[index] {
-      ring_keeps_gap_from_path(rings[i], path, shapes, site_of, layout, path_gaps[index], gap)
-    }
+    rings_stand_for_outlines(features, site_of, rings, layout, moves)
+    ring_keeps_off_path(rings[i], path, shapes, site_of, layout, path_gaps[index])
   }
-
-  rings_stand_for_outlines(features, site_of, rings, layout, moves)
 }
 
-spec fn keeps_held_gaps(ring: [Size], shapes: [Shape], layout: Layout) -> Bool {
+spec fn keeps_off_held_shapes(ring: [Size], shapes: [Shape], layout: Layout) -> Bool {
   every shape in shapes {
     if layout.holds(shape.ring) {
-      keeps_gap(motion(ring, layout), motion(shape.ring, layout), shape.wanted)
+      is_clear(motion(ring, layout), motion(shape.ring, layout))
+        and keeps_gap(motion(ring, layout), motion(shape.ring, layout), shape.wanted)
     }
   }
 }
 
-proof fn ring_keeps_gap_from_path(
+spec fn keeps_off_path(building: Motion, path: [Size], points: [Point], wanted: Int) -> Bool {
+  is_clear_of_path(building, path, points) and every gap: Width {
+    if gap <= wanted { keeps_gap_from_path(building, path, points, gap) }
+  }
+}
+
+proof fn ring_keeps_off_path(
   ring: [Size],
   path: [Size],
   shapes: [Shape],
   site_of: [Size],
   layout: Layout,
   wanted: Int,
-  gap: Int,
 ) {
   require are_sites(site_of, layout.traced),
     every point in path { point < site_of.size and layout.is_held[site_of[point]] }
-  require has_lane(shapes, path.map(point => site_of[point]), wanted), gap <= wanted
-  require keeps_held_gaps(ring, shapes, layout)
+  require has_path(shapes, path.map(point => site_of[point]), wanted)
+  require keeps_off_held_shapes(ring, shapes, layout)
 
-  claim keeps_gap_from_path(motion(ring, layout), path, layout.traced, gap)
+  claim keeps_off_path(motion(ring, layout), path, layout.traced, wanted)
 
   sites = path.map(point => site_of[point])
 
   // A path with one point has no sides, so the point stands for one.
   if path.size == 1 {
-    ring_keeps_gap_from_side(ring, path, sites, shapes, layout, wanted, gap)
+    ring_keeps_off_side(ring, path, sites, shapes, layout, wanted)
   }
 
   prove every i in 1..path.size {
-    keeps_gap(motion(ring, layout), fixed_at(path[i - 1..i + 1], layout.traced), gap)
+    keeps_off_side(motion(ring, layout), fixed_at(path[i - 1..i + 1], layout.traced), wanted)
   } by {
-    ring_keeps_gap_from_side(
-      ring,
-      path[i - 1..i + 1],
-      sites[i - 1..i + 1],
-      shapes,
-      layout,
-      wanted,
-      gap,
-    )
+    ring_keeps_off_side(ring, path[i - 1..i + 1], sites[i - 1..i + 1], shapes, layout, wanted)
   }
 }
 
-proof fn ring_keeps_gap_from_side(
+spec fn keeps_off_side(building: Motion, side: Motion, wanted: Int) -> Bool {
+  is_clear(building, side) and every gap: Width {
+    if gap <= wanted { keeps_gap(building, side, gap) }
+  }
+}
+
+proof fn ring_keeps_off_side(
   ring: [Size],
   ends: [Size],
   sites: [Size],
   shapes: [Shape],
   layout: Layout,
   wanted: Int,
-  gap: Int,
 ) {
-  require has_lane_side(shapes, sites, wanted), layout.holds(sites), gap <= wanted
+  require has_path_side(shapes, sites, wanted), layout.holds(sites)
   require places(sites, layout.traced) == places(ends, layout.traced)
-  require keeps_held_gaps(ring, shapes, layout)
+  require keeps_off_held_shapes(ring, shapes, layout)
 
-  claim keeps_gap(motion(ring, layout), fixed_at(ends, layout.traced), gap)
+  claim keeps_off_side(motion(ring, layout), fixed_at(ends, layout.traced), wanted)
 
   prove motion(sites, layout) == fixed_at(ends, layout.traced)
 }

@@ -47,23 +47,16 @@ pub spec fn has_buildings(shapes: [Shape], buildings: [Ring]) -> Bool {
   }
 }
 
-pub spec fn has_path(shapes: [Shape], path: [Size]) -> Bool {
-  (path.size != 1 or has_path_side(shapes, path))
-    and every i in 1..path.size { has_path_side(shapes, path[i - 1..i + 1]) }
-}
-
-pub spec fn has_path_side(shapes: [Shape], ends: [Size]) -> Bool {
-  any shape in shapes { shape.feature is :path(_) and shape.ring == ends }
-}
-
 // Says that each side of a path, or its only point, is a shape that wants this gap.
-pub spec fn has_lane(shapes: [Shape], path: [Size], wanted: Int) -> Bool {
-  (path.size != 1 or has_lane_side(shapes, path, wanted))
-    and every i in 1..path.size { has_lane_side(shapes, path[i - 1..i + 1], wanted) }
+pub spec fn has_path(shapes: [Shape], path: [Size], wanted: Int) -> Bool {
+  (path.size != 1 or has_path_side(shapes, path, wanted))
+    and every i in 1..path.size { has_path_side(shapes, path[i - 1..i + 1], wanted) }
 }
 
-pub spec fn has_lane_side(shapes: [Shape], ends: [Size], wanted: Int) -> Bool {
-  any shape in shapes { shape.ring == ends and shape.wanted == wanted }
+pub spec fn has_path_side(shapes: [Shape], ends: [Size], wanted: Int) -> Bool {
+  any shape in shapes {
+    shape.feature is :path(_) and shape.ring == ends and shape.wanted == wanted
+  }
 }
 
 // The buildings and the paths are lists of sites. `path_gaps` has the gap that each path wants.
@@ -75,9 +68,8 @@ pub fn Neighbours.new(
   path_gaps: [Width],
 ) -> Neighbours {
   claim has_buildings(result.shapes, buildings)
-  claim every path in paths { has_path(result.shapes, path) }
   claim every i, path in paths {
-    i < path_gaps.size and has_lane(result.shapes, path, path_gaps[i])
+    i < path_gaps.size and has_path(result.shapes, path, path_gaps[i])
   }
 
   claim result.are_traced_at(traced) and result.clearance == clearance
@@ -96,8 +88,7 @@ pub fn Neighbours.new(
     }
 
     for i in 1..path.size {
-      invariant every done in 1..i { has_path_side(shapes, path[done - 1..done + 1]) }
-      invariant every done in 1..i { has_lane_side(shapes, path[done - 1..done + 1], wanted) }
+      invariant every done in 1..i { has_path_side(shapes, path[done - 1..done + 1], wanted) }
 
       shapes.push(Shape { feature: :path(index), ring: path[i - 1..=i], wanted })
     }
