@@ -2,14 +2,15 @@
 
 part proofs/squaring
 
+import ./src/alleys { keeps_gap }
 import ./src/angles { Tolerance, keeps_odd_angles }
 import ./src/contact { is_near, touches }
 import ./src/gaps { Width }
 import ./src/geometry { Distance, Point, Side, is_within, keeps_its_size, side_at }
 import ./src/layout { Layout }
+import ./src/narrow_gaps { NarrowGap, narrow_gaps_of }
 import ./src/neighbours {
-  Motion, NarrowGap, Neighbours, Shape, is_clear, motion, has_buildings, keeps_gap, has_path,
-  has_path_side,
+  Motion, Neighbours, Shape, has_buildings, has_path, has_path_side, is_clear, motion,
 }
 import ./src/settle { LeftAlone, are_all_clear, keep_all_gaps, settle }
 import ./src/snaps { has_all_snaps, has_ends, has_touches_on, lies_along, snapped_sites }
@@ -255,7 +256,7 @@ export fn square(points: [Point], features: Features, options: Options = Options
     moves,
     left_alone: leftovers.left_alone,
     partly_squared: leftovers.partly_squared,
-    narrow_gaps: neighbours.narrow_gaps(layout, is_selected),
+    narrow_gaps: narrow_gaps_of(neighbours, layout, is_selected),
   }
 }
 

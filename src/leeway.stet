@@ -1,6 +1,7 @@
 // Works out how a group may move without coming too close to its neighbours. This only guides the
 // solver, in floating point. Whatever comes of it is still judged exactly.
 
+import ./alleys { least_gap }
 import ./fences { Fence, rounding_margin }
 import ./geometry { Point, Side, Vector, max_coordinate }
 import ./layout { Layout }
@@ -62,12 +63,12 @@ pub fn Leeway.has_moved_nothing(self, layout: Layout) -> Bool {
   @sites.all(site => between(layout.traced[site], layout.now[site]).max_abs_component() <= most)
 }
 
-// Learns from a nudge that ran into something. `at_fault` has the positions of the rings that
+// Learns from a nudge that ran into something. `at_fault` has the rings that
 // narrowed a gap or overran it. Returns false if another nudge would do no better.
 pub fn Leeway.tighten(
   edit self,
   rings: [Ring],
-  at_fault: [Size],
+  at_fault: [Ring],
   neighbours: Neighbours,
   layout: Layout,
 ) -> Bool {
@@ -91,8 +92,8 @@ pub fn Leeway.tighten(
 
   // The descent was cut off, or rounding undid it. At worst this ends with nothing moved.
   var has_changed = false
-  for at in at_fault {
-    for site in rings[at] {
+  for ring in at_fault {
+    for site in ring {
       number = numbers.get(site) else panic("a group has its rings' sites")
       moved = between(layout.traced[site], layout.now[site]).length()
       has_changed = has_changed or moved > 0.0
@@ -140,7 +141,7 @@ fn Leeway.put_up_fences(
     own = posts_of(ring, numbers, layout)
     for near in neighbours.near(own.map(post => @start[post.number]), farther) {
       shape = neighbours.shapes[near]
-      gap = F64(shape.least_gap(ring, layout.traced))
+      gap = F64(least_gap(ring, shape, layout.traced))
       if gap == 0.0 { continue }
 
       others = posts_of(shape.ring, numbers, layout)

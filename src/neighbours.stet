@@ -2,10 +2,8 @@
 // crossing that the mapper drew doesn't count.
 
 import ./box_tree { Bounds, BoxTree }
-import ./contact { Contact, contact, enters, snap_distance }
-import ./gaps {
-  Width, are_closer, close_sides_have_close_boxes, closer_is_mutual, gap_between, sides_are_closer,
-}
+import ./contact { Contact, contact, enters }
+import ./gaps { Width }
 import ./geometry { Point, Side, side_at, sides_of }
 import ./layout { Layout }
 import ./survey { Feature, Ring, outline_at, places }
@@ -14,18 +12,14 @@ import ./survey { Feature, Ring, outline_at, places }
 // `wanted` is the gap that it wants from a building.
 pub data Shape { feature: Feature, ring: Ring, wanted: Width }
 
-// A gap that's over 2 mm but under what's wanted, as it is after the moves. `other` is a path, or a
-// building with a higher index.
-pub data NarrowGap { building: Size, other: Feature, gap: Width }
-
 // The tree has the shapes as they were traced, each with the gap that it wants around it. None has
 // moved more than `farthest` along an axis.
 pub type Neighbours {
   pub readonly shapes: List<Shape>,
   pub readonly tree: BoxTree,
   pub readonly clearance: Width,
-  wants_gaps: Bool,
-  farthest: Size = 0,
+  pub readonly wants_gaps: Bool,
+  pub readonly farthest: Size = 0,
 }
   claim every shape in @shapes { shape.feature is :path(_) or shape.wanted == @clearance }
   claim @wants_gaps or every shape in @shapes { shape.wanted == 0 }
@@ -180,139 +174,10 @@ pub fn Neighbours.find_crossing(edit self, moved: [Ring], layout: Layout) -> Fea
   none
 }
 
-// Returns the positions of the buildings that have come too close to something. Their gap from it
-// is less than what's wanted, and less than what was traced.
-pub fn Neighbours.too_close(self, moved: [Ring], layout: Layout) -> List<Size> {
-  proved require @are_traced_at(layout.traced) and @reach_all_but([], layout)
-
-  claim if result.is_empty() {
-    every ring in moved { keeps_its_gaps(ring, @shapes, layout) }
-  }
-
-  var found = List<Size>()
-  if not @wants_gaps { return found }
-
-  for at, ring in moved {
-    if @narrows_a_gap(ring, layout) { found.push(at) }
-  }
-
-  found
-}
-
-fn Neighbours.narrows_a_gap(self, ring: Ring, layout: Layout) -> Bool {
-  proved require @are_traced_at(layout.traced) and @reach_all_but([], layout)
-
-  claim result == not keeps_its_gaps(ring, @shapes, layout)
-
-  outline = outline_at(ring, layout.now)
-  bounds = Bounds.around(outline)
-  nearby = @tree.meeting(bounds.grown(@farthest))
-  prove every position, shape in @shapes {
-    if not @tree.boxes[position].meets(bounds.grown(@farthest)) {
-      keeps_gap(motion(ring, layout), motion(shape.ring, layout), shape.wanted)
-    }
-  } by {
-    shapes_in_separate_boxes_keep_their_gap(
-      motion(ring, layout),
-      motion(shape.ring, layout),
-      bounds,
-      @tree.boxes[position],
-      @farthest,
-      shape.wanted,
-    )
-  }
-
-  nearby.any(near => @shapes[near].is_too_close_to(ring, layout))
-}
-
-fn Shape.is_too_close_to(self, building: Ring, layout: Layout) -> Bool {
-  claim result == not keeps_gap(motion(building, layout), motion(@ring, layout), @wanted)
-
-  gap = gap_between(outline_at(building, layout.now), outline_at(@ring, layout.now), @wanted)
-  gap < @wanted and gap < @least_gap(building, layout.traced)
-}
-
-// Says that a gap is at least what's wanted or what was traced, whichever is less. That is, the
-// outlines haven't come within any distance, up to what's wanted, that they weren't within before.
-pub spec fn keeps_gap(a: Motion, b: Motion, wanted: Int) -> Bool {
-  opaque
-
-  every gap in 1..=wanted {
-    if are_closer(a.now, b.now, gap) { are_closer(a.traced, b.traced, gap) }
-  }
-}
-
-pub spec fn keeps_its_gaps(building: Ring, shapes: [Shape], layout: Layout) -> Bool {
-  every shape in shapes {
-    keeps_gap(motion(building, layout), motion(shape.ring, layout), shape.wanted)
-  }
-}
-
-// Returns the positions of the buildings that have run into something that they have a gap to keep
-// from. Such a building needn't be too close, since it may have swallowed the thing whole.
-pub fn Neighbours.overrunning(self, moved: [Ring], layout: Layout) -> List<Size> {
-  var found = List<Size>()
-  if not @wants_gaps { return found }
-
-  for at, ring in moved {
-    building = Change.new(ring, layout)
-    overruns = @near(building.now).any(near => {
-      shape = @shapes[near]
-      shape.least_gap(ring, layout.traced) > 0
-        and building.runs_into(Change.new(shape.ring, layout))
-    })
-
-    if overruns { found.push(at) }
-  }
-
-  found
-}
-
-// Returns the gap that a building has to keep from this shape.
-pub fn Shape.least_gap(self, building: Ring, traced: [Point]) -> Width {
-  gap_between(outline_at(building, traced), outline_at(@ring, traced), @wanted)
-}
-
 // Returns the positions of the shapes that may now be nearer to an outline than they want, in
 // order.
 pub fn Neighbours.near(self, outline: [Point], farther: Int = 0) -> List<Size> {
   @tree.meeting(Bounds.around(outline).grown(@farthest + farther))
-}
-
-// Returns the narrow gaps that have a selected building, in order of their buildings and then of
-// the shapes.
-pub fn Neighbours.narrow_gaps(self, layout: Layout, is_selected: [Bool]) -> List<NarrowGap> {
-  claim every narrow in result {
-    is_selected.get(narrow.building) == true
-      or (narrow.other is :building(other) and is_selected.get(other) == true)
-  }
-
-  var found = List<NarrowGap>()
-  if not @wants_gaps { return found }
-
-  for at, shape in @shapes {
-    :building(building) = shape.feature else continue
-    outline = outline_at(shape.ring, layout.now)
-    for near in @near(outline) {
-      if near <= at { continue }
-
-      other = @shapes[near]
-      is_other_selected = other.feature is :building(neighbour) and is_selected[neighbour]
-      if not is_selected[building] and not is_other_selected { continue }
-
-      gap = gap_between(outline, outline_at(other.ring, layout.now), other.wanted)
-      if gap <= snap_distance or gap == other.wanted { continue }
-
-      // A path's sides are next to each other among the shapes.
-      if found.last() is some(last) and last.building == building and last.other == other.feature {
-        found[found.size - 1].gap = min(last.gap, gap)
-      } else {
-        found.push(NarrowGap { building, other: other.feature, gap })
-      }
-    }
-  }
-
-  found
 }
 
 // Returns the most that any of these rings' sites has moved along an axis.
@@ -382,8 +247,8 @@ spec fn stays_out(a: Motion, b: Motion) -> Bool {
 }
 
 // A shape before and after.
-data Change { traced: List<Point>, now: List<Point>, sides: List<SideChange> }
-data SideChange { traced: Side, now: Side }
+pub data Change { traced: List<Point>, now: List<Point>, sides: List<SideChange> }
+pub data SideChange { traced: Side, now: Side }
 
 spec fn Change.motion(self) -> Motion { Motion { traced: @traced, now: @now } }
 
@@ -393,7 +258,7 @@ spec fn Change.has_its_sides(self) -> Bool {
   }
 }
 
-fn Change.new(ring: Ring, layout: Layout) -> Change {
+pub fn Change.new(ring: Ring, layout: Layout) -> Change {
   claim result.motion() == motion(ring, layout) and result.has_its_sides()
 
   (traced, now) = (outline_at(ring, layout.traced), outline_at(ring, layout.now))
@@ -403,7 +268,7 @@ fn Change.new(ring: Ring, layout: Layout) -> Change {
 }
 
 // `other` may be the same shape.
-fn Change.runs_into(self, other: Change) -> Bool {
+pub fn Change.runs_into(self, other: Change) -> Bool {
   proved require @has_its_sides() and other.has_its_sides()
 
   claim result == not is_clear(@motion(), other.motion())
@@ -465,45 +330,4 @@ pub proof fn clear_is_mutual(a: Motion, b: Motion) {
   require is_clear(a, b)
 
   claim is_clear(b, a)
-}
-
-proof fn shapes_in_separate_boxes_keep_their_gap(
-  a: Motion,
-  b: Motion,
-  around_a: Bounds,
-  around_b: Bounds,
-  moved: Int,
-  wanted: Int,
-) {
-  require every corner in a.now { around_a.has(corner) }
-  require every corner in b.now { around_b.has_around(corner, wanted - moved) }
-  require around_a.west - moved > around_b.east
-    or around_b.west > around_a.east + moved
-    or around_a.south - moved > around_b.north
-    or around_b.south > around_a.north + moved
-
-  claim keeps_gap(a, b, wanted)
-
-  prove every gap in 1..=wanted {
-    every i in 0..a.now.size {
-      every j in 0..b.now.size {
-        not sides_are_closer(side_at(a.now, i), side_at(b.now, j), gap)
-      }
-    }
-  } by {
-    close_sides_have_close_boxes(side_at(a.now, i), side_at(b.now, j), gap)
-  }
-}
-
-pub proof fn gap_is_mutual(a: Motion, b: Motion, wanted: Int) {
-  require keeps_gap(a, b, wanted)
-
-  claim keeps_gap(b, a, wanted)
-
-  prove every gap in 1..=wanted {
-    if are_closer(b.now, a.now, gap) { are_closer(b.traced, a.traced, gap) }
-  } by {
-    closer_is_mutual(a.now, b.now, gap)
-    closer_is_mutual(a.traced, b.traced, gap)  // It's mutual as traced too.
-  }
 }

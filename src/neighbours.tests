@@ -1,9 +1,7 @@
 import ./geometry { Vector }
-import ./shapes { points_at }
+import ./shapes { all_of, dipped_house, points_at }
 
-// A house whose north wall dips to point 3.
-const house: List<Point> = points_at([(0, 0), (100, 0), (100, 100), (50, 90), (0, 100)])
-const ring: Ring = [0, 1, 2, 3, 4]
+const ring: Ring = all_of(dipped_house)
 
 fn with_no_gaps(buildings: [Ring], paths: [List<Size>], points: [Point]) -> Neighbours {
   Neighbours.new(buildings, paths, points, 0, paths.map(_ => 0))
@@ -16,7 +14,7 @@ fn hit(
   buildings: [Ring] = [],
   paths: [List<Size>] = [],
 ) -> Feature? {
-  points = house + points_at(others)
+  points = dipped_house + points_at(others)
   var layout = Layout.new(points, List.filled(points.size, false), 500)
   layout.place(3, Vector { x: 0.0, y: north })
   var neighbours = with_no_gaps([ring] + buildings, paths, points)
@@ -55,7 +53,7 @@ test "a crossing that was traced doesn't count" {
 }
 
 test "a neighbour is found where it has moved to" {
-  points = house + points_at([(0, 400), (50, 300), (100, 400)])
+  points = dipped_house + points_at([(0, 400), (50, 300), (100, 400)])
   shed: Ring = [5, 6, 7]
   var layout = Layout.new(points, List.filled(points.size, false), 500)
   var neighbours = with_no_gaps([ring, shed], [], points)
@@ -63,21 +61,4 @@ test "a neighbour is found where it has moved to" {
   expect neighbours.find_crossing([shed], layout) is none
   layout.place(3, Vector { x: 0.0, y: 20.0 })
   expect neighbours.find_crossing([ring], layout) == some(:building(1))
-}
-
-// Moves the dip north toward a post, and returns whether the house has come too close to it.
-fn is_too_close(north: F64, wanted: Width) -> Bool {
-  points = house + points_at([(50, 300)])
-  var layout = Layout.new(points, List.filled(points.size, false), 500)
-  layout.place(3, Vector { x: 0.0, y: north })
-  not Neighbours.new([ring], [[5]], points, 0, [wanted]).too_close([ring], layout).is_empty()
-}
-
-// As traced, the walls beside the dip are 205.9 mm from the post.
-test is_too_close {
-  110.0, 100 => false
-  111.0, 100 => true
-  3.0, 900   => false
-  4.0, 900   => true
-  209.0, 0   => false
 }

@@ -2,16 +2,14 @@
 
 part proofs/settle
 
+import ./alleys { gap_is_mutual, keeps_gap, keeps_its_gaps, narrows_a_gap, overruns_a_gap }
 import ./angles { Tolerance, keeps_odd_angles }
 import ./contact { crosses_itself }
 import ./geometry { Point, keeps_its_size }
 import ./group { Group, Manner, Wobble, invisible_wobble }
 import ./layout { Layout }
 import ./leeway { Leeway }
-import ./neighbours {
-  Neighbours, Shape, clear_is_mutual, gap_is_mutual, has_buildings, is_clear, keeps_gap,
-  keeps_its_gaps, motion,
-}
+import ./neighbours { Neighbours, Shape, clear_is_mutual, has_buildings, is_clear, motion }
 import ./search { Search, attempts }
 import ./survey { Feature, Ring, are_attached, groups_of, is_grouping, outline_at, places }
 
@@ -306,10 +304,15 @@ fn nudge_clear(
     if leeway.has_moved_nothing(layout) { return :no_room }
 
     obstacle = neighbours.find_crossing(rings, layout)
-    too_close = neighbours.too_close(rings, layout)
+    too_close = rings.filter(ring => narrows_a_gap(ring, neighbours, layout))
     if obstacle is none and too_close.is_empty() { return none }
 
-    at_fault = if too_close.is_empty() { neighbours.overrunning(rings, layout) } else { too_close }
+    at_fault = if too_close.is_empty() {
+      rings.filter(ring => overruns_a_gap(ring, neighbours, layout))
+    } else {
+      too_close
+    }
+
     if not leeway.tighten(rings, at_fault, neighbours, layout) {
       return if obstacle is some(feature) { :would_cross(feature) } else { :no_room }
     }

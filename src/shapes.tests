@@ -9,6 +9,9 @@ pub fn nearest_point(x: F64, y: F64) -> Point {
   Point { x: x.round().to_int() else panic("x"), y: y.round().to_int() else panic("y") }
 }
 
+// A house whose north wall dips to point 3.
+pub const dipped_house: List<Point> = points_at([(0, 0), (100, 0), (100, 100), (50, 90), (0, 100)])
+
 pub fn round_hut(corners: Size, radius: F64) -> List<Point> {
   List.filled_by(corners, i => {
     angle = tau * F64(i) / F64(corners)
