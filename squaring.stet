@@ -5,12 +5,13 @@ part proofs/squaring
 import ./src/alleys { keeps_gap }
 import ./src/angles { Tolerance, keeps_odd_angles }
 import ./src/contact { is_near, touches }
+import ./src/crossings { is_clear }
 import ./src/gaps { Width }
 import ./src/geometry { Distance, Point, Side, is_within, keeps_its_size, side_at }
 import ./src/layout { Layout }
 import ./src/narrow_gaps { NarrowGap, narrow_gaps_of }
 import ./src/neighbours {
-  Motion, Neighbours, Shape, has_buildings, has_path, has_path_side, is_clear, motion,
+  Motion, Neighbours, Shape, has_buildings, has_path, has_path_side, motion,
 }
 import ./src/settle { LeftAlone, are_all_clear, keep_all_gaps, settle }
 import ./src/snaps { has_all_snaps, has_ends, has_touches_on, lies_along, snapped_sites }

@@ -1,12 +1,13 @@
 // Judges whether a moved building has kept its gaps from the other buildings and the paths.
 
 import ./box_tree { Bounds }
+import ./crossings { Change }
 import ./gaps {
   Width, are_closer, close_sides_have_close_boxes, closer_is_mutual, gap_between, sides_are_closer,
 }
 import ./geometry { Point, side_at }
 import ./layout { Layout }
-import ./neighbours { Change, Motion, Neighbours, Shape, motion }
+import ./neighbours { Motion, Neighbours, Shape, motion }
 import ./survey { Ring, outline_at }
 
 // Returns the gap that a building has to keep from a shape, which is what's wanted or what was
@@ -17,7 +18,7 @@ pub fn least_gap(ring: Ring, shape: Shape, traced: [Point]) -> Width {
 
 // Returns whether a building has come too close to anything.
 pub fn narrows_a_gap(ring: Ring, neighbours: Neighbours, layout: Layout) -> Bool {
-  proved require neighbours.are_traced_at(layout.traced) and neighbours.reach_all_but([], layout)
+  proved require neighbours.are_up_to_date(layout)
 
   claim result == not keeps_its_gaps(ring, neighbours.shapes, layout)
 

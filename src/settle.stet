@@ -5,11 +5,12 @@ part proofs/settle
 import ./alleys { gap_is_mutual, keeps_gap, keeps_its_gaps, narrows_a_gap, overruns_a_gap }
 import ./angles { Tolerance, keeps_odd_angles }
 import ./contact { crosses_itself }
+import ./crossings { clear_is_mutual, find_crossing, is_clear }
 import ./geometry { Point, keeps_its_size }
 import ./group { Group, Manner, Wobble, invisible_wobble }
 import ./layout { Layout }
 import ./leeway { Leeway }
-import ./neighbours { Neighbours, Shape, clear_is_mutual, has_buildings, is_clear, motion }
+import ./neighbours { Neighbours, Shape, has_buildings, motion }
 import ./search { Search, attempts }
 import ./survey { Feature, Ring, are_attached, groups_of, is_grouping, outline_at, places }
 
@@ -182,10 +183,10 @@ fn square_group(
   edit neighbours: Neighbours,
   tolerance: Tolerance,
 ) -> (Outcome, List<Size>) {
-  proved require neighbours.are_traced_at(layout.traced) and neighbours.reach_all_but([], layout)
+  proved require neighbours.are_up_to_date(layout)
 
   claim layout.is_like(old layout)
-  claim neighbours.are_like(old neighbours) and neighbours.reach_all_but([], layout)
+  claim neighbours.are_like(old neighbours) and neighbours.are_up_to_date(layout)
   claim if result.0 is not :nudged(_) { layout.now == old layout.now }
   claim if result.0 is :nudged(_) { are_clear(buildings, rings, neighbours.shapes, layout) }
   claim if result.0 is :nudged(_) {
@@ -226,10 +227,10 @@ fn improve(
   edit neighbours: Neighbours,
 ) -> Outcome {
   proved require is_made_of(group, rings, layout.traced)
-  proved require neighbours.are_traced_at(layout.traced) and neighbours.reach_all_but([], layout)
+  proved require neighbours.are_up_to_date(layout)
 
   claim layout.is_like(old layout) and moves_only_sites(group.sites, old layout.now, layout.now)
-  claim neighbours.are_like(old neighbours) and neighbours.reach_all_but([], layout)
+  claim neighbours.are_like(old neighbours) and neighbours.are_up_to_date(layout)
   claim if result is :nudged(_) {
     keep_the_rules(rings, neighbours.shapes, layout, group.tolerance)
   } else {
@@ -247,7 +248,7 @@ fn improve(
     invariant layout.is_like(old layout)
       and moves_only_sites(group.sites, old layout.now, layout.now)
     invariant neighbours.are_like(old neighbours)
-    invariant neighbours.reach_all_but([], layout) and neighbours.reach_all_but([], old layout)
+    invariant neighbours.are_up_to_date(layout) and neighbours.are_up_to_date(old layout)
     invariant if refusal is none {
       keep_the_rules(rings, neighbours.shapes, layout, group.tolerance)
     }
@@ -286,24 +287,25 @@ fn nudge_clear(
   edit neighbours: Neighbours,
 ) -> Reason? {
   proved require is_made_of(group, rings, layout.traced)
-  proved require neighbours.are_traced_at(layout.traced) and neighbours.reach_all_but([], layout)
+  proved require neighbours.are_up_to_date(layout)
 
   claim layout.is_like(old layout) and moves_only_sites(group.sites, old layout.now, layout.now)
-  claim neighbours.are_like(old neighbours) and neighbours.reach_all_but([], old layout)
+  claim neighbours.are_like(old neighbours) and neighbours.are_up_to_date(old layout)
   claim if result is none {
-    neighbours.reach_all_but([], layout)
+    neighbours.are_up_to_date(layout)
       and keep_the_rules(rings, neighbours.shapes, layout, group.tolerance)
   }
 
   loop {
     invariant layout.is_like(old layout)
       and moves_only_sites(group.sites, old layout.now, layout.now)
-    invariant neighbours.are_like(old neighbours) and neighbours.reach_all_but([], old layout)
+    invariant neighbours.are_like(old neighbours) and neighbours.are_up_to_date(old layout)
 
     group.nudge(edit layout, leeway, manner)
     if leeway.has_moved_nothing(layout) { return :no_room }
 
-    obstacle = neighbours.find_crossing(rings, layout)
+    neighbours.note_moves(group.sites, layout)
+    obstacle = first_crossing(rings, neighbours, layout)
     too_close = rings.filter(ring => narrows_a_gap(ring, neighbours, layout))
     if obstacle is none and too_close.is_empty() { return none }
 
@@ -317,6 +319,24 @@ fn nudge_clear(
       return if obstacle is some(feature) { :would_cross(feature) } else { :no_room }
     }
   }
+}
+
+fn first_crossing(rings: [Ring], neighbours: Neighbours, layout: Layout) -> Feature? {
+  proved require neighbours.are_up_to_date(layout)
+
+  claim if result is none {
+    every ring in rings {
+      every shape in neighbours.shapes {
+        is_clear(motion(ring, layout), motion(shape.ring, layout))
+      }
+    }
+  }
+
+  for ring in rings {
+    if find_crossing(ring, neighbours, layout) is some(obstacle) { return obstacle }
+  }
+
+  none
 }
 
 spec fn is_made_of(group: Group, rings: [Ring], traced: [Point]) -> Bool {

@@ -18,7 +18,8 @@ fn hit(
   var layout = Layout.new(points, List.filled(points.size, false), 500)
   layout.place(3, Vector { x: 0.0, y: north })
   var neighbours = with_no_gaps([ring] + buildings, paths, points)
-  neighbours.find_crossing([ring], layout)
+  neighbours.note_moves(ring, layout)
+  find_crossing(ring, neighbours, layout)
 }
 
 test "a wall may come within a millimetre of a path, but not touch or cross it" {
@@ -58,7 +59,9 @@ test "a neighbour is found where it has moved to" {
   var layout = Layout.new(points, List.filled(points.size, false), 500)
   var neighbours = with_no_gaps([ring, shed], [], points)
   layout.place(6, Vector { x: 0.0, y: -195.0 })
-  expect neighbours.find_crossing([shed], layout) is none
+  neighbours.note_moves(shed, layout)
+  expect find_crossing(shed, neighbours, layout) is none
   layout.place(3, Vector { x: 0.0, y: 20.0 })
-  expect neighbours.find_crossing([ring], layout) == some(:building(1))
+  neighbours.note_moves(ring, layout)
+  expect find_crossing(ring, neighbours, layout) == some(:building(1))
 }
