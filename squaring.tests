@@ -931,13 +931,13 @@ test "a wall stays on the corner of an unselected house that's snapped to it" {
 
 // ---- A group that moves ends up better (rule 11) ------------------------------------------------
 
-// Expects the first `count` buildings to end up better, or else to stay put for having no room.
-fn expect_no_worse(points: [Point], features: Features, count: Size) {
+// Expects some buildings to end up better, or else to stay put for having no room.
+fn expect_no_worse(points: [Point], features: Features, buildings: [Size]) {
   report = square(points, features)
   if report.moves.is_empty() {
     expect report.left_alone.map(group => group.reason) == [:no_room]
   } else {
-    group = Group.new(features.buildings[..count], points, 10.0)
+    group = Group.new(buildings, features.buildings, points, 10.0)
     expect group.wobble(report.applied_to(points)).is_less_than(group.wobble(points))
   }
 }
@@ -946,18 +946,22 @@ test "two houses that can't be squared aren't left worse than they were traced" 
   points = points_at([(-240, 240), (2790, -130), (5250, -90), (7670, -30)])
     + points_at([(-90, 3270), (2390, 3560), (5380, 3600), (7830, 3650)])
   buildings: List<List<Size>> = [[0, 1, 5, 4], [1, 2, 6, 5], [2, 3, 7, 6]]
-  expect_no_worse(points, Features { buildings, selection: [0, 1] }, count: 2)
+  expect_no_worse(points, Features { buildings, selection: [0, 1] }, buildings: [0, 1])
 }
 
 test "a house with one free corner isn't left worse than it was traced" {
   points = points_at([(0, 0), (2739, 1581), (876, 5978), (38, 6476), (-2852, 4786)])
-  expect_no_worse(points, Features { buildings: [all_of(points)], pinned: [0, 1, 2, 4] }, count: 1)
+  expect_no_worse(
+    points,
+    Features { buildings: [all_of(points)], pinned: [0, 1, 2, 4] },
+    buildings: [0],
+  )
 }
 
 test "a square house isn't bent for a neighbour that can't be squared" {
   points = points_at([(0, 0), (3070, 0), (6210, -290), (0, 4390), (3070, 4390), (5900, 4670)])
   features = Features { buildings: [[0, 1, 4, 3], [1, 2, 5, 4]], pinned: [0, 2, 4, 5] }
-  expect_no_worse(points, features, count: 2)
+  expect_no_worse(points, features, buildings: [0, 1])
 
   report = square(points, features)
   expect is_square([0, 1, 4, 3], report.applied_to(points))

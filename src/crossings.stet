@@ -5,23 +5,17 @@ import ./box_tree { Bounds }
 import ./contact { Contact, contact, enters }
 import ./geometry { Point, Side, side_at, sides_of }
 import ./layout { Layout }
-import ./neighbours { Motion, Neighbours, motion }
+import ./neighbours { Motion, Neighbours, Shape, motion }
 import ./survey { Feature, Ring, outline_at }
 
 // Returns something that a building newly crosses, meets or covers.
 pub fn find_crossing(ring: Ring, neighbours: Neighbours, layout: Layout) -> Feature? {
   proved require neighbours.are_up_to_date(layout)
 
-  claim if result is none {
-    every shape in neighbours.shapes { is_clear(motion(ring, layout), motion(shape.ring, layout)) }
-  }
+  claim if result is none { is_clear_of_all(ring, neighbours.shapes, layout) }
 
   // Nothing is blamed unless it's really in the way.
-  claim if result is some(obstacle) {
-    any shape in neighbours.shapes {
-      shape.feature == obstacle and not is_clear(motion(ring, layout), motion(shape.ring, layout))
-    }
-  }
+  claim if result is some(obstacle) { is_blocked_by(obstacle, ring, neighbours.shapes, layout) }
 
   building = Change.new(ring, layout)
   bounds = Bounds.around(building.now)
@@ -50,6 +44,16 @@ pub fn find_crossing(ring: Ring, neighbours: Neighbours, layout: Layout) -> Feat
   }
 
   none
+}
+
+pub spec fn is_clear_of_all(ring: Ring, shapes: [Shape], layout: Layout) -> Bool {
+  every shape in shapes { is_clear(motion(ring, layout), motion(shape.ring, layout)) }
+}
+
+pub spec fn is_blocked_by(obstacle: Feature, ring: Ring, shapes: [Shape], layout: Layout) -> Bool {
+  any shape in shapes {
+    shape.feature == obstacle and not is_clear(motion(ring, layout), motion(shape.ring, layout))
+  }
 }
 
 // Says that no two sides meet more than they did, and that no side has newly got inside the other

@@ -27,15 +27,19 @@ const reach_when_resized = 0.7
 // A short wall that keeps this share of its length can still be squared as finely as it was traced.
 const kept_length = 0.9
 
-// The solver numbers the group's sites from 0, by their positions in `sites`.
+// The solver numbers the group's sites from 0. `sites` has the site for each number, and `numbers`
+// goes the other way.
 pub type Group {
+  // The editor's numbers for the houses.
+  pub readonly buildings: Set<Size>,
+  pub readonly houses: List<House>,
   pub readonly sites: List<Size>,
-  houses: List<House>,
+  pub readonly numbers: Map<Size, Size>,
   pub readonly tolerance: Tolerance,
 }
 
 // Wall i begins at corner i. `is_meant` says which corners should be square or straight.
-data House { ring: Ring, walls: List<Wall>, is_meant: List<Bool> }
+pub data House { ring: Ring, walls: List<Wall>, is_meant: List<Bool> }
 
 // Returns the position of the wall that ends at a corner.
 fn House.before(self, corner: Size) -> Size { (corner + @ring.size - 1) % @ring.size }
@@ -58,24 +62,34 @@ spec fn House.knows_odd_angles(self, traced: [Point], tolerance: Tolerance) -> B
   }
 }
 
-pub spec fn Group.rings(self) -> [Ring] { @houses.map(house => house.ring) }
+// Says that the group has a house for each of these buildings, and no sites but theirs.
+pub spec fn Group.is_made_of(self, buildings: [Size], rings: [Ring]) -> Bool {
+  @houses.size == buildings.size
+    and (every i, building in buildings {
+      building < rings.size and @houses[i].ring == rings[building]
+    })
+    and every site in @sites {
+      any building in buildings { building < rings.size and rings[building].has(site) }
+    }
+}
 
-// Each ring has at least three sites.
-pub fn Group.new(rings: [Ring], traced: [Point], tolerance: Tolerance) -> Group {
-  claim result.rings() == rings and result.tolerance == tolerance
+// `rings` is the whole map's. Each of these buildings has at least three sites.
+pub fn Group.new(buildings: [Size], rings: [Ring], traced: [Point], tolerance: Tolerance) -> Group {
+  claim result.is_made_of(buildings, rings) and result.tolerance == tolerance
   claim result.knows_odd_angles(traced)
-  claim every site in result.sites {
-    any ring in rings { ring.has(site) }
-  }
 
   var numbers = Map<Size, Size>(), houses = List<House>()
-  for done, ring in rings {
-    invariant houses.size == done and every i, house in houses { house.ring == rings[i] }
-    invariant every house in houses { house.knows_odd_angles(traced, tolerance) }
-    invariant every site, _ in numbers {
-      any other in rings { other.has(site) }
+  for done, building in buildings {
+    invariant houses.size == done and every i, house in houses {
+      buildings[i] < rings.size and house.ring == rings[buildings[i]]
     }
 
+    invariant every house in houses { house.knows_odd_angles(traced, tolerance) }
+    invariant every site, _ in numbers {
+      any other in buildings { other < rings.size and rings[other].has(site) }
+    }
+
+    ring = rings[building]
     corners = ring.map(site => numbers.get_or_insert(site, numbers.size))
     outline = outline_at(ring, traced)
     var walls = List<Wall>()
@@ -86,7 +100,7 @@ pub fn Group.new(rings: [Ring], traced: [Point], tolerance: Tolerance) -> Group 
     houses.push(House { ring, walls, is_meant: meant_square(turns_of(outline), tolerance) })
   }
 
-  Group { sites: numbers.keys(), houses, tolerance }
+  Group { buildings: Set.of(buildings), houses, sites: numbers.keys(), numbers, tolerance }
 }
 
 // Returns whether every corner may move, and was meant to be square or straight.
@@ -110,7 +124,7 @@ pub fn Wobble.squares_any_of(self, before: Wobble) -> Bool {
 }
 
 pub fn Group.wobble(self, points: [Point]) -> Wobble {
-  claim result.rings.size <= @rings().size
+  claim result.rings.size <= @houses.size
 
   var rings = List<Size>(), total = 0.0
   for at, house in @houses {
@@ -159,12 +173,12 @@ pub fn Group.nudge(self, edit layout: Layout, leeway: Leeway, manner: Manner = M
   }
 
   claim every house in @houses { house.is_fair(layout, @tolerance) }
-  claim every ring in @rings() {
-    keeps_odd_angles(places(ring, layout.traced), places(ring, layout.now), @tolerance)
+  claim every house in @houses {
+    keeps_odd_angles(places(house.ring, layout.traced), places(house.ring, layout.now), @tolerance)
   }
 
-  claim every ring in @rings() {
-    keeps_its_size(places(ring, layout.traced), places(ring, layout.now))
+  claim every house in @houses {
+    keeps_its_size(places(house.ring, layout.traced), places(house.ring, layout.now))
   }
 
   var reach = copy leeway.reach, released = Set<Ends>(), struts = Map<Ends, Fence>()
@@ -193,9 +207,10 @@ pub fn Group.nudge(self, edit layout: Layout, leeway: Leeway, manner: Manner = M
 // each site goes by the solver's number for it.
 pub fn Group.unlimited_wobble(self, layout: Layout, leeway: Leeway) -> Wobble {
   traced = outline_at(@sites, layout.traced)
-  group = Group.new(@houses.map(house => house.walls.map(wall => wall.from)), traced, @tolerance)
+  rings = @houses.map(house => house.walls.map(wall => wall.from))
+  group = Group.new(List<Size>.filled_by(rings.size, i => i), rings, traced, @tolerance)
   var trial = Layout.new(traced, @sites.map(site => layout.is_held[site]), max_coordinate)
-  group.nudge(edit trial, leeway.unlimited(layout), Manner { is_taut: true, insists: true })
+  group.nudge(edit trial, leeway.unlimited(self, layout), Manner { is_taut: true, insists: true })
   group.wobble(trial.now)
 }
 

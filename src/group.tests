@@ -3,9 +3,8 @@ import ./shapes { all_of, points_at, round_hut }
 
 fn nudged(points: [Point], rings: [Ring], manner: Manner = Manner {}) -> List<Point> {
   var layout = Layout.new(points, List.filled(points.size, false), 500)
-  group = Group.new(rings, points, 10.0)
-  buildings: List<Size> = List.filled_by(rings.size, i => i)
-  group.nudge(edit layout, Leeway.new(buildings, group.sites, layout), manner)
+  group = Group.new(List<Size>.filled_by(rings.size, i => i), rings, points, 10.0)
+  group.nudge(edit layout, Leeway.new(group, layout), manner)
   layout.now
 }
 
@@ -87,7 +86,7 @@ test "squaring a house doesn't force the odd corners of the one next to it" {
 test "a taut nudge squares a step that a plain one would turn inside out" {
   points = points_at([(0, 0), (8000, 0), (8000, 4500), (4000, 4000), (4000, 4060), (0, 3500)])
   rings: List<Ring> = [all_of(points)]
-  group = Group.new(rings, points, 10.0)
+  group = Group.new([0], rings, points, 10.0)
   expect group.wobble(nudged(points, rings)).rings == [0]
 
   now = nudged(points, rings, Manner { is_taut: true })

@@ -4,6 +4,7 @@
 import ./alleys { least_gap }
 import ./fences { Fence, rounding_margin }
 import ./geometry { Point, Side, Vector, max_coordinate }
+import ./group { Group, House }
 import ./layout { Layout }
 import ./neighbours { Neighbours }
 import ./survey { Ring, outline_at }
@@ -22,9 +23,6 @@ const pressing = 20.0
 // The lists are by the solver's numbers for a group's sites. `reach` has one more number at the
 // end, with no reach, which stands for every other site.
 pub type Leeway {
-  // The buildings that are being squared together, by the editor's numbers.
-  buildings: Set<Size>,
-  sites: List<Size>,
   // Where the sites were before this turn, which was clear of everything.
   start: List<Point>,
   pub readonly reach: List<F64>,
@@ -40,47 +38,43 @@ pub type Leeway {
 }
 
 // Returns a leeway with no fences, for a group that's about to be nudged.
-pub fn Leeway.new(buildings: [Size], sites: [Size], layout: Layout) -> Leeway {
-  reach = sites.map(site => F64(layout.reach(site)))
-  Leeway {
-    buildings: Set.of(buildings),
-    sites,
-    start: outline_at(sites, layout.now),
-    reach: reach + [0.0],
-  }
+pub fn Leeway.new(group: Group, layout: Layout) -> Leeway {
+  reach = group.sites.map(site => F64(layout.reach(site)))
+  Leeway { start: outline_at(group.sites, layout.now), reach: reach + [0.0] }
 }
 
 // Returns this leeway with its fences and held sites, but no limit.
-pub fn Leeway.unlimited(self, layout: Layout) -> Leeway {
-  reach = @sites.map(site => if layout.is_held[site] { 0.0 } else { F64(max_coordinate) })
+pub fn Leeway.unlimited(self, group: Group, layout: Layout) -> Leeway {
+  reach = group.sites.map(site => if layout.is_held[site] { 0.0 } else { F64(max_coordinate) })
   Leeway { ..self, reach: reach + [0.0] }
 }
 
 // Returns whether a nudge has left every site where it was traced. The room that a fence leaves for
 // rounding can push a corner back by a millimetre, and that doesn't count.
-pub fn Leeway.has_moved_nothing(self, layout: Layout) -> Bool {
+pub fn Leeway.has_moved_nothing(self, group: Group, layout: Layout) -> Bool {
   most = if @fences.is_empty() { 0.0 } else { 1.0 }
-  @sites.all(site => between(layout.traced[site], layout.now[site]).max_abs_component() <= most)
+  group.sites.all(
+    site => between(layout.traced[site], layout.now[site]).max_abs_component() <= most
+  )
 }
 
-// Learns from a nudge that ran into something. `at_fault` has the rings that
+// Learns from a nudge that ran into something. `at_fault` has the houses that
 // narrowed a gap or overran it. Returns false if another nudge would do no better.
 pub fn Leeway.tighten(
   edit self,
-  rings: [Ring],
-  at_fault: [Ring],
+  group: Group,
+  at_fault: [House],
   neighbours: Neighbours,
   layout: Layout,
 ) -> Bool {
-  numbers = Map.of_pairs(List.filled_by(@sites.size, number => (@sites[number], Size(number))))
   var farthest = 0.0
-  for number, site in @sites {
+  for number, site in group.sites {
     farthest = max(farthest, between(@start[number], layout.now[site]).length())
   }
 
   if farthest > @sway {
     @sway = spare_sway * farthest
-    @put_up_fences(rings, numbers, neighbours, layout)
+    @put_up_fences(group, neighbours, layout)
 
     // A point that's rounded past the limit is drawn back, by more than a fence allows for.
     for edit reach in @reach {
@@ -92,9 +86,9 @@ pub fn Leeway.tighten(
 
   // The descent was cut off, or rounding undid it. At worst this ends with nothing moved.
   var has_changed = false
-  for ring in at_fault {
-    for site in ring {
-      number = numbers.get(site) else panic("a group has its rings' sites")
+  for house in at_fault {
+    for wall in house.walls {
+      (number, site) = (wall.from, group.sites[wall.from])
       moved = between(layout.traced[site], layout.now[site]).length()
       has_changed = has_changed or moved > 0.0
       @reach[number] = (reach_when_too_close * min(@reach[number], moved)).floor()
@@ -107,8 +101,8 @@ pub fn Leeway.tighten(
 // The solver spreads the wobble of a tight spot along a whole row. Given the positions of the rings
 // that still wobble, this returns those that are up against a fence, and so should take it all.
 // There are none if there are no others to spare.
-pub fn Leeway.culprits(self, wobbly: [Size], layout: Layout) -> Set<Size> {
-  shifts = @shifts_to(outline_at(@sites, layout.now), layout)
+pub fn Leeway.culprits(self, group: Group, wobbly: [Size], layout: Layout) -> Set<Size> {
+  shifts = shifts_to(outline_at(group.sites, layout.now), group, layout)
   var pressed = Set<Size>()
   for i, fence in @fences {
     if fence.spare(shifts) < pressing { _ = pressed.add(@owners[i]) }
@@ -120,36 +114,31 @@ pub fn Leeway.culprits(self, wobbly: [Size], layout: Layout) -> Set<Size> {
 
 fn between(from: Point, to: Point) -> Vector { (Side { from, to }).vector() }
 
-fn Leeway.shifts_to(self, places: [Point], layout: Layout) -> List<Vector> {
-  List.filled_by(@sites.size, i => between(layout.traced[@sites[i]], places[i])) + [Vector.zero()]
+fn shifts_to(places: [Point], group: Group, layout: Layout) -> List<Vector> {
+  List.filled_by(group.sites.size, i => between(layout.traced[group.sites[i]], places[i]))
+    + [Vector.zero()]
 }
 
 // A corner as the solver knows it, and where it is with no shift.
 data Post { number: Size, base: Point }
 
 // Two outlines keep their gap if each one's corners keep it from the other's sides.
-fn Leeway.put_up_fences(
-  edit self,
-  rings: [Ring],
-  numbers: Map<Size, Size>,
-  neighbours: Neighbours,
-  layout: Layout,
-) {
-  (@fences, @owners, @shifts) = ([], [], @shifts_to(@start, layout))
+fn Leeway.put_up_fences(edit self, group: Group, neighbours: Neighbours, layout: Layout) {
+  (@fences, @owners, @shifts) = ([], [], shifts_to(@start, group, layout))
   farther = (2.0 * @sway).ceil().to_int() else panic("a move is within the limit")
-  for at, ring in rings {
-    own = posts_of(ring, numbers, layout)
+  for at, house in group.houses {
+    own = posts_of(house.ring, group, layout)
     for near in neighbours.near(own.map(post => @start[post.number]), farther) {
       shape = neighbours.shapes[near]
-      gap = F64(least_gap(ring, shape, layout.traced))
+      gap = F64(least_gap(house.ring, shape, layout.traced))
       if gap == 0.0 { continue }
 
-      others = posts_of(shape.ring, numbers, layout)
+      others = posts_of(shape.ring, group, layout)
       count = @fences.size
       @fence_off(own, others, gap)
 
       // Another building that's being squared does the rest for itself.
-      if shape.feature is :building(other) and @buildings.has(other) { continue }
+      if shape.feature is :building(other) and group.buildings.has(other) { continue }
 
       @fence_off(others, own, gap)
       if @fences.size > count and shape.feature is :building(other) { _ = @in_the_way.add(other) }
@@ -159,10 +148,10 @@ fn Leeway.put_up_fences(
   }
 }
 
-fn posts_of(ring: Ring, numbers: Map<Size, Size>, layout: Layout) -> List<Post> {
-  ring.map(site => match numbers.get(site) {
+fn posts_of(ring: Ring, group: Group, layout: Layout) -> List<Post> {
+  ring.map(site => match group.numbers.get(site) {
     some(number) => Post { number, base: layout.traced[site] }
-    none => Post { number: numbers.size, base: layout.now[site] }
+    none => Post { number: group.sites.size, base: layout.now[site] }
   })
 }
 

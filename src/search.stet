@@ -93,7 +93,7 @@ pub fn Search.manner_of(
     :taut => Manner { ..@manner, is_taut: true }
     _ if not @best.has_moved() => none
     :confined => {
-      yielding = leeway.culprits(@best.wobble.rings, layout)
+      yielding = leeway.culprits(group, @best.wobble.rings, layout)
       if yielding.is_empty() { none } else { Manner { yielding } }
     }
     :taut_and_yielding if not @has_lost_a_house => none

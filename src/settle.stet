@@ -5,7 +5,7 @@ part proofs/settle
 import ./alleys { gap_is_mutual, keeps_gap, keeps_its_gaps, narrows_a_gap, overruns_a_gap }
 import ./angles { Tolerance, keeps_odd_angles }
 import ./contact { crosses_itself }
-import ./crossings { clear_is_mutual, find_crossing, is_clear }
+import ./crossings { clear_is_mutual, find_crossing, is_blocked_by, is_clear, is_clear_of_all }
 import ./geometry { Point, keeps_its_size }
 import ./group { Group, Manner, Wobble, invisible_wobble }
 import ./layout { Layout }
@@ -131,12 +131,16 @@ pub fn settle(
     }
 
     next += 1
+    if groups[turn].first_where(member => is_broken(rings[member], layout)) is some(broken) {
+      _ = standings[turn].record(:left_alone(:broken_outline(broken)))
+      continue
+    }
+
     spec before = layout
-    (outcome, in_the_way) =
-      square_group(edit layout, groups[turn], rings, edit neighbours, tolerance)
-    proof turn_moves_only_its_own(groups, rings, turn, is_selected, before, layout)
-    proof turn_keeps_the_rules(groups[turn], rings, shapes, before, layout, tolerance)
-    proof turn_keeps_the_gaps(groups[turn], rings, shapes, clearance, before, layout)
+    group = Group.new(groups[turn], rings, layout.traced, tolerance)
+    (outcome, in_the_way) = take_turn(group, edit layout, edit neighbours)
+    proof turn_moves_only_its_own(groups, rings, turn, group, is_selected, before, layout)
+    proof turn_keeps_the_rules(group, rings, shapes, clearance, before, layout)
     for building in in_the_way { waiting_for[building].push(turn) }
     if not standings[turn].record(outcome) { continue }
 
@@ -159,6 +163,11 @@ pub fn settle(
   Leftovers { left_alone, partly_squared: partly_squared.sorted() }
 }
 
+fn is_broken(ring: Ring, layout: Layout) -> Bool {
+  outline = outline_at(ring, layout.traced)
+  Set.of(outline).size < 3 or crosses_itself(outline)
+}
+
 // Ends a group's turn, and returns whether those that wait for it should have another. After its
 // first nudge that takes getting squarer, or neighbours could trade millimetres without end.
 fn Standing.record(edit self, outcome: Outcome) -> Bool {
@@ -175,88 +184,44 @@ fn Standing.record(edit self, outcome: Outcome) -> Bool {
   is_squarer
 }
 
-// Returns what came of a group's turn, and the other buildings that were in its way.
-fn square_group(
-  edit layout: Layout,
-  buildings: [Size],
-  rings: [Ring],
-  edit neighbours: Neighbours,
-  tolerance: Tolerance,
-) -> (Outcome, List<Size>) {
-  proved require neighbours.are_up_to_date(layout)
-
-  claim layout.is_like(old layout)
-  claim neighbours.are_like(old neighbours) and neighbours.are_up_to_date(layout)
-  claim if result.0 is not :nudged(_) { layout.now == old layout.now }
-  claim if result.0 is :nudged(_) { are_clear(buildings, rings, neighbours.shapes, layout) }
-  claim if result.0 is :nudged(_) {
-    every building in buildings { is_unforced(rings[building], layout, tolerance) }
-  }
-
-  claim if result.0 is :nudged(_) {
-    every building in buildings { keeps_its_gaps(rings[building], neighbours.shapes, layout) }
-  }
-
-  claim moves_only(buildings, rings, old layout.now, layout.now)
-  claim if buildings.is_empty() { result.0 is :already_square }
-
-  for building in buildings {
-    outline = outline_at(rings[building], layout.traced)
-    if Set.of(outline).size < 3 or crosses_itself(outline) {
-      return (:left_alone(:broken_outline(building)), [])
-    }
-  }
-
-  own_rings = buildings.map(building => rings[building])
-  group = Group.new(own_rings, layout.traced, tolerance)
-  if group.wobble(layout.traced).rings.is_empty() { return (:already_square, []) }
-
-  var leeway = Leeway.new(buildings, group.sites, layout)
-  outcome = improve(group, own_rings, edit leeway, edit layout, edit neighbours)
-  var in_the_way = leeway.in_the_way.keys()
-  if outcome is :left_alone(:would_cross(:building(building))) { in_the_way.push(building) }
-  (outcome, in_the_way)
-}
-
 // Moves a group to the best answer that's clear of everything, or else leaves it where it is.
-fn improve(
+// Returns what came of that, and the other buildings that were in its way.
+fn take_turn(
   group: Group,
-  rings: [Ring],
-  edit leeway: Leeway,
   edit layout: Layout,
   edit neighbours: Neighbours,
-) -> Outcome {
-  proved require is_made_of(group, rings, layout.traced)
-  proved require neighbours.are_up_to_date(layout)
+) -> (Outcome, List<Size>) {
+  proved require group.knows_odd_angles(layout.traced) and neighbours.are_up_to_date(layout)
 
-  claim layout.is_like(old layout) and moves_only_sites(group.sites, old layout.now, layout.now)
+  claim moves_only(group, old layout, layout)
   claim neighbours.are_like(old neighbours) and neighbours.are_up_to_date(layout)
-  claim if result is :nudged(_) {
-    keep_the_rules(rings, neighbours.shapes, layout, group.tolerance)
+  claim if result.0 is :nudged(_) {
+    keeps_the_rules(group, neighbours.shapes, layout)
   } else {
     layout.now == old layout.now
   }
 
   // A group that moves ends up squarer than it was traced.
-  claim if result is :nudged(_) {
+  claim if result.0 is :nudged(_) {
     group.wobble(layout.now).is_less_than(group.wobble(layout.traced))
   }
 
+  claim if group.houses.is_empty() { result.0 is :already_square }
+
+  if group.wobble(layout.traced).rings.is_empty() { return (:already_square, []) }
+
   start = outline_at(group.sites, layout.now)
+  var leeway = Leeway.new(group, layout)
   var search = Search.new(group, layout), refusal: Reason? = :no_room
   for attempt in attempts {
-    invariant layout.is_like(old layout)
-      and moves_only_sites(group.sites, old layout.now, layout.now)
-    invariant neighbours.are_like(old neighbours)
+    invariant moves_only(group, old layout, layout) and neighbours.are_like(old neighbours)
     invariant neighbours.are_up_to_date(layout) and neighbours.are_up_to_date(old layout)
-    invariant if refusal is none {
-      keep_the_rules(rings, neighbours.shapes, layout, group.tolerance)
-    }
+    invariant if refusal is none { keeps_the_rules(group, neighbours.shapes, layout) }
 
     manner = search.manner_of(attempt, group, leeway, layout) else continue
     spec before = layout
     best = outline_at(group.sites, layout.now)
-    reason = nudge_clear(group, rings, manner, edit leeway, edit layout, edit neighbours)
+    reason = nudge_clear(group, manner, edit leeway, edit layout, edit neighbours)
     if reason is none and search.offer(attempt, manner, group, layout) {
       refusal = none
     } else {
@@ -266,117 +231,87 @@ fn improve(
     }
   }
 
+  var in_the_way = leeway.in_the_way.keys()
   if refusal is none and search.has_succeeded(group, layout) {
-    return :nudged(group.wobble(layout.now))
+    return (:nudged(group.wobble(layout.now)), in_the_way)
   }
 
   layout.put_back(group.sites, start)
   prove layout.now == old layout.now
 
-  :left_alone(refusal else :no_room)
+  if refusal is some(:would_cross(:building(building))) { in_the_way.push(building) }
+  (:left_alone(refusal else :no_room), in_the_way)
 }
 
 // Nudges a group, and has it give way until it's clear of everything. If that can't be done, this
 // returns why, and the group has to be put back.
 fn nudge_clear(
   group: Group,
-  rings: [Ring],
   manner: Manner,
   edit leeway: Leeway,
   edit layout: Layout,
   edit neighbours: Neighbours,
 ) -> Reason? {
-  proved require is_made_of(group, rings, layout.traced)
-  proved require neighbours.are_up_to_date(layout)
+  proved require group.knows_odd_angles(layout.traced) and neighbours.are_up_to_date(layout)
 
-  claim layout.is_like(old layout) and moves_only_sites(group.sites, old layout.now, layout.now)
+  claim moves_only(group, old layout, layout)
   claim neighbours.are_like(old neighbours) and neighbours.are_up_to_date(old layout)
   claim if result is none {
-    neighbours.are_up_to_date(layout)
-      and keep_the_rules(rings, neighbours.shapes, layout, group.tolerance)
+    neighbours.are_up_to_date(layout) and keeps_the_rules(group, neighbours.shapes, layout)
   }
 
   loop {
-    invariant layout.is_like(old layout)
-      and moves_only_sites(group.sites, old layout.now, layout.now)
+    invariant moves_only(group, old layout, layout)
     invariant neighbours.are_like(old neighbours) and neighbours.are_up_to_date(old layout)
 
     group.nudge(edit layout, leeway, manner)
-    if leeway.has_moved_nothing(layout) { return :no_room }
+    if leeway.has_moved_nothing(group, layout) { return :no_room }
 
     neighbours.note_moves(group.sites, layout)
-    obstacle = first_crossing(rings, neighbours, layout)
-    too_close = rings.filter(ring => narrows_a_gap(ring, neighbours, layout))
-    if obstacle is none and too_close.is_empty() { return none }
-
-    at_fault = if too_close.is_empty() {
-      rings.filter(ring => overruns_a_gap(ring, neighbours, layout))
-    } else {
-      too_close
+    obstacle = first_crossing(group, neighbours, layout)
+    var at_fault = group.houses.filter(house => narrows_a_gap(house.ring, neighbours, layout))
+    if at_fault.is_empty() {
+      if obstacle is none { return none }
+      at_fault = group.houses.filter(house => overruns_a_gap(house.ring, neighbours, layout))
     }
 
-    if not leeway.tighten(rings, at_fault, neighbours, layout) {
+    if not leeway.tighten(group, at_fault, neighbours, layout) {
       return if obstacle is some(feature) { :would_cross(feature) } else { :no_room }
     }
   }
 }
 
-fn first_crossing(rings: [Ring], neighbours: Neighbours, layout: Layout) -> Feature? {
+fn first_crossing(group: Group, neighbours: Neighbours, layout: Layout) -> Feature? {
   proved require neighbours.are_up_to_date(layout)
 
   claim if result is none {
-    every ring in rings {
-      every shape in neighbours.shapes {
-        is_clear(motion(ring, layout), motion(shape.ring, layout))
-      }
+    every house in group.houses { is_clear_of_all(house.ring, neighbours.shapes, layout) }
+  }
+
+  claim if result is some(obstacle) {
+    any house in group.houses {
+      is_blocked_by(obstacle, house.ring, neighbours.shapes, layout)
     }
   }
 
-  for ring in rings {
-    if find_crossing(ring, neighbours, layout) is some(obstacle) { return obstacle }
+  for house in group.houses {
+    if find_crossing(house.ring, neighbours, layout) is some(obstacle) { return obstacle }
   }
 
   none
 }
 
-spec fn is_made_of(group: Group, rings: [Ring], traced: [Point]) -> Bool {
-  group.rings() == rings and group.knows_odd_angles(traced) and every site in group.sites {
-    any ring in rings { ring.has(site) }
+// Says that nothing has changed but where the group's sites are.
+spec fn moves_only(group: Group, before: Layout, after: Layout) -> Bool {
+  after.is_like(before) and every site in 0..before.now.size {
+    after.now[site] == before.now[site] or any own in group.sites { own == site }
   }
 }
 
-spec fn keep_the_rules(
-  rings: [Ring],
-  shapes: [Shape],
-  layout: Layout,
-  tolerance: Tolerance,
-) -> Bool {
-  every ring in rings {
-    is_unforced(ring, layout, tolerance)
-      and keeps_its_gaps(ring, shapes, layout)
-      and every shape in shapes { is_clear(motion(ring, layout), motion(shape.ring, layout)) }
-  }
-}
-
-spec fn moves_only_sites(sites: [Size], before: [Point], after: [Point]) -> Bool {
-  after.size == before.size and every site in 0..before.size {
-    after[site] == before[site] or any own in sites { own == site }
-  }
-}
-
-// Says that only these buildings' sites have moved.
-spec fn moves_only(buildings: [Size], rings: [Ring], before: [Point], after: [Point]) -> Bool {
-  after.size == before.size and every site in 0..before.size {
-    after[site] == before[site] or any building in buildings {
-      building < rings.size and any own in rings[building] { own == site }
-    }
-  }
-}
-
-spec fn are_clear(buildings: [Size], rings: [Ring], shapes: [Shape], layout: Layout) -> Bool {
-  every building in buildings {
-    building < rings.size and every shape in shapes {
-      is_clear(motion(rings[building], layout), motion(shape.ring, layout))
-    }
+spec fn keeps_the_rules(group: Group, shapes: [Shape], layout: Layout) -> Bool {
+  every house in group.houses {
+    is_unforced(house.ring, layout, group.tolerance)
+      and is_clear_of_all(house.ring, shapes, layout)
+      and keeps_its_gaps(house.ring, shapes, layout)
   }
 }
