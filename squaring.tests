@@ -5,9 +5,9 @@
 import ./src/angles { off_square, turns_of }
 import ./src/gaps { gap_between }
 import ./src/group { Group }
-import ./src/settle { Reason }
 import ./src/shapes { all_of, bent_row, houses_in_a_row, points_at }
 import ./src/survey { Feature, PathWidth, outline_at }
+import ./src/turn { Reason }
 
 // ---- Maps that several sections share -----------------------------------------------------------
 
