@@ -1,4 +1,6 @@
 // Decides which ways to try nudging a group in its turn, and which of the answers to keep.
+// Each way is a method of Search, which returns an Attempt, or none if there's no call for it.
+// `take_turn` makes them in the order that they have here.
 
 import ./geometry { Side }
 import ./group { Group, Manner, Wobble, invisible_wobble }
@@ -11,41 +13,29 @@ const millimetres_per_degree = 200.0
 // Rounding leaves a corner that the limit stopped no more than this many millimetres short of it.
 const short_of_the_limit = 2.0
 
-pub type Attempt =
-  // This is enough for nearly every group.
-  | plain
-  // The houses at a tight spot take the wobble, so that the others needn't.
-  | confined
-  // This brings back a wall that slid for next to no gain, and props up a step that was crushed.
-  | taut
-  // If that cost a house its squaring, the wobbly ones yield to it as well.
-  | taut_and_yielding
-  // The cost of moving leaves a little of the bend in a long row, even if nothing holds it.
-  | insistent
-  // If the best answer isn't worth it, the houses that were traced square are kept so, and the
-  // others' walls have this weight. A small limit may only get anywhere with a larger one, which
-  // lets the square houses bend by as much as can't be seen.
-  | careful(F64)
+// How to nudge a group, and what the answer has to be to replace the best one so far.
+pub data Attempt { manner: Manner, keep_if: Standard }
 
-// They're tried in this order, until the group is square.
-pub const attempts: List<Attempt> = [:plain, :confined, :taut, :taut_and_yielding, :insistent]
-  + [0.01, 0.02, 0.04, 0.08, 0.16, 0.32, 0.64].map(weight => Attempt.careful(weight))
+// An answer is only offered if it's `clear` of everything, so that's the least to ask of one.
+pub type Standard = clear | no_worse | thriftier | square | worth_it
 
-// How square a group is, and how far each of its sites is from where it was traced.
-data Answer { wobble: Wobble, distances: List<F64> }
+// How square a group is, how far each of its sites is from where it was traced, and whether the
+// limit stopped one of them.
+data Answer { wobble: Wobble, distances: List<F64>, farthest: F64, is_cut_short: Bool }
 
 fn Answer.new(group: Group, layout: Layout) -> Answer {
   moves = group.sites.map(site => Side { from: layout.traced[site], to: layout.now[site] })
-  Answer { wobble: group.wobble(layout.now), distances: moves.map(move => move.vector().length()) }
+  distances = moves.map(move => move.vector().length())
+  farthest = distances.max() else panic("a group has corners")
+  is_cut_short = farthest >= F64(layout.limit) - short_of_the_limit
+  Answer { wobble: group.wobble(layout.now), distances, farthest, is_cut_short }
 }
 
-fn Answer.farthest(self) -> F64 { @distances.max() else panic("a group has corners") }
+fn Answer.has_moved(self) -> Bool { @farthest > 0.0 }
 
-fn Answer.has_moved(self) -> Bool { @farthest() > 0.0 }
+fn Answer.is_square(self) -> Bool { @wobble.rings.is_empty() }
 
-fn Answer.is_cut_short(self, layout: Layout) -> Bool {
-  @farthest() >= F64(layout.limit) - short_of_the_limit
-}
+fn Answer.is_partly_squared(self) -> Bool { @has_moved() and not @is_square() }
 
 // Returns whether this squares more houses than another answer, or else as many, and the other
 // takes a corner farther than its gain is worth. A difference that can't be seen doesn't count.
@@ -69,89 +59,108 @@ pub type Search {
   manner: Manner = Manner {},
   // Whether the last answer to be offered had more wobbly houses than the best.
   has_lost_a_house: Bool = false,
-  // Whether a wobbly house would come out square with no limit. It's slow to find out, so this is
-  // none until it matters.
-  can_finish: Bool? = none,
+  // Whether `try_with_no_limit` has found that a wobbly house could come out square.
+  can_finish: Bool = false,
 }
 
-pub fn Search.new(group: Group, layout: Layout) -> Search {
+pub fn Search.new(traced: Wobble, group: Group, layout: Layout) -> Search {
   start = Answer.new(group, layout)
-  Search { traced: group.wobble(layout.traced), start, best: start }
+  Search { traced, start, best: start }
 }
 
-// Returns how to nudge the group in an attempt, or none if there's no call for it.
-pub fn Search.manner_of(
-  edit self,
-  attempt: Attempt,
-  group: Group,
-  leeway: Leeway,
-  layout: Layout,
-) -> Manner? {
-  match attempt {
-    :plain => Manner {}
-    _ if @best.wobble.rings.is_empty() => none
-    :taut => Manner { ..@manner, is_taut: true }
-    _ if not @best.has_moved() => none
-    :confined => {
-      yielding = leeway.culprits(group, @best.wobble.rings, layout)
-      if yielding.is_empty() { none } else { Manner { yielding } }
-    }
-    :taut_and_yielding if not @has_lost_a_house => none
-    :taut_and_yielding => Manner { yielding: Set.of(@best.wobble.rings), is_taut: true }
-    :insistent if @best.is_cut_short(layout) or not group.is_free(layout) => none
-    :insistent => Manner { is_taut: true, insists: true }
-    :careful(_) if @can_finish == false => none
-    :careful(yielding_weight) => {
-      if @is_worth_it(@best, layout) { return none }
+// This is enough for nearly every group.
+pub fn Search.plain() -> Attempt { Attempt { manner: Manner {}, keep_if: :clear } }
 
-      insists = @can_finish else group.unlimited_wobble(layout, leeway).squares_any_of(@traced)
-      @can_finish = insists
+// The houses at a tight spot take the wobble, so that the others needn't.
+pub fn Search.confined(self, group: Group, leeway: Leeway, layout: Layout) -> Attempt? {
+  if not @best.is_partly_squared() { return none }
 
-      // Knowing that may be all that the best answer needed.
-      if @is_worth_it(@best, layout) { return none }
-      Manner { yielding: Set.of(@traced.rings), yielding_weight, is_taut: true, insists }
-    }
+  yielding = leeway.culprits(group, @best.wobble.rings, layout)
+  if yielding.is_empty() { return none }
+  Attempt { manner: Manner { yielding }, keep_if: :no_worse }
+}
+
+// This brings back a wall that slid for next to no gain, and props up a step that was crushed. So
+// it can help even if nothing has moved yet.
+pub fn Search.taut(self) -> Attempt? {
+  if @best.is_square() { return none }
+  Attempt { manner: Manner { ..@manner, is_taut: true }, keep_if: :thriftier }
+}
+
+// If being taut cost a house its squaring, the wobbly ones yield to it as well.
+pub fn Search.taut_and_yielding(self) -> Attempt? {
+  if not @best.is_partly_squared() or not @has_lost_a_house { return none }
+
+  manner = Manner { yielding: Set.of(@best.wobble.rings), is_taut: true }
+  Attempt { manner, keep_if: :thriftier }
+}
+
+// The cost of moving leaves a little of the bend in a long row, even if nothing holds it.
+pub fn Search.insistent(self, group: Group, layout: Layout) -> Attempt? {
+  if not @best.is_partly_squared() or @best.is_cut_short or not group.is_free(layout) {
+    return none
   }
+
+  Attempt { manner: Manner { is_taut: true, insists: true }, keep_if: :square }
+}
+
+// Returns whether the best answer is a move that isn't worth it, as far as is known.
+pub fn Search.has_fallen_short(self) -> Bool {
+  @best.is_partly_squared() and not @is_worth_it(@best)
+}
+
+// Finds out whether a wobbly house would come out square with no limit. If so, an answer that the
+// limit has cut short is worth it from now on. This takes a whole solve, so it's only for a search
+// that has fallen short.
+pub fn Search.try_with_no_limit(edit self, group: Group, leeway: Leeway, layout: Layout) {
+  @can_finish = group.unlimited_wobble(layout, leeway).squares_any_of(@traced)
+}
+
+// Returns the weights for the careful attempts. A small limit may only get a house on its way to
+// square with a larger one, which lets the square houses bend by as much as can't be seen.
+pub fn Search.careful_weights(self) -> List<F64> {
+  if @can_finish { [0.01, 0.02, 0.04, 0.08, 0.16, 0.32, 0.64] } else { [0.01] }
+}
+
+// The houses that were traced square are kept so, and the others' walls have this weight.
+pub fn Search.careful(self, yielding_weight: F64) -> Attempt? {
+  if not @has_fallen_short() { return none }
+
+  yielding = Set.of(@traced.rings)
+  manner = Manner { yielding, yielding_weight, is_taut: true, insists: @can_finish }
+  Attempt { manner, keep_if: :worth_it }
 }
 
 // Judges where an attempt has left the group, and returns whether that's the new best answer.
-pub fn Search.offer(
-  edit self,
-  attempt: Attempt,
-  manner: Manner,
-  group: Group,
-  layout: Layout,
-) -> Bool {
+pub fn Search.offer(edit self, attempt: Attempt, group: Group, layout: Layout) -> Bool {
   answer = Answer.new(group, layout)
-  is_kept = match attempt {
-    :plain => true
-    :confined => @is_no_worse(answer.wobble, @best.wobble)
-    :taut | :taut_and_yielding => answer.is_thriftier_than(@best)
-    :insistent => answer.wobble.rings.is_empty()
-    :careful(_) => @is_worth_it(answer, layout)
+  is_kept = match attempt.keep_if {
+    :clear => true
+    :no_worse => @is_no_worse(answer.wobble, @best.wobble)
+    :thriftier => answer.is_thriftier_than(@best)
+    :square => answer.is_square()
+    :worth_it => @is_worth_it(answer)
   }
 
   @has_lost_a_house = answer.wobble.rings.size > @best.wobble.rings.size
-  if is_kept { (@best, @manner) = (answer, manner) }
+  if is_kept { (@best, @manner) = (answer, attempt.manner) }
   is_kept
 }
 
-// Returns whether the group may stay at its best answer, which is where it is. One that has moved
-// in an earlier turn only moves again if that makes it no less square.
-pub fn Search.has_succeeded(self, group: Group, layout: Layout) -> Bool {
-  group.wobble(layout.now).is_less_than(group.wobble(layout.traced))
-    and @is_worth_it(@best, layout)
-    and (not @start.has_moved() or @is_no_worse(@best.wobble, @start.wobble))
+// Returns whether the group should stay at its best answer. One that has moved in an earlier turn
+// only moves again if that makes it no less square.
+pub fn Search.has_succeeded(self) -> Bool {
+  @is_worth_it(@best) and (not @start.has_moved() or @is_no_worse(@best.wobble, @start.wobble))
 }
 
 // Returns whether an answer is better than the tracing, by enough to be worth the distance.
-fn Search.is_worth_it(self, answer: Answer, layout: Layout) -> Bool {
+fn Search.is_worth_it(self, answer: Answer) -> Bool {
   if not answer.wobble.is_less_than(@traced) { return false }
   if answer.wobble.squares_any_of(@traced) { return true }
-  if @can_finish == true and answer.is_cut_short(layout) { return true }
+  if @can_finish and answer.is_cut_short { return true }
 
   gain = @traced.degrees - answer.wobble.degrees
-  gain >= max(answer.farthest() / millimetres_per_degree, invisible_wobble)
+  gain >= max(answer.farthest / millimetres_per_degree, invisible_wobble)
 }
 
 // Squaring more houses isn't worth making the others worse than the whole group was traced.

@@ -9,7 +9,7 @@ import ./group { Group, Manner, Wobble }
 import ./layout { Layout }
 import ./leeway { Leeway }
 import ./neighbours { Neighbours, Shape }
-import ./search { Search, attempts }
+import ./search { Attempt, Search }
 import ./survey { Feature, Ring, outline_at, places }
 
 // Why a group kept its exact coordinates.
@@ -23,6 +23,15 @@ pub type Reason =
   | no_room
 
 pub type Outcome = already_square | nudged(Wobble) | left_alone(Reason)
+
+// What a turn has found out so far.
+type Turn {
+  leeway: Leeway,
+  search: Search,
+  has_kept_an_answer: Bool = false,
+  // Why the latest attempt had no answer to offer, if it didn't.
+  last_refusal: Reason? = none,
+}
 
 // Moves a group to the best answer that's clear of everything, or else leaves it where it is.
 // Returns what came of that, and the other buildings that were in its way.
@@ -48,39 +57,86 @@ pub fn take_turn(
 
   claim if group.houses.is_empty() { result.0 is :already_square }
 
-  if group.wobble(layout.traced).rings.is_empty() { return (:already_square, []) }
+  traced_wobble = group.wobble(layout.traced)
+  if traced_wobble.rings.is_empty() { return (:already_square, []) }
 
   start = outline_at(group.sites, layout.now)
-  var leeway = Leeway.new(group, layout)
-  var search = Search.new(group, layout), refusal: Reason? = :no_room
-  for attempt in attempts {
-    invariant moves_only(group, old layout, layout) and neighbours.are_like(old neighbours)
-    invariant neighbours.are_up_to_date(layout) and neighbours.are_up_to_date(old layout)
-    invariant if refusal is none { keeps_the_rules(group, neighbours.shapes, layout) }
+  var turn = Turn {
+    leeway: Leeway.new(group, layout),
+    search: Search.new(traced_wobble, group, layout),
+  }
 
-    manner = search.manner_of(attempt, group, leeway, layout) else continue
-    spec before = layout
-    best = outline_at(group.sites, layout.now)
-    reason = nudge_clear(group, manner, edit leeway, edit layout, edit neighbours)
-    if reason is none and search.offer(attempt, manner, group, layout) {
-      refusal = none
-    } else {
-      layout.put_back(group.sites, best)
-      prove layout.now == before.now
-      if refusal is not none { refusal = reason else :no_room }
+  turn.make(Search.plain(), group, edit layout, edit neighbours)
+  turn.make(turn.search.confined(group, turn.leeway, layout), group, edit layout, edit neighbours)
+  turn.make(turn.search.taut(), group, edit layout, edit neighbours)
+  turn.make(turn.search.taut_and_yielding(), group, edit layout, edit neighbours)
+  turn.make(turn.search.insistent(group, layout), group, edit layout, edit neighbours)
+  if turn.search.has_fallen_short() {
+    turn.search.try_with_no_limit(group, turn.leeway, layout)
+    for weight in turn.search.careful_weights() {
+      invariant moves_only(group, old layout, layout) and neighbours.are_like(old neighbours)
+      invariant turn.is_between_attempts(group, layout, neighbours)
+
+      turn.make(turn.search.careful(weight), group, edit layout, edit neighbours)
     }
   }
 
-  var in_the_way = leeway.in_the_way.keys()
-  if refusal is none and search.has_succeeded(group, layout) {
-    return (:nudged(group.wobble(layout.now)), in_the_way)
+  // Nothing is proved of the search's own records, so the wobble is measured again on the map.
+  wobble = group.wobble(layout.now)
+  var in_the_way = turn.leeway.in_the_way.keys()
+  if turn.has_kept_an_answer
+      and turn.search.has_succeeded()
+      and wobble.is_less_than(traced_wobble) {
+    return (:nudged(wobble), in_the_way)
   }
 
   layout.put_back(group.sites, start)
   prove layout.now == old layout.now
 
-  if refusal is some(:would_cross(:building(building))) { in_the_way.push(building) }
-  (:left_alone(refusal else :no_room), in_the_way)
+  reason = turn.reason_to_leave_alone()
+  if reason is :would_cross(:building(building)) { in_the_way.push(building) }
+  (:left_alone(reason), in_the_way)
+}
+
+// A crossing is only to blame if no answer was kept, and it stopped the last attempt. Otherwise
+// there was a way to move, which wasn't good enough.
+fn Turn.reason_to_leave_alone(self) -> Reason {
+  if not @has_kept_an_answer and @last_refusal is some(reason) { reason } else { :no_room }
+}
+
+// Makes an attempt, if there is one, and puts the group back unless its answer is kept.
+fn Turn.make(
+  edit self,
+  attempt: Attempt?,
+  group: Group,
+  edit layout: Layout,
+  edit neighbours: Neighbours,
+) {
+  proved require @is_between_attempts(group, layout, neighbours)
+
+  claim @is_between_attempts(group, layout, neighbours)
+  claim moves_only(group, old layout, layout) and neighbours.are_like(old neighbours)
+
+  planned = attempt else return
+  best = outline_at(group.sites, layout.now)
+  @last_refusal = nudge_clear(group, planned.manner, edit @leeway, edit layout, edit neighbours)
+  if @last_refusal is none and @search.offer(planned, group, layout) {
+    @has_kept_an_answer = true
+  } else {
+    layout.put_back(group.sites, best)
+    prove layout.now == old layout.now
+  }
+}
+
+spec fn Turn.is_between_attempts(
+  self,
+  group: Group,
+  layout: Layout,
+  neighbours: Neighbours,
+) -> Bool {
+  group.knows_odd_angles(layout.traced)
+    and neighbours.are_up_to_date(layout)
+    and if @has_kept_an_answer { keeps_the_rules(group, neighbours.shapes, layout) }
 }
 
 // Nudges a group, and has it give way until it's clear of everything. If that can't be done, this
@@ -109,10 +165,17 @@ fn nudge_clear(
 
     neighbours.note_moves(group.sites, layout)
     obstacle = first_crossing(group, neighbours, layout)
-    var at_fault = group.houses.filter(house => narrows_a_gap(house.ring, neighbours, layout))
-    if at_fault.is_empty() {
-      if obstacle is none { return none }
-      at_fault = group.houses.filter(house => overruns_a_gap(house.ring, neighbours, layout))
+    too_close = group.houses.filter(house => narrows_a_gap(house.ring, neighbours, layout))
+    prove if too_close.is_empty() {
+      every house in group.houses { keeps_its_gaps(house.ring, neighbours.shapes, layout) }
+    }
+
+    if obstacle is none and too_close.is_empty() { return none }
+
+    at_fault = if too_close.is_empty() {
+      group.houses.filter(house => overruns_a_gap(house.ring, neighbours, layout))
+    } else {
+      too_close
     }
 
     if not leeway.tighten(group, at_fault, neighbours, layout) {
