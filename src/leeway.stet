@@ -58,8 +58,8 @@ pub fn Leeway.has_moved_nothing(self, group: Group, layout: Layout) -> Bool {
   )
 }
 
-// Learns from a nudge that ran into something. `at_fault` has the houses that
-// narrowed a gap or overran it. Returns false if another nudge would do no better.
+// Learns from a nudge that ran into something. `at_fault` has the houses that narrowed a gap or
+// overran it. Returns false if another nudge would do no better.
 pub fn Leeway.tighten(
   edit self,
   group: Group,

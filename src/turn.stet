@@ -5,7 +5,7 @@ import ./alleys { keeps_its_gaps, narrows_a_gap, overruns_a_gap }
 import ./angles { Tolerance, keeps_odd_angles }
 import ./crossings { find_crossing, is_blocked_by, is_clear_of_all }
 import ./geometry { keeps_its_size }
-import ./group { Group, Manner, Wobble }
+import ./group { Group, House, Manner, Wobble }
 import ./layout { Layout }
 import ./leeway { Leeway }
 import ./neighbours { Neighbours, Shape }
@@ -29,7 +29,7 @@ type Turn {
   leeway: Leeway,
   search: Search,
   has_kept_an_answer: Bool = false,
-  // Why the latest attempt had no answer to offer, if it didn't.
+  // Why the latest attempt had no answer to offer, or none if it had one.
   last_refusal: Reason? = none,
 }
 
@@ -74,8 +74,9 @@ pub fn take_turn(
   if turn.search.has_fallen_short() {
     turn.search.try_with_no_limit(group, turn.leeway, layout)
     for weight in turn.search.careful_weights() {
-      invariant moves_only(group, old layout, layout) and neighbours.are_like(old neighbours)
-      invariant turn.is_between_attempts(group, layout, neighbours)
+      invariant moves_only(group, old layout, layout)
+      invariant neighbours.are_like(old neighbours) and neighbours.are_up_to_date(layout)
+      invariant if turn.has_kept_an_answer { keeps_the_rules(group, neighbours.shapes, layout) }
 
       turn.make(turn.search.careful(weight), group, edit layout, edit neighbours)
     }
@@ -98,8 +99,7 @@ pub fn take_turn(
   (:left_alone(reason), in_the_way)
 }
 
-// A crossing is only to blame if no answer was kept, and it stopped the last attempt. Otherwise
-// there was a way to move, which wasn't good enough.
+// A crossing is only blamed if it stopped the last attempt, and no earlier answer was kept.
 fn Turn.reason_to_leave_alone(self) -> Reason {
   if not @has_kept_an_answer and @last_refusal is some(reason) { reason } else { :no_room }
 }
@@ -112,10 +112,13 @@ fn Turn.make(
   edit layout: Layout,
   edit neighbours: Neighbours,
 ) {
-  proved require @is_between_attempts(group, layout, neighbours)
+  proved require group.knows_odd_angles(layout.traced) and neighbours.are_up_to_date(layout)
 
-  claim @is_between_attempts(group, layout, neighbours)
-  claim moves_only(group, old layout, layout) and neighbours.are_like(old neighbours)
+  claim moves_only(group, old layout, layout)
+  claim neighbours.are_like(old neighbours) and neighbours.are_up_to_date(layout)
+  claim if layout.now != old layout.now or @has_kept_an_answer != old @has_kept_an_answer {
+    keeps_the_rules(group, neighbours.shapes, layout)
+  }
 
   planned = attempt else return
   best = outline_at(group.sites, layout.now)
@@ -126,17 +129,6 @@ fn Turn.make(
     layout.put_back(group.sites, best)
     prove layout.now == old layout.now
   }
-}
-
-spec fn Turn.is_between_attempts(
-  self,
-  group: Group,
-  layout: Layout,
-  neighbours: Neighbours,
-) -> Bool {
-  group.knows_odd_angles(layout.traced)
-    and neighbours.are_up_to_date(layout)
-    and if @has_kept_an_answer { keeps_the_rules(group, neighbours.shapes, layout) }
 }
 
 // Nudges a group, and has it give way until it's clear of everything. If that can't be done, this
@@ -165,11 +157,7 @@ fn nudge_clear(
 
     neighbours.note_moves(group.sites, layout)
     obstacle = first_crossing(group, neighbours, layout)
-    too_close = group.houses.filter(house => narrows_a_gap(house.ring, neighbours, layout))
-    prove if too_close.is_empty() {
-      every house in group.houses { keeps_its_gaps(house.ring, neighbours.shapes, layout) }
-    }
-
+    too_close = houses_too_close(group, neighbours, layout)
     if obstacle is none and too_close.is_empty() { return none }
 
     at_fault = if too_close.is_empty() {
@@ -202,6 +190,21 @@ fn first_crossing(group: Group, neighbours: Neighbours, layout: Layout) -> Featu
   }
 
   none
+}
+
+fn houses_too_close(group: Group, neighbours: Neighbours, layout: Layout) -> List<House> {
+  proved require neighbours.are_up_to_date(layout)
+
+  claim if result.is_empty() {
+    every house in group.houses { keeps_its_gaps(house.ring, neighbours.shapes, layout) }
+  }
+
+  var found = List<House>()
+  for house in group.houses {
+    if narrows_a_gap(house.ring, neighbours, layout) { found.push(house) }
+  }
+
+  found
 }
 
 // Says that nothing has changed but where the group's sites are.
