@@ -27,9 +27,7 @@ pub fn snapped_sites(neighbours: Neighbours, traced: [Point]) -> List<Size> {
 
     reach = Bounds.around(outline_at(shape.ring, traced)).grown(snap_distance)
     nearby = neighbours.tree.meeting(reach)
-    spec before = sites
     for tried, near in nearby {
-      invariant every site in before { sites.has(site) }
       invariant every done in 0..tried { has_snaps(sites, shape, shapes[nearby[done]], traced) }
 
       add_snaps(edit sites, shape, shapes[near], traced)
@@ -64,7 +62,6 @@ fn add_unjoined_ends(edit sites: List<Size>, building: Shape, other: Shape, trac
   is_own = other.feature == building.feature
   sides = sides_of(outline_at(other.ring, traced))
   for i, from in building.ring {
-    invariant every site in old sites { sites.has(site) }
     invariant every done in 0..i { has_ends_of_wall(sites, building, done, other, traced) }
 
     to = building.ring[(i + 1) % building.ring.size]

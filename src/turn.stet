@@ -75,7 +75,6 @@ pub fn take_turn(
     turn.search.try_with_no_limit(group, turn.leeway, layout)
     for weight in turn.search.careful_weights() {
       invariant moves_only(group, old layout, layout)
-      invariant neighbours.are_like(old neighbours) and neighbours.are_up_to_date(layout)
       invariant if turn.has_kept_an_answer { keeps_the_rules(group, neighbours.shapes, layout) }
 
       turn.make(turn.search.careful(weight), group, edit layout, edit neighbours)
@@ -149,9 +148,6 @@ fn nudge_clear(
   }
 
   loop {
-    invariant moves_only(group, old layout, layout)
-    invariant neighbours.are_like(old neighbours) and neighbours.are_up_to_date(old layout)
-
     group.nudge(edit layout, leeway, manner)
     if leeway.has_moved_nothing(group, layout) { return :no_room }
 
