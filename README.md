@@ -72,7 +72,7 @@ Narrow gaps: []
 A call fails with `UnknownPoint` if an index is past the end of the point array, or else with `UnknownPath` if a width is for a path that doesn't exist, or else with `UnknownBuilding` for the first number in the selection that isn't a building's. An option or a width that's out of range, an index over 2^56 or a coordinate more than 100,000 km from the origin is rejected as an invalid argument.
 
 ## What's proved
-Stet's prover shows that these hold for every call of `square` that returns, whatever the map. "The finer rules" below defines shared walls, touches, gaps and the selection.
+Stet's prover shows that these hold for every call of `square` that returns, whatever the map. "The finer rules" below defines wobble, the selection, shared walls, touches and gaps.
 - No point moves farther than the limit, and only buildings' corners move.
 - Pinned points and the points of paths never move.
 - A building that isn't selected keeps its exact coordinates.
@@ -93,19 +93,19 @@ These four rules hold because the library tests its own answer, and backs off if
 A group that moves is also checked to be better than it was traced. It's proved that no group's turn moves it without passing that check. Measuring the wobble is only tested, and so is that the same holds of the moves that `square` returns.
 
 ## What's only tested
-The rules above would also hold if nothing ever moved. So it's only tested:
-- That corners come out square, and that curves are recognized and keep their shapes.
-- That each move is worth making, that no wall slides while another house is being squared, and that repeated calls come to rest.
-- That a group that nothing holds comes out square, and that one that only the limit held back is finished by later calls.
-- That a bent row of houses keeps nearly all of its area.
-- That a selected building that wasn't squared is listed, and with the right reason.
-- That selecting every building gives the same report as no selection, and that an unselected building's wobble or broken outline doesn't get its neighbours listed.
-- That a group gives way and isn't refused, that it gives no more than its gaps call for, and that one tight spot doesn't spoil a row.
-- That `narrow_gaps` has all of the selected buildings' narrow gaps and no others, in order and with the right sizes.
-- That a group's buildings are all attached through selected ones, and that one that's blocked or gave way gets another turn.
-- That no wall or corner is held without cause, and that a touch gives the same report as pins would.
-- That `UnknownPoint` and `UnknownPath` name the right point and path.
-- That a call always ends, and doesn't panic.
+The rules above would also hold if nothing ever moved. Everything in this list is tested, but not proved.
+- Corners come out square, and curves are recognized and keep their shapes.
+- Each move is worth making, no wall slides while another house is being squared, and repeated calls come to rest.
+- A group that nothing holds comes out square, and one that only the limit held back is finished by later calls.
+- A bent row of houses keeps nearly all of its area.
+- A selected building that wasn't squared is listed, and with the right reason.
+- Selecting every building gives the same report as no selection, and an unselected building's wobble or broken outline doesn't get its neighbours listed.
+- A group gives way and isn't refused, it gives no more than its gaps call for, and one tight spot doesn't spoil a row.
+- `narrow_gaps` has all of the selected buildings' narrow gaps and no others, in order and with the right sizes.
+- A group's buildings are all attached through selected ones, and one that's blocked or gave way gets another turn.
+- No wall or corner is held without cause, and a touch gives the same report as pins would.
+- `UnknownPoint` and `UnknownPath` name the right point and path.
+- A call always ends, and doesn't panic.
 
 The rules are also compared with a slow model in Rust, on 1,750 made-up settlements, 4,000 crowded or pinned blocks, 2,000 bent rows and curves, over 20,000 houses and rows that nothing holds, 2,000 rows with posts or bow ties, 3,900 rows that are squared again and again, and 280,000 random scribbles. Over 60,000 of those maps have a clearance or widths, and over 60,000 have a selection. In over 300 of the settlements, walls, corners and paths are snapped to each other at every angle. No real tracing has been tried.
 
